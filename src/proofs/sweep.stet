@@ -1,0 +1,208 @@
+// The algebra behind `covers` and `span`. In the lemmas on plain numbers, a stroke runs from (0, 0)
+// to (dx, dy), the spot is at (x, y), and the cutter is `part / whole` of the way along.
+part of sweep
+
+spec fn squared(x: Int, y: Int) -> Int { x * x + y * y }
+
+spec fn is_near_at(x: Int, y: Int, dx: Int, dy: Int, radius: Int, part: Int, whole: Int) -> Bool {
+  0 <= part <= whole
+    and squared(x * whole - dx * part, y * whole - dy * part) < radius * radius * (whole * whole)
+}
+
+// The test that `covers` makes, at the point of the stroke that's nearest to the spot.
+spec fn is_near(x: Int, y: Int, dx: Int, dy: Int, radius: Int) -> Bool {
+  along = x * dx + y * dy
+  across = x * dy - y * dx
+  if along <= 0 { return squared(x, y) < radius * radius }
+  if along >= squared(dx, dy) { return squared(x - dx, y - dy) < radius * radius }
+  across * across < radius * radius * squared(dx, dy)
+}
+
+proof fn nearest_moment_decides(stroke: Stroke, spot: Spot) {
+  claim is_ever_under(stroke, spot) == is_near(
+    spot.x - stroke.from.x,
+    spot.y - stroke.from.y,
+    stroke.to.x - stroke.from.x,
+    stroke.to.y - stroke.from.y,
+    stroke.radius,
+  )
+
+  (dx, dy) = (stroke.to.x - stroke.from.x, stroke.to.y - stroke.from.y)
+  (x, y) = (spot.x - stroke.from.x, spot.y - stroke.from.y)
+  along = x * dx + y * dy
+  if not is_near(x, y, dx, dy, stroke.radius) {
+    prove every part: Int {
+      every whole: Int { not is_under(stroke, spot, part, whole) }
+    } by {
+      no_moment_is_nearer(x, y, dx, dy, stroke.radius, part, whole)
+    }
+  } else if along <= 0 {
+    is_witness(stroke, spot, 0, 1)
+  } else if along >= squared(dx, dy) {
+    is_witness(stroke, spot, 1, 1)
+  } else {
+    near_when_abreast(x, y, dx, dy, stroke.radius)
+    is_witness(stroke, spot, along, squared(dx, dy))
+  }
+}
+
+proof fn is_witness(stroke: Stroke, spot: Spot, part: Int, whole: Int) {
+  require whole < 1 << 62
+  require is_near_at(
+    spot.x - stroke.from.x,
+    spot.y - stroke.from.y,
+    stroke.to.x - stroke.from.x,
+    stroke.to.y - stroke.from.y,
+    stroke.radius,
+    part,
+    whole,
+  )
+  claim is_ever_under(stroke, spot)
+
+  prove is_under(stroke, spot, part, whole)
+}
+
+proof fn near_when_abreast(x: Int, y: Int, dx: Int, dy: Int, radius: Int) {
+  require 0 < x * dx + y * dy < squared(dx, dy) and is_near(x, y, dx, dy, radius)
+  claim is_near_at(x, y, dx, dy, radius, x * dx + y * dy, squared(dx, dy))
+
+  (along, across, whole) = (x * dx + y * dy, x * dy - y * dx, squared(dx, dy))
+  prove squared(x * whole - dx * along, y * whole - dy * along) == across * across * whole
+  scales(across * across, radius * radius * whole, whole)
+}
+
+proof fn no_moment_is_nearer(x: Int, y: Int, dx: Int, dy: Int, radius: Int, part: Int, whole: Int) {
+  claim if is_near_at(x, y, dx, dy, radius, part, whole) { is_near(x, y, dx, dy, radius) }
+
+  if is_near_at(x, y, dx, dy, radius, part, whole) {
+    along = x * dx + y * dy
+    if along <= 0 {
+      start_is_nearest(x, y, dx, dy, radius, part, whole)
+    } else if along >= squared(dx, dy) {
+      start_is_nearest(x - dx, y - dy, -dx, -dy, radius, whole - part, whole)
+    } else {
+      line_is_nearest(x, y, dx, dy, radius, part, whole)
+    }
+  }
+}
+
+proof fn start_is_nearest(x: Int, y: Int, dx: Int, dy: Int, radius: Int, part: Int, whole: Int) {
+  require is_near_at(x, y, dx, dy, radius, part, whole) and x * dx + y * dy <= 0
+  claim squared(x, y) < radius * radius
+
+  prove whole > 0
+
+  scales(x * dx + y * dy, 0, whole * part)
+  prove squared(dx * part, dy * part) >= 0
+  prove squared(x, y) * (whole * whole) < radius * radius * (whole * whole)
+  scales(squared(x, y), radius * radius, whole * whole)
+}
+
+proof fn line_is_nearest(x: Int, y: Int, dx: Int, dy: Int, radius: Int, part: Int, whole: Int) {
+  require is_near_at(x, y, dx, dy, radius, part, whole) and squared(dx, dy) > 0
+  claim (x * dy - y * dx) * (x * dy - y * dx) < radius * radius * squared(dx, dy)
+
+  (across, length) = (x * dy - y * dx, squared(dx, dy))
+  distance = squared(x * whole - dx * part, y * whole - dy * part)
+  ahead = (x * dx + y * dy) * whole - length * part
+  prove distance * length == ahead * ahead + across * across * (whole * whole)
+  scales(distance, radius * radius * (whole * whole), length)
+  square_is_positive(ahead)
+  square_is_positive(whole)
+  scales(across * across, radius * radius * length, whole * whole)
+}
+
+// A covered spot is inside the stroke's bounding box, and inside a band around its line.
+pub proof fn stays_near(stroke: Stroke, spot: Spot) {
+  claim if is_ever_under(stroke, spot) {
+    is_in_band(
+      spot.x - stroke.from.x,
+      spot.y - stroke.from.y,
+      stroke.to.x - stroke.from.x,
+      stroke.to.y - stroke.from.y,
+      stroke.radius,
+    )
+  }
+
+  (dx, dy) = (stroke.to.x - stroke.from.x, stroke.to.y - stroke.from.y)
+  (x, y) = (spot.x - stroke.from.x, spot.y - stroke.from.y)
+  prove every part: Int {
+    every whole: Int {
+      if is_under(stroke, spot, part, whole) { is_in_band(x, y, dx, dy, stroke.radius) }
+    }
+  } by {
+    near_is_in_band(x, y, dx, dy, stroke.radius, part, whole)
+  }
+}
+
+pub spec fn is_in_band(x: Int, y: Int, dx: Int, dy: Int, radius: Int) -> Bool {
+  min(0, dx) - radius <= x <= max(0, dx) + radius
+    and min(0, dy) - radius <= y <= max(0, dy) + radius
+    and (x * dy - y * dx).abs() <= radius * (dx.abs() + dy.abs())
+}
+
+proof fn near_is_in_band(x: Int, y: Int, dx: Int, dy: Int, radius: Int, part: Int, whole: Int) {
+  require radius > 0 and is_near_at(x, y, dx, dy, radius, part, whole)
+  claim is_in_band(x, y, dx, dy, radius)
+
+  (u, v) = (x * whole - dx * part, y * whole - dy * part)
+  prove whole > 0
+  side_is_shorter(u, v, radius * whole)
+  side_is_shorter(v, u, radius * whole)
+  within_ends(x, dx, radius, part, whole)
+  within_ends(y, dy, radius, part, whole)
+  product_is_bounded(u, radius * whole, dy)
+  product_is_bounded(v, radius * whole, dx)
+  prove (x * dy - y * dx) * whole == u * dy - v * dx
+  scales(radius * (dx.abs() + dy.abs()), x * dy - y * dx, whole)
+  scales(radius * (dx.abs() + dy.abs()), y * dx - x * dy, whole)
+}
+
+proof fn band_bounds_x(x: Int, y: Int, dx: Int, dy: Int, reach: Int) {
+  require dy != 0
+  claim if (x * dy - y * dx).abs() <= reach {
+    (y * dx * dy.sign() - reach).floor_div(dy.abs())
+      <= x
+      <= (y * dx * dy.sign() + reach).floor_div(dy.abs())
+  }
+
+  if (x * dy - y * dx).abs() <= reach {
+    middle = y * dx * dy.sign()
+    prove middle - reach <= x * dy.abs() <= middle + reach by { cases dy > 0 }
+    divides(middle - reach, x, middle + reach, dy.abs())
+  }
+}
+
+proof fn divides(low: Int, x: Int, high: Int, divisor: Int) {
+  require divisor > 0 and low <= x * divisor <= high
+  claim low.floor_div(divisor) <= x <= high.floor_div(divisor)
+}
+
+proof fn within_ends(x: Int, dx: Int, radius: Int, part: Int, whole: Int) {
+  require 0 <= part <= whole and whole > 0 and (x * whole - dx * part).abs() <= radius * whole
+  claim min(0, dx) - radius <= x <= max(0, dx) + radius
+
+  prove min(0, dx) * whole <= dx * part <= max(0, dx) * whole
+
+  scales(x, min(0, dx) - radius, whole)
+  scales(max(0, dx) + radius, x, whole)
+}
+
+proof fn side_is_shorter(u: Int, v: Int, length: Int) {
+  require length >= 0 and squared(u, v) < length * length
+  claim u.abs() <= length
+}
+
+proof fn product_is_bounded(a: Int, bound: Int, b: Int) {
+  require a.abs() <= bound
+  claim (a * b).abs() <= bound * b.abs()
+}
+
+proof fn square_is_positive(n: Int) { claim n * n >= 0 }
+
+proof fn scales(a: Int, b: Int, factor: Int) {
+  require factor >= 0
+  claim if a <= b { a * factor <= b * factor }
+  claim if factor > 0 { (a < b) == (a * factor < b * factor) }
+  claim if a >= b { a * factor >= b * factor }
+}

@@ -1,0 +1,134 @@
+// What a stroke does above one spot on the board: whether the cutter passes over it, when, and how
+// low. Whether it does is worked out in whole numbers, so that two strokes that meet never disagree
+// about the spots under the point that they share.
+import ./path { Coordinate, Point, Stroke }
+
+part proofs/sweep
+
+pub data Spot { x: Coordinate, y: Coordinate }
+
+// The spot is under the cutter when its axis is `part / whole` of the way along the stroke.
+pub spec fn is_under(stroke: Stroke, spot: Spot, part: Int, whole: Int) -> Bool {
+  x = (spot.x - stroke.from.x) * whole - (stroke.to.x - stroke.from.x) * part
+  y = (spot.y - stroke.from.y) * whole - (stroke.to.y - stroke.from.y) * part
+  0 <= part <= whole and x * x + y * y < stroke.radius * stroke.radius * (whole * whole)
+}
+
+pub spec fn is_ever_under(stroke: Stroke, spot: Spot) -> Bool {
+  opaque
+  any part: Int {
+    any whole: Int { is_under(stroke, spot, part, whole) }
+  }
+}
+
+// Whether the cutter passes over the spot at some moment of the stroke.
+pub fn covers(stroke: Stroke, spot: Spot) -> Bool {
+  claim result == is_ever_under(stroke, spot)
+
+  proof nearest_moment_decides(stroke, spot)
+  offset = offset_of(stroke, spot)
+  if offset.along <= 0 {
+    is_within(stroke.from, stroke.radius, spot)
+  } else if offset.along >= offset.length_squared {
+    is_within(stroke.to, stroke.radius, spot)
+  } else {
+    offset.room(stroke.radius) > 0
+  }
+}
+
+// Whether the spot is within `width` of either side of the groove that the stroke makes.
+pub fn is_at_side(stroke: Stroke, spot: Spot, width: Int) -> Bool {
+  require 0 <= width < stroke.radius
+
+  offset = offset_of(stroke, spot)
+  if offset.length_squared == 0 {
+    return not is_within(stroke.from, stroke.radius - width, spot)
+  }
+
+  offset.room(stroke.radius - width) <= 0
+}
+
+// The lowest that the cutter's tip gets while it's over the spot, or none if it never is.
+pub fn lowest_over(stroke: Stroke, spot: Spot) -> Int? {
+  claim (result is not none) == is_ever_under(stroke, spot)
+  claim if result is some(z) {
+    min(stroke.from.z, stroke.to.z) <= z <= max(stroke.from.z, stroke.to.z)
+  }
+
+  if not covers(stroke, spot) { return none }
+  rise = stroke.to.z - stroke.from.z
+  low_end = if rise < 0 { stroke.to } else { stroke.from }
+  if rise == 0 or is_within(low_end, stroke.radius, spot) { return low_end.z }
+
+  (arrives, leaves) = passage(stroke, spot)
+  share = if rise < 0 { 1.0 - leaves } else { arrives }
+  above_low_end =
+    (F64(rise.abs()) * share).round().to_int(0, rise.abs()) else panic("a share is between 0 and 1")
+  low_end.z + above_low_end
+}
+
+// How far along the stroke, from 0 to 1, the tip is first over the spot and at or below `z`. This
+// is for a spot that the stroke covers, and a height that it gets down to there.
+pub fn first_reaches(stroke: Stroke, spot: Spot, z: Int) -> F64 {
+  (arrives, _) = passage(stroke, spot)
+  if stroke.to.z >= stroke.from.z { return arrives }
+  max(arrives, F64(stroke.from.z - z) / F64(stroke.from.z - stroke.to.z))
+}
+
+// How far along the stroke, from 0 to 1, the cutter arrives over a covered spot, and leaves it.
+fn passage(stroke: Stroke, spot: Spot) -> (F64, F64) {
+  offset = offset_of(stroke, spot)
+  if offset.length_squared == 0 { return (0.0, 1.0) }
+  half = F64(offset.room(stroke.radius)).sqrt()
+  (
+    ((F64(offset.along) - half) / F64(offset.length_squared)).clamp(0.0, 1.0),
+    ((F64(offset.along) + half) / F64(offset.length_squared)).clamp(0.0, 1.0),
+  )
+}
+
+// The least and the greatest x at which the stroke might cover a spot with this y. It saves a long
+// diagonal stroke from visiting the whole board.
+pub fn span(stroke: Stroke, y: Coordinate) -> (Int, Int) {
+  claim every x: Coordinate {
+    if is_ever_under(stroke, Spot { x, y }) { result.0 <= x <= result.1 }
+  } by {
+    stays_near(stroke, Spot { x, y })
+  }
+
+  left = min(stroke.from.x, stroke.to.x) - stroke.radius
+  right = max(stroke.from.x, stroke.to.x) + stroke.radius
+  (dx, dy) = (stroke.to.x - stroke.from.x, stroke.to.y - stroke.from.y)
+  if dy == 0 { return (left, right) }
+
+  middle = (y - stroke.from.y) * dx * dy.sign()
+  reach = stroke.radius * (dx.abs() + dy.abs())
+  (low, high) = ((middle - reach).floor_div(dy.abs()), (middle + reach).floor_div(dy.abs()))
+  prove every x: Coordinate {
+    if is_ever_under(stroke, Spot { x, y }) { low <= x - stroke.from.x <= high }
+  } by {
+    stays_near(stroke, Spot { x, y })
+    band_bounds_x(x - stroke.from.x, y - stroke.from.y, dx, dy, reach)
+  }
+
+  (max(left, stroke.from.x + low), min(right, stroke.from.x + high))
+}
+
+// Where a spot lies from the start of a stroke, seen from above. To stay whole, `along` and
+// `across` are both multiplied by the stroke's length.
+data Offset { along: Int, across: Int, length_squared: Int }
+
+fn offset_of(stroke: Stroke, spot: Spot) -> Offset {
+  (dx, dy) = (stroke.to.x - stroke.from.x, stroke.to.y - stroke.from.y)
+  (x, y) = (spot.x - stroke.from.x, spot.y - stroke.from.y)
+  Offset { along: x * dx + y * dy, across: x * dy - y * dx, length_squared: dx * dx + dy * dy }
+}
+
+// This is positive if the spot is closer than `radius` to the line that the stroke lies on.
+fn Offset.room(self, radius: Int) -> i128 {
+  i128(radius * radius) * @length_squared - i128(@across) * @across
+}
+
+fn is_within(center: Point, radius: Int, spot: Spot) -> Bool {
+  (x, y) = (spot.x - center.x, spot.y - center.y)
+  x * x + y * y < radius * radius
+}
