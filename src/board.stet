@@ -1,0 +1,149 @@
+// The wood that's left, as a height above the bed for each cell.
+import ./grid { Grid }
+import ./path { Stroke }
+import ./sweep { Spot }
+
+pub type Height = i32 where it >= 0
+
+pub type Board { pub readonly grid: Grid, pub readonly heights: List<List<Height>> }
+  claim @heights.size == @grid.rows
+  claim every row in @heights { row.size == @grid.columns }
+
+// The wood that a stroke took off one cell.
+pub data Shaving { column: u32, row: u32, before: Height, after: Height }
+
+pub fn Board.new(grid: Grid, thickness: Height) -> Board {
+  claim result.grid == grid
+  claim every row in result.heights {
+    every height in row { height == thickness }
+  }
+
+  Board { grid, heights: List.filled_by(grid.rows, _ => List.filled(grid.columns, thickness)) }
+}
+
+// Wood is cut down to the lowest that the tip gets above it, and below the bed there's none to cut.
+pub spec fn height_after(before: Int, stroke: Stroke, spot: Spot) -> Int {
+  if sweep.lowest_over(stroke, spot) is some(z) { min(before, max(z, 0)) } else { before }
+}
+
+// Cuts away the wood in the stroke's path, and returns what came off.
+pub fn Board.carve(edit self, stroke: Stroke) -> List<Shaving> {
+  claim @grid == old @grid
+
+  // No cell's height ever rises.
+  claim every row in 0..@grid.rows {
+    every column in 0..@grid.columns { @heights[row][column] <= (old @heights)[row][column] }
+  }
+
+  // Every cell under the cutter is cut, and no other.
+  claim every row in 0..@grid.rows {
+    every column in 0..@grid.columns {
+      @heights[row][column]
+        == height_after((old @heights)[row][column], stroke, @grid.center(column, row))
+    }
+  }
+
+  // The shavings are exactly what was taken from the wood that was left at this moment.
+  claim every shaving in result {
+    shaving.row < @grid.rows
+      and shaving.column < @grid.columns
+      and is_taken_from(shaving, (old @heights)[shaving.row], @heights[shaving.row])
+  }
+
+  claim every row in 0..@grid.rows {
+    every column in 0..@grid.columns {
+      @heights[row][column] == (old @heights)[row][column] or has_cell(result, column, row)
+    }
+  }
+
+  var shavings = List<Shaving>()
+  (first, end) = @grid.rows_between(
+    min(stroke.from.y, stroke.to.y) - stroke.radius,
+    max(stroke.from.y, stroke.to.y) + stroke.radius,
+  )
+  prove every row in 0..@grid.rows {
+    every column in 0..@grid.columns {
+      first <= row < end or not sweep.is_ever_under(stroke, @grid.center(column, row))
+    }
+  } by {
+    sweep.stays_near(stroke, @grid.center(column, row))
+  }
+
+  for row in first..end {
+    invariant every done in first..row {
+      every column in 0..@grid.columns {
+        @heights[done][column]
+          == height_after((old @heights)[done][column], stroke, @grid.center(column, done))
+      }
+    }
+
+    invariant every other in 0..@grid.rows {
+      first <= other < row or @heights[other] == (old @heights)[other]
+    }
+
+    carve_row(edit @heights[row], @grid, row, stroke, edit shavings)
+  }
+
+  shavings
+}
+
+spec fn is_taken_from(shaving: Shaving, before: [Height], after: [Height]) -> Bool {
+  shaving.column < before.size
+    and shaving.column < after.size
+    and shaving.before == before[shaving.column]
+    and shaving.after == after[shaving.column]
+    and shaving.after < shaving.before
+}
+
+spec fn has_cell(shavings: [Shaving], column: Int, row: Int) -> Bool {
+  any shaving in shavings { shaving.column == column and shaving.row == row }
+}
+
+fn carve_row(
+  edit heights: [Height],
+  grid: Grid,
+  row: Size,
+  stroke: Stroke,
+  edit shavings: List<Shaving>,
+) {
+  require row < grid.rows and heights.size == grid.columns
+  claim every column in 0..grid.columns {
+    heights[column] == height_after((old heights)[column], stroke, grid.center(column, row))
+  }
+
+  claim (old shavings).is_prefix_of(shavings)
+  claim every at in (old shavings).size..shavings.size {
+    shavings[at].row == row and is_taken_from(shavings[at], old heights, heights)
+  }
+
+  claim every column in 0..grid.columns {
+    heights[column] == (old heights)[column] or has_cell(shavings, column, row)
+  }
+
+  lowest = max(min(stroke.from.z, stroke.to.z), 0)
+  (left, right) = sweep.span(stroke, grid.center(0, row).y)
+  (first, end) = grid.columns_between(left, right)
+  for column in first..end {
+    invariant every done in first..column {
+      heights[done] == height_after((old heights)[done], stroke, grid.center(done, row))
+    }
+
+    invariant every other in 0..grid.columns {
+      first <= other < column or heights[other] == (old heights)[other]
+    }
+
+    invariant every at in (old shavings).size..shavings.size {
+      shavings[at].row == row
+        and shavings[at].column < column
+        and is_taken_from(shavings[at], old heights, heights)
+    }
+
+    before = heights[column]
+    if before <= lowest { continue }
+    z = sweep.lowest_over(stroke, grid.center(column, row)) else continue
+    if z >= before { continue }
+    after = Height(max(z, 0))
+    heights[column] = after
+    shavings.push(Shaving { column: u32(column), row: u32(row), before, after })
+  }
+}

@@ -1,0 +1,52 @@
+// How the board is divided into square cells. A cell stands for the wood at its center.
+import ./path { Area, Coordinate, max_length }
+import ./sweep { Spot }
+
+// This many cells take about 3 GB to check.
+pub const max_cells = 250_000_000
+
+pub type CellSize = Int where 1 <= it <= max_length
+pub type CellCount = Int where 1 <= it <= max_cells
+
+pub data Grid { columns: CellCount, rows: CellCount, cell_size: CellSize }
+  where columns * rows <= max_cells
+    and columns * cell_size <= max_length
+    and rows * cell_size <= max_length
+
+// The column or row whose center is here, along X or along Y.
+pub spec fn center_of(index: Int, cell_size: Int) -> Int { index * cell_size + cell_size / 2 }
+
+pub fn Grid.center(self, column: Int, row: Int) -> Spot {
+  require 0 <= column < @columns and 0 <= row < @rows
+  claim result.x == center_of(column, @cell_size) and result.y == center_of(row, @cell_size)
+
+  Spot { x: column * @cell_size + @cell_size / 2, y: row * @cell_size + @cell_size / 2 }
+}
+
+// The columns whose centers are from `low` to `high`, as the first one and the one after the last.
+pub fn Grid.columns_between(self, low: Int, high: Int) -> (Size, Size) {
+  indexes_between(low, high, @cell_size, @columns)
+}
+
+pub fn Grid.rows_between(self, low: Int, high: Int) -> (Size, Size) {
+  indexes_between(low, high, @cell_size, @rows)
+}
+
+fn indexes_between(low: Int, high: Int, cell_size: CellSize, count: CellCount) -> (Size, Size) {
+  claim result.0 <= result.1 <= count
+  claim every index in 0..count {
+    (result.0 <= index < result.1) == (low <= center_of(index, cell_size) <= high)
+  }
+
+  first = (low - cell_size / 2).ceil_div(cell_size).clamp(0, count)
+  end = ((high - cell_size / 2).floor_div(cell_size) + 1).clamp(first, count)
+  (first, end)
+}
+
+test "a range includes the centers at its ends, and stops at the board's edges" {
+  grid = Grid { columns: 10, rows: 4, cell_size: 100 }
+  expect grid.columns_between(150, 350) == (1, 4)
+  expect grid.columns_between(151, 349) == (2, 3)
+  expect grid.rows_between(-900, 900) == (0, 4)
+  expect grid.rows_between(351, 900) == (4, 4)
+}
