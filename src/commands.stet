@@ -3,7 +3,14 @@
 import ./units { Unit }
 import ./words { Unreadable, Word }
 
-pub type Motion = rapid | straight
+pub type Motion = rapid | straight | clockwise | counterclockwise
+
+// The two axes that an arc turns in, and the one that it may climb along, where X is 0 and Z is 2.
+pub table Plane | u: Size | v: Size | climb: Size {
+  xy | 0 | 1 | 2
+  zx | 2 | 0 | 1
+  yz | 1 | 2 | 0
+}
 
 // One line of a program. A setting is none if the line leaves it as it was.
 pub data Command {
@@ -11,6 +18,10 @@ pub data Command {
   unit: Unit? = none,
   is_relative: Bool? = none,
   axes: [F64?; 3] = [none; 3],  // X, Y and Z
+  plane: Plane? = none,
+  is_center_relative: Bool? = none,
+  center: [F64?; 3] = [none; 3],  // I, J and K
+  arc_radius: F64? = none,
   goes_home: Bool = false,
   tool: F64? = none,
   changes_tool: Bool = false,
@@ -30,6 +41,8 @@ pub fn parse(line: [u8]) -> Command {
       'G' => command.add_g_code(word)
       'M' => command.add_m_code(word)
       'X'..='Z' => command.axes[word.letter - 'X'] = word.value
+      'I'..='K' => command.center[word.letter - 'I'] = word.value
+      'R' => command.arc_radius = word.value
       'T' => command.tool = word.value
       'F' | 'S' | 'N' | 'O' => {}  // Speeds and labels don't change the path.
       'P' if has_g_code(line_words, 4.0) or has_g_code(line_words, 64.0) => {}
@@ -49,15 +62,24 @@ pub fn parse(line: [u8]) -> Command {
 
 pub fn Command.has_axes(self) -> Bool { @axes.any(axis => axis is not none) }
 
+pub fn Command.has_center(self) -> Bool { @center.any(axis => axis is not none) }
+
 fn Command.add_g_code(edit self, word: Word) {
   match "{word}" {
     "G0" => choose(edit @motion, :rapid, word)
     "G1" => choose(edit @motion, :straight, word)
+    "G2" => choose(edit @motion, :clockwise, word)
+    "G3" => choose(edit @motion, :counterclockwise, word)
+    "G17" => choose(edit @plane, :xy, word)
+    "G18" => choose(edit @plane, :zx, word)
+    "G19" => choose(edit @plane, :yz, word)
     "G20" => choose(edit @unit, :inch, word)
     "G21" => choose(edit @unit, :millimeter, word)
     "G28" => @goes_home = true
     "G90" => choose(edit @is_relative, false, word)
     "G91" => choose(edit @is_relative, true, word)
+    "G90.1" => choose(edit @is_center_relative, false, word)
+    "G91.1" => choose(edit @is_center_relative, true, word)
     // A pause, the usual offsets, and ways of setting the speed all leave the path as written.
     "G4" | "G40" | "G43" | "G49" | "G54" | "G61" | "G64" | "G80" | "G93" | "G94" => {}
     else => fail unsupported(word)

@@ -1,5 +1,6 @@
 // Follows a G-code program a line at a time, and turns it into strokes of the cutter.
-import ./commands { Command, Motion }
+import ./arcs { Arc, Flat }
+import ./commands { Command, Motion, Plane }
 import ./path { Coordinate, Point, Radius, Stroke }
 import ./units { Unit }
 import ./words { Unreadable }
@@ -18,6 +19,10 @@ pub data Move { line: Int, unit: Unit, is_rapid: Bool, strokes: List<Stroke> }
 // Positions are kept in nanometers, so that rounding doesn't build up over relative moves.
 type Position = [Int; 3]
 
+// Along an arc the cutter is taken to be this many microns wider on each side. That makes up for
+// the chords and their rounding, so that it passes over all that the true curve does.
+const arc_margin = 2
+
 pub type Reader {
   machine: Machine,
   position: Position,
@@ -25,6 +30,8 @@ pub type Reader {
   motion: Motion? = none,
   unit: Unit = :millimeter,
   is_relative: Bool = false,
+  plane: Plane = :xy,
+  is_center_relative: Bool = true,
   tool: F64? = none,
   has_fed: Bool = false,
   has_ended: Bool = false,
@@ -42,15 +49,74 @@ pub fn Reader.read(edit self, line: [u8]) -> Move? {
   @motion = command.motion else @motion
   @unit = command.unit else @unit
   @is_relative = command.is_relative else @is_relative
+  @plane = command.plane else @plane
+  @is_center_relative = command.is_center_relative else @is_center_relative
   @has_ended = command.ends_program
   @keep_one_tool(command)
 
+  is_arc = @motion is some(:clockwise | :counterclockwise) and not command.goes_home
+  has_arc_words = command.has_center() or command.arc_radius is not none
+  if has_arc_words and not is_arc { fail Unreadable { reason: "I, J, K and R need G2 or G3" } }
   if command.goes_home { return @go_home(command) }
-  if not command.has_axes() { return none }
+  if not command.has_axes() and not has_arc_words { return none }
+
   motion = @motion else fail Unreadable { reason: "a move needs G0, G1, G2 or G3 before it" }
   if motion != :rapid { @has_fed = true }
+  if is_arc {
+    stops = @arc_stops(command, is_clockwise: motion == :clockwise)
+    return @travel(stops, is_rapid: false, margin: arc_margin)
+  }
+
   target = @target(command)
   @travel([target], is_rapid: motion == :rapid)
+}
+
+// The ends of an arc's chords.
+fn Reader.arc_stops(self, command: Command, is_clockwise: Bool) -> List<Position> {
+  target = @target(command)
+  (from, to) = (@flatten(@position), @flatten(target))
+  center = if command.arc_radius is some(radius) {
+    if command.has_center() {
+      fail Unreadable { reason: "an arc can't have both R and a center" }
+    }
+
+    arcs.center_for(from, to, F64(@nanometers(radius)), is_clockwise)
+  } else {
+    @given_center(command)
+  }
+
+  var stops = List<Position>()
+  Arc { from, to, center, is_clockwise }.each_corner((corner, share) => {
+    var stop = @position
+    stop[@plane.u] = whole(corner.u)
+    stop[@plane.v] = whole(corner.v)
+    stop[@plane.climb] += whole(F64(target[@plane.climb] - @position[@plane.climb]) * share)
+    _ = point_of(stop)  // Refuse a vast circle here, before listing millions of its chords.
+    stops.push(stop)
+  })
+
+  stops + [target]
+}
+
+fn Reader.given_center(self, command: Command) -> Flat {
+  given = [@plane.u, @plane.v].count(axis => command.center[axis] is not none)
+  if given == 0 {
+    fail Unreadable { reason: "an arc needs R, or a center in its plane" }
+  }
+
+  if given == 1 and not @is_center_relative {
+    fail Unreadable { reason: "after G90.1, an arc needs both coordinates of its center" }
+  }
+
+  if command.center[@plane.climb] is some(offset) and offset != 0.0 {
+    fail Unreadable { reason: "the arc's center is outside its plane" }
+  }
+
+  @flatten(@locate(command.center, @is_center_relative))
+}
+
+fn Reader.flatten(self, position: Position) -> Flat {
+  Flat { u: F64(position[@plane.u]), v: F64(position[@plane.v]) }
 }
 
 // The checker knows one cutter's size, so it can't follow a change to another.
@@ -79,24 +145,30 @@ fn Reader.go_home(edit self, command: Command) -> Move {
   @travel([via, home], is_rapid: true)
 }
 
-fn Reader.target(self, command: Command) -> Position {
-  base = if @is_relative { @position } else { position_of(@machine.origin) }
-  var target = @position
-  for axis, value in command.axes {
-    if value is some(length) { target[axis] = base[axis] + @nanometers(length) }
+fn Reader.target(self, command: Command) -> Position { @locate(command.axes, @is_relative) }
+
+// An axis that has no word stays where it is.
+fn Reader.locate(self, axes: [F64?; 3], is_relative: Bool) -> Position {
+  base = if is_relative { @position } else { position_of(@machine.origin) }
+  var position = @position
+  for axis, value in axes {
+    if value is some(length) { position[axis] = base[axis] + @nanometers(length) }
   }
 
-  target
+  position
 }
 
-fn Reader.nanometers(self, length: F64) -> Int {
-  (length * F64(@unit.microns * 1000)).round().to_int() else panic("a word's value is limited")
+fn Reader.nanometers(self, length: F64) -> Int { whole(length * F64(@unit.microns * 1000)) }
+
+fn whole(nanometers: F64) -> Int {
+  nanometers.round().to_int() else panic("a word's value is limited")
 }
 
-fn Reader.travel(edit self, stops: [Position], is_rapid: Bool) -> Move {
+fn Reader.travel(edit self, stops: [Position], is_rapid: Bool, margin: Int = 0) -> Move {
+  radius = @machine.radius + margin
   var strokes = List<Stroke>()
   for stop in stops {
-    strokes.push(Stroke { from: point_of(@position), to: point_of(stop), radius: @machine.radius })
+    strokes.push(Stroke { from: point_of(@position), to: point_of(stop), radius })
     @position = stop
   }
 

@@ -1,3 +1,6 @@
+import math { tau }
+import ./sweep { Spot }
+
 const machine = Machine {
   origin: Point { x: 0, y: 0, z: 0 },
   start: Point { x: 0, y: 0, z: 5000 },
@@ -62,4 +65,72 @@ test "positions are measured from the origin, and lines are counted from 1" {
     and move.line == 2
     and move.strokes
       == [Stroke { from: machine.start, to: Point { x: 1100, y: 1200, z: 17_000 }, radius: 3000 }]
+}
+
+// The box around the last move, as its least X, Y and Z and its greatest, to a tenth of a
+// millimeter.
+fn extent(program: Str) -> Text {
+  moves = moves_of("G0 X10 Y0 Z0\n{program}") catch e { return e.reason }
+  points = moves[moves.size - 1].strokes.flat_map(stroke => [stroke.from, stroke.to].map(it => [
+    it.x,
+    it.y,
+    it.z,
+  ]))
+  sorted =
+    [0, 1, 2].map(axis => points.map(point => (point[axis] + 50).floor_div(100) * 100).sorted())
+  (sorted.map(it => it[0]) + sorted.map(it => it[it.size - 1]))
+    .map(n => Unit.millimeter.number(n))
+    .join(" ")
+}
+
+test extent {
+  "G3 X0 Y10 I-10"       => "0 0 0 10 10 0"
+  "G2 X0 Y10 I-10 J0 K0" => "-10 -10 0 10 10 0"
+  "G2 I-10"              => "-10 -10 0 10 10 0"
+  "G3 X10 Y0 Z-2 I-10"   => "-10 -10 -2 10 10 0"
+  "G91 G3 X-20 I-10"     => "-10 0 0 10 10 0"
+  "G90.1 G2 X-10 I0 J0"  => "-10 -10 0 10 0 0"
+  "G3 X0 Y10 R10"        => "0 0 0 10 10 0"
+  "G2 X0 Y10 R10"        => "0 0 0 10 10 0"
+  "G2 X0 Y10 R-10"       => "-10 -10 0 10 10 0"
+  "G3 X0 Y10 R-10"       => "0 0 0 20 20 0"
+  "G3 X-10 R9.99"        => "-10 0 0 10 10 0"
+  "G20 G2 I-1"           => "-40.8 -25.4 0 10 25.4 0"
+  "G18 G2 X-10 I-10"     => "-10 0 0 10 0 10"
+  "G19 G2 Y20 J10"       => "10 0 0 10 20 10"
+  "G2 X0 Y10"            => "an arc needs R, or a center in its plane"
+  "G2 X0 Y10 I0 J0"      => "the arc's center is at its start"
+  "G2 X0 Y11 I-10"       => "the arc's start and end aren't the same distance from its center"
+  "G2 X-10 R9"           => "R is too small to reach the arc's end"
+  "G2 R9"                => "a full circle needs I, J or K in place of R"
+  "G2 X0 R9 I1"          => "an arc can't have both R and a center"
+  "G2 I1 K1"             => "the arc's center is outside its plane"
+  "G90.1 G2 I1"          => "after G90.1, an arc needs both coordinates of its center"
+  "G1 X0 I1"             => "I, J, K and R need G2 or G3"
+  "G2 I1000000000"       => "the move goes more than 100 m from the board"
+}
+
+type ArcRadius = Int where 1 <= it <= 200_000
+type Degrees = Int where 1 <= it <= 359
+
+test "an arc's strokes pass over all that the true curve does, and little more" (
+  radius: ArcRadius,
+  degrees: Degrees,
+  thousandths: u16,
+) {
+  (size, turn) = (F64(radius) / 1000.0, tau * F64(degrees) / 360.0)
+  (x, y) = ((size * turn.cos()).to_fixed(6), (size * turn.sin()).to_fixed(6))
+  strokes = moves_of("G0 X{size}\nG3 X{x} Y{y} I-{size}")[1].strokes
+  angle = turn * F64(thousandths % 1001) / 1000.0
+  for side in [-1.0, 1.0] {
+    for reach in [2999.9, 3005.0] {
+      distance = F64(radius) + side * reach
+      spot = Spot { x: whole(distance * angle.cos()), y: whole(distance * angle.sin()) }
+      is_covered = strokes.any(stroke => sweep.covers(stroke, spot))
+      from_tip =
+        (F64(spot.x) - F64(radius) * angle.cos()).hypot(F64(spot.y) - F64(radius) * angle.sin())
+      if from_tip < 3000.0 { expect is_covered }
+      if reach > 3000.0 and distance > 0.0 { expect not is_covered }
+    }
+  }
 }
