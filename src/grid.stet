@@ -32,6 +32,11 @@ pub fn Grid.rows_between(self, low: Int, high: Int) -> (Size, Size) {
   indexes_between(low, high, @cell_size, @rows)
 }
 
+pub fn Grid.has_cells_in(self, area: Area) -> Bool {
+  (columns, rows) = (@columns_between(area.left, area.right), @rows_between(area.front, area.back))
+  columns.0 < columns.1 and rows.0 < rows.1
+}
+
 fn indexes_between(low: Int, high: Int, cell_size: CellSize, count: CellCount) -> (Size, Size) {
   claim result.0 <= result.1 <= count
   claim every index in 0..count {

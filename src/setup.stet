@@ -1,0 +1,182 @@
+// The board, the cutter and the clamps, read from the command line and checked.
+import cli
+import ./gcode { Machine }
+import ./grid { Grid, max_cells }
+import ./path { Area, Block, Point, Stroke }
+import ./units { Unit }
+
+// Carves a router's G-code through an imaginary board, and reports what would go wrong. Lengths are
+// in millimeters, or in inches if the value ends with "in". X and Y are measured from the board's
+// front left corner.
+pub data Options {
+  program: cli.File?,  // the G-code, or else standard input
+  board: Text,  // the board's length along X, width along Y and thickness
+  cutter: Text,  // the cutter's diameter
+  clamps: List<Text>,  // a clamp's front left corner, its size, and its height above the board
+  holds: List<Text>,  // an area that's held from below, by tape or a vacuum
+  max_bite: Text?,  // the deepest bite allowed (default: the cutter's diameter)
+  max_overcut: Text = "1",  // how far the cutter may go below the board
+  origin: Text = "0,0",  // where the program's X0 Y0 is
+  z_zero: ZZero = :top,  // whether Z0 is the board's top or the bed
+  start: Text?,  // where the cutter starts, in the program's coordinates (default: high over X0 Y0)
+  cell: Text?,  // the grid's cell size (default: 0.25, or an eighth of a finer cutter)
+}
+
+pub type ZZero = top | bed
+
+pub Options is cli.Cli {
+  program as "PROGRAM",
+  board as "--board LxWxT",
+  cutter as "--cutter DIAMETER",
+  clamps as "--clamp X,Y,LxWxH",
+  holds as "--hold X,Y,LxW",
+  max_bite as "--max-bite DEPTH",
+  max_overcut as "--max-overcut DEPTH",
+  origin as "--origin X,Y",
+  z_zero as "--z-zero",
+  start as "--start X,Y,Z",
+  cell as "--cell SIZE"
+}
+
+pub data Setup {
+  board: Block,
+  grid: Grid,
+  machine: Machine,
+  clamps: List<Block>,
+  held_areas: List<Area>,  // These include the areas under the clamps.
+  max_bite: Int,
+  max_overcut: Int,
+}
+
+pub data Invalid { reason: Text }
+
+// 20 m is longer than any board, and a sum of a few such lengths is still a Coordinate.
+const max_given = 20_000_000
+
+const default_cell_size = 250
+const home_clearance = 10_000
+
+pub fn from_options(options: Options) -> Setup {
+  size = lengths("--board", "LxWxT", options.board)
+  diameter = length("--cutter", options.cutter)
+  if size.any(side => side <= 0) {
+    fail Invalid { reason: "--board's sides must be more than 0" }
+  }
+
+  if diameter < 2 {
+    fail Invalid { reason: "--cutter must be at least 0.002 mm" }
+  }
+
+  board = Block { area: Area { left: 0, right: size[0], front: 0, back: size[1] }, top: size[2] }
+
+  var clamps = List<Block>(), held_areas = List<Area>()
+  for text in options.clamps {
+    numbers = lengths("--clamp", "X,Y,LxWxH", text)
+    clamps.push(Block { area: area_of("--clamp", numbers), top: board.top + numbers[4] })
+  }
+
+  for clamp in clamps { held_areas.push(clamp.area) }
+  for text in options.holds {
+    held_areas.push(area_of("--hold", lengths("--hold", "X,Y,LxW", text)))
+  }
+
+  grid = grid_of(options, board.area, diameter)
+  if not held_areas.any(area => grid.has_cells_in(area)) {
+    fail Invalid { reason: "nothing holds the board: give a --clamp or a --hold that's over it" }
+  }
+
+  Setup {
+    board,
+    grid,
+    machine: machine_of(options, board, clamps, diameter),
+    clamps,
+    held_areas,
+    max_bite: if options.max_bite is some(text) { length("--max-bite", text) } else { diameter },
+    max_overcut: length("--max-overcut", options.max_overcut),
+  }
+}
+
+fn grid_of(options: Options, board: Area, diameter: Int) -> Grid {
+  cell_size = if options.cell is some(text) {
+    length("--cell", text)
+  } else {
+    min(default_cell_size, diameter.ceil_div(8))
+  }
+
+  // With larger cells, a groove could pass between their centers and leave no trace.
+  if not (0 < cell_size <= diameter / 2) {
+    fail Invalid { reason: "--cell must be more than 0, and at most half the cutter's diameter" }
+  }
+
+  columns = (board.right - cell_size / 2).ceil_div(cell_size)
+  rows = (board.back - cell_size / 2).ceil_div(cell_size)
+  if columns < 1 or rows < 1 {
+    fail Invalid { reason: "the board is smaller than a cell: give a smaller --cell" }
+  }
+
+  if columns * rows > max_cells {
+    fail Invalid {
+      reason: "the board has more than {max_cells.with_commas()} cells: give a larger --cell",
+    }
+  }
+
+  Grid { columns, rows, cell_size }
+}
+
+fn machine_of(options: Options, board: Block, clamps: [Block], diameter: Int) -> Machine {
+  corner = lengths("--origin", "X,Y", options.origin)
+  origin = Point {
+    x: corner[0],
+    y: corner[1],
+    z: if options.z_zero == :top { board.top } else { 0 },
+  }
+
+  var home_z = board.top + home_clearance
+  for clamp in clamps { home_z = max(home_z, clamp.top + home_clearance) }
+
+  var start = Point { ..origin, z: home_z }
+  if options.start is some(text) {
+    given = lengths("--start", "X,Y,Z", text)
+    start = Point { x: origin.x + given[0], y: origin.y + given[1], z: origin.z + given[2] }
+  }
+
+  standing = Stroke { from: start, to: start, radius: diameter.ceil_div(2) }
+  if start.z < 0 or (clamps + [board]).any(block => standing.first_overlap(block) is not none) {
+    fail Invalid { reason: "--start puts the cutter inside the board, the bed or a clamp" }
+  }
+
+  Machine { origin, start, home_z, radius: standing.radius }
+}
+
+fn area_of(option: Str, numbers: [Int]) -> Area {
+  (x, y) = (numbers[0], numbers[1])
+  if numbers[2] <= 0 or numbers[3] <= 0 {
+    fail Invalid { reason: "{option}'s sides must be more than 0" }
+  }
+
+  Area { left: x, right: x + numbers[2], front: y, back: y + numbers[3] }
+}
+
+fn length(option: Str, text: Str) -> Int {
+  microns = lengths(option, "a length", text)[0]
+  if microns < 0 { fail Invalid { reason: "{option} can't be negative" } }
+  microns
+}
+
+const separators = ascii_set(",x")
+
+// Reads a value such as "10,20,30x40in", whose commas and x's have to match those in `shape`.
+fn lengths(option: Str, shape: Str, text: Str) -> List<Int> {
+  misfit = Invalid { reason: "{option} takes {shape}, not \"{text}\"" }
+  if text.bytes.filter(byte => separators.has(byte))
+      != shape.bytes.filter(byte => separators.has(byte)) {
+    fail misfit
+  }
+
+  unit = Unit.all.first_where(unit => text.ends_with(unit.symbol)) else Unit.millimeter
+  text.trim_suffix(unit.symbol).split_in(separators).map(part => {
+    number = part.to_float() else fail misfit
+    (number * F64(unit.microns)).round().to_int(-max_given, max_given)
+      else fail Invalid { reason: "{option} has a length of more than 20 m" }
+  })
+}

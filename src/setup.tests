@@ -1,0 +1,70 @@
+const usual = Options {
+  program: none,
+  board: "100x60x18",
+  cutter: "6",
+  clamps: ["-10,20,25x20x12"],
+  holds: [],
+  max_bite: none,
+  start: none,
+  cell: none,
+}
+
+test "the usual setup, with its defaults" {
+  clamp = Area { left: -10_000, right: 15_000, front: 20_000, back: 40_000 }
+  expect from_options(usual) == Setup {
+    board: Block { area: Area { left: 0, right: 100_000, front: 0, back: 60_000 }, top: 18_000 },
+    grid: Grid { columns: 400, rows: 240, cell_size: 250 },
+    machine: Machine {
+      origin: Point { x: 0, y: 0, z: 18_000 },
+      start: Point { x: 0, y: 0, z: 40_000 },
+      home_z: 40_000,
+      radius: 3000,
+    },
+    clamps: [Block { area: clamp, top: 30_000 }],
+    held_areas: [clamp],
+    max_bite: 6000,
+    max_overcut: 1000,
+  }
+}
+
+test "inches, another origin, and a start that's measured from it" {
+  setup = from_options(Options {
+    ..usual,
+    cutter: "0.125in",
+    origin: "2,1in",
+    z_zero: :bed,
+    start: "1,2,18mm",
+  })
+
+  expect setup.machine.radius == 1588
+  expect setup.machine.origin == Point { x: 50_800, y: 25_400, z: 0 }
+  expect setup.machine.start == Point { x: 51_800, y: 27_400, z: 18_000 }
+}
+
+test "a fine cutter gets finer cells, and every cell's center is on the board" {
+  expect from_options(Options { ..usual, cutter: "1" }).grid.cell_size == 125
+  expect from_options(Options { ..usual, board: "100.5x60.6x18", cell: "1" }).grid
+    == Grid { columns: 100, rows: 61, cell_size: 1000 }
+}
+
+fn refusal(options: Options) -> Text {
+  _ = from_options(options) catch e { return e.reason }
+  "accepted"
+}
+
+test "a setup that makes no sense is refused" {
+  expect refusal(Options { ..usual, board: "100x60" }) == `--board takes LxWxT, not "100x60"`
+  expect refusal(Options { ..usual, cutter: "six" }) == `--cutter takes a length, not "six"`
+  expect refusal(Options { ..usual, board: "100x60x0" }) == "--board's sides must be more than 0"
+  expect refusal(Options { ..usual, board: "20001x1x1" })
+    == "--board has a length of more than 20 m"
+  expect refusal(Options { ..usual, cutter: "0" }) == "--cutter must be at least 0.002 mm"
+  expect refusal(Options { ..usual, holds: ["0,0,-5x5"] }) == "--hold's sides must be more than 0"
+  expect refusal(Options { ..usual, max_bite: "-1" }) == "--max-bite can't be negative"
+  expect refusal(Options { ..usual, cell: each("0", "3.001") }).starts_with("--cell must be")
+  expect refusal(Options { ..usual, cell: "0.001" }).starts_with("the board has more than")
+  expect refusal(Options { ..usual, board: "0.1x60x18" }).starts_with("the board is smaller")
+  expect refusal(Options { ..usual, clamps: ["-10,20,10x20x12"] }).starts_with("nothing holds")
+  expect refusal(Options { ..usual, start: each("50,30,-1", "0,30,5", "-50,0,-19") })
+    .starts_with("--start puts")
+}
