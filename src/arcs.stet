@@ -21,7 +21,10 @@ fn Flat.length(self) -> F64 { @u.hypot(@v) }
 pub fn center_for(from: Flat, to: Flat, radius: F64, is_clockwise: Bool) -> Flat {
   chord = to.minus(from)
   half = chord.length() / 2.0
-  if half == 0.0 { fail Unreadable { reason: "a full circle needs I, J or K in place of R" } }
+  if half == 0.0 {
+    fail Unreadable { reason: "a full circle needs I, J or K in place of R" }
+  }
+
   if half > radius.abs() + max_mismatch {
     fail Unreadable { reason: "R is too small to reach the arc's end" }
   }
@@ -38,14 +41,18 @@ pub fn center_for(from: Flat, to: Flat, radius: F64, is_clockwise: Bool) -> Flat
 // 1. An arc that ends where it starts is a full circle.
 pub fn Arc.each_corner<E>(self, visit: fn(Flat, F64) fails E) {
   (start, end) = (@from.minus(@center), @to.minus(@center))
-  if start.length() == 0.0 { fail Unreadable { reason: "the arc's center is at its start" } }
+  if start.length() == 0.0 {
+    fail Unreadable { reason: "the arc's center is at its start" }
+  }
+
   growth = end.length() - start.length()
   if growth.abs() > max_mismatch {
     fail Unreadable { reason: "the arc's start and end aren't the same distance from its center" }
   }
 
   direction = if @is_clockwise { -1.0 } else { 1.0 }
-  var turn = direction * (start.u * end.v - start.v * end.u).atan2(start.u * end.u + start.v * end.v)
+  var turn =
+    direction * (start.u * end.v - start.v * end.u).atan2(start.u * end.u + start.v * end.v)
   if turn <= 0.0 { turn += tau }
 
   // A chord across an angle a strays by less than a² / 8 times the curve's greatest bend.

@@ -7,9 +7,9 @@ pub type Motion = rapid | straight | clockwise | counterclockwise
 
 // The two axes that an arc turns in, and the one that it may climb along, where X is 0 and Z is 2.
 pub table Plane | u: Size | v: Size | climb: Size {
-  xy | 0 | 1 | 2
-  zx | 2 | 0 | 1
-  yz | 1 | 2 | 0
+  xy            | 0       | 1       | 2
+  zx            | 2       | 0       | 1
+  yz            | 1       | 2       | 0
 }
 
 // One line of a program. A setting is none if the line leaves it as it was.
@@ -33,7 +33,10 @@ pub fn parse(line: [u8]) -> Command {
   var command = Command {}, letters = List<u8>()
   for word in line_words {
     if word.letter is not 'G' | 'M' {
-      if letters.has(word.letter) { fail Unreadable { reason: "{Char(word.letter)} is given twice" } }
+      if letters.has(word.letter) {
+        fail Unreadable { reason: "{Char(word.letter)} is given twice" }
+      }
+
       letters.push(word.letter)
     }
 
@@ -103,6 +106,8 @@ fn choose<T: Copy + Equal>(edit setting: T?, take choice: T, word: Word) {
   setting = choice
 }
 
-fn has_g_code(line_words: [Word], value: F64) -> Bool { line_words.has(Word { letter: 'G', value }) }
+fn has_g_code(line_words: [Word], value: F64) -> Bool {
+  line_words.has(Word { letter: 'G', value })
+}
 
 fn unsupported(word: Word) -> Unreadable { Unreadable { reason: "{word} isn't supported" } }
