@@ -4,7 +4,11 @@ import ./path { Point }
 import ./setup { Setup }
 import ./units { Unit }
 
-pub type Problem = clamp_strike(clamp: Size) | into_bed(depth: Int)
+pub type Problem =
+  | clamp_strike(clamp: Size)
+  | into_bed(depth: Int)
+  | fast_travel(depth: Int)
+  | excessive_bite(depth: Int)
 
 // `tip` is where the cutter is when the problem begins, and `unit` is the one that the line uses.
 pub data Finding { line: Int, unit: Unit, tip: Point, problem: Problem }
@@ -29,6 +33,8 @@ fn Finding.describe(self, setup: Setup) -> Text {
   at = "at X{unit.number(@tip.x - origin.x)} Y{unit.number(@tip.y - origin.y)} Z{unit.number(@tip.z - origin.z)}"
   match @problem {
     :clamp_strike(clamp) => "clamp strike {at}: the cutter hits clamp {clamp + 1}"
+    :fast_travel(depth) => "fast travel through wood {at}: up to {unit.length(depth)} deep"
+    :excessive_bite(depth) => "excessive bite {at}: up to {unit.length(depth)} deep, and the limit is {unit.length(setup.max_bite)}"
     :into_bed(depth) => "cut into the bed {at}: {unit.length(depth)} below the board, and the limit is {unit.length(setup.max_overcut)}"
   }
 }

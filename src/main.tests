@@ -91,3 +91,83 @@ test "positions are given in the program's own units, from its own zero" with sc
     "{shop} --origin 50,30 --z-zero bed",
   )
 }
+
+test "fast travel is fine in a groove, and not through wood" with scenarios {
+  expect_report("G0 X30 Y30\nZ0\nG1 Z-4\nX60\nG0 X30\nX80\nZ5", [
+    "line 6: fast travel through wood at X60.023 Y30 Z-4: up to 4 mm deep",
+    "1 problem in 7 moves.",
+  ])
+}
+
+test "fast travel counts the cutter's side, a plunge, and a slanting retreat" with scenarios {
+  expect_report("G0 X-10 Y-2.7\nZ-1\nX110\nZ5\nX50 Y30\nZ-0.001\nG1 Z-3\nG0 X70 Z5", [
+    "line 3: fast travel through wood at X-0.295 Y-2.7 Z-1: up to 1 mm deep",
+    "line 6: fast travel through wood at X50 Y30 Z0: up to 0.001 mm deep",
+    "line 8: fast travel through wood at X50.023 Y30 Z-2.991: up to 2.991 mm deep",
+    "3 problems in 8 moves.",
+  ])
+}
+
+test "a bite is judged against the wood that's left" with scenarios {
+  expect_report(
+    "G0 X30 Y30\nG1 Z-3\nX60\nZ-6\nX30\nZ-9\nX70",
+    [
+      "line 7: excessive bite at X60.023 Y30 Z-9: up to 9 mm deep, and the limit is 3 mm",
+      "1 problem in 7 moves.",
+    ],
+    "{shop} --max-bite 3",
+  )
+}
+
+test "a ramp is reported where it gets too deep, and so is a plunge" with scenarios {
+  expect_report(
+    "G0 X30 Y30 Z0\nG1 X80 Z-5\nG0 Z5\nY50\nG1 Z-3.01",
+    [
+      "line 2: excessive bite at X60 Y30 Z-3: up to 5 mm deep, and the limit is 3 mm",
+      "line 5: excessive bite at X80 Y50 Z-3: up to 3.01 mm deep, and the limit is 3 mm",
+      "2 problems in 5 moves.",
+    ],
+    "{shop} --max-bite 3",
+  )
+}
+
+test "the bed isn't wood, so it adds nothing to a bite" with scenarios {
+  expect_report("G0 X50 Y30\nG1 Z-4\nZ-11", ["No problems in 3 moves."])
+}
+
+test "tiny moves can't creep through deep wood" with scenarios {
+  with_tool(() => {
+    program = "G0 X104 Y30\nZ-9\nG91 G1\n" + "X-0.01\n".repeat(200)
+    expect run_command(shop, input: program).stdout.contains("excessive bite")
+  })
+}
+
+test "passes at the limit around one circle are safe, however each is split up" with scenarios {
+  var program = "G0 X80 Y30\n"
+  for pass in 1..=3 {
+    program += "G1 Z-{3 * pass}\n"
+    arcs = [1, 7, 11][pass - 1]
+    var (x, y) = (80.0, 30.0)
+    for arc in 1..=arcs {
+      angle = (360.0 * F64(arc) / F64(arcs)).to_radians()
+      (i, j) = (55.0 - x, 30.0 - y)
+      (x, y) = ((55.0 + 25.0 * angle.cos()).round_to(3), (30.0 + 25.0 * angle.sin()).round_to(3))
+      program += "G3 X{x} Y{y} I{i.to_fixed(3)} J{j.to_fixed(3)}\n"
+    }
+  }
+
+  expect_report(
+    program,
+    ["No problems in 23 moves."],
+    "--board 100x60x10 --cutter 6 --hold 0,0,9x9 --max-bite 3",
+  )
+}
+
+test "a helix is judged against the floor that its last turn left" with scenarios {
+  helix = "G0 X56 Y30 Z0\nG3 I-6 Z-3\nI-6 Z-6\nI-6 Z-9\nI-6"
+  expect_report(helix, ["No problems in 5 moves."], "{shop} --max-bite 3")
+  with_tool(() => {
+    expect run_command("{shop} --max-bite 2.9", input: helix).stdout
+      .starts_with("line 3: excessive bite")
+  })
+}

@@ -46,6 +46,11 @@ pub fn Stroke.at(self, step: Int) -> Point {
   }
 }
 
+// Where the tip is when this share of the stroke is done, from 0 to 1.
+pub fn Stroke.at_share(self, share: F64) -> Point {
+  @at((share * F64(@steps())).round().to_int(0, @steps()) else panic("a share is from 0 to 1"))
+}
+
 fn part_way(from: Coordinate, to: Coordinate, step: Int, steps: Int) -> Coordinate {
   require 0 <= step <= steps and 1 <= steps <= 2 * max_length
 

@@ -36,12 +36,13 @@ pub fn covers(stroke: Stroke, spot: Spot) -> Bool {
   }
 }
 
-// Whether the spot is within `width` of either side of the groove that the stroke makes.
+// Whether the spot is within `width` of the wall of the groove that the stroke makes. The wall
+// curves around behind the start, but doesn't include the face that the cutter is moving into.
 pub fn is_at_side(stroke: Stroke, spot: Spot, width: Int) -> Bool {
   require 0 <= width < stroke.radius
 
   offset = offset_of(stroke, spot)
-  if offset.length_squared == 0 {
+  if offset.along <= 0 {
     return not is_within(stroke.from, stroke.radius - width, spot)
   }
 
