@@ -32,6 +32,14 @@ pub fn Grid.rows_between(self, low: Int, high: Int) -> (Size, Size) {
   indexes_between(low, high, @cell_size, @rows)
 }
 
+// Cells are numbered row by row, from the front left.
+pub fn Grid.number_of(self, column: Int, row: Int) -> Int { row * @columns + column }
+
+pub fn Grid.area_of(self, cell: Size) -> Area {
+  (left, front) = (cell % @columns * @cell_size, cell / @columns * @cell_size)
+  Area { left, right: left + @cell_size, front, back: front + @cell_size }
+}
+
 pub fn Grid.has_cells_in(self, area: Area) -> Bool {
   (columns, rows) = (@columns_between(area.left, area.right), @rows_between(area.front, area.back))
   columns.0 < columns.1 and rows.0 < rows.1

@@ -18,6 +18,16 @@ pub data Area { left: Int, right: Int, front: Int, back: Int }
   where -2 * max_length <= left <= right <= 2 * max_length
     and -2 * max_length <= front <= back <= 2 * max_length
 
+// The smallest area that has both in it.
+pub fn Area.around(self, other: Area) -> Area {
+  Area {
+    left: min(@left, other.left),
+    right: max(@right, other.right),
+    front: min(@front, other.front),
+    back: max(@back, other.back),
+  }
+}
+
 // Something solid that stands on the bed.
 pub data Block { area: Area, top: Int }
 

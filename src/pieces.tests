@@ -1,0 +1,40 @@
+// In a picture, H is held wood, # is other wood, and a digit is the tick at which a cell is gone.
+fn pieces_in(rows: [Str]) -> List<Text> {
+  cells = rows.join("").into_bytes()
+  wood = Wood {
+    columns: rows[0].size,
+    gone_at: cells.map(cell => cell.to_digit(10).map(digit => Tick(digit)) else holding.forever),
+    is_held: cells.map(cell => cell == 'H'),
+  }
+
+  loose_pieces(wood, Grid { columns: wood.columns, rows: rows.size, cell_size: 1 }).map(piece => {
+    Area { left, right, front, back } = piece.bounds
+    "{if piece.is_speck { "speck" } else { "piece" }} {left}-{right} {front}-{back} at {piece.loose_at}"
+  })
+}
+
+test "a tab keeps a piece, and the cut that takes the tab frees it" {
+  expect pieces_in(["H1##", "####"]).is_empty()
+  expect pieces_in(["H1##", "#4##"]) == ["piece 2-4 0-2 at 4"]
+}
+
+test "one cut can free two pieces" {
+  expect pieces_in(["##1H1##", "##222##"]) == ["piece 0-2 0-2 at 2", "piece 5-7 0-2 at 2"]
+}
+
+test "a loose piece that's cut up, or cut away, is still one piece" {
+  expect pieces_in(["H1##5##", "#2##6##"]) == ["piece 2-7 0-2 at 2"]
+  expect pieces_in(["H134", "#256"]) == ["piece 2-4 0-2 at 2"]
+}
+
+test "pieces come in the order that they're freed" {
+  expect pieces_in(["##5H3##", "##5#3##"]) == ["piece 5-7 0-2 at 3", "piece 0-2 0-2 at 5"]
+}
+
+test "wood that goes as it loses its hold is never a piece" {
+  expect pieces_in(["H33", "#33"]).is_empty()
+}
+
+test "a strip one cell wide is a speck" {
+  expect pieces_in(["#1H1#", "#1#1#", "#1#1#"]) == ["speck 0-1 0-3 at 1", "speck 4-5 0-3 at 1"]
+}
