@@ -19,7 +19,7 @@ spec fn hits(stroke: Stroke, block: Block) -> Bool {
 pub fn clamp_strikes(move: Move, clamps: [Block]) -> List<Finding> {
   // A clamp is reported exactly when the cutter overlaps it somewhere along the move.
   claim every at, clamp in clamps {
-    result.any(finding => finding.problem == :clamp_strike(at))
+    result.any(finding => finding.kind == :clamp_strike(at))
       == move.strokes.any(stroke => hits(stroke, clamp))
   }
 

@@ -6,7 +6,7 @@ import cli
 import io
 import system
 import ./dry_run { DryRun }
-import ./findings { Report }
+import ./report { Report }
 import ./gcode
 import ./setup { Options, Setup }
 import ./words { Unreadable }
@@ -22,9 +22,9 @@ fn check(take input: io.Reader, job: Setup) -> Report {
   }
 
   // An empty file, or the wrong one, mustn't pass as a safe job.
-  report = run.finish()
-  if report.moves == 0 { fail NotChecked { reason: "the program has no moves" } }
-  report
+  outcome = run.finish()
+  if outcome.moves == 0 { fail NotChecked { reason: "the program has no moves" } }
+  outcome
 }
 
 fn stop(exit_code: u8, message: Str) -> u8 {
@@ -34,16 +34,16 @@ fn stop(exit_code: u8, message: Str) -> u8 {
 fn main() -> u8 {
   options = cli.read<Options>("dryrun") catch e { return cli.report(e) }
   job = setup.from_options(options) catch e { return stop(2, e.reason) }
-  report = check(io.reader_or_stdin(options.program?.path()), job) catch e {
+  outcome = check(io.reader_or_stdin(options.program?.path()), job) catch e {
     return match e {
       NotChecked(refusal) => stop(2, refusal.reason)
       io.Error(error) => stop(2, "{error}")
     }
   }
 
-  io.with_stdout(add => report.write(job, add)) catch e {
+  io.with_stdout(add => outcome.write(job, add)) catch e {
     return stop(3, "the report is incomplete: {e}")
   }
 
-  if report.problem_count() == 0 { 0 } else { 1 }
+  if outcome.problem_count() == 0 { 0 } else { 1 }
 }

@@ -171,3 +171,89 @@ test "a helix is judged against the floor that its last turn left" with scenario
       .starts_with("line 3: excessive bite")
   })
 }
+
+// These tests cut right through in one pass.
+const bold = "{shop} --max-bite 10"
+
+// Lines 1 to 6 cut around a piece, from X43 Y13 to X77 Y47.
+const outline = "G0 X40 Y10\nG1 Z-10\nX80\nY50\nX40\nY10\n"
+const pocket = "G0 Z5\nX90 Y30\nG1 Z-2\nG0 Z5\n"
+
+test "a piece that's freed before other work is a problem" with scenarios {
+  expect_report(
+    outline + pocket,
+    [
+      "line 6: piece cut loose at X40 Y16 Z-10: the wood from X43 Y13 to X77 Y47 is free while work goes on until line 9",
+      "1 problem in 10 moves.",
+    ],
+    bold,
+  )
+}
+
+test "a piece that's freed by the last cut only gets a note" with scenarios {
+  expect_report(
+    pocket + outline.replace("G0 X40", "X40") + "G1 Z5\nG0 X90",
+    [
+      "line 10: note at X40 Y16 Z-10: the last cut frees the wood from X43 Y13 to X77 Y47",
+      "No problems in 12 moves.",
+    ],
+    bold,
+  )
+}
+
+test "the last cut may run on for two widths, and no further" with scenarios {
+  with_tool(() => {
+    expect run_command(bold, input: outline + "X46").exit_code == 0
+    expect run_command(bold, input: outline + "X47").exit_code == 1
+    expect run_command(bold, input: outline + "Z1\nZ-1").exit_code == 1
+  })
+}
+
+test "a tab, a thin skin, tape or a clamp keeps a piece" with scenarios {
+  tabbed = outline.replace("X80\n", "X55\nZ-8\nX65\nZ-10\nX80\n")
+  expect_report(tabbed + pocket, ["No problems in 14 moves."], bold)
+  expect_report(outline.replace("Z-10", "Z-9.999") + pocket, ["No problems in 10 moves."], bold)
+  expect_report(outline + pocket, ["No problems in 10 moves."], "{bold} --hold 50,20,5x5")
+  expect_report(outline + pocket, ["No problems in 10 moves."], "{bold} --clamp 50,20,5x5x0")
+}
+
+test "a tab that's narrower than the cutter is cut away from its two sides" with scenarios {
+  with_tool(() => {
+    program = outline.replace("X80\n", "X55\nZ-8\nX58\nZ-10\nX80\n") + pocket
+    expect run_command(bold, input: program).stdout.contains("line 10: piece cut loose")
+  })
+}
+
+test "an offcut is loose, and so is the board when it's cut from its clamp" with scenarios {
+  expect_report(
+    "G0 X20 Y-5\nG1 Z-10\nY65\n" + pocket,
+    [
+      "line 3: piece cut loose at X20 Y57 Z-10: the wood from X23 Y0 to X100 Y60 is free while work goes on until line 6",
+      "1 problem in 7 moves.",
+    ],
+    bold,
+  )
+}
+
+test "tape holds nothing once the wood on it is cut away" with scenarios {
+  expect_report(
+    "G0 X50 Y30 Z0\nG1 Z-10\n" + pocket,
+    [
+      "line 2: piece cut loose at X50 Y30 Z-10: the wood from X0 Y0 to X100 Y60 is free while work goes on until line 5",
+      "1 problem in 6 moves.",
+    ],
+    "--board 100x60x10 --cutter 6 --max-bite 10 --hold 49,29,2x2",
+  )
+}
+
+test "specks share a note, and aren't a problem" with scenarios {
+  trim_two_edges = "G0 X96.5 Y65\nG1 Z-10\nY-5\nX105\nY3.5\nX-5\n"
+  expect_report(
+    trim_two_edges + "G0 Z5\nX50 Y30\nG1 Z-1",
+    [
+      "line 3: note at X96.5 Y3 Z-10: from here on, the job sheds 2 specks too thin for the grid to judge",
+      "No problems in 9 moves.",
+    ],
+    bold,
+  )
+}

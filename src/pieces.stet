@@ -3,16 +3,18 @@ import ./grid { Grid }
 import ./holding { Tick, Wood }
 import ./path { Area }
 
-// A piece as it is at the tick when it comes loose. A speck is nowhere two cells by two.
-pub data Piece { loose_at: Tick, bounds: Area, is_speck: Bool }
+// `bounds` is none for a speck, which is nowhere two cells by two.
+pub data Piece { loose_at: Tick, bounds: Area? }
 
-// Each piece is listed once, even if it's cut up later. The earliest comes first.
-pub fn loose_pieces(wood: Wood, grid: Grid) -> List<Piece> {
+// Each piece is listed once, even if it's cut up later. The earliest comes first. A piece is
+// measured at `end_of_line` of the tick that frees it, since the rest of that line still trims it.
+pub fn loose_pieces(wood: Wood, grid: Grid, end_of_line: fn(Tick) -> Tick) -> List<Piece> {
   until = holding.held_until(wood)
   var is_listed = List.filled(until.size, false), pieces = List<Piece>()
   for cell, tick in until {
     if not is_listed[cell] and is_freed_at(wood, until, cell, tick) {
-      pieces.push(gather(wood, grid, until, cell, edit is_listed))
+      bounds = gather(wood, grid, until, cell, end_of_line(tick), edit is_listed)
+      pieces.push(Piece { loose_at: tick, bounds })
     }
   }
 
@@ -25,21 +27,32 @@ fn is_freed_at(wood: Wood, until: [Tick], cell: Size, tick: Tick) -> Bool {
   until[cell] == tick and tick < wood.gone_at[cell]
 }
 
-fn gather(wood: Wood, grid: Grid, until: [Tick], first: Size, edit is_listed: [Bool]) -> Piece {
-  tick = until[first]
-  var bounds = grid.area_of(first), is_speck = true, waiting: List<u32> = [u32(first)]
+// Marks all of the piece that has the cell `first`, and returns its bounds at `measured_at`.
+fn gather(
+  wood: Wood,
+  grid: Grid,
+  until: [Tick],
+  first: Size,
+  measured_at: Tick,
+  edit is_listed: [Bool],
+) -> Area? {
+  var bounds: Area? = none, is_speck = true, waiting: List<u32> = [u32(first)]
   is_listed[first] = true
   while waiting.pop() is some(cell) {
-    bounds = bounds.around(grid.area_of(cell))
-    if is_speck and starts_square(wood, cell, tick) { is_speck = false }
+    if measured_at < wood.gone_at[cell] {
+      area = grid.area_of(cell)
+      bounds = area.around(bounds else area)
+      if is_speck and starts_square(wood, cell, measured_at) { is_speck = false }
+    }
+
     for next in holding.neighbors(wood, cell) {
-      if is_listed[next] or not is_freed_at(wood, until, next, tick) { continue }
+      if is_listed[next] or not is_freed_at(wood, until, next, until[first]) { continue }
       is_listed[next] = true
       waiting.push(u32(next))
     }
   }
 
-  Piece { loose_at: tick, bounds, is_speck }
+  if is_speck { none } else { bounds }
 }
 
 // Whether the three cells to the right of this one and behind it all have wood at this tick.

@@ -1,5 +1,5 @@
 // In a picture, H is held wood, # is other wood, and a digit is the tick at which a cell is gone.
-fn pieces_in(rows: [Str]) -> List<Text> {
+fn pieces_in(rows: [Str], run_on: Tick = 0) -> List<Text> {
   cells = rows.join("").into_bytes()
   wood = Wood {
     columns: rows[0].size,
@@ -7,9 +7,10 @@ fn pieces_in(rows: [Str]) -> List<Text> {
     is_held: cells.map(cell => cell == 'H'),
   }
 
-  loose_pieces(wood, Grid { columns: wood.columns, rows: rows.size, cell_size: 1 }).map(piece => {
-    Area { left, right, front, back } = piece.bounds
-    "{if piece.is_speck { "speck" } else { "piece" }} {left}-{right} {front}-{back} at {piece.loose_at}"
+  grid = Grid { columns: wood.columns, rows: rows.size, cell_size: 1 }
+  loose_pieces(wood, grid, tick => tick + run_on).map(piece => {
+    Area { left, right, front, back } = piece.bounds else return "speck at {piece.loose_at}"
+    "piece {left}-{right} {front}-{back} at {piece.loose_at}"
   })
 }
 
@@ -36,5 +37,10 @@ test "wood that goes as it loses its hold is never a piece" {
 }
 
 test "a strip one cell wide is a speck" {
-  expect pieces_in(["#1H1#", "#1#1#", "#1#1#"]) == ["speck 0-1 0-3 at 1", "speck 4-5 0-3 at 1"]
+  expect pieces_in(["#1H1#", "#1#1#", "#1#1#"]) == ["speck at 1", "speck at 1"]
+}
+
+test "a piece is measured once the line that frees it has ended" {
+  expect pieces_in(["H13##", "#24##"], run_on: 2) == ["piece 3-5 0-2 at 2"]
+  expect pieces_in(["H134", "#234"], run_on: 2) == ["speck at 2"]
 }

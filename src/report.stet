@@ -1,0 +1,52 @@
+// How a dry run's findings are worded.
+import ./findings { Finding }
+import ./path { Area }
+import ./setup { Setup }
+
+pub data Report { findings: List<Finding>, moves: Int }
+
+pub fn Report.problem_count(self) -> Int { @findings.count(finding => finding.is_problem()) }
+
+pub fn Report.write<E>(self, setup: Setup, add: fn([u8]) fails E) {
+  // A job can shed hundreds of specks, so they share one note.
+  specks = @findings.count(finding => finding.kind == :loose_speck)
+  var has_noted_specks = false
+  for finding in @findings {
+    if finding.kind == :loose_speck and replace(edit has_noted_specks, true) { continue }
+    add("line {finding.line}: {describe(finding, setup, specks)}\n")
+  }
+
+  count = @problem_count()
+  problems = if count == 0 { "No problems" } else { count.with_noun("problem", "problems") }
+  add("{problems} in {@moves.with_noun("move", "moves")}.\n")
+}
+
+fn describe(finding: Finding, setup: Setup, specks: Int) -> Text {
+  unit = finding.unit
+  height = unit.number(finding.tip.z - setup.machine.origin.z)
+  at = "at {place(finding, setup, finding.tip.x, finding.tip.y)} Z{height}"
+  match finding.kind {
+    :clamp_strike(clamp) => "clamp strike {at}: the cutter hits clamp {clamp + 1}"
+    :into_bed(depth) => "cut into the bed {at}: {unit.length(depth)} below the board, "
+      + "and the limit is {unit.length(setup.max_overcut)}"
+    :fast_travel(depth) => "fast travel through wood {at}: up to {unit.length(depth)} deep"
+    :excessive_bite(depth) => "excessive bite {at}: up to {unit.length(depth)} deep, "
+      + "and the limit is {unit.length(setup.max_bite)}"
+    :loose_too_early(bounds, last_line) => "piece cut loose {at}: {extent(finding, setup, bounds)} "
+      + "is free while work goes on until line {last_line}"
+    :loose_at_end(bounds) => "note {at}: the last cut frees {extent(finding, setup, bounds)}"
+    :loose_speck => "note {at}: from here on, the job sheds {specks.with_noun("speck", "specks")} "
+      + "too thin for the grid to judge"
+  }
+}
+
+fn extent(finding: Finding, setup: Setup, bounds: Area) -> Text {
+  first = place(finding, setup, bounds.left, bounds.front)
+  "the wood from {first} to {place(finding, setup, bounds.right, bounds.back)}"
+}
+
+// A place on the board, as the finding's line would write it.
+fn place(finding: Finding, setup: Setup, x: Int, y: Int) -> Text {
+  origin = setup.machine.origin
+  "X{finding.unit.number(x - origin.x)} Y{finding.unit.number(y - origin.y)}"
+}
