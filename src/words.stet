@@ -20,6 +20,11 @@ pub fn split(line: [u8]) -> List<Word> {
   var words = List<Word>(), rest = line.trim()
   if rest == "%".bytes { return words }  // This marks the start or the end of a tape.
 
+  // Some machines end a line at a lone CR, so a comment here could hide moves that they'd make.
+  if rest.has('\r') {
+    fail Unreadable { reason: "lines must end with LF or CR LF" }
+  }
+
   while rest.first() is some(first) and first != ';' {
     if first == '(' {
       (_, some(after)) = rest.cut(')') else fail Unreadable { reason: "a comment isn't closed" }

@@ -11,6 +11,7 @@ test reading {
   ""                        => ""
   "X1e3"                    => "X1 E3"
   "G1 (oops"                => "a comment isn't closed"
+  "X1 ; down\rZ-50"         => "lines must end with LF or CR LF"
   "G1 X"                    => "X needs a number after it"
   "X1.2.3"                  => "X needs a number after it"
   "X1 0"                    => "unexpected character 0"
