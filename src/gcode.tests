@@ -32,7 +32,7 @@ test route {
   "G0 X1\nY2\nG1 Z-3 F100\nX4"    => "fast 1,0,5; fast 1,2,5; 1,2,-3; 4,2,-3"
   "G1 X1\nG91 X1 Z-1\nX1\nG90 X1" => "1,0,5; 2,0,4; 3,0,4; 1,0,4"
   "X1 G1 G20\nG21 Y1"             => "25.4,0,5; 25.4,1,5"
-  "%\nO1\nG54 G40 G49 G80 G94\nT1 M6\nG43 H1\nS9000 M3\nG4 P2\nG64 P0.01" => ""
+  "%\nO1\nG54 G40 G49 G80 G94\nT1 M6\nG43 H1\nS9000 M3\nG4 P2\nG64 P0.01 Q0.01" => ""
   "G1 X1 M30\nX2\nnot read"       => "1,0,5"
   "G1 X9\nG28 G91 Z0\nG28 X0 Y0"  => "9,0,5; fast 9,0,5; fast 9,0,30; fast 9,0,30; fast 0,0,30"
   "G1 X9 Z40\nG28"                => "9,0,40; fast 9,0,40; fast 0,0,40"
@@ -84,30 +84,31 @@ fn extent(program: Str) -> Text {
 }
 
 test extent {
-  "G3 X0 Y10 I-10"       => "0 0 0 10 10 0"
-  "G2 X0 Y10 I-10 J0 K0" => "-10 -10 0 10 10 0"
-  "G2 I-10"              => "-10 -10 0 10 10 0"
-  "G3 X10 Y0 Z-2 I-10"   => "-10 -10 -2 10 10 0"
-  "G91 G3 X-20 I-10"     => "-10 0 0 10 10 0"
-  "G90.1 G2 X-10 I0 J0"  => "-10 -10 0 10 0 0"
-  "G3 X0 Y10 R10"        => "0 0 0 10 10 0"
-  "G2 X0 Y10 R10"        => "0 0 0 10 10 0"
-  "G2 X0 Y10 R-10"       => "-10 -10 0 10 10 0"
-  "G3 X0 Y10 R-10"       => "0 0 0 20 20 0"
-  "G3 X-10 R9.99"        => "-10 0 0 10 10 0"
-  "G20 G2 I-1"           => "-40.8 -25.4 0 10 25.4 0"
-  "G18 G2 X-10 I-10"     => "-10 0 0 10 0 10"
-  "G19 G2 Y20 J10"       => "10 0 0 10 20 10"
-  "G2 X0 Y10"            => "an arc needs R, or a center in its plane"
-  "G2 X0 Y10 I0 J0"      => "the arc's center is at its start"
-  "G2 X0 Y11 I-10"       => "the arc's start and end aren't the same distance from its center"
-  "G2 X-10 R9"           => "R is too small to reach the arc's end"
-  "G2 R9"                => "a full circle needs I, J or K in place of R"
-  "G2 X0 R9 I1"          => "an arc can't have both R and a center"
-  "G2 I1 K1"             => "the arc's center is outside its plane"
-  "G90.1 G2 I1"          => "after G90.1, an arc needs both coordinates of its center"
-  "G1 X0 I1"             => "I, J, K and R need G2 or G3"
-  "G2 I1000000000"       => "the move goes more than 100 m from the board"
+  "G3 X0 Y10 I-10"                      => "0 0 0 10 10 0"
+  "G2 X0 Y10 I-10 J0 K0"                => "-10 -10 0 10 10 0"
+  "G2 I-10"                             => "-10 -10 0 10 10 0"
+  "G3 X10 Y0 Z-2 I-10"                  => "-10 -10 -2 10 10 0"
+  "G91 G3 X-20 I-10"                    => "-10 0 0 10 10 0"
+  "G90.1 G2 X-10 I0 J0"                 => "-10 -10 0 10 0 0"
+  "G3 X0 Y10 R10"                       => "0 0 0 10 10 0"
+  "G2 X0 Y10 R10"                       => "0 0 0 10 10 0"
+  "G2 X0 Y10 R-10"                      => "-10 -10 0 10 10 0"
+  "G3 X0 Y10 R-10"                      => "0 0 0 20 20 0"
+  "G3 X-10 R9.99"                       => "-10 0 0 10 10 0"
+  "G20 G2 I-1"                          => "-40.8 -25.4 0 10 25.4 0"
+  "G18 G90.1\nG17 G91.1 G3 X0 Y10 I-10" => "0 0 0 10 10 0"
+  "G18 G2 X-10 I-10"                    => "-10 0 0 10 0 10"
+  "G19 G2 Y20 J10"                      => "10 0 0 10 20 10"
+  "G2 X0 Y10"                           => "an arc needs R, or a center in its plane"
+  "G2 X0 Y10 I0 J0"                     => "the arc's center is at its start"
+  "G2 X0 Y11 I-10"                      => "the arc's start and end aren't the same distance from its center"
+  "G2 X-10 R9"                          => "R is too small to reach the arc's end"
+  "G2 R9"                               => "a full circle needs I, J or K in place of R"
+  "G2 X0 R9 I1"                         => "an arc can't have both R and a center"
+  "G2 I1 K1"                            => "the arc's center is outside its plane"
+  "G90.1 G2 I1"                         => "after G90.1, an arc needs both coordinates of its center"
+  "G1 X0 I1"                            => "I, J, K and R need G2 or G3"
+  "G2 I1000000000"                      => "the move goes more than 100 m from the board"
 }
 
 type ArcRadius = Int where 1 <= it <= 200_000

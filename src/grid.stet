@@ -2,7 +2,7 @@
 import ./path { Area, Coordinate, max_length }
 import ./sweep { Spot }
 
-// This many cells take about 3 GB to check.
+// This many cells take about 4 GB to check.
 pub const max_cells = 250_000_000
 
 pub type CellSize = Int where 1 <= it <= max_length

@@ -257,3 +257,28 @@ test "specks share a note, and aren't a problem" with scenarios {
     bold,
   )
 }
+
+test "a ramp only cuts through where it reaches the bed" with scenarios {
+  ramp = "G0 X50 Y-5\nG1 Z-9\nY65 Z-11\n"
+  expect_report(ramp + pocket, ["No problems in 7 moves."], bold)
+  with_tool(() => {
+    report = run_command(bold, input: ramp + "Z-10\nY-5\n" + pocket).stdout
+    expect report.starts_with(
+      "line 5: piece cut loose at X50 Y3 Z-10: the wood from X53 Y0 to X100 Y60"
+    )
+  })
+}
+
+test "a job with more moments than can be counted is refused" with scenarios {
+  // Each pass takes the next row of one-micron cells, on a journey of 198 m.
+  passes = List.filled_by(
+    30,
+    row => "Y0.{row.zero_pad(3)}\nX{if row % 2 == 0 { 99000 } else { -99000 }}\n",
+  )
+  with_tool(() => {
+    expect run_command(
+      "--board 0.1x0.1x1 --cutter 0.002 --hold 0,0,1x1",
+      input: "G0 X-99000\nG1 Z-1\n" + passes.join(""),
+    ) == refused("line 46: the program is too long for such small cells: give a larger --cell")
+  })
+}
