@@ -3,12 +3,15 @@
 ## Open questions about the spec
 - **When does work "continue" after a piece comes loose?** An outline frees its piece a little before
   it ends, so the freeing line may finish, and later lines may run on until the cutter is two of its
-  widths past that moment. Any other move in the board, apart from a lift, is more work, even if it
-  only follows an old groove. A piece that's freed at the very end gets a note, and isn't a problem.
+  widths past that moment. Any other move within the board's outline and below its top, apart from a
+  lift, is more work, even if it only follows an old groove. So is coming back down into the board.
+  A piece that's freed at the very end gets a note, and isn't a problem.
 - **Is a speck a piece?** A grid breaks a sharp tip into specks that real wood wouldn't shed. So loose
-  wood that's nowhere two cells by two is counted in a note, and isn't a problem.
-- **Is a plunge a bite?** Yes: a bite is the height of wood that one move takes off a cell. So a deep
-  hole passes if it's drilled in pecks, and a full-depth finishing pass doesn't.
+  wood that's nowhere two cells by two, once the line that frees it has ended, is counted in a note,
+  and isn't a problem.
+- **Is a plunge a bite?** Yes: a bite is the height of wood that one straight move, or one chord of an
+  arc, takes off a cell. So a deep hole passes if it's drilled in pecks or by a very tight helix, and
+  a full-depth finishing pass doesn't.
 - **Where does the cutter start?** A program doesn't say. Unless `--start` does, it's over X0 Y0, 10 mm
   above the board and the tallest clamp.
 
@@ -19,3 +22,24 @@
 4. My bites and fast moves are judged against the wood that's left at that moment.
 5. A piece is loose exactly when no remaining wood connects it to a held area.
 6. A program that the checker can't follow is never called safe.
+
+## Other rules
+- Lengths are rounded to 0.001 mm. Only touching a clamp, or the wood, isn't a collision.
+- Along an arc the cutter counts as 0.002 mm wider on each side, to make up for the chords.
+- An arc's ends may miss its circle by 0.05 mm. One that ends where it starts is a full circle.
+- A bite may be 0.005 mm over the limit, and a sliver of up to 0.025 mm off a groove's wall (a
+  twentieth of a finer cutter) isn't a bite. Fast travel gets neither allowance.
+- The bed isn't wood, so it adds nothing to a bite.
+- A faulty move still takes its wood, and a loose piece stays where it is. Cutting a loose piece in
+  two isn't reported again.
+- A line gets one report for each kind of fault, each clamp and each piece. A lift gets none.
+- Clamps are numbered from 1, in the order given. One that's beside the board holds nothing, so add a
+  `--hold` for the edge that it grips. A clamp's height may be 0 or less, as for a sunk screw.
+- Cells that only meet at a corner aren't connected.
+- A program is in millimeters, absolute, and in the XY plane until it says otherwise. A finding is
+  given in the units of its line, from the program's zero.
+- G28's home is over the start, at least 10 mm above the board and the tallest clamp.
+- Nothing after M2 or M30 is read.
+- A program with no moves is refused. So is a refused line's whole program: no findings are printed.
+- A length in an option is at most 20 m, a move stays within 100 m of the board's corner, and the grid
+  has at most 250 million cells, each at most half as wide as the cutter.
