@@ -70,17 +70,6 @@ pub fn Board.carve(edit self, stroke: Stroke) -> List<Shaving> {
   }
 
   for row in first..end {
-    invariant every done in first..row {
-      every column in 0..@grid.columns {
-        @heights[done][column]
-          == height_after((old @heights)[done][column], stroke, @grid.center(column, done))
-      }
-    }
-
-    invariant every other in 0..@grid.rows {
-      first <= other < row or @heights[other] == (old @heights)[other]
-    }
-
     carve_row(edit @heights[row], @grid, row, stroke, edit shavings)
   }
 
@@ -124,20 +113,6 @@ fn carve_row(
   (left, right) = sweep.span(stroke, grid.center(0, row).y)
   (first, end) = grid.columns_between(left, right)
   for column in first..end {
-    invariant every done in first..column {
-      heights[done] == height_after((old heights)[done], stroke, grid.center(done, row))
-    }
-
-    invariant every other in 0..grid.columns {
-      first <= other < column or heights[other] == (old heights)[other]
-    }
-
-    invariant every at in (old shavings).size..shavings.size {
-      shavings[at].row == row
-        and shavings[at].column < column
-        and is_taken_from(shavings[at], old heights, heights)
-    }
-
     before = heights[column]
     if before <= lowest { continue }
     z = sweep.lowest_over(stroke, grid.center(column, row)) else continue

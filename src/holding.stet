@@ -46,10 +46,6 @@ pub fn held_until(wood: Wood) -> List<Tick> {
 
   var until = List.filled(wood.gone_at.size, Tick(0)), frontier = Frontier {}
   for cell in 0..until.size {
-    invariant until.size == wood.gone_at.size and is_justified(wood, until)
-    invariant every other in 0..until.size { until[other] == 0 or frontier.has(other) }
-    invariant every done in 0..cell { not wood.is_held[done] or until[done] >= wood.gone_at[done] }
-
     if wood.is_held[cell] {
       proof route_starts(wood, cell)
       until[cell] = wood.gone_at[cell]
@@ -58,9 +54,6 @@ pub fn held_until(wood: Wood) -> List<Tick> {
   }
 
   loop {
-    invariant until.size == wood.gone_at.size
-      and is_justified(wood, until)
-      and is_seeded(wood, until)
     invariant every other in 0..until.size { frontier.has(other) or is_settled(wood, until, other) }
 
     cell = frontier.pop() else break

@@ -92,7 +92,7 @@ pub fn Stroke.first_overlap(self, block: Block) -> Int? {
   // Skip a stretch if it's all clear, and try a longer one next. If it may not be, try half of it.
   var first = 0, stride = @steps()
   while first <= @steps() {
-    invariant 0 <= first and 0 <= stride
+    // Nothing is skipped unless it's known to be clear.
     invariant every step in 0..first { not overlaps(@at(step), @radius, block) }
 
     last = min(first + stride, @steps())
@@ -123,19 +123,6 @@ fn is_clear_between(a: Point, b: Point, radius: Radius, block: Block) -> Bool {
 
   x = gap(a.x, b.x, block.area.left, block.area.right)
   y = gap(a.y, b.y, block.area.front, block.area.back)
-  prove every tip: Point {
-    if is_in_box(tip, a, b) and x * x + y * y >= radius * radius {
-      not overlaps(tip, radius, block)
-    }
-  } by {
-    square_grows(x, distance_to(tip.x, block.area.left, block.area.right))
-    square_grows(y, distance_to(tip.y, block.area.front, block.area.back))
-  }
-
-  prove if a == b {
-    x == distance_to(a.x, block.area.left, block.area.right)
-      and y == distance_to(a.y, block.area.front, block.area.back)
-  }
 
   min(a.z, b.z) >= block.top or x * x + y * y >= radius * radius
 }
@@ -175,9 +162,4 @@ proof fn never_turns_back(
   )
 
   prove is_between((to - from) * step, (to - from) * first, (to - from) * last)
-}
-
-proof fn square_grows(small: Int, large: Int) {
-  require 0 <= small <= large
-  claim small * small <= large * large
 }

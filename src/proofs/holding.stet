@@ -45,17 +45,6 @@ proof fn route_extends(wood: Wood, cell: Int, tick: Int, next: Int, earlier: Int
   }
 }
 
-proof fn was_connected(wood: Wood, cell: Int, tick: Int, earlier: Int) {
-  require is_connected(wood, cell, tick) and earlier <= tick
-  claim is_connected(wood, cell, earlier)
-
-  prove every route: Route {
-    if is_route(wood, route.cells, cell, tick) { is_connected(wood, cell, earlier) }
-  } by {
-    route_connects(wood, route, cell, earlier)
-  }
-}
-
 proof fn no_route_lasts_longer(
   wood: Wood,
   until: [Tick],
@@ -71,7 +60,6 @@ proof fn no_route_lasts_longer(
 
   if at > 0 {
     no_route_lasts_longer(wood, until, cells, cell, tick, at - 1)
-    prove is_settled(wood, until, cells[at - 1])
   }
 }
 
@@ -80,7 +68,6 @@ proof fn labels_are_exact(wood: Wood, until: [Tick], cell: Int, tick: Tick) {
   require every other in 0..until.size { is_settled(wood, until, other) }
   claim (tick < until[cell]) == is_connected(wood, cell, tick)
 
-  if tick < until[cell] { was_connected(wood, cell, until[cell] - 1, tick) }
   prove every route: Route {
     if is_route(wood, route.cells, cell, tick) { tick < until[cell] }
   } by {

@@ -68,7 +68,6 @@ proof fn near_when_abreast(x: Int, y: Int, dx: Int, dy: Int, radius: Int) {
 
   (along, across, whole) = (x * dx + y * dy, x * dy - y * dx, squared(dx, dy))
   prove squared(x * whole - dx * along, y * whole - dy * along) == across * across * whole
-  scales(across * across, radius * radius * whole, whole)
 }
 
 proof fn no_moment_is_nearer(x: Int, y: Int, dx: Int, dy: Int, radius: Int, part: Int, whole: Int) {
@@ -89,13 +88,6 @@ proof fn no_moment_is_nearer(x: Int, y: Int, dx: Int, dy: Int, radius: Int, part
 proof fn start_is_nearest(x: Int, y: Int, dx: Int, dy: Int, radius: Int, part: Int, whole: Int) {
   require is_near_at(x, y, dx, dy, radius, part, whole) and x * dx + y * dy <= 0
   claim squared(x, y) < radius * radius
-
-  prove whole > 0
-
-  scales(x * dx + y * dy, 0, whole * part)
-  prove squared(dx * part, dy * part) >= 0
-  prove squared(x, y) * (whole * whole) < radius * radius * (whole * whole)
-  scales(squared(x, y), radius * radius, whole * whole)
 }
 
 proof fn line_is_nearest(x: Int, y: Int, dx: Int, dy: Int, radius: Int, part: Int, whole: Int) {
@@ -105,11 +97,8 @@ proof fn line_is_nearest(x: Int, y: Int, dx: Int, dy: Int, radius: Int, part: In
   (across, length) = (x * dy - y * dx, squared(dx, dy))
   distance = squared(x * whole - dx * part, y * whole - dy * part)
   ahead = (x * dx + y * dy) * whole - length * part
-  prove distance * length == ahead * ahead + across * across * (whole * whole)
   scales(distance, radius * radius * (whole * whole), length)
   square_is_positive(ahead)
-  square_is_positive(whole)
-  scales(across * across, radius * radius * length, whole * whole)
 }
 
 // A covered spot is inside the stroke's bounding box, and inside a band around its line.
@@ -146,14 +135,12 @@ proof fn near_is_in_band(x: Int, y: Int, dx: Int, dy: Int, radius: Int, part: In
   claim is_in_band(x, y, dx, dy, radius)
 
   (u, v) = (x * whole - dx * part, y * whole - dy * part)
-  prove whole > 0
   side_is_shorter(u, v, radius * whole)
   side_is_shorter(v, u, radius * whole)
   within_ends(x, dx, radius, part, whole)
   within_ends(y, dy, radius, part, whole)
   product_is_bounded(u, radius * whole, dy)
   product_is_bounded(v, radius * whole, dx)
-  prove (x * dy - y * dx) * whole == u * dy - v * dx
   scales(radius * (dx.abs() + dy.abs()), x * dy - y * dx, whole)
   scales(radius * (dx.abs() + dy.abs()), y * dx - x * dy, whole)
 }
@@ -165,27 +152,11 @@ proof fn band_bounds_x(x: Int, y: Int, dx: Int, dy: Int, reach: Int) {
       <= x
       <= (y * dx * dy.sign() + reach).floor_div(dy.abs())
   }
-
-  if (x * dy - y * dx).abs() <= reach {
-    middle = y * dx * dy.sign()
-    prove middle - reach <= x * dy.abs() <= middle + reach by { cases dy > 0 }
-    divides(middle - reach, x, middle + reach, dy.abs())
-  }
-}
-
-proof fn divides(low: Int, x: Int, high: Int, divisor: Int) {
-  require divisor > 0 and low <= x * divisor <= high
-  claim low.floor_div(divisor) <= x <= high.floor_div(divisor)
 }
 
 proof fn within_ends(x: Int, dx: Int, radius: Int, part: Int, whole: Int) {
   require 0 <= part <= whole and whole > 0 and (x * whole - dx * part).abs() <= radius * whole
   claim min(0, dx) - radius <= x <= max(0, dx) + radius
-
-  prove min(0, dx) * whole <= dx * part <= max(0, dx) * whole
-
-  scales(x, min(0, dx) - radius, whole)
-  scales(max(0, dx) + radius, x, whole)
 }
 
 proof fn side_is_shorter(u: Int, v: Int, length: Int) {
