@@ -131,6 +131,37 @@ test "a ramp is reported where it gets too deep, and so is a plunge" with scenar
   )
 }
 
+test "an arc is reported where it first takes too much, with its deepest bite" with scenarios {
+  // Half a turn of a helix sinks from 2 mm to 8 mm, so its later chords are the deeper ones.
+  expect_report(
+    "G0 X30 Y30\nG1 Z-2\nG2 X70 Z-8 I20",
+    [
+      "line 3: excessive bite at X32.682 Y40.003 Z-3.001: up to 8 mm deep, and the limit is 3 mm",
+      "1 problem in 3 moves.",
+    ],
+    "{shop} --max-bite 3",
+  )
+}
+
+test "a bite may be 0.005 mm over the limit, and no more" with scenarios {
+  expect_report("G0 X50 Y30\nG1 Z-6.005", ["No problems in 2 moves."])
+  expect_report("G0 X50 Y30\nG1 Z-6.006", [
+    "line 2: excessive bite at X50 Y30 Z-6: up to 6.006 mm deep, and the limit is 6 mm",
+    "1 problem in 2 moves.",
+  ])
+}
+
+test "a sliver of up to 0.025 mm isn't a bite, unless it's taken at speed" with scenarios {
+  // The first row of cells has its centers at Y0.25.
+  expect_report("G0 X-10 Y-2.725\nZ-9\nG1 X110", ["No problems in 3 moves."])
+  with_tool(() => {
+    expect run_command(shop, input: "G0 X-10 Y-2.724\nZ-9\nG1 X110").stdout
+      .starts_with("line 3: excessive bite")
+    expect run_command(shop, input: "G0 X-10 Y-2.749\nZ-9\nX110").stdout
+      .starts_with("line 3: fast travel")
+  })
+}
+
 test "the bed isn't wood, so it adds nothing to a bite" with scenarios {
   expect_report("G0 X50 Y30\nG1 Z-4\nZ-11", ["No problems in 3 moves."])
 }
@@ -207,6 +238,27 @@ test "the last cut may run on for two widths, and no further" with scenarios {
     expect run_command(bold, input: outline + "X47").exit_code == 1
     expect run_command(bold, input: outline + "Z1\nZ-1").exit_code == 1
   })
+}
+
+test "a fast move along an old groove is more work" with scenarios {
+  expect_report(
+    outline + "G0 X80",
+    [
+      "line 6: piece cut loose at X40 Y16 Z-10: the wood from X43 Y13 to X77 Y47 is free while work goes on until line 7",
+      "1 problem in 7 moves.",
+    ],
+    bold,
+  )
+}
+
+test "each raised clamp holds the wood under it" with scenarios {
+  (left, middle, right) = ("--clamp 0,0,9x9x5", "--clamp 60,30,5x5x5", "--clamp 95,0,5x5x5")
+  clamps = each("{middle} {left} {right}", "{left} {middle} {right}", "{left} {right} {middle}")
+  expect_report(
+    "G0 X40\n" + outline + pocket,
+    ["No problems in 11 moves."],
+    "--board 100x60x10 --cutter 6 --cell 0.5 --max-bite 10 {clamps}",
+  )
 }
 
 test "a tab, a thin skin, tape or a clamp keeps a piece" with scenarios {
