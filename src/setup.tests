@@ -55,6 +55,7 @@ fn refusal(options: Options) -> Text {
 test "a setup that makes no sense is refused" {
   expect refusal(Options { ..usual, board: "100x60" }) == `--board takes LxWxT, not "100x60"`
   expect refusal(Options { ..usual, cutter: "six" }) == `--cutter takes a length, not "six"`
+  expect refusal(Options { ..usual, cutter: "ten" }) == `--cutter takes a length, not "ten"`
   expect refusal(Options { ..usual, board: "100x60x0" }) == "--board's sides must be more than 0"
   expect refusal(Options { ..usual, board: "20001x1x1" })
     == "--board has a length of more than 20 m"

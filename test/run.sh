@@ -33,3 +33,12 @@ expect_text err 'no such file or folder'
 
 expect_exit 0 "$PROGRAM" --help
 expect_text out usage
+
+expect_exit 2 "$PROGRAM" safe.nc $shop --clamps 0,0,9x9x9
+expect_text err --clamps
+
+# A safe job isn't called safe if its report is lost.
+if [ -e /dev/full ]; then
+  expect_exit 3 sh -c '"$@" > /dev/full' sh "$PROGRAM" safe.nc $shop
+  expect_text err 'the report is incomplete'
+fi
