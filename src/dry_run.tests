@@ -1,53 +1,59 @@
-// Compares whole dry runs with a slow model, which looks at every cell after every line. It's
-// written from the spec and the notes, in millimeters, and calls none of the checker's code.
+// Compares whole dry runs, from their options and G-code on, with the slow model in model.tests.
+import ./model
+import ./path { Area, Block, Point, Stroke }
 import ./setup { Options }
 
-const side = 12
-const thickness = 3
-const radius = 0.8
-const max_bite = 2
-
-type Across = Int where -1 <= it <= 13
-type Level = Int where -3 <= it <= 1
+// Jobs are drawn in whole millimeters, with Z0 at the board's top.
+type Across = Int where -1 <= it <= 14
+type Level = Int where -5 <= it <= 3
+type Side = Int where 1 <= it <= 4
 
 // `part` cuts right through on the way to a point, so that pieces often come loose.
 type Step =
   | slide(Across, Across, is_rapid: Bool)
   | sink(Level, is_rapid: Bool)
+  | ramp(Across, Across, Level, is_rapid: Bool)
   | part(Across, Across)
 
 type Steps = List<Step> where it.size <= 14
 
+data Clamp { x: Across, y: Across, length: Side, width: Side, height: Level }
+type Clamps = List<Clamp> where it.size <= 3
+
+const start = [0, 0, 3]
+
 data Line { to: [Int; 3], is_rapid: Bool }
 
 fn lines_of(steps: [Step]) -> List<Line> {
-  var lines = List<Line>(), tip = [0, 0, 1]
+  var lines = List<Line>(), tip = start
   for step in steps {
     if step is :part(_, _) {
-      tip[2] = -thickness
+      tip[2] = -3
       lines.push(Line { to: tip, is_rapid: false })
     }
 
     match step {
       :slide(x, y, _) | :part(x, y) => tip = [x, y, tip[2]]
       :sink(z, _) => tip[2] = z
+      :ramp(x, y, z, _) => tip = [x, y, z]
     }
 
-    lines.push(Line { to: tip, is_rapid: step is :slide(_, _, true) | :sink(_, true) })
+    is_rapid = step is :slide(_, _, true) | :sink(_, true) | :ramp(_, _, _, true)
+    lines.push(Line { to: tip, is_rapid })
   }
 
   lines
 }
 
-fn checked(lines: [Line]) -> List<Text> {
+fn checked(lines: [Line], clamps: [Clamp]) -> (List<Finding>, List<Int>) {
   job = setup.from_options(Options {
     program: none,
-    board: "{side}x{side}x{thickness}",
-    cutter: "{2.0 * radius}",
-    clamps: [],
+    board: "13x12x3",
+    cutter: "1.6",
+    clamps: clamps.map(it => "{it.x},{it.y},{it.length}x{it.width}x{it.height}"),
     holds: ["0,5,2x2"],
-    max_bite: "{max_bite}",
-    start: "0,0,1",
+    max_bite: "2",
+    start: "{start[0]},{start[1]},{start[2]}",
     cell: "0.5",
   })
 
@@ -57,92 +63,66 @@ fn checked(lines: [Line]) -> List<Text> {
     if reader.read(text) is some(move) { run.follow(move) }
   }
 
-  var found = run.finish().findings.filter_map(finding => match finding.kind {
-    :fast_travel(depth) => "{finding.line}: fast {depth}"
-    :excessive_bite(depth) => "{finding.line}: bite {depth}"
-    :loose_too_early(_, _) | :loose_at_end(_) => "{finding.line}: loose"
-    :clamp_strike(_) | :into_bed(_) => "{finding.line}: collision"
-    :loose_speck => none
-  })
+  var faults = List<Finding>(), freeing_lines = List<Int>()
+  for finding in run.finish().findings {
+    match finding.kind {
+      :loose_too_early(_, _) | :loose_at_end(_) => freeing_lines.push_unique(finding.line)
+      :loose_speck => {}
+      else => faults.push(finding)
+    }
+  }
 
-  found.dedup()
-  found
+  (faults, freeing_lines)
 }
 
-const cells = 2 * side
-type Heights = [[Int; cells]; cells]
+fn point_of(tip: [Int; 3]) -> Point {
+  Point { x: tip[0] * 1000, y: tip[1] * 1000, z: tip[2] * 1000 + model.board.top }
+}
 
-fn modeled(lines: [Line]) -> List<Text> {
-  var heights: Heights = [[thickness; cells]; cells], from = [0, 0, 1], found = List<Text>()
+fn block_of(clamp: Clamp) -> Block {
+  near = point_of([clamp.x, clamp.y, clamp.height])
+  far = point_of([clamp.x + clamp.length, clamp.y + clamp.width, clamp.height])
+  Block { area: Area { left: near.x, right: far.x, front: near.y, back: far.y }, top: far.z }
+}
+
+fn modeled(lines: [Line], clamps: [Clamp]) -> (List<Finding>, List<Int>) {
+  var moves = List<Move>(), from = start
   for index, line in lines {
-    was_held = held_cells(heights)
-    var deepest = 0
-    for x in 0..cells {
-      for y in 0..cells {
-        (to_path, to_wall) = distances(from, line.to, F64(x) / 2.0 + 0.25, F64(y) / 2.0 + 0.25)
-        taken = heights[x][y] - (thickness + min(from[2], line.to[2]))
-        if to_path >= radius or taken <= 0 { continue }
-        heights[x][y] -= taken
-        if line.is_rapid or to_wall > 0.025 { deepest = max(deepest, taken) }
-      }
-    }
-
-    if line.is_rapid and deepest > 0 { found.push("{index + 1}: fast {deepest * 1000}") }
-    if not line.is_rapid and deepest > max_bite { found.push("{index + 1}: bite {deepest * 1000}") }
-    if frees_square(heights, was_held, held_cells(heights)) { found.push("{index + 1}: loose") }
+    strokes = [Stroke { from: point_of(from), to: point_of(line.to), radius: model.cutter_radius }]
+    moves.push(Move { line: index + 1, unit: :millimeter, is_rapid: line.is_rapid, strokes })
     from = line.to
   }
 
-  found
+  model.findings_of(moves, clamps.map(block_of))
 }
 
-// How far a point is from the path, and from the wall of its groove.
-fn distances(from: [Int; 3], to: [Int; 3], x: F64, y: F64) -> (F64, F64) {
-  (dx, dy, px, py) =
-    (F64(to[0] - from[0]), F64(to[1] - from[1]), x - F64(from[0]), y - F64(from[1]))
-  ahead = if dx == 0.0 and dy == 0.0 {
-    0.0
-  } else {
-    max((px * dx + py * dy) / (dx * dx + dy * dy), 0.0)
-  }
-
-  nearest = min(ahead, 1.0)
-  ((px - nearest * dx).hypot(py - nearest * dy), radius - (px - ahead * dx).hypot(py - ahead * dy))
-}
-
-type Marks = [[Bool; cells]; cells]
-
-fn held_cells(heights: Heights) -> Marks {
-  var held: Marks = [[false; cells]; cells], waiting = List.filled_by(16, n => (n % 4, 10 + n / 4))
-  while waiting.pop() is some((x, y)) {
-    if not (0 <= x < cells and 0 <= y < cells) or heights[x][y] == 0 or held[x][y] { continue }
-    held[x][y] = true
-    waiting.extend([(x - 1, y), (x + 1, y), (x, y - 1), (x, y + 1)])
-  }
-
-  held
-}
-
-fn frees_square(heights: Heights, was_held: Marks, is_held: Marks) -> Bool {
-  for x in 1..cells {
-    for y in 1..cells {
-      square = [(x, y), (x - 1, y), (x, y - 1), (x - 1, y - 1)]
-      if square.all(((a, b)) => heights[a][b] > 0 and was_held[a][b] and not is_held[a][b]) {
-        return true
-      }
-    }
-  }
-
-  false
-}
-
-test "a dry run agrees with the model" (steps: Steps) {
+test "a dry run agrees with the model" (steps: Steps, clamps: Clamps) {
   lines = lines_of(steps)
-  expect checked(lines) == modeled(lines)
+  expect checked(lines, clamps) == modeled(lines, clamps)
 }
 
 test "both find each kind of fault" {
-  lines = lines_of([:part(13, 13), :sink(-1, false), :slide(13, 0, true), :slide(6, 0, true)])
-  expected: List<Text> = ["1: bite 3000", "2: bite 3000", "2: loose", "5: fast 1000"]
-  expect checked(lines) == expected and modeled(lines) == expected
+  lines = lines_of([
+    :part(13, 13),
+    :sink(-1, false),
+    :slide(14, 0, true),
+    :slide(6, 0, true),
+    :ramp(2, 0, -5, false),
+  ])
+  clamps = [
+    Clamp { x: 0, y: 11, length: 1, width: 1, height: 1 },
+    Clamp { x: 14, y: 5, length: 1, width: 1, height: 1 },
+  ]
+  (faults, freeing_lines) = modeled(lines, clamps)
+  expect checked(lines, clamps) == (faults, freeing_lines)
+  expect faults.map(finding => (finding.line, finding.kind)) == [
+    (1, :excessive_bite(3000)),
+    (2, :excessive_bite(3000)),
+    (4, :clamp_strike(1)),
+    (4, :fast_travel(1000)),
+    (5, :fast_travel(1000)),
+    (6, :excessive_bite(3000)),
+    (6, :into_bed(2000)),
+  ]
+  expect freeing_lines == [2]
 }
