@@ -35,6 +35,7 @@
 - A line gets one report for each kind of fault, each clamp and each piece. A lift gets none.
 - Clamps are numbered from 1, in the order given. One that's beside the board holds nothing, so add a
   `--hold` for the edge that it grips. A clamp's height may be 0 or less, as for a sunk screw.
+- The moment that a piece comes loose is rounded up, by at most a cell's length along each axis.
 - Cells that only meet at a corner aren't connected.
 - A program is in millimeters, absolute, and in the XY plane until it says otherwise. A finding is
   given in the units of its line, from the program's zero.

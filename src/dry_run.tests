@@ -45,7 +45,7 @@ fn lines_of(steps: [Step]) -> List<Line> {
   lines
 }
 
-fn checked(lines: [Line], clamps: [Clamp]) -> (List<Finding>, List<Int>) {
+fn checked(lines: [Line], clamps: [Clamp]) -> List<Finding> {
   job = setup.from_options(Options {
     program: none,
     board: "13x12x3",
@@ -63,16 +63,7 @@ fn checked(lines: [Line], clamps: [Clamp]) -> (List<Finding>, List<Int>) {
     if reader.read(text) is some(move) { run.follow(move) }
   }
 
-  var faults = List<Finding>(), freeing_lines = List<Int>()
-  for finding in run.finish().findings {
-    match finding.kind {
-      :loose_too_early(_, _) | :loose_at_end(_) => freeing_lines.push_unique(finding.line)
-      :loose_speck => {}
-      else => faults.push(finding)
-    }
-  }
-
-  (faults, freeing_lines)
+  run.finish().findings
 }
 
 fn point_of(tip: [Int; 3]) -> Point {
@@ -85,7 +76,7 @@ fn block_of(clamp: Clamp) -> Block {
   Block { area: Area { left: near.x, right: far.x, front: near.y, back: far.y }, top: far.z }
 }
 
-fn modeled(lines: [Line], clamps: [Clamp]) -> (List<Finding>, List<Int>) {
+fn modeled(lines: [Line], clamps: [Clamp]) -> List<Finding> {
   var moves = List<Move>(), from = start
   for index, line in lines {
     strokes = [Stroke { from: point_of(from), to: point_of(line.to), radius: model.cutter_radius }]
@@ -113,16 +104,28 @@ test "both find each kind of fault" {
     Clamp { x: 0, y: 11, length: 1, width: 1, height: 1 },
     Clamp { x: 14, y: 5, length: 1, width: 1, height: 1 },
   ]
-  (faults, freeing_lines) = modeled(lines, clamps)
-  expect checked(lines, clamps) == (faults, freeing_lines)
-  expect faults.map(finding => (finding.line, finding.kind)) == [
+  found = modeled(lines, clamps)
+  expect checked(lines, clamps) == found
+  expect found.map(finding => (finding.line, finding.kind)) == [
     (1, :excessive_bite(3000)),
     (2, :excessive_bite(3000)),
+    (2, :loose_too_early(Area { left: 1500, right: 13_000, front: 0, back: 11_500 }, 6)),
     (4, :clamp_strike(1)),
     (4, :fast_travel(1000)),
     (5, :fast_travel(1000)),
     (6, :excessive_bite(3000)),
     (6, :into_bed(2000)),
   ]
-  expect freeing_lines == [2]
+}
+
+test "both tell a piece that's freed at the end from one that's freed too early" {
+  corner = Area { left: 1500, right: 13_000, front: 0, back: 11_500 }
+  (next, kind) = each(
+    (Step.sink(1, true), Kind.loose_at_end(corner)),
+    (Step.slide(9, 9, false), Kind.loose_too_early(corner, 3)),
+  )
+
+  lines = lines_of([:part(12, 12), next])
+  found = modeled(lines, [])
+  expect checked(lines, []) == found and found.any(finding => finding.kind == kind)
 }

@@ -30,18 +30,35 @@ type Model {
   clamps: List<Block>,
   heights: Heights = [[board.top; rows]; columns],
   findings: List<Finding> = [],
+  pieces: List<Piece> = [],
+  last_work: Int = 0,
 }
 
-// The faults, and the lines that free a piece.
-pub fn findings_of(moves: [Move], clamps: List<Block>) -> (List<Finding>, List<Int>) {
-  var model = Model { clamps }, freeing_lines = List<Int>()
-  for move in moves {
-    was_held = model.held_cells()
-    model.follow(move)
-    if model.frees_square(was_held) { freeing_lines.push(move.line) }
+// Wood that has come loose, and what the cutter has done since.
+data Piece {
+  line: Int,
+  tip: Point,
+  cells: List<Cell>,
+  bounds: Area? = none,
+  run_on: F64,
+  has_cutter_left: Bool = false,
+  is_too_early: Bool = false,
+}
+
+pub fn findings_of(moves: [Move], clamps: List<Block>) -> List<Finding> {
+  var model = Model { clamps }
+  for move in moves { model.follow(move) }
+  for piece in copy model.pieces {
+    kind: Kind = match piece.bounds {
+      none => :loose_speck
+      some(bounds) if piece.is_too_early => :loose_too_early(bounds, model.last_work)
+      some(bounds) => :loose_at_end(bounds)
+    }
+
+    model.note(piece.line, piece.tip, kind)
   }
 
-  (model.findings, freeing_lines)
+  model.findings.sorted_by(finding => finding.line)
 }
 
 fn Model.note(edit self, line: Int, tip: Point, kind: Kind) {
@@ -50,12 +67,24 @@ fn Model.note(edit self, line: Int, tip: Point, kind: Kind) {
 
 fn Model.follow(edit self, move: Move) {
   for at, clamp in copy @clamps {
-    if first_tip(move, clamp.top, tip => is_over(tip, move, clamp.area)) is some(tip) {
+    if first_tip(move, clamp.top, tip => is_over(tip, move.strokes[0].radius, clamp.area))
+        is some(tip) {
       @note(move.line, tip, :clamp_strike(at))
     }
   }
 
-  bites = move.strokes.flat_map(stroke => @carve(stroke, move.is_rapid))
+  var bites = List<Bite>()
+  for stroke in move.strokes {
+    before = @heights
+    bites.append(@carve(stroke, move.is_rapid))
+    @free_pieces(before, stroke, move.line)
+    @go_on(stroke, move.line)
+  }
+
+  for edit piece in @pieces {
+    if piece.line == move.line { piece.bounds = bounds_of(piece.cells, @heights) }
+  }
+
   if bites.first() is some(first) {
     depth = bites.map(bite => bite.depth).max() else first.depth
     kind: Kind = if move.is_rapid { :fast_travel(depth) } else { :excessive_bite(depth) }
@@ -82,10 +111,10 @@ fn first_tip(move: Move, top: Int, passes: fn(Point) -> Bool) -> Point? {
   none
 }
 
-fn is_over(tip: Point, move: Move, area: Area) -> Bool {
+fn is_over(tip: Point, radius: Int, area: Area) -> Bool {
   x = tip.x - tip.x.clamp(area.left, area.right)
   y = tip.y - tip.y.clamp(area.front, area.back)
-  x * x + y * y < move.strokes[0].radius.pow(2)
+  x * x + y * y < radius * radius
 }
 
 // Too much wood, taken off one cell. `share` and `tip` say when it first became too much.
@@ -104,7 +133,7 @@ fn Model.carve(edit self, stroke: Stroke, is_rapid: Bool) -> List<Bite> {
     if not is_rapid and (depth <= max_bite + 5 or is_sliver(stroke, cell)) { continue }
 
     limit = before - if is_rapid { 0 } else { max_bite }
-    share = boundary(arrives, 1.0, share => z_at(stroke, share) <= F64(limit))
+    share = max(arrives, share_down_to(stroke, limit))
     steps = steps_of(stroke)
     bites.push(Bite { depth, share, tip: tip_at(stroke, whole(share * F64(steps)), steps) })
   }
@@ -112,32 +141,108 @@ fn Model.carve(edit self, stroke: Stroke, is_rapid: Bool) -> List<Bite> {
   bites.sorted_by(bite => bite.share)
 }
 
-// The cells that a path of remaining wood joins to the tape or a clamp.
-fn Model.held_cells(self) -> Marks {
+// Takes the cells that the stroke has just cut through away again, a cell's length of the stroke at
+// a time, and looks for loose wood after each.
+fn Model.free_pieces(edit self, before: Heights, stroke: Stroke, line: Int) {
+  var wood = before, through = cells.filter(((x, y)) => before[x][y] > 0 and @heights[x][y] == 0)
+  steps = steps_of(stroke)
+  looks = steps.ceil_div(cell_size)
+  for look in 0..=looks {
+    share = F64(look) / F64(looks)
+    gone = through.filter(cell => has_cut_through(stroke, cell, share))
+    if gone.is_empty() { continue }
+    through.retain(cell => not gone.has(cell))
+    for (x, y) in gone { wood[x][y] = 0 }
+
+    // What's left unmarked is neither held nor part of an earlier piece.
+    var marks: Marks = [[false; rows]; columns]
+    _ = flood(wood, @held_cells() + @pieces.flat_map(piece => piece.cells), edit marks)
+    for (x, y) in cells {
+      if wood[x][y] == 0 or marks[x][y] { continue }
+      @pieces.push(Piece {
+        line,
+        tip: tip_at(stroke, whole(share * F64(steps)), steps),
+        cells: flood(wood, [(x, y)], edit marks),
+        run_on: -share * length_of(stroke),
+      })
+    }
+  }
+}
+
+fn has_cut_through(stroke: Stroke, cell: Cell, share: F64) -> Bool {
+  passage(stroke, cell) is some((arrives, _)) and max(arrives, share_down_to(stroke, 0)) <= share
+}
+
+// The cells that are on the tape or under a clamp.
+fn Model.held_cells(self) -> List<Cell> {
   areas = @clamps.map(clamp => clamp.area) + [tape]
-  var held: Marks = [[false; rows]; columns]
-  var waiting = cells.filter(cell => {
+  cells.filter(cell => {
     (x, y) = center(cell)
     areas.any(area => area.left <= x <= area.right and area.front <= y <= area.back)
   })
+}
 
+// Marks and returns the wood that's joined to these cells.
+fn flood(wood: Heights, take waiting: List<Cell>, edit marks: Marks) -> List<Cell> {
+  var reached = List<Cell>()
   while waiting.pop() is some((x, y)) {
-    if not (0 <= x < columns and 0 <= y < rows) or @heights[x][y] == 0 or held[x][y] { continue }
-    held[x][y] = true
+    if not (0 <= x < columns and 0 <= y < rows) or wood[x][y] == 0 or marks[x][y] { continue }
+    marks[x][y] = true
+    reached.push((x, y))
     waiting.extend([(x - 1, y), (x + 1, y), (x, y - 1), (x, y + 1)])
   }
 
-  held
+  reached
 }
 
-fn Model.frees_square(self, was_held: Marks) -> Bool {
-  is_held = @held_cells()
-  cells.any(((x, y)) => {
-    square = [(x, y), (x - 1, y), (x, y - 1), (x - 1, y - 1)]
-    x > 0
-      and y > 0
-      and square.all(((a, b)) => @heights[a][b] > 0 and was_held[a][b] and not is_held[a][b])
-  })
+// The box around what's left of a piece, or none if that's nowhere two cells by two.
+fn bounds_of(piece: [Cell], heights: Heights) -> Area? {
+  left = piece.filter(((x, y)) => heights[x][y] > 0)
+  if not left.any(((x, y)) => [(x + 1, y), (x, y + 1), (x + 1, y + 1)].all(it => left.has(it))) {
+    return none
+  }
+
+  (xs, ys) = (left.map(cell => cell.0), left.map(cell => cell.1))
+  Area {
+    left: (try xs.min()) * cell_size,
+    right: ((try xs.max()) + 1) * cell_size,
+    front: (try ys.min()) * cell_size,
+    back: ((try ys.max()) + 1) * cell_size,
+  }
+}
+
+// Judges whether this stroke is more work for each piece that's loose.
+fn Model.go_on(edit self, stroke: Stroke, line: Int) {
+  if last_share_in_board(stroke) is some(share) {
+    @last_work = line
+    for edit piece in @pieces {
+      is_far = piece.run_on + share * length_of(stroke) > F64(2 * 2 * cutter_radius)
+      if line > piece.line and (piece.has_cutter_left or is_far) { piece.is_too_early = true }
+    }
+  }
+
+  for edit piece in @pieces {
+    piece.run_on += length_of(stroke)
+    if stroke.to.z >= board.top { piece.has_cutter_left = true }
+  }
+}
+
+fn last_share_in_board(stroke: Stroke) -> F64? {
+  if is_lift(stroke) or min(stroke.from.z, stroke.to.z) >= board.top { return none }
+  steps = steps_of(stroke)
+  for step in reverse 0..=steps {
+    tip = tip_at(stroke, step, steps)
+    if tip.z < board.top and is_over(tip, stroke.radius, board.area) {
+      return F64(step) / F64(steps)
+    }
+  }
+
+  none
+}
+
+// Seen from above.
+fn length_of(stroke: Stroke) -> F64 {
+  F64(stroke.to.x - stroke.from.x).hypot(F64(stroke.to.y - stroke.from.y))
 }
 
 fn is_lift(stroke: Stroke) -> Bool {
@@ -160,6 +265,13 @@ fn tip_at(stroke: Stroke, step: Int, steps: Int) -> Point {
 // A share says how much of a stroke is done, from 0 to 1.
 fn z_at(stroke: Stroke, share: F64) -> F64 {
   F64(stroke.from.z) + share * F64(stroke.to.z - stroke.from.z)
+}
+
+// When a falling tip gets down to this height. That's often exactly between two micron steps, where
+// `boundary`'s last digit would decide which of them is reported.
+fn share_down_to(stroke: Stroke, z: Int) -> F64 {
+  if stroke.to.z >= stroke.from.z { return 0.0 }
+  F64(stroke.from.z - z) / F64(stroke.from.z - stroke.to.z)
 }
 
 fn distance_at(stroke: Stroke, share: F64, cell: Cell) -> F64 {
