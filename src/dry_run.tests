@@ -1,4 +1,5 @@
 // Compares whole dry runs, from their options and G-code on, with the slow model in model.tests.
+import math { tau }
 import ./model
 import ./path { Area, Block, Point, Stroke }
 import ./setup { Options }
@@ -7,6 +8,11 @@ import ./setup { Options }
 type Across = Int where -1 <= it <= 14
 type Level = Int where -5 <= it <= 3
 type Side = Int where 1 <= it <= 4
+type Offset = Int where -3 <= it <= 3
+type Quarters = Int where -4 <= it <= 4 and it != 0
+
+// An arc's center is I and J from its start. It turns counterclockwise if `quarters` is positive.
+data Turn { i: Offset, j: Offset, quarters: Quarters } where (i, j) != (0, 0)
 
 // `part` cuts right through on the way to a point, so that pieces often come loose.
 type Step =
@@ -14,6 +20,8 @@ type Step =
   | sink(Level, is_rapid: Bool)
   | ramp(Across, Across, Level, is_rapid: Bool)
   | part(Across, Across)
+  | arc(Turn)
+  | helix(Turn, Level)
 
 type Steps = List<Step> where it.size <= 14
 
@@ -22,7 +30,7 @@ type Clamps = List<Clamp> where it.size <= 3
 
 const start = [0, 0, 3]
 
-data Line { to: [Int; 3], is_rapid: Bool }
+data Line { to: [Int; 3], is_rapid: Bool, turn: Turn? = none }
 
 fn lines_of(steps: [Step]) -> List<Line> {
   var lines = List<Line>(), tip = start
@@ -36,17 +44,32 @@ fn lines_of(steps: [Step]) -> List<Line> {
       :slide(x, y, _) | :part(x, y) => tip = [x, y, tip[2]]
       :sink(z, _) => tip[2] = z
       :ramp(x, y, z, _) => tip = [x, y, z]
+      :arc(turn) => tip = end_of(turn, tip, tip[2])
+      :helix(turn, z) => tip = end_of(turn, tip, z)
     }
 
     is_rapid = step is :slide(_, _, true) | :sink(_, true) | :ramp(_, _, _, true)
-    lines.push(Line { to: tip, is_rapid })
+    turn: Turn? = if step is :arc(it) | :helix(it, _) { it } else { none }
+    lines.push(Line { to: tip, is_rapid, turn })
   }
 
   lines
 }
 
-fn checked(lines: [Line], clamps: [Clamp]) -> List<Finding> {
-  job = setup.from_options(Options {
+fn end_of(turn: Turn, from: [Int; 3], z: Int) -> [Int; 3] {
+  var (x, y) = (-turn.i, -turn.j)
+  for _ in 0..turn.quarters.floor_mod(4) { (x, y) = (-y, x) }
+  [from[0] + turn.i + x, from[1] + turn.j + y, z]
+}
+
+fn Line.gcode(self) -> Text {
+  target = "X{@to[0]} Y{@to[1]} Z{@to[2]}"
+  turn = @turn else return "G{Int(not @is_rapid)} {target}"
+  "G{if turn.quarters < 0 { 2 } else { 3 }} {target} I{turn.i} J{turn.j}"
+}
+
+fn setup_with(clamps: [Clamp]) -> Setup {
+  setup.from_options(Options {
     program: none,
     board: "13x12x3",
     cutter: "1.6",
@@ -56,13 +79,16 @@ fn checked(lines: [Line], clamps: [Clamp]) -> List<Finding> {
     start: "{start[0]},{start[1]},{start[2]}",
     cell: "0.5",
   })
+}
 
-  var reader = gcode.Reader(job.machine), run = DryRun(job)
-  for line in lines {
-    text = "G{Int(not line.is_rapid)} X{line.to[0]} Y{line.to[1]} Z{line.to[2]}"
-    if reader.read(text) is some(move) { run.follow(move) }
-  }
+fn moves_of(lines: [Line]) -> List<Move> {
+  var reader = gcode.Reader(setup_with([]).machine)
+  lines.filter_map(line => reader.read(line.gcode()))
+}
 
+fn checked(lines: [Line], clamps: [Clamp]) -> List<Finding> {
+  var run = DryRun(setup_with(clamps))
+  for move in moves_of(lines) { run.follow(move) }
   run.finish().findings
 }
 
@@ -76,15 +102,47 @@ fn block_of(clamp: Clamp) -> Block {
   Block { area: Area { left: near.x, right: far.x, front: near.y, back: far.y }, top: far.z }
 }
 
+// The notes don't say how many chords an arc has, so the model gets the checker's own, once they're
+// seen to follow the true curve.
 fn modeled(lines: [Line], clamps: [Clamp]) -> List<Finding> {
-  var moves = List<Move>(), from = start
-  for index, line in lines {
-    strokes = [Stroke { from: point_of(from), to: point_of(line.to), radius: model.cutter_radius }]
+  var moves = List<Move>(), from = point_of(start)
+  for index, read in moves_of(lines) {
+    line = lines[index]
+    to = point_of(line.to)
+    strokes: List<Stroke> = if line.turn is some(turn) {
+      expect_chords(read.strokes, turn, from, to)
+      read.strokes
+    } else {
+      [Stroke { from, to, radius: model.cutter_radius }]
+    }
+
     moves.push(Move { line: index + 1, unit: :millimeter, is_rapid: line.is_rapid, strokes })
-    from = line.to
+    from = to
   }
 
+  expect moves.size == lines.size
   model.findings_of(moves, clamps.map(block_of))
+}
+
+fn expect_chords(chords: [Stroke], turn: Turn, from: Point, to: Point) {
+  (i, j) = (F64(turn.i * 1000), F64(turn.j * 1000))
+  angle = tau * F64(turn.quarters) / 4.0 / F64(chords.size)
+
+  // No chord strays more than a micron from its arc.
+  expect i.hypot(j) * (1.0 - (angle / 2.0).cos()) <= 1.0
+
+  // They join end to end, and each corner is the nearest micron to its point on the curve.
+  var corner = from
+  for at, chord in chords {
+    expect chord.from == corner and chord.radius == model.cutter_radius + 2
+    corner = chord.to
+    turned = angle * F64(at + 1)
+    expect F64(corner.x - from.x).is_near(i - i * turned.cos() + j * turned.sin(), 0.501)
+    expect F64(corner.y - from.y).is_near(j - i * turned.sin() - j * turned.cos(), 0.501)
+    expect F64(corner.z - from.z).is_near(F64((to.z - from.z) * (at + 1)) / F64(chords.size), 0.501)
+  }
+
+  expect corner == to
 }
 
 test "a dry run agrees with the model" (steps: Steps, clamps: Clamps) {
@@ -128,4 +186,13 @@ test "both tell a piece that's freed at the end from one that's freed too early"
   lines = lines_of([:part(12, 12), next])
   found = modeled(lines, [])
   expect checked(lines, []) == found and found.any(finding => finding.kind == kind)
+}
+
+test "both free a disc, at the end of a helix and a circle" {
+  circle = Turn { i: 3, j: 0, quarters: each(-4, 4) }
+  lines = lines_of([:ramp(4, 6, 0, true), :helix(circle, -2), :helix(circle, -3), :arc(circle)])
+  found = modeled(lines, [])
+  expect checked(lines, []) == found
+  expect found.map(finding => (finding.line, finding.kind))
+    == [(4, :loose_at_end(Area { left: 5000, right: 9000, front: 4000, back: 8000 }))]
 }
