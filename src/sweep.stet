@@ -1,7 +1,7 @@
 // What a stroke does above one spot on the board: whether the cutter passes over it, when, and how
 // low. Whether it does is worked out in whole numbers, so that two strokes that meet never disagree
 // about the spots under the point that they share.
-import ./path { Coordinate, Point, Stroke }
+import ./path { Coordinate, Point, Radius, Stroke, max_length }
 
 part proofs/sweep
 
@@ -51,6 +51,7 @@ pub fn is_at_side(stroke: Stroke, spot: Spot, width: Int) -> Bool {
 
 // The lowest that the cutter's tip gets while it's over the spot, or none if it never is.
 pub fn lowest_over(stroke: Stroke, spot: Spot) -> Int? {
+  claim never panics
   claim (result is not none) == is_ever_under(stroke, spot)
   claim if result is some(z) {
     min(stroke.from.z, stroke.to.z) <= z <= max(stroke.from.z, stroke.to.z)
@@ -63,9 +64,18 @@ pub fn lowest_over(stroke: Stroke, spot: Spot) -> Int? {
 
   (arrives, leaves) = passage(stroke, spot)
   share = if rise < 0 { 1.0 - leaves } else { arrives }
-  above_low_end =
-    (F64(rise.abs()) * share).round().to_int(0, rise.abs()) else panic("a share is between 0 and 1")
-  low_end.z + above_low_end
+  low_end.z + share_of(rise.abs(), share)
+}
+
+fn share_of(length: Int, share: F64) -> Int {
+  require 0 <= length <= 2 * max_length and 0.0 <= share <= 1.0
+  claim never panics
+  claim 0 <= result <= length
+
+  exact = F64(length) * share
+  prove 0.0 <= exact <= F64(length) + 0.25
+  prove 0.0 <= exact.round() <= F64(length) + 0.75
+  exact.round().to_int(0, length) else panic("a share is from 0 to 1")
 }
 
 // How far along the stroke, from 0 to 1, the tip is first over the spot and at or below `z`. This
@@ -78,13 +88,28 @@ pub fn first_reaches(stroke: Stroke, spot: Spot, z: Int) -> F64 {
 
 // How far along the stroke, from 0 to 1, the cutter arrives over a covered spot, and leaves it.
 fn passage(stroke: Stroke, spot: Spot) -> (F64, F64) {
+  claim 0.0 <= result.0 <= 1.0 and 0.0 <= result.1 <= 1.0
+
   offset = offset_of(stroke, spot)
   if offset.length_squared == 0 { return (0.0, 1.0) }
+
+  // No root of a negative number is taken, so `clamp_share` has no NaN to hide.
+  prove if is_ever_under(stroke, spot) { offset.room(stroke.radius) >= 0 } by {
+    covered_has_room(stroke, spot)
+  }
+
   half = F64(offset.room(stroke.radius)).sqrt()
   (
-    ((F64(offset.along) - half) / F64(offset.length_squared)).clamp(0.0, 1.0),
-    ((F64(offset.along) + half) / F64(offset.length_squared)).clamp(0.0, 1.0),
+    clamp_share((F64(offset.along) - half) / F64(offset.length_squared)),
+    clamp_share((F64(offset.along) + half) / F64(offset.length_squared)),
   )
+}
+
+// The prover can't follow an i128 into a float, so with `clamp` it couldn't rule out a NaN.
+fn clamp_share(share: F64) -> F64 {
+  claim 0.0 <= result <= 1.0
+
+  share.max_ignoring_nan(0.0).min_ignoring_nan(1.0)
 }
 
 // The least and the greatest x at which the stroke might cover a spot with this y. It saves a long
@@ -129,7 +154,7 @@ fn Offset.room(self, radius: Int) -> i128 {
   i128(radius * radius) * @length_squared - i128(@across) * @across
 }
 
-fn is_within(center: Point, radius: Int, spot: Spot) -> Bool {
+fn is_within(center: Point, radius: Radius, spot: Spot) -> Bool {
   (x, y) = (spot.x - center.x, spot.y - center.y)
   x * x + y * y < radius * radius
 }

@@ -46,6 +46,25 @@ proof fn nearest_moment_decides(stroke: Stroke, spot: Spot) {
   }
 }
 
+// So `passage` never takes the square root of a negative number.
+proof fn covered_has_room(stroke: Stroke, spot: Spot) {
+  claim if is_ever_under(stroke, spot) { offset_of(stroke, spot).room(stroke.radius) >= 0 }
+
+  (dx, dy) = (stroke.to.x - stroke.from.x, stroke.to.y - stroke.from.y)
+  (x, y) = (spot.x - stroke.from.x, spot.y - stroke.from.y)
+  if squared(dx, dy) > 0 {
+    prove every part: Int {
+      every whole: Int {
+        if is_under(stroke, spot, part, whole) {
+          (x * dy - y * dx) * (x * dy - y * dx) < stroke.radius * stroke.radius * squared(dx, dy)
+        }
+      }
+    } by {
+      line_is_nearest(x, y, dx, dy, stroke.radius, part, whole)
+    }
+  }
+}
+
 proof fn is_witness(stroke: Stroke, spot: Spot, part: Int, whole: Int) {
   require whole < 1 << 62
   require is_near_at(
