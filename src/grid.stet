@@ -33,7 +33,23 @@ pub fn Grid.rows_between(self, low: Int, high: Int) -> (Size, Size) {
 }
 
 // Cells are numbered row by row, from the front left.
-pub fn Grid.number_of(self, column: Int, row: Int) -> Int { row * @columns + column }
+pub fn Grid.number_of(self, column: Int, row: Int) -> Int {
+  claim if 0 <= column < @columns and 0 <= row < @rows {
+    0 <= result < @cell_count() and @column_of(result) == column and @row_of(result) == row
+  }
+
+  row * @columns + column
+}
+
+pub spec fn Grid.cell_count(self) -> Int { @columns * @rows }
+pub spec fn Grid.column_of(self, cell: Int) -> Int { cell % @columns }
+pub spec fn Grid.row_of(self, cell: Int) -> Int { cell / @columns }
+
+// The cell's center is in the area, or on its edge.
+pub spec fn Grid.is_in(self, cell: Int, area: Area) -> Bool {
+  area.left <= center_of(@column_of(cell), @cell_size) <= area.right
+    and area.front <= center_of(@row_of(cell), @cell_size) <= area.back
+}
 
 pub fn Grid.area_of(self, cell: Size) -> Area {
   (left, front) = (cell % @columns * @cell_size, cell / @columns * @cell_size)
@@ -41,7 +57,12 @@ pub fn Grid.area_of(self, cell: Size) -> Area {
 }
 
 pub fn Grid.has_cells_in(self, area: Area) -> Bool {
+  claim if result {
+    any cell in 0..@cell_count() { @is_in(cell, area) }
+  }
+
   (columns, rows) = (@columns_between(area.left, area.right), @rows_between(area.front, area.back))
+  prove if columns.0 < columns.1 and rows.0 < rows.1 { @is_in(@number_of(columns.0, rows.0), area) }
   columns.0 < columns.1 and rows.0 < rows.1
 }
 

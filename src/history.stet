@@ -5,7 +5,7 @@ import ./findings { Finding, Kind }
 import ./gcode { Move }
 import ./grid { Grid }
 import ./holding { Tick, Wood, forever }
-import ./path { Block, Stroke }
+import ./path { Area, Block, Stroke }
 import ./pieces { Piece }
 import ./setup { Setup }
 import ./sweep
@@ -30,17 +30,47 @@ pub type History {
 
 pub fn History.new(setup: Setup) -> History {
   grid = setup.grid
-  var is_held = List.filled(grid.columns * grid.rows, false)
-  for area in setup.held_areas {
-    (columns, rows) =
-      (grid.columns_between(area.left, area.right), grid.rows_between(area.front, area.back))
-    for row in rows.0..rows.1 {
-      is_held[grid.number_of(columns.0, row)..grid.number_of(columns.1, row)].fill(true)
-    }
-  }
-
+  is_held = held_cells(setup)
   gone_at = List.filled(is_held.size, forever)
   History { grid, board: setup.board, wood: Wood { columns: grid.columns, gone_at, is_held } }
+}
+
+fn held_cells(setup: Setup) -> List<Bool> {
+  claim result.size == setup.grid.cell_count()
+  claim every cell, is_held in result { is_held == setup.holds(cell) }
+
+  var is_held = List.filled(setup.grid.columns * setup.grid.rows, false)
+  for at, area in setup.held_areas {
+    invariant every cell in 0..is_held.size {
+      is_held[cell] == any earlier in 0..at { setup.grid.is_in(cell, setup.held_areas[earlier]) }
+    }
+
+    mark(edit is_held, setup.grid, area)
+  }
+
+  is_held
+}
+
+fn mark(edit marks: [Bool], grid: Grid, area: Area) {
+  proved require marks.size == grid.cell_count()
+  claim every cell in 0..marks.size { marks[cell] == ((old marks)[cell] or grid.is_in(cell, area)) }
+
+  (columns, rows) =
+    (grid.columns_between(area.left, area.right), grid.rows_between(area.front, area.back))
+  for row in rows.0..rows.1 {
+    invariant every cell in 0..marks.size {
+      marks[cell]
+        == ((old marks)[cell]
+          or (rows.0 <= grid.row_of(cell) < row and columns.0 <= grid.column_of(cell) < columns.1))
+    }
+
+    prove every cell in 0..marks.size {
+      (row * grid.columns + columns.0 <= cell < row * grid.columns + columns.1)
+        == (grid.row_of(cell) == row and columns.0 <= grid.column_of(cell) < columns.1)
+    }
+
+    marks[grid.number_of(columns.0, row)..grid.number_of(columns.1, row)].fill(true)
+  }
 }
 
 // Adds one of a move's strokes, with the wood that it took.

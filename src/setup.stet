@@ -48,6 +48,15 @@ pub data Setup {
   max_overcut: Int,
 }
 
+// The center of this cell is in a held area, or on its edge.
+pub spec fn Setup.holds(self, cell: Int) -> Bool {
+  any area in @held_areas { @grid.is_in(cell, area) }
+}
+
+pub spec fn Setup.holds_a_cell(self) -> Bool {
+  any cell in 0..@grid.cell_count() { @holds(cell) }
+}
+
 pub data Invalid { reason: Text }
 
 // 20 m is longer than any board, and a sum of a few such lengths is still a Coordinate.
@@ -57,6 +66,15 @@ const default_cell_size = 250
 const home_clearance = 10_000
 
 pub fn from_options(options: Options) -> Setup {
+  // No clamp or hold is left out, and every clamp holds the wood under it.
+  claim if succeeds {
+    result.clamps.size == options.clamps.size
+      and result.held_areas.size == options.clamps.size + options.holds.size
+      and every at, clamp in result.clamps { result.held_areas[at] == clamp.area }
+  }
+
+  claim if succeeds { result.holds_a_cell() }
+
   size = lengths("--board", "LxWxT", options.board)
   diameter = length("--cutter", options.cutter)
   if size.any(side => side <= 0) {
@@ -69,16 +87,13 @@ pub fn from_options(options: Options) -> Setup {
 
   board = Block { area: Area { left: 0, right: size[0], front: 0, back: size[1] }, top: size[2] }
 
-  var clamps = List<Block>(), held_areas = List<Area>()
-  for text in options.clamps {
+  clamps = options.clamps.map(text => {
     numbers = lengths("--clamp", "X,Y,LxWxH", text)
-    clamps.push(Block { area: area_of("--clamp", numbers), top: board.top + numbers[4] })
-  }
+    Block { area: area_of("--clamp", numbers), top: board.top + numbers[4] }
+  })
 
-  for clamp in clamps { held_areas.push(clamp.area) }
-  for text in options.holds {
-    held_areas.push(area_of("--hold", lengths("--hold", "X,Y,LxW", text)))
-  }
+  holds = options.holds.map(text => area_of("--hold", lengths("--hold", "X,Y,LxW", text)))
+  held_areas = clamps.map(clamp => clamp.area) + holds
 
   grid = grid_of(options, board.area, diameter)
   if not held_areas.any(area => grid.has_cells_in(area)) {
