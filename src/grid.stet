@@ -52,6 +52,8 @@ pub spec fn Grid.is_in(self, cell: Int, area: Area) -> Bool {
 }
 
 pub fn Grid.area_of(self, cell: Size) -> Area {
+  claim @is_in(cell, result)
+
   (left, front) = (cell % @columns * @cell_size, cell / @columns * @cell_size)
   Area { left, right: left + @cell_size, front, back: front + @cell_size }
 }

@@ -118,7 +118,7 @@ pub fn History.loose_pieces(self, cutter_radius: Int) -> List<Finding> {
   // The search is the costly part of a shallow job, and an uncut board is all one piece.
   if @cuts.is_empty() { return [] }
   pieces
-    .loose_pieces(@wood, @grid, tick => @end_of_line(tick))
+    .loose_pieces(@wood, holding.held_until(@wood), @grid, tick => @end_of_line(tick))
     .map(piece => @judge(piece, cutter_radius))
 }
 

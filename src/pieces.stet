@@ -3,23 +3,80 @@ import ./grid { Grid }
 import ./holding { Tick, Wood }
 import ./path { Area }
 
-// `bounds` is none for a speck, which is nowhere two cells by two.
-pub data Piece { loose_at: Tick, bounds: Area? }
+// `bounds` is none for a speck, which is nowhere two cells by two at `measured_at`.
+pub data Piece { loose_at: Tick, measured_at: Tick, bounds: Area? }
+
+// This cell and the three to its right and behind it all have wood at this tick.
+pub spec fn is_square(wood: Wood, cell: Int, tick: Int) -> Bool {
+  0 <= cell
+    and (cell + 1) % wood.columns != 0
+    and cell + wood.columns + 1 < wood.gone_at.size
+    and tick < wood.gone_at[cell]
+    and tick < wood.gone_at[cell + 1]
+    and tick < wood.gone_at[cell + wood.columns]
+    and tick < wood.gone_at[cell + wood.columns + 1]
+}
+
+pub spec fn encloses(bounds: Area?, grid: Grid, cell: Int) -> Bool {
+  bounds is some(area) and grid.is_in(cell, area)
+}
 
 // Each piece is listed once, even if it's cut up later. The earliest comes first. A piece is
 // measured at `end_of_line` of the tick that frees it, since the rest of that line still trims it.
-pub fn loose_pieces(wood: Wood, grid: Grid, end_of_line: fn(Tick) -> Tick) -> List<Piece> {
-  until = holding.held_until(wood)
+pub fn loose_pieces(
+  wood: Wood,
+  until: [Tick],
+  grid: Grid,
+  end_of_line: fn(Tick) -> Tick,
+) -> List<Piece> {
+  proved require until.size == wood.gone_at.size
+  claim every piece in result { piece.measured_at == end_of_line(piece.loose_at) }
+
+  // All wood that loses its hold is listed, and a square of it is never passed off as a speck.
+  claim every cell in 0..until.size {
+    if until[cell] < wood.gone_at[cell] {
+      any piece in result { accounts_for(piece, wood, until, grid, cell) }
+    }
+  }
+
+  // No piece is made up.
+  claim every piece in result { is_real(piece, wood, until, grid) }
+
   var is_listed = List.filled(until.size, false), pieces = List<Piece>()
   for cell, tick in until {
+    invariant every other in 0..cell { is_listed[other] or until[other] >= wood.gone_at[other] }
+    invariant every other in 0..until.size {
+      if is_listed[other] {
+        any piece in pieces { accounts_for(piece, wood, until, grid, other) }
+      }
+    }
+
+    invariant every piece in pieces { is_real(piece, wood, until, grid) }
+    invariant every piece in pieces { piece.measured_at == end_of_line(piece.loose_at) }
+
     if not is_listed[cell] and is_freed_at(wood, until, cell, tick) {
-      bounds = gather(wood, grid, until, cell, end_of_line(tick), edit is_listed)
-      pieces.push(Piece { loose_at: tick, bounds })
+      measured_at = end_of_line(tick)
+      bounds = gather(wood, grid, until, cell, measured_at, edit is_listed)
+      pieces.push(Piece { loose_at: tick, measured_at, bounds })
     }
   }
 
   pieces.sort_by(piece => piece.loose_at)
   pieces
+}
+
+pub spec fn accounts_for(piece: Piece, wood: Wood, until: [Tick], grid: Grid, cell: Int) -> Bool {
+  until.get(cell) == piece.loose_at
+    and if is_square(wood, cell, piece.measured_at) { encloses(piece.bounds, grid, cell) }
+}
+
+pub spec fn is_real(piece: Piece, wood: Wood, until: [Tick], grid: Grid) -> Bool {
+  any cell in 0..wood.gone_at.size {
+    until.get(cell) == piece.loose_at
+      and piece.loose_at < wood.gone_at[cell]
+      and (piece.bounds is none
+        or (is_square(wood, cell, piece.measured_at) and encloses(piece.bounds, grid, cell)))
+  }
 }
 
 // Whether the cell loses its hold at this tick, and still has wood.
@@ -36,13 +93,46 @@ fn gather(
   measured_at: Tick,
   edit is_listed: [Bool],
 ) -> Area? {
+  proved require first < until.size == wood.gone_at.size and is_listed.size == until.size
+  proved require until[first] < wood.gone_at[first]
+  spec piece = Piece { loose_at: until[first], measured_at, bounds: result }
+  claim is_listed[first] and is_real(piece, wood, until, grid)
+  claim every cell in 0..until.size {
+    is_listed[cell] == (old is_listed)[cell]
+      or (is_listed[cell] and accounts_for(piece, wood, until, grid, cell))
+  }
+
   var bounds: Area? = none, is_speck = true, waiting: List<u32> = [u32(first)]
+  spec var square = 0
   is_listed[first] = true
   while waiting.pop() is some(cell) {
+    invariant is_listed[first]
+    invariant every next in waiting {
+      next < until.size and until[next] == until[first] and until[next] < wood.gone_at[next]
+    }
+
+    invariant is_speck
+      or (0 <= square < until.size
+        and until[square] == until[first]
+        and until[square] < wood.gone_at[square]
+        and is_square(wood, square, measured_at)
+        and encloses(bounds, grid, square))
+    invariant every other in 0..until.size {
+      is_listed[other] == (old is_listed)[other]
+        or (is_listed[other]
+          and until[other] == until[first]
+          and (waiting.any(next => next == other)
+            or not is_square(wood, other, measured_at)
+            or (not is_speck and encloses(bounds, grid, other))))
+    }
+
     if measured_at < wood.gone_at[cell] {
       area = grid.area_of(cell)
       bounds = area.around(bounds else area)
-      if is_speck and starts_square(wood, cell, measured_at) { is_speck = false }
+      if is_speck and starts_square(wood, cell, measured_at) {
+        is_speck = false
+        spec square = cell
+      }
     }
 
     for next in holding.neighbors(wood, cell) {
@@ -57,6 +147,10 @@ fn gather(
 
 // Whether the three cells to the right of this one and behind it all have wood at this tick.
 fn starts_square(wood: Wood, cell: Size, tick: Tick) -> Bool {
+  claim if cell < wood.gone_at.size and tick < wood.gone_at[cell] {
+    result == is_square(wood, cell, tick)
+  }
+
   behind = cell + wood.columns
   (cell + 1) % wood.columns != 0
     and behind + 1 < wood.gone_at.size

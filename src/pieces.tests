@@ -8,7 +8,7 @@ fn pieces_in(rows: [Str], run_on: Tick = 0) -> List<Text> {
   }
 
   grid = Grid { columns: wood.columns, rows: rows.size, cell_size: 1 }
-  loose_pieces(wood, grid, tick => tick + run_on).map(piece => {
+  loose_pieces(wood, holding.held_until(wood), grid, tick => tick + run_on).map(piece => {
     Area { left, right, front, back } = piece.bounds else return "speck at {piece.loose_at}"
     "piece {left}-{right} {front}-{back} at {piece.loose_at}"
   })
