@@ -11,9 +11,8 @@ const everywhere = Area {
   back: max_length,
 }
 
-spec fn hits(stroke: Stroke, block: Block) -> Bool {
-  not stroke.is_lift()
-    and any step in 0..=stroke.steps() { path.overlaps(stroke.at(step), stroke.radius, block) }
+pub spec fn hits(stroke: Stroke, block: Block) -> Bool {
+  not stroke.is_lift() and path.ever_overlaps(stroke, block)
 }
 
 pub fn clamp_strikes(move: Move, clamps: [Block]) -> List<Finding> {

@@ -1,6 +1,7 @@
 // Remembers when each cell is cut through, and how long work goes on, to tell at the end which
 // pieces came loose too early.
 import ./board { Shaving }
+import ./collisions
 import ./findings { Finding, Kind }
 import ./gcode { Move }
 import ./grid { Grid }
@@ -12,6 +13,8 @@ import ./sweep
 import ./units { Unit }
 import ./words { Unreadable }
 
+part proofs/history
+
 // How far the job has got. `travel` is the length of the path so far, seen from above, and `visit`
 // goes up whenever the cutter is above the board.
 data Progress { line: Int, visit: Int, travel: F64 }
@@ -20,15 +23,50 @@ data Progress { line: Int, visit: Int, travel: F64 }
 data ThroughCut { stroke: Stroke, unit: Unit, start: Progress, first_tick: Tick, last_tick: Tick }
 
 pub type History {
-  grid: Grid,
-  board: Block,
-  wood: Wood,
+  pub readonly grid: Grid,
+  pub readonly board: Block,
+  pub readonly wood: Wood,
   cuts: List<ThroughCut> = [],
   now: Progress = Progress { line: 0, visit: 0, travel: 0.0 },
   last_work: Progress? = none,
 }
+  claim @wood.columns == @grid.columns and @wood.gone_at.size == @grid.cell_count()
+  claim are_in_order(@cuts) and every cut in @cuts { cut.start.line <= @now.line }
+  claim every tick in @wood.gone_at { tick == forever or 1 <= tick <= tick_after(@cuts, @now.line) }
+
+// The last line that has been added.
+pub spec fn History.line(self) -> Int { @now.line }
+
+// The last line on which the cutter was in the board, other than to lift.
+pub spec fn History.last_working_line(self) -> Int? { @last_work?.line }
+
+// The job's tick once this line has ended.
+pub spec fn History.tick_after(self, line: Int) -> Int { tick_after(@cuts, line) }
+
+pub spec fn History.has_wood(self, cell: Int, line: Int) -> Bool {
+  0 <= cell < @wood.gone_at.size and @tick_after(line) < @wood.gone_at[cell]
+}
+
+pub spec fn History.is_held(self, cell: Int, line: Int) -> Bool {
+  holding.is_connected(@wood, cell, @tick_after(line))
+}
+
+pub spec fn History.frees(self, cell: Int, line: Int) -> Bool {
+  @is_held(cell, line - 1) and not @is_held(cell, line) and @has_wood(cell, line)
+}
+
+pub spec fn History.has_square(self, cell: Int, line: Int) -> Bool {
+  pieces.is_square(@wood, cell, @tick_after(line))
+}
 
 pub fn History.new(setup: Setup) -> History {
+  claim result.grid == setup.grid and result.board == setup.board
+  claim result.line() == 0 and result.last_working_line() is none
+  claim every cell, is_held in result.wood.is_held { is_held == setup.holds(cell) }
+  claim every cell in 0..setup.grid.cell_count() {
+    every line: Int { result.has_wood(cell, line) }
+  }
+
   grid = setup.grid
   is_held = held_cells(setup)
   gone_at = List.filled(is_held.size, forever)
@@ -73,10 +111,43 @@ fn mark(edit marks: [Bool], grid: Grid, area: Area) {
   }
 }
 
+pub spec fn cuts_through(shavings: [Shaving], grid: Grid, cell: Int) -> Bool {
+  any shaving in shavings {
+    shaving.after == 0
+      and shaving.column == grid.column_of(cell)
+      and shaving.row == grid.row_of(cell)
+  }
+}
+
+// The cells that were cut through are gone from this line on, and no other wood has changed.
+pub spec fn History.follows(self, before: History, shavings: [Shaving]) -> Bool {
+  every cell in 0..@grid.cell_count() {
+    every line: Int {
+      if not cuts_through(shavings, @grid, cell) {
+        @has_wood(cell, line) == before.has_wood(cell, line)
+      } else if before.has_wood(cell, @line()) {
+        @has_wood(cell, line) == (line < @line() and before.has_wood(cell, line))
+      }
+    }
+  }
+}
+
 // Adds one of a move's strokes, with the wood that it took.
 pub fn History.add(edit self, move: Move, stroke: Stroke, shavings: [Shaving]) {
+  require move.line >= @now.line
+  claim @grid == old @grid and @board == old @board and @wood.is_held == old @wood.is_held
+  claim @line() == move.line
+  claim if succeeds { @follows(old self, shavings) }
+
+  // Every stroke in the board but a lift is work, at any speed, and even if it takes no wood.
+  claim if succeeds {
+    @last_working_line()
+      == if collisions.hits(stroke, @board) { move.line } else { (old self).last_working_line() }
+  }
+
   @now.line = move.line
   if shavings.any(shaving => shaving.after == 0) { @add_through_cut(stroke, move.unit, shavings) }
+  proof path.overlaps_either_way(stroke, @board)
   if not stroke.is_lift() and stroke.reversed().first_overlap(@board) is some(steps_from_end) {
     @last_work = @now.along(stroke, 1.0 - F64(steps_from_end) / F64(stroke.steps()))
   }
@@ -86,29 +157,52 @@ pub fn History.add(edit self, move: Move, stroke: Stroke, shavings: [Shaving]) {
 }
 
 fn History.add_through_cut(edit self, stroke: Stroke, unit: Unit, shavings: [Shaving]) {
+  claim @grid == old @grid and @board == old @board and @wood.is_held == old @wood.is_held
+  claim identical(@now, old @now) and identical(@last_work, old @last_work)
+  claim if succeeds { @follows(old self, shavings) }
+
   first_tick = (@cuts.last()?.last_tick else 0) + 1
   ticks = stroke.steps().ceil_div(@grid.cell_size)
   if first_tick + ticks >= forever {
     fail Unreadable { reason: "the program is too long for such small cells: give a larger --cell" }
   }
 
-  @cuts.push(ThroughCut {
-    stroke,
-    unit,
-    start: @now,
-    first_tick,
-    last_tick: Tick(first_tick + ticks),
-  })
+  cut = ThroughCut { stroke, unit, start: @now, first_tick, last_tick: Tick(first_tick + ticks) }
+  cut.stamp(edit @wood.gone_at, @grid, shavings)
+  @cuts.push(cut)
+}
 
-  for shaving in shavings {
+// Gives each cell that's cut through the first tick by which that has happened.
+fn ThroughCut.stamp(self, edit gone_at: [Tick], grid: Grid, shavings: [Shaving]) {
+  proved require gone_at.size == grid.cell_count()
+  claim every cell in 0..gone_at.size {
+    if cuts_through(shavings, grid, cell) {
+      @first_tick <= gone_at[cell] <= @last_tick
+    } else {
+      gone_at[cell] == (old gone_at)[cell]
+    }
+  }
+
+  ticks = Int(@last_tick - @first_tick)
+  for at, shaving in shavings {
+    invariant every cell in 0..gone_at.size {
+      if cuts_through(shavings[..at], grid, cell) {
+        @first_tick <= gone_at[cell] <= @last_tick
+      } else {
+        gone_at[cell] == (old gone_at)[cell]
+      }
+    }
+
     if shaving.after > 0 { continue }
-    share = sweep.first_reaches(stroke, @grid.center(shaving.column, shaving.row), 0)
+    share = sweep.first_reaches(@stroke, grid.center(shaving.column, shaving.row), 0)
     offset = (share * F64(ticks)).ceil().to_int(0, ticks) else panic("a share is from 0 to 1")
-    @wood.gone_at[@grid.number_of(shaving.column, shaving.row)] = Tick(first_tick + offset)
+    gone_at[grid.number_of(shaving.column, shaving.row)] = Tick(@first_tick + offset)
   }
 }
 
 fn Progress.along(self, stroke: Stroke, share: F64) -> Progress {
+  claim result.line == @line and result.visit == @visit
+
   length = F64(stroke.to.x - stroke.from.x).hypot(F64(stroke.to.y - stroke.from.y))
   Progress { ..self, travel: @travel + share * length }
 }

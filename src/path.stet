@@ -77,6 +77,10 @@ pub spec fn overlaps(tip: Point, radius: Int, block: Block) -> Bool {
   tip.z < block.top and x * x + y * y < radius * radius
 }
 
+pub spec fn ever_overlaps(stroke: Stroke, block: Block) -> Bool {
+  any step in 0..=stroke.steps() { overlaps(stroke.at(step), stroke.radius, block) }
+}
+
 spec fn distance_to(n: Int, low: Int, high: Int) -> Int {
   if n < low { low - n } else if n > high { n - high } else { 0 }
 }
@@ -135,6 +139,36 @@ spec fn is_between(n: Int, a: Int, b: Int) -> Bool { min(a, b) <= n <= max(a, b)
 
 spec fn is_in_box(tip: Point, a: Point, b: Point) -> Bool {
   is_between(tip.x, a.x, b.x) and is_between(tip.y, a.y, b.y) and is_between(tip.z, a.z, b.z)
+}
+
+pub proof fn overlaps_either_way(stroke: Stroke, block: Block) {
+  claim ever_overlaps(stroke.reversed(), block) == ever_overlaps(stroke, block)
+
+  prove every step in 0..=stroke.steps() {
+    stroke.reversed().at(stroke.steps() - step) == stroke.at(step)
+  } by {
+    retraces(stroke, step)
+  }
+
+  prove every step in 0..=stroke.steps() {
+    stroke.reversed().at(step) == stroke.at(stroke.steps() - step)
+  } by {
+    retraces(stroke, stroke.steps() - step)
+  }
+}
+
+proof fn retraces(stroke: Stroke, step: Int) {
+  require 0 <= step <= stroke.steps()
+  claim stroke.reversed().at(stroke.steps() - step) == stroke.at(step)
+
+  axis_retraces(stroke.from.x, stroke.to.x, step, stroke.steps())
+  axis_retraces(stroke.from.y, stroke.to.y, step, stroke.steps())
+  axis_retraces(stroke.from.z, stroke.to.z, step, stroke.steps())
+}
+
+proof fn axis_retraces(from: Coordinate, to: Coordinate, step: Int, steps: Int) {
+  require 0 <= step <= steps and 1 <= steps <= 2 * max_length
+  claim part_way(to, from, steps - step, steps) == part_way(from, to, step, steps)
 }
 
 proof fn stays_in_box(stroke: Stroke, first: Int, step: Int, last: Int) {
