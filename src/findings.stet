@@ -21,3 +21,12 @@ pub fn in_move(move: Move, tip: Point, kind: Kind) -> Finding {
 
 // The others are only notes.
 pub fn Finding.is_problem(self) -> Bool { @kind is not :loose_at_end(_) | :loose_speck }
+
+pub spec fn Finding.is_loose_wood(self) -> Bool {
+  @kind is :loose_too_early(_, _) | :loose_at_end(_) | :loose_speck
+}
+
+// Only a piece has bounds.
+pub spec fn Finding.bounds(self) -> Area? {
+  if @kind is :loose_too_early(bounds, _) | :loose_at_end(bounds) { bounds } else { none }
+}

@@ -207,25 +207,74 @@ fn Progress.along(self, stroke: Stroke, share: F64) -> Progress {
   Progress { ..self, travel: @travel + share * length }
 }
 
+// This finding is on the line that frees the cell, and has bounds around it unless it's a speck.
+pub spec fn History.reports(self, finding: Finding, cell: Int, line: Int) -> Bool {
+  finding.line == line
+    and if @has_square(cell, line) { pieces.encloses(finding.bounds(), @grid, cell) }
+}
+
 // One finding for each piece that came loose, in the order that they did.
 pub fn History.loose_pieces(self, cutter_radius: Int) -> List<Finding> {
+  claim every cell in 0..@grid.cell_count() {
+    every line: Int {
+      if @frees(cell, line) {
+        any finding in result { @reports(finding, cell, line) }
+      }
+    }
+  }
+
+  claim every finding in result { @bears_out(finding) }
+
   // The search is the costly part of a shallow job, and an uncut board is all one piece.
   if @cuts.is_empty() { return [] }
-  pieces
-    .loose_pieces(@wood, holding.held_until(@wood), @grid, tick => @end_of_line(tick))
-    .map(piece => @judge(piece, cutter_radius))
+  until = holding.held_until(@wood)
+  loose = pieces.loose_pieces(@wood, until, @grid, tick => @end_of_line(tick))
+  found = loose.map(piece => @judge(piece, cutter_radius))
+  prove every at in 0..loose.size { @describes(found[at], loose[at]) }
+  proof none_is_missed(self, until, loose, found)
+  proof none_is_made_up(self, until, loose, found)
+  found
+}
+
+pub spec fn History.bears_out(self, finding: Finding) -> Bool {
+  finding.is_loose_wood()
+    and (finding.bounds() is none or any cell in 0..@grid.cell_count() {
+      @frees(cell, finding.line)
+        and @has_square(cell, finding.line)
+        and pieces.encloses(finding.bounds(), @grid, cell)
+    })
+    and if finding.kind is :loose_too_early(_, last_line) {
+      finding.line < last_line and @last_working_line() == last_line
+    }
 }
 
 fn History.cut_at(self, tick: Tick) -> ThroughCut {
+  claim tick <= @tick_after(result.start.line)
+  claim tick == 0 or @tick_after(result.start.line - 1) < tick
+
   @cuts[@cuts.partition_point(cut => cut.last_tick < tick)]
 }
 
 fn History.end_of_line(self, tick: Tick) -> Tick {
-  line = @cut_at(tick).start.line
+  claim never panics
+  claim terminates
+  claim every line: Int {
+    if @tick_after(line - 1) < tick <= @tick_after(line) { result == @tick_after(line) }
+  }
+
+  // Nothing changes after the last cut.
+  current = @cuts.get(@cuts.partition_point(cut => cut.last_tick < tick)) else return tick
+  line = current.start.line
   @cuts[@cuts.partition_point(cut => cut.start.line <= line) - 1].last_tick
 }
 
 fn History.judge(self, piece: Piece, cutter_radius: Int) -> Finding {
+  claim @tick_after(result.line - 1) < piece.loose_at <= @tick_after(result.line)
+  claim result.is_loose_wood() and result.bounds() == piece.bounds
+  claim if result.kind is :loose_too_early(_, last_line) {
+    result.line < last_line and @last_working_line() == last_line
+  }
+
   cut = @cut_at(piece.loose_at)
   share = F64(piece.loose_at - cut.first_tick) / F64(cut.last_tick - cut.first_tick)
   freed = cut.start.along(cut.stroke, share)
