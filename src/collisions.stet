@@ -22,7 +22,9 @@ pub fn clamp_strikes(move: Move, clamps: [Block]) -> List<Finding> {
       == move.strokes.any(stroke => hits(stroke, clamp))
   }
 
-  claim every finding in result { finding.line == move.line }
+  claim every finding in result {
+    finding.line == move.line and finding.kind is :clamp_strike(at) and at < clamps.size
+  }
 
   var strikes = List<Finding>()
   for at, clamp in clamps {
@@ -34,10 +36,40 @@ pub fn clamp_strikes(move: Move, clamps: [Block]) -> List<Finding> {
   strikes
 }
 
+pub spec fn low_end(stroke: Stroke) -> Int { min(stroke.from.z, stroke.to.z) }
+
+// The move goes further into the bed than it may, and `depth` is the furthest that it goes.
+pub spec fn cuts_bed(move: Move, max_overcut: Int, depth: Int) -> Bool {
+  (any stroke in move.strokes { not stroke.is_lift() and -low_end(stroke) > max_overcut })
+    and (any stroke in move.strokes { -low_end(stroke) == depth })
+    and every stroke in move.strokes { -low_end(stroke) <= depth }
+}
+
 pub fn bed_strike(move: Move, max_overcut: Int) -> Finding? {
-  tip = try first_hit(move.strokes, Block { area: everywhere, top: -max_overcut })
-  var lowest = tip.z
-  for stroke in move.strokes { lowest = min(lowest, min(stroke.from.z, stroke.to.z)) }
+  claim (result is not none)
+    == any stroke in move.strokes { not stroke.is_lift() and -low_end(stroke) > max_overcut }
+  claim if result is some(finding) {
+    finding.line == move.line
+      and finding.kind is :into_bed(depth)
+      and cuts_bed(move, max_overcut, depth)
+  }
+
+  bed = Block { area: everywhere, top: -max_overcut }
+  prove every stroke in move.strokes {
+    path.ever_overlaps(stroke, bed) == (low_end(stroke) < bed.top)
+  } by {
+    hits_bed_at_low_end(stroke, bed)
+  }
+
+  tip = try first_hit(move.strokes, bed)
+  var lowest = move.strokes[0].from.z
+  for at, stroke in move.strokes {
+    invariant every earlier in 0..at { lowest <= low_end(move.strokes[earlier]) }
+    invariant any other in move.strokes { low_end(other) <= lowest }
+
+    lowest = min(lowest, min(stroke.from.z, stroke.to.z))
+  }
+
   findings.in_move(move, tip, :into_bed(-lowest))
 }
 
@@ -49,4 +81,16 @@ fn first_hit(strokes: [Stroke], block: Block) -> Point? {
   }
 
   none
+}
+
+proof fn hits_bed_at_low_end(stroke: Stroke, bed: Block) {
+  require bed.area == everywhere
+  claim path.ever_overlaps(stroke, bed) == (low_end(stroke) < bed.top)
+
+  prove every step in 0..=stroke.steps() { low_end(stroke) <= stroke.at(step).z } by {
+    path.stays_in_box(stroke, 0, step, stroke.steps())
+  }
+
+  prove path.overlaps(stroke.at(0), stroke.radius, bed) == (stroke.from.z < bed.top)
+  prove path.overlaps(stroke.at(stroke.steps()), stroke.radius, bed) == (stroke.to.z < bed.top)
 }

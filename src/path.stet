@@ -171,7 +171,7 @@ proof fn axis_retraces(from: Coordinate, to: Coordinate, step: Int, steps: Int) 
   claim part_way(to, from, steps - step, steps) == part_way(from, to, step, steps)
 }
 
-proof fn stays_in_box(stroke: Stroke, first: Int, step: Int, last: Int) {
+pub proof fn stays_in_box(stroke: Stroke, first: Int, step: Int, last: Int) {
   require 0 <= first <= step <= last <= stroke.steps()
   claim is_in_box(stroke.at(step), stroke.at(first), stroke.at(last))
 

@@ -40,12 +40,22 @@ pub fn covers(stroke: Stroke, spot: Spot) -> Bool {
 // curves around behind the start, but doesn't include the face that the cutter is moving into.
 pub fn is_at_side(stroke: Stroke, spot: Spot, width: Int) -> Bool {
   require 0 <= width < stroke.radius
+  claim never panics
 
+  // Nothing counts as a sliver if a cutter that's `width` narrower on each side would take it too.
+  claim if result {
+    not is_ever_under(Stroke { ..stroke, radius: stroke.radius - width }, spot)
+  }
+
+  proof nearest_moment_decides(Stroke { ..stroke, radius: stroke.radius - width }, spot)
+  proof covered_has_room(Stroke { ..stroke, radius: stroke.radius - width }, spot)
   offset = offset_of(stroke, spot)
   if offset.along <= 0 {
     return not is_within(stroke.from, stroke.radius - width, spot)
   }
 
+  prove offset.length_squared > 0
+  prove offset_of(Stroke { ..stroke, radius: stroke.radius - width }, spot) == offset
   offset.room(stroke.radius - width) <= 0
 }
 

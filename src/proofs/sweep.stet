@@ -46,9 +46,13 @@ proof fn nearest_moment_decides(stroke: Stroke, spot: Spot) {
   }
 }
 
-// So `passage` never takes the square root of a negative number.
+// A covered spot is closer than the radius to the line that the stroke lies on.
 proof fn covered_has_room(stroke: Stroke, spot: Spot) {
-  claim if is_ever_under(stroke, spot) { offset_of(stroke, spot).room(stroke.radius) >= 0 }
+  spec offset = offset_of(stroke, spot)
+  claim if is_ever_under(stroke, spot) {
+    offset.room(stroke.radius) > 0
+      or (offset.length_squared == 0 and offset.room(stroke.radius) == 0)
+  }
 
   (dx, dy) = (stroke.to.x - stroke.from.x, stroke.to.y - stroke.from.y)
   (x, y) = (spot.x - stroke.from.x, spot.y - stroke.from.y)
