@@ -18,7 +18,12 @@ pub fn cutting(max_bite: Int, radius: Radius) -> Allowance {
 // `depth` is the most that was taken off a cell, and `tip` is where the cutter first took too much.
 pub data Excess { depth: Int, tip: Point }
 
-spec fn is_excessive(shaving: Shaving, stroke: Stroke, grid: Grid, allowance: Allowance) -> Bool {
+pub spec fn is_excessive(
+  shaving: Shaving,
+  stroke: Stroke,
+  grid: Grid,
+  allowance: Allowance,
+) -> Bool {
   shaving.before - shaving.after > allowance.depth + allowance.slack
     and (allowance.skim == 0
       or not sweep.is_at_side(stroke, grid.center(shaving.column, shaving.row), allowance.skim))

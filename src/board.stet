@@ -21,6 +21,14 @@ pub fn Board.new(grid: Grid, thickness: Height) -> Board {
   Board { grid, heights: List.filled_by(grid.rows, _ => List.filled(grid.columns, thickness)) }
 }
 
+pub spec fn Board.height(self, cell: Int) -> Int {
+  if 0 <= cell < @grid.cell_count() {
+    @heights[@grid.row_of(cell)][@grid.column_of(cell)]
+  } else {
+    0
+  }
+}
+
 // Wood is cut down to the lowest that the tip gets above it, and below the bed there's none to cut.
 pub spec fn height_after(before: Int, stroke: Stroke, spot: Spot) -> Int {
   if sweep.lowest_over(stroke, spot) is some(z) { min(before, max(z, 0)) } else { before }

@@ -1,12 +1,16 @@
 // Runs a program's moves in order, and gathers what goes wrong.
-import ./bites { Excess }
-import ./board { Board, Height }
+import ./bites { Allowance, Excess }
+import ./board { Board, Height, Shaving }
 import ./collisions
 import ./findings { Finding, Kind }
 import ./gcode { Move }
 import ./history { History }
+import ./path { Stroke }
 import ./report { Report }
+import ./rules { Job }
 import ./setup { Setup }
+
+part proofs/dry_run
 
 pub type DryRun {
   setup: Setup,
@@ -14,30 +18,73 @@ pub type DryRun {
   history: History,
   findings: List<Finding> = [],
   moves: Int = 0,
+  pub readonly job: ProofOnly<Job>,  // The moves that it has followed
+}
+
+// The board and the findings are those of the job so far. A move that's refused ends that.
+pub spec fn DryRun.is_faithful(self) -> Bool {
+  @job.setup == @setup
+    and @board.grid == @setup.grid
+    and @moves == @job.moves.size
+    and (every cell in 0..@setup.grid.cell_count() { @board.height(cell) == @job.height(cell) })
+    and every line: Int {
+      every kind: Kind {
+        rules.is_listed(@findings, line, kind) == @job.has_fault(line, kind)
+      }
+    }
 }
 
 pub fn DryRun.new(setup: Setup) -> DryRun {
-  DryRun { setup, board: Board(setup.grid, Height(setup.board.top)), history: History(setup) }
+  claim result.is_faithful() and result.job == Job { setup, moves: [] }
+
+  DryRun {
+    setup,
+    board: Board(setup.grid, Height(setup.board.top)),
+    history: History(setup),
+    job: proof_only(Job { setup, moves: [] }),
+  }
 }
 
 pub fn DryRun.follow(edit self, move: Move) {
-  @moves += 1
-  @findings.append(collisions.clamp_strikes(move, @setup.clamps))
-  if @carve(move) is some(excess) {
-    kind: Kind = if move.is_rapid {
-      :fast_travel(excess.depth)
-    } else {
-      :excessive_bite(excess.depth)
-    }
+  proved require @is_faithful()
+  claim if succeeds { @is_faithful() and @job == (old @job).then(move) }
 
-    @findings.push(findings.in_move(move, excess.tip, kind))
+  excess = @carve(move)
+  faults = faults_of(move, excess, @setup, @job)
+  proof faults_add_up(@job, move, @findings, faults)
+  @findings.append(faults)
+  @moves += 1
+  @job = proof_only(@job.then(move))
+}
+
+fn faults_of(move: Move, excess: Excess?, setup: Setup, job: ProofOnly<Job>) -> List<Finding> {
+  proved require job.setup == setup and is_worst_of(excess, job, move, move.strokes.size)
+  claim every finding in result { finding.line == move.line }
+  claim every kind: Kind {
+    rules.is_listed(result, move.line, kind) == job.next_has_fault(move, kind)
   }
 
-  if collisions.bed_strike(move, @setup.max_overcut) is some(finding) { @findings.push(finding) }
+  var faults = collisions.clamp_strikes(move, setup.clamps)
+  if excess is some(Excess { depth, tip }) {
+    kind: Kind = if move.is_rapid { :fast_travel(depth) } else { :excessive_bite(depth) }
+    faults.push(findings.in_move(move, tip, kind))
+  }
+
+  if collisions.bed_strike(move, setup.max_overcut) is some(finding) { faults.push(finding) }
+  faults
 }
 
 // A faulty move takes its wood like any other, so that one mistake isn't reported again and again.
 fn DryRun.carve(edit self, move: Move) -> Excess? {
+  proved require @is_faithful()
+  claim @setup == old @setup
+    and @job == old @job
+    and @findings == old @findings
+    and @moves == old @moves
+  claim if succeeds {
+    is_carved(@board, @job, move.strokes) and is_worst_of(result, @job, move, move.strokes.size)
+  }
+
   allowance = if move.is_rapid {
     bites.fast_travel
   } else {
@@ -45,10 +92,18 @@ fn DryRun.carve(edit self, move: Move) -> Excess? {
   }
 
   var worst: Excess? = none
-  for stroke in move.strokes {
+  for at, stroke in move.strokes {
+    invariant is_carved(@board, @job, move.strokes[..at])
+    invariant is_worst_of(worst, @job, move, at)
+
+    spec before = @board
     shavings = @board.carve(stroke)
+    prove are_shavings(shavings, before, @board)
+    prove is_carved(@board, @job, move.strokes[..at + 1])
     @history.add(move, stroke, shavings)
-    if bites.excess(shavings, stroke, @board.grid, allowance) is some(excess) {
+    found = bites.excess(shavings, stroke, @board.grid, allowance)
+    proof shavings_show_bites(@job, move, at, before, @board, shavings, allowance)
+    if found is some(excess) {
       first = worst else excess
       worst = Excess { tip: first.tip, depth: max(first.depth, excess.depth) }
     }

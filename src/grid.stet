@@ -18,6 +18,7 @@ pub spec fn center_of(index: Int, cell_size: Int) -> Int { index * cell_size + c
 
 pub fn Grid.center(self, column: Int, row: Int) -> Spot {
   require 0 <= column < @columns and 0 <= row < @rows
+  claim never panics
   claim result.x == center_of(column, @cell_size) and result.y == center_of(row, @cell_size)
 
   Spot { x: column * @cell_size + @cell_size / 2, y: row * @cell_size + @cell_size / 2 }
@@ -44,6 +45,18 @@ pub fn Grid.number_of(self, column: Int, row: Int) -> Int {
 pub spec fn Grid.cell_count(self) -> Int { @columns * @rows }
 pub spec fn Grid.column_of(self, cell: Int) -> Int { cell % @columns }
 pub spec fn Grid.row_of(self, cell: Int) -> Int { cell / @columns }
+
+pub spec fn Grid.spot_of(self, cell: Int) -> Spot {
+  claim if 0 <= cell < @cell_count() {
+    0 <= @column_of(cell) < @columns and 0 <= @row_of(cell) < @rows
+  }
+
+  if 0 <= cell < @cell_count() {
+    @center(@column_of(cell), @row_of(cell))
+  } else {
+    Spot { x: 0, y: 0 }
+  }
+}
 
 // The cell's center is in the area, or on its edge.
 pub spec fn Grid.is_in(self, cell: Int, area: Area) -> Bool {
