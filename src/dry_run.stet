@@ -4,7 +4,8 @@ import ./board { Board, Height, Shaving }
 import ./collisions
 import ./findings { Finding, Kind }
 import ./gcode { Move }
-import ./history { History }
+import ./history { History, cuts_through }
+import ./holding
 import ./path { Stroke }
 import ./report { Report }
 import ./rules { Job }
@@ -27,6 +28,7 @@ pub spec fn DryRun.is_faithful(self) -> Bool {
     and @board.grid == @setup.grid
     and @moves == @job.moves.size
     and (every cell in 0..@setup.grid.cell_count() { @board.height(cell) == @job.height(cell) })
+    and is_recorded(@history, @job)
     and every line: Int {
       every kind: Kind {
         rules.is_listed(@findings, line, kind) == @job.has_fault(line, kind)
@@ -46,11 +48,12 @@ pub fn DryRun.new(setup: Setup) -> DryRun {
 }
 
 pub fn DryRun.follow(edit self, move: Move) {
-  proved require @is_faithful()
+  proved require @is_faithful() and @job.is_before(move.line)
   claim if succeeds { @is_faithful() and @job == (old @job).then(move) }
 
   excess = @carve(move)
   faults = faults_of(move, excess, @setup, @job)
+  proof move_is_recorded(@history, @job, move)
   proof faults_add_up(@job, move, @findings, faults)
   @findings.append(faults)
   @moves += 1
@@ -76,7 +79,7 @@ fn faults_of(move: Move, excess: Excess?, setup: Setup, job: ProofOnly<Job>) -> 
 
 // A faulty move takes its wood like any other, so that one mistake isn't reported again and again.
 fn DryRun.carve(edit self, move: Move) -> Excess? {
-  proved require @is_faithful()
+  proved require @is_faithful() and @job.is_before(move.line)
   claim @setup == old @setup
     and @job == old @job
     and @findings == old @findings
@@ -85,6 +88,9 @@ fn DryRun.carve(edit self, move: Move) -> Excess? {
     is_carved(@board, @job, move.strokes) and is_worst_of(result, @job, move, move.strokes.size)
   }
 
+  claim if succeeds { is_recording(@history, @job, move, move.strokes) }
+
+  proof recording_starts(@history, @job, move)
   allowance = if move.is_rapid {
     bites.fast_travel
   } else {
@@ -94,13 +100,16 @@ fn DryRun.carve(edit self, move: Move) -> Excess? {
   var worst: Excess? = none
   for at, stroke in move.strokes {
     invariant is_carved(@board, @job, move.strokes[..at])
+    invariant is_recording(@history, @job, move, move.strokes[..at])
     invariant is_worst_of(worst, @job, move, at)
 
     spec before = @board
     shavings = @board.carve(stroke)
     prove are_shavings(shavings, before, @board)
     prove is_carved(@board, @job, move.strokes[..at + 1])
+    spec earlier = @history
     @history.add(move, stroke, shavings)
+    proof stroke_is_recorded(earlier, @history, @job, move, at, before, @board, shavings)
     found = bites.excess(shavings, stroke, @board.grid, allowance)
     proof shavings_show_bites(@job, move, at, before, @board, shavings, allowance)
     if found is some(excess) {
@@ -113,7 +122,18 @@ fn DryRun.carve(edit self, move: Move) -> Excess? {
 }
 
 pub fn DryRun.finish(take self) -> Report {
-  @findings.append(@history.loose_pieces(@setup.machine.radius))
+  proved require @is_faithful()
+  claim result.job == old @job and result.moves == result.job.moves.size
+  claim result.job.has_findings(result.findings)
+
+  loose = @history.loose_pieces(@setup.machine.radius)
+  proof history_is_the_jobs(@history, @job)
+  prove every finding in @findings { rules.is_listed(@findings, finding.line, finding.kind) }
+  prove every finding in @findings { not finding.is_loose_wood() }
+  prove @job.misses_no_piece(loose)
+  prove every finding in loose { @job.bears_out(finding) }
+  @findings.append(loose)
+  prove @job.has_findings(@findings)
   @findings.sort_by(finding => finding.line)
-  Report { findings: @findings, moves: @moves }
+  Report { findings: @findings, moves: @moves, job: @job }
 }

@@ -14,7 +14,7 @@ pub data Machine {
 }
 
 // What one line does. Its strokes join end to end.
-pub data Move { line: Int, unit: Unit, is_rapid: Bool, strokes: List<Stroke> }
+pub data Move { line: Size, unit: Unit, is_rapid: Bool, strokes: List<Stroke> }
 
 // Positions are kept in nanometers, so that rounding doesn't build up over relative moves.
 type Position = [Int; 3]
@@ -26,7 +26,7 @@ const arc_margin = 2
 pub type Reader {
   machine: Machine,
   position: Position,
-  pub readonly line: Int = 0,
+  pub readonly line: Size = 0,
   motion: Motion? = none,
   unit: Unit = :millimeter,
   is_relative: Bool = false,
@@ -43,6 +43,9 @@ pub fn Reader.new(machine: Machine) -> Reader {
 
 // Reads the next line, and returns its move if it has one.
 pub fn Reader.read(edit self, line: [u8]) -> Move? {
+  claim @line == old @line + 1
+  claim if succeeds and result is some(move) { move.line == @line }
+
   @line += 1
   if @has_ended { return none }
   command = commands.parse(line)

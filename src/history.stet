@@ -17,7 +17,7 @@ part proofs/history
 
 // How far the job has got. `travel` is the length of the path so far, seen from above, and `visit`
 // goes up whenever the cutter is above the board.
-data Progress { line: Int, visit: Int, travel: F64 }
+data Progress { line: Size, visit: Int, travel: F64 }
 
 // A stroke that cut through some cells. Its ticks are spread evenly along it, about a cell apart.
 data ThroughCut { stroke: Stroke, unit: Unit, start: Progress, first_tick: Tick, last_tick: Tick }

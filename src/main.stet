@@ -16,6 +16,8 @@ type NotChecked { reason: Text }
 fn check(take input: io.Reader, job: Setup) -> Report {
   var reader = gcode.Reader(job.machine), run = DryRun(job)
   input.each_line(line => {
+    invariant run.is_faithful() and run.job.is_before(reader.line + 1)
+
     if reader.read(line) is some(move) { run.follow(move) }
   }) catch Unreadable(e) {
     fail NotChecked { reason: "line {reader.line}: {e.reason}" }

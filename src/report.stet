@@ -1,9 +1,10 @@
 // How a dry run's findings are worded.
 import ./findings { Finding }
 import ./path { Area }
+import ./rules { Job }
 import ./setup { Setup }
 
-pub data Report { findings: List<Finding>, moves: Int }
+pub data Report { findings: List<Finding>, moves: Int, job: ProofOnly<Job> }
 
 pub fn Report.problem_count(self) -> Int { @findings.count(finding => finding.is_problem()) }
 

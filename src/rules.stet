@@ -4,7 +4,9 @@ import ./board
 import ./collisions
 import ./findings { Finding, Kind }
 import ./gcode { Move }
+import ./holding { Route }
 import ./path { Stroke }
+import ./pieces
 import ./setup { Setup }
 import ./sweep { Spot }
 
@@ -17,6 +19,10 @@ pub spec fn Job.before(self, at: Int) -> Job {
   require 0 <= at <= @moves.size
 
   Job { ..self, moves: @moves[..at] }
+}
+
+pub spec fn Job.is_before(self, line: Int) -> Bool {
+  line > 0 and every move in @moves { move.line < line }
 }
 
 // The wood that's left on a cell, once every stroke of every move has been carved in order.
@@ -83,4 +89,101 @@ pub spec fn Job.has_fault(self, line: Int, kind: Kind) -> Bool {
 
 pub spec fn is_listed(found: [Finding], line: Int, kind: Kind) -> Bool {
   any finding in found { finding.line == line and finding.kind == kind }
+}
+
+// The job as it stood when this line had ended.
+pub spec fn Job.up_to(self, line: Int) -> Job {
+  Job { ..self, moves: @moves.filter(move => move.line <= line) }
+}
+
+pub spec fn Job.has_wood(self, cell: Int) -> Bool {
+  0 <= cell < @setup.grid.cell_count() and @height(cell) > 0
+}
+
+// These cells all have wood, and lead from a held area, side by side, to `cell`.
+pub spec fn Job.is_route(self, cells: [Int], cell: Int) -> Bool {
+  cells.size > 0
+    and (every step in cells { @has_wood(step) })
+    and @setup.holds(cells[0])
+    and (every at in 1..cells.size {
+      holding.are_neighbors(cells[at - 1], cells[at], @setup.grid.columns)
+    })
+    and cells[cells.size - 1] == cell
+}
+
+pub spec fn Job.is_held(self, cell: Int) -> Bool {
+  opaque
+  any route: Route { @is_route(route.cells, cell) }
+}
+
+// The cell was held before this line, and is loose wood after it.
+pub spec fn Job.frees(self, cell: Int, line: Int) -> Bool {
+  @up_to(line - 1).is_held(cell) and @up_to(line).has_wood(cell) and not @up_to(line).is_held(cell)
+}
+
+// The cell is the front left of four that have wood, so it's more than a speck.
+pub spec fn Job.has_square(self, cell: Int) -> Bool {
+  columns = @setup.grid.columns
+  (cell + 1) % columns != 0
+    and @has_wood(cell)
+    and @has_wood(cell + 1)
+    and @has_wood(cell + columns)
+    and @has_wood(cell + columns + 1)
+}
+
+pub spec fn Job.is_work(self, strokes: [Stroke]) -> Bool {
+  any stroke in strokes { collisions.hits(stroke, @setup.board) }
+}
+
+pub spec fn Job.last_working_line(self) -> Int? {
+  decreases @moves.size
+
+  last = try @moves.last()
+  if @is_work(last.strokes) { last.line } else { @before(@moves.size - 1).last_working_line() }
+}
+
+// A line's faults are listed, and no others.
+pub spec fn Job.faults_are(self, found: [Finding]) -> Bool {
+  (every line: Int {
+    every kind: Kind {
+      if @has_fault(line, kind) { is_listed(found, line, kind) }
+    }
+  })
+    and every finding in found {
+      finding.is_loose_wood() or @has_fault(finding.line, finding.kind)
+    }
+}
+
+// Each line that frees wood has a finding, with bounds around that wood unless it's a speck.
+pub spec fn Job.misses_no_piece(self, found: [Finding]) -> Bool {
+  every cell in 0..@setup.grid.cell_count() {
+    every line: Int {
+      if @frees(cell, line) {
+        any finding in found {
+          finding.line == line
+            and finding.is_loose_wood()
+            and if @up_to(line).has_square(cell) {
+              pieces.encloses(finding.bounds(), @setup.grid, cell)
+            }
+        }
+      }
+    }
+  }
+}
+
+// A piece's line frees more than a speck within its bounds, and it's only too early if a later line
+// works.
+pub spec fn Job.bears_out(self, finding: Finding) -> Bool {
+  (finding.bounds() is none or any cell in 0..@setup.grid.cell_count() {
+    @frees(cell, finding.line)
+      and @up_to(finding.line).has_square(cell)
+      and pieces.encloses(finding.bounds(), @setup.grid, cell)
+  })
+    and if finding.kind is :loose_too_early(_, last_line) {
+      finding.line < last_line and @last_working_line() == last_line
+    }
+}
+
+pub spec fn Job.has_findings(self, found: [Finding]) -> Bool {
+  @faults_are(found) and @misses_no_piece(found) and every finding in found { @bears_out(finding) }
 }

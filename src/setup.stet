@@ -46,7 +46,7 @@ pub data Setup {
   held_areas: List<Area>,  // These include the areas under the clamps.
   max_bite: Int,
   max_overcut: Int,
-}
+} where board.top > 0
 
 // The center of this cell is in a held area, or on its edge.
 pub spec fn Setup.holds(self, cell: Int) -> Bool {

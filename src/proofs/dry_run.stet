@@ -111,3 +111,121 @@ proof fn faults_add_up(job: Job, move: Move, earlier: [Finding], faults: [Findin
   prove every at in 0..=job.moves.size { job.then(move).before(at) == job.before(at) }
   prove job.then(move).before(job.moves.size) == job
 }
+
+spec fn has_setup(history: History, setup: Setup) -> Bool {
+  history.grid == setup.grid
+    and history.board == setup.board
+    and every cell, is_held in history.wood.is_held { is_held == setup.holds(cell) }
+}
+
+// After each line, the history has wood just where the job's heights do.
+spec fn is_recorded(history: History, job: Job) -> Bool {
+  has_setup(history, job.setup)
+    and (history.line() == 0 or any move in job.moves { move.line == history.line() })
+    and history.last_working_line() == job.last_working_line()
+    and every cell in 0..history.grid.cell_count() {
+      every line: Int {
+        history.has_wood(cell, line) == (job.up_to(line).height(cell) > 0)
+      }
+    }
+}
+
+// The same, partway through the job's next move.
+spec fn is_recording(history: History, job: Job, move: Move, strokes: [Stroke]) -> Bool {
+  has_setup(history, job.setup)
+    and job.is_before(move.line)
+    and (history.line() == 0
+      or history.line() == move.line
+      or any other in job.moves { other.line == history.line() })
+    and history.last_working_line()
+      == (if job.is_work(strokes) { move.line } else { job.last_working_line() })
+    and every cell in 0..history.grid.cell_count() {
+      every line: Int {
+        history.has_wood(cell, line)
+          == if line < move.line {
+            job.up_to(line).height(cell) > 0
+          } else {
+            rules.carved(job.height(cell), strokes, history.grid.spot_of(cell)) > 0
+          }
+      }
+    }
+}
+
+proof fn recording_starts(history: History, job: Job, move: Move) {
+  require is_recorded(history, job) and job.is_before(move.line)
+  claim is_recording(history, job, move, [])
+
+  prove every line: Int {
+    if line >= move.line { job.up_to(line) == job }
+  }
+}
+
+proof fn stroke_is_recorded(
+  earlier: History,
+  history: History,
+  job: Job,
+  move: Move,
+  at: Int,
+  before: Board,
+  after: Board,
+  shavings: [Shaving],
+) {
+  require 0 <= at < move.strokes.size and are_shavings(shavings, before, after)
+  require is_carved(before, job, move.strokes[..at])
+    and is_carved(after, job, move.strokes[..at + 1])
+  require is_recording(earlier, job, move, move.strokes[..at])
+  require has_setup(history, job.setup)
+    and history.line() == move.line
+    and history.follows(earlier, shavings)
+  require history.last_working_line()
+    == if collisions.hits(move.strokes[at], history.board) {
+      move.line
+    } else {
+      earlier.last_working_line()
+    }
+
+  claim is_recording(history, job, move, move.strokes[..at + 1])
+
+  prove every cell in 0..after.grid.cell_count() {
+    cuts_through(shavings, after.grid, cell)
+      == (before.height(cell) > 0 and after.height(cell) == 0)
+  }
+}
+
+proof fn move_is_recorded(history: History, job: Job, move: Move) {
+  require is_recording(history, job, move, move.strokes)
+  claim is_recorded(history, job.then(move))
+
+  prove job.then(move).before(job.moves.size) == job
+  prove every line: Int {
+    job.then(move).up_to(line) == if line < move.line { job.up_to(line) } else { job.then(move) }
+  }
+}
+
+proof fn history_is_the_jobs(history: History, job: Job) {
+  require is_recorded(history, job)
+  claim every cell in 0..history.grid.cell_count() {
+    every line: Int {
+      history.frees(cell, line) == job.frees(cell, line)
+        and history.has_square(cell, line) == job.up_to(line).has_square(cell)
+    }
+  } by {
+    holds_alike(history, job, cell, line)
+    if line >= 0 {
+      holds_alike(history, job, cell, line - 1)
+    } else {
+      prove job.up_to(line - 1) == job.up_to(line)
+      prove history.tick_after(line - 1) == history.tick_after(line)
+    }
+  }
+}
+
+proof fn holds_alike(history: History, job: Job, cell: Int, line: Int) {
+  require is_recorded(history, job)
+  claim history.is_held(cell, line) == job.up_to(line).is_held(cell)
+
+  prove every route: holding.Route {
+    holding.is_route(history.wood, route.cells, cell, history.tick_after(line))
+      == job.up_to(line).is_route(route.cells, cell)
+  }
+}
