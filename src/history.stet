@@ -32,6 +32,8 @@ pub type History {
 }
   claim @wood.columns == @grid.columns and @wood.gone_at.size == @grid.cell_count()
   claim are_in_order(@cuts) and every cut in @cuts { cut.start.line <= @now.line }
+  claim every cut in @cuts { cut.start.visit <= @now.visit }
+  claim if @last_work is some(work) { work.visit <= @now.visit }
   claim every tick in @wood.gone_at { tick == forever or 1 <= tick <= tick_after(@cuts, @now.line) }
 
 // The last line that has been added.
@@ -39,6 +41,18 @@ pub spec fn History.line(self) -> Int { @now.line }
 
 // The last line on which the cutter was in the board, other than to lift.
 pub spec fn History.last_working_line(self) -> Int? { @last_work?.line }
+
+// The cutter has been above the board since it last cut through on this line or an earlier one.
+pub spec fn History.has_left_since(self, line: Int) -> Bool {
+  every cut in @cuts { cut.start.line > line or cut.start.visit < @now.visit }
+}
+
+// And it has worked since then.
+pub spec fn History.has_returned_since(self, line: Int) -> Bool {
+  @last_work is some(work)
+    and work.line > line
+    and every cut in @cuts { cut.start.line > line or cut.start.visit < work.visit }
+}
 
 // The job's tick once this line has ended.
 pub spec fn History.tick_after(self, line: Int) -> Int { tick_after(@cuts, line) }
@@ -132,12 +146,27 @@ pub spec fn History.follows(self, before: History, shavings: [Shaving]) -> Bool 
   }
 }
 
+// No earlier line misses it if this stroke leaves the board, or comes back to it.
+pub spec fn History.counts_visits(self, before: History, stroke: Stroke) -> Bool {
+  every line: Int {
+    if line < @line() {
+      (if before.has_left_since(line) or stroke.to.z >= @board.top { @has_left_since(line) })
+        and if before.has_returned_since(line)
+            or (before.has_left_since(line) and collisions.hits(stroke, @board)) {
+              @has_returned_since(line)
+            }
+    }
+  }
+}
+
 // Adds one of a move's strokes, with the wood that it took.
 pub fn History.add(edit self, move: Move, stroke: Stroke, shavings: [Shaving]) {
   require move.line >= @now.line
   claim @grid == old @grid and @board == old @board and @wood.is_held == old @wood.is_held
   claim @line() == move.line
-  claim if succeeds { @follows(old self, shavings) }
+  claim if succeeds {
+    @follows(old self, shavings) and @counts_visits(old self, stroke)
+  }
 
   // Every stroke in the board but a lift is work, at any speed, and even if it takes no wood.
   claim if succeeds {
@@ -158,6 +187,10 @@ pub fn History.add(edit self, move: Move, stroke: Stroke, shavings: [Shaving]) {
 
 fn History.add_through_cut(edit self, stroke: Stroke, unit: Unit, shavings: [Shaving]) {
   claim @grid == old @grid and @board == old @board and @wood.is_held == old @wood.is_held
+  claim every cut in @cuts {
+    cut.start.line == @now.line or any earlier in old @cuts { identical(earlier, cut) }
+  }
+
   claim identical(@now, old @now) and identical(@last_work, old @last_work)
   claim if succeeds { @follows(old self, shavings) }
 
@@ -243,12 +276,19 @@ pub spec fn History.bears_out(self, finding: Finding) -> Bool {
         and @has_square(cell, finding.line)
         and pieces.encloses(finding.bounds(), @grid, cell)
     })
-    and if finding.kind is :loose_too_early(_, last_line) {
-      finding.line < last_line and @last_working_line() == last_line
-    }
+    and @is_timed_right(finding)
+}
+
+pub spec fn History.is_timed_right(self, finding: Finding) -> Bool {
+  match finding.kind {
+    :loose_too_early(_, last_line) => finding.line < last_line and @last_working_line() == last_line
+    :loose_at_end(_) => not @has_returned_since(finding.line)
+    else => true
+  }
 }
 
 fn History.cut_at(self, tick: Tick) -> ThroughCut {
+  claim any cut in @cuts { identical(cut, result) }
   claim tick <= @tick_after(result.start.line)
   claim tick == 0 or @tick_after(result.start.line - 1) < tick
 
@@ -271,9 +311,7 @@ fn History.end_of_line(self, tick: Tick) -> Tick {
 fn History.judge(self, piece: Piece, cutter_radius: Int) -> Finding {
   claim @tick_after(result.line - 1) < piece.loose_at <= @tick_after(result.line)
   claim result.is_loose_wood() and result.bounds() == piece.bounds
-  claim if result.kind is :loose_too_early(_, last_line) {
-    result.line < last_line and @last_working_line() == last_line
-  }
+  claim @is_timed_right(result)
 
   cut = @cut_at(piece.loose_at)
   share = F64(piece.loose_at - cut.first_tick) / F64(cut.last_tick - cut.first_tick)

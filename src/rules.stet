@@ -142,6 +142,21 @@ pub spec fn Job.last_working_line(self) -> Int? {
   if @is_work(last.strokes) { last.line } else { @before(@moves.size - 1).last_working_line() }
 }
 
+pub spec fn Job.rises_clear(self, strokes: [Stroke]) -> Bool {
+  any stroke in strokes { stroke.to.z >= @setup.board.top }
+}
+
+pub spec fn Job.leaves_after(self, line: Int) -> Bool {
+  any move in @moves { line < move.line and @rises_clear(move.strokes) }
+}
+
+// A later line takes the cutter above the board, and one after that brings it back in.
+pub spec fn Job.returns_after(self, line: Int) -> Bool {
+  any at in 0..@moves.size {
+    @before(at).leaves_after(line) and @is_work(@moves[at].strokes)
+  }
+}
+
 // A line's faults are listed, and no others.
 pub spec fn Job.faults_are(self, found: [Finding]) -> Bool {
   (every line: Int {
@@ -171,16 +186,19 @@ pub spec fn Job.misses_no_piece(self, found: [Finding]) -> Bool {
   }
 }
 
-// A piece's line frees more than a speck within its bounds, and it's only too early if a later line
-// works.
+// A piece's line frees more than a speck within its bounds. It's only too early if a later line
+// works, and it's never let off as the last cut's if the cutter comes back.
 pub spec fn Job.bears_out(self, finding: Finding) -> Bool {
   (finding.bounds() is none or any cell in 0..@setup.grid.cell_count() {
     @frees(cell, finding.line)
       and @up_to(finding.line).has_square(cell)
       and pieces.encloses(finding.bounds(), @setup.grid, cell)
   })
-    and if finding.kind is :loose_too_early(_, last_line) {
-      finding.line < last_line and @last_working_line() == last_line
+    and match finding.kind {
+      :loose_too_early(_, last_line) =>
+        finding.line < last_line and @last_working_line() == last_line
+      :loose_at_end(_) => not @returns_after(finding.line)
+      else => true
     }
 }
 

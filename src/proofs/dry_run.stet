@@ -118,11 +118,19 @@ spec fn has_setup(history: History, setup: Setup) -> Bool {
     and every cell, is_held in history.wood.is_held { is_held == setup.holds(cell) }
 }
 
+spec fn has_visits(history: History, job: Job) -> Bool {
+  every line: Int {
+    (if job.leaves_after(line) { history.has_left_since(line) })
+      and if job.returns_after(line) { history.has_returned_since(line) }
+  }
+}
+
 // After each line, the history has wood just where the job's heights do.
 spec fn is_recorded(history: History, job: Job) -> Bool {
   has_setup(history, job.setup)
     and (history.line() == 0 or any move in job.moves { move.line == history.line() })
     and history.last_working_line() == job.last_working_line()
+    and has_visits(history, job)
     and every cell in 0..history.grid.cell_count() {
       every line: Int {
         history.has_wood(cell, line) == (job.up_to(line).height(cell) > 0)
@@ -134,6 +142,11 @@ spec fn is_recorded(history: History, job: Job) -> Bool {
 spec fn is_recording(history: History, job: Job, move: Move, strokes: [Stroke]) -> Bool {
   has_setup(history, job.setup)
     and job.is_before(move.line)
+    and has_visits(history, job)
+    and (every line: Int {
+      (if line < move.line and job.rises_clear(strokes) { history.has_left_since(line) })
+        and if job.leaves_after(line) and job.is_work(strokes) { history.has_returned_since(line) }
+    })
     and (history.line() == 0
       or history.line() == move.line
       or any other in job.moves { other.line == history.line() })
@@ -177,6 +190,7 @@ proof fn stroke_is_recorded(
   require has_setup(history, job.setup)
     and history.line() == move.line
     and history.follows(earlier, shavings)
+  require history.counts_visits(earlier, move.strokes[at])
   require history.last_working_line()
     == if collisions.hits(move.strokes[at], history.board) {
       move.line
@@ -185,6 +199,10 @@ proof fn stroke_is_recorded(
     }
 
   claim is_recording(history, job, move, move.strokes[..at + 1])
+
+  prove every line: Int {
+    if job.returns_after(line) { job.leaves_after(line) and line < move.line }
+  }
 
   prove every cell in 0..after.grid.cell_count() {
     cuts_through(shavings, after.grid, cell)
@@ -196,6 +214,7 @@ proof fn move_is_recorded(history: History, job: Job, move: Move) {
   require is_recording(history, job, move, move.strokes)
   claim is_recorded(history, job.then(move))
 
+  prove every at in 0..=job.moves.size { job.then(move).before(at) == job.before(at) }
   prove job.then(move).before(job.moves.size) == job
   prove every line: Int {
     job.then(move).up_to(line) == if line < move.line { job.up_to(line) } else { job.then(move) }

@@ -28,9 +28,7 @@ spec fn History.describes(self, finding: Finding, piece: Piece) -> Bool {
     and piece.measured_at == @tick_after(finding.line)
     and finding.is_loose_wood()
     and finding.bounds() == piece.bounds
-    and if finding.kind is :loose_too_early(_, last_line) {
-      finding.line < last_line and @last_working_line() == last_line
-    }
+    and @is_timed_right(finding)
 }
 
 spec fn is_exact(wood: Wood, until: [Tick]) -> Bool {
