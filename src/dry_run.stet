@@ -37,6 +37,8 @@ pub spec fn DryRun.is_faithful(self) -> Bool {
 }
 
 pub fn DryRun.new(setup: Setup) -> DryRun {
+  // Otherwise the whole board would be loose, though no line had freed it.
+  proved require setup.holds_a_cell()
   claim result.is_faithful() and result.job == Job { setup, moves: [] }
 
   DryRun {

@@ -14,6 +14,8 @@ import ./words { Unreadable }
 type NotChecked { reason: Text }
 
 fn check(take input: io.Reader, job: Setup) -> Report {
+  proved require job.holds_a_cell()
+
   var reader = gcode.Reader(job.machine), run = DryRun(job)
   input.each_line(line => {
     invariant run.is_faithful() and run.job.is_before(reader.line + 1)

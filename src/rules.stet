@@ -10,6 +10,8 @@ import ./pieces
 import ./setup { Setup }
 import ./sweep { Spot }
 
+part proofs/rules
+
 pub spec data Job { setup: Setup, moves: List<Move> }
 
 pub spec fn Job.then(self, move: Move) -> Job { Job { ..self, moves: @moves + [move] } }
@@ -119,6 +121,42 @@ pub spec fn Job.is_held(self, cell: Int) -> Bool {
 // The cell was held before this line, and is loose wood after it.
 pub spec fn Job.frees(self, cell: Int, line: Int) -> Bool {
   @up_to(line - 1).is_held(cell) and @up_to(line).has_wood(cell) and not @up_to(line).is_held(cell)
+}
+
+// No line leaves a cell higher than the line before it did.
+pub proof fn wood_never_grows(job: Job, cell: Int, line: Size) {
+  claim job.up_to(line).height(cell) <= job.up_to(line - 1).height(cell)
+  decreases job.moves.size
+
+  if job.moves.last() is some(last) {
+    earlier = job.before(job.moves.size - 1)
+    wood_never_grows(earlier, cell, line)
+    height_up_to(job, cell, line)
+    height_up_to(job, cell, line - 1)
+    carving_keeps_order(
+      earlier.up_to(line).height(cell),
+      earlier.up_to(line - 1).height(cell),
+      last.strokes,
+      job.setup.grid.spot_of(cell),
+    )
+  }
+}
+
+// Wood is only ever loose because some line freed it, so to list what's freed is to list it all.
+pub proof fn loose_wood_was_freed(job: Job, cell: Int, line: Size) {
+  require job.setup.holds_a_cell()
+  claim if job.up_to(line).has_wood(cell) and not job.up_to(line).is_held(cell) {
+    any earlier in 0..=line { job.frees(cell, earlier) }
+  }
+
+  decreases line
+
+  wood_never_grows(job, cell, line)
+  if line > 0 {
+    loose_wood_was_freed(job, cell, line - 1)
+  } else {
+    uncut_board_is_held(job.up_to(-1), cell)
+  }
 }
 
 // The cell is the front left of four that have wood, so it's more than a speck.

@@ -1,0 +1,66 @@
+// Why no wood grows back over a whole job, and why a board starts as one held piece.
+part of rules
+
+proof fn height_up_to(job: Job, cell: Int, line: Int) {
+  require job.moves.size > 0
+
+  spec last = job.moves[job.moves.size - 1]
+  spec before = job.before(job.moves.size - 1).up_to(line).height(cell)
+  claim job.up_to(line).height(cell)
+    == if last.line <= line {
+      carved(before, last.strokes, job.setup.grid.spot_of(cell))
+    } else {
+      before
+    }
+
+  prove job.moves == job.moves[..job.moves.size - 1] + [last]
+}
+
+proof fn carving_keeps_order(low: Int, high: Int, strokes: [Stroke], spot: Spot) {
+  claim if low <= high { carved(low, strokes, spot) <= carved(high, strokes, spot) }
+}
+
+proof fn uncut_board_is_held(job: Job, cell: Int) {
+  require job.moves.is_empty() and job.setup.holds_a_cell()
+  claim if job.has_wood(cell) { job.is_held(cell) }
+
+  prove every held in 0..job.setup.grid.cell_count() {
+    if job.setup.holds(held) { job.is_held(0) }
+  } by {
+    route_holds(job, Route { cells: [held] }, held)
+    joins_first_cell(job, held)
+  }
+
+  if job.has_wood(cell) { joins_first_cell(job, cell) }
+}
+
+// From any cell, go to the front row and then to the left.
+proof fn joins_first_cell(job: Job, cell: Int) {
+  require job.moves.is_empty() and 0 <= cell < job.setup.grid.cell_count()
+  claim job.is_held(cell) == job.is_held(0)
+  decreases cell
+
+  if cell > 0 {
+    columns = job.setup.grid.columns
+    next = if cell >= columns { cell - columns } else { cell - 1 }
+    joins_first_cell(job, next)
+    holds_neighbor(job, cell, next)
+    holds_neighbor(job, next, cell)
+  }
+}
+
+proof fn holds_neighbor(job: Job, cell: Int, next: Int) {
+  require job.has_wood(next) and holding.are_neighbors(cell, next, job.setup.grid.columns)
+  claim if job.is_held(cell) { job.is_held(next) }
+
+  prove every route: Route {
+    if job.is_route(route.cells, cell) { job.is_held(next) }
+  } by {
+    route_holds(job, Route { cells: route.cells + [next] }, next)
+  }
+}
+
+proof fn route_holds(job: Job, route: Route, cell: Int) {
+  require job.is_route(route.cells, cell)
+  claim job.is_held(cell)
+}
