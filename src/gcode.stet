@@ -35,6 +35,7 @@ pub type Reader {
   tool: F64? = none,
   has_fed: Bool = false,
   has_ended: Bool = false,
+  pub readonly moves: ProofOnly<List<Move>> = proof_only([]),  // Those that it has returned
 }
 
 pub fn Reader.new(machine: Machine) -> Reader {
@@ -44,7 +45,12 @@ pub fn Reader.new(machine: Machine) -> Reader {
 // Reads the next line, and returns its move if it has one.
 pub fn Reader.read(edit self, line: [u8]) -> Move? {
   claim @line == old @line + 1
-  claim if succeeds and result is some(move) { move.line == @line }
+  claim if succeeds {
+    match result {
+      some(move) => move.line == @line and @moves == old @moves + [move]
+      none => @moves == old @moves
+    }
+  }
 
   @line += 1
   if @has_ended { return none }
@@ -175,7 +181,9 @@ fn Reader.travel(edit self, stops: [Position], is_rapid: Bool, margin: Int = 0) 
     @position = stop
   }
 
-  Move { line: @line, unit: @unit, is_rapid, strokes }
+  move = Move { line: @line, unit: @unit, is_rapid, strokes }
+  @moves = proof_only(@moves + [move])
+  move
 }
 
 fn position_of(point: Point) -> Position { [point.x * 1000, point.y * 1000, point.z * 1000] }

@@ -15,18 +15,33 @@ type NotChecked { reason: Text }
 
 fn check(take input: io.Reader, job: Setup) -> Report {
   proved require job.holds_a_cell()
+  claim if succeeds {
+    result.job.setup == job
+      and result.job.moves.size > 0
+      and result.job.has_findings(result.findings)
+  }
+
+  // No line was refused, and no failure left input unread.
+  claim if succeeds {
+    gcode.Reader.read never failed and io.Reader.each_line returned _
+  }
 
   var reader = gcode.Reader(job.machine), run = DryRun(job)
   input.each_line(line => {
     invariant run.is_faithful() and run.job.is_before(reader.line + 1)
+    invariant run.job.setup == job and run.job.moves == reader.moves
 
     if reader.read(line) is some(move) { run.follow(move) }
   }) catch Unreadable(e) {
     fail NotChecked { reason: "line {reader.line}: {e.reason}" }
   }
 
-  // An empty file, or the wrong one, mustn't pass as a safe job.
   outcome = run.finish()
+
+  // The job that's reported is the moves that were read, each once and in order.
+  prove outcome.job.moves == reader.moves
+
+  // An empty file, or the wrong one, mustn't pass as a safe job.
   if outcome.moves == 0 { fail NotChecked { reason: "the program has no moves" } }
   outcome
 }
@@ -36,6 +51,27 @@ fn stop(exit_code: u8, message: Str) -> u8 {
 }
 
 fn main() -> u8 {
+  claim before check(_, job) { last setup.from_options returned given and given == job }
+  claim before Report.write(written, _, _) { last check returned report and written == report }
+
+  // There's no verdict, apart from --help's 0, unless the job was checked and its report written.
+  claim if result <= 1 and cli.read<Options> never failed {
+    check returned _ and Report.write returned _
+  }
+
+  claim every check(_, _) returned report {
+    if result != 3 {
+      result
+        == if report.findings.all(finding => finding.kind is :loose_at_end(_) | :loose_speck) {
+          0
+        } else {
+          1
+        }
+    }
+  }
+
+  claim if result == 3 and cli.read<Options> never failed { io.with_stdout failed _ }
+
   options = cli.read<Options>("dryrun") catch e { return cli.report(e) }
   job = setup.from_options(options) catch e { return stop(2, e.reason) }
   outcome = check(io.reader_or_stdin(options.program?.path()), job) catch e {

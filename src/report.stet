@@ -9,17 +9,29 @@ pub data Report { findings: List<Finding>, moves: Int, job: ProofOnly<Job> }
 pub fn Report.problem_count(self) -> Int { @findings.count(finding => finding.is_problem()) }
 
 pub fn Report.write<E>(self, setup: Setup, add: fn([u8]) fails E) {
+  // Each finding gets a line, apart from specks.
+  claim if succeeds {
+    every finding in @findings {
+      finding.kind == :loose_speck
+        or any write_line(written, _, _, _) returned _ { written == finding }
+    }
+  }
+
   // A job can shed hundreds of specks, so they share one note.
   specks = @findings.count(finding => finding.kind == :loose_speck)
   var has_noted_specks = false
   for finding in @findings {
     if finding.kind == :loose_speck and replace(edit has_noted_specks, true) { continue }
-    add("line {finding.line}: {describe(finding, setup, specks)}\n")
+    write_line(finding, setup, specks, add)
   }
 
   count = @problem_count()
   problems = if count == 0 { "No problems" } else { count.with_noun("problem", "problems") }
   add("{problems} in {@moves.with_noun("move", "moves")}.\n")
+}
+
+fn write_line<E>(finding: Finding, setup: Setup, specks: Int, add: fn([u8]) fails E) {
+  add("line {finding.line}: {describe(finding, setup, specks)}\n")
 }
 
 fn describe(finding: Finding, setup: Setup, specks: Int) -> Text {
