@@ -37,6 +37,9 @@ test route {
   "G1 X9\nG28 G91 Z0\nG28 X0 Y0"  => "9,0,5; fast 9,0,5; fast 9,0,30; fast 9,0,30; fast 0,0,30"
   "G1 X9 Z40\nG28"                => "9,0,40; fast 9,0,40; fast 0,0,40"
   "G1 X9\nG28 Z0"                 => "9,0,5; fast 9,0,0; fast 9,0,30"
+  "G0 X1\nT1 M6\nG1 X2"           => "fast 1,0,5; 2,0,5"
+  "G2\nG28 Z9"                    => "fast 0,0,9; fast 0,0,30"
+  "G1 X0.0005 Y0.0004"            => "0.001,0,5"
   "T1 M6\nG1 X1\nT1 M6"           => "1,0,5"
 }
 
@@ -46,7 +49,7 @@ test "what can't be followed is refused" {
   expect route("G1 X1 X2") == "X is given twice"
   expect route("G1 X1\nG4 X2") == "G4 can't share a line with X, Y or Z"
   expect route("G91 G0 X60000\nX60000") == "the move goes more than 100 m from the board"
-  expect route(each("T1\nT2", "G1 X1\nM6", "G1 X1\nT1")).starts_with("a second tool")
+  expect route(each("T1\nT2", "G1 X1\nM6", "G1 X1\nT1", "G2 I1\nT1")).starts_with("a second tool")
 }
 
 test "an unknown word is never skipped" {
@@ -65,6 +68,11 @@ test "positions are measured from the origin, and lines are counted from 1" {
     and move.line == 2
     and move.strokes
       == [Stroke { from: machine.start, to: Point { x: 1100, y: 1200, z: 17_000 }, radius: 3000 }]
+}
+
+test "home is over the start, and not over the origin" {
+  var reader = Reader(Machine { ..machine, origin: Point { x: 100, y: 200, z: 18_000 } })
+  expect reader.read("G28") is some(move) and move.strokes[1].to == Point { x: 0, y: 0, z: 30_000 }
 }
 
 // The box around the last move, as its least X, Y and Z and its greatest, to a tenth of a
@@ -102,6 +110,14 @@ test extent {
   "G2 X0 Y10"                           => "an arc needs R, or a center in its plane"
   "G2 X0 Y10 I0 J0"                     => "the arc's center is at its start"
   "G2 X0 Y11 I-10"                      => "the arc's start and end aren't the same distance from its center"
+  "G3 X0 Y10.05 I-10"                   => "0 0 0 10 10.1 0"
+  "G3 X0 Y10.051 I-10"                  => "the arc's start and end aren't the same distance from its center"
+  "G3 X0 Y9.949 I-10"                   => "the arc's start and end aren't the same distance from its center"
+  "G3 X-10 R9.95"                       => "-10 0 0 10 10 0"
+  "G3 X-10 R9.949"                      => "R is too small to reach the arc's end"
+  "G3 Y0.001 I-10"                      => "10 0 0 10 0 0"
+  "G2 Y0.001 I-10"                      => "-10 -10 0 10 10 0"
+  "G2 I1 K-1"                           => "the arc's center is outside its plane"
   "G2 X-10 R9"                          => "R is too small to reach the arc's end"
   "G2 R9"                               => "a full circle needs I, J or K in place of R"
   "G2 X0 R9 I1"                         => "an arc can't have both R and a center"
@@ -133,5 +149,87 @@ test "an arc's strokes pass over all that the true curve does, and little more" 
       if from_tip < 3000.0 { expect is_covered }
       if reach > 3000.0 and distance > 0.0 { expect not is_covered }
     }
+  }
+}
+
+// An arc's plane, with the two axes that it turns in and the one that it climbs along.
+table Turning | code: Str | axes: Str | centers: Str {
+  flat        | "G17"     | "XYZ"     | "IJ"
+  upright     | "G18"     | "ZXY"     | "KI"
+  edgewise    | "G19"     | "YZX"     | "JK"
+}
+
+type Spelling = by_offset | by_center | by_radius
+type Nearby = Int where -50_000 <= it <= 50_000
+type Mismatch = Int where -49 <= it <= 49
+
+// An arc or a helix, in microns and in its plane's axes, and the way that a program writes it.
+data Curve {
+  plane: Turning,
+  center: [Nearby; 3],
+  radius: ArcRadius,
+  first: Degrees,
+  degrees: Degrees,
+  is_clockwise: Bool,
+  climb: Nearby,
+  mismatch: Mismatch,
+  spelling: Spelling,
+  unit: Unit,
+  is_relative: Bool,
+}
+
+// The turn is never exactly half a circle, whose center R can only give roughly.
+fn Curve.at(self, share: F64) -> [F64; 3] {
+  turn = (F64(@degrees) + 0.5) * if @is_clockwise { -share } else { share }
+  angle = (F64(@first) + turn).to_radians()
+  radius = F64(@radius)
+    + if @spelling == :by_radius { 0.0 } else { F64(max(@mismatch, 1 - @radius)) * share }
+  [
+    F64(@center[0]) + radius * angle.cos(),
+    F64(@center[1]) + radius * angle.sin(),
+    F64(@center[2]) + F64(@climb) * share,
+  ]
+}
+
+fn Curve.words(self, letters: Str, microns: fn(Int) -> F64) -> Text {
+  List
+    .filled_by(
+      letters.size,
+      at => "{Char(letters[at])}{(microns(at) / F64(@unit.microns)).to_fixed(9)}",
+    )
+    .join(" ")
+}
+
+// Each setting is made on an earlier line than the arc, so it has to last.
+fn Curve.program(self) -> Text {
+  (from, to) = (@at(0.0), @at(1.0))
+  center = match @spelling {
+    :by_offset => @words(@plane.centers, at => F64(@center[at]) - from[at])
+    :by_center => @words(@plane.centers, at => F64(@center[at]))
+    :by_radius => @words("R", _ => F64(if @degrees < 180 { @radius } else { -@radius }))
+  }
+
+  end = @words(@plane.axes, at => if @is_relative { to[at] - from[at] } else { to[at] })
+  """
+    {if @unit == :inch { "G20" } else { "G21" }} {@plane.code} G0 {@words(@plane.axes, at => from[at])}
+    {if @is_relative { "G91" } else { "G90" }} {if @spelling == :by_center { "G90.1" } else { "G91.1" }}
+    {if @is_clockwise { "G2" } else { "G3" }}
+    {end} {center}
+    """
+}
+
+// How far it is from the curve at this share to the point halfway between `a` and `b`.
+fn Curve.distance(self, share: F64, a: Point, b: Point) -> F64 {
+  sum = [a.x + b.x, a.y + b.y, a.z + b.z]
+  [0, 1, 2].sum(at => (F64(sum[@plane.axes[at] - 'X']) / 2.0 - @at(share)[at]).powi(2)).sqrt()
+}
+
+test "however an arc is written, its chords stay within two microns of it" (curve: Curve) {
+  chords = moves_of(curve.program())[1].strokes
+  for at, chord in chords {
+    (start, length) = (F64(at) / F64(chords.size), 1.0 / F64(chords.size))
+    expect curve.distance(start, chord.from, chord.from) < 2.0
+    expect curve.distance(start + length / 2.0, chord.from, chord.to) < 2.0
+    expect curve.distance(start + length, chord.to, chord.to) < 2.0
   }
 }
