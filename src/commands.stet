@@ -60,6 +60,11 @@ pub fn parse(line: [u8]) -> Command {
     fail Unreadable { reason: "G4 can't share a line with X, Y or Z" }
   }
 
+  // On an arc, P can ask for extra full turns, even if the line has a G4 or a G64 to use it too.
+  if letters.has('P') and (command.has_center() or command.arc_radius is not none) {
+    fail Unreadable { reason: "an arc can't share a line with P" }
+  }
+
   command
 }
 

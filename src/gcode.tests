@@ -48,6 +48,8 @@ test "what can't be followed is refused" {
   expect route("G0 G1 X1") == "G1 conflicts with an earlier code on its line"
   expect route("G1 X1 X2") == "X is given twice"
   expect route("G1 X1\nG4 X2") == "G4 can't share a line with X, Y or Z"
+  expect route(each("G64 G3 X1 Y1 I1 P2", "G64 G3 X1 R1 P2", "G3 G4 I1 P2"))
+    == "an arc can't share a line with P"
   expect route("G91 G0 X60000\nX60000") == "the move goes more than 100 m from the board"
   expect route(each("T1\nT2", "G1 X1\nM6", "G1 X1\nT1", "G2 I1\nT1")).starts_with("a second tool")
 }
