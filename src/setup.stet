@@ -75,6 +75,9 @@ pub fn from_options(options: Options) -> Setup {
 
   claim if succeeds { result.holds_a_cell() }
 
+  // The cutter starts clear of everything, which is why its first move may be let off as a lift.
+  claim if succeeds { is_clear(result.machine, result.board, result.clamps) }
+
   size = lengths("--board", "LxWxT", options.board)
   diameter = length("--cutter", options.cutter)
   if size.any(side => side <= 0) {
@@ -138,7 +141,16 @@ fn grid_of(options: Options, board: Area, diameter: Int) -> Grid {
   Grid { columns, rows, cell_size }
 }
 
+// The start is outside every solid, and home is at least 10 mm above them all.
+pub spec fn is_clear(machine: Machine, board: Block, clamps: [Block]) -> Bool {
+  machine.start.z >= 0 and every block in clamps + [board] {
+    not path.overlaps(machine.start, machine.radius, block) and machine.home_z >= block.top + 10_000
+  }
+}
+
 fn machine_of(options: Options, board: Block, clamps: [Block], diameter: Int) -> Machine {
+  claim if succeeds { is_clear(result, board, clamps) }
+
   corner = lengths("--origin", "X,Y", options.origin)
   origin = Point {
     x: corner[0],
@@ -160,6 +172,7 @@ fn machine_of(options: Options, board: Block, clamps: [Block], diameter: Int) ->
     fail Invalid { reason: "--start puts the cutter inside the board, the bed or a clamp" }
   }
 
+  prove standing.at(0) == start
   Machine { origin, start, home_z, radius: standing.radius }
 }
 

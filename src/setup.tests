@@ -41,6 +41,17 @@ test "inches, another origin, and a start that's measured from it" {
   expect setup.machine.start == Point { x: 51_800, y: 27_400, z: 18_000 }
 }
 
+test "the limits are read, to the nearest micron" {
+  setup = from_options(Options { ..usual, max_bite: "1.0006", max_overcut: "0.01in" })
+  expect (setup.max_bite, setup.max_overcut) == (1001, 254)
+}
+
+test "home is above the tallest clamp, or else the board" {
+  clamps: List<Text> = ["0,0,5x5x3", "10,0,5x5x25", "20,0,5x5x-2"]
+  expect from_options(Options { ..usual, clamps }).machine.home_z == 53_000
+  expect from_options(Options { ..usual, clamps: [clamps[2]] }).machine.home_z == 28_000
+}
+
 test "a fine cutter gets finer cells, and every cell's center is on the board" {
   expect from_options(Options { ..usual, cutter: "1" }).grid.cell_size == 125
   expect from_options(Options { ..usual, board: "100.5x60.6x18", cell: "1" }).grid
@@ -56,16 +67,25 @@ test "a setup that makes no sense is refused" {
   expect refusal(Options { ..usual, board: "100x60" }) == `--board takes LxWxT, not "100x60"`
   expect refusal(Options { ..usual, cutter: "six" }) == `--cutter takes a length, not "six"`
   expect refusal(Options { ..usual, cutter: "ten" }) == `--cutter takes a length, not "ten"`
-  expect refusal(Options { ..usual, board: "100x60x0" }) == "--board's sides must be more than 0"
+  expect refusal(Options { ..usual, board: each("100x60x0", "100x0x18", "0x60x18") })
+    == "--board's sides must be more than 0"
   expect refusal(Options { ..usual, board: "20001x1x1" })
     == "--board has a length of more than 20 m"
-  expect refusal(Options { ..usual, cutter: "0" }) == "--cutter must be at least 0.002 mm"
-  expect refusal(Options { ..usual, holds: ["0,0,-5x5"] }) == "--hold's sides must be more than 0"
+  expect refusal(Options { ..usual, cutter: each("0", "0.001") })
+    == "--cutter must be at least 0.002 mm"
+  expect refusal(Options { ..usual, holds: [each("0,0,-5x5", "0,0,0x5", "0,0,5x0")] })
+    == "--hold's sides must be more than 0"
   expect refusal(Options { ..usual, max_bite: "-1" }) == "--max-bite can't be negative"
   expect refusal(Options { ..usual, cell: each("0", "3.001") }).starts_with("--cell must be")
   expect refusal(Options { ..usual, cell: "0.001" }).starts_with("the board has more than")
-  expect refusal(Options { ..usual, board: "0.1x60x18" }).starts_with("the board is smaller")
+  expect refusal(Options { ..usual, board: each("0.1x60x18", "100x0.1x18") })
+    .starts_with("the board is smaller")
   expect refusal(Options { ..usual, clamps: ["-10,20,10x20x12"] }).starts_with("nothing holds")
-  expect refusal(Options { ..usual, start: each("50,30,-1", "0,30,5", "-50,0,-19") })
+  expect refusal(Options {
+    ..usual,
+    start: each("50,30,-1", "0,30,5", "-50,0,-19", "-50,0,-18.001"),
+  }).starts_with("--start puts")
+
+  expect refusal(Options { ..usual, clamps: usual.clamps + ["50,0,5x5x9"], start: "57,0,5" })
     .starts_with("--start puts")
 }
