@@ -162,6 +162,15 @@ test "a sliver of up to 0.025 mm isn't a bite, unless it's taken at speed" with 
   })
 }
 
+test "a fine cutter's sliver is a twentieth of its width" with scenarios {
+  // The first row of cells has its centers at Y0.0125, which is rounded down.
+  fine = "--board 2x2x10 --cutter 0.2 --hold 0,1,1x1"
+  with_tool(() => {
+    expect run_command(fine, input: "G0 X-1 Y-0.078\nZ-9\nG1 X3").exit_code == 0
+    expect run_command(fine, input: "G0 X-1 Y-0.077\nZ-9\nG1 X3").exit_code == 1
+  })
+}
+
 test "the bed isn't wood, so it adds nothing to a bite" with scenarios {
   expect_report("G0 X50 Y30\nG1 Z-4\nZ-11", ["No problems in 3 moves."])
 }
@@ -233,11 +242,30 @@ test "a piece that's freed by the last cut only gets a note" with scenarios {
 }
 
 test "the last cut may run on for two widths, and no further" with scenarios {
+  // The piece is freed at Y16, so it's two widths from there to X46.
   with_tool(() => {
     expect run_command(bold, input: outline + "X46").exit_code == 0
+    expect run_command(bold, input: outline + "X46.001").exit_code == 1
     expect run_command(bold, input: outline + "X47").exit_code == 1
     expect run_command(bold, input: outline + "Z1\nZ-1").exit_code == 1
+    expect run_command(bold, input: outline + "Z0\nZ-1").exit_code == 1
+    expect run_command(bold, input: outline + "Z-0.001\nZ-1").exit_code == 0
   })
+}
+
+test "every kind of finding is given in its own line's units" with scenarios {
+  expect_report(
+    "G20 G0 Z-0.1\nG1 Z-0.5\nZ-0.2\nY-2\nY3\nZ-0.4\nY-2\nG21 G0 Z5\nX-10 Y0\nZ-2",
+    [
+      "line 1: fast travel through wood at X0 Y0 Z0: up to 0.1 in deep",
+      "line 2: excessive bite at X0 Y0 Z-0.35: up to 0.3 in deep, and the limit is 0.25 in",
+      "line 2: cut into the bed at X0 Y0 Z-0.45: 0.1 in below the board, and the limit is 0.05 in",
+      "line 7: piece cut loose at X0 Y-0.878 Z-0.4: the wood from X0.122 Y-1 to X2.9961 Y2.002 is free while work goes on until line 10",
+      "line 10: fast travel through wood at X-10 Y0 Z0: up to 2 mm deep",
+      "5 problems in 10 moves.",
+    ],
+    "--board 4x3x0.4in --cutter 0.25in --hold 0,0,9x9 --origin 1,1in --max-bite 0.25in --max-overcut 0.05in",
+  )
 }
 
 test "a fast move along an old groove is more work" with scenarios {
