@@ -125,6 +125,7 @@ test extent {
   "G2 X0 R9 I1"                         => "an arc can't have both R and a center"
   "G2 I1 K1"                            => "the arc's center is outside its plane"
   "G90.1 G2 I1"                         => "after G90.1, an arc needs both coordinates of its center"
+  "G2\nG28 I1"                          => "I, J, K and R need G2 or G3"
   "G1 X0 I1"                            => "I, J, K and R need G2 or G3"
   "G2 I1000000000"                      => "the move goes more than 100 m from the board"
 }

@@ -27,10 +27,14 @@ fn check(take input: io.Reader, job: Setup) -> Report {
   }
 
   var reader = gcode.Reader(job.machine), run = DryRun(job)
+  spec var lines = 0
   input.each_line(line => {
+    // No line is passed over, and no move.
+    invariant reader.line == lines and run.job.moves == reader.moves
     invariant run.is_faithful() and run.job.is_before(reader.line + 1)
-    invariant run.job.setup == job and run.job.moves == reader.moves
+    invariant run.job.setup == job
 
+    spec lines += 1
     if reader.read(line) is some(move) { run.follow(move) }
   }) catch Unreadable(e) {
     fail NotChecked { reason: "line {reader.line}: {e.reason}" }
