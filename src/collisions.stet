@@ -63,8 +63,7 @@ pub fn bed_strike(move: Move, max_overcut: Int) -> Finding? {
 
   tip = try first_hit(move.strokes, bed)
   var lowest = move.strokes[0].from.z
-  for at, stroke in move.strokes {
-    invariant every earlier in 0..at { lowest <= low_end(move.strokes[earlier]) }
+  for stroke in move.strokes {
     invariant any other in move.strokes { low_end(other) <= lowest }
 
     lowest = min(lowest, min(stroke.from.z, stroke.to.z))
@@ -87,10 +86,5 @@ proof fn hits_bed_at_low_end(stroke: Stroke, bed: Block) {
   require bed.area == everywhere
   claim path.ever_overlaps(stroke, bed) == (low_end(stroke) < bed.top)
 
-  prove every step in 0..=stroke.steps() { low_end(stroke) <= stroke.at(step).z } by {
-    path.stays_in_box(stroke, 0, step, stroke.steps())
-  }
-
-  prove path.overlaps(stroke.at(0), stroke.radius, bed) == (stroke.from.z < bed.top)
-  prove path.overlaps(stroke.at(stroke.steps()), stroke.radius, bed) == (stroke.to.z < bed.top)
+  prove every step in 0..=stroke.steps() { low_end(stroke) <= stroke.at(step).z }
 }

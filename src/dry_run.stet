@@ -101,6 +101,7 @@ fn DryRun.carve(edit self, move: Move) -> Excess? {
 
   var worst: Excess? = none
   for at, stroke in move.strokes {
+    // The board, the history and the worst bite are all those of the strokes so far.
     invariant is_carved(@board, @job, move.strokes[..at])
     invariant is_recording(@history, @job, move, move.strokes[..at])
     invariant is_worst_of(worst, @job, move, at)
@@ -108,7 +109,6 @@ fn DryRun.carve(edit self, move: Move) -> Excess? {
     spec before = @board
     shavings = @board.carve(stroke)
     prove are_shavings(shavings, before, @board)
-    prove is_carved(@board, @job, move.strokes[..at + 1])
     spec earlier = @history
     @history.add(move, stroke, shavings)
     proof stroke_is_recorded(earlier, @history, @job, move, at, before, @board, shavings)

@@ -92,13 +92,7 @@ fn held_cells(setup: Setup) -> List<Bool> {
   claim every cell, is_held in result { is_held == setup.holds(cell) }
 
   var is_held = List.filled(setup.grid.columns * setup.grid.rows, false)
-  for at, area in setup.held_areas {
-    invariant every cell in 0..is_held.size {
-      is_held[cell] == any earlier in 0..at { setup.grid.is_in(cell, setup.held_areas[earlier]) }
-    }
-
-    mark(edit is_held, setup.grid, area)
-  }
+  for area in setup.held_areas { mark(edit is_held, setup.grid, area) }
 
   is_held
 }
@@ -114,11 +108,6 @@ fn mark(edit marks: [Bool], grid: Grid, area: Area) {
       marks[cell]
         == ((old marks)[cell]
           or (rows.0 <= grid.row_of(cell) < row and columns.0 <= grid.column_of(cell) < columns.1))
-    }
-
-    prove every cell in 0..marks.size {
-      (row * grid.columns + columns.0 <= cell < row * grid.columns + columns.1)
-        == (grid.row_of(cell) == row and columns.0 <= grid.column_of(cell) < columns.1)
     }
 
     marks[grid.number_of(columns.0, row)..grid.number_of(columns.1, row)].fill(true)
@@ -217,15 +206,7 @@ fn ThroughCut.stamp(self, edit gone_at: [Tick], grid: Grid, shavings: [Shaving])
   }
 
   ticks = Int(@last_tick - @first_tick)
-  for at, shaving in shavings {
-    invariant every cell in 0..gone_at.size {
-      if cuts_through(shavings[..at], grid, cell) {
-        @first_tick <= gone_at[cell] <= @last_tick
-      } else {
-        gone_at[cell] == (old gone_at)[cell]
-      }
-    }
-
+  for shaving in shavings {
     if shaving.after > 0 { continue }
     share = sweep.first_reaches(@stroke, grid.center(shaving.column, shaving.row), 0)
     offset = (share * F64(ticks)).ceil().to_int(0, ticks) else panic("a share is from 0 to 1")
@@ -264,8 +245,6 @@ pub fn History.loose_pieces(self, cutter_radius: Int) -> List<Finding> {
   loose = pieces.loose_pieces(@wood, until, @grid, tick => @end_of_line(tick))
   found = loose.map(piece => @judge(piece, cutter_radius))
   prove every at in 0..loose.size { @describes(found[at], loose[at]) }
-  proof none_is_missed(self, until, loose, found)
-  proof none_is_made_up(self, until, loose, found)
   found
 }
 

@@ -144,6 +144,7 @@ spec fn is_in_box(tip: Point, a: Point, b: Point) -> Bool {
 pub proof fn overlaps_either_way(stroke: Stroke, block: Block) {
   claim ever_overlaps(stroke.reversed(), block) == ever_overlaps(stroke, block)
 
+  // The way back passes through the same steps, since each is rounded down whichever way it goes.
   prove every step in 0..=stroke.steps() {
     stroke.reversed().at(stroke.steps() - step) == stroke.at(step)
   } by {
@@ -152,8 +153,6 @@ pub proof fn overlaps_either_way(stroke: Stroke, block: Block) {
 
   prove every step in 0..=stroke.steps() {
     stroke.reversed().at(step) == stroke.at(stroke.steps() - step)
-  } by {
-    retraces(stroke, stroke.steps() - step)
   }
 }
 
@@ -161,6 +160,7 @@ proof fn retraces(stroke: Stroke, step: Int) {
   require 0 <= step <= stroke.steps()
   claim stroke.reversed().at(stroke.steps() - step) == stroke.at(step)
 
+  // It's the same on each axis.
   axis_retraces(stroke.from.x, stroke.to.x, step, stroke.steps())
   axis_retraces(stroke.from.y, stroke.to.y, step, stroke.steps())
   axis_retraces(stroke.from.z, stroke.to.z, step, stroke.steps())
@@ -171,7 +171,7 @@ proof fn axis_retraces(from: Coordinate, to: Coordinate, step: Int, steps: Int) 
   claim part_way(to, from, steps - step, steps) == part_way(from, to, step, steps)
 }
 
-pub proof fn stays_in_box(stroke: Stroke, first: Int, step: Int, last: Int) {
+proof fn stays_in_box(stroke: Stroke, first: Int, step: Int, last: Int) {
   require 0 <= first <= step <= last <= stroke.steps()
   claim is_in_box(stroke.at(step), stroke.at(first), stroke.at(last))
 

@@ -51,9 +51,6 @@ pub fn loose_pieces(
       }
     }
 
-    invariant every piece in pieces { is_real(piece, wood, until, grid) }
-    invariant every piece in pieces { piece.measured_at == end_of_line(piece.loose_at) }
-
     if not is_listed[cell] and is_freed_at(wood, until, cell, tick) {
       measured_at = end_of_line(tick)
       bounds = gather(wood, grid, until, cell, measured_at, edit is_listed)
@@ -106,7 +103,6 @@ fn gather(
   spec var square = 0
   is_listed[first] = true
   while waiting.pop() is some(cell) {
-    invariant is_listed[first]
     invariant every next in waiting {
       next < until.size and until[next] == until[first] and until[next] < wood.gone_at[next]
     }

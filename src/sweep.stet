@@ -55,7 +55,6 @@ pub fn is_at_side(stroke: Stroke, spot: Spot, width: Int) -> Bool {
   }
 
   prove offset.length_squared > 0
-  prove offset_of(Stroke { ..stroke, radius: stroke.radius - width }, spot) == offset
   offset.room(stroke.radius - width) <= 0
 }
 

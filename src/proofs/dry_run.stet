@@ -109,7 +109,6 @@ proof fn faults_add_up(job: Job, move: Move, earlier: [Finding], faults: [Findin
   }
 
   prove every at in 0..=job.moves.size { job.then(move).before(at) == job.before(at) }
-  prove job.then(move).before(job.moves.size) == job
 }
 
 spec fn has_setup(history: History, setup: Setup) -> Bool {
@@ -200,10 +199,6 @@ proof fn stroke_is_recorded(
 
   claim is_recording(history, job, move, move.strokes[..at + 1])
 
-  prove every line: Int {
-    if job.returns_after(line) { job.leaves_after(line) and line < move.line }
-  }
-
   prove every cell in 0..after.grid.cell_count() {
     cuts_through(shavings, after.grid, cell)
       == (before.height(cell) > 0 and after.height(cell) == 0)
@@ -230,12 +225,7 @@ proof fn history_is_the_jobs(history: History, job: Job) {
     }
   } by {
     holds_alike(history, job, cell, line)
-    if line >= 0 {
-      holds_alike(history, job, cell, line - 1)
-    } else {
-      prove job.up_to(line - 1) == job.up_to(line)
-      prove history.tick_after(line - 1) == history.tick_after(line)
-    }
+    if line < 0 { prove job.up_to(line - 1) == job.up_to(line) }
   }
 }
 

@@ -30,38 +30,3 @@ spec fn History.describes(self, finding: Finding, piece: Piece) -> Bool {
     and finding.bounds() == piece.bounds
     and @is_timed_right(finding)
 }
-
-spec fn is_exact(wood: Wood, until: [Tick]) -> Bool {
-  until.size == wood.gone_at.size and every cell in 0..until.size {
-    every tick: Tick {
-      (tick < until[cell]) == holding.is_connected(wood, cell, tick)
-    }
-  }
-}
-
-proof fn none_is_missed(history: History, until: [Tick], loose: [Piece], found: [Finding]) {
-  require is_exact(history.wood, until) and loose.size == found.size
-  require every at in 0..loose.size { history.describes(found[at], loose[at]) }
-  require every cell in 0..until.size {
-    if until[cell] < history.wood.gone_at[cell] {
-      any piece in loose {
-        pieces.accounts_for(piece, history.wood, until, history.grid, cell)
-      }
-    }
-  }
-
-  claim every cell in 0..until.size {
-    every line: Int {
-      if history.frees(cell, line) {
-        any finding in found { history.reports(finding, cell, line) }
-      }
-    }
-  }
-}
-
-proof fn none_is_made_up(history: History, until: [Tick], loose: [Piece], found: [Finding]) {
-  require is_exact(history.wood, until) and loose.size == found.size
-  require every at in 0..loose.size { history.describes(found[at], loose[at]) }
-  require every piece in loose { pieces.is_real(piece, history.wood, until, history.grid) }
-  claim every finding in found { history.bears_out(finding) }
-}

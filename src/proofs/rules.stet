@@ -12,8 +12,6 @@ proof fn height_up_to(job: Job, cell: Int, line: Int) {
     } else {
       before
     }
-
-  prove job.moves == job.moves[..job.moves.size - 1] + [last]
 }
 
 proof fn carving_keeps_order(low: Int, high: Int, strokes: [Stroke], spot: Spot) {
