@@ -34,11 +34,20 @@ pub data Block { area: Area, top: Int }
 pub fn Stroke.reversed(self) -> Stroke { Stroke { from: @to, to: @from, radius: @radius } }
 
 // A lift only passes through space that the cutter already fills.
-pub fn Stroke.is_lift(self) -> Bool { @from.x == @to.x and @from.y == @to.y and @from.z <= @to.z }
+pub fn Stroke.is_lift(self) -> Bool {
+  claim every block: Block {
+    if result and overlaps(@to, @radius, block) { overlaps(@from, @radius, block) }
+  }
+
+  @from.x == @to.x and @from.y == @to.y and @from.z <= @to.z
+}
 
 // A stroke is taken in steps, as a machine takes it. No axis moves more than a micron in one step.
 pub fn Stroke.steps(self) -> Int {
   claim 1 <= result <= 2 * max_length
+  claim (@to.x - @from.x).abs() <= result
+    and (@to.y - @from.y).abs() <= result
+    and (@to.z - @from.z).abs() <= result
 
   max(max((@to.x - @from.x).abs(), (@to.y - @from.y).abs()), max((@to.z - @from.z).abs(), 1))
 }
@@ -47,6 +56,9 @@ pub fn Stroke.at(self, step: Int) -> Point {
   require 0 <= step <= @steps()
   claim if step == 0 { result == @from }
   claim if step == @steps() { result == @to }
+  claim is_on_line(result.x, @from.x, @to.x, step, @steps())
+    and is_on_line(result.y, @from.y, @to.y, step, @steps())
+    and is_on_line(result.z, @from.z, @to.z, step, @steps())
 
   steps = @steps()
   Point {
@@ -61,11 +73,14 @@ pub fn Stroke.at_share(self, share: F64) -> Point {
   @at((share * F64(@steps())).round().to_int(0, @steps()) else panic("a share is from 0 to 1"))
 }
 
+// `n` is within a micron of where the true line is at this step.
+spec fn is_on_line(n: Int, from: Int, to: Int, step: Int, steps: Int) -> Bool {
+  (n * steps - (from * (steps - step) + to * step)).abs() < steps
+}
+
 fn part_way(from: Coordinate, to: Coordinate, step: Int, steps: Int) -> Coordinate {
   require 0 <= step <= steps and 1 <= steps <= 2 * max_length
-
-  // It's within a micron of the true line.
-  claim (result * steps - (from * (steps - step) + to * step)).abs() < steps
+  claim is_on_line(result, from, to, step, steps)
 
   from + ((to - from) * step).floor_div(steps)
 }
