@@ -47,7 +47,7 @@ pub spec fn History.has_left_since(self, line: Int) -> Bool {
   every cut in @cuts { cut.start.line > line or cut.start.visit < @now.visit }
 }
 
-// And it has worked since then.
+// The cutter has been above the board since then, and has come back to work on a later line.
 pub spec fn History.has_returned_since(self, line: Int) -> Bool {
   @last_work is some(work)
     and work.line > line
@@ -135,7 +135,7 @@ pub spec fn History.follows(self, before: History, shavings: [Shaving]) -> Bool 
   }
 }
 
-// No earlier line misses it if this stroke leaves the board, or comes back to it.
+// If this stroke leaves the board, or comes back to it, that's known for every earlier line.
 pub spec fn History.counts_visits(self, before: History, stroke: Stroke) -> Bool {
   every line: Int {
     if line < @line() {
@@ -248,6 +248,7 @@ pub fn History.loose_pieces(self, cutter_radius: Int) -> List<Finding> {
   found
 }
 
+// This is loose wood, and if it has bounds, its line frees more than a speck within them.
 pub spec fn History.bears_out(self, finding: Finding) -> Bool {
   finding.is_loose_wood()
     and (finding.bounds() is none or any cell in 0..@grid.cell_count() {

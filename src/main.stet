@@ -13,10 +13,10 @@ import ./words { Unreadable }
 
 type NotChecked { reason: Text }
 
-fn check(take input: io.Reader, job: Setup) -> Report {
-  proved require job.holds_a_cell()
+fn check(take input: io.Reader, setup: Setup) -> Report {
+  proved require setup.holds_a_cell()
   claim if succeeds {
-    result.job.setup == job
+    result.job.setup == setup
       and result.job.moves.size > 0
       and result.job.has_findings(result.findings)
   }
@@ -26,13 +26,13 @@ fn check(take input: io.Reader, job: Setup) -> Report {
     gcode.Reader.read never failed and io.Reader.each_line returned _
   }
 
-  var reader = gcode.Reader(job.machine), run = DryRun(job)
+  var reader = gcode.Reader(setup.machine), run = DryRun(setup)
   spec var lines = 0
   input.each_line(line => {
     // No line is passed over, and no move.
     invariant reader.line == lines and run.job.moves == reader.moves
     invariant run.is_faithful() and run.job.is_before(reader.line + 1)
-    invariant run.job.setup == job
+    invariant run.job.setup == setup
 
     spec lines += 1
     if reader.read(line) is some(move) { run.follow(move) }
@@ -54,6 +54,10 @@ fn stop(exit_code: u8, message: Str) -> u8 {
   io.report(exit_code, "dryrun: {system.unquoted_line(message)}")
 }
 
+spec fn has_only_notes(report: Report) -> Bool {
+  every finding in report.findings { finding.kind is :loose_at_end(_) | :loose_speck }
+}
+
 fn main() -> u8 {
   claim before check(_, job) { last setup.from_options returned given and given == job }
   claim before Report.write(written, _, _) { last check returned report and written == report }
@@ -64,14 +68,7 @@ fn main() -> u8 {
   }
 
   claim every check(_, _) returned report {
-    if result != 3 {
-      result
-        == if report.findings.all(finding => finding.kind is :loose_at_end(_) | :loose_speck) {
-          0
-        } else {
-          1
-        }
-    }
+    result == 3 or result == if has_only_notes(report) { 0 } else { 1 }
   }
 
   claim if result == 3 and cli.read<Options> never failed { io.with_stdout failed _ }

@@ -62,11 +62,13 @@ pub fn loose_pieces(
   pieces
 }
 
+// The piece comes loose when the cell does, and has bounds around it if it starts a square.
 pub spec fn accounts_for(piece: Piece, wood: Wood, until: [Tick], grid: Grid, cell: Int) -> Bool {
   until.get(cell) == piece.loose_at
     and if is_square(wood, cell, piece.measured_at) { encloses(piece.bounds, grid, cell) }
 }
 
+// Some wood loses its hold at the piece's tick, and any bounds have a square of that wood in them.
 pub spec fn is_real(piece: Piece, wood: Wood, until: [Tick], grid: Grid) -> Bool {
   any cell in 0..wood.gone_at.size {
     until.get(cell) == piece.loose_at

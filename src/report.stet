@@ -4,6 +4,7 @@ import ./path { Area }
 import ./rules { Job }
 import ./setup { Setup }
 
+// `job` is what the findings are proved to be true of.
 pub data Report { findings: List<Finding>, moves: Int, job: ProofOnly<Job> }
 
 pub fn Report.problem_count(self) -> Int { @findings.count(finding => finding.is_problem()) }

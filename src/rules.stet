@@ -169,6 +169,7 @@ pub spec fn Job.has_square(self, cell: Int) -> Bool {
     and @has_wood(cell + columns + 1)
 }
 
+// The cutter is within the board's outline and below its top, other than to lift.
 pub spec fn Job.is_work(self, strokes: [Stroke]) -> Bool {
   any stroke in strokes { collisions.hits(stroke, @setup.board) }
 }
@@ -240,6 +241,7 @@ pub spec fn Job.bears_out(self, finding: Finding) -> Bool {
     }
 }
 
+// What's claimed of every report.
 pub spec fn Job.has_findings(self, found: [Finding]) -> Bool {
   @faults_are(found) and @misses_no_piece(found) and every finding in found { @bears_out(finding) }
 }
