@@ -45,17 +45,41 @@ cutter compensation, drilling cycles, other offsets or a second tool, and names 
 A full 2440 x 1220 mm sheet with 72 parts takes about 3 seconds and 600 MB.
 
 ## What's proved, and what's tested
-These are proved for every input. A *stroke* is a straight move, or one chord of an arc.
-- A stroke never raises a cell. It cuts each cell whose center is under the cutter at any moment of
-  the stroke, down to the tip, and leaves every other cell alone. On a slope, the tip's height over
-  a cell is only proved to lie between the stroke's ends, and its exact value is tested.
-- A move is found to strike a clamp exactly when the cutter overlaps it at one of the micron steps
-  of the move's strokes. Lifts, which go straight up, are left out.
-- A stroke's bite is measured from the heights just before it, and is found exactly when it's over
-  the allowance. Telling which cells are mere slivers of a groove's wall is only tested.
-- Given when each cell is cut through, a cell counts as held at a moment exactly when a path of
-  remaining wood leads to it from a held cell.
+The proofs start from the lengths and the moves that were read, and end at the findings and the exit
+code. src/rules.stet has the rules that they're about. A *stroke* is a straight move, or one chord of
+an arc, and a *lift* is a stroke that goes straight up. These hold for every job:
+- **The wood.** Every move that's read is carved once, in order. A stroke never raises a cell. It cuts
+  each cell whose center is under the cutter at any moment of the stroke, down to the tip, and leaves
+  every other cell alone. On a slope, the tip's height over a cell is only proved to lie between the
+  stroke's ends, and its exact value is tested.
+- **Clamps and the bed.** A line is found to strike a clamp exactly when the cutter overlaps it at one
+  of the micron steps of its strokes. It's found to cut the bed exactly when it goes further below the
+  board than allowed. Lifts are left out of both, and the cutter starts clear of everything.
+- **Bites and fast travel.** A line is found to take too much exactly when one of its strokes does,
+  judged by the heights just before that stroke, and its depth is the worst of those. Wood is only let
+  off as a sliver if a cutter that's a sliver narrower on each side would miss it. That slivers are
+  let off is only tested.
+- **Loose wood.** Every clamp and hold holds the cells whose centers it covers, and the whole board
+  starts out held. A line that leaves wood with no path to a held cell gets a finding. That's a piece,
+  and not just a speck, exactly when some of the wood that it frees is two cells by two. How that wood
+  is split into pieces, their exact bounds and the count of specks are only tested.
+- **Too early.** A piece is only called too early if a later line works in the board. It always is if
+  a later line takes the cutter above the board and another brings it back in. The other ways for work
+  to go on, such as running on for more than two widths, are only tested.
+- **The verdict.** Apart from `--help`, it only exits with 0 or 1 if no line was refused and the report
+  was written without a failure. Then it's 0 exactly when every finding is a note. Every finding but a
+  speck is passed on to be written, and the wording is only tested.
 
-The rest is only tested: reading G-code and options, turning arcs into chords, timing the cuts,
-grouping loose cells into pieces, deciding whether work goes on, and gathering and wording the
-report, with its positions. The tests include a slow model of whole jobs of level cuts and plunges.
+The proofs take nothing of this program's on trust, but they only cover runs that come to an end
+without a panic. Indexes, sums and ranges that aren't proved are checked as it runs, and one that fails
+exits with 101.
+
+The rest is only tested:
+- Reading G-code and options: that good ones are accepted and mean what they say, and that the others
+  are refused. Every letter, and every G and M code under 200, is tried.
+- Turning arcs into chords. They're compared with the true curve in every plane, unit and spelling.
+- Each finding's position and unit, their order, and that none is given twice.
+
+A slow model, in src/model.tests, works out every finding of generated jobs that have level cuts,
+plunges, ramps, arcs, helixes and clamps, and they have to match exactly. It works on one small board
+with one cutter, and takes an arc's chords from the checker once they're seen to follow the curve.
