@@ -60,9 +60,9 @@ an arc, and a *lift* is a stroke that goes straight up. These hold for every job
   off as a sliver if a cutter that's a sliver narrower on each side would miss it. That slivers are
   let off is only tested.
 - **Loose wood.** Every clamp and hold holds the cells whose centers it covers, and the whole board
-  starts out held. A line that leaves wood with no path to a held cell gets a finding. That's a piece,
-  and not just a speck, exactly when some of the wood that it frees is two cells by two. How that wood
-  is split into pieces, their exact bounds and the count of specks are only tested.
+  starts out joined to one of those. A line that leaves wood newly cut off from them all gets a
+  finding. It gets a piece, and not just specks, exactly when some of that is two cells by two. How
+  that wood is split into pieces, their exact bounds and the count of specks are only tested.
 - **Too early.** A piece is only called too early if a later line works in the board. It always is if
   a later line takes the cutter above the board and another brings it back in. The other ways for work
   to go on, such as running on for more than two widths, are only tested.
@@ -70,9 +70,8 @@ an arc, and a *lift* is a stroke that goes straight up. These hold for every job
   was written without a failure. Then it's 0 exactly when every finding is a note. Every finding but a
   speck is passed on to be written, and the wording is only tested.
 
-The proofs take nothing of this program's on trust, but they only cover runs that come to an end
-without a panic. Indexes, sums and ranges that aren't proved are checked as it runs, and one that fails
-exits with 101.
+`stet prove` lists no assumptions, but the claims only cover runs that end without a panic. Indexes,
+sums and ranges that aren't proved are checked at run time, and one that fails exits with 101.
 
 The rest is only tested:
 - Reading G-code and options: that good ones are accepted and mean what they say, and that the others
