@@ -162,6 +162,33 @@ test "a sliver of up to 0.025 mm isn't a bite, unless it's taken at speed" with 
   })
 }
 
+test "a sliver off the end of a groove isn't a bite either" with scenarios {
+  // A cell's center is 3.01 mm past the end of the first two passes.
+  passes = "G0 X30 Y30.25\nG1 Z-3\nX60.24\nZ-6\nX30\nZ-9\n"
+  expect_report(passes + "X60.275", ["No problems in 7 moves."], "{shop} --max-bite 3")
+  with_tool(() => {
+    expect run_command("{shop} --max-bite 3", input: passes + "X60.276").stdout
+      .starts_with("line 7: excessive bite")
+  })
+}
+
+test "a helix that's written as straight lines is safe, wherever its corners fall" with scenarios {
+  // It sinks 2 mm a turn. Each line is within 0.01 mm of the curve, as CAM programs write them.
+  var program = "G0 X52.1 Y30 Z0\nG1\n"
+  for corner in 1..=130 {
+    turns = F64(corner) / 32.7
+    angle = (360.0 * turns).to_radians()
+    (x, y) = (50.1 + 2.0 * angle.cos(), 30.0 + 2.0 * angle.sin())
+    program += "X{x.to_fixed(3)} Y{y.to_fixed(3)} Z-{(2.0 * turns).to_fixed(3)}\n"
+  }
+
+  expect_report(
+    program,
+    ["No problems in 131 moves."],
+    "--board 100x60x10 --cutter 6 --hold 0,0,9x9 --max-bite 3",
+  )
+}
+
 test "a fine cutter's sliver is a twentieth of its width" with scenarios {
   // The first row of cells has its centers at Y0.0125, which is rounded down.
   fine = "--board 2x2x10 --cutter 0.2 --hold 0,1,1x1"
