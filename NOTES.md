@@ -28,8 +28,9 @@
 - Along an arc the cutter counts as 0.002 mm wider on each side, to make up for the chords.
 - An arc's ends may miss its circle by 0.05 mm. One that ends where it starts is a full circle.
 - An arc with a P on its line is refused, even beside G4 or G64, since P can ask for extra turns.
-- A bite may be 0.005 mm over the limit, and a sliver of up to 0.025 mm off a groove's wall (a
-  twentieth of a finer cutter) isn't a bite. Fast travel gets neither allowance.
+- A bite may be 0.005 mm over the limit, and a sliver of up to 0.025 mm off a groove's wall or end (a
+  twentieth of a finer cutter) isn't a bite. Tiny moves add up, unless the cutter backs off the wood
+  between them. Fast travel gets neither allowance.
 - The bed isn't wood, so it adds nothing to a bite.
 - A faulty move still takes its wood, and a loose piece stays where it is. Cutting a loose piece in
   two isn't reported again.

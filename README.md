@@ -56,9 +56,9 @@ an arc, and a *lift* is a stroke that goes straight up. These hold for every job
   of the micron steps of its strokes. It's found to cut the bed exactly when it goes further below the
   board than allowed. Lifts are left out of both, and the cutter starts clear of everything.
 - **Bites and fast travel.** A line is found to take too much exactly when one of its strokes does,
-  judged by the heights just before that stroke, and its depth is the worst of those. Wood is only let
-  off as a sliver if a cutter that's a sliver narrower on each side would miss it. That slivers are
-  let off is only tested.
+  judged by the heights just before that stroke, and its depth is the worst of those. A cut that's too
+  deep is let off exactly when it's a sliver: the cutter leaves that wood without getting more than
+  0.025 mm into it. If it only gets that far on a later stroke, the bite is that stroke's.
 - **Loose wood.** Every clamp and hold holds the cells whose centers it covers, and the whole board
   starts out joined to one of those. A line that leaves wood newly cut off from them all gets a
   finding. It gets a piece, and not just specks, exactly when some of that is two cells by two. How

@@ -12,6 +12,8 @@ pub type Board { pub readonly grid: Grid, pub readonly heights: List<List<Height
 // The wood that a stroke took off one cell.
 pub data Shaving { column: u32, row: u32, before: Height, after: Height }
 
+pub spec fn Shaving.is_on(self, grid: Grid) -> Bool { @column < grid.columns and @row < grid.rows }
+
 pub fn Board.new(grid: Grid, thickness: Height) -> Board {
   claim result.grid == grid
   claim every row in result.heights {

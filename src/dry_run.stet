@@ -1,5 +1,5 @@
 // Runs a program's moves in order, and gathers what goes wrong.
-import ./bites { Allowance, Excess }
+import ./bites { Bites, Excess }
 import ./board { Board, Height, Shaving }
 import ./collisions
 import ./findings { Finding, Kind }
@@ -16,6 +16,7 @@ part proofs/dry_run
 pub type DryRun {
   setup: Setup,
   board: Board,
+  bites: Bites,
   history: History,
   findings: List<Finding> = [],
   moves: Int = 0,
@@ -28,6 +29,9 @@ pub spec fn DryRun.is_faithful(self) -> Bool {
     and @board.grid == @setup.grid
     and @moves == @job.moves.size
     and (every cell in 0..@setup.grid.cell_count() { @board.height(cell) == @job.height(cell) })
+    and @bites.grid == @setup.grid
+    and @bites.max_bite == @setup.max_bite
+    and (every shaving: Shaving { @bites.at_rim.has(shaving) == @job.is_at_rim(shaving) })
     and is_recorded(@history, @job)
     and every line: Int {
       every kind: Kind {
@@ -44,6 +48,7 @@ pub fn DryRun.new(setup: Setup) -> DryRun {
   DryRun {
     setup,
     board: Board(setup.grid, Height(setup.board.top)),
+    bites: Bites(setup.grid, setup.max_bite),
     history: History(setup),
     job: proof_only(Job { setup, moves: [] }),
   }
@@ -90,21 +95,18 @@ fn DryRun.carve(edit self, move: Move) -> Excess? {
     is_carved(@board, @job, move.strokes) and is_worst_of(result, @job, move, move.strokes.size)
   }
 
-  claim if succeeds { is_recording(@history, @job, move, move.strokes) }
-
-  proof recording_starts(@history, @job, move)
-  allowance = if move.is_rapid {
-    bites.fast_travel
-  } else {
-    bites.cutting(@setup.max_bite, @setup.machine.radius)
+  claim if succeeds {
+    is_recording(@history, @job, move, move.strokes)
+      and @bites.follows(@job, move, move.strokes.size)
   }
 
+  proof recording_starts(@history, @job, move)
   var worst: Excess? = none
   for at, stroke in move.strokes {
     // The board, the history and the worst bite are all those of the strokes so far.
     invariant is_carved(@board, @job, move.strokes[..at])
     invariant is_recording(@history, @job, move, move.strokes[..at])
-    invariant is_worst_of(worst, @job, move, at)
+    invariant is_worst_of(worst, @job, move, at) and @bites.follows(@job, move, at)
 
     spec before = @board
     shavings = @board.carve(stroke)
@@ -112,8 +114,8 @@ fn DryRun.carve(edit self, move: Move) -> Excess? {
     spec earlier = @history
     @history.add(move, stroke, shavings)
     proof stroke_is_recorded(earlier, @history, @job, move, at, before, @board, shavings)
-    found = bites.excess(shavings, stroke, @board.grid, allowance)
-    proof shavings_show_bites(@job, move, at, before, @board, shavings, allowance)
+    proof shavings_are_taken(@job, move, at, before, @board, shavings)
+    found = @bites.judge(move, at, shavings, @job)
     if found is some(excess) {
       first = worst else excess
       worst = Excess { tip: first.tip, depth: max(first.depth, excess.depth) }

@@ -29,6 +29,7 @@ type Marks = [[Bool; rows]; columns]
 type Model {
   clamps: List<Block>,
   heights: Heights = [[board.top; rows]; columns],
+  at_rim: List<Cut> = [],
   findings: List<Finding> = [],
   pieces: List<Piece> = [],
   last_work: Int = 0,
@@ -120,25 +121,47 @@ fn is_over(tip: Point, radius: Int, area: Area) -> Bool {
 // Too much wood, taken off one cell. `share` and `tip` say when it first became too much.
 data Bite { depth: Int, share: F64, tip: Point }
 
+// The height of a cell before and after a stroke.
+data Cut { cell: Cell, before: Int, after: Int }
+
 // Cuts the wood, and returns the stroke's bites with the earliest first.
 fn Model.carve(edit self, stroke: Stroke, is_rapid: Bool) -> List<Bite> {
-  var bites = List<Bite>()
+  var cuts = List<Cut>()
   for cell in cells {
-    (arrives, leaves) = passage(stroke, cell) else continue
-    lowest = whole(min(z_at(stroke, arrives), z_at(stroke, leaves)))
     before = @heights[cell.0][cell.1]
-    depth = before - max(lowest, 0)
-    if depth <= 0 { continue }
-    @heights[cell.0][cell.1] -= depth
-    if not is_rapid and (depth <= max_bite + 5 or is_sliver(stroke, cell)) { continue }
-
-    limit = before - if is_rapid { 0 } else { max_bite }
-    share = max(arrives, share_down_to(stroke, limit))
-    steps = steps_of(stroke)
-    bites.push(Bite { depth, share, tip: tip_at(stroke, whole(share * F64(steps)), steps) })
+    after = max(lowest_over(stroke, cell) else before, 0)
+    if after >= before { continue }
+    @heights[cell.0][cell.1] = after
+    cuts.push(Cut { cell, before, after })
   }
 
-  bites.sorted_by(bite => bite.share)
+  if not is_rapid {
+    deep = @at_rim + cuts.filter(cut => cut.before - cut.after > max_bite + 5)
+    cuts = deep.filter(cut => is_past_rim(stroke, cut))
+    @at_rim = deep.filter(cut => not is_past_rim(stroke, cut))
+  }
+
+  @at_rim.retain(cut => distance_at(stroke, 1.0, cut.cell) < F64(stroke.radius))
+  cuts
+    .map(cut => bite_of(stroke, cut, if is_rapid { 0 } else { max_bite }))
+    .sorted_by(it => it.share)
+}
+
+// A cutter that's 0.025 mm narrower on each side would go too deep into this wood too.
+fn is_past_rim(stroke: Stroke, cut: Cut) -> Bool {
+  lowest_over(Stroke { ..stroke, radius: stroke.radius - 25 }, cut.cell) is some(z)
+    and cut.before - z > max_bite + 5
+}
+
+fn bite_of(stroke: Stroke, cut: Cut, limit: Int) -> Bite {
+  (arrives, _) = passage(stroke, cut.cell) else panic("the cutter passes over what it bites")
+  share = max(arrives, share_down_to(stroke, cut.before - limit))
+  steps = steps_of(stroke)
+  Bite {
+    depth: cut.before - cut.after,
+    share,
+    tip: tip_at(stroke, whole(share * F64(steps)), steps),
+  }
 }
 
 // Takes the cells that the stroke has just cut through away again, a cell's length of the stroke at
@@ -289,8 +312,9 @@ fn nearest_share(stroke: Stroke, cell: Cell) -> F64 {
   if ahead <= 0 { 0.0 } else { F64(ahead) / F64(dx * dx + dy * dy) }
 }
 
-fn is_sliver(stroke: Stroke, cell: Cell) -> Bool {
-  distance_at(stroke, nearest_share(stroke, cell), cell) >= F64(stroke.radius - 25)
+fn lowest_over(stroke: Stroke, cell: Cell) -> Int? {
+  (arrives, leaves) = try passage(stroke, cell)
+  whole(min(z_at(stroke, arrives), z_at(stroke, leaves)))
 }
 
 // The shares at which the cutter arrives over the cell and leaves it.

@@ -1,6 +1,6 @@
 // What's true of a job, in the words of the spec and the notes. Nothing here runs: it's what a dry
 // run's findings are proved against, so it keeps its own copy of each allowance.
-import ./board
+import ./board { Shaving }
 import ./collisions
 import ./findings { Finding, Kind }
 import ./gcode { Move }
@@ -42,31 +42,78 @@ pub spec fn carved(height: Int, strokes: [Stroke], spot: Spot) -> Int {
   board.height_after(carved(height, strokes[..strokes.size - 1], spot), last, spot)
 }
 
-// One of a move's strokes takes too much off this cell, if the move comes after this job.
-pub spec fn Job.takes_too_much(self, move: Move, at: Int, cell: Int, depth: Int) -> Bool {
-  if not (0 <= at < move.strokes.size and 0 <= cell < @setup.grid.cell_count()) { return false }
+// One of a move's strokes takes just this wood off a cell, if the move comes after this job.
+pub spec fn Job.takes(self, move: Move, at: Int, shaving: Shaving) -> Bool {
+  if not (0 <= at < move.strokes.size and shaving.is_on(@setup.grid)) { return false }
+  cell = shaving.row * @setup.grid.columns + shaving.column
   spot = @setup.grid.spot_of(cell)
-  before = carved(@height(cell), move.strokes[..at], spot)
-  depth == before - board.height_after(before, move.strokes[at], spot)
-    and depth > 0
-    and (move.is_rapid or (depth > @setup.max_bite + 5 and not @is_sliver(move.strokes[at], spot)))
+  shaving.before == carved(@height(cell), move.strokes[..at], spot)
+    and shaving.after == board.height_after(shaving.before, move.strokes[at], spot)
+    and shaving.after < shaving.before
 }
 
-pub spec fn Job.is_sliver(self, stroke: Stroke, spot: Spot) -> Bool {
-  width = min(25, 2 * @setup.machine.radius / 20)
-  0 < width < stroke.radius and sweep.is_at_side(stroke, spot, width)
+pub spec fn Job.takes_too_deep(self, move: Move, at: Int, shaving: Shaving) -> Bool {
+  @takes(move, at, shaving) and shaving.before - shaving.after > @setup.max_bite + 5
+}
+
+// A cutter that's a sliver narrower on each side would go too deep into this wood too.
+pub spec fn Job.is_past_rim(self, stroke: Stroke, shaving: Shaving) -> Bool {
+  core = Stroke { ..stroke, radius: stroke.radius - min(25, 2 * stroke.radius / 20) }
+  shaving.is_on(@setup.grid)
+    and sweep.lowest_over(core, @setup.grid.center(shaving.column, shaving.row)) is some(z)
+    and shaving.before - z > @setup.max_bite + 5
+}
+
+// This wood was cut too deeply, but only by the cutter's rim, which has been over it ever since.
+pub spec fn Job.is_at_rim(self, shaving: Shaving) -> Bool {
+  decreases @moves.size
+
+  last = @moves.last() else return false
+  earlier = @before(@moves.size - 1)
+  earlier.stays_at_rim(last, last.strokes.size, shaving, was_at_rim: earlier.is_at_rim(shaving))
+}
+
+// The same, after the first `count` strokes of the job's next move.
+pub spec fn Job.stays_at_rim(
+  self,
+  move: Move,
+  count: Int,
+  shaving: Shaving,
+  was_at_rim: Bool,
+) -> Bool {
+  decreases max(count, 0)
+
+  stroke = move.strokes.get(count - 1) else return was_at_rim
+  is_waiting = @stays_at_rim(move, count - 1, shaving, was_at_rim)
+  shaving.is_on(@setup.grid)
+    and sweep.is_under(stroke, @setup.grid.center(shaving.column, shaving.row), 1, 1)
+    and if move.is_rapid {
+      is_waiting
+    } else {
+      (is_waiting or @takes_too_deep(move, count - 1, shaving))
+        and not @is_past_rim(stroke, shaving)
+    }
+}
+
+// This wood counts against one of a move's strokes. Any wood at all does at speed. Otherwise it has
+// to be too deep, and it counts when the cutter gets more than a sliver into it.
+pub spec fn Job.takes_too_much(self, move: Move, at: Int, shaving: Shaving) -> Bool {
+  stroke = move.strokes.get(at) else return false
+  if move.is_rapid { return @takes(move, at, shaving) }
+  (@takes_too_deep(move, at, shaving) or @stays_at_rim(move, at, shaving, @is_at_rim(shaving)))
+    and @is_past_rim(stroke, shaving)
 }
 
 // The move takes too much somewhere, and `depth` is the worst of it.
 pub spec fn Job.is_worst_bite(self, move: Move, depth: Int) -> Bool {
   (any at in 0..move.strokes.size {
-    any cell in 0..@setup.grid.cell_count() { @takes_too_much(move, at, cell, depth) }
+    any shaving: Shaving {
+      @takes_too_much(move, at, shaving) and shaving.before - shaving.after == depth
+    }
   })
     and every at in 0..move.strokes.size {
-      every cell in 0..@setup.grid.cell_count() {
-        every other: Int {
-          if @takes_too_much(move, at, cell, other) { other <= depth }
-        }
+      every shaving: Shaving {
+        if @takes_too_much(move, at, shaving) { shaving.before - shaving.after <= depth }
       }
     }
 }

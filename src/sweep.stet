@@ -36,28 +36,6 @@ pub fn covers(stroke: Stroke, spot: Spot) -> Bool {
   }
 }
 
-// Whether the spot is within `width` of the wall of the groove that the stroke makes. The wall
-// curves around behind the start, but doesn't include the face that the cutter is moving into.
-pub fn is_at_side(stroke: Stroke, spot: Spot, width: Int) -> Bool {
-  require 0 <= width < stroke.radius
-  claim never panics
-
-  // Nothing counts as a sliver if a cutter that's `width` narrower on each side would take it too.
-  claim if result {
-    not is_ever_under(Stroke { ..stroke, radius: stroke.radius - width }, spot)
-  }
-
-  proof nearest_moment_decides(Stroke { ..stroke, radius: stroke.radius - width }, spot)
-  proof covered_has_room(Stroke { ..stroke, radius: stroke.radius - width }, spot)
-  offset = offset_of(stroke, spot)
-  if offset.along <= 0 {
-    return not is_within(stroke.from, stroke.radius - width, spot)
-  }
-
-  prove offset.length_squared > 0
-  offset.room(stroke.radius - width) <= 0
-}
-
 // The lowest that the cutter's tip gets while it's over the spot, or none if it never is.
 pub fn lowest_over(stroke: Stroke, spot: Spot) -> Int? {
   claim never panics
@@ -163,7 +141,8 @@ fn Offset.room(self, radius: Int) -> i128 {
   i128(radius * radius) * @length_squared - i128(@across) * @across
 }
 
-fn is_within(center: Point, radius: Radius, spot: Spot) -> Bool {
+// Whether the spot is under a cutter that stands at `center`.
+pub fn is_within(center: Point, radius: Radius, spot: Spot) -> Bool {
   (x, y) = (spot.x - center.x, spot.y - center.y)
   x * x + y * y < radius * radius
 }

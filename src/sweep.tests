@@ -21,13 +21,6 @@ test "a spot is reached once the cutter is both over it and low enough" {
   expect first_reaches(ramp.reversed(), spot, 5000).is_near(0.47, 1e-9)
 }
 
-test is_at_side {
-  ramp, Spot { x: 50_000, y: 2975 }, 25                        => true
-  ramp, Spot { x: 50_000, y: -2974 }, 25                       => false
-  ramp, Spot { x: 102_999, y: 0 }, 25                          => false
-  Stroke { ..ramp, to: ramp.from }, Spot { x: 2999, y: 0 }, 25 => true
-}
-
 type Nearby = Int where -2000 <= it <= 2000
 
 test "the lowest point agrees with a walk along the stroke" (

@@ -12,17 +12,15 @@ spec fn is_carved(board: Board, job: Job, strokes: [Stroke]) -> Bool {
 spec fn is_worst_of(worst: Excess?, job: Job, move: Move, count: Int) -> Bool {
   (if worst is some(excess) {
     any at in 0..count {
-      any cell in 0..job.setup.grid.cell_count() {
-        job.takes_too_much(move, at, cell, excess.depth)
+      any shaving: Shaving {
+        job.takes_too_much(move, at, shaving) and shaving.before - shaving.after == excess.depth
       }
     }
   })
     and every at in 0..count {
-      every cell in 0..job.setup.grid.cell_count() {
-        every depth: Int {
-          if job.takes_too_much(move, at, cell, depth) {
-            worst is some(excess) and depth <= excess.depth
-          }
+      every shaving: Shaving {
+        if job.takes_too_much(move, at, shaving) {
+          worst is some(excess) and shaving.before - shaving.after <= excess.depth
         }
       }
     }
@@ -52,42 +50,18 @@ spec fn are_shavings(shavings: [Shaving], before: Board, after: Board) -> Bool {
     }
 }
 
-proof fn shavings_show_bites(
+proof fn shavings_are_taken(
   job: Job,
   move: Move,
   at: Int,
   before: Board,
   after: Board,
   shavings: [Shaving],
-  allowance: Allowance,
 ) {
   require 0 <= at < move.strokes.size and are_shavings(shavings, before, after)
   require is_carved(before, job, move.strokes[..at])
     and is_carved(after, job, move.strokes[..at + 1])
-  require 0 <= allowance.skim < move.strokes[at].radius
-  require allowance
-    == if move.is_rapid {
-      bites.fast_travel
-    } else {
-      bites.cutting(job.setup.max_bite, job.setup.machine.radius)
-    }
-
-  claim every shaving in shavings {
-    if bites.is_excessive(shaving, move.strokes[at], after.grid, allowance) {
-      job.takes_too_much(move, at, cell_of(shaving, before), shaving.before - shaving.after)
-    }
-  }
-
-  claim every cell in 0..after.grid.cell_count() {
-    every depth: Int {
-      if job.takes_too_much(move, at, cell, depth) {
-        any shaving in shavings {
-          bites.is_excessive(shaving, move.strokes[at], after.grid, allowance)
-            and shaving.before - shaving.after == depth
-        }
-      }
-    }
-  }
+  claim every shaving: Shaving { shavings.has(shaving) == job.takes(move, at, shaving) }
 }
 
 proof fn faults_add_up(job: Job, move: Move, earlier: [Finding], faults: [Finding]) {
