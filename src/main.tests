@@ -280,6 +280,34 @@ test "the last cut may run on for two widths, and no further" with scenarios {
   })
 }
 
+test "a line that frees a piece and cuts on is more work, as it would be in two lines"
+    with scenarios {
+  // Two rips leave strips that are joined at the left, and one crosscut frees them in turn.
+  rips = "G0 X40 Y20\nG1 Z-10\nX105\nG0 Z5\nX40 Y40\nG1 Z-10\nX105\nG0 Z5\n"
+  expect_report(
+    rips + "X40 Y-5\nG1 Z-10\nY65",
+    [
+      "line 11: piece cut loose at X40 Y14 Z-10: the wood from X43 Y0 to X100 Y17 is free while work goes on until line 11",
+      "line 11: piece cut loose at X40 Y34 Z-10: the wood from X43 Y23 to X100 Y37 is free while work goes on until line 11",
+      "line 11: note at X40 Y57 Z-10: the last cut frees the wood from X43 Y43 to X100 Y60",
+      "2 problems in 11 moves.",
+    ],
+    bold,
+  )
+}
+
+test "a circle that frees a board's corners in turn frees all but the last too early"
+    with scenarios {
+  with_tool(() => {
+    report = run_command(
+      "--board 60x60x6 --cutter 6 --hold 25,25,9x9",
+      input: "G0 X30 Y-1\nG1 Z-6\nG2 J31",
+    ).stdout
+
+    expect report.count("piece cut loose") == 3 and report.count("the last cut frees") == 1
+  })
+}
+
 test "every kind of finding is given in its own line's units" with scenarios {
   expect_report(
     "G20 G0 Z-0.1\nG1 Z-0.5\nZ-0.2\nY-2\nY3\nZ-0.4\nY-2\nG21 G0 Z5\nX-10 Y0\nZ-2",
