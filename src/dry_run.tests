@@ -150,6 +150,18 @@ test "a dry run agrees with the model" (steps: Steps, clamps: Clamps) {
   expect checked(lines, clamps) == modeled(lines, clamps)
 }
 
+// Few of those jobs free a piece on their last line, where early and late are hardest to tell
+// apart.
+test "both judge the pieces that a job's last line frees" (
+  corners: [(Across, Across); 4],
+  last_turn: Turn?,
+) {
+  var steps = corners.map(((x, y)) => Step.part(x, y))
+  if last_turn is some(turn) { steps.push(:arc(turn)) }
+  lines = lines_of(steps)
+  expect checked(lines, []) == modeled(lines, [])
+}
+
 test "both find each kind of fault" {
   lines = lines_of([
     :part(13, 13),

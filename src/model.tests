@@ -79,6 +79,7 @@ fn Model.follow(edit self, move: Move) {
     before = @heights
     bites.append(@carve(stroke, move.is_rapid))
     @free_pieces(before, stroke, move.line)
+    @cut_on(before, stroke)
     @go_on(stroke, move.line)
   }
 
@@ -147,10 +148,11 @@ fn Model.carve(edit self, stroke: Stroke, is_rapid: Bool) -> List<Bite> {
     .sorted_by(it => it.share)
 }
 
-// A cutter that's 0.025 mm narrower on each side would go too deep into this wood too.
+// The stroke of a cutter that's a sliver narrower on each side.
+fn core_of(stroke: Stroke) -> Stroke { Stroke { ..stroke, radius: stroke.radius - 25 } }
+
 fn is_past_rim(stroke: Stroke, cut: Cut) -> Bool {
-  lowest_over(Stroke { ..stroke, radius: stroke.radius - 25 }, cut.cell) is some(z)
-    and cut.before - z > max_bite + 5
+  lowest_over(core_of(stroke), cut.cell) is some(z) and cut.before - z > max_bite + 5
 }
 
 fn bite_of(stroke: Stroke, cut: Cut, limit: Int) -> Bite {
@@ -234,12 +236,29 @@ fn bounds_of(piece: [Cell], heights: Heights) -> Area? {
   }
 }
 
+// No piece may be loose while the cutter goes on into more than a sliver of wood, more than two
+// widths further on. It makes no difference which line that's on.
+fn Model.cut_on(edit self, before: Heights, stroke: Stroke) {
+  for (x, y) in cells {
+    if before[x][y] == @heights[x][y] { continue }
+    (arrives, _) = passage(core_of(stroke), (x, y)) else continue
+    share = max(arrives, share_down_to(stroke, before[x][y]))
+    for edit piece in @pieces {
+      if piece.is_far_behind(stroke, share) { piece.is_too_early = true }
+    }
+  }
+}
+
+fn Piece.is_far_behind(self, stroke: Stroke, share: F64) -> Bool {
+  @run_on + share * length_of(stroke) > F64(2 * 2 * cutter_radius)
+}
+
 // Judges whether this stroke is more work for each piece that's loose.
 fn Model.go_on(edit self, stroke: Stroke, line: Int) {
   if last_share_in_board(stroke) is some(share) {
     @last_work = line
     for edit piece in @pieces {
-      is_far = piece.run_on + share * length_of(stroke) > F64(2 * 2 * cutter_radius)
+      is_far = piece.is_far_behind(stroke, share)
       if line > piece.line and (piece.has_cutter_left or is_far) { piece.is_too_early = true }
     }
   }
