@@ -2,9 +2,10 @@
 
 ## Open questions about the spec
 - **When does work "continue" after a piece comes loose?** An outline frees its piece a little before
-  it ends, so the freeing line may finish, and later lines may run on until the cutter is two of its
-  widths past that moment. Any other move within the board's outline and below its top, apart from a
-  lift, is more work, even if it only follows an old groove. So is coming back down into the board.
+  it ends, so the cutter may run on for two of its widths past that moment. The freeing line may finish
+  too, if it takes no more than a sliver of wood after that. Any other move within the board's outline
+  and below its top, apart from a lift, is more work, even if it only follows an old groove. So is
+  coming back down into the board.
   A piece that's freed at the very end gets a note, and isn't a problem.
 - **Is a speck a piece?** A grid breaks a sharp tip into specks that real wood wouldn't shed. So loose
   wood that's nowhere two cells by two, once the line that frees it has ended, is counted in a note,

@@ -63,9 +63,10 @@ an arc, and a *lift* is a stroke that goes straight up. These hold for every job
   starts out joined to one of those. A line that leaves wood newly cut off from them all gets a
   finding. It gets a piece, and not just specks, exactly when some of that is two cells by two. How
   that wood is split into pieces, their exact bounds and the count of specks are only tested.
-- **Too early.** A piece is only called too early if a later line works in the board. It always is if
-  a later line takes the cutter above the board and another brings it back in. The other ways for work
-  to go on, such as running on for more than two widths, are only tested.
+- **Too early.** A piece is always called too early if a later line takes the cutter above the board
+  and another brings it back in. The line that work goes on until is the last that works in the board.
+  The other ways for work to go on, such as cutting on for more than two widths, are only tested, and
+  so is that the last cut's piece gets just a note.
 - **The verdict.** Apart from `--help`, it only exits with 0 or 1 if no line was refused and the report
   was written without a failure. Then it's 0 exactly when every finding is a note. Every finding but a
   speck is passed on to be written, and the wording is only tested.

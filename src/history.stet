@@ -1,5 +1,6 @@
 // Remembers when each cell is cut through, and how long work goes on, to tell at the end which
 // pieces came loose too early.
+import ./bites
 import ./board { Shaving }
 import ./collisions
 import ./findings { Finding, Kind }
@@ -29,6 +30,7 @@ pub type History {
   cuts: List<ThroughCut> = [],
   now: Progress = Progress { line: 0, visit: 0, travel: 0.0 },
   last_work: Progress? = none,
+  last_wood_at: F64 = 0.0,  // The travel when it last met wood, on a line that had cut through
 }
   claim @wood.columns == @grid.columns and @wood.gone_at.size == @grid.cell_count()
   claim are_in_order(@cuts) and every cut in @cuts { cut.start.line <= @now.line }
@@ -165,6 +167,11 @@ pub fn History.add(edit self, move: Move, stroke: Stroke, shavings: [Shaving]) {
 
   @now.line = move.line
   if shavings.any(shaving => shaving.after == 0) { @add_through_cut(stroke, move.unit, shavings) }
+  if @cuts.last()?.start.line == move.line
+      and last_meeting(stroke, shavings, @grid) is some(share) {
+    @last_wood_at = @now.along(stroke, share).travel
+  }
+
   proof path.overlaps_either_way(stroke, @board)
   if not stroke.is_lift() and stroke.reversed().first_overlap(@board) is some(steps_from_end) {
     @last_work = @now.along(stroke, 1.0 - F64(steps_from_end) / F64(stroke.steps()))
@@ -172,6 +179,19 @@ pub fn History.add(edit self, move: Move, stroke: Stroke, shavings: [Shaving]) {
 
   @now = @now.along(stroke, 1.0)
   if stroke.to.z >= @board.top { @now.visit += 1 }
+}
+
+// How far along the stroke, from 0 to 1, the cutter last goes into more than a sliver of wood.
+fn last_meeting(stroke: Stroke, shavings: [Shaving], grid: Grid) -> F64? {
+  core = bites.core_of(stroke)
+  var last: F64? = none
+  for shaving in shavings {
+    spot = grid.center(shaving.column, shaving.row)
+    if not sweep.covers(core, spot) { continue }
+    last = max(last else 0.0, sweep.first_reaches(core, spot, shaving.before))
+  }
+
+  last
 }
 
 fn History.add_through_cut(edit self, stroke: Stroke, unit: Unit, shavings: [Shaving]) {
@@ -261,7 +281,8 @@ pub spec fn History.bears_out(self, finding: Finding) -> Bool {
 
 pub spec fn History.is_timed_right(self, finding: Finding) -> Bool {
   match finding.kind {
-    :loose_too_early(_, last_line) => finding.line < last_line and @last_working_line() == last_line
+    :loose_too_early(_, last_line) =>
+      finding.line <= last_line and @last_working_line() == last_line
     :loose_at_end(_) => not @has_returned_since(finding.line)
     else => true
   }
@@ -298,7 +319,7 @@ fn History.judge(self, piece: Piece, cutter_radius: Int) -> Finding {
   freed = cut.start.along(cut.stroke, share)
   kind: Kind = match piece.bounds {
     none => :loose_speck
-    some(bounds) if @last_work is some(last) and is_more_work(freed, last, cutter_radius) =>
+    some(bounds) if @last_work is some(last) and @is_more_work(freed, last, cutter_radius) =>
       :loose_too_early(bounds, last.line)
     some(bounds) => :loose_at_end(bounds)
   }
@@ -307,8 +328,10 @@ fn History.judge(self, piece: Piece, cutter_radius: Int) -> Finding {
 }
 
 // An outline frees its piece when the cutter meets the start of its own groove, about one width
-// before it ends. Finishing that line, and running on for two widths, is still the same cut.
-fn is_more_work(freed: Progress, work: Progress, cutter_radius: Int) -> Bool {
-  work.line > freed.line
-    and (work.visit > freed.visit or work.travel - freed.travel > F64(4 * cutter_radius))
+// before it ends. Running on for two widths is still the same cut, and so is finishing that line
+// where there's no wood left to take.
+fn History.is_more_work(self, freed: Progress, work: Progress, cutter_radius: Int) -> Bool {
+  run_on = F64(4 * cutter_radius)
+  if work.line == freed.line { return @last_wood_at - freed.travel > run_on }
+  work.line > freed.line and (work.visit > freed.visit or work.travel - freed.travel > run_on)
 }

@@ -296,15 +296,24 @@ test "a line that frees a piece and cuts on is more work, as it would be in two 
   )
 }
 
-test "a circle that frees a board's corners in turn frees all but the last too early"
-    with scenarios {
+test "a circle that frees a board's corners in turn frees them too early" with scenarios {
   with_tool(() => {
     report = run_command(
       "--board 60x60x6 --cutter 6 --hold 25,25,9x9",
       input: "G0 X30 Y-1\nG1 Z-6\nG2 J31",
     ).stdout
 
-    expect report.count("piece cut loose") == 3 and report.count("the last cut frees") == 1
+    // Even after the fourth, it trims the front edge for more than two widths.
+    expect report.count("piece cut loose") == 4 and report.ends_with("4 problems in 3 moves.\n")
+  })
+}
+
+test "the freeing line may finish along an old groove, if it only takes a sliver" with scenarios {
+  // The last side meets the first at Y40. The cells beyond that side's wall are at X43.25.
+  three_sides = "G0 X40.24 Y40\nG1 Z-10\nY10\nX80\nY55\n"
+  with_tool(() => {
+    expect run_command(bold, input: three_sides + "X40.275\nY10").exit_code == 0
+    expect run_command(bold, input: three_sides + "X40.276\nY10").exit_code == 1
   })
 }
 

@@ -272,8 +272,8 @@ pub spec fn Job.misses_no_piece(self, found: [Finding]) -> Bool {
   }
 }
 
-// A piece's line frees more than a speck within its bounds. It's only too early if a later line
-// works, and it's never let off as the last cut's if the cutter comes back.
+// A piece's line frees more than a speck within its bounds. If it's too early, it names the last
+// line that works, and it's never let off as the last cut's if the cutter comes back.
 pub spec fn Job.bears_out(self, finding: Finding) -> Bool {
   (finding.bounds() is none or any cell in 0..@setup.grid.cell_count() {
     @frees(cell, finding.line)
@@ -282,7 +282,7 @@ pub spec fn Job.bears_out(self, finding: Finding) -> Bool {
   })
     and match finding.kind {
       :loose_too_early(_, last_line) =>
-        finding.line < last_line and @last_working_line() == last_line
+        finding.line <= last_line and @last_working_line() == last_line
       :loose_at_end(_) => not @returns_after(finding.line)
       else => true
     }
