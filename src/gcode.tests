@@ -54,6 +54,11 @@ test "what can't be followed is refused" {
   expect route(each("T1\nT2", "G1 X1\nM6", "G1 X1\nT1", "G2 I1\nT1")).starts_with("a second tool")
 }
 
+test "a height isn't followed once the tool's length offset has changed" {
+  program = each("G43 H1\nG1 Z-1\nG43 H2", "G43 H1\nG1 Z-1\nG49", "G1 Z-1\nG43 H1")
+  expect route("{program}\nG0 Z5") == "the tool's length offset has changed since it began to cut"
+}
+
 test "an unknown word is never skipped" {
   word = each("G41", "G53", "G55", "G81", "G92", "G28.1", "G1.04", "M98", "A90", "P2")
   expect route("G1 X1 {word}") == "{word} isn't supported"
