@@ -59,6 +59,40 @@ test "a height isn't followed once the tool's length offset has changed" {
   expect route("{program}\nG0 Z5") == "the tool's length offset has changed since it began to cut"
 }
 
+// A line that sets the length offset, or one that moves.
+table OffsetLine | code: Str             | names_height: Bool {
+  first_offset   | "G43 H1"              | false
+  second_offset  | "G43 H2"              | false
+  no_offset      | "G49"                 | false
+  cut            | "G90 G1 Z-1"          | true
+  rise           | "G90 G0 Z5"           | true
+  home_by_zero   | "G90 G28 Z0"          | true
+  upright_circle | "G18 G90.1 G2 I-9 K0" | true
+  slide          | "G90 G0 X9"           | false
+  step_up        | "G91 G0 Z1"           | false
+  home           | "G91 G28 Z0"          | false
+}
+
+test "a program is followed exactly when each height is from the Z0 of its first cut" (
+  lines: List<OffsetLine>,
+) {
+  var offset = OffsetLine.no_offset, first: OffsetLine? = none, has_one_zero = true
+  for line in lines {
+    if line is :first_offset | :second_offset | :no_offset { offset = line }
+    if line is :cut | :upright_circle { first = first else offset }
+    if line.names_height and (first else offset) != offset { has_one_zero = false }
+  }
+
+  is_followed = {
+    _ = moves_of(lines.map(line => line.code).join("\n"))
+    true
+  } catch _ {
+    false
+  }
+
+  expect is_followed == has_one_zero
+}
+
 test "an unknown word is never skipped" {
   word = each("G41", "G53", "G55", "G81", "G92", "G28.1", "G1.04", "M98", "A90", "P2")
   expect route("G1 X1 {word}") == "{word} isn't supported"
