@@ -12,6 +12,9 @@ pub table Plane | u: Size | v: Size | climb: Size {
   yz            | 1       | 2       | 0
 }
 
+// What the machine adds to each height for the tool's length. The amounts are kept in the machine.
+pub type LengthOffset = off | of_tool | numbered(F64)
+
 // One line of a program. A setting is none if the line leaves it as it was.
 pub data Command {
   motion: Motion? = none,
@@ -25,12 +28,13 @@ pub data Command {
   goes_home: Bool = false,
   tool: F64? = none,
   changes_tool: Bool = false,
+  length_offset: LengthOffset? = none,
   ends_program: Bool = false,
 }
 
 pub fn parse(line: [u8]) -> Command {
   line_words = words.split(line)
-  var command = Command {}, letters = List<u8>()
+  var command = Command {}, letters = List<u8>(), offset_number: F64? = none
   for word in line_words {
     if word.letter is not 'G' | 'M' {
       if letters.has(word.letter) {
@@ -50,10 +54,12 @@ pub fn parse(line: [u8]) -> Command {
       'F' | 'S' | 'N' | 'O' => {}  // Speeds and labels don't change the path.
       'P' if has_g_code(line_words, 4.0) or has_g_code(line_words, 64.0) => {}
       'Q' if has_g_code(line_words, 64.0) => {}
-      'H' if has_g_code(line_words, 43.0) => {}
+      'H' if has_g_code(line_words, 43.0) => offset_number = word.value
       else => fail unsupported(word)
     }
   }
+
+  if offset_number is some(number) { command.length_offset = :numbered(number) }
 
   // Some machines read the X of a pause as its length, and others as a move.
   if has_g_code(line_words, 4.0) and command.has_axes() {
@@ -84,12 +90,14 @@ fn Command.add_g_code(edit self, word: Word) {
     "G20" => choose(edit @unit, :inch, word)
     "G21" => choose(edit @unit, :millimeter, word)
     "G28" => @goes_home = true
+    "G43" => choose(edit @length_offset, :of_tool, word)
+    "G49" => choose(edit @length_offset, :off, word)
     "G90" => choose(edit @is_relative, false, word)
     "G91" => choose(edit @is_relative, true, word)
     "G90.1" => choose(edit @is_center_relative, false, word)
     "G91.1" => choose(edit @is_center_relative, true, word)
-    // A pause, the usual offsets, and ways of setting the speed all leave the path as written.
-    "G4" | "G40" | "G43" | "G49" | "G54" | "G61" | "G64" | "G80" | "G93" | "G94" => {}
+    // A pause, the usual work offset, and ways of setting the speed all leave the path as written.
+    "G4" | "G40" | "G54" | "G61" | "G64" | "G80" | "G93" | "G94" => {}
     else => fail unsupported(word)
   }
 }

@@ -18,8 +18,8 @@ fn codes(letter: Str) -> (Text, Text) {
 test "only these codes are skipped, and only these are followed" {
   expect codes("G")
     == (
-      "G4 G40 G43 G49 G54 G61 G64 G80 G93 G94",
-      "G0 G1 G2 G3 G17 G18 G19 G20 G21 G28 G90 G90.1 G91 G91.1",
+      "G4 G40 G54 G61 G64 G80 G93 G94",
+      "G0 G1 G2 G3 G17 G18 G19 G20 G21 G28 G43 G49 G90 G90.1 G91 G91.1",
     )
 
   expect codes("M") == ("M0 M1 M3 M4 M5 M7 M8 M9", "M2 M6 M30")
@@ -38,7 +38,7 @@ test skipped_beside {
   "G1"  => "FNOS"
   "G2"  => "FNOS"
   "G4"  => "FNOPS"
-  "G43" => "FHNOS"
+  "G43" => "FNOS"
   "G64" => "FNOPQS"
 }
 
@@ -48,7 +48,7 @@ test "every other letter is followed or refused" {
 }
 
 test "two different codes for one setting are refused" {
-  group = each("G0 G1 G2 G3", "G17 G18 G19", "G20 G21", "G90 G91", "G90.1 G91.1")
+  group = each("G0 G1 G2 G3", "G17 G18 G19", "G20 G21", "G43 G49", "G90 G91", "G90.1 G91.1")
   for first in group.words() {
     for second in group.words() {
       expect (reading("{first} {second}") is none) == (first != second)

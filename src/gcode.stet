@@ -1,6 +1,6 @@
 // Follows a G-code program a line at a time, and turns it into strokes of the cutter.
 import ./arcs { Arc, Flat }
-import ./commands { Command, Motion, Plane }
+import ./commands { Command, LengthOffset, Motion, Plane }
 import ./path { Coordinate, Point, Radius, Stroke }
 import ./units { Unit }
 import ./words { Unreadable }
@@ -33,6 +33,8 @@ pub type Reader {
   plane: Plane = :xy,
   is_center_relative: Bool = true,
   tool: F64? = none,
+  length_offset: LengthOffset = :off,
+  first_cut_offset: LengthOffset = :off,
   has_fed: Bool = false,
   has_ended: Bool = false,
   pub readonly moves: ProofOnly<List<Move>> = proof_only([]),  // Those that it has returned
@@ -62,6 +64,7 @@ pub fn Reader.read(edit self, line: [u8]) -> Move? {
   @is_center_relative = command.is_center_relative else @is_center_relative
   @has_ended = command.ends_program
   @keep_one_tool(command)
+  @keep_one_offset(command)
 
   is_arc = @motion is some(:clockwise | :counterclockwise) and not command.goes_home
   has_arc_words = command.has_center() or command.arc_radius is not none
@@ -140,6 +143,18 @@ fn Reader.keep_one_tool(edit self, command: Command) {
   }
 
   @tool = command.tool else @tool
+}
+
+// Z0 is taken to be right for the first cut. Another offset moves it by an amount that isn't known,
+// but a program may still cancel its offset and go home.
+fn Reader.keep_one_offset(edit self, command: Command) {
+  @length_offset = command.length_offset else @length_offset
+  if not @has_fed { @first_cut_offset = @length_offset }
+  names_height = (command.axes[2] is not none and not @is_relative)
+    or (command.center[2] is not none and not @is_center_relative)
+  if names_height and @length_offset != @first_cut_offset {
+    fail Unreadable { reason: "the tool's length offset has changed since it began to cut" }
+  }
 }
 
 // G28 goes to the point on its line. Then the axes that it names go home, or all if it names none.

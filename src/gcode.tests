@@ -55,7 +55,7 @@ test "what can't be followed is refused" {
 }
 
 test "a height isn't followed once the tool's length offset has changed" {
-  program = each("G43 H1\nG1 Z-1\nG43 H2", "G43 H1\nG1 Z-1\nG49", "G1 Z-1\nG43 H1")
+  program = each("G43 H1\nG1 Z-1\nG43 H2", "G43 H1\nG1 Z-1\nG49", "G1 Z-1\nG43 H1", "G1 Z-1\nG43")
   expect route("{program}\nG0 Z5") == "the tool's length offset has changed since it began to cut"
 }
 
