@@ -54,6 +54,11 @@ test "what can't be followed is refused" {
   expect route(each("T1\nT2", "G1 X1\nM6", "G1 X1\nT1", "G2 I1\nT1")).starts_with("a second tool")
 }
 
+test "a tool that was chosen before the first cut, and is loaded after it, is a second tool" {
+  expect route(each("T2\nG1 X1\nM6", "M6\nT2\nG1 X1\nM6", "T2\nG1 X1\nT2 M6"))
+    .starts_with("a second tool")
+}
+
 test "a height isn't followed once the tool's length offset has changed" {
   program = each("G43 H1\nG1 Z-1\nG43 H2", "G43 H1\nG1 Z-1\nG49", "G1 Z-1\nG43 H1", "G1 Z-1\nG43")
   expect route("{program}\nG0 Z5") == "the tool's length offset has changed since it began to cut"
