@@ -59,6 +59,27 @@ test "a tool that was chosen before the first cut, and is loaded after it, is a 
     .starts_with("a second tool")
 }
 
+table ToolLine | code: Str {
+  choose_one   | "T1"
+  choose_two   | "T2"
+  load         | "M6"
+  load_one     | "T1 M6"
+  cut          | "G1 X1"
+}
+
+test "a program that's followed makes all its cuts with one tool" (lines: List<ToolLine>) {
+  var reader = Reader(machine), chosen: Text? = none, in_spindle = "the one that was left in"
+  var used = Set<Text>()
+  for at, line in lines {
+    _ = reader.read(line.code) catch _ { return }
+    if line is :choose_one | :load_one { chosen = "T1" }
+    if line is :choose_two { chosen = "T2" }
+    if line is :load | :load_one { in_spindle = chosen else "the one that was fitted at {at}" }
+    if line is :cut { used.add(in_spindle) }
+    expect used.size <= 1
+  }
+}
+
 test "a height isn't followed once the tool's length offset has changed" {
   program = each("G43 H1\nG1 Z-1\nG43 H2", "G43 H1\nG1 Z-1\nG49", "G1 Z-1\nG43 H1", "G1 Z-1\nG43")
   expect route("{program}\nG0 Z5") == "the tool's length offset has changed since it began to cut"
