@@ -43,6 +43,7 @@
 - A program is in millimeters, absolute, and in the XY plane until it says otherwise. A finding is
   given in the units of its line, from the program's zero.
 - G28's home is over the start, at least 10 mm above the board and the tallest clamp.
+- A program may name one tool. After its first feed move, M6 may only load that tool again.
 - Z0 is taken to be right with the tool length offset (G43, G49) of the first feed move. Under any other
   offset, a later line that names a height is refused. Relative moves, as in `G91 G28 Z0`, are followed.
 - Nothing after M2 or M30 is read.

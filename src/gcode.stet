@@ -33,6 +33,7 @@ pub type Reader {
   plane: Plane = :xy,
   is_center_relative: Bool = true,
   tool: F64? = none,
+  is_tool_loaded: Bool = false,
   length_offset: LengthOffset = :off,
   first_cut_offset: LengthOffset = :off,
   has_fed: Bool = false,
@@ -131,18 +132,20 @@ fn Reader.flatten(self, position: Position) -> Flat {
   Flat { u: F64(position[@plane.u]), v: F64(position[@plane.v]) }
 }
 
-// The checker knows one cutter's size, so it can't follow a change to another.
+// The checker knows one cutter's size, so it can't follow a change to another. T only chooses a
+// tool, and M6 loads it.
 fn Reader.keep_one_tool(edit self, command: Command) {
   is_another = match @tool {
     some(tool) => command.tool is some(named) and named != tool
-    none => @has_fed and (command.changes_tool or command.tool is not none)
+    none => @has_fed and command.tool is not none
   }
 
-  if is_another {
+  if is_another or (command.changes_tool and @has_fed and not @is_tool_loaded) {
     fail Unreadable { reason: "a second tool isn't supported: check each tool's program by itself" }
   }
 
   @tool = command.tool else @tool
+  if command.changes_tool and @tool is not none { @is_tool_loaded = true }
 }
 
 // Z0 is taken to be right for the first cut. Another offset moves it by an amount that isn't known,

@@ -40,6 +40,7 @@ test route {
   "G0 X1\nT1 M6\nG1 X2"           => "fast 1,0,5; 2,0,5"
   "G2\nG28 Z9"                    => "fast 0,0,9; fast 0,0,30"
   "G1 X0.0005 Y0.0004"            => "0.001,0,5"
+  "T1\nM6\nG1 X1\nT1\nM6"         => "1,0,5"
   "T1 M6\nG1 X1\nT1 M6"           => "1,0,5"
 }
 
