@@ -33,6 +33,39 @@ test "a safe job passes" with scenarios {
   })
 }
 
+test "the lines that CAM programs put around each operation are followed" with scenarios {
+  program = """
+    %
+    O1001 (SLOT)
+    N10 G90 G94 G17 G49 G40 G80
+    G21
+    G28 G91 Z0.
+    G90
+    T1 M06
+    S12000 M03
+    G54
+    G00 X50. Y30.
+    G43 Z15. H01
+    G01 Z-2. F300.
+    X80.
+    G00 Z15.
+    G28 G91 Z0.
+    G90 G49
+    T1 M06
+    G43 Z15. H01
+    G01 Z-4.
+    X50.
+    G00 Z15.
+    G28 G91 Z0.
+    G90 G49
+    G28 G91 X0. Y0.
+    M30
+    %
+    """
+
+  expect_report(program, ["No problems in 13 moves."])
+}
+
 test "a job that can't be checked gets no verdict" with scenarios {
   with_tool(() => {
     expect run_command("x.nc {shop}") == refused(`"x.nc": no such file or folder`)
