@@ -9,12 +9,25 @@
   A piece that's freed at the very end gets a note, and isn't a problem.
 - **Is a speck a piece?** A grid breaks a sharp tip into specks that real wood wouldn't shed. So loose
   wood that's nowhere two cells by two, once the line that frees it has ended, is counted in a note,
-  and isn't a problem.
+  and isn't a problem. That holds at any length: a strip that's a meter long passes if it's 0.3 mm
+  wide, or 4.4 mm wide with `--cell 3`. Should a long one be a piece?
 - **Is a plunge a bite?** Yes: a bite is the height of wood that one straight move, or one chord of an
-  arc, takes off a cell. So a deep hole passes if it's drilled in pecks or by a very tight helix, and
-  a full-depth finishing pass doesn't.
-- **Where does the cutter start?** A program doesn't say. Unless `--start` does, it's over X0 Y0, 10 mm
-  above the board and the tallest clamp.
+  arc, takes off a cell. So a deep hole passes if it's drilled in pecks, even with no lift between
+  them, or by a helix whose radius is a few hundredths of a millimeter. A full-depth finishing pass
+  doesn't. Should a descent with no lift count as one bite?
+- **Where does the cutter start, and where is home?** A program doesn't say. Unless `--start` does,
+  it's over X0 Y0, 10 mm above the board and the tallest clamp. G28 goes back over that spot. A real
+  home is usually a corner of the machine, so a low G28 can cross a clamp unreported. Should there be
+  a `--home`?
+- **What about moves after M2 or M30?** They aren't read, so two programs in one file get the verdict
+  of the first, with no warning. If the shop's sender carries on past the end, they should be refused.
+- **Does the shop's router make its fast moves in a straight line?** They're taken to be straight. One
+  that runs each axis at full speed, or rounds corners after G64, can hit a clamp that the line misses.
+- **Should the collet count, and how thin may a tab be?** The spec gives neither. So a cutter passes
+  0.1 mm from a clamp that's 60 mm tall, and a skin of 0.001 mm holds a piece.
+- **Is an arc a full circle if its ends are less than 0.001 mm apart?** Only if they're exactly the
+  same, or it runs the long way around. A machine that rounds them to one point would cut a circle
+  that wasn't checked. Such an arc could be refused.
 
 ## Rules that must always hold
 1. Wood never grows back: no cell's height ever rises.
@@ -27,7 +40,7 @@
 ## Other rules
 - Lengths are rounded to 0.001 mm. Only touching a clamp, or the wood, isn't a collision.
 - Along an arc the cutter counts as 0.002 mm wider on each side, to make up for the chords.
-- An arc's ends may miss its circle by 0.05 mm. One that ends where it starts is a full circle.
+- An arc's ends may miss its circle by 0.05 mm. One that ends exactly where it starts is a full circle.
 - An arc with a P on its line is refused, even beside G4 or G64, since P can ask for extra turns.
 - A bite may be 0.005 mm over the limit, and a sliver of up to 0.025 mm off a groove's wall or end (a
   twentieth of a finer cutter) isn't a bite. Tiny moves add up, unless the cutter backs off the wood
@@ -46,7 +59,6 @@
 - A program may name one tool. After its first feed move, M6 may only load that tool again.
 - Z0 is taken to be right with the tool length offset (G43, G49) of the first feed move. Under any other
   offset, a later line that names a height is refused. Relative moves, as in `G91 G28 Z0`, are followed.
-- Nothing after M2 or M30 is read.
 - A program with no moves is refused. So is a refused line's whole program: no findings are printed.
 - A length in an option is at most 20 m, a move stays within 100 m of the board's corner, and the grid
   has at most 250 million cells, each at most half as wide as the cutter.

@@ -12,7 +12,8 @@ loose while work goes on. Each comes with its line, and with where the cutter is
     3 problems in 12 moves.
 
 It exits with 0 if there are no problems, 1 if there are some, 2 if the job couldn't be checked, and
-3 if the report couldn't be written. With no file, it reads standard input.
+3 if the report couldn't be written, or 141 if that's because a pipe was closed. With no file, it
+reads standard input.
 
 ## Describing the job
 Lengths are in millimeters, or in inches if the value ends with `in`, as in `--board 24x12x0.75in`.
@@ -24,7 +25,7 @@ X and Y are measured from the board's front left corner. Give at least one clamp
 | `--cutter DIAMETER` | A flat-ended cutter | |
 | `--clamp X,Y,LxWxH` | A clamp's front left corner, size, and height above the board. It's solid, and holds the wood under it. Repeat it for each clamp or screw | |
 | `--hold X,Y,LxW` | An area that's held from below, by tape or a vacuum. It can be repeated | |
-| `--max-bite DEPTH` | The most wood that a move may take off one spot | The cutter's diameter |
+| `--max-bite DEPTH` | The most wood that a straight move, or one chord of an arc, may take off one spot | The cutter's diameter |
 | `--max-overcut DEPTH` | How far the cutter may go below the board | 1 |
 | `--origin X,Y` | Where the program's X0 Y0 is | 0,0 |
 | `--z-zero top\|bed` | Where the program's Z0 is | top |
@@ -34,12 +35,15 @@ X and Y are measured from the board's front left corner. Give at least one clamp
 It follows straight moves (G0, G1), arcs and helixes by center or by radius (G2, G3, G17 to G19,
 G90.1, G91.1), both units (G20, G21), absolute and relative positions (G90, G91) and going home
 (G28). It accepts the usual words that don't move the cutter. It refuses anything else, such as
-cutter compensation, drilling cycles, other offsets or a second tool, and names the line.
+cutter compensation, drilling cycles, other offsets or a second tool, and names the line. Nothing
+after M2 or M30 is read.
 
 ## What it can't see
 - Wood is only known at each cell's center, so a graze or a tab that's thinner than a cell can be
   missed. Clamps don't depend on the grid.
+- Loose wood that's under two cells wide only gets a note, however long it is. So keep `--cell` small.
 - The cutter is a plain cylinder, with no collet or dust shoe. Fast moves are taken to be straight.
+- It doesn't know where the machine's home is. G28 is taken to go back over the start.
 - Any wood at all holds a piece, however thin. Its strength isn't judged.
 
 A full 2440 x 1220 mm sheet with 72 parts takes about 3 seconds and 600 MB.
@@ -58,7 +62,8 @@ an arc, and a *lift* is a stroke that goes straight up. These hold for every job
 - **Bites and fast travel.** A line is found to take too much exactly when one of its strokes does,
   judged by the heights just before that stroke, and its depth is the worst of those. A cut that's too
   deep is let off exactly when it's a sliver: the cutter leaves that wood without getting more than
-  0.025 mm into it. If it only gets that far on a later stroke, the bite is that stroke's.
+  0.025 mm into it, or less for a cutter under 0.5 mm. If it only gets that far on a later stroke, the
+  bite is that stroke's.
 - **Loose wood.** Every clamp and hold holds the cells whose centers it covers, and the whole board
   starts out joined to one of those. A line that leaves wood newly cut off from them all gets a
   finding. It gets a piece, and not just specks, exactly when some of that is two cells by two. How
