@@ -103,9 +103,13 @@ fn DryRun.carve(edit self, move: Move) -> Excess? {
   proof recording_starts(@history, @job, move)
   var worst: Excess? = none
   for at, stroke in move.strokes {
-    // The board, the history and the worst bite are all those of the strokes so far.
+    // The board is that of the strokes so far.
     invariant is_carved(@board, @job, move.strokes[..at])
+
+    // So is the history.
     invariant is_recording(@history, @job, move, move.strokes[..at])
+
+    // So are the worst bite, and the wood that's waiting at the cutter's rim.
     invariant is_worst_of(worst, @job, move, at) and @bites.follows(@job, move, at)
 
     spec before = @board

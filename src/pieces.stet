@@ -44,6 +44,7 @@ pub fn loose_pieces(
 
   var is_listed = List.filled(until.size, false), pieces = List<Piece>()
   for cell, tick in until {
+    // Every loose cell so far is listed.
     invariant every other in 0..cell { is_listed[other] or until[other] >= wood.gone_at[other] }
     invariant every other in 0..until.size {
       if is_listed[other] {
