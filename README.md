@@ -61,17 +61,17 @@ an arc, and a *lift* is a stroke that goes straight up. These hold for every job
   board than allowed. Lifts are left out of both, and the cutter starts clear of everything.
 - **Bites and fast travel.** A line is found to take too much exactly when one of its strokes does,
   judged by the heights just before that stroke, and its depth is the worst of those. A cut that's too
-  deep is let off exactly when it's a sliver: the cutter leaves that wood without getting more than
-  0.025 mm into it, or less for a cutter under 0.5 mm. If it only gets that far on a later stroke, the
-  bite is that stroke's.
+  deep is let off exactly when it's a sliver: while it's too deep, the cutter gets no more than
+  0.025 mm into that wood, or less for a cutter under 0.5 mm. If it only gets further on a later
+  stroke, the bite is that stroke's.
 - **Loose wood.** Every clamp and hold holds the cells whose centers it covers, and the whole board
   starts out joined to one of those. A line that leaves wood newly cut off from them all gets a
   finding. It gets a piece, and not just specks, exactly when some of that is two cells by two. How
   that wood is split into pieces, their exact bounds and the count of specks are only tested.
 - **Too early.** A piece is always called too early if a later line takes the cutter above the board
-  and another brings it back in. The line that work goes on until is the last that works in the board.
-  The other ways for work to go on, such as cutting on for more than two widths, are only tested, and
-  so is that the last cut's piece gets just a note.
+  and another brings it back in. Its finding names the last line that works in the board. The other
+  ways for work to go on, such as cutting on for more than two widths, are only tested. So is the rule
+  that a piece which the last cut frees gets just a note.
 - **The verdict.** Apart from `--help`, it only exits with 0 or 1 if no line was refused and the report
   was written without a failure. Then it's 0 exactly when every finding is a note. Every finding but a
   speck is passed on to be written, and the wording is only tested.
