@@ -76,6 +76,25 @@ test "a job that can't be checked gets no verdict" with scenarios {
   })
 }
 
+// A clamp covers this board's left edge, from Y40 to Y60, as far as X15.
+const large_shop = "--board 200x120x18 --cutter 6 --clamp -10,40,25x20x15"
+
+test "a move after the program's end is refused" with scenarios {
+  with_tool(() => {
+    expect run_command(large_shop, input: "G0 X50 Y50\nG1 Z-3\nX80\nG0 Z30\nM30\nG0 X10 Y50 Z-5\n")
+      == refused("line 6: the move comes after the program's end (M2 or M30)")
+  })
+}
+
+test "a move beside the end is followed, and lines that move nothing may come after it"
+    with scenarios {
+  expect_report(
+    "G0 X50 Y50\nG1 Z-3\nX80\nG0 Z30 M2\nM5\n(end)\n\nG90 G21\nM30\n%\n",
+    ["No problems in 4 moves."],
+    large_shop,
+  )
+}
+
 test "a reader that goes away ends the tool with 141" with scenarios {
   with_tool(() => {
     process = start_command("job.nc {shop}")
