@@ -45,6 +45,13 @@ pub fn Reader.new(machine: Machine) -> Reader {
   Reader { machine, position: position_of(machine.start) }
 }
 
+// The line names a position, an arc or home.
+pub spec fn asks_to_move(command: Command) -> Bool {
+  command.goes_home or command.arc_radius is not none or any axis in 0..3 {
+    command.axes[axis] is not none or command.center[axis] is not none
+  }
+}
+
 // Reads the next line, and returns its move if it has one.
 pub fn Reader.read(edit self, line: [u8]) -> Move? {
   claim @line == old @line + 1
@@ -54,6 +61,9 @@ pub fn Reader.read(edit self, line: [u8]) -> Move? {
       none => @moves == old @moves
     }
   }
+
+  // Every line is parsed, and one that asks for a move is either followed or refused.
+  claim if succeeds { (result is not none) == asks_to_move(commands.parse(line)) }
 
   @line += 1
   if @has_ended { return none }

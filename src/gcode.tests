@@ -120,6 +120,41 @@ test "a program is followed exactly when each height is from the Z0 of its first
   expect is_followed == has_one_zero
 }
 
+// A line of a pasted program. Each is accepted before the end, unless it's faulty.
+table PastedLine | code: Str      | moves: Bool | ends: Bool | is_faulty: Bool {
+  blank          | ""             | false       | false      | false
+  comment        | "(G0 X1) ; X2" | false       | false      | false
+  tape_mark      | "%"            | false       | false      | false
+  settings       | "G1 G21 F9 M5" | false       | false      | false
+  end            | "M2"           | false       | true       | false
+  rewind         | "M30"          | false       | true       | false
+  last_move      | "G0 Z9 M30"    | true        | true       | false
+  cut            | "G1 X1"        | true        | false      | false
+  stay           | "G0 Y0"        | true        | false      | false
+  circle         | "G2 I1"        | true        | false      | false
+  home           | "G28"          | true        | false      | false
+  unknown_word   | "G41"          | false       | false      | true
+  stray_center   | "G1 I1"        | false       | false      | true
+  prose          | "the end"      | false       | false      | true
+}
+
+test "every line is read, and the first that's faulty or moves after the end is refused" (
+  lines: List<PastedLine>,
+) {
+  var reader = Reader(machine), has_ended = false
+  for line in lines {
+    is_late = has_ended and line.moves
+    move = reader.read(line.code) catch e {
+      expect line.is_faulty or is_late
+      expect e.reason.contains("after the program's end") == is_late
+      return
+    }
+
+    expect not line.is_faulty and not is_late and (move is not none) == line.moves
+    if line.ends { has_ended = true }
+  }
+}
+
 test "an unknown word is never skipped" {
   word = each("G41", "G53", "G55", "G81", "G92", "G28.1", "G1.04", "M98", "A90", "P2")
   expect route("G1 X1 {word}") == "{word} isn't supported"
