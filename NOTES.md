@@ -19,8 +19,6 @@
   it's over X0 Y0, 10 mm above the board and the tallest clamp. G28 goes back over that spot. A real
   home is usually a corner of the machine, so a low G28 can cross a clamp unreported. Should there be
   a `--home`?
-- **What about moves after M2 or M30?** They aren't read, so two programs in one file get the verdict
-  of the first, with no warning. If the shop's sender carries on past the end, they should be refused.
 - **Does the shop's router make its fast moves in a straight line?** They're taken to be straight. One
   that runs each axis at full speed, or rounds corners after G64, can hit a clamp that the line misses.
 - **Should the collet count, and how thin may a tab be?** The spec gives neither. So a cutter passes
@@ -36,6 +34,7 @@
 4. My bites and fast moves are judged against the wood that's left at that moment.
 5. A piece is loose exactly when no remaining wood connects it to a held area.
 6. A program that the checker can't follow is never called safe.
+7. A program is never called safe while it has a move that wasn't checked.
 
 ## Other rules
 - Lengths are rounded to 0.001 mm. Only touching a clamp, or the wood, isn't a collision.
@@ -59,6 +58,8 @@
 - A program may name one tool. After its first feed move, M6 may only load that tool again.
 - Z0 is taken to be right with the tool length offset (G43, G49) of the first feed move. Under any other
   offset, a later line that names a height is refused. Relative moves, as in `G91 G28 Z0`, are followed.
+- A move on the same line as the first M2 or M30 is followed. A later move, G28 included, is refused
+  for coming after the end. Any other later line is accepted or refused as it would be before the end.
 - A program with no moves is refused. So is a refused line's whole program: no findings are printed.
 - A length in an option is at most 20 m, a move stays within 100 m of the board's corner, and the grid
   has at most 250 million cells, each at most half as wide as the cutter.

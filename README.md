@@ -35,8 +35,8 @@ X and Y are measured from the board's front left corner. Give at least one clamp
 It follows straight moves (G0, G1), arcs and helixes by center or by radius (G2, G3, G17 to G19,
 G90.1, G91.1), both units (G20, G21), absolute and relative positions (G90, G91) and going home
 (G28). It accepts the usual words that don't move the cutter. It refuses anything else, such as
-cutter compensation, drilling cycles, other offsets or a second tool, and names the line. Nothing
-after M2 or M30 is read.
+cutter compensation, drilling cycles, other offsets or a second tool, and names the line. A sender may
+run past M2 or M30, so the lines after those are read too, and a move among them is refused.
 
 ## What it can't see
 - Wood is only known at each cell's center, so a graze or a tab that's thinner than a cell can be
@@ -52,6 +52,8 @@ A full 2440 x 1220 mm sheet with 72 parts takes about 3 seconds and 600 MB.
 The proofs start from the lengths and the moves that were read, and end at the findings and the exit
 code. src/rules.stet has the rules that they're about. A *stroke* is a straight move, or one chord of
 an arc, and a *lift* is a stroke that goes straight up. These hold for every job:
+- **No move is skipped.** Every line is read, even after M2 or M30. One whose words name a position,
+  an arc or home either becomes a move or is refused. Sorting a line into those words is only tested.
 - **The wood.** Every move that's read is carved once, in order. A stroke never raises a cell. It cuts
   each cell whose center is under the cutter at any moment of the stroke, down to the tip, and leaves
   every other cell alone. On a slope, the tip's height over a cell is only proved to lie between the

@@ -66,22 +66,22 @@ pub fn Reader.read(edit self, line: [u8]) -> Move? {
   claim if succeeds { (result is not none) == asks_to_move(commands.parse(line)) }
 
   @line += 1
-  if @has_ended { return none }
   command = commands.parse(line)
   @motion = command.motion else @motion
   @unit = command.unit else @unit
   @is_relative = command.is_relative else @is_relative
   @plane = command.plane else @plane
   @is_center_relative = command.is_center_relative else @is_center_relative
-  @has_ended = command.ends_program
-  @keep_one_tool(command)
-  @keep_one_offset(command)
 
   is_arc = @motion is some(:clockwise | :counterclockwise) and not command.goes_home
   has_arc_words = command.has_center() or command.arc_radius is not none
+  is_move = command.goes_home or command.has_axes() or (is_arc and has_arc_words)
+  @keep_one_program(command, is_move)
+  @keep_one_tool(command)
+  @keep_one_offset(command)
   if has_arc_words and not is_arc { fail Unreadable { reason: "I, J, K and R need G2 or G3" } }
+  if not is_move { return none }
   if command.goes_home { return @go_home(command) }
-  if not command.has_axes() and not has_arc_words { return none }
 
   motion = @motion else fail Unreadable { reason: "a move needs G0, G1, G2 or G3 before it" }
   if motion != :rapid { @has_fed = true }
@@ -140,6 +140,15 @@ fn Reader.given_center(self, command: Command) -> Flat {
 
 fn Reader.flatten(self, position: Position) -> Flat {
   Flat { u: F64(position[@plane.u]), v: F64(position[@plane.v]) }
+}
+
+// Some senders stop at M2 or M30 and others run past it, so a later move may or may not be made.
+fn Reader.keep_one_program(edit self, command: Command, is_move: Bool) {
+  if @has_ended and is_move {
+    fail Unreadable { reason: "the move comes after the program's end (M2 or M30)" }
+  }
+
+  if command.ends_program { @has_ended = true }
 }
 
 // The checker knows one cutter's size, so it can't follow a change to another. T only chooses a

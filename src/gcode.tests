@@ -33,7 +33,7 @@ test route {
   "G1 X1\nG91 X1 Z-1\nX1\nG90 X1" => "1,0,5; 2,0,4; 3,0,4; 1,0,4"
   "X1 G1 G20\nG21 Y1"             => "25.4,0,5; 25.4,1,5"
   "%\nO1\nG54 G40 G49 G80 G94\nT1 M6\nG43 H1\nS9000 M3\nG4 P2\nG64 P0.01 Q0.01" => ""
-  "G1 X1 M30\nX2\nnot read"       => "1,0,5"
+  "G1 X1 M30\nM5\n%"              => "1,0,5"
   "G1 X9\nG28 G91 Z0\nG28 X0 Y0"  => "9,0,5; fast 9,0,5; fast 9,0,30; fast 9,0,30; fast 0,0,30"
   "G1 X9 Z40\nG28"                => "9,0,40; fast 9,0,40; fast 0,0,40"
   "G1 X9\nG28 Z0"                 => "9,0,5; fast 9,0,0; fast 9,0,30"
@@ -118,6 +118,14 @@ test "a program is followed exactly when each height is from the Z0 of its first
   }
 
   expect is_followed == has_one_zero
+}
+
+test "after the end, a move is refused for that, and any other line as it would be before" {
+  expect route("G1 X1 M30\nM5\n" + each("X2", "G28", "G2 X2 R1", "T2 G0 X2", "G43 H2 Z5"))
+    == "the move comes after the program's end (M2 or M30)"
+  expect route("M2\nX1") == "the move comes after the program's end (M2 or M30)"
+  expect route("G1 X1 M30\nnot read") == "N needs a number after it"
+  expect route("T1 M6\nG1 X1\nM30\nT2 M6").starts_with("a second tool")
 }
 
 // A line of a pasted program. Each is accepted before the end, unless it's faulty.
