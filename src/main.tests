@@ -454,6 +454,36 @@ test "specks share a note, and aren't a problem" with scenarios {
   )
 }
 
+test "a long strip is a piece, though it's only one cell wide" with scenarios {
+  expect_report(
+    "G0 X-5 Y7\nG1 Z-18\nX215\nG0 Z30\nX100 Y80\nG1 Z-3\nG0 Z30\n",
+    [
+      "line 3: piece cut loose at X206.081 Y7 Z-18: the wood from X0 Y0 to X210 Y3 is free while work goes on until line 6",
+      "1 problem in 7 moves.",
+    ],
+    "--board 210x120x18 --cutter 6 --clamp -10,40,25x20x15 --max-bite 20 --cell 3",
+  )
+}
+
+test "a strip of 25 mm is a speck, and a longer one may be the last cut's piece" with scenarios {
+  expect_report(
+    "G0 X-5 Y3.3\nG1 Z-6\nX30\nG0 Z30\nX12 Y30\nG1 Z-3\nG0 Z30\n",
+    [
+      "line 3: note at X22 Y3.3 Z-6: from here on, the job sheds 1 speck too thin for the grid to judge",
+      "No problems in 7 moves.",
+    ],
+    "--board 25x60x6 --cutter 6 --hold 0,40,20x20",
+  )
+  expect_report(
+    "G0 X3.3 Y-5\nG1 Z-6\nY30\nG0 Z30\n",
+    [
+      "line 3: note at X3.3 Y22.25 Z-6: the last cut frees the wood from X0 Y0 to X0.25 Y25.25",
+      "No problems in 4 moves.",
+    ],
+    "--board 60x25.25x6 --cutter 6 --hold 40,0,20x20",
+  )
+}
+
 test "a ramp only cuts through where it reaches the bed" with scenarios {
   ramp = "G0 X50 Y-5\nG1 Z-9\nY65 Z-11\n"
   expect_report(ramp + pocket, ["No problems in 7 moves."], bold)
