@@ -484,6 +484,40 @@ test "a strip of 25 mm is a speck, and a longer one may be the last cut's piece"
   )
 }
 
+// In tenths of a millimeter.
+type CellTenths = Int where 2 <= it <= 300
+type ExtraCells = Int where -3 <= it <= 9
+
+test "a thin strip is a piece exactly when it's over 25 mm long, whatever the cell size" (
+  tenths: CellTenths,
+  extra: ExtraCells,
+  is_along_x: Bool,
+  goes_on: Bool,
+) with scenarios {
+  // The board is five cells wide. A cutter that's two wide leaves one loose, and two that are held.
+  count = max(250 / tenths + extra, 1)
+  cell = F64(tenths) / 10.0
+  (cutter, held, width, length) = (2.0 * cell, 3.0 * cell, 5.0 * cell, F64(count) * cell)
+  (along, across, size, hold) = if is_along_x {
+    ("X", "Y", "{length}x{width}", "0,{held}")
+  } else {
+    ("Y", "X", "{width}x{length}", "{held},0")
+  }
+
+  rip = "G0 {along}-99 {across}{cutter}\nG1 Z-1\n{along}{length}\nG0 Z5\n"
+  with_tool(() => {
+    run = run_command(
+      "--board {size}x1 --cutter {cutter} --cell {cell} --hold {hold},999x999 --max-bite 1",
+      input: if goes_on { rip + "G1 Z-1" } else { rip },
+    )
+
+    is_piece = count * tenths > 250
+    expect run.stdout.contains("sheds 1 speck") == not is_piece
+    expect run.stdout.contains("the wood from X0 Y0") == is_piece
+    expect run.exit_code == if is_piece and goes_on { 1 } else { 0 }
+  })
+}
+
 test "a ramp only cuts through where it reaches the bed" with scenarios {
   ramp = "G0 X50 Y-5\nG1 Z-9\nY65 Z-11\n"
   expect_report(ramp + pocket, ["No problems in 7 moves."], bold)

@@ -220,20 +220,21 @@ fn flood(wood: Heights, take waiting: List<Cell>, edit marks: Marks) -> List<Cel
   reached
 }
 
-// The box around what's left of a piece, or none if that's nowhere two cells by two.
+// The box around what's left of a piece, or none if it's a speck.
 fn bounds_of(piece: [Cell], heights: Heights) -> Area? {
   left = piece.filter(((x, y)) => heights[x][y] > 0)
-  if not left.any(((x, y)) => [(x + 1, y), (x, y + 1), (x + 1, y + 1)].all(it => left.has(it))) {
-    return none
-  }
-
   (xs, ys) = (left.map(cell => cell.0), left.map(cell => cell.1))
-  Area {
+  box = Area {
     left: (try xs.min()) * cell_size,
     right: ((try xs.max()) + 1) * cell_size,
     front: (try ys.min()) * cell_size,
     back: ((try ys.max()) + 1) * cell_size,
   }
+
+  is_thin =
+    not left.any(((x, y)) => [(x + 1, y), (x, y + 1), (x + 1, y + 1)].all(it => left.has(it)))
+  is_short = box.right - box.left <= 25_000 and box.back - box.front <= 25_000
+  if is_thin and is_short { none } else { box }
 }
 
 // No piece may be loose while the cutter goes on into more than a sliver of wood, more than two

@@ -216,6 +216,29 @@ pub spec fn Job.has_square(self, cell: Int) -> Bool {
     and @has_wood(cell + columns + 1)
 }
 
+// The box around these two cells is over 25 mm long, along X or along Y.
+pub spec fn Job.are_far_apart(self, cell: Int, other: Int) -> Bool {
+  (a, b) = (@setup.grid.spot_of(cell), @setup.grid.spot_of(other))
+  max((a.x - b.x).abs(), (a.y - b.y).abs()) + @setup.grid.cell_size > 25_000
+}
+
+// These cells all have wood, and lead from `cell`, side by side, to one that's far from it.
+pub spec fn Job.is_strip(self, cells: [Int], cell: Int) -> Bool {
+  cells.size > 0
+    and (every step in cells { @has_wood(step) })
+    and cells[0] == cell
+    and (every at in 1..cells.size {
+      holding.are_neighbors(cells[at - 1], cells[at], @setup.grid.columns)
+    })
+    and @are_far_apart(cell, cells[cells.size - 1])
+}
+
+// The wood that's joined to this cell is too long to be a speck, however thin it is.
+pub spec fn Job.has_strip(self, cell: Int) -> Bool {
+  opaque
+  any route: Route { @is_strip(route.cells, cell) }
+}
+
 // The cutter is within the board's outline and below its top, other than to lift.
 pub spec fn Job.is_work(self, strokes: [Stroke]) -> Bool {
   any stroke in strokes { collisions.hits(stroke, @setup.board) }
@@ -263,7 +286,7 @@ pub spec fn Job.misses_no_piece(self, found: [Finding]) -> Bool {
         any finding in found {
           finding.line == line
             and finding.is_loose_wood()
-            and if @up_to(line).has_square(cell) {
+            and if @up_to(line).has_square(cell) or @up_to(line).has_strip(cell) {
               pieces.encloses(finding.bounds(), @setup.grid, cell)
             }
         }
