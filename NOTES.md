@@ -7,10 +7,6 @@
   and below its top, apart from a lift, is more work, even if it only follows an old groove. So is
   coming back down into the board.
   A piece that's freed at the very end gets a note, and isn't a problem.
-- **Is a speck a piece?** A grid breaks a sharp tip into specks that real wood wouldn't shed. So loose
-  wood that's nowhere two cells by two, once the line that frees it has ended, is counted in a note,
-  and isn't a problem. That holds at any length: a strip that's a meter long passes if it's 0.3 mm
-  wide, or 4.4 mm wide with `--cell 3`. Should a long one be a piece?
 - **Is a plunge a bite?** Yes: a bite is the height of wood that one straight move, or one chord of an
   arc, takes off a cell. So a deep hole passes if it's drilled in pecks, even with no lift between
   them, or by a helix whose radius is a few hundredths of a millimeter. A full-depth finishing pass
@@ -35,6 +31,7 @@
 5. A piece is loose exactly when no remaining wood connects it to a held area.
 6. A program that the checker can't follow is never called safe.
 7. A program is never called safe while it has a move that wasn't checked.
+8. Loose wood that's over 25 mm long on the grid is always reported as a piece.
 
 ## Other rules
 - Lengths are rounded to 0.001 mm. Only touching a clamp, or the wood, isn't a collision.
@@ -51,6 +48,8 @@
 - Clamps are numbered from 1, in the order given. One that's beside the board holds nothing, so add a
   `--hold` for the edge that it grips. A clamp's height may be 0 or less, as for a sunk screw.
 - The moment that a piece comes loose is rounded up, by at most a cell's length along each axis.
+- Loose wood is measured once the line that frees it has ended. Its bounds go around all that's left
+  of it, even if that line has cut it in two. Specks are counted in one note.
 - Cells that only meet at a corner aren't connected.
 - A program is in millimeters, absolute, and in the XY plane until it says otherwise. A finding is
   given in the units of its line, from the program's zero.

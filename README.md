@@ -41,7 +41,9 @@ run past M2 or M30, so the lines after those are read too, and a move among them
 ## What it can't see
 - Wood is only known at each cell's center, so a graze or a tab that's thinner than a cell can be
   missed. Clamps don't depend on the grid.
-- Loose wood that's under two cells wide only gets a note, however long it is. So keep `--cell` small.
+- Loose wood is a *speck*, and only gets a note, if it's nowhere two cells by two and at most 25 mm
+  along both X and Y. The grid can still miss a thin strip, or break a slanting one into specks,
+  however long it is. So keep `--cell` small.
 - The cutter is a plain cylinder, with no collet or dust shoe. Fast moves are taken to be straight.
 - It doesn't know where the machine's home is. G28 is taken to go back over the start.
 - Any wood at all holds a piece, however thin. Its strength isn't judged.
@@ -68,8 +70,10 @@ an arc, and a *lift* is a stroke that goes straight up. These hold for every job
   stroke, the bite is that stroke's.
 - **Loose wood.** Every clamp and hold holds the cells whose centers it covers, and the whole board
   starts out joined to one of those. A line that leaves wood newly cut off from them all gets a
-  finding. It gets a piece, and not just specks, exactly when some of that is two cells by two. How
-  that wood is split into pieces, their exact bounds and the count of specks are only tested.
+  finding. It gets a piece, and not just specks, whenever some of that is two cells by two, or is
+  joined side by side and over 25 mm long on the grid, along X or Y. It only gets a piece if it frees
+  such a square, or cells that span over 25 mm, within the piece's bounds. How that wood is split into
+  pieces, their exact bounds and the count of specks are only tested.
 - **Too early.** A piece is always called too early if a later line takes the cutter above the board
   and another brings it back in. Its finding names the last line that works in the board. The other
   ways for work to go on, such as cutting on for more than two widths, are only tested. So is the rule
@@ -90,3 +94,4 @@ The rest is only tested:
 A slow model, in src/model.tests, works out every finding of generated jobs that have level cuts,
 plunges, ramps, arcs, helixes and clamps, and they have to match exactly. It works on one small board
 with one cutter, and takes an arc's chords from the checker once they're seen to follow the curve.
+That board is too small for a long strip, so strips have a generated test of their own.

@@ -7,6 +7,7 @@ import ./gcode { Move }
 import ./history { History, cuts_through }
 import ./holding
 import ./path { Stroke }
+import ./pieces
 import ./report { Report }
 import ./rules { Job }
 import ./setup { Setup }

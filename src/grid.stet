@@ -64,6 +64,13 @@ pub spec fn Grid.is_in(self, cell: Int, area: Area) -> Bool {
     and area.front <= center_of(@row_of(cell), @cell_size) <= area.back
 }
 
+// The longer side of the box around these two cells.
+pub spec fn Grid.span(self, a: Int, b: Int) -> Int {
+  x = center_of(@column_of(a), @cell_size) - center_of(@column_of(b), @cell_size)
+  y = center_of(@row_of(a), @cell_size) - center_of(@row_of(b), @cell_size)
+  max(x.abs(), y.abs()) + @cell_size
+}
+
 pub fn Grid.area_of(self, cell: Size) -> Area {
   claim @is_in(cell, result)
 

@@ -75,6 +75,10 @@ pub spec fn History.has_square(self, cell: Int, line: Int) -> Bool {
   pieces.is_square(@wood, cell, @tick_after(line))
 }
 
+pub spec fn History.has_strip(self, cell: Int, line: Int) -> Bool {
+  pieces.has_strip(@wood, @grid, cell, @tick_after(line))
+}
+
 pub fn History.new(setup: Setup) -> History {
   claim result.grid == setup.grid and result.board == setup.board
   claim result.line() == 0 and result.last_working_line() is none
@@ -244,7 +248,9 @@ fn Progress.along(self, stroke: Stroke, share: F64) -> Progress {
 // This finding is on the line that frees the cell, and has bounds around it unless it's a speck.
 pub spec fn History.reports(self, finding: Finding, cell: Int, line: Int) -> Bool {
   finding.line == line
-    and if @has_square(cell, line) { pieces.encloses(finding.bounds(), @grid, cell) }
+    and if @has_square(cell, line) or @has_strip(cell, line) {
+      pieces.encloses(finding.bounds(), @grid, cell)
+    }
 }
 
 // One finding for each piece that came loose, in the order that they did.
@@ -265,18 +271,42 @@ pub fn History.loose_pieces(self, cutter_radius: Int) -> List<Finding> {
   loose = pieces.loose_pieces(@wood, until, @grid, tick => @end_of_line(tick))
   found = loose.map(piece => @judge(piece, cutter_radius))
   prove every at in 0..loose.size { @describes(found[at], loose[at]) }
+  prove every at in 0..loose.size {
+    if pieces.has_far_cells(loose[at], @wood, until, @grid) {
+      @frees_long_wood(found[at].bounds(), found[at].line)
+    }
+  } by {
+    prove every cell in 0..@grid.cell_count() {
+      if pieces.has_cell(loose[at], @wood, until, @grid, cell) { @frees(cell, found[at].line) }
+    }
+  }
+
   found
 }
 
 // This is loose wood, and if it has bounds, its line frees more than a speck within them.
 pub spec fn History.bears_out(self, finding: Finding) -> Bool {
   finding.is_loose_wood()
-    and (finding.bounds() is none or any cell in 0..@grid.cell_count() {
-      @frees(cell, finding.line)
-        and @has_square(cell, finding.line)
-        and pieces.encloses(finding.bounds(), @grid, cell)
-    })
+    and (finding.bounds() is none
+      or @frees_long_wood(finding.bounds(), finding.line)
+      or any cell in 0..@grid.cell_count() {
+        @frees(cell, finding.line)
+          and @has_square(cell, finding.line)
+          and pieces.encloses(finding.bounds(), @grid, cell)
+      })
     and @is_timed_right(finding)
+}
+
+pub spec fn History.frees_long_wood(self, bounds: Area?, line: Int) -> Bool {
+  any cell in 0..@grid.cell_count() {
+    any other in 0..@grid.cell_count() {
+      @frees(cell, line)
+        and @frees(other, line)
+        and pieces.encloses(bounds, @grid, cell)
+        and pieces.encloses(bounds, @grid, other)
+        and @grid.span(cell, other) > pieces.max_speck_length
+    }
+  }
 }
 
 pub spec fn History.is_timed_right(self, finding: Finding) -> Bool {

@@ -35,9 +35,19 @@ pub spec fn is_connected(wood: Wood, cell: Int, tick: Int) -> Bool {
   any route: Route { is_route(wood, route.cells, cell, tick) }
 }
 
+// No neighbor of this cell could last longer by a route through it.
+pub spec fn is_settled(wood: Wood, until: [Tick], cell: Int) -> Bool {
+  0 <= cell < until.size and until.size == wood.gone_at.size and every next in 0..until.size {
+    if are_neighbors(cell, next, wood.columns) {
+      until[next] >= min(until[cell], wood.gone_at[next])
+    }
+  }
+}
+
 // For each cell, the first tick at which no remaining wood connects it to a held area.
 pub fn held_until(wood: Wood) -> List<Tick> {
   claim result.size == wood.gone_at.size
+  claim every cell in 0..result.size { is_settled(wood, result, cell) }
   claim every cell in 0..result.size {
     every tick: Tick { (tick < result[cell]) == is_connected(wood, cell, tick) }
   } by {

@@ -443,12 +443,25 @@ test "tape holds nothing once the wood on it is cut away" with scenarios {
 }
 
 test "specks share a note, and aren't a problem" with scenarios {
+  trim_two_edges = "G0 X21.5 Y30\nG1 Z-10\nY-5\nX30\nY3.5\nX-5\n"
+  expect_report(
+    trim_two_edges + "G0 Z5\nX12 Y12\nG1 Z-1",
+    [
+      "line 3: note at X21.5 Y3 Z-10: from here on, the job sheds 2 specks too thin for the grid to judge",
+      "No problems in 9 moves.",
+    ],
+    "--board 25x25x10 --cutter 6 --cell 0.5 --max-bite 10 --hold 0,20,5x5",
+  )
+}
+
+test "the same trims, off a larger board, are pieces" with scenarios {
   trim_two_edges = "G0 X96.5 Y65\nG1 Z-10\nY-5\nX105\nY3.5\nX-5\n"
   expect_report(
     trim_two_edges + "G0 Z5\nX50 Y30\nG1 Z-1",
     [
-      "line 3: note at X96.5 Y3 Z-10: from here on, the job sheds 2 specks too thin for the grid to judge",
-      "No problems in 9 moves.",
+      "line 3: piece cut loose at X96.5 Y3 Z-10: the wood from X99.5 Y0 to X100 Y60 is free while work goes on until line 9",
+      "line 6: piece cut loose at X3 Y3.5 Z-10: the wood from X0 Y0 to X93.5 Y0.5 is free while work goes on until line 9",
+      "2 problems in 9 moves.",
     ],
     bold,
   )

@@ -1,5 +1,5 @@
 // In a picture, H is held wood, # is other wood, and a digit is the tick at which a cell is gone.
-fn pieces_in(rows: [Str], run_on: Tick = 0) -> List<Text> {
+fn pieces_in(rows: [Str], run_on: Tick = 0, cell_size: Int = 1) -> List<Text> {
   cells = rows.join("").into_bytes()
   wood = Wood {
     columns: rows[0].size,
@@ -7,7 +7,7 @@ fn pieces_in(rows: [Str], run_on: Tick = 0) -> List<Text> {
     is_held: cells.map(cell => cell == 'H'),
   }
 
-  grid = Grid { columns: wood.columns, rows: rows.size, cell_size: 1 }
+  grid = Grid { columns: wood.columns, rows: rows.size, cell_size }
   loose_pieces(wood, holding.held_until(wood), grid, tick => tick + run_on).map(piece => {
     Area { left, right, front, back } = piece.bounds else return "speck at {piece.loose_at}"
     "piece {left}-{right} {front}-{back} at {piece.loose_at}"
@@ -36,11 +36,23 @@ test "wood that goes as it loses its hold is never a piece" {
   expect pieces_in(["H33", "#33"]).is_empty()
 }
 
-test "a strip one cell wide is a speck" {
+test "a short strip one cell wide is a speck" {
   expect pieces_in(["#1H1#", "#1#1#", "#1#1#"]) == ["speck at 1", "speck at 1"]
 }
 
 test "a piece is measured once the line that frees it has ended" {
   expect pieces_in(["H13##", "#24##"], run_on: 2) == ["piece 3-5 0-2 at 2"]
   expect pieces_in(["H134", "#234"], run_on: 2) == ["speck at 2"]
+}
+
+test "a speck may be 25 mm along both axes, and no more along either" {
+  expect pieces_in(["H1##", "111#"], cell_size: 12_500) == ["speck at 1"]
+  expect pieces_in(["H1##"], cell_size: 12_501) == ["piece 25002-50004 0-12501 at 1"]
+  expect pieces_in(["H1#", "11#"], cell_size: 12_501) == ["piece 25002-37503 0-25002 at 1"]
+}
+
+test "a strip's length is what the freeing line leaves, even if that's in two parts" {
+  expect pieces_in(["H1##3"], run_on: 1, cell_size: 10_000) == ["piece 20000-50000 0-10000 at 1"]
+  expect pieces_in(["H1##3"], run_on: 2, cell_size: 10_000) == ["speck at 1"]
+  expect pieces_in(["H1#3#"], run_on: 2, cell_size: 10_000) == ["piece 20000-50000 0-10000 at 1"]
 }

@@ -5,7 +5,7 @@ import ./collisions
 import ./findings { Finding, Kind }
 import ./gcode { Move }
 import ./holding { Route }
-import ./path { Stroke }
+import ./path { Area, Stroke }
 import ./pieces
 import ./setup { Setup }
 import ./sweep { Spot }
@@ -218,8 +218,7 @@ pub spec fn Job.has_square(self, cell: Int) -> Bool {
 
 // The box around these two cells is over 25 mm long, along X or along Y.
 pub spec fn Job.are_far_apart(self, cell: Int, other: Int) -> Bool {
-  (a, b) = (@setup.grid.spot_of(cell), @setup.grid.spot_of(other))
-  max((a.x - b.x).abs(), (a.y - b.y).abs()) + @setup.grid.cell_size > 25_000
+  @setup.grid.span(cell, other) > 25_000
 }
 
 // These cells all have wood, and lead from `cell`, side by side, to one that's far from it.
@@ -295,14 +294,29 @@ pub spec fn Job.misses_no_piece(self, found: [Finding]) -> Bool {
   }
 }
 
+// The line frees two cells within these bounds that are too far apart for a speck.
+pub spec fn Job.frees_long_wood(self, bounds: Area?, line: Int) -> Bool {
+  any cell in 0..@setup.grid.cell_count() {
+    any other in 0..@setup.grid.cell_count() {
+      @frees(cell, line)
+        and @frees(other, line)
+        and pieces.encloses(bounds, @setup.grid, cell)
+        and pieces.encloses(bounds, @setup.grid, other)
+        and @are_far_apart(cell, other)
+    }
+  }
+}
+
 // A piece's line frees more than a speck within its bounds. If it's too early, it names the last
 // line that works, and it's never let off as the last cut's if the cutter comes back.
 pub spec fn Job.bears_out(self, finding: Finding) -> Bool {
-  (finding.bounds() is none or any cell in 0..@setup.grid.cell_count() {
-    @frees(cell, finding.line)
-      and @up_to(finding.line).has_square(cell)
-      and pieces.encloses(finding.bounds(), @setup.grid, cell)
-  })
+  (finding.bounds() is none
+      or @frees_long_wood(finding.bounds(), finding.line)
+      or any cell in 0..@setup.grid.cell_count() {
+        @frees(cell, finding.line)
+          and @up_to(finding.line).has_square(cell)
+          and pieces.encloses(finding.bounds(), @setup.grid, cell)
+      })
     and match finding.kind {
       :loose_too_early(_, last_line) =>
         finding.line <= last_line and @last_working_line() == last_line

@@ -196,9 +196,11 @@ proof fn history_is_the_jobs(history: History, job: Job) {
     every line: Int {
       history.frees(cell, line) == job.frees(cell, line)
         and history.has_square(cell, line) == job.up_to(line).has_square(cell)
+        and history.has_strip(cell, line) == job.up_to(line).has_strip(cell)
     }
   } by {
     holds_alike(history, job, cell, line)
+    strips_alike(history, job, cell, line)
     if line < 0 { prove job.up_to(line - 1) == job.up_to(line) }
   }
 }
@@ -210,5 +212,15 @@ proof fn holds_alike(history: History, job: Job, cell: Int, line: Int) {
   prove every route: holding.Route {
     holding.is_route(history.wood, route.cells, cell, history.tick_after(line))
       == job.up_to(line).is_route(route.cells, cell)
+  }
+}
+
+proof fn strips_alike(history: History, job: Job, cell: Int, line: Int) {
+  require is_recorded(history, job)
+  claim history.has_strip(cell, line) == job.up_to(line).has_strip(cell)
+
+  prove every route: holding.Route {
+    pieces.is_strip(history.wood, history.grid, route.cells, cell, history.tick_after(line))
+      == job.up_to(line).is_strip(route.cells, cell)
   }
 }

@@ -13,14 +13,6 @@ spec fn is_seeded(wood: Wood, until: [Tick]) -> Bool {
     and every cell in 0..until.size { not wood.is_held[cell] or until[cell] >= wood.gone_at[cell] }
 }
 
-spec fn is_settled(wood: Wood, until: [Tick], cell: Int) -> Bool {
-  0 <= cell < until.size and until.size == wood.gone_at.size and every next in 0..until.size {
-    if are_neighbors(cell, next, wood.columns) {
-      until[next] >= min(until[cell], wood.gone_at[next])
-    }
-  }
-}
-
 proof fn route_connects(wood: Wood, route: Route, cell: Int, tick: Int) {
   require is_route(wood, route.cells, cell, tick)
   claim is_connected(wood, cell, tick)
