@@ -117,6 +117,20 @@ test "an arc hits a clamp that its ends and its chord both miss" with scenarios 
   ])
 }
 
+test "an arc that a machine may round into a full circle is refused" with scenarios {
+  // The circle would cut through this clamp.
+  options = "--board 200x120x18 --cutter 6 --clamp 185,40,25x20x15"
+  expect_report(
+    "G0 X50 Y50\nG1 Z-3\nG3 X50 Y49.999 I70 J0\nG0 Z30\n",
+    ["No problems in 4 moves."],
+    options,
+  )
+  with_tool(() => {
+    expect run_command(options, input: "G0 X50 Y50\nG1 Z-3\nG3 X50 Y49.9996 I70 J0\nG0 Z30\n")
+      == refused("line 3: the arc's ends are so close that it may be cut as a full circle")
+  })
+}
+
 test "each clamp is named, and a lift off one isn't a second strike" with scenarios {
   expect_report(
     "G0 X50 Y30 Z5\nX0\nZ30",
