@@ -345,3 +345,58 @@ test "however an arc is written, its chords stay within two microns of it" (curv
     expect curve.distance(start + length, chord.to, chord.to) < 2.0
   }
 }
+
+type Digit = Int where -11 <= it <= 11
+type Offset = Int where -3 <= it <= 3
+
+// An arc from 1, 1, 0 in its plane's axes. `center` is from there in whole units, and `gap` is from
+// there to its end, in the last of four decimal places of a millimeter, or five of an inch.
+data Loop {
+  plane: Turning,
+  center: (Offset, Offset),
+  gap: (Digit, Digit),
+  climb: Offset,
+  is_clockwise: Bool,
+  unit: Unit,
+  is_relative: Bool,
+  is_center_relative: Bool,
+} where center != (0, 0)
+
+fn Loop.program(self) -> Text {
+  [u, v, w] = @plane.axes.char_list() else panic("a plane has three axes")
+  [i, j] = @plane.centers.char_list() else panic("a center has two")
+  (unit, digit) = if @unit == :inch { ("G20", 0.00001) } else { ("G21", 0.0001) }
+  (end_mode, end) = if @is_relative { ("G91", 0.0) } else { ("G90", 1.0) }
+  (center_mode, center) = if @is_center_relative { ("G91.1", 0) } else { ("G90.1", 1) }
+  """
+    {unit} {@plane.code} G0 {u}1 {v}1 {w}0
+    {end_mode} {center_mode} {if @is_clockwise { "G2" } else { "G3" }}
+    {u}{(end + F64(@gap.0) * digit).to_fixed(5)} {v}{(end + F64(@gap.1) * digit).to_fixed(5)}
+    """
+    + " {w}{@climb} {i}{center + @center.0} {j}{center + @center.1}"
+}
+
+// From the start, in the arc's plane and its unit.
+fn Loop.distance_to(self, point: Point) -> F64 {
+  tip = [point.x, point.y, point.z].map(microns => F64(microns) / F64(@unit.microns))
+  (tip[@plane.axes[0] - 'X'] - 1.0).hypot(tip[@plane.axes[1] - 'X'] - 1.0)
+}
+
+test "an arc whose ends a machine may round together is checked all the way around, or refused" (
+  arc: Loop,
+) {
+  nanometers = max(arc.gap.0.abs(), arc.gap.1.abs()) * if arc.unit == :inch { 254 } else { 100 }
+  to_left = arc.gap.0 * arc.center.1 - arc.gap.1 * arc.center.0
+  is_short_way = if arc.is_clockwise { to_left < 0 } else { to_left > 0 }
+  moves = moves_of(arc.program()) catch e {
+    expect nanometers < 1000 and is_short_way and e.reason.contains("may be cut as a full circle")
+    return
+  }
+
+  // The far side of the circle is two radii from the start.
+  radius = F64(arc.center.0).hypot(F64(arc.center.1))
+  goes_around = moves[1].strokes.any(stroke => arc.distance_to(stroke.to) > 1.99 * radius)
+
+  expect goes_around or nanometers >= 1000
+  expect goes_around == not is_short_way
+}
