@@ -19,9 +19,6 @@
   that runs each axis at full speed, or rounds corners after G64, can hit a clamp that the line misses.
 - **Should the collet count, and how thin may a tab be?** The spec gives neither. So a cutter passes
   0.1 mm from a clamp that's 60 mm tall, and a skin of 0.001 mm holds a piece.
-- **Is an arc a full circle if its ends are less than 0.001 mm apart?** Only if they're exactly the
-  same, or it runs the long way around. A machine that rounds them to one point would cut a circle
-  that wasn't checked. Such an arc could be refused.
 
 ## Rules that must always hold
 1. Wood never grows back: no cell's height ever rises.
@@ -37,6 +34,10 @@
 - Lengths are rounded to 0.001 mm. Only touching a clamp, or the wood, isn't a collision.
 - Along an arc the cutter counts as 0.002 mm wider on each side, to make up for the chords.
 - An arc's ends may miss its circle by 0.05 mm. One that ends exactly where it starts is a full circle.
+- An arc or helix that's given by its center is refused if it turns less than half a circle, and its
+  ends differ by less than 0.001 mm along both axes of its plane, since a machine may cut the whole
+  circle. Ends are compared to the nearest 0.000001 mm. One whose end is straight in or out from its
+  start is a full circle.
 - An arc with a P on its line is refused, even beside G4 or G64, since P can ask for extra turns.
 - A bite may be 0.005 mm over the limit, and a sliver of up to 0.025 mm off a groove's wall or end (a
   twentieth of a finer cutter) isn't a bite. Tiny moves add up, unless the cutter backs off the wood

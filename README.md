@@ -36,7 +36,8 @@ It follows straight moves (G0, G1), arcs and helixes by center or by radius (G2,
 G90.1, G91.1), both units (G20, G21), absolute and relative positions (G90, G91) and going home
 (G28). It accepts the usual words that don't move the cutter. It refuses anything else, such as
 cutter compensation, drilling cycles, other offsets or a second tool, and names the line. A sender may
-run past M2 or M30, so the lines after those are read too, and a move among them is refused.
+run past M2 or M30, so the lines after those are read too, and a move among them is refused. So is a
+short arc by center whose ends are under 0.001 mm apart, which a machine may cut as a full circle.
 
 ## What it can't see
 - Wood is only known at each cell's center, so a graze or a tab that's thinner than a cell can be
@@ -88,7 +89,8 @@ sums and ranges that aren't proved are checked at run time, and one that fails e
 The rest is only tested:
 - Reading G-code and options: that good ones are accepted and mean what they say, and that the others
   are refused. Every letter, and every G and M code under 200, is tried.
-- Turning arcs into chords. They're compared with the true curve in every plane, unit and spelling.
+- Turning arcs into chords. They're compared with the true curve in every plane, unit and spelling,
+  and those whose ends nearly meet have to be followed all the way around, or refused.
 - Each finding's position and unit, their order, and that none is given twice.
 
 A slow model, in src/model.tests, works out every finding of generated jobs that have level cuts,

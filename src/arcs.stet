@@ -1,6 +1,6 @@
 // Follows a curved move as a chain of short chords, as a router's own controller does.
 // Lengths here are in nanometers.
-import math { tau }
+import math { pi, tau }
 import ./words { Unreadable }
 
 // A point in an arc's plane.
@@ -13,6 +13,9 @@ const max_stray = 1000.0
 
 // Programs round their numbers, so an arc's ends may miss its circle by up to 0.05 mm.
 const max_mismatch = 50_000.0
+
+// A machine may round two ends to one point if they're closer than 0.001 mm along both axes.
+const machine_step = 1000.0
 
 fn Flat.minus(self, other: Flat) -> Flat { Flat { u: @u - other.u, v: @v - other.v } }
 fn Flat.length(self) -> F64 { @u.hypot(@v) }
@@ -37,8 +40,25 @@ pub fn center_for(from: Flat, to: Flat, radius: F64, is_clockwise: Bool) -> Flat
   }
 }
 
-// Calls `visit` with each point where two chords meet, and how far along the arc it is, from 0 to
-// 1. An arc that ends where it starts is a full circle.
+// The angle that the arc turns through. One that ends where it starts is a full circle.
+fn Arc.turn(self) -> F64 {
+  (start, end) = (@from.minus(@center), @to.minus(@center))
+  turn = @direction() * (start.u * end.v - start.v * end.u).atan2(start.u * end.u + start.v * end.v)
+  if turn <= 0.0 { turn + tau } else { turn }
+}
+
+fn Arc.direction(self) -> F64 {
+  if @is_clockwise { -1.0 } else { 1.0 }
+}
+
+// Whether the arc is a tiny step as it's written, but a full circle if its ends are rounded
+// together.
+pub fn Arc.may_close(self) -> Bool {
+  gap = @to.minus(@from)
+  gap.u.abs() < machine_step and gap.v.abs() < machine_step and @turn() < pi
+}
+
+// Calls `visit` with each point where two chords meet, and its share of the arc, from 0 to 1.
 pub fn Arc.each_corner<E>(self, visit: fn(Flat, F64) fails E) {
   (start, end) = (@from.minus(@center), @to.minus(@center))
   if start.length() == 0.0 {
@@ -50,10 +70,7 @@ pub fn Arc.each_corner<E>(self, visit: fn(Flat, F64) fails E) {
     fail Unreadable { reason: "the arc's start and end aren't the same distance from its center" }
   }
 
-  direction = if @is_clockwise { -1.0 } else { 1.0 }
-  var turn =
-    direction * (start.u * end.v - start.v * end.u).atan2(start.u * end.u + start.v * end.v)
-  if turn <= 0.0 { turn += tau }
+  (direction, turn) = (@direction(), @turn())
 
   // A chord across an angle a strays by less than a² / 8 times the curve's greatest bend.
   bend = max(start.length(), end.length()) * turn * turn + 2.0 * growth.abs() * turn

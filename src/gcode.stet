@@ -108,8 +108,14 @@ fn Reader.arc_stops(self, command: Command, is_clockwise: Bool) -> List<Position
     @given_center(command)
   }
 
+  // Only a center can make a full circle, since R doesn't say which one.
+  arc = Arc { from, to, center, is_clockwise }
+  if command.has_center() and arc.may_close() {
+    fail Unreadable { reason: "the arc's ends are so close that it may be cut as a full circle" }
+  }
+
   var stops = List<Position>()
-  Arc { from, to, center, is_clockwise }.each_corner((corner, share) => {
+  arc.each_corner((corner, share) => {
     var stop = @position
     stop[@plane.u] = whole(corner.u)
     stop[@plane.v] = whole(corner.v)

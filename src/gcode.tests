@@ -228,6 +228,12 @@ test extent {
   "G3 X-10 R9.949"                      => "R is too small to reach the arc's end"
   "G3 Y0.001 I-10"                      => "10 0 0 10 0 0"
   "G2 Y0.001 I-10"                      => "-10 -10 0 10 10 0"
+  "G3 Y0.000999 I-10"                   => "the arc's ends are so close that it may be cut as a full circle"
+  "G3 X9.9991 Y0.0009 Z-2 I-10"         => "the arc's ends are so close that it may be cut as a full circle"
+  "G3 X9.999 Y0.0004 I-10"              => "10 0 0 10 0 0"
+  "G2 Y0.0004 I-10"                     => "-10 -10 0 10 10 0"
+  "G3 X10.0004 I-10"                    => "-10 -10 0 10 10 0"
+  "G3 Y0.0004 R10"                      => "10 0 0 10 0 0"
   "G2 I1 K-1"                           => "the arc's center is outside its plane"
   "G2 X-10 R9"                          => "R is too small to reach the arc's end"
   "G2 R9"                               => "a full circle needs I, J or K in place of R"
@@ -249,7 +255,14 @@ test "an arc's strokes pass over all that the true curve does, and little more" 
 ) {
   (size, turn) = (F64(radius) / 1000.0, tau * F64(degrees) / 360.0)
   (x, y) = ((size * turn.cos()).to_fixed(6), (size * turn.sin()).to_fixed(6))
-  strokes = moves_of("G0 X{size}\nG3 X{x} Y{y} I-{size}")[1].strokes
+  program = "G0 X{size}\nG3 X{x} Y{y} I-{size}"
+  gap = max(size - size * turn.cos(), size * turn.sin())
+  if degrees < 180 and whole(gap * 1e6) < 1000 {
+    expect route(program).ends_with("may be cut as a full circle")
+    return
+  }
+
+  strokes = moves_of(program)[1].strokes
   angle = turn * F64(thousandths % 1001) / 1000.0
   for side in [-1.0, 1.0] {
     for reach in [2999.9, 3005.0] {
@@ -330,6 +343,22 @@ fn Curve.program(self) -> Text {
     """
 }
 
+// How many nanometers apart its ends are as they're written, along the plane's axis that has more.
+fn Curve.gap(self) -> Int {
+  (from, to) = (@at(0.0), @at(1.0))
+  gaps = [0, 1].map(at => if @is_relative {
+    @written(to[at] - from[at])
+  } else {
+    @written(to[at]) - @written(from[at])
+  })
+
+  max(gaps[0].abs(), gaps[1].abs())
+}
+
+fn Curve.written(self, microns: F64) -> Int {
+  whole((microns / F64(@unit.microns)).round_to(9) * F64(@unit.microns * 1000))
+}
+
 // How far it is from the curve at this share to the point halfway between `a` and `b`.
 fn Curve.distance(self, share: F64, a: Point, b: Point) -> F64 {
   sum = [a.x + b.x, a.y + b.y, a.z + b.z]
@@ -337,6 +366,11 @@ fn Curve.distance(self, share: F64, a: Point, b: Point) -> F64 {
 }
 
 test "however an arc is written, its chords stay within two microns of it" (curve: Curve) {
+  if curve.spelling != :by_radius and curve.degrees < 180 and curve.gap() < 1000 {
+    expect route(curve.program()).ends_with("may be cut as a full circle")
+    return
+  }
+
   chords = moves_of(curve.program())[1].strokes
   for at, chord in chords {
     (start, length) = (F64(at) / F64(chords.size), 1.0 / F64(chords.size))
