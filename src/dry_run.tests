@@ -162,6 +162,22 @@ test "both judge the pieces that a job's last line frees" (
   expect checked(lines, []) == modeled(lines, [])
 }
 
+type Corner = Int where 2 <= it <= 3
+type Through = Int where -5 <= it <= -4
+
+// Those last lines are all level, so they cut through wherever they take wood.
+test "both judge a last line that frees a corner, and then rises or sinks as it goes on" (
+  corner: (Corner, Corner),
+  first_z: Through,
+  end: (Across, Level),
+) {
+  (x, y) = corner
+  groove = [Step.slide(x, -1, true), :part(x, y), :sink(1, true)]
+  lines =
+    lines_of(groove + [:slide(-1, y, true), :sink(first_z, false), :ramp(end.0, y, end.1, false)])
+  expect checked(lines, []) == modeled(lines, [])
+}
+
 test "both find each kind of fault" {
   lines = lines_of([
     :part(13, 13),

@@ -9,6 +9,7 @@ import ./grid { Grid }
 import ./holding { Tick, Wood, forever }
 import ./path { Area, Block, Stroke }
 import ./pieces { Piece }
+import ./rules
 import ./setup { Setup }
 import ./sweep
 import ./units { Unit }
@@ -187,9 +188,27 @@ pub fn History.add(edit self, move: Move, stroke: Stroke, shavings: [Shaving]) {
 
 // How far along the stroke, from 0 to 1, the cutter last goes into more than a sliver of wood.
 fn last_meeting(stroke: Stroke, shavings: [Shaving], grid: Grid) -> F64? {
+  // Any wood counts, however little of its height is taken.
+  claim every shaving in shavings {
+    if rules.meeting(stroke, shaving, grid) is some(share) {
+      result is some(last) and share <= last
+    }
+  }
+
+  claim if result is some(last) {
+    any shaving in shavings { rules.meeting(stroke, shaving, grid) == last }
+  }
+
   core = bites.core_of(stroke)
   var last: F64? = none
-  for shaving in shavings {
+  for at, shaving in shavings {
+    invariant (last else 0.0) >= 0.0
+    invariant every earlier in shavings[..at] {
+      if rules.meeting(stroke, earlier, grid) is some(share) {
+        last is some(latest) and share <= latest
+      }
+    }
+
     spot = grid.center(shaving.column, shaving.row)
     if not sweep.covers(core, spot) { continue }
     last = max(last else 0.0, sweep.first_reaches(core, spot, shaving.before))

@@ -362,6 +362,18 @@ test "a line that frees a piece and cuts on is more work, as it would be in two 
   )
 }
 
+test "the freeing line is more work if it cuts on, however shallow it has become" with scenarios {
+  // The last cut rises from 1 mm below the board, and stops cutting through at X31.
+  expect_report(
+    "G0 X30 Y-5\nG1 Z-18\nY10\nG0 Z30\nX-5\nG1 Z-19\nX175 Z-14\nG0 Z30\n",
+    [
+      "line 7: piece cut loose at X24 Y10 Z-18.195: the wood from X0 Y0 to X27 Y7 is free while work goes on until line 7",
+      "1 problem in 8 moves.",
+    ],
+    "{large_shop} --max-bite 20",
+  )
+}
+
 test "a circle that frees a board's corners in turn frees them too early" with scenarios {
   with_tool(() => {
     report = run_command(

@@ -4,6 +4,7 @@ import ./board { Shaving }
 import ./collisions
 import ./findings { Finding, Kind }
 import ./gcode { Move }
+import ./grid { Grid }
 import ./holding { Route }
 import ./path { Area, Stroke }
 import ./pieces
@@ -56,11 +57,16 @@ pub spec fn Job.takes_too_deep(self, move: Move, at: Int, shaving: Shaving) -> B
   @takes(move, at, shaving) and shaving.before - shaving.after > @setup.max_bite + 5
 }
 
-// A cutter that's a sliver narrower on each side would go too deep into this wood too.
+// The stroke of a cutter that's a sliver narrower on each side.
+pub spec fn core_of(stroke: Stroke) -> Stroke {
+  Stroke { ..stroke, radius: stroke.radius - min(25, 2 * stroke.radius / 20) }
+}
+
+// The narrower cutter would go too deep into this wood too.
 pub spec fn Job.is_past_rim(self, stroke: Stroke, shaving: Shaving) -> Bool {
-  core = Stroke { ..stroke, radius: stroke.radius - min(25, 2 * stroke.radius / 20) }
   shaving.is_on(@setup.grid)
-    and sweep.lowest_over(core, @setup.grid.center(shaving.column, shaving.row)) is some(z)
+    and sweep.lowest_over(core_of(stroke), @setup.grid.center(shaving.column, shaving.row))
+      is some(z)
     and shaving.before - z > @setup.max_bite + 5
 }
 
@@ -263,6 +269,14 @@ pub spec fn Job.returns_after(self, line: Int) -> Bool {
   any at in 0..@moves.size {
     @before(at).leaves_after(line) and @is_work(@moves[at].strokes)
   }
+}
+
+// How far along the stroke the cutter goes into this wood, unless it only takes a sliver of it.
+pub spec fn meeting(stroke: Stroke, shaving: Shaving, grid: Grid) -> F64? {
+  if not shaving.is_on(grid) { return none }
+  spot = grid.center(shaving.column, shaving.row)
+  if not sweep.is_ever_under(core_of(stroke), spot) { return none }
+  sweep.first_reaches(core_of(stroke), spot, shaving.before)
 }
 
 // A line's faults are listed, and no others.

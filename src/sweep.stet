@@ -68,6 +68,8 @@ fn share_of(length: Int, share: F64) -> Int {
 // How far along the stroke, from 0 to 1, the tip is first over the spot and at or below `z`. This
 // is for a spot that the stroke covers, and a height that it gets down to there.
 pub fn first_reaches(stroke: Stroke, spot: Spot, z: Int) -> F64 {
+  claim result >= 0.0
+
   (arrives, _) = passage(stroke, spot)
   if stroke.to.z >= stroke.from.z { return arrives }
   max(arrives, F64(stroke.from.z - z) / F64(stroke.from.z - stroke.to.z))
