@@ -75,10 +75,13 @@ an arc, and a *lift* is a stroke that goes straight up. These hold for every job
   joined side by side and over 25 mm long on the grid, along X or Y. It only gets a piece if it frees
   such a square, or cells that span over 25 mm, within the piece's bounds. How that wood is split into
   pieces, their exact bounds and the count of specks are only tested.
-- **Too early.** A piece is always called too early if a later line takes the cutter above the board
-  and another brings it back in. Its finding names the last line that works in the board. The other
-  ways for work to go on, such as cutting on for more than two widths, are only tested. So is the rule
-  that a piece which the last cut frees gets just a note.
+- **Too early.** A piece is only called too early if a later line works in the board, or if the cutter
+  goes into more than a sliver of wood over two of its widths along its path from the finding's
+  position. That position is proved to be on the freeing line, but that the piece comes loose just
+  there is only tested. It's always called too early if a later line takes the cutter above the board
+  and another brings it back in. Its finding names the last line that works in the board. That the
+  other ways for work to go on, such as cutting on for more than two widths, are always caught is only
+  tested. So is that later lines may run on for two widths.
 - **The verdict.** Apart from `--help`, it only exits with 0 or 1 if no line was refused and the report
   was written without a failure. Then it's 0 exactly when every finding is a note. Every finding but a
   speck is passed on to be written, and the wording is only tested.

@@ -9,7 +9,7 @@ import ./grid { Grid }
 import ./holding { Tick, Wood, forever }
 import ./path { Area, Block, Stroke }
 import ./pieces { Piece }
-import ./rules
+import ./rules { Place }
 import ./setup { Setup }
 import ./sweep
 import ./units { Unit }
@@ -31,7 +31,7 @@ pub type History {
   cuts: List<ThroughCut> = [],
   now: Progress = Progress { line: 0, visit: 0, travel: 0.0 },
   last_work: Progress? = none,
-  last_wood_at: F64 = 0.0,  // The travel when it last met wood, on a line that had cut through
+  pub readonly last_wood_at: F64? = none,  // The travel when a line that cut through last met wood
 }
   claim @wood.columns == @grid.columns and @wood.gone_at.size == @grid.cell_count()
   claim are_in_order(@cuts) and every cut in @cuts { cut.start.line <= @now.line }
@@ -55,6 +55,14 @@ pub spec fn History.has_returned_since(self, line: Int) -> Bool {
   @last_work is some(work)
     and work.line > line
     and every cut in @cuts { cut.start.line > line or cut.start.visit < work.visit }
+}
+
+// The length of the path so far, seen from above.
+pub spec fn History.travel(self) -> F64 { @now.travel }
+
+// The place is on one of the strokes that cut through.
+pub spec fn History.passes(self, place: Place) -> Bool {
+  any cut in @cuts { place.is_on(cut.start.line, cut.stroke, cut.start.travel) }
 }
 
 // The job's tick once this line has ended.
@@ -83,6 +91,8 @@ pub spec fn History.has_strip(self, cell: Int, line: Int) -> Bool {
 pub fn History.new(setup: Setup) -> History {
   claim result.grid == setup.grid and result.board == setup.board
   claim result.line() == 0 and result.last_working_line() is none
+  claim identical(result.travel(), 0.0) and result.last_wood_at is none
+  claim every place: Place { not result.passes(place) }
   claim every cell, is_held in result.wood.is_held { is_held == setup.holds(cell) }
   claim every cell in 0..setup.grid.cell_count() {
     every line: Int { result.has_wood(cell, line) }
@@ -155,13 +165,31 @@ pub spec fn History.counts_visits(self, before: History, stroke: Stroke) -> Bool
   }
 }
 
+// The path is longer by this stroke, and any new place or meeting with wood is on it.
+pub spec fn History.measures(self, before: History, stroke: Stroke, shavings: [Shaving]) -> Bool {
+  identical(@travel(), rules.further(before.travel(), stroke, 1.0))
+    and (every place: Place {
+      if @passes(place) {
+        before.passes(place) or place.is_on(@line(), stroke, before.travel())
+      }
+    })
+    and if @last_wood_at is some(met) {
+      identical(@last_wood_at, before.last_wood_at) or any shaving in shavings {
+        rules.meeting(stroke, shaving, @grid) is some(share)
+          and identical(met, rules.further(before.travel(), stroke, share))
+      }
+    }
+}
+
 // Adds one of a move's strokes, with the wood that it took.
 pub fn History.add(edit self, move: Move, stroke: Stroke, shavings: [Shaving]) {
   require move.line >= @now.line
   claim @grid == old @grid and @board == old @board and @wood.is_held == old @wood.is_held
   claim @line() == move.line
   claim if succeeds {
-    @follows(old self, shavings) and @counts_visits(old self, stroke)
+    @follows(old self, shavings)
+      and @counts_visits(old self, stroke)
+      and @measures(old self, stroke, shavings)
   }
 
   // Every stroke in the board but a lift is work, at any speed, and even if it takes no wood.
@@ -196,7 +224,9 @@ fn last_meeting(stroke: Stroke, shavings: [Shaving], grid: Grid) -> F64? {
   }
 
   claim if result is some(last) {
-    any shaving in shavings { rules.meeting(stroke, shaving, grid) == last }
+    any shaving in shavings {
+      rules.meeting(stroke, shaving, grid) is some(share) and identical(share, last)
+    }
   }
 
   core = bites.core_of(stroke)
@@ -211,7 +241,8 @@ fn last_meeting(stroke: Stroke, shavings: [Shaving], grid: Grid) -> F64? {
 
     spot = grid.center(shaving.column, shaving.row)
     if not sweep.covers(core, spot) { continue }
-    last = max(last else 0.0, sweep.first_reaches(core, spot, shaving.before))
+    met = sweep.first_reaches(core, spot, shaving.before)
+    last = max(last else met, met)
   }
 
   last
@@ -220,10 +251,12 @@ fn last_meeting(stroke: Stroke, shavings: [Shaving], grid: Grid) -> F64? {
 fn History.add_through_cut(edit self, stroke: Stroke, unit: Unit, shavings: [Shaving]) {
   claim @grid == old @grid and @board == old @board and @wood.is_held == old @wood.is_held
   claim every cut in @cuts {
-    cut.start.line == @now.line or any earlier in old @cuts { identical(earlier, cut) }
+    (identical(cut.start, @now) and cut.stroke == stroke)
+      or any earlier in old @cuts { identical(earlier, cut) }
   }
 
   claim identical(@now, old @now) and identical(@last_work, old @last_work)
+  claim identical(@last_wood_at, old @last_wood_at)
   claim if succeeds { @follows(old self, shavings) }
 
   first_tick = (@cuts.last()?.last_tick else 0) + 1
@@ -259,6 +292,7 @@ fn ThroughCut.stamp(self, edit gone_at: [Tick], grid: Grid, shavings: [Shaving])
 
 fn Progress.along(self, stroke: Stroke, share: F64) -> Progress {
   claim result.line == @line and result.visit == @visit
+  claim identical(result.travel, rules.further(@travel, stroke, share))
 
   length = F64(stroke.to.x - stroke.from.x).hypot(F64(stroke.to.y - stroke.from.y))
   Progress { ..self, travel: @travel + share * length }
@@ -282,14 +316,17 @@ pub fn History.loose_pieces(self, cutter_radius: Int) -> List<Finding> {
     }
   }
 
-  claim every finding in result { @bears_out(finding) }
+  claim every finding in result { @bears_out(finding, cutter_radius) }
 
   // The search is the costly part of a shallow job, and an uncut board is all one piece.
   if @cuts.is_empty() { return [] }
   until = holding.held_until(@wood)
   loose = pieces.loose_pieces(@wood, until, @grid, tick => @end_of_line(tick))
   found = loose.map(piece => @judge(piece, cutter_radius))
-  prove every at in 0..loose.size { @describes(found[at], loose[at]) }
+  prove every at in 0..loose.size {
+    @describes(found[at], loose[at]) and @is_timed_right(found[at], cutter_radius)
+  }
+
   prove every at in 0..loose.size {
     if pieces.has_far_cells(loose[at], @wood, until, @grid) {
       @frees_long_wood(found[at].bounds(), found[at].line)
@@ -304,7 +341,7 @@ pub fn History.loose_pieces(self, cutter_radius: Int) -> List<Finding> {
 }
 
 // This is loose wood, and if it has bounds, its line frees more than a speck within them.
-pub spec fn History.bears_out(self, finding: Finding) -> Bool {
+pub spec fn History.bears_out(self, finding: Finding, cutter_radius: Int) -> Bool {
   finding.is_loose_wood()
     and (finding.bounds() is none
       or @frees_long_wood(finding.bounds(), finding.line)
@@ -313,7 +350,7 @@ pub spec fn History.bears_out(self, finding: Finding) -> Bool {
           and @has_square(cell, finding.line)
           and pieces.encloses(finding.bounds(), @grid, cell)
       })
-    and @is_timed_right(finding)
+    and @is_timed_right(finding, cutter_radius)
 }
 
 pub spec fn History.frees_long_wood(self, bounds: Area?, line: Int) -> Bool {
@@ -328,12 +365,20 @@ pub spec fn History.frees_long_wood(self, bounds: Area?, line: Int) -> Bool {
   }
 }
 
-pub spec fn History.is_timed_right(self, finding: Finding) -> Bool {
+pub spec fn History.is_timed_right(self, finding: Finding, cutter_radius: Int) -> Bool {
   match finding.kind {
-    :loose_too_early(_, last_line) =>
-      finding.line <= last_line and @last_working_line() == last_line
+    :loose_too_early(_, last_line) => @last_working_line() == last_line
+      and (finding.line < last_line
+        or (finding.line == last_line and @cuts_on_after(finding, cutter_radius)))
     :loose_at_end(_) => not @has_returned_since(finding.line)
     else => true
+  }
+}
+
+pub spec fn History.cuts_on_after(self, finding: Finding, cutter_radius: Int) -> Bool {
+  @last_wood_at is some(met) and any freed: F64 {
+    @passes(Place { line: finding.line, tip: finding.tip, travel: freed })
+      and met - freed > F64(4 * cutter_radius)
   }
 }
 
@@ -361,7 +406,7 @@ fn History.end_of_line(self, tick: Tick) -> Tick {
 fn History.judge(self, piece: Piece, cutter_radius: Int) -> Finding {
   claim @tick_after(result.line - 1) < piece.loose_at <= @tick_after(result.line)
   claim result.is_loose_wood() and result.bounds() == piece.bounds
-  claim @is_timed_right(result)
+  claim @is_timed_right(result, cutter_radius)
 
   cut = @cut_at(piece.loose_at)
   share = F64(piece.loose_at - cut.first_tick) / F64(cut.last_tick - cut.first_tick)
@@ -373,7 +418,11 @@ fn History.judge(self, piece: Piece, cutter_radius: Int) -> Finding {
     some(bounds) => :loose_at_end(bounds)
   }
 
-  Finding { line: freed.line, unit: cut.unit, tip: cut.stroke.at_share(share), kind }
+  tip = cut.stroke.at_share(share)
+  spec place = Place { line: freed.line, tip, travel: freed.travel }
+  prove place.is_on(cut.start.line, cut.stroke, cut.start.travel)
+  prove @passes(place)
+  Finding { line: freed.line, unit: cut.unit, tip, kind }
 }
 
 // An outline frees its piece when the cutter meets the start of its own groove, about one width
@@ -381,6 +430,9 @@ fn History.judge(self, piece: Piece, cutter_radius: Int) -> Finding {
 // where there's no wood left to take.
 fn History.is_more_work(self, freed: Progress, work: Progress, cutter_radius: Int) -> Bool {
   run_on = F64(4 * cutter_radius)
-  if work.line == freed.line { return @last_wood_at - freed.travel > run_on }
+  if work.line == freed.line {
+    return @last_wood_at is some(met) and met - freed.travel > run_on
+  }
+
   work.line > freed.line and (work.visit > freed.visit or work.travel - freed.travel > run_on)
 }

@@ -68,8 +68,15 @@ pub fn Stroke.at(self, step: Int) -> Point {
   }
 }
 
+// This is the tip at the step that's nearest to this share of the stroke.
+pub spec fn Stroke.is_at(self, share: F64, tip: Point) -> Bool {
+  (share * F64(@steps())).round().to_int(0, @steps()) is some(step) and @at(step) == tip
+}
+
 // Where the tip is when this share of the stroke is done, from 0 to 1.
 pub fn Stroke.at_share(self, share: F64) -> Point {
+  claim @is_at(share, result)
+
   @at((share * F64(@steps())).round().to_int(0, @steps()) else panic("a share is from 0 to 1"))
 }
 

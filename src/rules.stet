@@ -6,7 +6,7 @@ import ./findings { Finding, Kind }
 import ./gcode { Move }
 import ./grid { Grid }
 import ./holding { Route }
-import ./path { Area, Stroke }
+import ./path { Area, Point, Stroke }
 import ./pieces
 import ./setup { Setup }
 import ./sweep { Spot }
@@ -271,12 +271,79 @@ pub spec fn Job.returns_after(self, line: Int) -> Bool {
   }
 }
 
+// Travel is the length of the cutter's path, seen from above. This adds a share of a stroke to it.
+pub spec fn further(travel: F64, stroke: Stroke, share: F64) -> F64 {
+  travel + share * F64(stroke.to.x - stroke.from.x).hypot(F64(stroke.to.y - stroke.from.y))
+}
+
+pub spec fn travel_after(travel: F64, strokes: [Stroke]) -> F64 {
+  last = strokes.last() else return travel
+  further(travel_after(travel, strokes[..strokes.size - 1]), last, 1.0)
+}
+
+pub spec fn Job.travel(self) -> F64 {
+  decreases @moves.size
+
+  last = @moves.last() else return 0.0
+  travel_after(@before(@moves.size - 1).travel(), last.strokes)
+}
+
+// A place on the cutter's path.
+pub spec data Place { line: Int, tip: Point, travel: F64 }
+
+// The place is on this stroke, which begins at this travel.
+pub spec fn Place.is_on(self, line: Int, stroke: Stroke, start: F64) -> Bool {
+  opaque
+  @line == line and any share: F64 {
+    stroke.is_at(share, @tip) and identical(@travel, further(start, stroke, share))
+  }
+}
+
+pub spec fn Job.passes(self, place: Place) -> Bool {
+  any at in 0..@moves.size { @before(at).next_passes(@moves[at], place) }
+}
+
+pub spec fn Job.next_passes(self, move: Move, place: Place) -> Bool {
+  any at in 0..move.strokes.size {
+    place.is_on(move.line, move.strokes[at], travel_after(@travel(), move.strokes[..at]))
+  }
+}
+
 // How far along the stroke the cutter goes into this wood, unless it only takes a sliver of it.
 pub spec fn meeting(stroke: Stroke, shaving: Shaving, grid: Grid) -> F64? {
   if not shaving.is_on(grid) { return none }
   spot = grid.center(shaving.column, shaving.row)
   if not sweep.is_ever_under(core_of(stroke), spot) { return none }
   sweep.first_reaches(core_of(stroke), spot, shaving.before)
+}
+
+// At this travel, the cutter goes into more than a sliver of the wood that's left.
+pub spec fn Job.meets_wood(self, travel: F64) -> Bool {
+  any at in 0..@moves.size { @before(at).next_meets_wood(@moves[at], travel) }
+}
+
+pub spec fn Job.next_meets_wood(self, move: Move, travel: F64) -> Bool {
+  any at in 0..move.strokes.size {
+    any shaving: Shaving {
+      @takes(move, at, shaving)
+        and meeting(move.strokes[at], shaving, @setup.grid) is some(share)
+        and identical(
+          travel,
+          further(travel_after(@travel(), move.strokes[..at]), move.strokes[at], share),
+        )
+    }
+  }
+}
+
+// The cutter goes into wood more than two of its widths after it passes the finding's place.
+pub spec fn Job.cuts_on_after(self, finding: Finding) -> Bool {
+  any freed: F64 {
+    any met: F64 {
+      @passes(Place { line: finding.line, tip: finding.tip, travel: freed })
+        and @meets_wood(met)
+        and met - freed > F64(2 * 2 * @setup.machine.radius)
+    }
+  }
 }
 
 // A line's faults are listed, and no others.
@@ -321,8 +388,8 @@ pub spec fn Job.frees_long_wood(self, bounds: Area?, line: Int) -> Bool {
   }
 }
 
-// A piece's line frees more than a speck within its bounds. If it's too early, it names the last
-// line that works, and it's never let off as the last cut's if the cutter comes back.
+// A piece's line frees more than a speck within its bounds. It's only too early if a later line
+// works or its own cuts on, and it's never let off as the last cut's if the cutter comes back.
 pub spec fn Job.bears_out(self, finding: Finding) -> Bool {
   (finding.bounds() is none
       or @frees_long_wood(finding.bounds(), finding.line)
@@ -332,8 +399,8 @@ pub spec fn Job.bears_out(self, finding: Finding) -> Bool {
           and pieces.encloses(finding.bounds(), @setup.grid, cell)
       })
     and match finding.kind {
-      :loose_too_early(_, last_line) =>
-        finding.line <= last_line and @last_working_line() == last_line
+      :loose_too_early(_, last_line) => @last_working_line() == last_line
+        and (finding.line < last_line or (finding.line == last_line and @cuts_on_after(finding)))
       :loose_at_end(_) => not @returns_after(finding.line)
       else => true
     }

@@ -98,12 +98,21 @@ spec fn has_visits(history: History, job: Job) -> Bool {
   }
 }
 
+// The places and the meeting with wood that the history has kept are on the job's path.
+spec fn is_on_path(history: History, job: Job) -> Bool {
+  (every place: rules.Place {
+    if history.passes(place) { job.passes(place) }
+  }) and if history.last_wood_at is some(met) { job.meets_wood(met) }
+}
+
 // After each line, the history has wood just where the job's heights do.
 spec fn is_recorded(history: History, job: Job) -> Bool {
   has_setup(history, job.setup)
     and (history.line() == 0 or any move in job.moves { move.line == history.line() })
     and history.last_working_line() == job.last_working_line()
     and has_visits(history, job)
+    and identical(history.travel(), job.travel())
+    and is_on_path(history, job)
     and every cell in 0..history.grid.cell_count() {
       every line: Int {
         history.has_wood(cell, line) == (job.up_to(line).height(cell) > 0)
@@ -116,6 +125,8 @@ spec fn is_recording(history: History, job: Job, move: Move, strokes: [Stroke]) 
   has_setup(history, job.setup)
     and job.is_before(move.line)
     and has_visits(history, job)
+    and identical(history.travel(), rules.travel_after(job.travel(), strokes))
+    and is_on_path(history, job.then(move))
     and (every line: Int {
       (if line < move.line and job.rises_clear(strokes) { history.has_left_since(line) })
         and if job.leaves_after(line) and job.is_work(strokes) { history.has_returned_since(line) }
@@ -141,6 +152,7 @@ proof fn recording_starts(history: History, job: Job, move: Move) {
   require is_recorded(history, job) and job.is_before(move.line)
   claim is_recording(history, job, move, [])
 
+  prove every at in 0..=job.moves.size { job.then(move).before(at) == job.before(at) }
   prove every line: Int {
     if line >= move.line { job.up_to(line) == job }
   }
@@ -164,6 +176,7 @@ proof fn stroke_is_recorded(
     and history.line() == move.line
     and history.follows(earlier, shavings)
   require history.counts_visits(earlier, move.strokes[at])
+  require history.measures(earlier, move.strokes[at], shavings)
   require history.last_working_line()
     == if collisions.hits(move.strokes[at], history.board) {
       move.line
@@ -173,10 +186,34 @@ proof fn stroke_is_recorded(
 
   claim is_recording(history, job, move, move.strokes[..at + 1])
 
+  shavings_are_taken(job, move, at, before, after, shavings)
+  stroke_is_on_path(earlier, history, job, move, at, shavings)
   prove every cell in 0..after.grid.cell_count() {
     cuts_through(shavings, after.grid, cell)
       == (before.height(cell) > 0 and after.height(cell) == 0)
   }
+}
+
+proof fn stroke_is_on_path(
+  earlier: History,
+  history: History,
+  job: Job,
+  move: Move,
+  at: Int,
+  shavings: [Shaving],
+) {
+  require 0 <= at < move.strokes.size
+    and history.line() == move.line
+    and history.grid == job.setup.grid
+  require every shaving in shavings { job.takes(move, at, shaving) }
+  require identical(earlier.travel(), rules.travel_after(job.travel(), move.strokes[..at]))
+  require is_on_path(earlier, job.then(move))
+    and history.measures(earlier, move.strokes[at], shavings)
+  claim identical(history.travel(), rules.travel_after(job.travel(), move.strokes[..at + 1]))
+  claim is_on_path(history, job.then(move))
+
+  prove job.then(move).before(job.moves.size) == job
+  prove job.then(move).moves[job.moves.size] == move
 }
 
 proof fn move_is_recorded(history: History, job: Job, move: Move) {

@@ -28,5 +28,4 @@ spec fn History.describes(self, finding: Finding, piece: Piece) -> Bool {
     and piece.measured_at == @tick_after(finding.line)
     and finding.is_loose_wood()
     and finding.bounds() == piece.bounds
-    and @is_timed_right(finding)
 }
