@@ -1,24 +1,7 @@
 # Notes
 
 ## Open questions about the spec
-- **When does work "continue" after a piece comes loose?** An outline frees its piece a little before
-  it ends, so the cutter may run on for two of its widths past that moment. The freeing line may finish
-  too, if it takes no more than a sliver of wood after that. Any other move within the board's outline
-  and below its top, apart from a lift, is more work, even if it only follows an old groove. So is
-  coming back down into the board.
-  A piece that's freed at the very end gets a note, and isn't a problem.
-- **Is a plunge a bite?** Yes: a bite is the height of wood that one straight move, or one chord of an
-  arc, takes off a cell. So a deep hole passes if it's drilled in pecks, even with no lift between
-  them, or by a helix whose radius is a few hundredths of a millimeter. A full-depth finishing pass
-  doesn't. Should a descent with no lift count as one bite?
-- **Where does the cutter start, and where is home?** A program doesn't say. Unless `--start` does,
-  it's over X0 Y0, 10 mm above the board and the tallest clamp. G28 goes back over that spot. A real
-  home is usually a corner of the machine, so a low G28 can cross a clamp unreported. Should there be
-  a `--home`?
-- **Does the shop's router make its fast moves in a straight line?** They're taken to be straight. One
-  that runs each axis at full speed, or rounds corners after G64, can hit a clamp that the line misses.
-- **Should the collet count, and how thin may a tab be?** The spec gives neither. So a cutter passes
-  0.1 mm from a clamp that's 60 mm tall, and a skin of 0.001 mm holds a piece.
+None.
 
 ## Rules that must always hold
 1. Wood never grows back: no cell's height ever rises.
@@ -39,21 +22,34 @@
   circle. Ends are compared to the nearest 0.000001 mm. One whose end is straight in or out from its
   start is a full circle.
 - An arc with a P on its line is refused, even beside G4 or G64, since P can ask for extra turns.
+- A bite is the height of wood that one straight move, or one chord of an arc, takes off a cell. So a
+  plunge is judged a line at a time, even with no lift between the lines, and a helix whose radius is a
+  few hundredths of a millimeter can pass at any pitch. A full-depth finishing pass is a bite.
 - A bite may be 0.005 mm over the limit, and a sliver of up to 0.025 mm off a groove's wall or end (a
   twentieth of a finer cutter) isn't a bite. Tiny moves add up, unless the cutter backs off the wood
   between them. Fast travel gets neither allowance.
+- Fast moves are straight lines, and G64 rounds no corners.
+- There's no collet, so the cutter may pass as close as it likes to a clamp of any height.
 - The bed isn't wood, so it adds nothing to a bite.
 - A faulty move still takes its wood, and a loose piece stays where it is. Cutting a loose piece in
   two isn't reported again.
 - A line gets one report for each kind of fault, each clamp and each piece. A lift gets none.
 - Clamps are numbered from 1, in the order given. One that's beside the board holds nothing, so add a
   `--hold` for the edge that it grips. A clamp's height may be 0 or less, as for a sunk screw.
+- Any wood holds a piece, even a skin of 0.001 mm.
+- An outline frees its piece a little before it ends, so the cutter may run on for two of its widths
+  past that moment. The freeing line may finish too, if all that it takes after that is a sliver off a
+  wall. A cut counts however shallow it is. Any other move within the board's outline and below its
+  top, apart from a lift, is more work, even if it only follows an old groove. So is coming back down
+  into the board. A piece that's freed at the very end gets a note, and isn't a problem.
 - The moment that a piece comes loose is rounded up, by at most a cell's length along each axis.
 - Loose wood is measured once the line that frees it has ended. Its bounds go around all that's left
   of it, even if that line has cut it in two. Specks are counted in one note.
 - Cells that only meet at a corner aren't connected.
 - A program is in millimeters, absolute, and in the XY plane until it says otherwise. A finding is
   given in the units of its line, from the program's zero.
+- Unless `--start` says otherwise, the cutter starts over X0 Y0, 10 mm above the board and the tallest
+  clamp.
 - G28's home is over the start, at least 10 mm above the board and the tallest clamp.
 - A program may name one tool. After its first feed move, M6 may only load that tool again.
 - Z0 is taken to be right with the tool length offset (G43, G49) of the first feed move. Under any other

@@ -45,6 +45,8 @@ short arc by center whose ends are under 0.001 mm apart, which a machine may cut
 - Loose wood is a *speck*, and only gets a note, if it's nowhere two cells by two and at most 25 mm
   along both X and Y. The grid can still miss a thin strip, or break a slanting one into specks,
   however long it is. So keep `--cell` small.
+- A plunge is judged a line at a time. So a deep plunge passes if it's written as several short lines,
+  even with no lift between them.
 - The cutter is a plain cylinder, with no collet or dust shoe. Fast moves are taken to be straight.
 - It doesn't know where the machine's home is. G28 is taken to go back over the start.
 - Any wood at all holds a piece, however thin. Its strength isn't judged.

@@ -197,6 +197,10 @@ test "a ramp is reported where it gets too deep, and so is a plunge" with scenar
   )
 }
 
+test "a plunge is judged a line at a time, even with no lift between them" with scenarios {
+  expect_report("G0 X50 Y30\nG1 Z-3\nZ-6\nZ-9", ["No problems in 4 moves."], "{shop} --max-bite 3")
+}
+
 test "an arc is reported where it first takes too much, with its deepest bite" with scenarios {
   // Half a turn of a helix sinks from 2 mm to 8 mm, so its later chords are the deeper ones.
   expect_report(
