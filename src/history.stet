@@ -231,13 +231,8 @@ fn last_meeting(stroke: Stroke, shavings: [Shaving], grid: Grid) -> F64? {
 
   core = bites.core_of(stroke)
   var last: F64? = none
-  for at, shaving in shavings {
-    invariant (last else 0.0) >= 0.0
-    invariant every earlier in shavings[..at] {
-      if rules.meeting(stroke, earlier, grid) is some(share) {
-        last is some(latest) and share <= latest
-      }
-    }
+  for shaving in shavings {
+    invariant (last else 0.0) >= 0.0  // So it's never a NaN.
 
     spot = grid.center(shaving.column, shaving.row)
     if not sweep.covers(core, spot) { continue }
@@ -421,7 +416,6 @@ fn History.judge(self, piece: Piece, cutter_radius: Int) -> Finding {
   tip = cut.stroke.at_share(share)
   spec place = Place { line: freed.line, tip, travel: freed.travel }
   prove place.is_on(cut.start.line, cut.stroke, cut.start.travel)
-  prove @passes(place)
   Finding { line: freed.line, unit: cut.unit, tip, kind }
 }
 

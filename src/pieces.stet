@@ -43,6 +43,12 @@ pub spec fn encloses(bounds: Area?, grid: Grid, cell: Int) -> Bool {
   bounds is some(area) and grid.is_in(cell, area)
 }
 
+// No cell is held longer than a neighbor that still has wood, so joined wood comes loose together.
+pub spec fn are_settled(wood: Wood, until: [Tick]) -> Bool {
+  until.size == wood.gone_at.size
+    and every cell in 0..until.size { holding.is_settled(wood, until, cell) }
+}
+
 // Each piece is listed once, even if it's cut up later. The earliest comes first. A piece is
 // measured at `end_of_line` of the tick that frees it, since the rest of that line still trims it.
 pub fn loose_pieces(
@@ -67,6 +73,7 @@ pub fn loose_pieces(
 
   var is_listed = List.filled(until.size, false), pieces = List<Piece>()
   for cell, tick in until {
+    // Each piece is listed in one go, so its bounds are those of all of it.
     invariant has_whole_pieces(is_listed, wood, until)
 
     // Every loose cell so far is listed.
@@ -208,14 +215,6 @@ fn gather(
     for side, next in sides {
       invariant every done in 0..side {
         is_listed[sides[done]] or not are_freed_together(wood, until, cell, sides[done])
-      }
-
-      invariant every other in 0..until.size {
-        every beside in 0..until.size {
-          if is_listed[other] and are_freed_together(wood, until, other, beside) {
-            is_listed[beside] or other == cell or waiting.any(each => each == other)
-          }
-        }
       }
 
       if is_listed[next] or not is_freed_at(wood, until, next, until[first]) { continue }

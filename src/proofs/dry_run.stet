@@ -186,7 +186,6 @@ proof fn stroke_is_recorded(
 
   claim is_recording(history, job, move, move.strokes[..at + 1])
 
-  shavings_are_taken(job, move, at, before, after, shavings)
   stroke_is_on_path(earlier, history, job, move, at, shavings)
   prove every cell in 0..after.grid.cell_count() {
     cuts_through(shavings, after.grid, cell)
@@ -213,7 +212,6 @@ proof fn stroke_is_on_path(
   claim is_on_path(history, job.then(move))
 
   prove job.then(move).before(job.moves.size) == job
-  prove job.then(move).moves[job.moves.size] == move
 }
 
 proof fn move_is_recorded(history: History, job: Job, move: Move) {

@@ -1,11 +1,6 @@
 // Why a long strip is gathered whole, and why long bounds have far-off cells in them.
 part of pieces
 
-pub spec fn are_settled(wood: Wood, until: [Tick]) -> Bool {
-  until.size == wood.gone_at.size
-    and every cell in 0..until.size { holding.is_settled(wood, until, cell) }
-}
-
 // These neighbors lose their hold at the same tick, and both still have wood.
 spec fn are_freed_together(wood: Wood, until: [Tick], a: Int, b: Int) -> Bool {
   until.size == wood.gone_at.size
@@ -108,7 +103,5 @@ proof fn strip_is_one_piece(
     strip_is_one_piece(wood, grid, until, is_listed, cells, tick, at - 1)
     prove holding.is_settled(wood, until, cells[at - 1])
       and holding.is_settled(wood, until, cells[at])
-    prove are_freed_together(wood, until, cells[at - 1], cells[at])
-      and are_freed_together(wood, until, cells[at], cells[at - 1])
   }
 }
