@@ -58,7 +58,8 @@ The proofs start from the lengths and the moves that were read, and end at the f
 code. src/rules.stet has the rules that they're about. A *stroke* is a straight move, or one chord of
 an arc, and a *lift* is a stroke that goes straight up. These hold for every job:
 - **No move is skipped.** Every line is read, even after M2 or M30. One whose words name a position,
-  an arc or home either becomes a move or is refused. Sorting a line into those words is only tested.
+  an arc or home either becomes a move or is refused. Sorting a line into those words is only tested,
+  and so is that a move after the end is always refused.
 - **The wood.** Every move that's read is carved once, in order. A stroke never raises a cell. It cuts
   each cell whose center is under the cutter at any moment of the stroke, down to the tip, and leaves
   every other cell alone. On a slope, the tip's height over a cell is only proved to lie between the
@@ -78,12 +79,12 @@ an arc, and a *lift* is a stroke that goes straight up. These hold for every job
   such a square, or cells that span over 25 mm, within the piece's bounds. How that wood is split into
   pieces, their exact bounds and the count of specks are only tested.
 - **Too early.** A piece is only called too early if a later line works in the board, or if the cutter
-  goes into more than a sliver of wood over two of its widths along its path from the finding's
-  position. That position is proved to be on the freeing line, but that the piece comes loose just
-  there is only tested. It's always called too early if a later line takes the cutter above the board
-  and another brings it back in. Its finding names the last line that works in the board. That the
-  other ways for work to go on, such as cutting on for more than two widths, are always caught is only
-  tested. So is that later lines may run on for two widths.
+  goes into more than a sliver of wood over two widths further along its path than the finding's
+  position. That the piece comes loose just at that position is only tested. A piece is always called
+  too early if a later line takes the cutter above the board and another brings it back in. Its finding
+  names the last line that works in the board. It's only tested that the other ways for work to go on,
+  such as cutting on for more than two widths, are always caught, and that later lines may run on for
+  two widths.
 - **The verdict.** Apart from `--help`, it only exits with 0 or 1 if no line was refused and the report
   was written without a failure. Then it's 0 exactly when every finding is a note. Every finding but a
   speck is passed on to be written, and the wording is only tested.
