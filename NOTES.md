@@ -1,21 +1,34 @@
 # Notes
 
 ## Open questions about the spec
-None.
+1. Should a ball's or a V's short moves add up to one bite? The ticket keeps today's bite, which is what
+   one straight move or one chord takes off a cell. A sloping cutter lowers a cell a little with each
+   short move, so a cut that's too deep can pass if it's an arc or is written as short lines. For now
+   it does, as a plunge in short lines always has.
+2. Should the wood that a point cuts through beside its path count as a bite? The ticket says that bites
+   go by the wood so carved, so it does. A V's last pass can then be over the limit by as much as its
+   side rises in one cell's width.
 
 ## Rules that must always hold
 1. Wood never grows back: no cell's height ever rises.
-2. A move cuts all the wood under the cutter's full width, along its whole length, and no other wood.
+2. A move cuts all the wood that the cutter's shape passes through, over its full width and along its
+   whole length. It cuts no other wood, apart from what rule 10 needs.
 3. If any part of the cutter would hit a clamp anywhere along a move, I'm told.
 4. My bites and fast moves are judged against the wood that's left at that moment.
 5. A piece is loose exactly when no remaining wood connects it to a held area.
 6. A program that the checker can't follow is never called safe.
 7. A program is never called safe while it has a move that wasn't checked.
 8. Loose wood that's over 25 mm long on the grid is always reported as a piece.
+9. Every move is carved and judged with the tool that's loaded at that moment, against the wood that all
+   earlier tools left.
+10. A cut whose tip goes right through the board always parts the wood along its path, however fine the
+    point.
+11. A program is never called safe if the checker can't tell which tool is cutting.
 
 ## Other rules
 - Lengths are rounded to 0.001 mm. Only touching a clamp, or the wood, isn't a collision.
-- Along an arc the cutter counts as 0.002 mm wider on each side, to make up for the chords.
+- Along an arc the cutter counts as 0.002 mm wider on each side, to make up for the chords. A ball is
+  then a larger ball, and a V keeps its angle.
 - An arc's ends may miss its circle by 0.05 mm. One that ends exactly where it starts is a full circle.
 - An arc or helix that's given by its center is refused if it turns less than half a circle, and its
   ends differ by less than 0.001 mm along both axes of its plane, since a machine may cut the whole
@@ -28,6 +41,12 @@ None.
 - A bite may be 0.005 mm over the limit, and a sliver of up to 0.025 mm off a groove's wall or end (a
   twentieth of a finer cutter) isn't a bite. Tiny moves add up, unless the cutter backs off the wood
   between them. Fast travel gets neither allowance.
+- A sliver off a sloping wall is measured sideways. Wood that a point passes right over is never one.
+  A sliver that one tool took doesn't count against the next.
+- A tip at or below the board's underside cuts through every cell whose center is less than one cell's
+  width from it, seen from above.
+- The bed goes by the tip. For clamps, and for whether a move works in the board, every shape is a
+  cylinder of its full width, down to its tip.
 - Fast moves are straight lines, and G64 rounds no corners.
 - There's no collet, so the cutter may pass as close as it likes to a clamp of any height.
 - The bed isn't wood, so it adds nothing to a bite.
@@ -37,11 +56,12 @@ None.
 - Clamps are numbered from 1, in the order given. One that's beside the board holds nothing, so add a
   `--hold` for the edge that it grips. A clamp's height may be 0 or less, as for a sunk screw.
 - Any wood holds a piece, even a skin of 0.001 mm.
-- An outline frees its piece a little before it ends, so the cutter may run on for two of its widths
-  past that moment. The freeing line may finish too, if all that it takes after that is a sliver off a
-  wall. A cut counts however shallow it is. Any other move within the board's outline and below its
-  top, apart from a lift, is more work, even if it only follows an old groove. So is coming back down
-  into the board. A piece that's freed at the very end gets a note, and isn't a problem.
+- An outline frees its piece a little before it ends, so the cutter that freed it may run on for two of
+  its widths past that moment. The freeing line may finish too, if all that it takes after that is a
+  sliver off a wall. A cut counts however shallow it is. Any other move within the board's outline and
+  below its top, apart from a lift, is more work, even if it only follows an old groove. So is coming
+  back down into the board, and any work after a later tool change, even one that's changed back. A
+  piece that's freed at the very end gets a note, and isn't a problem.
 - The moment that a piece comes loose is rounded up, by at most a cell's length along each axis.
 - Loose wood is measured once the line that frees it has ended. Its bounds go around all that's left
   of it, even if that line has cut it in two. Specks are counted in one note.
@@ -51,11 +71,18 @@ None.
 - Unless `--start` says otherwise, the cutter starts over X0 Y0, 10 mm above the board and the tallest
   clamp.
 - G28's home is over the start, at least 10 mm above the board and the tallest clamp.
-- A program may name one tool. After its first feed move, M6 may only load that tool again.
+- With `--cutter`, a program may name one tool. After its first feed move, M6 may only load that tool
+  again.
+- With `--tool`, a line's T comes first, then its M6, then its G43 or G49, and then its move. A change
+  isn't a move: the new tip stands where the old one stood. Loading the loaded tool changes nothing. A
+  fast move between T and M6 is checked with the tool that's still loaded.
 - Z0 is taken to be right with the tool length offset (G43, G49) of the first feed move. Under any other
   offset, a later line that names a height is refused. Relative moves, as in `G91 G28 Z0`, are followed.
+- With `--tool`, Z0 is taken to be right for every tool. If the first feed move is under G43, then from
+  that line on, a height needs the loaded tool's own offset instead: a G43 that's still in force, given
+  since that tool was loaded, with its number as H or with no H.
 - A move on the same line as the first M2 or M30 is followed. A later move, G28 included, is refused
   for coming after the end. Any other later line is accepted or refused as it would be before the end.
 - A program with no moves is refused. So is a refused line's whole program: no findings are printed.
 - A length in an option is at most 20 m, a move stays within 100 m of the board's corner, and the grid
-  has at most 250 million cells, each at most half as wide as the cutter.
+  has at most 250 million cells, each at most half as wide as the narrowest cutter.
