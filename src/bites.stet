@@ -24,17 +24,13 @@ pub data Excess { depth: Int, tip: Point }
 
 // Judges a job's strokes in order. `at_rim` is the wood that was cut too deeply, is still under the
 // cutter, and may yet turn out to be a sliver.
-pub type Bites {
-  pub readonly grid: Grid,
-  pub readonly max_bite: Int,
-  pub readonly at_rim: List<Shaving> = [],
-}
+pub type Bites { pub readonly grid: Grid, pub readonly at_rim: List<Shaving> = [] }
 
-pub fn Bites.new(grid: Grid, max_bite: Int) -> Bites { Bites { grid, max_bite } }
+pub fn Bites.new(grid: Grid) -> Bites { Bites { grid } }
 
 // The wood at the rim is the job's, after the first `count` strokes of its next move.
 pub spec fn Bites.follows(self, job: Job, move: Move, count: Int) -> Bool {
-  @grid == job.setup.grid and @max_bite == job.setup.max_bite and every shaving: Shaving {
+  @grid == job.setup.grid and every shaving: Shaving {
     @at_rim.has(shaving) == job.stays_at_rim(move, count, shaving, job.is_at_rim(shaving))
   }
 }
@@ -63,7 +59,7 @@ pub fn Bites.judge(
   }
 
   stroke = move.strokes[at]
-  (grid, max_bite) = (@grid, @max_bite)
+  (grid, max_bite) = (@grid, move.tool.max_bite)
   found = if move.is_rapid {
     excess(shavings, stroke, grid, max_depth: 0)
   } else {

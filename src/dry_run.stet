@@ -31,7 +31,6 @@ pub spec fn DryRun.is_faithful(self) -> Bool {
     and @moves == @job.moves.size
     and (every cell in 0..@setup.grid.cell_count() { @board.height(cell) == @job.height(cell) })
     and @bites.grid == @setup.grid
-    and @bites.max_bite == @setup.max_bite
     and (every shaving: Shaving { @bites.at_rim.has(shaving) == @job.is_at_rim(shaving) })
     and is_recorded(@history, @job)
     and every line: Int {
@@ -49,7 +48,7 @@ pub fn DryRun.new(setup: Setup) -> DryRun {
   DryRun {
     setup,
     board: Board(setup.grid, Height(setup.board.top)),
-    bites: Bites(setup.grid, setup.max_bite),
+    bites: Bites(setup.grid),
     history: History(setup),
     job: proof_only(Job { setup, moves: [] }),
   }
@@ -135,7 +134,7 @@ pub fn DryRun.finish(take self) -> Report {
   claim result.job == old @job and result.moves == result.job.moves.size
   claim result.job.has_findings(result.findings)
 
-  loose = @history.loose_pieces(@setup.machine.radius)
+  loose = @history.loose_pieces()
   proof history_is_the_jobs(@history, @job)
   prove every finding in @findings { rules.is_listed(@findings, finding.line, finding.kind) }
   prove every finding in @findings { not finding.is_loose_wood() }

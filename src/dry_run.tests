@@ -3,6 +3,7 @@ import math { tau }
 import ./model
 import ./path { Area, Block, Point, Stroke }
 import ./setup { Options }
+import ./tools { Tool }
 
 // Jobs are drawn in whole millimeters, with Z0 at the board's top.
 type Across = Int where -1 <= it <= 14
@@ -29,6 +30,7 @@ data Clamp { x: Across, y: Across, length: Side, width: Side, height: Level }
 type Clamps = List<Clamp> where it.size <= 3
 
 const start = [0, 0, 3]
+const cutter = Tool { number: none, radius: 800, max_bite: 2000 }
 
 data Line { to: [Int; 3], is_rapid: Bool, turn: Turn? = none }
 
@@ -113,10 +115,17 @@ fn modeled(lines: [Line], clamps: [Clamp]) -> List<Finding> {
       expect_chords(read.strokes, turn, from, to)
       read.strokes
     } else {
-      [Stroke { from, to, radius: model.cutter_radius }]
+      [Stroke { from, to, radius: cutter.radius }]
     }
 
-    moves.push(Move { line: index + 1, unit: :millimeter, is_rapid: line.is_rapid, strokes })
+    moves.push(Move {
+      line: index + 1,
+      unit: :millimeter,
+      tool: cutter,
+      is_rapid: line.is_rapid,
+      strokes,
+    })
+
     from = to
   }
 
@@ -134,7 +143,7 @@ fn expect_chords(chords: [Stroke], turn: Turn, from: Point, to: Point) {
   // They join end to end, and each corner is the nearest micron to its point on the curve.
   var corner = from
   for at, chord in chords {
-    expect chord.from == corner and chord.radius == model.cutter_radius + 2
+    expect chord.from == corner and chord.radius == cutter.radius + 2
     corner = chord.to
     turned = angle * F64(at + 1)
     expect F64(corner.x - from.x).is_near(i - i * turned.cos() + j * turned.sin(), 0.501)

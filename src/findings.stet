@@ -1,6 +1,7 @@
 // What a dry run finds.
 import ./gcode { Move }
 import ./path { Area, Point }
+import ./tools { Tool }
 import ./units { Unit }
 
 pub type Kind =
@@ -12,11 +13,11 @@ pub type Kind =
   | loose_at_end(bounds: Area)
   | loose_speck
 
-// `tip` is where the cutter is when it begins, and `unit` is the one that the line uses.
-pub data Finding { line: Int, unit: Unit, tip: Point, kind: Kind }
+// `tip` is where the cutter is when it begins, and `unit` and `tool` are those that the line uses.
+pub data Finding { line: Int, unit: Unit, tool: Tool, tip: Point, kind: Kind }
 
 pub fn in_move(move: Move, tip: Point, kind: Kind) -> Finding {
-  Finding { line: move.line, unit: move.unit, tip, kind }
+  Finding { line: move.line, unit: move.unit, tool: move.tool, tip, kind }
 }
 
 // The others are only notes.

@@ -1,7 +1,8 @@
 // Follows a G-code program a line at a time, and turns it into strokes of the cutter.
 import ./arcs { Arc, Flat }
 import ./commands { Command, LengthOffset, Motion, Plane }
-import ./path { Coordinate, Point, Radius, Stroke }
+import ./path { Coordinate, Point, Stroke }
+import ./tools { Tool }
 import ./units { Unit }
 import ./words { Unreadable }
 
@@ -10,11 +11,11 @@ pub data Machine {
   origin: Point,  // The program's X0 Y0 Z0
   start: Point,
   home_z: Coordinate,
-  radius: Radius,
-}
+  tools: List<Tool>,  // The first is loaded at the start.
+} where tools.size > 0
 
 // What one line does. Its strokes join end to end.
-pub data Move { line: Size, unit: Unit, is_rapid: Bool, strokes: List<Stroke> }
+pub data Move { line: Size, unit: Unit, tool: Tool, is_rapid: Bool, strokes: List<Stroke> }
 
 // Positions are kept in nanometers, so that rounding doesn't build up over relative moves.
 type Position = [Int; 3]
@@ -26,6 +27,7 @@ const arc_margin = 2
 pub type Reader {
   machine: Machine,
   position: Position,
+  pub readonly loaded: Tool,
   pub readonly line: Size = 0,
   motion: Motion? = none,
   unit: Unit = :millimeter,
@@ -42,7 +44,7 @@ pub type Reader {
 }
 
 pub fn Reader.new(machine: Machine) -> Reader {
-  Reader { machine, position: position_of(machine.start) }
+  Reader { machine, position: position_of(machine.start), loaded: machine.tools[0] }
 }
 
 // The line names a position, an arc or home.
@@ -217,14 +219,14 @@ fn whole(nanometers: F64) -> Int {
 }
 
 fn Reader.travel(edit self, stops: [Position], is_rapid: Bool, margin: Int = 0) -> Move {
-  radius = @machine.radius + margin
+  radius = @loaded.radius + margin
   var strokes = List<Stroke>()
   for stop in stops {
     strokes.push(Stroke { from: point_of(@position), to: point_of(stop), radius })
     @position = stop
   }
 
-  move = Move { line: @line, unit: @unit, is_rapid, strokes }
+  move = Move { line: @line, unit: @unit, tool: @loaded, is_rapid, strokes }
   @moves = proof_only(@moves + [move])
   move
 }

@@ -5,7 +5,7 @@ const machine = Machine {
   origin: Point { x: 0, y: 0, z: 0 },
   start: Point { x: 0, y: 0, z: 5000 },
   home_z: 30_000,
-  radius: 3000,
+  tools: [Tool { number: none, radius: 3000, max_bite: 6000 }],
 }
 
 fn moves_of(program: Str) -> List<Move> {

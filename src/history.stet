@@ -12,6 +12,7 @@ import ./pieces { Piece }
 import ./rules { Place }
 import ./setup { Setup }
 import ./sweep
+import ./tools { Tool }
 import ./units { Unit }
 import ./words { Unreadable }
 
@@ -22,7 +23,14 @@ part proofs/history
 data Progress { line: Size, visit: Int, travel: F64 }
 
 // A stroke that cut through some cells. Its ticks are spread evenly along it, about a cell apart.
-data ThroughCut { stroke: Stroke, unit: Unit, start: Progress, first_tick: Tick, last_tick: Tick }
+data ThroughCut {
+  stroke: Stroke,
+  unit: Unit,
+  tool: Tool,
+  start: Progress,
+  first_tick: Tick,
+  last_tick: Tick,
+}
 
 pub type History {
   pub readonly grid: Grid,
@@ -62,7 +70,9 @@ pub spec fn History.travel(self) -> F64 { @now.travel }
 
 // The place is on one of the strokes that cut through.
 pub spec fn History.passes(self, place: Place) -> Bool {
-  any cut in @cuts { place.is_on(cut.start.line, cut.stroke, cut.start.travel) }
+  any cut in @cuts {
+    place.is_on(cut.start.line, cut.tool, cut.stroke, cut.start.travel)
+  }
 }
 
 // The job's tick once this line has ended.
@@ -166,11 +176,17 @@ pub spec fn History.counts_visits(self, before: History, stroke: Stroke) -> Bool
 }
 
 // The path is longer by this stroke, and any new place or meeting with wood is on it.
-pub spec fn History.measures(self, before: History, stroke: Stroke, shavings: [Shaving]) -> Bool {
+pub spec fn History.measures(
+  self,
+  before: History,
+  tool: Tool,
+  stroke: Stroke,
+  shavings: [Shaving],
+) -> Bool {
   identical(@travel(), rules.further(before.travel(), stroke, 1.0))
     and (every place: Place {
       if @passes(place) {
-        before.passes(place) or place.is_on(@line(), stroke, before.travel())
+        before.passes(place) or place.is_on(@line(), tool, stroke, before.travel())
       }
     })
     and if @last_wood_at is some(met) {
@@ -189,7 +205,7 @@ pub fn History.add(edit self, move: Move, stroke: Stroke, shavings: [Shaving]) {
   claim if succeeds {
     @follows(old self, shavings)
       and @counts_visits(old self, stroke)
-      and @measures(old self, stroke, shavings)
+      and @measures(old self, move.tool, stroke, shavings)
   }
 
   // Every stroke in the board but a lift is work, at any speed, and even if it takes no wood.
@@ -199,7 +215,7 @@ pub fn History.add(edit self, move: Move, stroke: Stroke, shavings: [Shaving]) {
   }
 
   @now.line = move.line
-  if shavings.any(shaving => shaving.after == 0) { @add_through_cut(stroke, move.unit, shavings) }
+  if shavings.any(shaving => shaving.after == 0) { @add_through_cut(move, stroke, shavings) }
   if @cuts.last()?.start.line == move.line
       and last_meeting(stroke, shavings, @grid) is some(share) {
     @last_wood_at = @now.along(stroke, share).travel
@@ -243,10 +259,10 @@ fn last_meeting(stroke: Stroke, shavings: [Shaving], grid: Grid) -> F64? {
   last
 }
 
-fn History.add_through_cut(edit self, stroke: Stroke, unit: Unit, shavings: [Shaving]) {
+fn History.add_through_cut(edit self, move: Move, stroke: Stroke, shavings: [Shaving]) {
   claim @grid == old @grid and @board == old @board and @wood.is_held == old @wood.is_held
   claim every cut in @cuts {
-    (identical(cut.start, @now) and cut.stroke == stroke)
+    (identical(cut.start, @now) and cut.stroke == stroke and cut.tool == move.tool)
       or any earlier in old @cuts { identical(earlier, cut) }
   }
 
@@ -260,7 +276,15 @@ fn History.add_through_cut(edit self, stroke: Stroke, unit: Unit, shavings: [Sha
     fail Unreadable { reason: "the program is too long for such small cells: give a larger --cell" }
   }
 
-  cut = ThroughCut { stroke, unit, start: @now, first_tick, last_tick: Tick(first_tick + ticks) }
+  cut = ThroughCut {
+    stroke,
+    unit: move.unit,
+    tool: move.tool,
+    start: @now,
+    first_tick,
+    last_tick: Tick(first_tick + ticks),
+  }
+
   cut.stamp(edit @wood.gone_at, @grid, shavings)
   @cuts.push(cut)
 }
@@ -302,7 +326,7 @@ pub spec fn History.reports(self, finding: Finding, cell: Int, line: Int) -> Boo
 }
 
 // One finding for each piece that came loose, in the order that they did.
-pub fn History.loose_pieces(self, cutter_radius: Int) -> List<Finding> {
+pub fn History.loose_pieces(self) -> List<Finding> {
   claim every cell in 0..@grid.cell_count() {
     every line: Int {
       if @frees(cell, line) {
@@ -311,15 +335,15 @@ pub fn History.loose_pieces(self, cutter_radius: Int) -> List<Finding> {
     }
   }
 
-  claim every finding in result { @bears_out(finding, cutter_radius) }
+  claim every finding in result { @bears_out(finding) }
 
   // The search is the costly part of a shallow job, and an uncut board is all one piece.
   if @cuts.is_empty() { return [] }
   until = holding.held_until(@wood)
   loose = pieces.loose_pieces(@wood, until, @grid, tick => @end_of_line(tick))
-  found = loose.map(piece => @judge(piece, cutter_radius))
+  found = loose.map(piece => @judge(piece))
   prove every at in 0..loose.size {
-    @describes(found[at], loose[at]) and @is_timed_right(found[at], cutter_radius)
+    @describes(found[at], loose[at]) and @is_timed_right(found[at])
   }
 
   prove every at in 0..loose.size {
@@ -336,7 +360,7 @@ pub fn History.loose_pieces(self, cutter_radius: Int) -> List<Finding> {
 }
 
 // This is loose wood, and if it has bounds, its line frees more than a speck within them.
-pub spec fn History.bears_out(self, finding: Finding, cutter_radius: Int) -> Bool {
+pub spec fn History.bears_out(self, finding: Finding) -> Bool {
   finding.is_loose_wood()
     and (finding.bounds() is none
       or @frees_long_wood(finding.bounds(), finding.line)
@@ -345,7 +369,7 @@ pub spec fn History.bears_out(self, finding: Finding, cutter_radius: Int) -> Boo
           and @has_square(cell, finding.line)
           and pieces.encloses(finding.bounds(), @grid, cell)
       })
-    and @is_timed_right(finding, cutter_radius)
+    and @is_timed_right(finding)
 }
 
 pub spec fn History.frees_long_wood(self, bounds: Area?, line: Int) -> Bool {
@@ -360,20 +384,19 @@ pub spec fn History.frees_long_wood(self, bounds: Area?, line: Int) -> Bool {
   }
 }
 
-pub spec fn History.is_timed_right(self, finding: Finding, cutter_radius: Int) -> Bool {
+pub spec fn History.is_timed_right(self, finding: Finding) -> Bool {
   match finding.kind {
     :loose_too_early(_, last_line) => @last_working_line() == last_line
-      and (finding.line < last_line
-        or (finding.line == last_line and @cuts_on_after(finding, cutter_radius)))
+      and (finding.line < last_line or (finding.line == last_line and @cuts_on_after(finding)))
     :loose_at_end(_) => not @has_returned_since(finding.line)
     else => true
   }
 }
 
-pub spec fn History.cuts_on_after(self, finding: Finding, cutter_radius: Int) -> Bool {
+pub spec fn History.cuts_on_after(self, finding: Finding) -> Bool {
   @last_wood_at is some(met) and any freed: F64 {
-    @passes(Place { line: finding.line, tip: finding.tip, travel: freed })
-      and met - freed > F64(4 * cutter_radius)
+    @passes(Place { line: finding.line, tool: finding.tool, tip: finding.tip, travel: freed })
+      and met - freed > F64(4 * finding.tool.radius)
   }
 }
 
@@ -398,32 +421,32 @@ fn History.end_of_line(self, tick: Tick) -> Tick {
   @cuts[@cuts.partition_point(cut => cut.start.line <= line) - 1].last_tick
 }
 
-fn History.judge(self, piece: Piece, cutter_radius: Int) -> Finding {
+fn History.judge(self, piece: Piece) -> Finding {
   claim @tick_after(result.line - 1) < piece.loose_at <= @tick_after(result.line)
   claim result.is_loose_wood() and result.bounds() == piece.bounds
-  claim @is_timed_right(result, cutter_radius)
+  claim @is_timed_right(result)
 
   cut = @cut_at(piece.loose_at)
   share = F64(piece.loose_at - cut.first_tick) / F64(cut.last_tick - cut.first_tick)
   freed = cut.start.along(cut.stroke, share)
   kind: Kind = match piece.bounds {
     none => :loose_speck
-    some(bounds) if @last_work is some(last) and @is_more_work(freed, last, cutter_radius) =>
+    some(bounds) if @last_work is some(last) and @is_more_work(freed, last, cut.tool) =>
       :loose_too_early(bounds, last.line)
     some(bounds) => :loose_at_end(bounds)
   }
 
   tip = cut.stroke.at_share(share)
-  spec place = Place { line: freed.line, tip, travel: freed.travel }
-  prove place.is_on(cut.start.line, cut.stroke, cut.start.travel)
-  Finding { line: freed.line, unit: cut.unit, tip, kind }
+  spec place = Place { line: freed.line, tool: cut.tool, tip, travel: freed.travel }
+  prove place.is_on(cut.start.line, cut.tool, cut.stroke, cut.start.travel)
+  Finding { line: freed.line, unit: cut.unit, tool: cut.tool, tip, kind }
 }
 
 // An outline frees its piece when the cutter meets the start of its own groove, about one width
 // before it ends. Running on for two widths is still the same cut, and so is finishing that line
 // where there's no wood left to take.
-fn History.is_more_work(self, freed: Progress, work: Progress, cutter_radius: Int) -> Bool {
-  run_on = F64(4 * cutter_radius)
+fn History.is_more_work(self, freed: Progress, work: Progress, tool: Tool) -> Bool {
+  run_on = F64(4 * tool.radius)
   if work.line == freed.line {
     return @last_wood_at is some(met) and met - freed.travel > run_on
   }

@@ -3,12 +3,11 @@
 import ./findings { Finding, Kind }
 import ./gcode { Move }
 import ./path { Area, Block, Point, Stroke }
+import ./tools { Tool }
 
 // The model's shop, in microns. A strip of tape holds the board's left edge.
 pub const board = Block { area: Area { left: 0, right: 13_000, front: 0, back: 12_000 }, top: 3000 }
-pub const cutter_radius = 800
 const tape = Area { left: 0, right: 2000, front: 5000, back: 7000 }
-const max_bite = 2000
 const max_overcut = 1000
 const cell_size = 500
 const columns = 26
@@ -38,6 +37,7 @@ type Model {
 // Wood that has come loose, and what the cutter has done since.
 data Piece {
   line: Int,
+  tool: Tool,
   tip: Point,
   cells: List<Cell>,
   bounds: Area? = none,
@@ -56,29 +56,29 @@ pub fn findings_of(moves: [Move], clamps: List<Block>) -> List<Finding> {
       some(bounds) => :loose_at_end(bounds)
     }
 
-    model.note(piece.line, piece.tip, kind)
+    model.note(piece.line, piece.tool, piece.tip, kind)
   }
 
   model.findings.sorted_by(finding => finding.line)
 }
 
-fn Model.note(edit self, line: Int, tip: Point, kind: Kind) {
-  @findings.push(Finding { line, unit: :millimeter, tip, kind })
+fn Model.note(edit self, line: Int, tool: Tool, tip: Point, kind: Kind) {
+  @findings.push(Finding { line, unit: :millimeter, tool, tip, kind })
 }
 
 fn Model.follow(edit self, move: Move) {
   for at, clamp in copy @clamps {
     if first_tip(move, clamp.top, tip => is_over(tip, move.strokes[0].radius, clamp.area))
         is some(tip) {
-      @note(move.line, tip, :clamp_strike(at))
+      @note(move.line, move.tool, tip, :clamp_strike(at))
     }
   }
 
   var bites = List<Bite>()
   for stroke in move.strokes {
     before = @heights
-    bites.append(@carve(stroke, move.is_rapid))
-    @free_pieces(before, stroke, move.line)
+    bites.append(@carve(stroke, move.is_rapid, move.tool.max_bite))
+    @free_pieces(before, stroke, move)
     @cut_on(before, stroke)
     @go_on(stroke, move.line)
   }
@@ -90,12 +90,12 @@ fn Model.follow(edit self, move: Move) {
   if bites.first() is some(first) {
     depth = bites.map(bite => bite.depth).max() else first.depth
     kind: Kind = if move.is_rapid { :fast_travel(depth) } else { :excessive_bite(depth) }
-    @note(move.line, first.tip, kind)
+    @note(move.line, move.tool, first.tip, kind)
   }
 
   if first_tip(move, -max_overcut, _ => true) is some(tip) {
     lowest = move.strokes.map(stroke => min(stroke.from.z, stroke.to.z)).min() else tip.z
-    @note(move.line, tip, :into_bed(-lowest))
+    @note(move.line, move.tool, tip, :into_bed(-lowest))
   }
 }
 
@@ -126,7 +126,7 @@ data Bite { depth: Int, share: F64, tip: Point }
 data Cut { cell: Cell, before: Int, after: Int }
 
 // Cuts the wood, and returns the stroke's bites with the earliest first.
-fn Model.carve(edit self, stroke: Stroke, is_rapid: Bool) -> List<Bite> {
+fn Model.carve(edit self, stroke: Stroke, is_rapid: Bool, max_bite: Int) -> List<Bite> {
   var cuts = List<Cut>()
   for cell in cells {
     before = @heights[cell.0][cell.1]
@@ -138,8 +138,8 @@ fn Model.carve(edit self, stroke: Stroke, is_rapid: Bool) -> List<Bite> {
 
   if not is_rapid {
     deep = @at_rim + cuts.filter(cut => cut.before - cut.after > max_bite + 5)
-    cuts = deep.filter(cut => is_past_rim(stroke, cut))
-    @at_rim = deep.filter(cut => not is_past_rim(stroke, cut))
+    cuts = deep.filter(cut => is_past_rim(stroke, cut, max_bite))
+    @at_rim = deep.filter(cut => not is_past_rim(stroke, cut, max_bite))
   }
 
   @at_rim.retain(cut => distance_at(stroke, 1.0, cut.cell) < F64(stroke.radius))
@@ -151,7 +151,7 @@ fn Model.carve(edit self, stroke: Stroke, is_rapid: Bool) -> List<Bite> {
 // The stroke of a cutter that's a sliver narrower on each side.
 fn core_of(stroke: Stroke) -> Stroke { Stroke { ..stroke, radius: stroke.radius - 25 } }
 
-fn is_past_rim(stroke: Stroke, cut: Cut) -> Bool {
+fn is_past_rim(stroke: Stroke, cut: Cut, max_bite: Int) -> Bool {
   lowest_over(core_of(stroke), cut.cell) is some(z) and cut.before - z > max_bite + 5
 }
 
@@ -168,7 +168,7 @@ fn bite_of(stroke: Stroke, cut: Cut, limit: Int) -> Bite {
 
 // Takes the cells that the stroke has just cut through away again, a cell's length of the stroke at
 // a time, and looks for loose wood after each.
-fn Model.free_pieces(edit self, before: Heights, stroke: Stroke, line: Int) {
+fn Model.free_pieces(edit self, before: Heights, stroke: Stroke, move: Move) {
   var wood = before, through = cells.filter(((x, y)) => before[x][y] > 0 and @heights[x][y] == 0)
   steps = steps_of(stroke)
   looks = steps.ceil_div(cell_size)
@@ -185,7 +185,8 @@ fn Model.free_pieces(edit self, before: Heights, stroke: Stroke, line: Int) {
     for (x, y) in cells {
       if wood[x][y] == 0 or marks[x][y] { continue }
       @pieces.push(Piece {
-        line,
+        line: move.line,
+        tool: move.tool,
         tip: tip_at(stroke, whole(share * F64(steps)), steps),
         cells: flood(wood, [(x, y)], edit marks),
         run_on: -share * length_of(stroke),
@@ -251,7 +252,7 @@ fn Model.cut_on(edit self, before: Heights, stroke: Stroke) {
 }
 
 fn Piece.is_far_behind(self, stroke: Stroke, share: F64) -> Bool {
-  @run_on + share * length_of(stroke) > F64(2 * 2 * cutter_radius)
+  @run_on + share * length_of(stroke) > F64(2 * 2 * @tool.radius)
 }
 
 // Judges whether this stroke is more work for each piece that's loose.

@@ -45,7 +45,7 @@ fn describe(finding: Finding, setup: Setup, specks: Int) -> Text {
       + "and the limit is {unit.length(setup.max_overcut)}"
     :fast_travel(depth) => "fast travel through wood {at}: up to {unit.length(depth)} deep"
     :excessive_bite(depth) => "excessive bite {at}: up to {unit.length(depth)} deep, "
-      + "and the limit is {unit.length(setup.max_bite)}"
+      + "and the limit is {unit.length(finding.tool.max_bite)}"
     :loose_too_early(bounds, last_line) => "piece cut loose {at}: {extent(finding, setup, bounds)} "
       + "is free while work goes on until line {last_line}"
     :loose_at_end(bounds) => "note {at}: the last cut frees {extent(finding, setup, bounds)}"

@@ -10,6 +10,7 @@ import ./path { Area, Point, Stroke }
 import ./pieces
 import ./setup { Setup }
 import ./sweep { Spot }
+import ./tools { Tool }
 
 part proofs/rules
 
@@ -54,7 +55,7 @@ pub spec fn Job.takes(self, move: Move, at: Int, shaving: Shaving) -> Bool {
 }
 
 pub spec fn Job.takes_too_deep(self, move: Move, at: Int, shaving: Shaving) -> Bool {
-  @takes(move, at, shaving) and shaving.before - shaving.after > @setup.max_bite + 5
+  @takes(move, at, shaving) and shaving.before - shaving.after > move.tool.max_bite + 5
 }
 
 // The stroke of a cutter that's a sliver narrower on each side.
@@ -63,11 +64,11 @@ pub spec fn core_of(stroke: Stroke) -> Stroke {
 }
 
 // The narrower cutter would go too deep into this wood too.
-pub spec fn Job.is_past_rim(self, stroke: Stroke, shaving: Shaving) -> Bool {
+pub spec fn Job.is_past_rim(self, tool: Tool, stroke: Stroke, shaving: Shaving) -> Bool {
   shaving.is_on(@setup.grid)
     and sweep.lowest_over(core_of(stroke), @setup.grid.center(shaving.column, shaving.row))
       is some(z)
-    and shaving.before - z > @setup.max_bite + 5
+    and shaving.before - z > tool.max_bite + 5
 }
 
 // This wood was cut too deeply, but only by the cutter's rim, which has been over it ever since.
@@ -97,7 +98,7 @@ pub spec fn Job.stays_at_rim(
       is_waiting
     } else {
       (is_waiting or @takes_too_deep(move, count - 1, shaving))
-        and not @is_past_rim(stroke, shaving)
+        and not @is_past_rim(move.tool, stroke, shaving)
     }
 }
 
@@ -107,7 +108,7 @@ pub spec fn Job.takes_too_much(self, move: Move, at: Int, shaving: Shaving) -> B
   stroke = move.strokes.get(at) else return false
   if move.is_rapid { return @takes(move, at, shaving) }
   (@takes_too_deep(move, at, shaving) or @stays_at_rim(move, at, shaving, @is_at_rim(shaving)))
-    and @is_past_rim(stroke, shaving)
+    and @is_past_rim(move.tool, stroke, shaving)
 }
 
 // The move takes too much somewhere, and `depth` is the worst of it.
@@ -288,13 +289,13 @@ pub spec fn Job.travel(self) -> F64 {
   travel_after(@before(@moves.size - 1).travel(), last.strokes)
 }
 
-// A place on the cutter's path.
-pub spec data Place { line: Int, tip: Point, travel: F64 }
+// A place on the cutter's path, and the tool that's loaded there.
+pub spec data Place { line: Int, tool: Tool, tip: Point, travel: F64 }
 
 // The place is on this stroke, which begins at this travel.
-pub spec fn Place.is_on(self, line: Int, stroke: Stroke, start: F64) -> Bool {
+pub spec fn Place.is_on(self, line: Int, tool: Tool, stroke: Stroke, start: F64) -> Bool {
   opaque
-  @line == line and any share: F64 {
+  @line == line and @tool == tool and any share: F64 {
     stroke.is_at(share, @tip) and identical(@travel, further(start, stroke, share))
   }
 }
@@ -305,7 +306,7 @@ pub spec fn Job.passes(self, place: Place) -> Bool {
 
 pub spec fn Job.next_passes(self, move: Move, place: Place) -> Bool {
   any at in 0..move.strokes.size {
-    place.is_on(move.line, move.strokes[at], travel_after(@travel(), move.strokes[..at]))
+    place.is_on(move.line, move.tool, move.strokes[at], travel_after(@travel(), move.strokes[..at]))
   }
 }
 
@@ -339,9 +340,9 @@ pub spec fn Job.next_meets_wood(self, move: Move, travel: F64) -> Bool {
 pub spec fn Job.cuts_on_after(self, finding: Finding) -> Bool {
   any freed: F64 {
     any met: F64 {
-      @passes(Place { line: finding.line, tip: finding.tip, travel: freed })
+      @passes(Place { line: finding.line, tool: finding.tool, tip: finding.tip, travel: freed })
         and @meets_wood(met)
-        and met - freed > F64(2 * 2 * @setup.machine.radius)
+        and met - freed > F64(2 * 2 * finding.tool.radius)
     }
   }
 }

@@ -3,6 +3,7 @@ import cli
 import ./gcode { Machine }
 import ./grid { Grid, max_cells }
 import ./path { Area, Block, Point, Stroke }
+import ./tools { Tool }
 import ./units { Unit }
 
 // Carves a router's G-code through an imaginary board, and reports what would go wrong. Lengths are
@@ -44,7 +45,6 @@ pub data Setup {
   machine: Machine,
   clamps: List<Block>,
   held_areas: List<Area>,  // These include the areas under the clamps.
-  max_bite: Int,
   max_overcut: Int,
 } where board.top > 0
 
@@ -98,6 +98,9 @@ pub fn from_options(options: Options) -> Setup {
   holds = options.holds.map(text => area_of("--hold", lengths("--hold", "X,Y,LxW", text)))
   held_areas = clamps.map(clamp => clamp.area) + holds
 
+  max_bite = if options.max_bite is some(text) { length("--max-bite", text) } else { diameter }
+  cutter = Tool { number: none, radius: diameter.ceil_div(2), max_bite }
+
   grid = grid_of(options, board.area, diameter)
   if not held_areas.any(area => grid.has_cells_in(area)) {
     fail Invalid { reason: "nothing holds the board: give a --clamp or a --hold that's over it" }
@@ -106,10 +109,9 @@ pub fn from_options(options: Options) -> Setup {
   Setup {
     board,
     grid,
-    machine: machine_of(options, board, clamps, diameter),
+    machine: machine_of(options, board, clamps, [cutter]),
     clamps,
     held_areas,
-    max_bite: if options.max_bite is some(text) { length("--max-bite", text) } else { diameter },
     max_overcut: length("--max-overcut", options.max_overcut),
   }
 }
@@ -144,11 +146,12 @@ fn grid_of(options: Options, board: Area, diameter: Int) -> Grid {
 // The start is outside every solid, and home is at least 10 mm above them all.
 pub spec fn is_clear(machine: Machine, board: Block, clamps: [Block]) -> Bool {
   machine.start.z >= 0 and every block in clamps + [board] {
-    not path.overlaps(machine.start, machine.radius, block) and machine.home_z >= block.top + 10_000
+    not path.overlaps(machine.start, machine.tools[0].radius, block)
+      and machine.home_z >= block.top + 10_000
   }
 }
 
-fn machine_of(options: Options, board: Block, clamps: [Block], diameter: Int) -> Machine {
+fn machine_of(options: Options, board: Block, clamps: [Block], tools: List<Tool>) -> Machine {
   claim if succeeds { is_clear(result, board, clamps) }
 
   corner = lengths("--origin", "X,Y", options.origin)
@@ -167,13 +170,13 @@ fn machine_of(options: Options, board: Block, clamps: [Block], diameter: Int) ->
     start = Point { x: origin.x + given[0], y: origin.y + given[1], z: origin.z + given[2] }
   }
 
-  standing = Stroke { from: start, to: start, radius: diameter.ceil_div(2) }
+  standing = Stroke { from: start, to: start, radius: tools[0].radius }
   if start.z < 0 or (clamps + [board]).any(block => standing.first_overlap(block) is not none) {
     fail Invalid { reason: "--start puts the cutter inside the board, the bed or a clamp" }
   }
 
   prove standing.at(0) == start
-  Machine { origin, start, home_z, radius: standing.radius }
+  Machine { origin, start, home_z, tools }
 }
 
 fn area_of(option: Str, numbers: [Int]) -> Area {

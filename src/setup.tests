@@ -18,11 +18,10 @@ test "the usual setup, with its defaults" {
       origin: Point { x: 0, y: 0, z: 18_000 },
       start: Point { x: 0, y: 0, z: 40_000 },
       home_z: 40_000,
-      radius: 3000,
+      tools: [Tool { number: none, radius: 3000, max_bite: 6000 }],
     },
     clamps: [Block { area: clamp, top: 30_000 }],
     held_areas: [clamp],
-    max_bite: 6000,
     max_overcut: 1000,
   }
 }
@@ -36,14 +35,14 @@ test "inches, another origin, and a start that's measured from it" {
     start: "1,2,18mm",
   })
 
-  expect setup.machine.radius == 1588
+  expect setup.machine.tools[0].radius == 1588
   expect setup.machine.origin == Point { x: 50_800, y: 25_400, z: 0 }
   expect setup.machine.start == Point { x: 51_800, y: 27_400, z: 18_000 }
 }
 
 test "the limits are read, to the nearest micron" {
   setup = from_options(Options { ..usual, max_bite: "1.0006", max_overcut: "0.01in" })
-  expect (setup.max_bite, setup.max_overcut) == (1001, 254)
+  expect (setup.machine.tools[0].max_bite, setup.max_overcut) == (1001, 254)
 }
 
 test "home is above the tallest clamp, or else the board" {

@@ -176,7 +176,7 @@ proof fn stroke_is_recorded(
     and history.line() == move.line
     and history.follows(earlier, shavings)
   require history.counts_visits(earlier, move.strokes[at])
-  require history.measures(earlier, move.strokes[at], shavings)
+  require history.measures(earlier, move.tool, move.strokes[at], shavings)
   require history.last_working_line()
     == if collisions.hits(move.strokes[at], history.board) {
       move.line
@@ -207,7 +207,7 @@ proof fn stroke_is_on_path(
   require every shaving in shavings { job.takes(move, at, shaving) }
   require identical(earlier.travel(), rules.travel_after(job.travel(), move.strokes[..at]))
   require is_on_path(earlier, job.then(move))
-    and history.measures(earlier, move.strokes[at], shavings)
+    and history.measures(earlier, move.tool, move.strokes[at], shavings)
   claim identical(history.travel(), rules.travel_after(job.travel(), move.strokes[..at + 1]))
   claim is_on_path(history, job.then(move))
 
