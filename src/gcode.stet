@@ -1,7 +1,7 @@
 // Follows a G-code program a line at a time, and turns it into strokes of the cutter.
 import ./arcs { Arc, Flat }
 import ./commands { Command, LengthOffset, Motion, Plane }
-import ./path { Coordinate, Point, Stroke }
+import ./path { Block, Coordinate, Point, Stroke }
 import ./tools { Tool }
 import ./units { Unit }
 import ./words { Unreadable }
@@ -11,8 +11,12 @@ pub data Machine {
   origin: Point,  // The program's X0 Y0 Z0
   start: Point,
   home_z: Coordinate,
-  tools: List<Tool>,  // The first is loaded at the start.
+  tools: List<Tool>,    // The first is loaded at the start.
+  solids: List<Block>,  // The clamps and the uncut board
 } where tools.size > 0
+
+// Only --tool says which tool has which number.
+pub fn Machine.has_numbered_tools(self) -> Bool { @tools[0].number is not none }
 
 // What one line does. Its strokes join end to end.
 pub data Move { line: Size, unit: Unit, tool: Tool, is_rapid: Bool, strokes: List<Stroke> }
@@ -28,13 +32,14 @@ pub type Reader {
   machine: Machine,
   position: Position,
   pub readonly loaded: Tool,
+  pub readonly chosen: Tool? = none,  // The numbered tool that the last T named
   pub readonly line: Size = 0,
   motion: Motion? = none,
   unit: Unit = :millimeter,
   is_relative: Bool = false,
   plane: Plane = :xy,
   is_center_relative: Bool = true,
-  tool: F64? = none,
+  only_tool: F64? = none,  // What the program calls a tool that has no number
   is_tool_loaded: Bool = false,
   length_offset: LengthOffset = :off,
   first_cut_offset: LengthOffset = :off,
@@ -78,15 +83,21 @@ pub fn Reader.read(edit self, line: [u8]) -> Move? {
   is_arc = @motion is some(:clockwise | :counterclockwise) and not command.goes_home
   has_arc_words = command.has_center() or command.arc_radius is not none
   is_move = command.goes_home or command.has_axes() or (is_arc and has_arc_words)
+  is_feed = is_move and not command.goes_home and @motion is some(mode) and mode != :rapid
   @keep_one_program(command, is_move)
-  @keep_one_tool(command)
+  if @machine.has_numbered_tools() {
+    @follow_tools(command, is_feed)
+  } else {
+    @keep_one_tool(command)
+  }
+
   @keep_one_offset(command)
   if has_arc_words and not is_arc { fail Unreadable { reason: "I, J, K and R need G2 or G3" } }
   if not is_move { return none }
   if command.goes_home { return @go_home(command) }
 
   motion = @motion else fail Unreadable { reason: "a move needs G0, G1, G2 or G3 before it" }
-  if motion != :rapid { @has_fed = true }
+  if is_feed { @has_fed = true }
   if is_arc {
     stops = @arc_stops(command, is_clockwise: motion == :clockwise)
     return @travel(stops, is_rapid: false, margin: arc_margin)
@@ -159,10 +170,36 @@ fn Reader.keep_one_program(edit self, command: Command, is_move: Bool) {
   if command.ends_program { @has_ended = true }
 }
 
-// The checker knows one cutter's size, so it can't follow a change to another. T only chooses a
-// tool, and M6 loads it.
+// T chooses a tool, and M6 loads it. But some machines change on T alone, so in between there's no
+// telling which would cut.
+fn Reader.follow_tools(edit self, command: Command, is_feed: Bool) {
+  if command.tool is some(number) {
+    @chosen = @machine.tools.first_where(tool => tool.has_number(number))
+      else fail Unreadable { reason: "T{number} isn't listed with --tool" }
+  }
+
+  if command.changes_tool {
+    tool = @chosen else fail Unreadable { reason: "M6 needs a T on or before its line" }
+    if tool != @loaded { @change_to(tool) }
+  }
+
+  if is_feed and @chosen is some(tool) and tool != @loaded {
+    fail Unreadable { reason: "T has chosen another tool, so a feed move needs M6 first" }
+  }
+}
+
+// The new tip stands where the old one stood. It has to be clear, as the first is at the start.
+fn Reader.change_to(edit self, tool: Tool) {
+  if not path.stands_clear(point_of(@position), tool.radius, @machine.solids) {
+    fail Unreadable { reason: "the new tool would overlap a clamp or the uncut board" }
+  }
+
+  @loaded = tool
+}
+
+// With --cutter, the checker knows one cutter's size, so it can't follow a change to another.
 fn Reader.keep_one_tool(edit self, command: Command) {
-  is_another = match @tool {
+  is_another = match @only_tool {
     some(tool) => command.tool is some(named) and named != tool
     none => @has_fed and command.tool is not none
   }
@@ -171,8 +208,8 @@ fn Reader.keep_one_tool(edit self, command: Command) {
     fail Unreadable { reason: "a second tool isn't supported: check each tool's program by itself" }
   }
 
-  @tool = command.tool else @tool
-  if command.changes_tool and @tool is not none { @is_tool_loaded = true }
+  @only_tool = command.tool else @only_tool
+  if command.changes_tool and @only_tool is not none { @is_tool_loaded = true }
 }
 
 // Z0 is taken to be right for the first cut. Another offset moves it by an amount that isn't known,

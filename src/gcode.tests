@@ -6,6 +6,7 @@ const machine = Machine {
   start: Point { x: 0, y: 0, z: 5000 },
   home_z: 30_000,
   tools: [Tool { number: none, radius: 3000, max_bite: 6000 }],
+  solids: [],
 }
 
 fn moves_of(program: Str) -> List<Move> {
@@ -78,6 +79,62 @@ test "a program that's followed makes all its cuts with one tool" (lines: List<T
     if line is :load | :load_one { in_spindle = chosen else "the one that was fitted at {at}" }
     if line is :cut { used.add(in_spindle) }
     expect used.size <= 1
+  }
+}
+
+// Tool 1 is loaded at the start. Tool 2 is wider.
+const changer = Machine {
+  ..machine,
+  tools: [
+    Tool { number: 1, radius: 3000, max_bite: 6000 },
+    Tool { number: 2, radius: 5000, max_bite: 1000 },
+  ],
+}
+
+// A line's T comes before its M6, and that before its move, in whatever order they're written.
+data ChangeLine { named: Named?, loads: Bool, travel: Travel? }
+
+table Named | code: Str | tool: Size? {
+  one       | "T1"      | 0
+  two       | "T02"     | 1
+  unlisted  | "T3"      | none
+  fraction  | "T1.5"    | none
+}
+
+table Travel | code: Str | is_feed: Bool {
+  fast       | "G0 X1"   | false
+  home       | "G1 G28"  | false
+  cut        | "G1 Y1"   | true
+  circle     | "G2 I1"   | true
+}
+
+test "a move is followed with the loaded tool, unless machines would differ on which one cuts" (
+  lines: List<ChangeLine>,
+) {
+  // One machine changes on M6, and another on T alone. A refused line is left out of the program.
+  var reader = Reader(changer), on_m6 = 0, on_t: Size? = none
+  for line in lines {
+    next_on_t = line.named?.tool else on_t
+    next_on_m6 = if line.loads { next_on_t else on_m6 } else { on_m6 }
+    is_unclear = (line.named is some(named) and named.tool is none)
+      or (line.loads and next_on_t is none)
+      or (line.travel?.is_feed == true and next_on_m6 != (next_on_t else 0))
+
+    before = copy reader
+    code =
+      "{line.travel?.code else ""} {if line.loads { "M6" } else { "" }} {line.named?.code else ""}"
+    read = reader.read(code) catch _ {
+      expect is_unclear
+      reader = before
+      continue
+    }
+
+    expect not is_unclear
+    (on_t, on_m6) = (next_on_t, next_on_m6)
+    move = read else continue
+    expect move.tool == changer.tools[on_m6]
+    margin = if line.travel == :circle { 2 } else { 0 }
+    expect move.strokes.all(stroke => stroke.radius == move.tool.radius + margin)
   }
 }
 

@@ -139,6 +139,13 @@ pub fn Stroke.first_overlap(self, block: Block) -> Int? {
   none
 }
 
+// Whether a cutter that stands here is outside every block.
+pub fn stands_clear(tip: Point, radius: Radius, blocks: [Block]) -> Bool {
+  claim result == every block in blocks { not overlaps(tip, radius, block) }
+
+  blocks.all(block => is_clear_between(tip, tip, radius, block))
+}
+
 // Whether the cutter clears the block everywhere in the box that has these opposite corners.
 fn is_clear_between(a: Point, b: Point, radius: Radius, block: Block) -> Bool {
   claim every tip: Point {

@@ -32,7 +32,8 @@ pub fn Report.write<E>(self, setup: Setup, add: fn([u8]) fails E) {
 }
 
 fn write_line<E>(finding: Finding, setup: Setup, specks: Int, add: fn([u8]) fails E) {
-  add("line {finding.line}: {describe(finding, setup, specks)}\n")
+  tool = if finding.tool.number is some(number) { ", tool {number}" } else { "" }
+  add("line {finding.line}{tool}: {describe(finding, setup, specks)}\n")
 }
 
 fn describe(finding: Finding, setup: Setup, specks: Int) -> Text {

@@ -1,9 +1,9 @@
-// The board, the cutter and the clamps, read from the command line and checked.
+// The board, the cutters and the clamps, read from the command line and checked.
 import cli
 import ./gcode { Machine }
 import ./grid { Grid, max_cells }
-import ./path { Area, Block, Point, Stroke }
-import ./tools { Tool }
+import ./path { Area, Block, Point }
+import ./tools { Tool, ToolNumber }
 import ./units { Unit }
 
 // Carves a router's G-code through an imaginary board, and reports what would go wrong. Lengths are
@@ -12,7 +12,8 @@ import ./units { Unit }
 pub data Options {
   program: cli.File?,  // the G-code, or else standard input
   board: Text,  // the board's length along X, width along Y and thickness
-  cutter: Text,  // the cutter's diameter
+  cutter: Text?,  // the diameter of the job's only cutter, which is flat
+  tools: List<Text> = [],  // in place of --cutter, one of the job's tools: flat
   clamps: List<Text>,  // a clamp's front left corner, its size, and its height above the board
   holds: List<Text>,  // an area that's held from below, by tape or a vacuum
   max_bite: Text?,  // the deepest bite allowed (default: the cutter's diameter)
@@ -29,6 +30,7 @@ pub Options is cli.Cli {
   program as "PROGRAM",
   board as "--board LxWxT",
   cutter as "--cutter DIAMETER",
+  tools as "--tool N,SHAPE,DIAMETER[,BITE]",
   clamps as "--clamp X,Y,LxWxH",
   holds as "--hold X,Y,LxW",
   max_bite as "--max-bite DEPTH",
@@ -79,15 +81,12 @@ pub fn from_options(options: Options) -> Setup {
   claim if succeeds { is_clear(result.machine, result.board, result.clamps) }
 
   size = lengths("--board", "LxWxT", options.board)
-  diameter = length("--cutter", options.cutter)
   if size.any(side => side <= 0) {
     fail Invalid { reason: "--board's sides must be more than 0" }
   }
 
-  if diameter < 2 {
-    fail Invalid { reason: "--cutter must be at least 0.002 mm" }
-  }
-
+  cutters = cutters_of(options)
+  narrowest = cutters.map(cutter => cutter.diameter).min() else panic("a job has a cutter")
   board = Block { area: Area { left: 0, right: size[0], front: 0, back: size[1] }, top: size[2] }
 
   clamps = options.clamps.map(text => {
@@ -98,10 +97,7 @@ pub fn from_options(options: Options) -> Setup {
   holds = options.holds.map(text => area_of("--hold", lengths("--hold", "X,Y,LxW", text)))
   held_areas = clamps.map(clamp => clamp.area) + holds
 
-  max_bite = if options.max_bite is some(text) { length("--max-bite", text) } else { diameter }
-  cutter = Tool { number: none, radius: diameter.ceil_div(2), max_bite }
-
-  grid = grid_of(options, board.area, diameter)
+  grid = grid_of(options, board.area, narrowest)
   if not held_areas.any(area => grid.has_cells_in(area)) {
     fail Invalid { reason: "nothing holds the board: give a --clamp or a --hold that's over it" }
   }
@@ -109,12 +105,69 @@ pub fn from_options(options: Options) -> Setup {
   Setup {
     board,
     grid,
-    machine: machine_of(options, board, clamps, [cutter]),
+    machine: machine_of(options, board, clamps, cutters.map(cutter => cutter.tool())),
     clamps,
     held_areas,
     max_overcut: length("--max-overcut", options.max_overcut),
   }
 }
+
+// A tool as it's given. Its diameter may be an odd number of microns.
+data Cutter { number: ToolNumber?, diameter: Int, max_bite: Int }
+
+fn Cutter.tool(self) -> Tool {
+  Tool { number: @number, radius: @diameter.ceil_div(2), max_bite: @max_bite }
+}
+
+fn cutters_of(options: Options) -> List<Cutter> {
+  if (options.cutter is none) == options.tools.is_empty() {
+    fail Invalid { reason: "give --cutter or --tool, but not both" }
+  }
+
+  max_bite: Int? = if options.max_bite is some(text) { length("--max-bite", text) } else { none }
+  if options.cutter is some(text) {
+    diameter = length("--cutter", text)
+    if diameter < 2 {
+      fail Invalid { reason: "--cutter must be at least 0.002 mm" }
+    }
+
+    return [Cutter { number: none, diameter, max_bite: max_bite else diameter }]
+  }
+
+  var cutters = List<Cutter>()
+  for text in options.tools {
+    cutter = listed_cutter(text, max_bite)
+    if cutter.number is some(number) and cutters.any(other => other.number == number) {
+      fail Invalid { reason: "--tool {number} is given twice" }
+    }
+
+    cutters.push(cutter)
+  }
+
+  cutters
+}
+
+// Reads a value such as "2,flat,0.5,0.125in".
+fn listed_cutter(text: Str, max_bite: Int?) -> Cutter {
+  misfit = Invalid { reason: "--tool takes N,SHAPE,DIAMETER[,BITE], not \"{text}\"" }
+  (digits, some(rest)) = text.cut(',') else fail misfit
+  (shape, some(sizes_text)) = rest.cut(',') else fail misfit
+  number = tool_number(digits)
+    else fail Invalid { reason: "--tool's N must be a whole number from 1 to 9999" }
+  if shape != "flat" { fail Invalid { reason: "--tool's SHAPE must be flat" } }
+
+  sizes =
+    lengths("--tool", if sizes_text.has(',') { "DIAMETER,BITE" } else { "DIAMETER" }, sizes_text)
+  if sizes[0] < 2 {
+    fail Invalid { reason: "--tool's DIAMETER must be at least 0.002 mm" }
+  }
+
+  bite = sizes.get(1) else max_bite else sizes[0]
+  if bite < 0 { fail Invalid { reason: "--tool's BITE can't be negative" } }
+  Cutter { number, diameter: sizes[0], max_bite: bite }
+}
+
+fn tool_number(digits: Str) -> ToolNumber? { ToolNumber.of(try digits.parse_digits(10)) }
 
 fn grid_of(options: Options, board: Area, diameter: Int) -> Grid {
   cell_size = if options.cell is some(text) {
@@ -125,7 +178,8 @@ fn grid_of(options: Options, board: Area, diameter: Int) -> Grid {
 
   // With larger cells, a groove could pass between their centers and leave no trace.
   if not (0 < cell_size <= diameter / 2) {
-    fail Invalid { reason: "--cell must be more than 0, and at most half the cutter's diameter" }
+    cutter = if options.tools.is_empty() { "cutter" } else { "narrowest tool" }
+    fail Invalid { reason: "--cell must be more than 0, and at most half the {cutter}'s diameter" }
   }
 
   columns = (board.right - cell_size / 2).ceil_div(cell_size)
@@ -170,13 +224,12 @@ fn machine_of(options: Options, board: Block, clamps: [Block], tools: List<Tool>
     start = Point { x: origin.x + given[0], y: origin.y + given[1], z: origin.z + given[2] }
   }
 
-  standing = Stroke { from: start, to: start, radius: tools[0].radius }
-  if start.z < 0 or (clamps + [board]).any(block => standing.first_overlap(block) is not none) {
+  solids = clamps + [board]
+  if start.z < 0 or not path.stands_clear(start, tools[0].radius, solids) {
     fail Invalid { reason: "--start puts the cutter inside the board, the bed or a clamp" }
   }
 
-  prove standing.at(0) == start
-  Machine { origin, start, home_z, tools }
+  Machine { origin, start, home_z, tools, solids }
 }
 
 fn area_of(option: Str, numbers: [Int]) -> Area {

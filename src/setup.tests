@@ -11,14 +11,16 @@ const usual = Options {
 
 test "the usual setup, with its defaults" {
   clamp = Area { left: -10_000, right: 15_000, front: 20_000, back: 40_000 }
+  board = Block { area: Area { left: 0, right: 100_000, front: 0, back: 60_000 }, top: 18_000 }
   expect from_options(usual) == Setup {
-    board: Block { area: Area { left: 0, right: 100_000, front: 0, back: 60_000 }, top: 18_000 },
+    board,
     grid: Grid { columns: 400, rows: 240, cell_size: 250 },
     machine: Machine {
       origin: Point { x: 0, y: 0, z: 18_000 },
       start: Point { x: 0, y: 0, z: 40_000 },
       home_z: 40_000,
       tools: [Tool { number: none, radius: 3000, max_bite: 6000 }],
+      solids: [Block { area: clamp, top: 30_000 }, board],
     },
     clamps: [Block { area: clamp, top: 30_000 }],
     held_areas: [clamp],
@@ -87,4 +89,54 @@ test "a setup that makes no sense is refused" {
 
   expect refusal(Options { ..usual, clamps: usual.clamps + ["50,0,5x5x9"], start: "57,0,5" })
     .starts_with("--start puts")
+}
+
+fn with_tools(tools: List<Text>) -> Options { Options { ..usual, cutter: none, tools } }
+
+test "a tool's bite limit is its own, or else --max-bite, or else its diameter" {
+  options = with_tools(["9999,flat,6", "1,flat,0.5,0.125in", "02,flat,3.001,0mm"])
+  expect from_options(options).machine.tools == [
+    Tool { number: 9999, radius: 3000, max_bite: 6000 },
+    Tool { number: 1, radius: 6350, max_bite: 3175 },
+    Tool { number: 2, radius: 1501, max_bite: 0 },
+  ]
+
+  expect from_options(Options { ..options, max_bite: "4" }).machine.tools.map(it => it.max_bite)
+    == [4000, 3175, 0]
+}
+
+test "the cells go by the narrowest tool, and the start by the first" {
+  options = with_tools(["1,flat,6", "2,flat,1.001", "3,flat,20"])
+  expect from_options(options).grid.cell_size == 126
+  expect refusal(Options { ..options, cell: "0.5" }) == "accepted"
+  expect refusal(Options { ..options, cell: "0.501" })
+    == "--cell must be more than 0, and at most half the narrowest tool's diameter"
+  expect refusal(Options { ..options, start: "-3,0,-1" }) == "accepted"
+  expect refusal(Options { ..options, start: "-2.999,0,-1" }).starts_with("--start puts")
+}
+
+fn tool_refusal(text: Str) -> Text { refusal(with_tools(["7,flat,6", text])) }
+
+test tool_refusal {
+  ""                => `--tool takes N,SHAPE,DIAMETER[,BITE], not ""`
+  "1,6"             => `--tool takes N,SHAPE,DIAMETER[,BITE], not "1,6"`
+  "1,flat,"         => `--tool takes DIAMETER, not ""`
+  "1,flat,6x3"      => `--tool takes DIAMETER, not "6x3"`
+  "1,flat,6,"       => `--tool takes DIAMETER,BITE, not "6,"`
+  "1,flat,6,3,1"    => `--tool takes DIAMETER,BITE, not "6,3,1"`
+  "1,flat,1in,3"    => `--tool takes DIAMETER,BITE, not "1in,3"`
+  "1,flat,0.001"    => "--tool's DIAMETER must be at least 0.002 mm"
+  "1,flat,20001"    => "--tool has a length of more than 20 m"
+  "1,flat,6,-0.001" => "--tool's BITE can't be negative"
+  "07,flat,6"       => "--tool 7 is given twice"
+}
+
+test "tools that make no sense are refused" {
+  expect tool_refusal(each("0", "10000", "-1", "+1", "1.0", "T1", "") + ",flat,6")
+    == "--tool's N must be a whole number from 1 to 9999"
+  expect tool_refusal("1,{each("round", "Flat", "")},6").starts_with("--tool's SHAPE must be")
+  expect refusal(Options { ..with_tools(["1,flat,6,3"]), max_bite: "-1" })
+    == "--max-bite can't be negative"
+  expect refusal(each(with_tools([]), Options { ..usual, tools: ["1,flat,6"] }))
+    == "give --cutter or --tool, but not both"
 }
