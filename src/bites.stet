@@ -28,6 +28,9 @@ pub type Bites { pub readonly grid: Grid, pub readonly at_rim: List<Shaving> = [
 
 pub fn Bites.new(grid: Grid) -> Bites { Bites { grid } }
 
+// A new tool hasn't crept into the wood that the old one took.
+pub fn Bites.change_tool(edit self) { @at_rim.clear() }
+
 // The wood at the rim is the job's, after the first `count` strokes of its next move.
 pub spec fn Bites.follows(self, job: Job, move: Move, count: Int) -> Bool {
   @grid == job.setup.grid and every shaving: Shaving {

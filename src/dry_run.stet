@@ -100,6 +100,11 @@ fn DryRun.carve(edit self, move: Move) -> Excess? {
       and @bites.follows(@job, move, move.strokes.size)
   }
 
+  if move.is_after_change {
+    @bites.change_tool()
+    @history.change_tool()
+  }
+
   proof recording_starts(@history, @job, move)
   var worst: Excess? = none
   for at, stroke in move.strokes {

@@ -122,6 +122,7 @@ fn modeled(lines: [Line], clamps: [Clamp]) -> List<Finding> {
       line: index + 1,
       unit: :millimeter,
       tool: cutter,
+      is_after_change: false,
       is_rapid: line.is_rapid,
       strokes,
     })

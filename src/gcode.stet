@@ -19,7 +19,14 @@ pub data Machine {
 pub fn Machine.has_numbered_tools(self) -> Bool { @tools[0].number is not none }
 
 // What one line does. Its strokes join end to end.
-pub data Move { line: Size, unit: Unit, tool: Tool, is_rapid: Bool, strokes: List<Stroke> }
+pub data Move {
+  line: Size,
+  unit: Unit,
+  tool: Tool,
+  is_after_change: Bool,  // The tool has changed since the last move, even if it then changed back.
+  is_rapid: Bool,
+  strokes: List<Stroke>,
+}
 
 // Positions are kept in nanometers, so that rounding doesn't build up over relative moves.
 type Position = [Int; 3]
@@ -39,6 +46,7 @@ pub type Reader {
   is_relative: Bool = false,
   plane: Plane = :xy,
   is_center_relative: Bool = true,
+  is_after_change: Bool = false,
   only_tool: F64? = none,  // What the program calls a tool that has no number
   is_tool_loaded: Bool = false,
   length_offset: LengthOffset = :off,
@@ -195,6 +203,7 @@ fn Reader.change_to(edit self, tool: Tool) {
   }
 
   @loaded = tool
+  @is_after_change = true
 }
 
 // With --cutter, the checker knows one cutter's size, so it can't follow a change to another.
@@ -263,7 +272,8 @@ fn Reader.travel(edit self, stops: [Position], is_rapid: Bool, margin: Int = 0) 
     @position = stop
   }
 
-  move = Move { line: @line, unit: @unit, tool: @loaded, is_rapid, strokes }
+  is_after_change = replace(edit @is_after_change, false)
+  move = Move { line: @line, unit: @unit, tool: @loaded, is_after_change, is_rapid, strokes }
   @moves = proof_only(@moves + [move])
   move
 }

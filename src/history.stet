@@ -19,7 +19,7 @@ import ./words { Unreadable }
 part proofs/history
 
 // How far the job has got. `travel` is the length of the path so far, seen from above, and `visit`
-// goes up whenever the cutter is above the board.
+// goes up whenever the cutter is above the board, or is changed.
 data Progress { line: Size, visit: Int, travel: F64 }
 
 // A stroke that cut through some cells. Its ticks are spread evenly along it, about a cell apart.
@@ -53,12 +53,13 @@ pub spec fn History.line(self) -> Int { @now.line }
 // The last line on which the cutter was in the board, other than to lift.
 pub spec fn History.last_working_line(self) -> Int? { @last_work?.line }
 
-// The cutter has been above the board since it last cut through on this line or an earlier one.
+// The cutter has been above the board, or changed, since it last cut through on this line or
+// before.
 pub spec fn History.has_left_since(self, line: Int) -> Bool {
   every cut in @cuts { cut.start.line > line or cut.start.visit < @now.visit }
 }
 
-// The cutter has been above the board since then, and has come back to work on a later line.
+// The cutter has left in that way, and has come back to work on a later line.
 pub spec fn History.has_returned_since(self, line: Int) -> Bool {
   @last_work is some(work)
     and work.line > line
@@ -196,6 +197,9 @@ pub spec fn History.measures(
       }
     }
 }
+
+// Whatever a new tool does is more work, as if the cutter had left the board and come back.
+pub fn History.change_tool(edit self) { @now.visit += 1 }
 
 // Adds one of a move's strokes, with the wood that it took.
 pub fn History.add(edit self, move: Move, stroke: Stroke, shavings: [Shaving]) {

@@ -654,3 +654,51 @@ test "a new tool has to stand clear of the clamps and the uncut board" with scen
   expect_report("G0 X50 Y50\nG1 Z-3\nT1 M6\nX60", ["No problems in 3 moves."], two_flats)
   expect_refusal("T2 M6\nG0 X50 Y50\nG1 Z-3\nT1 M6", overlap, two_flats)
 }
+
+test "a sliver that one tool took doesn't count against the next" with scenarios {
+  // The first row of cells has its centers at Y0.125. Tool 1 shaves it, and tool 2 is wider.
+  shave = "G0 X50.125 Y-2.87\nG1 Z-9\nG0 Z1\n"
+  options = "{sign} --tool 1,flat,6,3 --tool 2,flat,6.1,3"
+  expect_report(shave + "T2 M6 G1 Z-3\nZ-6\nZ-9", ["No problems in 6 moves."], options)
+  with_tool(() => {
+    expect run_command(options, input: shave + "T1 M6 Y-2.82\nG1 Z-3\nZ-6").stdout
+      .starts_with("line 6, tool 1: excessive bite")
+  })
+}
+
+// Tape holds this board's back. Lines 1 to 3 rip a strip off its front, and end clear of it.
+const rip_shop = "--board 100x60x6 --hold 0,40,20x20 --cell 1 --tool 1,flat,2,6 --tool 2,flat,12"
+const ripping = "G0 X-10 Y10.5\nG1 Z-6\nX106\n"
+
+test "the run-on is two widths of the tool that freed the piece" with scenarios {
+  with_tool(() => {
+    // Tool 1 frees the strip at X99, and tool 2 at X94.
+    expect run_command(
+      rip_shop,
+      input: ripping.replace("106", "100") + "X97\nZ5\nT2 M6 X0",
+    ).exit_code == 0
+    expect run_command(
+      rip_shop,
+      input: ripping.replace("106", "100") + "X96.999\nZ5\nT2 M6 X0",
+    ).exit_code == 1
+    expect run_command(rip_shop, input: "T2 M6 {ripping}X94\nZ5\nT1 M6 X0").exit_code == 0
+    expect run_command(rip_shop, input: "T2 M6 {ripping}X93.999\nZ5\nT1 M6 X0").exit_code == 1
+  })
+}
+
+test "any work after a change is more work, even if the cutter never rises" with scenarios {
+  piece = "at X94 Y10.5 Z-6: the wood from X0 Y0 to X100 Y5 is free while work goes on until line 6"
+  expect_report(
+    "T2 M6 {ripping}T1 M6\n{each("", "T2 M6")}\nX100",
+    ["line 3, tool 2: piece cut loose {piece}", "1 problem in 4 moves."],
+    rip_shop,
+  )
+  expect_report(
+    "T2 M6 {ripping}{each("T2 M6 X100", "T1 M6 X101")}",
+    [
+      "line 3, tool 2: note at X94 Y10.5 Z-6: the last cut frees the wood from X0 Y0 to X100 Y5",
+      "No problems in 4 moves.",
+    ],
+    rip_shop,
+  )
+}

@@ -80,7 +80,7 @@ pub spec fn Job.is_at_rim(self, shaving: Shaving) -> Bool {
   earlier.stays_at_rim(last, last.strokes.size, shaving, was_at_rim: earlier.is_at_rim(shaving))
 }
 
-// The same, after the first `count` strokes of the job's next move.
+// The same, after the first `count` strokes of the job's next move. A new tool starts with none.
 pub spec fn Job.stays_at_rim(
   self,
   move: Move,
@@ -90,7 +90,7 @@ pub spec fn Job.stays_at_rim(
 ) -> Bool {
   decreases max(count, 0)
 
-  stroke = move.strokes.get(count - 1) else return was_at_rim
+  stroke = move.strokes.get(count - 1) else return was_at_rim and not move.is_after_change
   is_waiting = @stays_at_rim(move, count - 1, shaving, was_at_rim)
   shaving.is_on(@setup.grid)
     and sweep.is_under(stroke, @setup.grid.center(shaving.column, shaving.row), 1, 1)
@@ -262,13 +262,20 @@ pub spec fn Job.rises_clear(self, strokes: [Stroke]) -> Bool {
 }
 
 pub spec fn Job.leaves_after(self, line: Int) -> Bool {
-  any move in @moves { line < move.line and @rises_clear(move.strokes) }
+  any move in @moves {
+    line < move.line and (move.is_after_change or @rises_clear(move.strokes))
+  }
 }
 
-// A later line takes the cutter above the board, and one after that brings it back in.
+// Since this line, and before the job's next move, the cutter has been above the board or changed.
+pub spec fn Job.has_left_before(self, move: Move, line: Int) -> Bool {
+  @leaves_after(line) or (line < move.line and move.is_after_change)
+}
+
+// After that, a move works in the board again.
 pub spec fn Job.returns_after(self, line: Int) -> Bool {
   any at in 0..@moves.size {
-    @before(at).leaves_after(line) and @is_work(@moves[at].strokes)
+    @before(at).has_left_before(@moves[at], line) and @is_work(@moves[at].strokes)
   }
 }
 

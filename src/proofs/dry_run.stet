@@ -128,8 +128,12 @@ spec fn is_recording(history: History, job: Job, move: Move, strokes: [Stroke]) 
     and identical(history.travel(), rules.travel_after(job.travel(), strokes))
     and is_on_path(history, job.then(move))
     and (every line: Int {
-      (if line < move.line and job.rises_clear(strokes) { history.has_left_since(line) })
-        and if job.leaves_after(line) and job.is_work(strokes) { history.has_returned_since(line) }
+      (if line < move.line and (move.is_after_change or job.rises_clear(strokes)) {
+        history.has_left_since(line)
+      })
+        and if job.has_left_before(move, line) and job.is_work(strokes) {
+          history.has_returned_since(line)
+        }
     })
     and (history.line() == 0
       or history.line() == move.line
@@ -150,6 +154,10 @@ spec fn is_recording(history: History, job: Job, move: Move, strokes: [Stroke]) 
 
 proof fn recording_starts(history: History, job: Job, move: Move) {
   require is_recorded(history, job) and job.is_before(move.line)
+  require every line: Int {
+    if move.is_after_change { history.has_left_since(line) }
+  }
+
   claim is_recording(history, job, move, [])
 
   prove every at in 0..=job.moves.size { job.then(move).before(at) == job.before(at) }
