@@ -51,6 +51,8 @@ pub type Reader {
   is_tool_loaded: Bool = false,
   length_offset: LengthOffset = :off,
   first_cut_offset: LengthOffset = :off,
+  // The offset is the loaded tool's, and was given since it was loaded.
+  has_own_offset: Bool = false,
   has_fed: Bool = false,
   has_ended: Bool = false,
   pub readonly moves: ProofOnly<List<Move>> = proof_only([]),  // Those that it has returned
@@ -99,7 +101,7 @@ pub fn Reader.read(edit self, line: [u8]) -> Move? {
     @keep_one_tool(command)
   }
 
-  @keep_one_offset(command)
+  @keep_z_zero(command, is_feed)
   if has_arc_words and not is_arc { fail Unreadable { reason: "I, J, K and R need G2 or G3" } }
   if not is_move { return none }
   if command.goes_home { return @go_home(command) }
@@ -204,6 +206,7 @@ fn Reader.change_to(edit self, tool: Tool) {
 
   @loaded = tool
   @is_after_change = true
+  @has_own_offset = false
 }
 
 // With --cutter, the checker knows one cutter's size, so it can't follow a change to another.
@@ -222,13 +225,30 @@ fn Reader.keep_one_tool(edit self, command: Command) {
 }
 
 // Z0 is taken to be right for the first cut. Another offset moves it by an amount that isn't known,
-// but a program may still cancel its offset and go home.
-fn Reader.keep_one_offset(edit self, command: Command) {
-  @length_offset = command.length_offset else @length_offset
+// but a program may still cancel its offset and go home. With numbered tools, a program that first
+// cuts under G43 relies on each tool's own offset to put Z0 right.
+fn Reader.keep_z_zero(edit self, command: Command, is_feed: Bool) {
+  if command.length_offset is some(offset) {
+    @length_offset = offset
+    @has_own_offset = match offset {
+      :off => false
+      :of_tool => true
+      :numbered(number) => @loaded.has_number(number)
+    }
+  }
+
   if not @has_fed { @first_cut_offset = @length_offset }
   names_height = (command.axes[2] is not none and not @is_relative)
     or (command.center[2] is not none and not @is_center_relative)
-  if names_height and @length_offset != @first_cut_offset {
+  if not names_height { return }
+
+  if @machine.has_numbered_tools() and (@has_fed or is_feed) and @first_cut_offset != :off {
+    if not @has_own_offset {
+      fail Unreadable {
+        reason: "a height needs the loaded tool's own G43, given since it was loaded",
+      }
+    }
+  } else if @length_offset != @first_cut_offset {
     fail Unreadable { reason: "the tool's length offset has changed since it began to cut" }
   }
 }

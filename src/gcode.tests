@@ -177,6 +177,71 @@ test "a program is followed exactly when each height is from the Z0 of its first
   expect is_followed == has_one_zero
 }
 
+// The line at which a program for two tools is refused.
+fn refused_line(program: Str) -> Int? {
+  var reader = Reader(changer)
+  for line in program.lines() {
+    _ = reader.read(line) catch _ { return reader.line }
+  }
+
+  none
+}
+
+test refused_line {
+  "G43 H2\nG0 Z5\nG1 Z-1"                     => 3
+  "G43 H2\nG1 X1\nG43 H1\nZ-1"                => none
+  "G43 H1 G1 Z-1\nT1 M6 Z-2"                  => none
+  "G43 H1 G1 Z-1\nG43 H2 Z5 T2 M6"            => none
+  "G43 H1 G1 Z-1\nT2 G43\nG0 Z5\nM6\nZ4"      => 5
+  "G43 H1 G1 Z-1\nG43 H2\nT2 M6\nZ5"          => 4
+  "G43 H1 G1 Z-1\nT2 M6\nT1 M6\nZ5"           => 4
+  "G43 H1 G0 Z5\nT2 M6\nG1 Z-1"               => 3
+  "G1 Z-1\nT2 M6\nZ5\nG43 H2\nG49 Z4\nG43 Z3" => 6
+}
+
+type ToolStep = offset(OffsetLine) | any_offset | load(is_second: Bool)
+
+test "with two tools, each height is from the Z0 that the first cut set up" (
+  steps: List<ToolStep>,
+) {
+  // The machine adds the length of the tool that G43 names, or of the one that's loaded just then.
+  var reader = Reader(changer), loaded = 1, loaded_at = -1
+  var added: (Int, Int)? = none, uses_lengths: Bool? = none
+  for at, step in steps {
+    if step is :load(is_second) and loaded != 1 + Int(is_second) {
+      (loaded, loaded_at) = (1 + Int(is_second), at)
+    }
+
+    match step {
+      :offset(:first_offset) => added = (1, at)
+      :offset(:second_offset) => added = (2, at)
+      :any_offset => added = (loaded, at)
+      :offset(:no_offset) => added = none
+      :offset(:cut | :upright_circle) => uses_lengths = uses_lengths else (added is not none)
+      else => {}
+    }
+
+    is_right = match uses_lengths {
+      none => true
+      some(false) => added is none
+      some(true) => added is some((tool, given_at)) and tool == loaded and given_at > loaded_at
+    }
+
+    is_refused = step is :offset(line) and line.names_height and not is_right
+    _ = reader.read(match step {
+      :offset(line) => line.code
+      :any_offset => "G43"
+      :load(is_second) => if is_second { "T2 M6" } else { "T1 M6" }
+    }) catch e {
+      expect is_refused
+        and e.reason.contains(if uses_lengths == true { "own G43" } else { "offset" })
+      return
+    }
+
+    expect not is_refused
+  }
+}
+
 test "after the end, a move is refused for that, and any other line as it would be before" {
   expect route("G1 X1 M30\nM5\n" + each("X2", "G28", "G2 X2 R1", "T2 G0 X2", "G43 H2 Z5"))
     == "the move comes after the program's end (M2 or M30)"

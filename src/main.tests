@@ -702,3 +702,17 @@ test "any work after a change is more work, even if the cutter never rises" with
     rip_shop,
   )
 }
+
+test "after a change, a height needs the new tool's own length offset" with scenarios {
+  expect_report(
+    "G21 G90\nT1 M6\nG0 X50 Y50\nG43 H1 Z5\nG1 Z-6 F600\nX80\nG0 Z30\n"
+      + "T2 M6\nG0 X55 Y50\nG43 H2 Z-5.5\nG1 Z-8\nX75\nG0 Z30\nM30\n",
+    ["No problems in 10 moves."],
+    "{sign} --tool 1,flat,6 --tool 2,flat,3",
+  )
+  expect_refusal(
+    "T1 M6\nG0 X50 Y50\nG43 H1 Z5\nG1 Z-3\nG0 Z30\nT2 M6\nG0 X70\nG43 H1 Z5\nG1 Z-2\nG0 Z30\n",
+    "line 8: a height needs the loaded tool's own G43, given since it was loaded",
+    two_flats,
+  )
+}
