@@ -9,6 +9,7 @@ import ./gcode { Move }
 import ./grid { Grid }
 import ./path { Point, Stroke }
 import ./rules { Job }
+import ./shapes
 import ./sweep
 
 // A bite may be this many microns over the limit.
@@ -79,7 +80,7 @@ pub fn Bites.judge(
 fn is_too_deep(before: Int, after: Int, max_bite: Int) -> Bool { before - after > max_bite + slack }
 
 fn is_past_rim(shaving: Shaving, stroke: Stroke, grid: Grid, max_bite: Int) -> Bool {
-  sweep.lowest_over(core_of(stroke), grid.center(shaving.column, shaving.row)) is some(z)
+  shapes.lowest_over(core_of(stroke), grid.center(shaving.column, shaving.row)) is some(z)
     and is_too_deep(shaving.before, z, max_bite)
 }
 
@@ -98,7 +99,7 @@ fn excess(shavings: [Shaving], stroke: Stroke, grid: Grid, max_depth: Int) -> Ex
     depth = Int(shaving.before) - shaving.after
     spot = grid.center(shaving.column, shaving.row)
     deepest = max(deepest else depth, depth)
-    earliest = min(earliest, sweep.first_reaches(stroke, spot, shaving.before - max_depth))
+    earliest = min(earliest, shapes.first_reaches(stroke, spot, shaving.before - max_depth))
   }
 
   Excess { depth: try deepest, tip: stroke.at_share(earliest) }

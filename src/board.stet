@@ -1,6 +1,7 @@
 // The wood that's left, as a height above the bed for each cell.
 import ./grid { Grid }
 import ./path { Stroke }
+import ./shapes
 import ./sweep { Spot }
 
 pub type Height = i32 where it >= 0
@@ -31,9 +32,10 @@ pub spec fn Board.height(self, cell: Int) -> Int {
   }
 }
 
-// Wood is cut down to the lowest that the tip gets above it, and below the bed there's none to cut.
+// Wood is cut down to the lowest that the cutter gets over it, and below the bed there's none to
+// cut.
 pub spec fn height_after(before: Int, stroke: Stroke, spot: Spot) -> Int {
-  if sweep.lowest_over(stroke, spot) is some(z) { min(before, max(z, 0)) } else { before }
+  if shapes.lowest_over(stroke, spot) is some(z) { min(before, max(z, 0)) } else { before }
 }
 
 // Cuts away the wood in the stroke's path, and returns what came off.
@@ -125,7 +127,7 @@ fn carve_row(
   for column in first..end {
     before = heights[column]
     if before <= lowest { continue }
-    z = sweep.lowest_over(stroke, grid.center(column, row)) else continue
+    z = shapes.lowest_over(stroke, grid.center(column, row)) else continue
     if z >= before { continue }
     after = Height(max(z, 0))
     heights[column] = after

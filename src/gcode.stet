@@ -288,7 +288,13 @@ fn Reader.travel(edit self, stops: [Position], is_rapid: Bool, margin: Int = 0) 
   radius = @loaded.radius + margin
   var strokes = List<Stroke>()
   for stop in stops {
-    strokes.push(Stroke { from: point_of(@position), to: point_of(stop), radius })
+    strokes.push(Stroke {
+      from: point_of(@position),
+      to: point_of(stop),
+      radius,
+      shape: @loaded.shape,
+    })
+
     @position = stop
   }
 

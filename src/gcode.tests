@@ -87,7 +87,7 @@ const changer = Machine {
   ..machine,
   tools: [
     Tool { number: 1, radius: 3000, max_bite: 6000 },
-    Tool { number: 2, radius: 5000, max_bite: 1000 },
+    Tool { number: 2, shape: :ball, radius: 5000, max_bite: 1000 },
   ],
 }
 
@@ -135,6 +135,7 @@ test "a move is followed with the loaded tool, unless machines would differ on w
     expect move.tool == changer.tools[on_m6]
     margin = if line.travel == :circle { 2 } else { 0 }
     expect move.strokes.all(stroke => stroke.radius == move.tool.radius + margin)
+    expect move.strokes.all(stroke => stroke.shape == move.tool.shape)
   }
 }
 

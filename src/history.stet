@@ -11,7 +11,7 @@ import ./path { Area, Block, Stroke }
 import ./pieces { Piece }
 import ./rules { Place }
 import ./setup { Setup }
-import ./sweep
+import ./shapes
 import ./tools { Tool }
 import ./units { Unit }
 import ./words { Unreadable }
@@ -255,8 +255,11 @@ fn last_meeting(stroke: Stroke, shavings: [Shaving], grid: Grid) -> F64? {
     invariant (last else 0.0) >= 0.0  // So it's never a NaN.
 
     spot = grid.center(shaving.column, shaving.row)
-    if not sweep.covers(core, spot) { continue }
-    met = sweep.first_reaches(core, spot, shaving.before)
+    z = shapes.lowest_over(core, spot) else continue
+
+    // A sloping side can pass over the wood without touching it.
+    if stroke.shape != :flat and z >= shaving.before { continue }
+    met = shapes.first_reaches(core, spot, shaving.before)
     last = max(last else met, met)
   }
 
@@ -307,7 +310,7 @@ fn ThroughCut.stamp(self, edit gone_at: [Tick], grid: Grid, shavings: [Shaving])
   ticks = Int(@last_tick - @first_tick)
   for shaving in shavings {
     if shaving.after > 0 { continue }
-    share = sweep.first_reaches(@stroke, grid.center(shaving.column, shaving.row), 0)
+    share = shapes.first_reaches(@stroke, grid.center(shaving.column, shaving.row), 0)
     offset = (share * F64(ticks)).ceil().to_int(0, ticks) else panic("a share is from 0 to 1")
     gone_at[grid.number_of(shaving.column, shaving.row)] = Tick(@first_tick + offset)
   }

@@ -611,6 +611,7 @@ fn expect_refusal(program: Str, reason: Str, options: Str) {
 }
 
 const two_flats = "{sign} --tool 1,flat,6 --tool 2,flat,25"
+const flat_and_ball = "{sign} --tool 1,flat,6 --tool 2,ball,3"
 
 test "a later tool is judged against the wood that an earlier one left" with scenarios {
   expect_report(
@@ -626,12 +627,16 @@ test "a later tool is judged against the wood that an earlier one left" with sce
 
 test "a program is refused if it's unclear which tool is cutting" with scenarios {
   cut = "G0 X50 Y50\nG1 Z-3\nG0 Z30\n"
-  expect_refusal("T1 M6\n{cut}T3 M6\nG1 Z-4\n", "line 5: T3 isn't listed with --tool", two_flats)
+  expect_refusal(
+    "T1 M6\n{cut}T3 M6\nG1 Z-4\n",
+    "line 5: T3 isn't listed with --tool",
+    flat_and_ball,
+  )
   expect_refusal("{cut}M6\nT2\n", "line 4: M6 needs a T on or before its line", two_flats)
   expect_refusal(
     "T1 M6\n{cut}T2\nG0 X70\nG1 Z-2\nG0 Z30\n",
     "line 7: T has chosen another tool, so a feed move needs M6 first",
-    two_flats,
+    flat_and_ball,
   )
 }
 
@@ -713,6 +718,44 @@ test "after a change, a height needs the new tool's own length offset" with scen
   expect_refusal(
     "T1 M6\nG0 X50 Y50\nG43 H1 Z5\nG1 Z-3\nG0 Z30\nT2 M6\nG0 X70\nG43 H1 Z5\nG1 Z-2\nG0 Z30\n",
     "line 8: a height needs the loaded tool's own G43, given since it was loaded",
-    two_flats,
+    flat_and_ball,
+  )
+}
+
+test "a V's bite goes by its point, and its clamp strike by its full width" with scenarios {
+  expect_report(
+    "G0 X50.125 Y50.125\nG1 Z-5\nG0 Z30\nT2\nM6 G0 X80.125\nG1 Z-3\nG0 Z14\nX20\nZ30\n",
+    [
+      "line 2, tool 7: excessive bite at X50.125 Y50.125 Z-4: up to 5 mm deep, and the limit is 4 mm",
+      "line 6, tool 2: excessive bite at X80.125 Y50.125 Z-2.54: up to 3 mm deep, and the limit is 2.54 mm",
+      "line 8, tool 2: clamp strike at X27.699 Y50.125 Z14: the cutter hits clamp 1",
+      "3 problems in 8 moves.",
+    ],
+    "{sign} --max-bite 4 --tool 7,flat,6 --tool 2,v90,1,0.1in",
+  )
+}
+
+test "a flat cutter meets the sloping walls that a ball and a V left" with scenarios {
+  expect_report(
+    "G0 X50.5 Y30.5\nG1 Z-5\nY70.5\nG0 Z30\nT2 M6\nG0 X100.5\nG1 Z-4\nY30.5\nG0 Z30\n"
+      + "T3 M6\nG0 Y50.5\nZ-3.5\nZ30\nX50.5\nZ-3.5\nZ30\n",
+    [
+      "line 12, tool 3: fast travel through wood at X100.5 Y50.5 Z-3: up to 0.5 mm deep",
+      "line 15, tool 3: fast travel through wood at X50.5 Y50.5 Z-2: up to 1.5 mm deep",
+      "2 problems in 14 moves.",
+    ],
+    "{sign} --cell 1 --tool 1,v90,12 --tool 2,ball,10 --tool 3,flat,6.2",
+  )
+}
+
+test "a ball or a V may go back along its own ramp at speed, and hits the bed with its tip"
+    with scenarios {
+  expect_report(
+    "G0 X50 Y50 Z0\nG1 X90 Y70 Z-4\nG0 X60 Y55 Z-1\nZ5\nX-20 Y0\nZ-19.5",
+    [
+      "line 6, tool 1: cut into the bed at X-20 Y0 Z-19.001: 1.5 mm below the board, and the limit is 1 mm",
+      "1 problem in 6 moves.",
+    ],
+    "{sign} --tool 1,{each("ball", "v30", "v90", "v170")},8",
   )
 }

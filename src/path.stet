@@ -11,8 +11,16 @@ pub type Radius = Int where 1 <= it <= max_length
 
 pub data Point { x: Coordinate, y: Coordinate, z: Coordinate }
 
-// A straight movement of the cutter's tip. The cutter is an upright cylinder with a flat end.
-pub data Stroke { from: Point, to: Point, radius: Radius }
+// The whole angle of a V's point, in degrees.
+pub type Angle = Int where 10 <= it <= 170
+
+// A ball ends in a half sphere. A V widens from a point to its diameter, and is straight above
+// that.
+pub type Shape = flat | ball | v(Angle)
+
+// A straight movement of the cutter's tip. The cutter is an upright cylinder, and only the wood
+// that it carves depends on the shape of its end.
+pub data Stroke { from: Point, to: Point, radius: Radius, shape: Shape = :flat }
 
 pub data Area { left: Int, right: Int, front: Int, back: Int }
   where -2 * max_length <= left <= right <= 2 * max_length
@@ -31,7 +39,7 @@ pub fn Area.around(self, other: Area) -> Area {
 // Something solid that stands on the bed.
 pub data Block { area: Area, top: Int }
 
-pub fn Stroke.reversed(self) -> Stroke { Stroke { from: @to, to: @from, radius: @radius } }
+pub fn Stroke.reversed(self) -> Stroke { Stroke { ..self, from: @to, to: @from } }
 
 // A lift only passes through space that the cutter already fills.
 pub fn Stroke.is_lift(self) -> Bool {

@@ -9,6 +9,7 @@ import ./holding { Route }
 import ./path { Area, Point, Stroke }
 import ./pieces
 import ./setup { Setup }
+import ./shapes
 import ./sweep { Spot }
 import ./tools { Tool }
 
@@ -66,7 +67,7 @@ pub spec fn core_of(stroke: Stroke) -> Stroke {
 // The narrower cutter would go too deep into this wood too.
 pub spec fn Job.is_past_rim(self, tool: Tool, stroke: Stroke, shaving: Shaving) -> Bool {
   shaving.is_on(@setup.grid)
-    and sweep.lowest_over(core_of(stroke), @setup.grid.center(shaving.column, shaving.row))
+    and shapes.lowest_over(core_of(stroke), @setup.grid.center(shaving.column, shaving.row))
       is some(z)
     and shaving.before - z > tool.max_bite + 5
 }
@@ -321,8 +322,9 @@ pub spec fn Job.next_passes(self, move: Move, place: Place) -> Bool {
 pub spec fn meeting(stroke: Stroke, shaving: Shaving, grid: Grid) -> F64? {
   if not shaving.is_on(grid) { return none }
   spot = grid.center(shaving.column, shaving.row)
-  if not sweep.is_ever_under(core_of(stroke), spot) { return none }
-  sweep.first_reaches(core_of(stroke), spot, shaving.before)
+  z = try shapes.lowest_over(core_of(stroke), spot)
+  if stroke.shape != :flat and z >= shaving.before { return none }
+  shapes.first_reaches(core_of(stroke), spot, shaving.before)
 }
 
 // At this travel, the cutter goes into more than a sliver of the wood that's left.

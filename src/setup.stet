@@ -2,7 +2,7 @@
 import cli
 import ./gcode { Machine }
 import ./grid { Grid, max_cells }
-import ./path { Area, Block, Point }
+import ./path { Angle, Area, Block, Point, Shape }
 import ./tools { Tool, ToolNumber }
 import ./units { Unit }
 
@@ -11,9 +11,10 @@ import ./units { Unit }
 // front left corner.
 pub data Options {
   program: cli.File?,  // the G-code, or else standard input
-  board: Text,  // the board's length along X, width along Y and thickness
-  cutter: Text?,  // the diameter of the job's only cutter, which is flat
-  tools: List<Text> = [],  // in place of --cutter, one of the job's tools: flat
+  board: Text,         // the board's length along X, width along Y and thickness
+  cutter: Text?,       // the diameter of the job's only cutter, which is flat
+  // in place of --cutter, one of the job's tools: flat, ball, or a V such as v60
+  tools: List<Text> = [],
   clamps: List<Text>,  // a clamp's front left corner, its size, and its height above the board
   holds: List<Text>,  // an area that's held from below, by tape or a vacuum
   max_bite: Text?,  // the deepest bite allowed (default: the cutter's diameter)
@@ -113,10 +114,10 @@ pub fn from_options(options: Options) -> Setup {
 }
 
 // A tool as it's given. Its diameter may be an odd number of microns.
-data Cutter { number: ToolNumber?, diameter: Int, max_bite: Int }
+data Cutter { number: ToolNumber?, shape: Shape, diameter: Int, max_bite: Int }
 
 fn Cutter.tool(self) -> Tool {
-  Tool { number: @number, radius: @diameter.ceil_div(2), max_bite: @max_bite }
+  Tool { number: @number, shape: @shape, radius: @diameter.ceil_div(2), max_bite: @max_bite }
 }
 
 fn cutters_of(options: Options) -> List<Cutter> {
@@ -131,7 +132,7 @@ fn cutters_of(options: Options) -> List<Cutter> {
       fail Invalid { reason: "--cutter must be at least 0.002 mm" }
     }
 
-    return [Cutter { number: none, diameter, max_bite: max_bite else diameter }]
+    return [Cutter { number: none, shape: :flat, diameter, max_bite: max_bite else diameter }]
   }
 
   var cutters = List<Cutter>()
@@ -147,14 +148,15 @@ fn cutters_of(options: Options) -> List<Cutter> {
   cutters
 }
 
-// Reads a value such as "2,flat,0.5,0.125in".
+// Reads a value such as "2,v60,0.5,0.125in".
 fn listed_cutter(text: Str, max_bite: Int?) -> Cutter {
   misfit = Invalid { reason: "--tool takes N,SHAPE,DIAMETER[,BITE], not \"{text}\"" }
   (digits, some(rest)) = text.cut(',') else fail misfit
-  (shape, some(sizes_text)) = rest.cut(',') else fail misfit
+  (name, some(sizes_text)) = rest.cut(',') else fail misfit
   number = tool_number(digits)
     else fail Invalid { reason: "--tool's N must be a whole number from 1 to 9999" }
-  if shape != "flat" { fail Invalid { reason: "--tool's SHAPE must be flat" } }
+  shape = shape_named(name)
+    else fail Invalid { reason: "--tool's SHAPE must be flat, ball, or from v10 to v170" }
 
   sizes =
     lengths("--tool", if sizes_text.has(',') { "DIAMETER,BITE" } else { "DIAMETER" }, sizes_text)
@@ -164,10 +166,18 @@ fn listed_cutter(text: Str, max_bite: Int?) -> Cutter {
 
   bite = sizes.get(1) else max_bite else sizes[0]
   if bite < 0 { fail Invalid { reason: "--tool's BITE can't be negative" } }
-  Cutter { number, diameter: sizes[0], max_bite: bite }
+  Cutter { number, shape, diameter: sizes[0], max_bite: bite }
 }
 
 fn tool_number(digits: Str) -> ToolNumber? { ToolNumber.of(try digits.parse_digits(10)) }
+
+fn shape_named(name: Str) -> Shape? {
+  match name {
+    "flat" => :flat
+    "ball" => :ball
+    else => :v(try Angle.of(try (try name.strip_prefix("v")).parse_digits(10)))
+  }
+}
 
 fn grid_of(options: Options, board: Area, diameter: Int) -> Grid {
   cell_size = if options.cell is some(text) {

@@ -94,11 +94,11 @@ test "a setup that makes no sense is refused" {
 fn with_tools(tools: List<Text>) -> Options { Options { ..usual, cutter: none, tools } }
 
 test "a tool's bite limit is its own, or else --max-bite, or else its diameter" {
-  options = with_tools(["9999,flat,6", "1,flat,0.5,0.125in", "02,flat,3.001,0mm"])
+  options = with_tools(["9999,flat,6", "1,v10,0.5,0.125in", "02,ball,3.001,0mm"])
   expect from_options(options).machine.tools == [
     Tool { number: 9999, radius: 3000, max_bite: 6000 },
-    Tool { number: 1, radius: 6350, max_bite: 3175 },
-    Tool { number: 2, radius: 1501, max_bite: 0 },
+    Tool { number: 1, shape: :v(10), radius: 6350, max_bite: 3175 },
+    Tool { number: 2, shape: :ball, radius: 1501, max_bite: 0 },
   ]
 
   expect from_options(Options { ..options, max_bite: "4" }).machine.tools.map(it => it.max_bite)
@@ -128,13 +128,15 @@ test tool_refusal {
   "1,flat,0.001"    => "--tool's DIAMETER must be at least 0.002 mm"
   "1,flat,20001"    => "--tool has a length of more than 20 m"
   "1,flat,6,-0.001" => "--tool's BITE can't be negative"
+  "1,v170,6"        => "accepted"
   "07,flat,6"       => "--tool 7 is given twice"
 }
 
 test "tools that make no sense are refused" {
   expect tool_refusal(each("0", "10000", "-1", "+1", "1.0", "T1", "") + ",flat,6")
     == "--tool's N must be a whole number from 1 to 9999"
-  expect tool_refusal("1,{each("round", "Flat", "")},6").starts_with("--tool's SHAPE must be")
+  expect tool_refusal("1,{each("round", "Flat", "", "v", "v9", "v171", "v60.5", "v+60", "60")},6")
+    .starts_with("--tool's SHAPE must be")
   expect refusal(Options { ..with_tools(["1,flat,6,3"]), max_bite: "-1" })
     == "--max-bite can't be negative"
   expect refusal(each(with_tools([]), Options { ..usual, tools: ["1,flat,6"] }))

@@ -76,7 +76,7 @@ pub fn first_reaches(stroke: Stroke, spot: Spot, z: Int) -> F64 {
 }
 
 // How far along the stroke, from 0 to 1, the cutter arrives over a covered spot, and leaves it.
-fn passage(stroke: Stroke, spot: Spot) -> (F64, F64) {
+pub fn passage(stroke: Stroke, spot: Spot) -> (F64, F64) {
   claim 0.0 <= result.0 <= 1.0 and 0.0 <= result.1 <= 1.0
 
   offset = offset_of(stroke, spot)
@@ -95,7 +95,7 @@ fn passage(stroke: Stroke, spot: Spot) -> (F64, F64) {
 }
 
 // The prover can't follow an i128 into a float, so with `clamp` it couldn't rule out a NaN.
-fn clamp_share(share: F64) -> F64 {
+pub fn clamp_share(share: F64) -> F64 {
   claim 0.0 <= result <= 1.0
 
   share.max_ignoring_nan(0.0).min_ignoring_nan(1.0)
@@ -130,9 +130,9 @@ pub fn span(stroke: Stroke, y: Coordinate) -> (Int, Int) {
 
 // Where a spot lies from the start of a stroke, seen from above. To stay whole, `along` and
 // `across` are both multiplied by the stroke's length.
-data Offset { along: Int, across: Int, length_squared: Int }
+pub data Offset { along: Int, across: Int, length_squared: Int }
 
-fn offset_of(stroke: Stroke, spot: Spot) -> Offset {
+pub fn offset_of(stroke: Stroke, spot: Spot) -> Offset {
   (dx, dy) = (stroke.to.x - stroke.from.x, stroke.to.y - stroke.from.y)
   (x, y) = (spot.x - stroke.from.x, spot.y - stroke.from.y)
   Offset { along: x * dx + y * dy, across: x * dy - y * dx, length_squared: dx * dx + dy * dy }

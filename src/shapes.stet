@@ -1,0 +1,89 @@
+// How low a cutter's surface gets over one spot on the board, and when. sweep.stet says whether the
+// cutter passes over the spot at all, and has the whole answer for a flat end.
+import ./path { Stroke, max_length }
+import ./sweep { Spot }
+
+// How far a V's side rises for each step outward, by the angle of its point.
+const v_slopes: List<F64> =
+  List.filled_by(171, degrees => (90.0 - F64(degrees) / 2.0).to_radians().tan())
+
+// Heights that are this many microns apart only differ by a float's error. Without it, two strokes
+// along one path could round the same half micron up and down.
+const tie = 1e-6
+
+// The lowest that the cutter's surface gets over the spot, or none if it's never over it.
+pub fn lowest_over(stroke: Stroke, spot: Spot) -> Int? {
+  claim never panics
+  claim (result is not none) == sweep.is_ever_under(stroke, spot)
+  claim if result is some(z) { z >= min(stroke.from.z, stroke.to.z) }
+
+  if stroke.shape == :flat { return sweep.lowest_over(stroke, spot) }
+  if not sweep.covers(stroke, spot) { return none }
+  height = height_at(stroke, spot, lowest_share(stroke, spot))
+  min(stroke.from.z, stroke.to.z) + (height + 0.5 + tie).to_int_clamped(0, 20 * max_length)
+}
+
+// How far along the stroke, from 0 to 1, the surface is first over the spot and at or below `z`.
+// This is for a spot that the stroke covers, and a height that it gets down to there.
+pub fn first_reaches(stroke: Stroke, spot: Spot, z: Int) -> F64 {
+  claim result >= 0.0
+
+  if stroke.shape == :flat { return sweep.first_reaches(stroke, spot, z) }
+  height = F64(z) - F64(min(stroke.from.z, stroke.to.z)) + tie
+  var early = sweep.passage(stroke, spot).0, late = lowest_share(stroke, spot)
+  if height_at(stroke, spot, early) <= height { return early }
+
+  // The surface only falls from when it arrives until it's lowest, so halving finds the moment.
+  for _ in 0..40 {
+    middle = (early + late) / 2.0
+    if height_at(stroke, spot, middle) <= height { late = middle } else { early = middle }
+  }
+
+  late
+}
+
+// How high the surface is over a spot that's under it, measured from the stroke's low end.
+fn height_at(stroke: Stroke, spot: Spot, share: F64) -> F64 {
+  x = F64(spot.x - stroke.from.x) - share * F64(stroke.to.x - stroke.from.x)
+  y = F64(spot.y - stroke.from.y) - share * F64(stroke.to.y - stroke.from.y)
+  rise = stroke.to.z - stroke.from.z
+  tip = share * F64(rise) - F64(min(rise, 0))
+  radius = F64(stroke.radius)
+  tip + match stroke.shape {
+    :flat => 0.0
+    :ball => radius - root(radius * radius - (x * x + y * y))
+    :v(degrees) => v_slopes[degrees] * root(x * x + y * y)
+  }
+}
+
+// How far along the stroke, from 0 to 1, the surface is lowest over a covered spot. On the level,
+// that's when the cutter is nearest. On a ramp, it's further downhill: where the surface over the
+// spot slopes as much as the ramp does, or else at the rim.
+fn lowest_share(stroke: Stroke, spot: Spot) -> F64 {
+  claim 0.0 <= result <= 1.0
+
+  offset = sweep.offset_of(stroke, spot)
+  rise = F64(stroke.to.z - stroke.from.z)
+  if offset.length_squared == 0 {
+    return if rise < 0.0 { 1.0 } else { 0.0 }
+  }
+
+  // As in an Offset, these distances are multiplied by the stroke's length.
+  (across, length_squared) = (F64(offset.across).abs(), F64(offset.length_squared))
+  to_rim = root(F64(stroke.radius * stroke.radius) * length_squared - across * across)
+  downhill = match stroke.shape {
+    :flat => to_rim
+    :ball => to_rim * rise.abs() / root(length_squared + rise * rise)
+    :v(degrees) => {
+      steeper_by = v_slopes[degrees] * v_slopes[degrees] * length_squared - rise * rise
+      if steeper_by > 0.0 { min(across * rise.abs() / root(steeper_by), to_rim) } else { to_rim }
+    }
+  }
+
+  sweep.clamp_share((F64(offset.along) - downhill.copysign(rise)) / length_squared)
+}
+
+// At the rim, a float's error can leave a square just below 0.
+fn root(square: F64) -> F64 {
+  if square > 0.0 { square.sqrt() } else { 0.0 }
+}

@@ -1,0 +1,101 @@
+import arrays
+import ./path { Angle, Point, Shape }
+
+// A 10 mm cutter goes 100 mm along X, from a height of 10 mm to `z`.
+fn run_to(z: Int, shape: Shape) -> Stroke {
+  Stroke {
+    from: Point { x: 0, y: 0, z: 10_000 },
+    to: Point { x: 100_000, y: 0, z },
+    radius: 5000,
+    shape,
+  }
+}
+
+fn lowest(shape: Shape, z: Int, x: Int, y: Int) -> Int? {
+  lowest_over(run_to(z, shape), Spot { x, y })
+}
+
+test lowest {
+  :ball, 10_000, 50_000, 0      => 10_000
+  :ball, 10_000, 50_000, 3000   => 11_000
+  :ball, 10_000, 104_000, 0     => 12_000
+  :ball, 10_000, 50_000, 5000   => none
+  :ball, 85_000, 50_000, 0      => 46_250
+  :v(90), 10_000, 50_000, -4999 => 14_999
+  :v(60), 10_000, 50_000, 1000  => 11_732
+  :v(170), 10_000, 50_000, 1000 => 10_087
+  :v(90), 70_000, 50_000, 1000  => 40_800
+  :v(90), 210_000, 50_000, 3000 => 107_000
+}
+
+type Nearby = Int where -2000 <= it <= 2000
+
+fn stroke_of(from: [Nearby; 3], to: [Nearby; 3], shape: Shape) -> Stroke {
+  Stroke {
+    from: Point { x: from[0], y: from[1], z: from[2] },
+    to: Point { x: to[0], y: to[1], z: to[2] },
+    radius: 1500,
+    shape,
+  }
+}
+
+// The surface's height over the spot, if the cutter is `extra` wider on each side.
+fn surface(stroke: Stroke, spot: Spot, share: F64, extra: F64) -> F64 {
+  (from, to) = (stroke.from, stroke.to)
+  x = F64(from.x - spot.x) + share * F64(to.x - from.x)
+  y = F64(from.y - spot.y) + share * F64(to.y - from.y)
+  distance = max(x.hypot(y) - extra, 0.0)
+  if distance >= 1500.0 { return F64.infinity() }
+  F64(from.z) + share * F64(to.z - from.z) + match stroke.shape {
+    :flat => 0.0
+    :ball => 1500.0 * (1.0 - (distance / 1500.0).asin().cos())
+    :v(degrees) => distance / (F64(degrees) / 2.0).to_radians().tan()
+  }
+}
+
+test "the lowest point, and when a height is reached, agree with a walk along the stroke" (
+  from: [Nearby; 3],
+  to: [Nearby; 3],
+  shape: Shape,
+  place: (Nearby, Nearby),
+  above: u8,
+) {
+  (stroke, spot) = (stroke_of(from, to, shape), Spot { x: place.0, y: place.1 })
+
+  // The walk can step over the lowest point, so the answer is held between those of two widths.
+  narrow = List.filled_by(8001, step => surface(stroke, spot, F64(step) / 8000.0, -0.001))
+  wide = List.filled_by(8001, step => surface(stroke, spot, F64(step) / 8000.0, 0.5))
+  found = lowest_over(stroke, spot)
+  height = found.map(z => F64(z)) else F64.infinity()
+  expect wide.any(z => z - 1.0 <= height) and narrow.all(z => height <= z + 0.501)
+  expect lowest_over(stroke.reversed(), spot) == found or shape == :flat
+
+  z = (found else return) + 1 + 8 * Int(above)
+  share = first_reaches(stroke, spot, z)
+  expect 0.0 <= share <= 1.0 and surface(stroke, spot, share, 0.001) <= F64(z) + 0.001
+  expect narrow.find_where(it => it <= F64(z)).map(step => share <= F64(step) / 8000.0 + 1e-9)
+    != false
+}
+
+type Stride = Int where -400 <= it <= 400
+type Fifth = Int where 0 <= it <= 5
+
+test "going back over any part of a stroke gets no lower" (
+  stride: [Stride; 3],
+  ends: (Fifth, Fifth),
+  angle: Angle?,
+  place: (Nearby, Nearby),
+) {
+  shape: Shape = if angle is some(degrees) { :v(degrees) } else { :ball }
+  whole = stroke_of([0, 0, 0], arrays.map(stride, n => Nearby(5 * n)), shape)
+  again = stroke_of(
+    arrays.map(stride, n => Nearby(ends.0 * n)),
+    arrays.map(stride, n => Nearby(ends.1 * n)),
+    shape,
+  )
+
+  spot = Spot { x: place.0, y: place.1 }
+  if lowest_over(again, spot) is some(z) {
+    expect lowest_over(whole, spot) is some(first) and first <= z
+  }
+}
