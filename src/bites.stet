@@ -80,7 +80,8 @@ pub fn Bites.judge(
 fn is_too_deep(before: Int, after: Int, max_bite: Int) -> Bool { before - after > max_bite + slack }
 
 fn is_past_rim(shaving: Shaving, stroke: Stroke, grid: Grid, max_bite: Int) -> Bool {
-  shapes.lowest_over(core_of(stroke), grid.center(shaving.column, shaving.row)) is some(z)
+  shapes.cuts_to(core_of(stroke), grid.center(shaving.column, shaving.row), grid.cell_size)
+      is some(z)
     and is_too_deep(shaving.before, z, max_bite)
 }
 
@@ -99,7 +100,8 @@ fn excess(shavings: [Shaving], stroke: Stroke, grid: Grid, max_depth: Int) -> Ex
     depth = Int(shaving.before) - shaving.after
     spot = grid.center(shaving.column, shaving.row)
     deepest = max(deepest else depth, depth)
-    earliest = min(earliest, shapes.first_reaches(stroke, spot, shaving.before - max_depth))
+    earliest =
+      min(earliest, shapes.first_cuts_to(stroke, spot, grid.cell_size, shaving.before - max_depth))
   }
 
   Excess { depth: try deepest, tip: stroke.at_share(earliest) }

@@ -34,8 +34,12 @@ pub spec fn Board.height(self, cell: Int) -> Int {
 
 // Wood is cut down to the lowest that the cutter gets over it, and below the bed there's none to
 // cut.
-pub spec fn height_after(before: Int, stroke: Stroke, spot: Spot) -> Int {
-  if shapes.lowest_over(stroke, spot) is some(z) { min(before, max(z, 0)) } else { before }
+pub spec fn height_after(before: Int, stroke: Stroke, spot: Spot, grid: Grid) -> Int {
+  if shapes.cuts_to(stroke, spot, grid.cell_size) is some(z) {
+    min(before, max(z, 0))
+  } else {
+    before
+  }
 }
 
 // Cuts away the wood in the stroke's path, and returns what came off.
@@ -51,7 +55,7 @@ pub fn Board.carve(edit self, stroke: Stroke) -> List<Shaving> {
   claim every row in 0..@grid.rows {
     every column in 0..@grid.columns {
       @heights[row][column]
-        == height_after((old @heights)[row][column], stroke, @grid.center(column, row))
+        == height_after((old @heights)[row][column], stroke, @grid.center(column, row), @grid)
     }
   }
 
@@ -109,7 +113,7 @@ fn carve_row(
 ) {
   require row < grid.rows and heights.size == grid.columns
   claim every column in 0..grid.columns {
-    heights[column] == height_after((old heights)[column], stroke, grid.center(column, row))
+    heights[column] == height_after((old heights)[column], stroke, grid.center(column, row), grid)
   }
 
   claim (old shavings).is_prefix_of(shavings)
@@ -127,7 +131,7 @@ fn carve_row(
   for column in first..end {
     before = heights[column]
     if before <= lowest { continue }
-    z = shapes.lowest_over(stroke, grid.center(column, row)) else continue
+    z = shapes.cuts_to(stroke, grid.center(column, row), grid.cell_size) else continue
     if z >= before { continue }
     after = Height(max(z, 0))
     heights[column] = after

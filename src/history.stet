@@ -255,11 +255,11 @@ fn last_meeting(stroke: Stroke, shavings: [Shaving], grid: Grid) -> F64? {
     invariant (last else 0.0) >= 0.0  // So it's never a NaN.
 
     spot = grid.center(shaving.column, shaving.row)
-    z = shapes.lowest_over(core, spot) else continue
+    z = shapes.cuts_to(core, spot, grid.cell_size) else continue
 
     // A sloping side can pass over the wood without touching it.
     if stroke.shape != :flat and z >= shaving.before { continue }
-    met = shapes.first_reaches(core, spot, shaving.before)
+    met = shapes.first_cuts_to(core, spot, grid.cell_size, shaving.before)
     last = max(last else met, met)
   }
 
@@ -310,7 +310,8 @@ fn ThroughCut.stamp(self, edit gone_at: [Tick], grid: Grid, shavings: [Shaving])
   ticks = Int(@last_tick - @first_tick)
   for shaving in shavings {
     if shaving.after > 0 { continue }
-    share = shapes.first_reaches(@stroke, grid.center(shaving.column, shaving.row), 0)
+    spot = grid.center(shaving.column, shaving.row)
+    share = shapes.first_cuts_to(@stroke, spot, grid.cell_size, 0)
     offset = (share * F64(ticks)).ceil().to_int(0, ticks) else panic("a share is from 0 to 1")
     gone_at[grid.number_of(shaving.column, shaving.row)] = Tick(@first_tick + offset)
   }

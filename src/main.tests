@@ -759,3 +759,49 @@ test "a ball or a V may go back along its own ramp at speed, and hits the bed wi
     "{sign} --tool 1,{each("ball", "v30", "v90", "v170")},8",
   )
 }
+
+test "a point that's through the board takes the cells beside its path" with scenarios {
+  options = "--board 100x60x6 --hold 0,40,20x20 --cell 1 --tool 1,v90,12 --tool 2,flat,6"
+  program = "G0 X-10 Y10\nG1 Z-6\nX110\nG0 Z30\nT2 M6\nG0 X50 Y40\nG1 Z-2\nG0 Z30\n"
+  goes_on = "is free while work goes on until line 7"
+  for (y, back) in [("10", 9), ("10.5", 10), ("10.499", 9)] {
+    expect_report(
+      program.replace("Y10", "Y{y}"),
+      [
+        "line 3, tool 1: piece cut loose at X99 Y{y} Z-6: the wood from X0 Y0 to X100 Y{back} {goes_on}",
+        "1 problem in 7 moves.",
+      ],
+      options,
+    )
+  }
+
+  expect_report(program.replace("Z-6", "Z-5.999"), ["No problems in 7 moves."], options)
+}
+
+// In microns.
+type Edge = Int where 3000 <= it <= 7000
+type Below = Int where 0 <= it <= 20
+
+type Degrees = Int where 10 <= it <= 170
+type FineTenths = Int where 2 <= it <= 10
+
+test "a cut right across the board parts it, however fine the point" (
+  ends: [(Edge, Below); 2],
+  angle: Degrees?,
+  is_curved: Bool,
+  tenths: FineTenths,
+) with scenarios {
+  [start, end] = ends.map(((y, below)) => "Y{F64(y) / 1000.0} Z-{F64(3000 + below) / 1000.0}")
+    else panic("a cut has two ends")
+  shape = if angle is some(degrees) { "v{degrees}" } else { "ball" }
+  cell = F64(tenths) / 10.0
+  with_tool(() => {
+    run = run_command(
+      "--board 27x12x3 --hold 0,11,27x1 --cell {cell} --tool 1,{shape},2,3",
+      input: "G0 X-1\n{start}\n{if is_curved { "G2 R90" } else { "G1" }} X28 {end}\nG0 Z5\nG1 Y11 Z-1 X9",
+    )
+
+    expect run.stdout.starts_with("line 3, tool 1: piece cut loose")
+      and run.stdout.contains("the wood from X0 Y0")
+  })
+}

@@ -10,7 +10,7 @@ import ./path { Area, Point, Stroke }
 import ./pieces
 import ./setup { Setup }
 import ./shapes
-import ./sweep { Spot }
+import ./sweep
 import ./tools { Tool }
 
 part proofs/rules
@@ -35,14 +35,19 @@ pub spec fn Job.height(self, cell: Int) -> Int {
   decreases @moves.size
 
   last = @moves.last() else return @setup.board.top
-  carved(@before(@moves.size - 1).height(cell), last.strokes, @setup.grid.spot_of(cell))
+  carved(@before(@moves.size - 1).height(cell), last.strokes, @setup.grid, cell)
 }
 
-pub spec fn carved(height: Int, strokes: [Stroke], spot: Spot) -> Int {
+pub spec fn carved(height: Int, strokes: [Stroke], grid: Grid, cell: Int) -> Int {
   claim result <= height
 
   last = strokes.last() else return height
-  board.height_after(carved(height, strokes[..strokes.size - 1], spot), last, spot)
+  board.height_after(
+    carved(height, strokes[..strokes.size - 1], grid, cell),
+    last,
+    grid.spot_of(cell),
+    grid,
+  )
 }
 
 // One of a move's strokes takes just this wood off a cell, if the move comes after this job.
@@ -50,8 +55,8 @@ pub spec fn Job.takes(self, move: Move, at: Int, shaving: Shaving) -> Bool {
   if not (0 <= at < move.strokes.size and shaving.is_on(@setup.grid)) { return false }
   cell = shaving.row * @setup.grid.columns + shaving.column
   spot = @setup.grid.spot_of(cell)
-  shaving.before == carved(@height(cell), move.strokes[..at], spot)
-    and shaving.after == board.height_after(shaving.before, move.strokes[at], spot)
+  shaving.before == carved(@height(cell), move.strokes[..at], @setup.grid, cell)
+    and shaving.after == board.height_after(shaving.before, move.strokes[at], spot, @setup.grid)
     and shaving.after < shaving.before
 }
 
@@ -67,8 +72,11 @@ pub spec fn core_of(stroke: Stroke) -> Stroke {
 // The narrower cutter would go too deep into this wood too.
 pub spec fn Job.is_past_rim(self, tool: Tool, stroke: Stroke, shaving: Shaving) -> Bool {
   shaving.is_on(@setup.grid)
-    and shapes.lowest_over(core_of(stroke), @setup.grid.center(shaving.column, shaving.row))
-      is some(z)
+    and shapes.cuts_to(
+      core_of(stroke),
+      @setup.grid.center(shaving.column, shaving.row),
+      @setup.grid.cell_size,
+    ) is some(z)
     and shaving.before - z > tool.max_bite + 5
 }
 
@@ -192,7 +200,8 @@ pub proof fn wood_never_grows(job: Job, cell: Int, line: Size) {
       earlier.up_to(line).height(cell),
       earlier.up_to(line - 1).height(cell),
       last.strokes,
-      job.setup.grid.spot_of(cell),
+      job.setup.grid,
+      cell,
     )
   }
 }
@@ -322,9 +331,9 @@ pub spec fn Job.next_passes(self, move: Move, place: Place) -> Bool {
 pub spec fn meeting(stroke: Stroke, shaving: Shaving, grid: Grid) -> F64? {
   if not shaving.is_on(grid) { return none }
   spot = grid.center(shaving.column, shaving.row)
-  z = try shapes.lowest_over(core_of(stroke), spot)
+  z = try shapes.cuts_to(core_of(stroke), spot, grid.cell_size)
   if stroke.shape != :flat and z >= shaving.before { return none }
-  shapes.first_reaches(core_of(stroke), spot, shaving.before)
+  shapes.first_cuts_to(core_of(stroke), spot, grid.cell_size, shaving.before)
 }
 
 // At this travel, the cutter goes into more than a sliver of the wood that's left.

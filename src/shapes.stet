@@ -1,5 +1,6 @@
 // How low a cutter's surface gets over one spot on the board, and when. sweep.stet says whether the
 // cutter passes over the spot at all, and has the whole answer for a flat end.
+import ./grid { CellSize }
 import ./path { Stroke, max_length }
 import ./sweep { Spot }
 
@@ -11,8 +12,38 @@ const v_slopes: List<F64> =
 // along one path could round the same half micron up and down.
 const tie = 1e-6
 
+// The height that the stroke cuts a cell down to, or none if it doesn't pass over the cell's
+// center.
+pub fn cuts_to(stroke: Stroke, center: Spot, cell_size: CellSize) -> Int? {
+  claim never panics
+  claim (result is not none) == sweep.is_ever_under(stroke, center)
+  claim if result is some(z) { z >= min(stroke.from.z, stroke.to.z) }
+
+  z = try lowest_over(stroke, center)
+  if z > 0 and point_through(stroke, center, cell_size) is not none { 0 } else { z }
+}
+
+// How far along the stroke, from 0 to 1, a cell is first cut down to `z`. This is for a height that
+// it does get down to, and that isn't in the bed.
+pub fn first_cuts_to(stroke: Stroke, center: Spot, cell_size: CellSize, z: Int) -> F64 {
+  claim result >= 0.0
+
+  point = point_through(stroke, center, cell_size) else return first_reaches(stroke, center, z)
+  share = sweep.first_reaches(point, center, 0)
+  is_reached = lowest_over(stroke, center) is some(lowest) and lowest <= z
+  if is_reached { min(share, first_reaches(stroke, center, z)) } else { share }
+}
+
+// A fine point could slip between centers. So while it's through the board, it cuts like a flat end
+// that's two cells wide, as every flat cutter already is. This is that end, if it gets the cell.
+fn point_through(stroke: Stroke, center: Spot, cell_size: CellSize) -> Stroke? {
+  if stroke.shape == :flat { return none }
+  point = Stroke { from: stroke.from, to: stroke.to, radius: cell_size }
+  if sweep.covers_at_bed(point, center) { point } else { none }
+}
+
 // The lowest that the cutter's surface gets over the spot, or none if it's never over it.
-pub fn lowest_over(stroke: Stroke, spot: Spot) -> Int? {
+fn lowest_over(stroke: Stroke, spot: Spot) -> Int? {
   claim never panics
   claim (result is not none) == sweep.is_ever_under(stroke, spot)
   claim if result is some(z) { z >= min(stroke.from.z, stroke.to.z) }
@@ -25,7 +56,7 @@ pub fn lowest_over(stroke: Stroke, spot: Spot) -> Int? {
 
 // How far along the stroke, from 0 to 1, the surface is first over the spot and at or below `z`.
 // This is for a spot that the stroke covers, and a height that it gets down to there.
-pub fn first_reaches(stroke: Stroke, spot: Spot, z: Int) -> F64 {
+fn first_reaches(stroke: Stroke, spot: Spot, z: Int) -> F64 {
   claim result >= 0.0
 
   if stroke.shape == :flat { return sweep.first_reaches(stroke, spot, z) }

@@ -36,6 +36,24 @@ pub fn covers(stroke: Stroke, spot: Spot) -> Bool {
   }
 }
 
+// Whether the cutter passes over the spot at a moment when its tip is at or below the bed's top.
+pub fn covers_at_bed(stroke: Stroke, spot: Spot) -> Bool {
+  claim never panics
+
+  if min(stroke.from.z, stroke.to.z) > 0 or not covers(stroke, spot) { return false }
+  if max(stroke.from.z, stroke.to.z) <= 0 { return true }
+
+  // The tip meets the bed `part / whole` of the way along. If the cutter is nearest to the spot on
+  // the high side of that moment, then on the low side it's nearest at that moment itself.
+  (part, whole) = (stroke.from.z.abs(), (stroke.to.z - stroke.from.z).abs())
+  offset = offset_of(stroke, spot)
+  later = i128(offset.along) * whole - i128(offset.length_squared) * part
+  if (if stroke.from.z > 0 { later >= 0 } else { later <= 0 }) { return true }
+  x = i128((spot.x - stroke.from.x) * whole - (stroke.to.x - stroke.from.x) * part)
+  y = i128((spot.y - stroke.from.y) * whole - (stroke.to.y - stroke.from.y) * part)
+  x * x + y * y < i128(stroke.radius * stroke.radius) * (whole * whole)
+}
+
 // The lowest that the cutter's tip gets while it's over the spot, or none if it never is.
 pub fn lowest_over(stroke: Stroke, spot: Spot) -> Int? {
   claim never panics

@@ -47,3 +47,31 @@ test "the lowest point agrees with a walk along the stroke" (
   lowest = lowest_over(stroke, Spot { x, y }).map(z => F64(z)) else F64.infinity()
   expect wide - 1.0 <= lowest <= narrow + 1.0
 }
+
+type Small = Int where -12 <= it <= 12
+
+test "a spot is covered at the bed exactly when the stroke's part down there covers it" (
+  from: [Small; 3],
+  to: [Small; 3],
+  x: Small,
+  y: Small,
+) {
+  // Once the stroke is scaled up by its rise, it meets the bed at a whole point.
+  scale = max((to[2] - from[2]).abs(), 1)
+  bed = [0, 1].map(axis => from[axis] * scale + (to[axis] - from[axis]) * from[2].abs())
+  ends = [from, to].map(end => if end[2] <= 0 {
+    Point { x: end[0] * scale, y: end[1] * scale, z: 0 }
+  } else {
+    Point { x: bed[0], y: bed[1], z: 0 }
+  })
+
+  stroke = Stroke {
+    from: Point { x: from[0], y: from[1], z: from[2] },
+    to: Point { x: to[0], y: to[1], z: to[2] },
+    radius: 5,
+  }
+
+  low_part = Stroke { from: ends[0], to: ends[1], radius: 5 * scale }
+  expect covers_at_bed(stroke, Spot { x, y })
+    == (min(from[2], to[2]) <= 0 and covers(low_part, Spot { x: x * scale, y: y * scale }))
+}

@@ -4,7 +4,7 @@ part of dry_run
 // The board is the job's, with these further strokes carved.
 spec fn is_carved(board: Board, job: Job, strokes: [Stroke]) -> Bool {
   board.grid == job.setup.grid and every cell in 0..board.grid.cell_count() {
-    board.height(cell) == rules.carved(job.height(cell), strokes, board.grid.spot_of(cell))
+    board.height(cell) == rules.carved(job.height(cell), strokes, board.grid, cell)
   }
 }
 
@@ -146,7 +146,7 @@ spec fn is_recording(history: History, job: Job, move: Move, strokes: [Stroke]) 
           == if line < move.line {
             job.up_to(line).height(cell) > 0
           } else {
-            rules.carved(job.height(cell), strokes, history.grid.spot_of(cell)) > 0
+            rules.carved(job.height(cell), strokes, history.grid, cell) > 0
           }
       }
     }

@@ -7,15 +7,13 @@ proof fn height_up_to(job: Job, cell: Int, line: Int) {
   spec last = job.moves[job.moves.size - 1]
   spec before = job.before(job.moves.size - 1).up_to(line).height(cell)
   claim job.up_to(line).height(cell)
-    == if last.line <= line {
-      carved(before, last.strokes, job.setup.grid.spot_of(cell))
-    } else {
-      before
-    }
+    == if last.line <= line { carved(before, last.strokes, job.setup.grid, cell) } else { before }
 }
 
-proof fn carving_keeps_order(low: Int, high: Int, strokes: [Stroke], spot: Spot) {
-  claim if low <= high { carved(low, strokes, spot) <= carved(high, strokes, spot) }
+proof fn carving_keeps_order(low: Int, high: Int, strokes: [Stroke], grid: Grid, cell: Int) {
+  claim if low <= high {
+    carved(low, strokes, grid, cell) <= carved(high, strokes, grid, cell)
+  }
 }
 
 proof fn uncut_board_is_held(job: Job, cell: Int) {
