@@ -17,7 +17,8 @@ const slack = 5
 
 // The same stroke, by a cutter that's a sliver narrower on each side.
 pub fn core_of(stroke: Stroke) -> Stroke {
-  Stroke { ..stroke, radius: stroke.radius - min(25, stroke.radius / 10) }
+  sliver = u8(min(25, stroke.radius / 10))
+  Stroke { ..stroke, radius: stroke.radius - sliver, sliver }
 }
 
 // `depth` is the most that was taken off a cell, and `tip` is where the cutter first took too much.

@@ -5,11 +5,12 @@ import ./setup { Options }
 import ./units { Unit }
 
 // The board is 6 mm thick, and a bite may be 3 mm deep.
-fn has_bite(program: Str) -> Bool {
+fn has_bite(program: Str, shape: Str = "flat") -> Bool {
   shop = setup.from_options(Options {
     program: none,
     board: "12x12x6",
-    cutter: "3",
+    cutter: if shape == "flat" { "3" } else { none },
+    tools: if shape == "flat" { [] } else { ["1,{shape},3"] },
     clamps: [],
     holds: ["0,0,12x12"],
     max_bite: "3",
@@ -42,6 +43,48 @@ test "a pass that stays within a sliver of the one above it is never a bite" (
   var lower = groove.map(it => place(it.x + it.drift_x, it.y + it.drift_y))
   if is_reversed { lower.reverse() }
   expect not has_bite(pass(upper, -3) + pass(lower, -6))
+}
+
+type Degrees = Int where 10 <= it <= 170
+
+// Going right over a cell's center is the one way for a point to take too much of a sloping wall.
+fn meets_a_center(a: Corner, b: Corner) -> Bool {
+  (x, y) = (a.x + a.drift_x, a.y + a.drift_y)
+  (dx, dy) = (b.x + b.drift_x - x, b.y + b.drift_y - y)
+  List
+    .filled_by(48 * 48, n => (n % 48 * 250 + 125 - x, n / 48 * 250 + 125 - y))
+    .any(((u, v)) => u * dy == v * dx and u * (u - dx) <= 0 and v * (v - dy) <= 0)
+}
+
+test "nor is it with a ball or a V, unless the point goes right over a cell's center" (
+  groove: Groove,
+  angle: Degrees?,
+) {
+  upper = groove.map(it => place(it.x, it.y))
+  lower = groove.map(it => place(it.x + it.drift_x, it.y + it.drift_y))
+  shape = if angle is some(degrees) { "v{degrees}" } else { "ball" }
+  meets = List.filled_by(groove.size, at => meets_a_center(groove[max(at - 1, 0)], groove[at]))
+  expect not has_bite(pass(upper, -2) + pass(lower, -5), shape)
+    or (angle is not none and meets.has(true))
+}
+
+test "a tip's bite may be 0.005 mm over the limit, and no more" {
+  shape = each("ball", "v10", "v90", "v170")
+  for cut in ["G0 X6.125 Y6.125\nG1 Z0", "G0 X-2 Y6.125\nZ0\nG1 X9"] {
+    expect not has_bite(cut.replace("Z0", "Z-3.005"), shape)
+    expect has_bite(cut.replace("Z0", "Z-3.006"), shape)
+  }
+}
+
+test "a sliver off a V's wall is measured sideways, and so is one beside a point that's through" {
+  // The first row of cells has its centers at Y0.125. This V's side rises 1.732 mm in each 1 mm.
+  expect not has_bite("G0 X-2 Y-0.875\nZ-4.78\nG1 X9", "v60")
+  expect has_bite("G0 X-2 Y-0.875\nZ-4.781\nG1 X9", "v60")
+
+  // On the second pass the side takes 3 mm, and the point takes the rest.
+  passes = "G0 X-2 Y-0.1\nZ-3\nG1 X9\nG0 Z1\nX-2 Y-0.1\nZ-6\nG1 X9"
+  expect not has_bite(passes, "v60")
+  expect has_bite(passes.replace("Y-0.1", "Y-0.099"), "v60")
 }
 
 type Stride = Int where 1 <= it <= 60

@@ -805,3 +805,13 @@ test "a cut right across the board parts it, however fine the point" (
       and run.stdout.contains("the wood from X0 Y0")
   })
 }
+
+test "a ball or a V may finish its freeing line along an old groove too" with scenarios {
+  // The last side meets the first at Y50.
+  three_sides = "G0 X40 Y50\nG1 Z-10\nY10\nX80\nY55\n"
+  options = "--board 100x60x10 --hold 0,0,9x9 --cell 0.5 --tool 1,{each("ball", "v60")},6,10"
+  with_tool(() => {
+    expect run_command(options, input: three_sides + "X40.025\nY10").exit_code == 0
+    expect run_command(options, input: three_sides + "X40.03\nY10").exit_code == 1
+  })
+}

@@ -20,7 +20,13 @@ pub type Shape = flat | ball | v(Angle)
 
 // A straight movement of the cutter's tip. The cutter is an upright cylinder, and only the wood
 // that it carves depends on the shape of its end.
-pub data Stroke { from: Point, to: Point, radius: Radius, shape: Shape = :flat }
+pub data Stroke {
+  from: Point,
+  to: Point,
+  radius: Radius,
+  shape: Shape = :flat,
+  sliver: u8 = 0,  // How much has been pared off each side at every height, to leave this radius
+}
 
 pub data Area { left: Int, right: Int, front: Int, back: Int }
   where -2 * max_length <= left <= right <= 2 * max_length

@@ -66,7 +66,8 @@ pub spec fn Job.takes_too_deep(self, move: Move, at: Int, shaving: Shaving) -> B
 
 // The stroke of a cutter that's a sliver narrower on each side.
 pub spec fn core_of(stroke: Stroke) -> Stroke {
-  Stroke { ..stroke, radius: stroke.radius - min(25, 2 * stroke.radius / 20) }
+  sliver = u8(min(25, 2 * stroke.radius / 20))
+  Stroke { ..stroke, radius: stroke.radius - sliver, sliver }
 }
 
 // The narrower cutter would go too deep into this wood too.

@@ -1,7 +1,7 @@
 // How low a cutter's surface gets over one spot on the board, and when. sweep.stet says whether the
 // cutter passes over the spot at all, and has the whole answer for a flat end.
 import ./grid { CellSize }
-import ./path { Stroke, max_length }
+import ./path { Radius, Stroke, max_length }
 import ./sweep { Spot }
 
 // How far a V's side rises for each step outward, by the angle of its point.
@@ -38,7 +38,12 @@ pub fn first_cuts_to(stroke: Stroke, center: Spot, cell_size: CellSize, z: Int) 
 // that's two cells wide, as every flat cutter already is. This is that end, if it gets the cell.
 fn point_through(stroke: Stroke, center: Spot, cell_size: CellSize) -> Stroke? {
   if stroke.shape == :flat { return none }
-  point = Stroke { from: stroke.from, to: stroke.to, radius: cell_size }
+  point = Stroke {
+    from: stroke.from,
+    to: stroke.to,
+    radius: try Radius.of(cell_size - stroke.sliver),
+  }
+
   if sweep.covers_at_bed(point, center) { point } else { none }
 }
 
@@ -79,17 +84,22 @@ fn height_at(stroke: Stroke, spot: Spot, share: F64) -> F64 {
   y = F64(spot.y - stroke.from.y) - share * F64(stroke.to.y - stroke.from.y)
   rise = stroke.to.z - stroke.from.z
   tip = share * F64(rise) - F64(min(rise, 0))
-  radius = F64(stroke.radius)
+  radius = F64(stroke.radius + stroke.sliver)
+
+  // A pared cutter's surface is the whole one's from a sliver further out, but it keeps its tip.
+  var squared = x * x + y * y
+  if stroke.sliver > 0 and squared > tie { squared = (root(squared) + F64(stroke.sliver)).powi(2) }
   tip + match stroke.shape {
     :flat => 0.0
-    :ball => radius - root(radius * radius - (x * x + y * y))
-    :v(degrees) => v_slopes[degrees] * root(x * x + y * y)
+    :ball => radius - root(radius * radius - squared)
+    :v(degrees) => v_slopes[degrees] * root(squared)
   }
 }
 
 // How far along the stroke, from 0 to 1, the surface is lowest over a covered spot. On the level,
 // that's when the cutter is nearest. On a ramp, it's further downhill: where the surface over the
-// spot slopes as much as the ramp does, or else at the rim.
+// spot slopes as much as the ramp does, or else at the rim. A pared ball is taken to be lowest when
+// a round one of its width is, which misses its lowest height by less than a micron or two.
 fn lowest_share(stroke: Stroke, spot: Spot) -> F64 {
   claim 0.0 <= result <= 1.0
 
