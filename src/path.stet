@@ -174,7 +174,8 @@ fn is_clear_between(a: Point, b: Point, radius: Radius, block: Block) -> Bool {
   min(a.z, b.z) >= block.top or x * x + y * y >= radius * radius
 }
 
-fn gap(a: Int, b: Int, low: Int, high: Int) -> Int {
+// How far the range from `a` to `b` is from the one from `low` to `high`.
+pub fn gap(a: Int, b: Int, low: Int, high: Int) -> Int {
   max(0, max(low - max(a, b), min(a, b) - high))
 }
 

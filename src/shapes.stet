@@ -14,13 +14,34 @@ const tie = 1e-6
 
 // The height that the stroke cuts a cell down to, or none if it doesn't pass over the cell's
 // center.
-pub fn cuts_to(stroke: Stroke, center: Spot, cell_size: CellSize) -> Int? {
+pub inline fn cuts_to(stroke: Stroke, center: Spot, cell_size: CellSize) -> Int? {
   claim never panics
   claim (result is not none) == sweep.is_ever_under(stroke, center)
   claim if result is some(z) { z >= min(stroke.from.z, stroke.to.z) }
 
+  if stroke.shape == :flat { return sweep.lowest_over(stroke, center) }
   z = try lowest_over(stroke, center)
   if z > 0 and point_through(stroke, center, cell_size) is not none { 0 } else { z }
+}
+
+// A quick test that a ball or a V leaves wood of this height alone, as it does most of what's under
+// it in a relief. It would, even at its lowest and at the nearest place in the box around its path.
+pub inline fn stays_above(stroke: Stroke, center: Spot, height: Int) -> Bool {
+  claim never panics
+  claim if result {
+    stroke.shape != :flat and min(stroke.from.z, stroke.to.z) > 0
+  }
+
+  lowest = min(stroke.from.z, stroke.to.z)
+  if stroke.shape == :flat or lowest <= 0 { return false }
+  x = path.gap(stroke.from.x, stroke.to.x, center.x, center.x)
+  y = path.gap(stroke.from.y, stroke.to.y, center.y, center.y)
+  depth = max(height, lowest) - lowest
+  below_rim = max(stroke.radius - depth, 0)
+  match stroke.shape {
+    :v(degrees) => F64(x * x + y * y) * v_slopes[degrees].powi(2) >= F64(depth).powi(2)
+    else => x * x + y * y + below_rim * below_rim >= stroke.radius * stroke.radius
+  }
 }
 
 // How far along the stroke, from 0 to 1, a cell is first cut down to `z`. This is for a height that

@@ -99,3 +99,23 @@ test "going back over any part of a stroke gets no lower" (
     expect lowest_over(whole, spot) is some(first) and first <= z
   }
 }
+
+type Lowered = Int where 0 <= it <= 3
+
+test "the quick test never skips wood that the stroke would cut" (
+  from: [Nearby; 3],
+  stride: [Stride; 3],
+  shortened: Lowered,
+  shape: Shape,
+  place: (Stride, Stride),
+) {
+  // It's most exact for short strokes.
+  to = arrays.map(
+    [0, 1, 2],
+    at => Nearby((from[at] + stride[at] / 10.pow(shortened)).clamp(-2000, 2000)),
+  )
+  stroke = stroke_of(from, to, shape)
+  spot = Spot { x: from[0] + 4 * place.0, y: from[1] + 4 * place.1 }
+  z = cuts_to(stroke, spot, 250) else return
+  expect not stays_above(stroke, spot, z + 1)
+}
