@@ -24,6 +24,11 @@ type Step =
   | arc(Turn)
   | helix(Turn, Level)
 
+// A job with several tools may also change to one of them, above the board or beside it.
+type Which = Int where 0 <= it <= 3
+data Change { to: Which, is_beside: Bool }
+type Operations = List<(Change?, Step)> where it.size <= 10
+
 type Steps = List<Step> where it.size <= 14
 
 data Clamp { x: Across, y: Across, length: Side, width: Side, height: Level }
@@ -32,10 +37,19 @@ type Clamps = List<Clamp> where it.size <= 3
 const start = [0, 0, 3]
 const cutter = Tool { number: none, radius: 800, max_bite: 2000 }
 
-data Line { to: [Int; 3], is_rapid: Bool, turn: Turn? = none }
+const tool_options: List<Text> = ["5,ball,2.4,1.5", "6,v60,2.2,1", "7,v130,3", "8,flat,1.2"]
 
-fn lines_of(steps: [Step]) -> List<Line> {
-  var lines = List<Line>(), tip = start
+const listed_tools: List<Tool> = [
+  Tool { number: 5, shape: :ball, radius: 1200, max_bite: 1500 },
+  Tool { number: 6, shape: :v(60), radius: 1100, max_bite: 1000 },
+  Tool { number: 7, shape: :v(130), radius: 1500, max_bite: 2000 },
+  Tool { number: 8, shape: :flat, radius: 600, max_bite: 2000 },
+]
+
+data Line { to: [Int; 3], is_rapid: Bool, turn: Turn? = none, loads: Which? = none }
+
+fn lines_of(steps: [Step], from: [Int; 3] = start) -> List<Line> {
+  var lines = List<Line>(), tip = from
   for step in steps {
     if step is :part(_, _) {
       tip[2] = -3
@@ -58,6 +72,26 @@ fn lines_of(steps: [Step]) -> List<Line> {
   lines
 }
 
+// The first line loads a tool, which is how the rest of this file tells that there are several.
+fn lines_with_changes(first: Which, operations: [(Change?, Step)]) -> List<Line> {
+  var lines: List<Line> = [Line { to: start, is_rapid: true, loads: first }]
+  for (change, step) in operations {
+    var tip = lines[lines.size - 1].to
+    if change is some(Change { is_beside, .. }) {
+      if is_beside { tip[0] = -3 } else { tip[2] = 3 }
+      lines.push(Line { to: tip, is_rapid: false })
+    }
+
+    var more = lines_of([step], tip)
+    more[0].loads = change?.to
+    lines.append(more)
+  }
+
+  lines
+}
+
+fn has_tools(lines: [Line]) -> Bool { lines.any(line => line.loads is not none) }
+
 fn end_of(turn: Turn, from: [Int; 3], z: Int) -> [Int; 3] {
   var (x, y) = (-turn.i, -turn.j)
   for _ in 0..turn.quarters.floor_mod(4) { (x, y) = (-y, x) }
@@ -65,16 +99,18 @@ fn end_of(turn: Turn, from: [Int; 3], z: Int) -> [Int; 3] {
 }
 
 fn Line.gcode(self) -> Text {
-  target = "X{@to[0]} Y{@to[1]} Z{@to[2]}"
+  change = if @loads is some(which) { " T{5 + which} M6" } else { "" }
+  target = "X{@to[0]} Y{@to[1]} Z{@to[2]}{change}"
   turn = @turn else return "G{Int(not @is_rapid)} {target}"
   "G{if turn.quarters < 0 { 2 } else { 3 }} {target} I{turn.i} J{turn.j}"
 }
 
-fn setup_with(clamps: [Clamp]) -> Setup {
+fn setup_with(lines: [Line], clamps: [Clamp]) -> Setup {
   setup.from_options(Options {
     program: none,
     board: "13x12x3",
-    cutter: "1.6",
+    cutter: if has_tools(lines) { none } else { "1.6" },
+    tools: if has_tools(lines) { tool_options } else { [] },
     clamps: clamps.map(it => "{it.x},{it.y},{it.length}x{it.width}x{it.height}"),
     holds: ["0,5,2x2"],
     max_bite: "2",
@@ -84,12 +120,12 @@ fn setup_with(clamps: [Clamp]) -> Setup {
 }
 
 fn moves_of(lines: [Line]) -> List<Move> {
-  var reader = gcode.Reader(setup_with([]).machine)
+  var reader = gcode.Reader(setup_with(lines, []).machine)
   lines.filter_map(line => reader.read(line.gcode()))
 }
 
 fn checked(lines: [Line], clamps: [Clamp]) -> List<Finding> {
-  var run = DryRun(setup_with(clamps))
+  var run = DryRun(setup_with(lines, clamps))
   for move in moves_of(lines) { run.follow(move) }
   run.finish().findings
 }
@@ -108,21 +144,24 @@ fn block_of(clamp: Clamp) -> Block {
 // seen to follow the true curve.
 fn modeled(lines: [Line], clamps: [Clamp]) -> List<Finding> {
   var moves = List<Move>(), from = point_of(start)
+  var tool = if has_tools(lines) { listed_tools[0] } else { cutter }
   for index, read in moves_of(lines) {
     line = lines[index]
     to = point_of(line.to)
+    earlier = tool
+    if line.loads is some(which) { tool = listed_tools[which] }
     strokes: List<Stroke> = if line.turn is some(turn) {
-      expect_chords(read.strokes, turn, from, to)
+      expect_chords(read.strokes, turn, from, to, tool)
       read.strokes
     } else {
-      [Stroke { from, to, radius: cutter.radius }]
+      [Stroke { from, to, radius: tool.radius, shape: tool.shape }]
     }
 
     moves.push(Move {
       line: index + 1,
       unit: :millimeter,
-      tool: cutter,
-      is_after_change: false,
+      tool,
+      is_after_change: tool != earlier,
       is_rapid: line.is_rapid,
       strokes,
     })
@@ -134,7 +173,7 @@ fn modeled(lines: [Line], clamps: [Clamp]) -> List<Finding> {
   model.findings_of(moves, clamps.map(block_of))
 }
 
-fn expect_chords(chords: [Stroke], turn: Turn, from: Point, to: Point) {
+fn expect_chords(chords: [Stroke], turn: Turn, from: Point, to: Point, tool: Tool) {
   (i, j) = (F64(turn.i * 1000), F64(turn.j * 1000))
   angle = tau * F64(turn.quarters) / 4.0 / F64(chords.size)
 
@@ -144,7 +183,7 @@ fn expect_chords(chords: [Stroke], turn: Turn, from: Point, to: Point) {
   // They join end to end, and each corner is the nearest micron to its point on the curve.
   var corner = from
   for at, chord in chords {
-    expect chord.from == corner and chord.radius == cutter.radius + 2
+    expect chord.from == corner and chord.radius == tool.radius + 2 and chord.shape == tool.shape
     corner = chord.to
     turned = angle * F64(at + 1)
     expect F64(corner.x - from.x).is_near(i - i * turned.cos() + j * turned.sin(), 0.501)
@@ -160,6 +199,11 @@ test "a dry run agrees with the model" (steps: Steps, clamps: Clamps) {
   expect checked(lines, clamps) == modeled(lines, clamps)
 }
 
+test "so does a job with several tools" (first: Which, operations: Operations, clamps: Clamps) {
+  lines = lines_with_changes(first, operations)
+  expect checked(lines, clamps) == modeled(lines, clamps)
+}
+
 // Few of those jobs free a piece on their last line, where early and late are hardest to tell
 // apart.
 test "both judge the pieces that a job's last line frees" (
@@ -169,6 +213,17 @@ test "both judge the pieces that a job's last line frees" (
   var steps = corners.map(((x, y)) => Step.part(x, y))
   if last_turn is some(turn) { steps.push(:arc(turn)) }
   lines = lines_of(steps)
+  expect checked(lines, []) == modeled(lines, [])
+}
+
+test "both judge the pieces that each shape frees" (
+  tool: Which,
+  corners: [(Across, Across); 3],
+  last: (Change?, Step),
+) {
+  var operations = List<(Change?, Step)>()
+  for (x, y) in corners { operations.push((none, :part(x, y))) }
+  lines = lines_with_changes(tool, operations + [last])
   expect checked(lines, []) == modeled(lines, [])
 }
 

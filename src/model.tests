@@ -67,6 +67,11 @@ fn Model.note(edit self, line: Int, tool: Tool, tip: Point, kind: Kind) {
 }
 
 fn Model.follow(edit self, move: Move) {
+  if move.is_after_change {
+    @at_rim = []
+    for edit piece in @pieces { piece.has_cutter_left = true }
+  }
+
   for at, clamp in copy @clamps {
     if first_tip(move, clamp.top, tip => is_over(tip, move.strokes[0].radius, clamp.area))
         is some(tip) {
@@ -149,15 +154,15 @@ fn Model.carve(edit self, stroke: Stroke, is_rapid: Bool, max_bite: Int) -> List
 }
 
 // The stroke of a cutter that's a sliver narrower on each side.
-fn core_of(stroke: Stroke) -> Stroke { Stroke { ..stroke, radius: stroke.radius - 25 } }
+fn core_of(stroke: Stroke) -> Stroke { Stroke { ..stroke, radius: stroke.radius - 25, sliver: 25 } }
 
 fn is_past_rim(stroke: Stroke, cut: Cut, max_bite: Int) -> Bool {
   lowest_over(core_of(stroke), cut.cell) is some(z) and cut.before - z > max_bite + 5
 }
 
 fn bite_of(stroke: Stroke, cut: Cut, limit: Int) -> Bite {
-  (arrives, _) = passage(stroke, cut.cell) else panic("the cutter passes over what it bites")
-  share = max(arrives, share_down_to(stroke, cut.before - limit))
+  share = share_cut_to(stroke, cut.cell, cut.before - limit)
+    else panic("the cutter passes over what it bites")
   steps = steps_of(stroke)
   Bite {
     depth: cut.before - cut.after,
@@ -196,7 +201,7 @@ fn Model.free_pieces(edit self, before: Heights, stroke: Stroke, move: Move) {
 }
 
 fn has_cut_through(stroke: Stroke, cell: Cell, share: F64) -> Bool {
-  passage(stroke, cell) is some((arrives, _)) and max(arrives, share_down_to(stroke, 0)) <= share
+  share_cut_to(stroke, cell, 0) is some(through) and through <= share
 }
 
 // The cells that are on the tape or under a clamp.
@@ -243,8 +248,9 @@ fn bounds_of(piece: [Cell], heights: Heights) -> Area? {
 fn Model.cut_on(edit self, before: Heights, stroke: Stroke) {
   for (x, y) in cells {
     if before[x][y] == @heights[x][y] { continue }
-    (arrives, _) = passage(core_of(stroke), (x, y)) else continue
-    share = max(arrives, share_down_to(stroke, before[x][y]))
+    z = lowest_over(core_of(stroke), (x, y)) else continue
+    if stroke.shape != :flat and z >= before[x][y] { continue }
+    share = share_cut_to(core_of(stroke), (x, y), before[x][y]) else continue
     for edit piece in @pieces {
       if piece.is_far_behind(stroke, share) { piece.is_too_early = true }
     }
@@ -335,7 +341,63 @@ fn nearest_share(stroke: Stroke, cell: Cell) -> F64 {
 
 fn lowest_over(stroke: Stroke, cell: Cell) -> Int? {
   (arrives, leaves) = try passage(stroke, cell)
-  whole(min(z_at(stroke, arrives), z_at(stroke, leaves)))
+  if stroke.shape == :flat {
+    return whole(min(z_at(stroke, arrives), z_at(stroke, leaves)))
+  }
+
+  z = whole(surface_at(stroke, lowest_share(stroke, cell, arrives, leaves), cell) + tie)
+  if share_through(stroke, cell) is none { z } else { min(z, 0) }
+}
+
+// When the cell is first cut down to this height.
+fn share_cut_to(stroke: Stroke, cell: Cell, z: Int) -> F64? {
+  (arrives, leaves) = try passage(stroke, cell)
+  if stroke.shape == :flat { return max(arrives, share_down_to(stroke, z)) }
+  lowest = lowest_share(stroke, cell, arrives, leaves)
+  through = share_through(stroke, cell)
+  if whole(surface_at(stroke, lowest, cell) + tie) > z { return through }
+  share = boundary(arrives, lowest, it => surface_at(stroke, it, cell) <= F64(z) + tie)
+  min(share, through else share)
+}
+
+// Heights that are this close are the same, but for a float's error.
+const tie = 1e-6
+
+// The height of a ball's or a V's surface over the cell. A core keeps its tip.
+fn surface_at(stroke: Stroke, share: F64, cell: Cell) -> F64 {
+  radius = F64(stroke.radius + stroke.sliver)
+  from_axis = distance_at(stroke, share, cell)
+  distance = if from_axis < 0.001 { from_axis } else { min(from_axis + F64(stroke.sliver), radius) }
+  z_at(stroke, share) + match stroke.shape {
+    :v(degrees) => distance / (F64(degrees) / 2.0).to_radians().tan()
+    else => radius - ((radius - distance) * (radius + distance)).sqrt()
+  }
+}
+
+// When the surface stops falling. The notes don't say when a core is judged, so as in the checker,
+// that's when a whole cutter of its width would be lowest.
+fn lowest_share(stroke: Stroke, cell: Cell, arrives: F64, leaves: F64) -> F64 {
+  whole_cutter = Stroke { ..stroke, sliver: 0 }
+  var (low, high) = (arrives, leaves)
+  for _ in 0..60 {
+    (early, late) = (low + 0.4 * (high - low), low + 0.6 * (high - low))
+    if surface_at(whole_cutter, early, cell) <= surface_at(whole_cutter, late, cell) {
+      high = late
+    } else {
+      low = early
+    }
+  }
+
+  low
+}
+
+// When the tip is first at or below the board's underside, and less than a cell's width away.
+fn share_through(stroke: Stroke, cell: Cell) -> F64? {
+  reach = cell_size - Int(stroke.sliver)
+  (arrives, _) = try passage(Stroke { ..stroke, radius: reach }, cell)
+  share = max(arrives, share_down_to(stroke, 0))
+  is_near = share == arrives or distance_at(stroke, share, cell) < F64(reach) - tie
+  if share <= 1.0 and z_at(stroke, share) <= tie and is_near { share } else { none }
 }
 
 // The shares at which the cutter arrives over the cell and leaves it.
