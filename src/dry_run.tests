@@ -227,6 +227,13 @@ test "both judge the pieces that each shape frees" (
   expect checked(lines, []) == modeled(lines, [])
 }
 
+test "both spare a cell that's exactly a cell's width from where a rising point leaves the bed" {
+  beside = Change { to: 0, is_beside: true }
+  lines = lines_with_changes(0, [(none, :ramp(0, 0, -4, false)), (beside, :ramp(8, 5, 0, false))])
+  found = checked(lines, [])
+  expect found == modeled(lines, []) and found.last()?.kind == :excessive_bite(2894)
+}
+
 type Corner = Int where 2 <= it <= 3
 type Through = Int where -5 <= it <= -4
 

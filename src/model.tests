@@ -395,6 +395,9 @@ fn lowest_share(stroke: Stroke, cell: Cell, arrives: F64, leaves: F64) -> F64 {
 fn share_through(stroke: Stroke, cell: Cell) -> F64? {
   reach = cell_size - Int(stroke.sliver)
   (arrives, _) = try passage(Stroke { ..stroke, radius: reach }, cell)
+
+  // A rising tip that only gets that near as it leaves the underside is too late.
+  if stroke.to.z > stroke.from.z and arrives > 0.0 and z_at(stroke, arrives) > -tie { return none }
   share = max(arrives, share_down_to(stroke, 0))
   is_near = share == arrives or distance_at(stroke, share, cell) < F64(reach) - tie
   if share <= 1.0 and z_at(stroke, share) <= tie and is_near { share } else { none }
