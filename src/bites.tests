@@ -68,6 +68,11 @@ test "nor is it with a ball or a V, unless the point goes right over a cell's ce
     or (angle is not none and meets.has(true))
 }
 
+test "a point that misses a center by under a nanometer doesn't go right over it" {
+  upper = pass(["X3.316 Y4.236", "X6.596 Y3.86"], -2)
+  expect not has_bite(upper + pass(["X3.333 Y4.248", "X6.603 Y3.862"], -5), "v10")
+}
+
 test "a tip's bite may be 0.005 mm over the limit, and no more" {
   shape = each("ball", "v10", "v90", "v170")
   for cut in ["G0 X6.125 Y6.125\nG1 Z0", "G0 X-2 Y6.125\nZ0\nG1 X9"] {

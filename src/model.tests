@@ -360,14 +360,14 @@ fn share_cut_to(stroke: Stroke, cell: Cell, z: Int) -> F64? {
   min(share, through else share)
 }
 
-// Heights that are this close are the same, but for a float's error.
+// Lengths that are this close are the same, but for a float's error.
 const tie = 1e-6
 
 // The height of a ball's or a V's surface over the cell. A core keeps its tip.
 fn surface_at(stroke: Stroke, share: F64, cell: Cell) -> F64 {
   radius = F64(stroke.radius + stroke.sliver)
   from_axis = distance_at(stroke, share, cell)
-  distance = if from_axis < 0.001 { from_axis } else { min(from_axis + F64(stroke.sliver), radius) }
+  distance = if from_axis < tie { from_axis } else { min(from_axis + F64(stroke.sliver), radius) }
   z_at(stroke, share) + match stroke.shape {
     :v(degrees) => distance / (F64(degrees) / 2.0).to_radians().tan()
     else => radius - ((radius - distance) * (radius + distance)).sqrt()

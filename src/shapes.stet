@@ -8,7 +8,7 @@ import ./sweep { Spot }
 const v_slopes: List<F64> =
   List.filled_by(171, degrees => (90.0 - F64(degrees) / 2.0).to_radians().tan())
 
-// Heights that are this many microns apart only differ by a float's error. Without it, two strokes
+// Lengths that are this many microns apart only differ by a float's error. Without it, two strokes
 // along one path could round the same half micron up and down.
 const tie = 1e-6
 
@@ -109,7 +109,10 @@ fn height_at(stroke: Stroke, spot: Spot, share: F64) -> F64 {
 
   // A pared cutter's surface is the whole one's from a sliver further out, but it keeps its tip.
   var squared = x * x + y * y
-  if stroke.sliver > 0 and squared > tie { squared = (root(squared) + F64(stroke.sliver)).powi(2) }
+  if stroke.sliver > 0 and squared > tie * tie {
+    squared = (root(squared) + F64(stroke.sliver)).powi(2)
+  }
+
   tip + match stroke.shape {
     :flat => 0.0
     :ball => radius - root(radius * radius - squared)
