@@ -35,7 +35,6 @@ pub spec fn Board.height(self, cell: Int) -> Int {
 // Wood is cut down to the lowest that the cutter gets over it, and below the bed there's none to
 // cut.
 pub spec fn height_after(before: Int, stroke: Stroke, spot: Spot, grid: Grid) -> Int {
-  if shapes.stays_above(stroke, spot, before) { return before }
   if shapes.cuts_to(stroke, spot, grid.cell_size) is some(z) {
     min(before, max(z, 0))
   } else {
@@ -133,7 +132,7 @@ fn carve_row(
     before = heights[column]
     if before <= lowest { continue }
     center = grid.center(column, row)
-    if shapes.stays_above(stroke, center, before) { continue }
+    if stroke.shape != :flat and before <= shapes.floor_under(stroke, center) { continue }
     z = shapes.cuts_to(stroke, center, grid.cell_size) else continue
     if z >= before { continue }
     after = Height(max(z, 0))

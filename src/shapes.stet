@@ -12,36 +12,35 @@ const v_slopes: List<F64> =
 // along one path could round the same half micron up and down.
 const tie = 1e-6
 
+// No cutter's surface gets this far above a stroke's low end.
+const max_height = 20 * max_length
+
 // The height that the stroke cuts a cell down to, or none if it doesn't pass over the cell's
 // center.
 pub inline fn cuts_to(stroke: Stroke, center: Spot, cell_size: CellSize) -> Int? {
   claim never panics
   claim (result is not none) == sweep.is_ever_under(stroke, center)
-  claim if result is some(z) { z >= min(stroke.from.z, stroke.to.z) }
+  claim if result is some(z) { z >= floor_under(stroke, center) }
 
   if stroke.shape == :flat { return sweep.lowest_over(stroke, center) }
-  z = try lowest_over(stroke, center)
+
+  // The floor never wins. It's here so that skipping by it is proved, with no reasoning on floats.
+  z = max(try lowest_over(stroke, center), floor_under(stroke, center))
   if z > 0 and point_through(stroke, center, cell_size) is not none { 0 } else { z }
 }
 
-// A quick test that a ball or a V leaves wood of this height alone, as it does most of what's under
-// it in a relief. It would, even at its lowest and at the nearest place in the box around its path.
-pub inline fn stays_above(stroke: Stroke, center: Spot, height: Int) -> Bool {
+// A quick answer that `cuts_to` is never below: the cutter's surface at the stroke's low end, and
+// at the nearest place in the box around its path. Most of the wood under a ball in a relief is
+// lower.
+pub inline fn floor_under(stroke: Stroke, center: Spot) -> Int {
   claim never panics
-  claim if result {
-    stroke.shape != :flat and min(stroke.from.z, stroke.to.z) > 0
-  }
+  claim result >= min(stroke.from.z, stroke.to.z)
 
   lowest = min(stroke.from.z, stroke.to.z)
-  if stroke.shape == :flat or lowest <= 0 { return false }
+  if stroke.shape == :flat or lowest <= 0 { return lowest }
   x = path.gap(stroke.from.x, stroke.to.x, center.x, center.x)
   y = path.gap(stroke.from.y, stroke.to.y, center.y, center.y)
-  depth = max(height, lowest) - lowest
-  below_rim = max(stroke.radius - depth, 0)
-  match stroke.shape {
-    :v(degrees) => F64(x * x + y * y) * v_slopes[degrees].powi(2) >= F64(depth).powi(2)
-    else => x * x + y * y + below_rim * below_rim >= stroke.radius * stroke.radius
-  }
+  lowest + above_tip(stroke, F64(x * x + y * y)).to_int_clamped(0, max_height)
 }
 
 // How far along the stroke, from 0 to 1, a cell is first cut down to `z`. This is for a height that
@@ -77,7 +76,7 @@ fn lowest_over(stroke: Stroke, spot: Spot) -> Int? {
   if stroke.shape == :flat { return sweep.lowest_over(stroke, spot) }
   if not sweep.covers(stroke, spot) { return none }
   height = height_at(stroke, spot, lowest_share(stroke, spot))
-  min(stroke.from.z, stroke.to.z) + (height + 0.5 + tie).to_int_clamped(0, 20 * max_length)
+  min(stroke.from.z, stroke.to.z) + (height + 0.5 + tie).to_int_clamped(0, max_height)
 }
 
 // How far along the stroke, from 0 to 1, the surface is first over the spot and at or below `z`.
@@ -92,6 +91,8 @@ fn first_reaches(stroke: Stroke, spot: Spot, z: Int) -> F64 {
 
   // The surface only falls from when it arrives until it's lowest, so halving finds the moment.
   for _ in 0..40 {
+    invariant 0.0 <= early <= 1.0 and 0.0 <= late <= 1.0
+
     middle = (early + late) / 2.0
     if height_at(stroke, spot, middle) <= height { late = middle } else { early = middle }
   }
@@ -105,7 +106,6 @@ fn height_at(stroke: Stroke, spot: Spot, share: F64) -> F64 {
   y = F64(spot.y - stroke.from.y) - share * F64(stroke.to.y - stroke.from.y)
   rise = stroke.to.z - stroke.from.z
   tip = share * F64(rise) - F64(min(rise, 0))
-  radius = F64(stroke.radius + stroke.sliver)
 
   // A pared cutter's surface is the whole one's from a sliver further out, but it keeps its tip.
   var squared = x * x + y * y
@@ -113,7 +113,13 @@ fn height_at(stroke: Stroke, spot: Spot, share: F64) -> F64 {
     squared = (root(squared) + F64(stroke.sliver)).powi(2)
   }
 
-  tip + match stroke.shape {
+  tip + above_tip(stroke, squared)
+}
+
+// How far the whole cutter's surface is above its tip, by the square of the distance from its axis.
+inline fn above_tip(stroke: Stroke, squared: F64) -> F64 {
+  radius = F64(stroke.radius + stroke.sliver)
+  match stroke.shape {
     :flat => 0.0
     :ball => radius - root(radius * radius - squared)
     :v(degrees) => v_slopes[degrees] * root(squared)

@@ -102,7 +102,7 @@ test "going back over any part of a stroke gets no lower" (
 
 type Lowered = Int where 0 <= it <= 3
 
-test "the quick test never skips wood that the stroke would cut" (
+test "the quick floor is never above the surface" (
   from: [Nearby; 3],
   stride: [Stride; 3],
   shortened: Lowered,
@@ -116,6 +116,6 @@ test "the quick test never skips wood that the stroke would cut" (
   )
   stroke = stroke_of(from, to, shape)
   spot = Spot { x: from[0] + 4 * place.0, y: from[1] + 4 * place.1 }
-  z = cuts_to(stroke, spot, 250) else return
-  expect not stays_above(stroke, spot, z + 1)
+  z = lowest_over(stroke, spot) else return
+  expect floor_under(stroke, spot) <= z
 }
