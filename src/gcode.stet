@@ -36,7 +36,7 @@ type Position = [Int; 3]
 const arc_margin = 2
 
 pub type Reader {
-  machine: Machine,
+  pub readonly machine: Machine,
   position: Position,
   pub readonly loaded: Tool,
   pub readonly chosen: Tool? = none,  // The numbered tool that the last T named
@@ -59,6 +59,8 @@ pub type Reader {
 }
 
 pub fn Reader.new(machine: Machine) -> Reader {
+  claim result.machine == machine and result.loaded == machine.tools[0] and result.chosen is none
+
   Reader { machine, position: position_of(machine.start), loaded: machine.tools[0] }
 }
 
@@ -66,6 +68,38 @@ pub fn Reader.new(machine: Machine) -> Reader {
 pub spec fn asks_to_move(command: Command) -> Bool {
   command.goes_home or command.arc_radius is not none or any axis in 0..3 {
     command.axes[axis] is not none or command.center[axis] is not none
+  }
+}
+
+// Only T chooses a tool, from those that are listed. Only M6 loads one, and it loads the chosen
+// one.
+pub spec fn Reader.obeys_tool_words(self, before: Reader, command: Command) -> Bool {
+  is_chosen_right = match command.tool {
+    some(number) => @chosen is some(tool)
+      and @machine.tools.has(tool)
+      and tool.number is some(own)
+      and F64(own) == number
+    none => @chosen == before.chosen
+  }
+
+  is_chosen_right
+    and if command.changes_tool { @chosen == @loaded } else { @loaded == before.loaded }
+}
+
+// This tool would overlap no clamp, and not the uncut board, if it stood where the tip does.
+pub spec fn Reader.has_room_for(self, tool: Tool) -> Bool {
+  Coordinate.of((@position[0] + 500).floor_div(1000)) is some(x)
+    and Coordinate.of((@position[1] + 500).floor_div(1000)) is some(y)
+    and Coordinate.of((@position[2] + 500).floor_div(1000)) is some(z)
+    and every solid in @machine.solids { not path.overlaps(Point { x, y, z }, tool.radius, solid) }
+}
+
+// Each stroke has the tool's shape and its width, or an arc's 0.002 mm more on each side.
+pub spec fn Move.is_made_by(self, tool: Tool) -> Bool {
+  @tool == tool and every stroke in @strokes {
+    stroke.shape == tool.shape
+      and stroke.sliver == 0
+      and tool.radius <= stroke.radius <= tool.radius + 2
   }
 }
 
@@ -81,6 +115,21 @@ pub fn Reader.read(edit self, line: [u8]) -> Move? {
 
   // Every line is parsed, and one that asks for a move is either followed or refused.
   claim if succeeds { (result is not none) == asks_to_move(commands.parse(line)) }
+
+  claim @machine == old @machine
+  claim if succeeds and @machine.has_numbered_tools() {
+    @obeys_tool_words(old self, commands.parse(line))
+  }
+
+  claim if succeeds and @loaded != old @loaded {
+    @machine.has_numbered_tools() and (old self).has_room_for(@loaded)
+  }
+
+  // A machine that changes on T alone would make each cut with the same tool as one that waits.
+  claim if succeeds and result is some(move) {
+    move.is_made_by(@loaded)
+      and (move.is_rapid or (@chosen else @loaded) == @loaded or not @machine.has_numbered_tools())
+  }
 
   @line += 1
   command = commands.parse(line)

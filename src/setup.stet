@@ -81,6 +81,11 @@ pub fn from_options(options: Options) -> Setup {
   // The cutter starts clear of everything, which is why its first move may be let off as a lift.
   claim if succeeds { is_clear(result.machine, result.board, result.clamps) }
 
+  // No tool's groove can pass between the cells' centers.
+  claim if succeeds {
+    every tool in result.machine.tools { result.grid.cell_size <= tool.radius }
+  }
+
   size = lengths("--board", "LxWxT", options.board)
   if size.any(side => side <= 0) {
     fail Invalid { reason: "--board's sides must be more than 0" }
@@ -207,16 +212,16 @@ fn grid_of(options: Options, board: Area, diameter: Int) -> Grid {
   Grid { columns, rows, cell_size }
 }
 
-// The start is outside every solid, and home is at least 10 mm above them all.
+// The machine knows every solid. It starts outside them all, and home is at least 10 mm above them.
 pub spec fn is_clear(machine: Machine, board: Block, clamps: [Block]) -> Bool {
-  machine.start.z >= 0 and every block in clamps + [board] {
+  machine.solids == clamps + [board] and machine.start.z >= 0 and every block in clamps + [board] {
     not path.overlaps(machine.start, machine.tools[0].radius, block)
       and machine.home_z >= block.top + 10_000
   }
 }
 
 fn machine_of(options: Options, board: Block, clamps: [Block], tools: List<Tool>) -> Machine {
-  claim if succeeds { is_clear(result, board, clamps) }
+  claim if succeeds { is_clear(result, board, clamps) and result.tools == tools }
 
   corner = lengths("--origin", "X,Y", options.origin)
   origin = Point {

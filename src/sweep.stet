@@ -21,6 +21,11 @@ pub spec fn is_ever_under(stroke: Stroke, spot: Spot) -> Bool {
   }
 }
 
+// At that moment, the tip is at or below the bed's top.
+pub spec fn is_at_bed(stroke: Stroke, part: Int, whole: Int) -> Bool {
+  stroke.from.z * (whole - part) + stroke.to.z * part <= 0
+}
+
 // Whether the cutter passes over the spot at some moment of the stroke.
 pub fn covers(stroke: Stroke, spot: Spot) -> Bool {
   claim result == is_ever_under(stroke, spot)
@@ -39,6 +44,13 @@ pub fn covers(stroke: Stroke, spot: Spot) -> Bool {
 // Whether the cutter passes over the spot at a moment when its tip is at or below the bed's top.
 pub fn covers_at_bed(stroke: Stroke, spot: Spot) -> Bool {
   claim never panics
+  claim every done: Int {
+    every total: Int {
+      if is_under(stroke, spot, done, total) and is_at_bed(stroke, done, total) { result }
+    }
+  } by {
+    bed_moment_decides(stroke, spot, done, total)
+  }
 
   if min(stroke.from.z, stroke.to.z) > 0 or not covers(stroke, spot) { return false }
   if max(stroke.from.z, stroke.to.z) <= 0 { return true }

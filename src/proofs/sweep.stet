@@ -200,3 +200,78 @@ proof fn scales(a: Int, b: Int, factor: Int) {
   claim if factor > 0 { (a < b) == (a * factor < b * factor) }
   claim if a >= b { a * factor >= b * factor }
 }
+
+// If the spot is under the cutter at a moment when the tip is at the bed, `covers_at_bed` finds it.
+proof fn bed_moment_decides(stroke: Stroke, spot: Spot, done: Int, total: Int) {
+  spec offset = offset_of(stroke, spot)
+  spec part = stroke.from.z.abs()
+  spec whole = (stroke.to.z - stroke.from.z).abs()
+  spec later = offset.along * whole - offset.length_squared * part
+  claim if is_under(stroke, spot, done, total) and is_at_bed(stroke, done, total) {
+    is_ever_under(stroke, spot)
+      and min(stroke.from.z, stroke.to.z) <= 0
+      and (max(stroke.from.z, stroke.to.z) <= 0
+        or (if stroke.from.z > 0 { later >= 0 } else { later <= 0 })
+        or is_under(stroke, spot, part, whole))
+  }
+
+  (dx, dy) = (stroke.to.x - stroke.from.x, stroke.to.y - stroke.from.y)
+  (x, y) = (spot.x - stroke.from.x, spot.y - stroke.from.y)
+  if is_under(stroke, spot, done, total) and is_at_bed(stroke, done, total) {
+    prove total > 0
+    prove min(stroke.from.z, stroke.to.z) <= 0
+    if stroke.from.z > 0 and later < 0 {
+      only_gets_further(x, y, dx, dy, stroke.radius, part, whole, done, total)
+    } else if stroke.from.z <= 0 and stroke.to.z > 0 and later > 0 {
+      only_gets_further(
+        x - dx,
+        y - dy,
+        -dx,
+        -dy,
+        stroke.radius,
+        whole - part,
+        whole,
+        total - done,
+        total,
+      )
+    }
+  }
+}
+
+// Once the cutter is past the spot, it's nearer at one moment than at any later one.
+proof fn only_gets_further(
+  x: Int,
+  y: Int,
+  dx: Int,
+  dy: Int,
+  radius: Int,
+  part: Int,
+  whole: Int,
+  done: Int,
+  total: Int,
+) {
+  require 0 <= part <= whole and whole > 0 and part * total <= done * whole
+  require (x * dx + y * dy) * whole <= squared(dx, dy) * part
+  require is_near_at(x, y, dx, dy, radius, done, total)
+  claim is_near_at(x, y, dx, dy, radius, part, whole)
+
+  // Scaled up by `whole`, the rest of the stroke starts at that moment.
+  (u, v) = (x * whole - dx * part, y * whole - dy * part)
+  rest = done * whole - part * total
+  prove total > 0
+  prove squared(u * total - dx * rest, v * total - dy * rest)
+    == squared(x * total - dx * done, y * total - dy * done) * (whole * whole)
+  scales(
+    squared(x * total - dx * done, y * total - dy * done),
+    radius * radius * (total * total),
+    whole * whole,
+  )
+  prove u * dx + v * dy <= 0
+  moving_away(u, v, dx, dy, rest, total)
+  scales(squared(u, v), radius * radius * (whole * whole), total * total)
+}
+
+proof fn moving_away(x: Int, y: Int, dx: Int, dy: Int, part: Int, whole: Int) {
+  require part >= 0 and whole > 0 and x * dx + y * dy <= 0
+  claim squared(x, y) * (whole * whole) <= squared(x * whole - dx * part, y * whole - dy * part)
+}
