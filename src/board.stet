@@ -42,6 +42,48 @@ pub spec fn height_after(before: Int, stroke: Stroke, spot: Spot, grid: Grid) ->
   }
 }
 
+// Seen from above, the tip is in the box between two spots when it's `part / whole` of the way
+// along.
+pub spec fn passes_between(stroke: Stroke, a: Spot, b: Spot, part: Int, whole: Int) -> Bool {
+  x = stroke.from.x * whole + (stroke.to.x - stroke.from.x) * part
+  y = stroke.from.y * whole + (stroke.to.y - stroke.from.y) * part
+  0 <= part <= whole
+    and whole > 0
+    and min(a.x, b.x) * whole <= x <= max(a.x, b.x) * whole
+    and min(a.y, b.y) * whole <= y <= max(a.y, b.y) * whole
+}
+
+// No wood is left joined across the path of a tip that's through the board, however fine the point.
+// A flat cutter's ramp is left out, since its height over a cell is worked out in floats.
+pub proof fn through_cut_parts_wood(
+  stroke: Stroke,
+  grid: Grid,
+  a: Spot,
+  b: Spot,
+  part: Int,
+  whole: Int,
+) {
+  require grid.cell_size <= stroke.radius and stroke.sliver == 0
+  require stroke.shape != :flat or max(stroke.from.z, stroke.to.z) <= 0
+  require (a.x - b.x).abs() + (a.y - b.y).abs() == grid.cell_size
+  require passes_between(stroke, a, b, part, whole) and sweep.is_at_bed(stroke, part, whole)
+  claim (every before: Height { height_after(before, stroke, a, grid) == 0 })
+    or every before: Height { height_after(before, stroke, b, grid) == 0 }
+
+  // The tip is within half a cell of one of them.
+  x = (a.x - stroke.from.x) * whole - (stroke.to.x - stroke.from.x) * part
+  y = (a.y - stroke.from.y) * whole - (stroke.to.y - stroke.from.y) * part
+  nearer = if 2 * (x.abs() + y.abs()) <= grid.cell_size * whole { a } else { b }
+  point = Stroke { from: stroke.from, to: stroke.to, radius: grid.cell_size }
+  prove (a.x * whole - b.x * whole).abs() + (a.y * whole - b.y * whole).abs()
+    == grid.cell_size * whole
+  sweep.half_a_radius_is_under(point, nearer, part, whole)
+  prove grid.cell_size * whole <= stroke.radius * whole
+  sweep.half_a_radius_is_under(stroke, nearer, part, whole)
+  prove sweep.covers_at_bed(point, nearer)
+  prove shapes.cuts_to(stroke, nearer, grid.cell_size) is some(z) and z <= 0
+}
+
 // Cuts away the wood in the stroke's path, and returns what came off.
 pub fn Board.carve(edit self, stroke: Stroke) -> List<Shaving> {
   claim @grid == old @grid

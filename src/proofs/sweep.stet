@@ -275,3 +275,20 @@ proof fn moving_away(x: Int, y: Int, dx: Int, dy: Int, part: Int, whole: Int) {
   require part >= 0 and whole > 0 and x * dx + y * dy <= 0
   claim squared(x, y) * (whole * whole) <= squared(x * whole - dx * part, y * whole - dy * part)
 }
+
+// A spot is under the cutter if it's within half a radius, even going along X and then along Y.
+pub proof fn half_a_radius_is_under(stroke: Stroke, spot: Spot, part: Int, whole: Int) {
+  spec x = (spot.x - stroke.from.x) * whole - (stroke.to.x - stroke.from.x) * part
+  spec y = (spot.y - stroke.from.y) * whole - (stroke.to.y - stroke.from.y) * part
+
+  require 0 <= part <= whole and whole > 0 and 2 * (x.abs() + y.abs()) <= stroke.radius * whole
+
+  claim is_under(stroke, spot, part, whole) and is_ever_under(stroke, spot)
+
+  corner_is_longer(x, y, stroke.radius * whole)
+}
+
+proof fn corner_is_longer(x: Int, y: Int, length: Int) {
+  require x.abs() + y.abs() < length
+  claim squared(x, y) < length * length
+}
