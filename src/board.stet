@@ -75,13 +75,11 @@ pub proof fn through_cut_parts_wood(
   y = (a.y - stroke.from.y) * whole - (stroke.to.y - stroke.from.y) * part
   nearer = if 2 * (x.abs() + y.abs()) <= grid.cell_size * whole { a } else { b }
   point = Stroke { from: stroke.from, to: stroke.to, radius: grid.cell_size }
-  prove (a.x * whole - b.x * whole).abs() + (a.y * whole - b.y * whole).abs()
-    == grid.cell_size * whole
   sweep.half_a_radius_is_under(point, nearer, part, whole)
-  prove grid.cell_size * whole <= stroke.radius * whole
   sweep.half_a_radius_is_under(stroke, nearer, part, whole)
+
+  // So a flat cutter takes that cell with its end, and any other shape with its point.
   prove sweep.covers_at_bed(point, nearer)
-  prove shapes.cuts_to(stroke, nearer, grid.cell_size) is some(z) and z <= 0
 }
 
 // Cuts away the wood in the stroke's path, and returns what came off.

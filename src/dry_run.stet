@@ -146,7 +146,6 @@ pub fn DryRun.finish(take self) -> Report {
   prove @job.misses_no_piece(loose)
   prove every finding in loose { @job.bears_out(finding) }
   @findings.append(loose)
-  prove @job.has_findings(@findings)
   @findings.sort_by(finding => finding.line)
   Report { findings: @findings, moves: @moves, job: @job }
 }

@@ -258,17 +258,15 @@ proof fn only_gets_further(
   // Scaled up by `whole`, the rest of the stroke starts at that moment.
   (u, v) = (x * whole - dx * part, y * whole - dy * part)
   rest = done * whole - part * total
-  prove total > 0
-  prove squared(u * total - dx * rest, v * total - dy * rest)
-    == squared(x * total - dx * done, y * total - dy * done) * (whole * whole)
   scales(
     squared(x * total - dx * done, y * total - dy * done),
     radius * radius * (total * total),
     whole * whole,
   )
+
+  // The spot is behind that start, so going on only takes the cutter further from it.
   prove u * dx + v * dy <= 0
   moving_away(u, v, dx, dy, rest, total)
-  scales(squared(u, v), radius * radius * (whole * whole), total * total)
 }
 
 proof fn moving_away(x: Int, y: Int, dx: Int, dy: Int, part: Int, whole: Int) {
