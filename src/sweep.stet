@@ -67,7 +67,7 @@ pub fn covers_at_bed(stroke: Stroke, spot: Spot) -> Bool {
 }
 
 // The lowest that the cutter's tip gets while it's over the spot, or none if it never is.
-pub fn lowest_over(stroke: Stroke, spot: Spot) -> Int? {
+pub inline fn lowest_over(stroke: Stroke, spot: Spot) -> Int? {
   claim never panics
   claim (result is not none) == is_ever_under(stroke, spot)
   claim if result is some(z) {
