@@ -1,4 +1,5 @@
 // dryrun [PROGRAM] --board LxWxT --cutter DIAMETER --clamp X,Y,LxWxH ...
+// dryrun [PROGRAM] --board LxWxT --tool N,SHAPE,DIAMETER[,BITE] ... --clamp X,Y,LxWxH ...
 //
 // Exits with 0 if the job has no problems, 1 if it has some, 2 if it couldn't be checked, and 3 if
 // the report couldn't be written.

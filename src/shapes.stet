@@ -21,6 +21,7 @@ pub inline fn cuts_to(stroke: Stroke, center: Spot, cell_size: CellSize) -> Int?
   claim never panics
   claim (result is not none) == sweep.is_ever_under(stroke, center)
   claim if result is some(z) { z >= floor_under(stroke, center) }
+  claim if stroke.shape == :flat { result == sweep.lowest_over(stroke, center) }
 
   if stroke.shape == :flat { return sweep.lowest_over(stroke, center) }
 
