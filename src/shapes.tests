@@ -1,4 +1,3 @@
-import arrays
 import ./path { Angle, Point, Shape }
 
 // A 10 mm cutter goes 100 mm along X, from a height of 10 mm to `z`.
@@ -80,6 +79,10 @@ test "the lowest point, and when a height is reached, agree with a walk along th
 type Stride = Int where -400 <= it <= 400
 type Fifth = Int where 0 <= it <= 5
 
+fn times(stride: [Stride; 3], n: Fifth) -> [Nearby; 3] {
+  [stride[0] * n, stride[1] * n, stride[2] * n]
+}
+
 test "going back over any part of a stroke gets no lower" (
   stride: [Stride; 3],
   ends: (Fifth, Fifth),
@@ -87,34 +90,26 @@ test "going back over any part of a stroke gets no lower" (
   place: (Nearby, Nearby),
 ) {
   shape: Shape = if angle is some(degrees) { :v(degrees) } else { :ball }
-  whole = stroke_of([0, 0, 0], arrays.map(stride, n => Nearby(5 * n)), shape)
-  again = stroke_of(
-    arrays.map(stride, n => Nearby(ends.0 * n)),
-    arrays.map(stride, n => Nearby(ends.1 * n)),
-    shape,
-  )
-
+  whole = stroke_of([0, 0, 0], times(stride, 5), shape)
+  again = stroke_of(times(stride, ends.0), times(stride, ends.1), shape)
   spot = Spot { x: place.0, y: place.1 }
   if lowest_over(again, spot) is some(z) {
     expect lowest_over(whole, spot) is some(first) and first <= z
   }
 }
 
-type Lowered = Int where 0 <= it <= 3
+type Digits = Int where 0 <= it <= 3
 
 test "the quick floor is never above the surface" (
   from: [Nearby; 3],
   stride: [Stride; 3],
-  shortened: Lowered,
+  shortened: Digits,
   shape: Shape,
   place: (Stride, Stride),
 ) {
   // It's most exact for short strokes.
-  to = arrays.map(
-    [0, 1, 2],
-    at => Nearby((from[at] + stride[at] / 10.pow(shortened)).clamp(-2000, 2000)),
-  )
-  stroke = stroke_of(from, to, shape)
+  to = [0, 1, 2].map(at => (from[at] + stride[at] / 10.pow(shortened)).clamp(-2000, 2000))
+  stroke = stroke_of(from, [to[0], to[1], to[2]], shape)
   spot = Spot { x: from[0] + 4 * place.0, y: from[1] + 4 * place.1 }
   z = lowest_over(stroke, spot) else return
   expect floor_under(stroke, spot) <= z
