@@ -17,27 +17,56 @@ reads standard input.
 
 ## Describing the job
 Lengths are in millimeters, or in inches if the value ends with `in`, as in `--board 24x12x0.75in`.
-X and Y are measured from the board's front left corner. Give at least one clamp or hold.
+X and Y are measured from the board's front left corner. Give at least one clamp or hold, and either
+`--cutter` or `--tool`, but not both.
 
 | Option | Meaning | Default |
 |-|-|-|
 | `--board LxWxT` | The length along X, the width along Y and the thickness | |
-| `--cutter DIAMETER` | A flat-ended cutter | |
+| `--cutter DIAMETER` | The job's only cutter, which is flat-ended | |
+| `--tool N,SHAPE,DIAMETER[,BITE]` | One of the job's tools. Repeat it for each, as below | |
 | `--clamp X,Y,LxWxH` | A clamp's front left corner, size, and height above the board. It's solid, and holds the wood under it. Repeat it for each clamp or screw | |
 | `--hold X,Y,LxW` | An area that's held from below, by tape or a vacuum. It can be repeated | |
-| `--max-bite DEPTH` | The most wood that a straight move, or one chord of an arc, may take off one spot | The cutter's diameter |
+| `--max-bite DEPTH` | The most wood that a straight move, or one chord of an arc, may take off one spot, for a tool with no BITE | The cutter's diameter |
 | `--max-overcut DEPTH` | How far the cutter may go below the board | 1 |
 | `--origin X,Y` | Where the program's X0 Y0 is | 0,0 |
 | `--z-zero top\|bed` | Where the program's Z0 is | top |
 | `--start X,Y,Z` | Where the cutter starts, in the program's coordinates | Over X0 Y0, above the clamps |
-| `--cell SIZE` | The size of the grid's cells | 0.25, or an eighth of a cutter under 2 mm |
+| `--cell SIZE` | The size of the grid's cells, at most half the narrowest cutter | 0.25, or an eighth of the narrowest cutter if that's under 2 mm |
 
 It follows straight moves (G0, G1), arcs and helixes by center or by radius (G2, G3, G17 to G19,
 G90.1, G91.1), both units (G20, G21), absolute and relative positions (G90, G91) and going home
 (G28). It accepts the usual words that don't move the cutter. It refuses anything else, such as
-cutter compensation, drilling cycles, other offsets or a second tool, and names the line. A sender may
-run past M2 or M30, so the lines after those are read too, and a move among them is refused. So is a
-short arc by center whose ends are under 0.001 mm apart, which a machine may cut as a full circle.
+cutter compensation, drilling cycles, other offsets or a second tool with `--cutter`, and names the
+line. A sender may run past M2 or M30, so the lines after those are read too, and a move among them is
+refused. So is a short arc by center whose ends are under 0.001 mm apart, which a machine may cut as a
+full circle.
+
+## Jobs with several tools
+This sign is pocketed with a flat cutter, lettered with a V bit, and then cut out. Each tool works on
+the wood that the others left.
+
+    $ tmp/dryrun examples/sign.nc --board 200x120x12 --clamp -10,40,25x20x15 \
+        --tool 1,flat,6 --tool 2,v60,0.5,0.125in
+    line 15, tool 2: excessive bite at X96.644 Y76.712 Z-3.329: up to 3.888 mm deep, and the limit is 3.175 mm
+    line 16, tool 2: excessive bite at X101.087 Y72.174 Z-3.783: up to 3.638 mm deep, and the limit is 3.175 mm
+    line 30, tool 1: note at X30 Y26 Z-12.2: the last cut frees the wood from X33 Y23 to X167 Y97
+    2 problems in 26 moves.
+
+- N is the number that T calls it, a whole number from 1 to 9999. No two tools may share one.
+- SHAPE is `flat`, `ball`, or `v` with the point's whole angle, in whole degrees from 10 to 170. Z is
+  the height of the tip.
+- DIAMETER is from 0.002 mm to 20 m. BITE is the tool's own `--max-bite`. A final `in` covers both.
+
+The first tool listed is loaded at the start. T chooses a tool, and M6 loads it, before any move on its
+line. The new tip stands where the old one stood. A program is refused for:
+- a T that isn't listed, or an M6 with no T on or before its line;
+- a feed move while T has chosen another tool than the loaded one, since some machines change on T alone;
+- a change where the new tool, at its full width, would overlap a clamp or the uncut board;
+- a height without the loaded tool's own G43, given since it was loaded, if the first feed move was
+  under G43. If it wasn't, a height under any G43 is refused from then on.
+
+Any work in the board after a change is too late for a piece that's already loose.
 
 ## What it can't see
 - Wood is only known at each cell's center, so a graze or a tab that's thinner than a cell can be
@@ -47,11 +76,20 @@ short arc by center whose ends are under 0.001 mm apart, which a machine may cut
   however long it is. So keep `--cell` small.
 - A plunge is judged a line at a time. So a deep plunge passes if it's written as several short lines,
   even with no lift between them.
-- The cutter is a plain cylinder, with no collet or dust shoe. Fast moves are taken to be straight.
+- A ball or a V lowers the wood a little with each short line, or each chord of an arc, and each is
+  judged alone. So **a cut that's too deep for a ball or a V can pass if it's an arc or is written as
+  short lines**, as a relief is.
+- A V's point seldom goes right over a cell's center, so its bite can read too shallow, by as much as
+  its side rises in about a cell. A tip that's through the board takes every cell whose center is less
+  than a cell's width away, so that bite can read too deep by the same amount.
+- There's no collet or dust shoe. For clamps, and for whether a move works in the board, every shape is
+  a cylinder of its full width, down to its tip. Fast moves are taken to be straight.
+- It doesn't know the tools' lengths or where they're changed. Z0 is taken to be right for each.
 - It doesn't know where the machine's home is. G28 is taken to go back over the start.
 - Any wood at all holds a piece, however thin. Its strength isn't judged.
 
-A full 2440 x 1220 mm sheet with 72 parts takes about 3 seconds and 600 MB.
+A full 2440 x 1220 mm sheet with 72 parts takes about 3 seconds and 600 MB. A million-line relief
+takes about 5 seconds with a 6 mm ball, and 13 with a 12 mm one.
 
 ## What's proved, and what's tested
 The proofs start from the lengths and the moves that were read, and end at the findings and the exit
@@ -60,18 +98,28 @@ an arc, and a *lift* is a stroke that goes straight up. These hold for every job
 - **No move is skipped.** Every line is read, even after M2 or M30. One whose words name a position,
   an arc or home either becomes a move or is refused. Sorting a line into those words is only tested,
   and so is that a move after the end is always refused.
-- **The wood.** Every move that's read is carved once, in order. A stroke never raises a cell. It cuts
-  each cell whose center is under the cutter at any moment of the stroke, down to the tip, and leaves
-  every other cell alone. On a slope, the tip's height over a cell is only proved to lie between the
-  stroke's ends, and its exact value is tested.
+- **The tool.** With `--tool`, only T chooses a tool, and only a listed one. Only M6 loads one, and it
+  loads the chosen one. Each move has the loaded tool's shape and width, and is judged by its bite
+  limit. No feed move is followed while another tool is chosen. The rules on length offsets are only
+  tested, and so is that a change is passed on to the next move.
+- **The wood.** Every move that's read is carved once, in order, on the one board that all tools share.
+  A stroke never raises a cell, never cuts below its lowest tip, and leaves alone each cell whose center
+  is never under the cutter. A flat cutter cuts every other cell down to the tip. On a slope, the tip's
+  height over a cell is only proved to lie between the stroke's ends, and its exact value is tested.
+  The heights that a ball or a V leaves are only tested, and the claims below take them as given.
+- **Through cuts.** Where a tip that's at or below the board's underside passes between the centers of
+  two neighboring cells, one of them is cut through, however fine the point. For a flat cutter on a
+  ramp that starts or ends above the underside, that's only tested.
 - **Clamps and the bed.** A line is found to strike a clamp exactly when the cutter overlaps it at one
   of the micron steps of its strokes. It's found to cut the bed exactly when it goes further below the
-  board than allowed. Lifts are left out of both, and the cutter starts clear of everything.
+  board than allowed. Lifts are left out of both, and the cutter starts clear of everything. A new tool
+  starts clear of the clamps and the uncut board.
 - **Bites and fast travel.** A line is found to take too much exactly when one of its strokes does,
   judged by the heights just before that stroke, and its depth is the worst of those. A cut that's too
   deep is let off exactly when it's a sliver: while it's too deep, the cutter gets no more than
   0.025 mm into that wood, or less for a cutter under 0.5 mm. If it only gets further on a later
-  stroke, the bite is that stroke's.
+  stroke, the bite is that stroke's, unless the tool has changed. Measuring a sliver off a sloping
+  wall is only tested.
 - **Loose wood.** Every clamp and hold holds the cells whose centers it covers, and the whole board
   starts out joined to one of those. A line that leaves wood newly cut off from them all gets a
   finding. It gets a piece, and not just specks, whenever some of that is two cells by two, or is
@@ -80,11 +128,12 @@ an arc, and a *lift* is a stroke that goes straight up. These hold for every job
   pieces, their exact bounds and the count of specks are only tested.
 - **Too early.** A piece is only called too early if a later line works in the board, or if the cutter
   goes into more than a sliver of wood over two widths further along its path than the finding's
-  position. That the piece comes loose just at that position is only tested. A piece is always called
-  too early if a later line takes the cutter above the board and another brings it back in. Its finding
-  names the last line that works in the board. It's only tested that the other ways for work to go on,
-  such as cutting on for more than two widths, are always caught, and that later lines may run on for
-  two widths.
+  position. Those are widths of the tool that made that line. That the piece comes loose just at that
+  position is only tested. A piece is always called too early if a later line takes the cutter above
+  the board and another brings it back in, or if any line works in the board after a later tool change.
+  Its finding names the last line that works in the board. It's only tested that the other ways for
+  work to go on, such as cutting on for more than two widths, are always caught, and that later lines
+  may run on for two widths.
 - **The verdict.** Apart from `--help`, it only exits with 0 or 1 if no line was refused and the report
   was written without a failure. Then it's 0 exactly when every finding is a note. Every finding but a
   speck is passed on to be written, and the wording is only tested.
@@ -97,9 +146,10 @@ The rest is only tested:
   are refused. Every letter, and every G and M code under 200, is tried.
 - Turning arcs into chords. They're compared with the true curve in every plane, unit and spelling,
   and those whose ends nearly meet have to be followed all the way around, or refused.
-- Each finding's position and unit, their order, and that none is given twice.
+- Each finding's position, unit and tool, their order, and that none is given twice.
 
 A slow model, in src/model.tests, works out every finding of generated jobs that have level cuts,
-plunges, ramps, arcs, helixes and clamps, and they have to match exactly. It works on one small board
-with one cutter, and takes an arc's chords from the checker once they're seen to follow the curve.
-That board is too small for a long strip, so strips have a generated test of their own.
+plunges, ramps, arcs, helixes and clamps, and they have to match exactly. It works on one small board,
+with one cutter or with changes among a flat one, a ball and two Vs. It takes an arc's chords from the
+checker once they're seen to follow the curve. That board is too small for a long strip, so strips have
+a generated test of their own.
