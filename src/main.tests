@@ -815,3 +815,82 @@ test "a ball or a V may finish its freeing line along an old groove too" with sc
     expect run_command(options, input: three_sides + "X40.03\nY10").exit_code == 1
   })
 }
+
+// This board's cells have their centers at X0.5 Y0.5, and then 1 mm apart. It has no cutter yet.
+const plaque = "--board 100x60x18 --hold 0,40,20x20 --cell 1"
+const v_plaque = "{plaque} --tool 1,v90,20,3"
+
+test "a V that's too deep on a curve takes an excessive bite" with scenarios {
+  expect_report(
+    "G0 X-15 Y20.5\nG0 Z-9\nG2 X45.5 Y20.5 R80\nG0 Z30\n",
+    [
+      "line 3, tool 1: excessive bite at X-5.497 Y23.701 Z-9: up to 9 mm deep, and the limit is 3 mm",
+      "1 problem in 4 moves.",
+    ],
+    "{plaque} --tool 1,v90,25,3",
+  )
+}
+
+test "a V's short lines add up, even across a line that goes nowhere" with scenarios {
+  expect_report(
+    "G0 X-12 Y20.5\nZ-5\nG1 X-4.5\nX-2.5\nX-2.5 F500\nX-0.5\nX1.5\nG0 Z30\n",
+    [
+      "line 6, tool 1: excessive bite at X-1.5 Y20.5 Z-5: up to 4 mm deep, and the limit is 3 mm",
+      "line 7, tool 1: excessive bite at X-0.5 Y20.5 Z-5: up to 5 mm deep, and the limit is 3 mm",
+      "2 problems in 8 moves.",
+    ],
+    v_plaque,
+  )
+}
+
+test "a ball's short lines add up" with scenarios {
+  expect_report(
+    "G0 X-12 Y20.5\nZ-4\nG1 X-7.5\nX-5.5\nX-3.5\nG0 Z30\n",
+    [
+      "line 5, tool 1: excessive bite at X-3.859 Y20.5 Z-4: up to 3.165 mm deep, and the limit is 3 mm",
+      "1 problem in 6 moves.",
+    ],
+    "{plaque} --tool 1,ball,20,3",
+  )
+}
+
+test "an approach carries on around a corner" with scenarios {
+  expect_report(
+    "G0 X-12 Y-2.5\nZ-6\nG1 X-1.5\nY0.5\nG0 Z30\n",
+    [
+      "line 4, tool 1: excessive bite at X-1.5 Y-1.736 Z-6: up to 4 mm deep, and the limit is 3 mm",
+      "1 problem in 5 moves.",
+    ],
+    v_plaque,
+  )
+}
+
+test "an approach starts from the wood that an earlier tool left" with scenarios {
+  expect_report(
+    "G0 X-20 Y20.5\nZ-3\nG1 X60\nG0 Z30\nT2 M6\nG0 X-12\nZ-7\nG1 X-3.5\nX-1.5\nX0.5\nG0 Z30\n",
+    [
+      "line 10, tool 2: excessive bite at X-0.5 Y20.5 Z-7: up to 4 mm deep, and the limit is 3 mm",
+      "1 problem in 10 moves.",
+    ],
+    "{plaque} --tool 1,flat,30,5 --tool 2,v90,20,3",
+  )
+}
+
+test "passes at growing depths don't add up, whether level, ramped or in a helix" with scenarios {
+  start = "G0 X30.5 Y20.5\nZ0\n"
+  expect_report(
+    start + "G1 Z-3\nX32.5\nX34.5\nZ-6\nX32.5\nX30.5\nZ-9\nX32.5\nX34.5\nG0 Z30\n",
+    ["No problems in 12 moves."],
+    v_plaque,
+  )
+  expect_report(
+    start + "G1 X34.5 Z-1.4\nX30.5 Z-2.8\nX34.5 Z-4.2\nX30.5 Z-5.6\nG0 Z30\n",
+    ["No problems in 7 moves."],
+    v_plaque,
+  )
+  expect_report(
+    start + "G2 I2 Z-2\nI2 Z-4\nI2 Z-6\nI2 Z-8\nG0 Z30\n",
+    ["No problems in 7 moves."],
+    "{plaque} --tool 1,ball,6,3",
+  )
+}
