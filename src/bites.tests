@@ -5,7 +5,10 @@ import ./setup { Options }
 import ./units { Unit }
 
 // The board is 6 mm thick, and a bite may be 3 mm deep.
-fn has_bite(program: Str, shape: Str = "flat") -> Bool {
+fn has_bite(program: Str, shape: Str = "flat") -> Bool { deepest_bite(program, shape) is not none }
+
+// The deepest bite that's reported, from this line on.
+fn deepest_bite(program: Str, shape: Str, from_line: Int = 1, max_bite: Int = 3000) -> Int? {
   shop = setup.from_options(Options {
     program: none,
     board: "12x12x6",
@@ -13,7 +16,7 @@ fn has_bite(program: Str, shape: Str = "flat") -> Bool {
     tools: if shape == "flat" { [] } else { ["1,{shape},3"] },
     clamps: [],
     holds: ["0,0,12x12"],
-    max_bite: "3",
+    max_bite: Unit.millimeter.number(max_bite),
     start: none,
     cell: none,
   })
@@ -23,7 +26,10 @@ fn has_bite(program: Str, shape: Str = "flat") -> Bool {
     if reader.read(line) is some(move) { run.follow(move) }
   }
 
-  run.finish().findings.any(finding => finding.kind is :excessive_bite(_))
+  run.finish().findings
+    .filter(finding => finding.line >= from_line)
+    .filter_map(finding => if finding.kind is :excessive_bite(depth) { depth } else { none })
+    .max()
 }
 
 fn place(x: Int, y: Int) -> Text { "X{Unit.millimeter.number(x)} Y{Unit.millimeter.number(y)}" }
@@ -47,6 +53,10 @@ test "a pass that stays within a sliver of the one above it is never a bite" (
 
 type Degrees = Int where 10 <= it <= 170
 
+fn ball_or_v(angle: Degrees?) -> Text {
+  if angle is some(degrees) { "v{degrees}" } else { "ball" }
+}
+
 // Going right over a cell's center is the one way for a point to take too much of a sloping wall.
 fn meets_a_center(a: Corner, b: Corner) -> Bool {
   (x, y) = (a.x + a.drift_x, a.y + a.drift_y)
@@ -62,7 +72,7 @@ test "nor is it with a ball or a V, unless the point goes right over a cell's ce
 ) {
   upper = groove.map(it => place(it.x, it.y))
   lower = groove.map(it => place(it.x + it.drift_x, it.y + it.drift_y))
-  shape = if angle is some(degrees) { "v{degrees}" } else { "ball" }
+  shape = ball_or_v(angle)
   meets = List.filled_by(groove.size, at => meets_a_center(groove[max(at - 1, 0)], groove[at]))
   expect not has_bite(pass(upper, -2) + pass(lower, -5), shape)
     or (angle is not none and meets.has(true))
@@ -113,4 +123,29 @@ test "a cut that's too deep is a bite, however it's chopped up" (
   // The cutter comes in at the board's left edge, and goes half a millimeter into it.
   steps = "G1 {place(stride, veer)}\n{extra}".repeat(500.ceil_div(stride))
   expect has_bite("G0 {place(-1500, y)}\nZ-5\nG91\n{steps}")
+}
+
+type Heading = Int where -12 <= it <= 12
+type Strides = List<u8> where 1 <= it.size <= 30
+type Depth = Int where 1 <= it <= 7000
+type Limit = Int where 0 <= it <= 4000
+
+test "a straight, level cut has the same deepest bite, however it's split into lines" (
+  earlier: Groove,
+  start: (Across, Across),
+  heading: (Heading, Heading),
+  strides: Strides,
+  depth: Depth,
+  max_bite: Limit,
+  angle: Degrees?,
+) {
+  // The wood is uneven, and every corner of the split cut is exactly on its line.
+  lead_in = pass(earlier.map(it => place(it.x, it.y)), -1)
+    + "G0 Z1\n{place(start.0, start.1)}\nG1 Z-{Unit.millimeter.number(depth)}\nG91\n"
+  length = strides.sum(it => Int(it))
+  whole = place(length * heading.0, length * heading.1)
+  split = strides.map(it => place(it * heading.0, it * heading.1)).join("\n")
+  (shape, from_line) = (ball_or_v(angle), lead_in.count("\n") + 1)
+  expect deepest_bite(lead_in + split, shape, from_line, max_bite)
+    == deepest_bite(lead_in + whole, shape, from_line, max_bite)
 }

@@ -28,6 +28,8 @@ type Marks = [[Bool; rows]; columns]
 type Model {
   clamps: List<Block>,
   heights: Heights = [[board.top; rows]; columns],
+  tops: Heights = [[board.top; rows]; columns],  // Each cell's height when its approach began
+  last_feed: Stroke? = none,  // The last stroke that went anywhere, if an approach can go on from it
   at_rim: List<Cut> = [],
   findings: List<Finding> = [],
   pieces: List<Piece> = [],
@@ -69,6 +71,7 @@ fn Model.note(edit self, line: Int, tool: Tool, tip: Point, kind: Kind) {
 fn Model.follow(edit self, move: Move) {
   if move.is_after_change {
     @at_rim = []
+    @last_feed = none
     for edit piece in @pieces { piece.has_cutter_left = true }
   }
 
@@ -82,6 +85,7 @@ fn Model.follow(edit self, move: Move) {
   var bites = List<Bite>()
   for stroke in move.strokes {
     before = @heights
+    @begin_approaches(stroke, move.is_rapid)
     bites.append(@carve(stroke, move.is_rapid, move.tool.max_bite))
     @free_pieces(before, stroke, move)
     @cut_on(before, stroke)
@@ -127,8 +131,32 @@ fn is_over(tip: Point, radius: Int, area: Area) -> Bool {
 // Too much wood, taken off one cell. `share` and `tip` say when it first became too much.
 data Bite { depth: Int, share: F64, tip: Point }
 
-// The height of a cell before and after a stroke.
-data Cut { cell: Cell, before: Int, after: Int }
+// Starts a new bite for each cell whose approach doesn't carry on into this stroke.
+fn Model.begin_approaches(edit self, stroke: Stroke, is_rapid: Bool) {
+  if stroke.shape != :flat and stroke.from == stroke.to { return }
+  earlier = @last_feed
+  @last_feed = if is_rapid or stroke.shape == :flat { none } else { stroke }
+  for cell in cells {
+    carries_on = earlier is some(last)
+      and @last_feed is some(next)
+      and squared_distance(last, moments, cell) < squared_distance(last, moments - 1, cell)
+      and squared_distance(next, 1, cell) < squared_distance(next, 0, cell)
+    if not carries_on { @tops[cell.0][cell.1] = @heights[cell.0][cell.1] }
+  }
+}
+
+// A stroke has so many moments that the cutter can't get nearer and then further within one of them.
+const moments = 10_000_000_000
+
+// How far the cutter is from the cell at one of those, seen from above, in a unit that keeps it exact.
+fn squared_distance(stroke: Stroke, moment: Int, cell: Cell) -> i128 {
+  x = i128((center(cell).0 - stroke.from.x) * moments - (stroke.to.x - stroke.from.x) * moment)
+  y = i128((center(cell).1 - stroke.from.y) * moments - (stroke.to.y - stroke.from.y) * moment)
+  x * x + y * y
+}
+
+// A cell's height before and after a bite, and its height when this stroke came to take more of it.
+data Cut { cell: Cell, before: Int, after: Int, found_at: Int }
 
 // Cuts the wood, and returns the stroke's bites with the earliest first.
 fn Model.carve(edit self, stroke: Stroke, is_rapid: Bool, max_bite: Int) -> List<Bite> {
@@ -138,13 +166,16 @@ fn Model.carve(edit self, stroke: Stroke, is_rapid: Bool, max_bite: Int) -> List
     after = max(lowest_over(stroke, cell) else before, 0)
     if after >= before { continue }
     @heights[cell.0][cell.1] = after
-    cuts.push(Cut { cell, before, after })
+    top = if is_rapid { before } else { @tops[cell.0][cell.1] }
+    cuts.push(Cut { cell, before: top, after, found_at: before })
   }
 
   if not is_rapid {
     deep = @at_rim + cuts.filter(cut => cut.before - cut.after > max_bite + 5)
     cuts = deep.filter(cut => is_past_rim(stroke, cut, max_bite))
-    @at_rim = deep.filter(cut => not is_past_rim(stroke, cut, max_bite))
+    @at_rim = deep
+      .filter(cut => not is_past_rim(stroke, cut, max_bite))
+      .map(cut => Cut { ..cut, found_at: cut.before })
   }
 
   @at_rim.retain(cut => distance_at(stroke, 1.0, cut.cell) < F64(stroke.radius))
@@ -160,9 +191,15 @@ fn is_past_rim(stroke: Stroke, cut: Cut, max_bite: Int) -> Bool {
   lowest_over(core_of(stroke), cut.cell) is some(z) and cut.before - z > max_bite + 5
 }
 
+// When the stroke first takes wood from the cell and leaves its bite over the limit.
+fn share_too_deep(stroke: Stroke, cut: Cut, limit: Int) -> F64? {
+  if cut.before - cut.found_at < limit { return share_cut_to(stroke, cut.cell, cut.before - limit) }
+  is_touching = lowest_over(Stroke { ..stroke, to: stroke.from }, cut.cell) is some(z) and z <= cut.found_at
+  if is_touching and cut.found_at < cut.before { 0.0 } else { share_cut_to(stroke, cut.cell, cut.found_at) }
+}
+
 fn bite_of(stroke: Stroke, cut: Cut, limit: Int) -> Bite {
-  share = share_cut_to(stroke, cut.cell, cut.before - limit)
-    else panic("the cutter passes over what it bites")
+  share = share_too_deep(stroke, cut, limit) else panic("the cutter passes over what it bites")
   steps = steps_of(stroke)
   Bite {
     depth: cut.before - cut.after,
