@@ -1,13 +1,7 @@
 # Notes
 
 ## Open questions about the spec
-1. Should a ball's or a V's short moves add up to one bite? The ticket keeps today's bite, which is what
-   one straight move or one chord takes off a cell. A sloping cutter lowers a cell a little with each
-   short move, so a cut that's too deep can pass if it's an arc or is written as short lines. For now
-   it does, as a plunge in short lines always has.
-2. Should the wood that a point cuts through beside its path count as a bite? The ticket says that bites
-   go by the wood so carved, so it does. A V's last pass can then be over the limit by as much as its
-   side rises in one cell's width.
+None.
 
 ## Rules that must always hold
 1. Wood never grows back: no cell's height ever rises.
@@ -24,6 +18,8 @@
 10. A cut whose tip goes right through the board always parts the wood along its path, however fine the
     point.
 11. A program is never called safe if the checker can't tell which tool is cutting.
+12. A straight, level cut with a ball or a V has the same deepest bite, however it's split into lines.
+13. A bite never counts wood that an earlier pass or tool took.
 
 ## Other rules
 - Lengths are rounded to 0.001 mm. Only touching a clamp, or the wood, isn't a collision.
@@ -35,16 +31,20 @@
   circle. Ends are compared to the nearest 0.000001 mm. One whose end is straight in or out from its
   start is a full circle.
 - An arc with a P on its line is refused, even beside G4 or G64, since P can ask for extra turns.
-- A bite is the height of wood that one straight move, or one chord of an arc, takes off a cell. So a
+- A flat cutter's bite is the height of wood that one straight move, or one chord of an arc, takes off a
+  cell. A ball's or a V's is all that a cell loses in one approach, as README.md says. With any shape, a
   plunge is judged a line at a time, even with no lift between the lines, and a helix whose radius is a
   few hundredths of a millimeter can pass at any pitch. A full-depth finishing pass is a bite.
+- A cutter that stops exactly abreast of a cell's center was still getting nearer to it. One that starts
+  there isn't. A G0 that goes nowhere doesn't end an approach, and nor does loading the loaded tool.
+- Fast travel is judged a straight move at a time, with any shape.
 - A bite may be 0.005 mm over the limit, and a sliver of up to 0.025 mm off a groove's wall or end (a
   twentieth of a finer cutter) isn't a bite. Tiny moves add up, unless the cutter backs off the wood
   between them. Fast travel gets neither allowance.
 - A sliver off a sloping wall is measured sideways. Wood that a point passes right over is never one.
   A sliver that one tool took doesn't count against the next.
 - A tip at or below the board's underside cuts through every cell whose center is less than one cell's
-  width from it, seen from above.
+  width from it, seen from above. That wood counts as a bite.
 - The bed goes by the tip. For clamps, and for whether a move works in the board, every shape is a
   cylinder of its full width, down to its tip.
 - Fast moves are straight lines, and G64 rounds no corners.

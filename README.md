@@ -27,7 +27,7 @@ X and Y are measured from the board's front left corner. Give at least one clamp
 | `--tool N,SHAPE,DIAMETER[,BITE]` | One of the job's tools. Repeat it for each, as below | |
 | `--clamp X,Y,LxWxH` | A clamp's front left corner, size, and height above the board. It's solid, and holds the wood under it. Repeat it for each clamp or screw | |
 | `--hold X,Y,LxW` | An area that's held from below, by tape or a vacuum. It can be repeated | |
-| `--max-bite DEPTH` | The most wood that a straight move, or one chord of an arc, may take off one spot, for a tool with no BITE | The cutter's diameter |
+| `--max-bite DEPTH` | The most wood that one bite may take off one spot, for a tool with no BITE | The cutter's diameter |
 | `--max-overcut DEPTH` | How far the cutter may go below the board | 1 |
 | `--origin X,Y` | Where the program's X0 Y0 is | 0,0 |
 | `--z-zero top\|bed` | Where the program's Z0 is | top |
@@ -68,6 +68,21 @@ line. The new tip stands where the old one stood. A program is refused for:
 
 Any work in the board after a change is too late for a piece that's already loose.
 
+## Bites
+A flat cutter's bite is the wood that one straight move, or one chord of an arc, takes off one cell. A
+ball or a V lowers a cell a little with each of those, so its bite is all the wood that one cell loses in
+one *approach*:
+- An approach carries on from one feed move or chord into the next if, seen from above, the cutter is
+  getting nearer to that cell's center both just before and just after they join. Otherwise a new one
+  begins. Each move or chord counts whole.
+- So a plunge is judged alone, and passes at growing depths don't add up. A fast move or a tool change
+  also ends an approach. A line that leaves the cutter where it is doesn't.
+- A line is reported if it takes wood from a cell and leaves that cell's bite over the limit. Its depth
+  is the greatest such bite so far, and its position is where it first does that.
+
+A bite may be 0.005 mm over the limit, and a sliver of up to 0.025 mm off a wall doesn't count. Both
+allowances apply to the whole bite.
+
 ## What it can't see
 - Wood is only known at each cell's center, so a graze or a tab that's thinner than a cell can be
   missed. Clamps don't depend on the grid.
@@ -76,9 +91,10 @@ Any work in the board after a change is too late for a piece that's already loos
   however long it is. So keep `--cell` small.
 - A plunge is judged a line at a time. So a deep plunge passes if it's written as several short lines,
   even with no lift between them.
-- A ball or a V lowers the wood a little with each short line, or each chord of an arc, and each is
-  judged alone. So **a cut that's too deep for a ball or a V can pass if it's an arc or is written as
-  short lines**, as a relief is.
+- **A cut that's too deep for a ball or a V can still pass if its approaches keep ending** before a cell
+  has lost too much. That happens if short moves take turns with straight rises or plunges, with fast
+  moves, or with steps back or sideways, as in a fine zigzag or in small loops. Lines of a few thousandths
+  of a millimeter can zigzag just by being rounded.
 - A V's point seldom goes right over a cell's center, so its bite can read too shallow, by as much as
   its side rises in about a cell. A tip that's through the board takes every cell whose center is less
   than a cell's width away, so that bite can read too deep by the same amount.

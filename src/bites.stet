@@ -4,7 +4,8 @@
 // give, the sliver that the first one leaves on a wall would be a full-depth bite for the second.
 // So wood that the cutter's rim takes only counts once its core gets there too. That may be on a
 // later stroke, or tiny moves could creep through any depth.
-import ./board { Shaving }
+import ./approaches { Approaches }
+import ./board { Height, Shaving }
 import ./gcode { Move }
 import ./grid { Grid }
 import ./path { Point, Stroke }
@@ -26,12 +27,24 @@ pub data Excess { depth: Int, tip: Point }
 
 // Judges a job's strokes in order. `at_rim` is the wood that was cut too deeply, is still under the
 // cutter, and may yet turn out to be a sliver.
-pub type Bites { pub readonly grid: Grid, pub readonly at_rim: List<Shaving> = [] }
+pub type Bites {
+  pub readonly grid: Grid,
+  pub readonly at_rim: List<Shaving> = [],
+  pub readonly approaches: Approaches = Approaches(),
+}
+
+// Wood that may count against a stroke. Earlier strokes had already taken it down to `found_at`.
+data Bite { wood: Shaving, found_at: Height }
+
+fn Bite.new(wood: Shaving) -> Bite { Bite { wood, found_at: wood.before } }
 
 pub fn Bites.new(grid: Grid) -> Bites { Bites { grid } }
 
-// A new tool hasn't crept into the wood that the old one took.
-pub fn Bites.change_tool(edit self) { @at_rim.clear() }
+// A new tool hasn't taken, or crept into, the wood that the old one took.
+pub fn Bites.change_tool(edit self) {
+  @at_rim.clear()
+  @approaches = Approaches()
+}
 
 // The wood at the rim is the job's, after the first `count` strokes of its next move.
 pub spec fn Bites.follows(self, job: Job, move: Move, count: Int) -> Bool {
@@ -65,15 +78,24 @@ pub fn Bites.judge(
 
   stroke = move.strokes[at]
   (grid, max_bite) = (@grid, move.tool.max_bite)
+  @approaches.enter(stroke, move.is_rapid, grid)
   found = if move.is_rapid {
-    excess(shavings, stroke, grid, max_depth: 0)
+    excess(shavings.map(it => Bite(it)), stroke, grid, max_depth: 0)
   } else {
-    @at_rim.append(shavings.filter(it => is_too_deep(it.before, it.after, max_bite)))
-    bitten = @at_rim.filter(it => is_past_rim(it, stroke, grid, max_bite))
-    @at_rim.retain(it => not is_past_rim(it, stroke, grid, max_bite))
-    excess(bitten, stroke, grid, max_bite)
+    var deep = @at_rim.map(it => Bite(it))
+    for shaving in shavings {
+      wood = @approaches.whole(shaving)
+      if is_too_deep(wood.before, wood.after, max_bite) {
+        deep.push(Bite { wood, found_at: shaving.before })
+      }
+    }
+
+    @at_rim = deep.filter(it => not is_past_rim(it.wood, stroke, grid, max_bite)).map(it => it.wood)
+    deep.retain(it => is_past_rim(it.wood, stroke, grid, max_bite))
+    excess(deep, stroke, grid, max_bite)
   }
 
+  @approaches.leave(stroke, move.is_rapid, shavings, grid)
   @at_rim.retain(it => sweep.is_within(stroke.to, stroke.radius, grid.center(it.column, it.row)))
   found
 }
@@ -86,24 +108,39 @@ fn is_past_rim(shaving: Shaving, stroke: Stroke, grid: Grid, max_bite: Int) -> B
     and is_too_deep(shaving.before, z, max_bite)
 }
 
-// Sums up the shavings that count against a stroke, if there are any.
-fn excess(shavings: [Shaving], stroke: Stroke, grid: Grid, max_depth: Int) -> Excess? {
-  claim every shaving in shavings {
-    result is some(found) and found.depth >= shaving.before - shaving.after
+// Sums up the bites that count against a stroke, if there are any.
+fn excess(bites: [Bite], stroke: Stroke, grid: Grid, max_depth: Int) -> Excess? {
+  claim every bite in bites {
+    result is some(found) and found.depth >= bite.wood.before - bite.wood.after
   }
 
   claim if result is some(found) {
-    any shaving in shavings { found.depth == shaving.before - shaving.after }
+    any bite in bites { found.depth == bite.wood.before - bite.wood.after }
   }
 
   var deepest: Int? = none, earliest = 1.0
-  for shaving in shavings {
-    depth = Int(shaving.before) - shaving.after
-    spot = grid.center(shaving.column, shaving.row)
+  for bite in bites {
+    depth = Int(bite.wood.before) - bite.wood.after
     deepest = max(deepest else depth, depth)
-    earliest =
-      min(earliest, shapes.first_cuts_to(stroke, spot, grid.cell_size, shaving.before - max_depth))
+    earliest = min(earliest, bite.first_too_deep(stroke, grid, max_depth))
   }
 
   Excess { depth: try deepest, tip: stroke.at_share(earliest) }
+}
+
+// How far along the stroke, from 0 to 1, it first takes wood that leaves this bite over the limit.
+fn Bite.first_too_deep(self, stroke: Stroke, grid: Grid, max_depth: Int) -> F64 {
+  claim result >= 0.0
+
+  spot = grid.center(@wood.column, @wood.row)
+  lowest_allowed = @wood.before - max_depth
+
+  // Heights are rounded, so a cutter that's still on the wood that it left may seem to be above it.
+  if @found_at < lowest_allowed
+      and shapes.cuts_to(stroke.at_start(), spot, grid.cell_size) is some(z)
+      and z <= @found_at {
+    return 0.0
+  }
+
+  shapes.first_cuts_to(stroke, spot, grid.cell_size, min(lowest_allowed, Int(@found_at)))
 }

@@ -29,7 +29,8 @@ type Model {
   clamps: List<Block>,
   heights: Heights = [[board.top; rows]; columns],
   tops: Heights = [[board.top; rows]; columns],  // Each cell's height when its approach began
-  last_feed: Stroke? = none,  // The last stroke that went anywhere, if an approach can go on from it
+  // The last stroke that went anywhere, if an approach can go on from it
+  last_feed: Stroke? = none,
   at_rim: List<Cut> = [],
   findings: List<Finding> = [],
   pieces: List<Piece> = [],
@@ -145,10 +146,12 @@ fn Model.begin_approaches(edit self, stroke: Stroke, is_rapid: Bool) {
   }
 }
 
-// A stroke has so many moments that the cutter can't get nearer and then further within one of them.
+// A stroke has so many moments that the cutter can't get nearer and then further within one of
+// them.
 const moments = 10_000_000_000
 
-// How far the cutter is from the cell at one of those, seen from above, in a unit that keeps it exact.
+// How far the cutter is from the cell at one of those, seen from above, in a unit that keeps it
+// exact.
 fn squared_distance(stroke: Stroke, moment: Int, cell: Cell) -> i128 {
   x = i128((center(cell).0 - stroke.from.x) * moments - (stroke.to.x - stroke.from.x) * moment)
   y = i128((center(cell).1 - stroke.from.y) * moments - (stroke.to.y - stroke.from.y) * moment)
@@ -193,9 +196,13 @@ fn is_past_rim(stroke: Stroke, cut: Cut, max_bite: Int) -> Bool {
 
 // When the stroke first takes wood from the cell and leaves its bite over the limit.
 fn share_too_deep(stroke: Stroke, cut: Cut, limit: Int) -> F64? {
-  if cut.before - cut.found_at < limit { return share_cut_to(stroke, cut.cell, cut.before - limit) }
-  is_touching = lowest_over(Stroke { ..stroke, to: stroke.from }, cut.cell) is some(z) and z <= cut.found_at
-  if is_touching and cut.found_at < cut.before { 0.0 } else { share_cut_to(stroke, cut.cell, cut.found_at) }
+  if cut.before - cut.found_at <= limit {
+    return share_cut_to(stroke, cut.cell, cut.before - limit)
+  }
+
+  is_touching =
+    lowest_over(Stroke { ..stroke, to: stroke.from }, cut.cell) is some(z) and z <= cut.found_at
+  if is_touching { 0.0 } else { share_cut_to(stroke, cut.cell, cut.found_at) }
 }
 
 fn bite_of(stroke: Stroke, cut: Cut, limit: Int) -> Bite {

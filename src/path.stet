@@ -47,6 +47,9 @@ pub data Block { area: Area, top: Int }
 
 pub fn Stroke.reversed(self) -> Stroke { Stroke { ..self, from: @to, to: @from } }
 
+// The cutter as it stands when the stroke starts.
+pub fn Stroke.at_start(self) -> Stroke { Stroke { ..self, to: @from } }
+
 // A lift only passes through space that the cutter already fills.
 pub fn Stroke.is_lift(self) -> Bool {
   claim every block: Block {

@@ -1,0 +1,52 @@
+// Adds up the wood that a cell loses while a cutter keeps getting nearer to it.
+//
+// A ball or a V lowers a cell a little with each short line or chord, where one long line would
+// take it all at once. So its bite is all that the cell loses in one approach.
+import ./board { Height, Shaving }
+import ./grid { Grid }
+import ./path { Stroke }
+import ./sweep { Spot }
+
+// The cutter is getting nearer to the spot as the stroke starts, or else it stays where it is.
+pub fn carries_into(stroke: Stroke, is_rapid: Bool, spot: Spot) -> Bool {
+  stroke.from == stroke.to or (not is_rapid and sweep.offset_of(stroke, spot).along > 0)
+}
+
+// The same, as the stroke ends. It's still getting nearer if it stops just abreast of the spot.
+pub fn carries_past(stroke: Stroke, is_rapid: Bool, spot: Spot) -> Bool {
+  offset = sweep.offset_of(stroke, spot)
+  stroke.from == stroke.to or (not is_rapid and offset.along >= offset.length_squared > 0)
+}
+
+// The height that each cell had when its approach began, by column and row. It only has cells that
+// have lost wood and are still being approached, so they're all under the cutter.
+pub type Approaches { tops: Map<(u32, u32), Height> = Map() }
+
+pub fn Approaches.new() -> Approaches { Approaches {} }
+
+// Ends the approaches that don't carry on into this stroke.
+pub fn Approaches.enter(edit self, stroke: Stroke, is_rapid: Bool, grid: Grid) {
+  @tops.retain((cell, _) => carries_into(stroke, is_rapid, grid.center(cell.0, cell.1)))
+}
+
+// All that the shaving's cell has lost in its approach, with the shaving itself.
+pub fn Approaches.whole(self, shaving: Shaving) -> Shaving {
+  Shaving { ..shaving, before: @tops.get((shaving.column, shaving.row)) else shaving.before }
+}
+
+// Keeps the approaches that may carry on past this stroke, which took these shavings.
+pub fn Approaches.leave(
+  edit self,
+  stroke: Stroke,
+  is_rapid: Bool,
+  shavings: [Shaving],
+  grid: Grid,
+) {
+  @tops.retain((cell, _) => carries_past(stroke, is_rapid, grid.center(cell.0, cell.1)))
+  if stroke.shape == :flat { return }
+  for shaving in shavings {
+    if carries_past(stroke, is_rapid, grid.center(shaving.column, shaving.row)) {
+      _ = @tops.get_or_insert((shaving.column, shaving.row), shaving.before)
+    }
+  }
+}
