@@ -894,3 +894,12 @@ test "passes at growing depths don't add up, whether level, ramped or in a helix
     "{plaque} --tool 1,ball,6,3",
   )
 }
+
+test "a sliver that one pass took off a V's wall doesn't count against the next" with scenarios {
+  // The second pass is 0.02 mm to one side, so it takes 3.02 mm off that wall.
+  expect_report(
+    "G0 X-12 Y20.5\nZ-3\nG1 X30.5\nG0 Z30\nX-12 Y20.52\nZ-6\nG1 X30.5\nZ-9\nX-12\n",
+    ["No problems in 9 moves."],
+    v_plaque,
+  )
+}
