@@ -39,7 +39,9 @@ type Drift = Int where -17 <= it <= 17  // On both axes at once, this is just un
 data Corner { x: Across, y: Across, drift_x: Drift, drift_y: Drift }
 type Groove = List<Corner> where 1 <= it.size <= 12
 
-fn pass(places: [Text], z: Int) -> Text { "G0 Z1\n{places[0]}\nG1 Z{z}\n{places.join("\n")}\n" }
+fn pass(places: [Text], depth: Int) -> Text {
+  "G0 Z1\n{places[0]}\nG1 Z-{Unit.millimeter.number(depth)}\n{places.join("\n")}\n"
+}
 
 test "a pass that stays within a sliver of the one above it is never a bite" (
   groove: Groove,
@@ -48,7 +50,7 @@ test "a pass that stays within a sliver of the one above it is never a bite" (
   upper = groove.map(it => place(it.x, it.y))
   var lower = groove.map(it => place(it.x + it.drift_x, it.y + it.drift_y))
   if is_reversed { lower.reverse() }
-  expect not has_bite(pass(upper, -3) + pass(lower, -6))
+  expect not has_bite(pass(upper, 3000) + pass(lower, 6000))
 }
 
 type Degrees = Int where 10 <= it <= 170
@@ -74,13 +76,13 @@ test "nor is it with a ball or a V, unless the point goes right over a cell's ce
   lower = groove.map(it => place(it.x + it.drift_x, it.y + it.drift_y))
   shape = ball_or_v(angle)
   meets = List.filled_by(groove.size, at => meets_a_center(groove[max(at - 1, 0)], groove[at]))
-  expect not has_bite(pass(upper, -2) + pass(lower, -5), shape)
+  expect not has_bite(pass(upper, 2000) + pass(lower, 5000), shape)
     or (angle is not none and meets.has(true))
 }
 
 test "a point that misses a center by under a nanometer doesn't go right over it" {
-  upper = pass(["X3.316 Y4.236", "X6.596 Y3.86"], -2)
-  expect not has_bite(upper + pass(["X3.333 Y4.248", "X6.603 Y3.862"], -5), "v10")
+  upper = pass(["X3.316 Y4.236", "X6.596 Y3.86"], 2000)
+  expect not has_bite(upper + pass(["X3.333 Y4.248", "X6.603 Y3.862"], 5000), "v10")
 }
 
 test "a tip's bite may be 0.005 mm over the limit, and no more" {
@@ -122,7 +124,11 @@ test "a cut that's too deep is a bite, however it's chopped up" (
 
   // The cutter comes in at the board's left edge, and goes half a millimeter into it.
   steps = "G1 {place(stride, veer)}\n{extra}".repeat(500.ceil_div(stride))
-  expect has_bite("G0 {place(-1500, y)}\nZ-5\nG91\n{steps}")
+  program = "G0 {place(-1500, y)}\nZ-5\nG91\n{steps}"
+  expect has_bite(program)
+
+  // These are so deep that their straight sides take too much.
+  expect has_bite(program, "ball") and has_bite(program, "v90")
 }
 
 type Heading = Int where -12 <= it <= 12
@@ -140,7 +146,7 @@ test "a straight, level cut has the same deepest bite, however it's split into l
   angle: Degrees?,
 ) {
   // The wood is uneven, and every corner of the split cut is exactly on its line.
-  lead_in = pass(earlier.map(it => place(it.x, it.y)), -1)
+  lead_in = pass(earlier.map(it => place(it.x, it.y)), 1000)
     + "G0 Z1\n{place(start.0, start.1)}\nG1 Z-{Unit.millimeter.number(depth)}\nG91\n"
   length = strides.sum(it => Int(it))
   whole = place(length * heading.0, length * heading.1)
@@ -148,4 +154,23 @@ test "a straight, level cut has the same deepest bite, however it's split into l
   (shape, from_line) = (ball_or_v(angle), lead_in.count("\n") + 1)
   expect deepest_bite(lead_in + split, shape, from_line, max_bite)
     == deepest_bite(lead_in + whole, shape, from_line, max_bite)
+}
+
+type Shallow = Int where 1 <= it <= 5999
+
+test "a pass that's within the limit of the last is never a bite, whatever that one took" (
+  groove: Groove,
+  depth: Shallow,
+  step: Limit,
+  is_reversed: Bool,
+  angle: Degrees?,
+) {
+  var places = groove.map(it => place(it.x, it.y))
+  upper = pass(places, depth)
+  if is_reversed { places.reverse() }
+
+  // It stays above the bed, where a point would take more than its own shape.
+  lower = pass(places, min(depth + step, 5999))
+  expect deepest_bite(upper + lower, ball_or_v(angle), upper.count("\n") + 1, max_bite: step)
+    is none
 }

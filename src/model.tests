@@ -142,7 +142,9 @@ fn Model.begin_approaches(edit self, stroke: Stroke, is_rapid: Bool) {
       and @last_feed is some(next)
       and squared_distance(last, moments, cell) < squared_distance(last, moments - 1, cell)
       and squared_distance(next, 1, cell) < squared_distance(next, 0, cell)
-    if not carries_on { @tops[cell.0][cell.1] = @heights[cell.0][cell.1] }
+    if carries_on { continue }
+    @tops[cell.0][cell.1] = @heights[cell.0][cell.1]
+    @at_rim.retain(cut => cut.cell != cell or not cut.is_on_slope)
   }
 }
 
@@ -159,7 +161,13 @@ fn squared_distance(stroke: Stroke, moment: Int, cell: Cell) -> i128 {
 }
 
 // A cell's height before and after a bite, and its height when this stroke came to take more of it.
-data Cut { cell: Cell, before: Int, after: Int, found_at: Int }
+data Cut {
+  cell: Cell,
+  before: Int,
+  after: Int,
+  found_at: Int,
+  is_on_slope: Bool = false,  // The core of a ball or a V has been over it.
+}
 
 // Cuts the wood, and returns the stroke's bites with the earliest first.
 fn Model.carve(edit self, stroke: Stroke, is_rapid: Bool, max_bite: Int) -> List<Bite> {
@@ -182,6 +190,10 @@ fn Model.carve(edit self, stroke: Stroke, is_rapid: Bool, max_bite: Int) -> List
   }
 
   @at_rim.retain(cut => distance_at(stroke, 1.0, cut.cell) < F64(stroke.radius))
+  for edit cut in @at_rim {
+    if stroke.shape != :flat and passage(core_of(stroke), cut.cell) is not none { cut.is_on_slope = true }
+  }
+
   cuts
     .map(cut => bite_of(stroke, cut, if is_rapid { 0 } else { max_bite }))
     .sorted_by(it => it.share)
