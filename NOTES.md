@@ -1,7 +1,12 @@
 # Notes
 
 ## Open questions about the spec
-None.
+1. Should a sliver that a ball's or a V's *straight side* took be forgotten when its approach ends? That
+   side takes a cell's whole depth at once, as a flat cutter does, so tiny moves with a lift between them
+   could then creep through any depth. For now it keeps waiting, as a flat cutter's does. So a later pass
+   that gets more than a sliver into that wall is reported, with the depth of the earlier approach's bite.
+   Nothing is added to that depth, but it's the one case where rule 13 only holds of the bite, and not of
+   the line that's named.
 
 ## Rules that must always hold
 1. Wood never grows back: no cell's height ever rises.
@@ -42,7 +47,8 @@ None.
   twentieth of a finer cutter) isn't a bite. Tiny moves add up, unless the cutter backs off the wood
   between them. Fast travel gets neither allowance.
 - A sliver off a sloping wall is measured sideways. Wood that a point passes right over is never one.
-  A sliver that one tool took doesn't count against the next.
+  It doesn't count against a later approach, and a sliver that one tool took doesn't count against the
+  next.
 - A tip at or below the board's underside cuts through every cell whose center is less than one cell's
   width from it, seen from above. That wood counts as a bite.
 - The bed goes by the tip. For clamps, and for whether a move works in the board, every shape is a

@@ -3,7 +3,8 @@
 // Programs round their numbers, so two passes along one groove never quite match. Without some
 // give, the sliver that the first one leaves on a wall would be a full-depth bite for the second.
 // So wood that the cutter's rim takes only counts once its core gets there too. That may be on a
-// later stroke, or tiny moves could creep through any depth.
+// later stroke, or tiny moves could creep through any depth. But a sloping side leaves wood for the
+// next approach to be judged by, so a sliver that it took only waits until its own approach ends.
 import ./approaches { Approaches }
 import ./board { Height, Shaving }
 import ./gcode { Move }
@@ -11,7 +12,7 @@ import ./grid { Grid }
 import ./path { Point, Stroke }
 import ./rules { Job }
 import ./shapes
-import ./sweep
+import ./sweep { Spot }
 
 // A bite may be this many microns over the limit.
 const slack = 5
@@ -79,6 +80,7 @@ pub fn Bites.judge(
   stroke = move.strokes[at]
   (grid, max_bite) = (@grid, move.tool.max_bite)
   @approaches.enter(stroke, move.is_rapid, grid)
+  @at_rim.retain(it => waits_into(stroke, move.is_rapid, grid.center(it.column, it.row)))
   found = if move.is_rapid {
     excess(shavings.map(it => Bite(it)), stroke, grid, max_depth: 0)
   } else {
@@ -96,8 +98,23 @@ pub fn Bites.judge(
   }
 
   @approaches.leave(stroke, move.is_rapid, shavings, grid)
-  @at_rim.retain(it => sweep.is_within(stroke.to, stroke.radius, grid.center(it.column, it.row)))
+  @at_rim.retain(it => waits_past(stroke, move.is_rapid, grid.center(it.column, it.row)))
   found
+}
+
+// Whether a sliver at this spot is still waiting as the stroke starts.
+fn waits_into(stroke: Stroke, is_rapid: Bool, spot: Spot) -> Bool {
+  approaches.carries_into(stroke, is_rapid, spot) or not is_under_slope(stroke.at_start(), spot)
+}
+
+// The same, once the stroke has ended.
+fn waits_past(stroke: Stroke, is_rapid: Bool, spot: Spot) -> Bool {
+  sweep.is_within(stroke.to, stroke.radius, spot)
+    and (approaches.carries_past(stroke, is_rapid, spot) or not is_under_slope(stroke, spot))
+}
+
+fn is_under_slope(stroke: Stroke, spot: Spot) -> Bool {
+  stroke.shape != :flat and sweep.covers(core_of(stroke), spot)
 }
 
 fn is_too_deep(before: Int, after: Int, max_bite: Int) -> Bool { before - after > max_bite + slack }

@@ -191,7 +191,9 @@ fn Model.carve(edit self, stroke: Stroke, is_rapid: Bool, max_bite: Int) -> List
 
   @at_rim.retain(cut => distance_at(stroke, 1.0, cut.cell) < F64(stroke.radius))
   for edit cut in @at_rim {
-    if stroke.shape != :flat and passage(core_of(stroke), cut.cell) is not none { cut.is_on_slope = true }
+    if stroke.shape != :flat and passage(core_of(stroke), cut.cell) is not none {
+      cut.is_on_slope = true
+    }
   }
 
   cuts
