@@ -903,3 +903,54 @@ test "a sliver that one pass took off a V's wall doesn't count against the next"
     v_plaque,
   )
 }
+
+test "what ends an approach, and what doesn't" with scenarios {
+  // The V's side takes 2 mm off the first cell, and then 2 mm more.
+  (first, second) = ("G0 X-15 Y20.5\nZ-12\nG1 X-9.5\n", "\nG1 X-7.5")
+  options = "{plaque} --tool 1,v90,25,3"
+  with_tool(() => {
+    for between in ["G1 X-9.5", "G0 X-9.5", "T1 M6", "X-9.4 Z-12.1", "G2 X-9 R1"] {
+      expect run_command(options, input: first + between + second).exit_code == 1
+    }
+
+    for between in ["Z-12.001", "Z-11.999", "X-9.501", "G0 X-9.4 Z-11"] {
+      expect run_command(options, input: first + between + second).stdout
+        == "No problems in 5 moves.\n"
+    }
+  })
+}
+
+test "a new tool doesn't carry on with the old one's approach" with scenarios {
+  // The wide V takes 2 mm off the board's edge, and the narrow one takes 2 mm more.
+  expect_report(
+    "G0 X-15 Y20.5\nZ-4\nG1 X-1.5\nT2 M6 X0.5",
+    ["No problems in 4 moves."],
+    "{v_plaque} --tool 2,v10,2,3",
+  )
+}
+
+test "a cutter that stops abreast of a cell was nearing it, and one that starts there isn't"
+    with scenarios {
+  // The board's only cell is at X0.5 Y0.5.
+  options = "--board 1x1x18 --hold 0,0,1x1 --cell 1 --tool 1,v90,20,3"
+  with_tool(() => {
+    expect run_command(options, input: "G0 X-12 Y-1.5\nZ-4\nG1 X0.5\nY0.5").exit_code == 1
+    expect run_command(options, input: "G0 X-12 Y-1.5\nZ-4\nG1 X0.501\nY0.5").exit_code == 0
+    expect run_command(options, input: "G0 X-12 Y0.5\nZ-3\nG1 X-0.5\nY0.6 Z-5").exit_code == 0
+    expect run_command(options, input: "G0 X-12 Y0.5\nZ-3\nG1 X-0.5\nX-0.499 Y0.6 Z-5").exit_code
+      == 1
+  })
+}
+
+test "a bite that's already too deep is reported again where more wood is taken" with scenarios {
+  // The cutter keeps getting nearer to the only cell, but line 4 takes it 1 mm clear of the wood.
+  expect_report(
+    "G0 X-12 Y0.5\nZ-7\nG1 X-2.5\nX-1.5 Z-5\nX0.5",
+    [
+      "line 3, tool 1: excessive bite at X-3.5 Y0.5 Z-7: up to 4 mm deep, and the limit is 3 mm",
+      "line 5, tool 1: excessive bite at X-0.5 Y0.5 Z-5: up to 5 mm deep, and the limit is 3 mm",
+      "2 problems in 5 moves.",
+    ],
+    "--board 1x1x18 --hold 0,0,1x1 --cell 1 --tool 1,v90,20,3",
+  )
+}
