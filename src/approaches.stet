@@ -3,24 +3,28 @@
 // A ball or a V lowers a cell a little with each short line or chord, where one long line would
 // take it all at once. So its bite is all that the cell loses in one approach.
 import ./board { Height, Shaving }
-import ./grid { Grid }
+import ./grid { Cell, Grid }
 import ./path { Stroke }
 import ./sweep { Spot }
 
 // The cutter is getting nearer to the spot as the stroke starts, or else it stays where it is.
 pub fn carries_into(stroke: Stroke, is_rapid: Bool, spot: Spot) -> Bool {
-  stroke.from == stroke.to or (not is_rapid and sweep.offset_of(stroke, spot).along > 0)
+  carries(stroke, is_rapid, is_nearing: sweep.offset_of(stroke, spot).along > 0)
 }
 
 // The same, as the stroke ends. It's still getting nearer if it stops just abreast of the spot.
 pub fn carries_past(stroke: Stroke, is_rapid: Bool, spot: Spot) -> Bool {
   offset = sweep.offset_of(stroke, spot)
-  stroke.from == stroke.to or (not is_rapid and offset.along >= offset.length_squared > 0)
+  carries(stroke, is_rapid, is_nearing: offset.along >= offset.length_squared > 0)
 }
 
-// The height that each cell had when its approach began, by column and row. It only has cells that
-// have lost wood and are still being approached, so they're all under the cutter.
-pub type Approaches { tops: Map<(u32, u32), Height> = Map() }
+fn carries(stroke: Stroke, is_rapid: Bool, is_nearing: Bool) -> Bool {
+  stroke.shape != :flat and ((is_nearing and not is_rapid) or stroke.from == stroke.to)
+}
+
+// The height that each cell had when its approach began. It only has cells that have lost wood and
+// are still being approached, so they're all under the cutter.
+pub type Approaches { pub readonly tops: Map<Cell, Height> = Map() }
 
 pub fn Approaches.new() -> Approaches { Approaches {} }
 
@@ -31,7 +35,8 @@ pub fn Approaches.enter(edit self, stroke: Stroke, is_rapid: Bool, grid: Grid) {
 
 // All that the shaving's cell has lost in its approach, with the shaving itself.
 pub fn Approaches.whole(self, shaving: Shaving) -> Shaving {
-  Shaving { ..shaving, before: @tops.get((shaving.column, shaving.row)) else shaving.before }
+  if @tops.is_empty() { return shaving }  // This spares a flat cutter the lookup.
+  Shaving { ..shaving, before: @tops.get(shaving.cell()) else shaving.before }
 }
 
 // Keeps the approaches that may carry on past this stroke, which took these shavings.
@@ -46,7 +51,7 @@ pub fn Approaches.leave(
   if stroke.shape == :flat { return }
   for shaving in shavings {
     if carries_past(stroke, is_rapid, grid.center(shaving.column, shaving.row)) {
-      _ = @tops.get_or_insert((shaving.column, shaving.row), shaving.before)
+      _ = @tops.get_or_insert(shaving.cell(), shaving.before)
     }
   }
 }

@@ -84,22 +84,30 @@ pub fn Bites.judge(
   found = if move.is_rapid {
     excess(shavings.map(it => Bite(it)), stroke, grid, max_depth: 0)
   } else {
-    var deep = @at_rim.map(it => Bite(it))
-    for shaving in shavings {
-      wood = @approaches.whole(shaving)
-      if is_too_deep(wood.before, wood.after, max_bite) {
-        deep.push(Bite { wood, found_at: shaving.before })
-      }
-    }
-
-    @at_rim = deep.filter(it => not is_past_rim(it.wood, stroke, grid, max_bite)).map(it => it.wood)
-    deep.retain(it => is_past_rim(it.wood, stroke, grid, max_bite))
-    excess(deep, stroke, grid, max_bite)
+    excess(@past_rim(shavings, stroke, max_bite), stroke, grid, max_bite)
   }
 
   @approaches.leave(stroke, move.is_rapid, shavings, grid)
   @at_rim.retain(it => waits_past(stroke, move.is_rapid, grid.center(it.column, it.row)))
   found
+}
+
+// Returns the bites that are too deep and more than a sliver, and leaves the slivers at the rim.
+fn Bites.past_rim(edit self, shavings: [Shaving], stroke: Stroke, max_bite: Int) -> List<Bite> {
+  grid = @grid
+  var bites = @at_rim.filter(it => is_past_rim(it, stroke, grid, max_bite)).map(it => Bite(it))
+  @at_rim.retain(it => not is_past_rim(it, stroke, grid, max_bite))
+  for shaving in shavings {
+    wood = @approaches.whole(shaving)
+    if not is_too_deep(wood.before, wood.after, max_bite) { continue }
+    if is_past_rim(wood, stroke, grid, max_bite) {
+      bites.push(Bite { wood, found_at: shaving.before })
+    } else {
+      @at_rim.push(wood)
+    }
+  }
+
+  bites
 }
 
 // Whether a sliver at this spot is still waiting as the stroke starts.
@@ -139,7 +147,9 @@ fn excess(bites: [Bite], stroke: Stroke, grid: Grid, max_depth: Int) -> Excess? 
   for bite in bites {
     depth = Int(bite.wood.before) - bite.wood.after
     deepest = max(deepest else depth, depth)
-    earliest = min(earliest, bite.first_too_deep(stroke, grid, max_depth))
+    if earliest > 0.0 {
+      earliest = min(earliest, bite.first_too_deep(stroke, grid, max_depth))
+    }
   }
 
   Excess { depth: try deepest, tip: stroke.at_share(earliest) }

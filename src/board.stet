@@ -1,5 +1,5 @@
 // The wood that's left, as a height above the bed for each cell.
-import ./grid { Grid }
+import ./grid { Cell, Grid }
 import ./path { Stroke }
 import ./shapes
 import ./sweep { Spot }
@@ -12,6 +12,8 @@ pub type Board { pub readonly grid: Grid, pub readonly heights: List<List<Height
 
 // The wood that a stroke took off one cell.
 pub data Shaving { column: u32, row: u32, before: Height, after: Height }
+
+pub fn Shaving.cell(self) -> Cell { (@column, @row) }
 
 pub spec fn Shaving.is_on(self, grid: Grid) -> Bool { @column < grid.columns and @row < grid.rows }
 

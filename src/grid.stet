@@ -8,6 +8,9 @@ pub const max_cells = 250_000_000
 pub type CellSize = Int where 1 <= it <= max_length
 pub type CellCount = Int where 1 <= it <= max_cells
 
+// A column and a row.
+pub type Cell = (u32, u32)
+
 pub data Grid { columns: CellCount, rows: CellCount, cell_size: CellSize }
   where columns * rows <= max_cells
     and columns * cell_size <= max_length
