@@ -3,17 +3,23 @@
 // A ball or a V lowers a cell a little with each short line or chord, where one long line would
 // take it all at once. So its bite is all that the cell loses in one approach.
 import ./board { Height, Shaving }
+import ./gcode { Move }
 import ./grid { Cell, Grid }
 import ./path { Stroke }
+import ./rules { Job }
 import ./sweep { Spot }
 
 // The cutter is getting nearer to the spot as the stroke starts, or else it stays where it is.
 pub fn carries_into(stroke: Stroke, is_rapid: Bool, spot: Spot) -> Bool {
+  claim result == rules.carries_into(stroke, is_rapid, spot)
+
   carries(stroke, is_rapid, is_nearing: sweep.offset_of(stroke, spot).along > 0)
 }
 
 // The same, as the stroke ends. It's still getting nearer if it stops just abreast of the spot.
 pub fn carries_past(stroke: Stroke, is_rapid: Bool, spot: Spot) -> Bool {
+  claim result == rules.carries_past(stroke, is_rapid, spot)
+
   offset = sweep.offset_of(stroke, spot)
   carries(stroke, is_rapid, is_nearing: offset.along >= offset.length_squared > 0)
 }
@@ -28,8 +34,67 @@ pub type Approaches { pub readonly tops: Map<Cell, Height> = Map() }
 
 pub fn Approaches.new() -> Approaches { Approaches {} }
 
+// Where the bite of a cell that has this height is measured from.
+pub spec fn Approaches.top(self, cell: Cell, height: Int) -> Int {
+  if @tops.get(cell) is some(top) { top } else { height }
+}
+
+// These are the job's approaches, after the first `count` strokes of its next move.
+pub spec fn Approaches.follows(self, job: Job, move: Move, count: Int) -> Bool {
+  0 <= count <= move.strokes.size and every cell: Cell {
+    if job.setup.grid.has(cell) {
+      @top(cell, job.height_after(move, count, cell))
+        == job.top_after(move, count, cell, job.top(cell))
+    }
+  }
+}
+
+pub spec fn Approaches.has_entered(
+  self,
+  before: Approaches,
+  stroke: Stroke,
+  is_rapid: Bool,
+  grid: Grid,
+) -> Bool {
+  every cell: Cell {
+    if grid.has(cell) {
+      @tops.get(cell)
+        == if rules.carries_into(stroke, is_rapid, grid.center(cell.0, cell.1)) {
+          before.tops.get(cell)
+        } else {
+          none
+        }
+    }
+  }
+}
+
+pub spec fn Approaches.has_left(
+  self,
+  before: Approaches,
+  stroke: Stroke,
+  is_rapid: Bool,
+  shavings: [Shaving],
+  grid: Grid,
+) -> Bool {
+  every cell: Cell {
+    if grid.has(cell) {
+      if not rules.carries_past(stroke, is_rapid, grid.center(cell.0, cell.1)) {
+        not @tops.has(cell)
+      } else if before.tops.has(cell) {
+        @tops.get(cell) == before.tops.get(cell)
+      } else if @tops.get(cell) is some(top) {
+        any shaving in shavings { shaving.cell() == cell and shaving.before == top }
+      } else {
+        every shaving in shavings { shaving.cell() != cell }
+      }
+    }
+  }
+}
+
 // Ends the approaches that don't carry on into this stroke.
 pub fn Approaches.enter(edit self, stroke: Stroke, is_rapid: Bool, grid: Grid) {
+  claim @has_entered(old self, stroke, is_rapid, grid)
+
   @tops.retain((cell, _) => carries_into(stroke, is_rapid, grid.center(cell.0, cell.1)))
 }
 
@@ -47,6 +112,8 @@ pub fn Approaches.leave(
   shavings: [Shaving],
   grid: Grid,
 ) {
+  claim @has_left(old self, stroke, is_rapid, shavings, grid)
+
   @tops.retain((cell, _) => carries_past(stroke, is_rapid, grid.center(cell.0, cell.1)))
   if stroke.shape == :flat { return }
   for shaving in shavings {

@@ -8,11 +8,14 @@
 import ./approaches { Approaches }
 import ./board { Height, Shaving }
 import ./gcode { Move }
-import ./grid { Grid }
+import ./grid { Cell, Grid }
 import ./path { Point, Stroke }
 import ./rules { Job }
 import ./shapes
 import ./sweep { Spot }
+import ./tools { Tool }
+
+part proofs/bites
 
 // A bite may be this many microns over the limit.
 const slack = 5
@@ -47,11 +50,14 @@ pub fn Bites.change_tool(edit self) {
   @approaches = Approaches()
 }
 
-// The wood at the rim is the job's, after the first `count` strokes of its next move.
+// The wood at the rim and the approaches are the job's, after the first `count` strokes of its next
+// move.
 pub spec fn Bites.follows(self, job: Job, move: Move, count: Int) -> Bool {
-  @grid == job.setup.grid and every shaving: Shaving {
-    @at_rim.has(shaving) == job.stays_at_rim(move, count, shaving, job.is_at_rim(shaving))
-  }
+  @grid == job.setup.grid
+    and (every shaving: Shaving {
+      @at_rim.has(shaving) == job.stays_at_rim(move, count, shaving, job.is_at_rim(shaving))
+    })
+    and @approaches.follows(job, move, count)
 }
 
 // Judges one of a move's strokes, by the wood that it took.
@@ -63,7 +69,7 @@ pub fn Bites.judge(
   job: ProofOnly<Job>,
 ) -> Excess? {
   proved require at < move.strokes.size and @follows(job, move, at)
-  proved require every shaving: Shaving { shavings.has(shaving) == job.takes(move, at, shaving) }
+  proved require job.takes_just(move, at, shavings)
   claim @follows(job, move, at + 1)
   claim every shaving: Shaving {
     if job.takes_too_much(move, at, shaving) {
@@ -77,24 +83,50 @@ pub fn Bites.judge(
     }
   }
 
-  stroke = move.strokes[at]
-  (grid, max_bite) = (@grid, move.tool.max_bite)
+  (stroke, grid) = (move.strokes[at], @grid)
   @approaches.enter(stroke, move.is_rapid, grid)
   @at_rim.retain(it => waits_into(stroke, move.is_rapid, grid.center(it.column, it.row)))
+  proof wholes_are_bites((old self).approaches, @approaches, job, move, at, shavings)
+  spec entered = @approaches
   found = if move.is_rapid {
     excess(shavings.map(it => Bite(it)), stroke, grid, max_depth: 0)
   } else {
-    excess(@past_rim(shavings, stroke, max_bite), stroke, grid, max_bite)
+    excess(@past_rim(shavings, stroke, move.tool, job), stroke, grid, move.tool.max_bite)
   }
 
   @approaches.leave(stroke, move.is_rapid, shavings, grid)
+  proof tops_follow((old self).approaches, entered, @approaches, job, move, at, shavings)
   @at_rim.retain(it => waits_past(stroke, move.is_rapid, grid.center(it.column, it.row)))
   found
 }
 
+spec fn Bites.is_deep(self, wood: Shaving, shavings: [Shaving], tool: Tool) -> Bool {
+  @at_rim.has(wood)
+    or (wood.before - wood.after > tool.max_bite + slack
+      and any shaving in shavings { @approaches.whole(shaving) == wood })
+}
+
 // Returns the bites that are too deep and more than a sliver, and leaves the slivers at the rim.
-fn Bites.past_rim(edit self, shavings: [Shaving], stroke: Stroke, max_bite: Int) -> List<Bite> {
-  grid = @grid
+fn Bites.past_rim(
+  edit self,
+  shavings: [Shaving],
+  stroke: Stroke,
+  tool: Tool,
+  job: ProofOnly<Job>,
+) -> List<Bite> {
+  proved require @grid == job.setup.grid
+  claim @grid == old @grid and identical(@approaches, old @approaches)
+  claim every wood: Shaving {
+    @at_rim.has(wood)
+      == ((old self).is_deep(wood, shavings, tool) and not job.is_past_rim(tool, stroke, wood))
+  }
+
+  claim every wood: Shaving {
+    (any bite in result { bite.wood == wood })
+      == ((old self).is_deep(wood, shavings, tool) and job.is_past_rim(tool, stroke, wood))
+  }
+
+  (grid, max_bite) = (@grid, tool.max_bite)
   var bites = @at_rim.filter(it => is_past_rim(it, stroke, grid, max_bite)).map(it => Bite(it))
   @at_rim.retain(it => not is_past_rim(it, stroke, grid, max_bite))
   for shaving in shavings {
@@ -112,11 +144,15 @@ fn Bites.past_rim(edit self, shavings: [Shaving], stroke: Stroke, max_bite: Int)
 
 // Whether a sliver at this spot is still waiting as the stroke starts.
 fn waits_into(stroke: Stroke, is_rapid: Bool, spot: Spot) -> Bool {
+  claim result == rules.waits_into(stroke, is_rapid, spot)
+
   approaches.carries_into(stroke, is_rapid, spot) or not is_under_slope(stroke.at_start(), spot)
 }
 
 // The same, once the stroke has ended.
 fn waits_past(stroke: Stroke, is_rapid: Bool, spot: Spot) -> Bool {
+  claim result == rules.waits_past(stroke, is_rapid, spot)
+
   sweep.is_within(stroke.to, stroke.radius, spot)
     and (approaches.carries_past(stroke, is_rapid, spot) or not is_under_slope(stroke, spot))
 }

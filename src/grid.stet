@@ -45,6 +45,7 @@ pub fn Grid.number_of(self, column: Int, row: Int) -> Int {
   row * @columns + column
 }
 
+pub spec fn Grid.has(self, cell: Cell) -> Bool { cell.0 < @columns and cell.1 < @rows }
 pub spec fn Grid.cell_count(self) -> Int { @columns * @rows }
 pub spec fn Grid.column_of(self, cell: Int) -> Int { cell % @columns }
 pub spec fn Grid.row_of(self, cell: Int) -> Int { cell / @columns }

@@ -4,13 +4,13 @@ import ./board { Shaving }
 import ./collisions
 import ./findings { Finding, Kind }
 import ./gcode { Move }
-import ./grid { Grid }
+import ./grid { Cell, Grid }
 import ./holding { Route }
 import ./path { Area, Point, Stroke }
 import ./pieces
 import ./setup { Setup }
 import ./shapes
-import ./sweep
+import ./sweep { Spot }
 import ./tools { Tool }
 
 part proofs/rules
@@ -60,8 +60,81 @@ pub spec fn Job.takes(self, move: Move, at: Int, shaving: Shaving) -> Bool {
     and shaving.after < shaving.before
 }
 
-pub spec fn Job.takes_too_deep(self, move: Move, at: Int, shaving: Shaving) -> Bool {
-  @takes(move, at, shaving) and shaving.before - shaving.after > move.tool.max_bite + 5
+// The wood that's left on a cell after the first `count` strokes of the job's next move.
+pub spec fn Job.height_after(self, move: Move, count: Int, cell: Cell) -> Int {
+  require 0 <= count <= move.strokes.size
+
+  number = cell.1 * @setup.grid.columns + cell.0
+  carved(@height(number), move.strokes[..count], @setup.grid, number)
+}
+
+// These shavings are all that the stroke takes.
+pub spec fn Job.takes_just(self, move: Move, at: Int, shavings: [Shaving]) -> Bool {
+  0 <= at < move.strokes.size
+    and (every shaving: Shaving { shavings.has(shaving) == @takes(move, at, shaving) })
+    and every cell: Cell {
+      if @setup.grid.has(cell)
+          and @height_after(move, at + 1, cell) != @height_after(move, at, cell) {
+        any shaving in shavings { shaving.cell() == cell }
+      }
+    }
+}
+
+// Seen from above, this is positive if the spot lies ahead of the tip, in the stroke's direction.
+pub spec fn ahead(stroke: Stroke, tip: Point, spot: Spot) -> Int {
+  (spot.x - tip.x) * (stroke.to.x - stroke.from.x)
+    + (spot.y - tip.y) * (stroke.to.y - stroke.from.y)
+}
+
+// A ball or a V feeds toward the spot just after the stroke starts, or else stays where it is.
+pub spec fn carries_into(stroke: Stroke, is_rapid: Bool, spot: Spot) -> Bool {
+  stroke.shape != :flat
+    and (stroke.from == stroke.to or (not is_rapid and ahead(stroke, stroke.from, spot) > 0))
+}
+
+// The same, just before it ends.
+pub spec fn carries_past(stroke: Stroke, is_rapid: Bool, spot: Spot) -> Bool {
+  carries_into(stroke, is_rapid, spot) and ahead(stroke, stroke.to, spot) >= 0
+}
+
+// The height that the cell's next bite is measured from, if its approach carries on.
+pub spec fn Job.top(self, cell: Cell) -> Int {
+  decreases @moves.size
+
+  last = @moves.last() else return @setup.board.top
+  earlier = @before(@moves.size - 1)
+  earlier.top_after(last, last.strokes.size, cell, top_before: earlier.top(cell))
+}
+
+// The same, after the first `count` strokes of the job's next move.
+pub spec fn Job.top_after(self, move: Move, count: Int, cell: Cell, top_before: Int) -> Int {
+  require 0 <= count <= move.strokes.size
+  decreases count
+
+  is_open = match move.strokes.get(count - 1) {
+    some(stroke) => @setup.grid.has(cell)
+      and carries_past(stroke, move.is_rapid, @setup.grid.center(cell.0, cell.1))
+    none => not move.is_after_change
+  }
+
+  if not is_open { return @height_after(move, count, cell) }
+  if count == 0 { top_before } else { @top_after(move, count - 1, cell, top_before) }
+}
+
+// One of a move's strokes takes wood off a cell, and this is all that it has lost in that approach.
+pub spec fn Job.bites(self, move: Move, at: Int, bite: Shaving) -> Bool {
+  if not (0 <= at < move.strokes.size and bite.is_on(@setup.grid)) { return false }
+  cell = bite.cell()
+  height = @height_after(move, at, cell)
+  carries_on =
+    carries_into(move.strokes[at], move.is_rapid, @setup.grid.center(bite.column, bite.row))
+  bite.before == (if carries_on { @top_after(move, at, cell, @top(cell)) } else { height })
+    and bite.after == @height_after(move, at + 1, cell)
+    and bite.after < height
+}
+
+pub spec fn Job.takes_too_deep(self, move: Move, at: Int, bite: Shaving) -> Bool {
+  @bites(move, at, bite) and bite.before - bite.after > move.tool.max_bite + 5
 }
 
 // The stroke of a cutter that's a sliver narrower on each side.
@@ -79,6 +152,24 @@ pub spec fn Job.is_past_rim(self, tool: Tool, stroke: Stroke, shaving: Shaving) 
       @setup.grid.cell_size,
     ) is some(z)
     and shaving.before - z > tool.max_bite + 5
+}
+
+// The narrower cutter's sloping side passes over the spot.
+pub spec fn is_under_slope(stroke: Stroke, spot: Spot) -> Bool {
+  stroke.shape != :flat and sweep.is_ever_under(core_of(stroke), spot)
+}
+
+// A sliver that a sloping side is over doesn't wait for a later approach.
+pub spec fn waits_into(stroke: Stroke, is_rapid: Bool, spot: Spot) -> Bool {
+  opaque
+  carries_into(stroke, is_rapid, spot)
+    or not is_under_slope(Stroke { ..stroke, to: stroke.from }, spot)
+}
+
+pub spec fn waits_past(stroke: Stroke, is_rapid: Bool, spot: Spot) -> Bool {
+  opaque
+  sweep.is_under(stroke, spot, 1, 1)
+    and (carries_past(stroke, is_rapid, spot) or not is_under_slope(stroke, spot))
 }
 
 // This wood was cut too deeply, but only by the cutter's rim, which has been over it ever since.
@@ -101,9 +192,11 @@ pub spec fn Job.stays_at_rim(
   decreases max(count, 0)
 
   stroke = move.strokes.get(count - 1) else return was_at_rim and not move.is_after_change
-  is_waiting = @stays_at_rim(move, count - 1, shaving, was_at_rim)
-  shaving.is_on(@setup.grid)
-    and sweep.is_under(stroke, @setup.grid.center(shaving.column, shaving.row), 1, 1)
+  if not shaving.is_on(@setup.grid) { return false }
+  spot = @setup.grid.center(shaving.column, shaving.row)
+  is_waiting =
+    @stays_at_rim(move, count - 1, shaving, was_at_rim) and waits_into(stroke, move.is_rapid, spot)
+  waits_past(stroke, move.is_rapid, spot)
     and if move.is_rapid {
       is_waiting
     } else {
@@ -117,8 +210,11 @@ pub spec fn Job.stays_at_rim(
 pub spec fn Job.takes_too_much(self, move: Move, at: Int, shaving: Shaving) -> Bool {
   stroke = move.strokes.get(at) else return false
   if move.is_rapid { return @takes(move, at, shaving) }
-  (@takes_too_deep(move, at, shaving) or @stays_at_rim(move, at, shaving, @is_at_rim(shaving)))
-    and @is_past_rim(move.tool, stroke, shaving)
+  if not shaving.is_on(@setup.grid) { return false }
+  spot = @setup.grid.center(shaving.column, shaving.row)
+  is_waiting = @stays_at_rim(move, at, shaving, @is_at_rim(shaving))
+    and waits_into(stroke, move.is_rapid, spot)
+  (@takes_too_deep(move, at, shaving) or is_waiting) and @is_past_rim(move.tool, stroke, shaving)
 }
 
 // The move takes too much somewhere, and `depth` is the worst of it.

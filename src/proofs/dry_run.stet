@@ -61,7 +61,7 @@ proof fn shavings_are_taken(
   require 0 <= at < move.strokes.size and are_shavings(shavings, before, after)
   require is_carved(before, job, move.strokes[..at])
     and is_carved(after, job, move.strokes[..at + 1])
-  claim every shaving: Shaving { shavings.has(shaving) == job.takes(move, at, shaving) }
+  claim job.takes_just(move, at, shavings)
 }
 
 proof fn faults_add_up(job: Job, move: Move, earlier: [Finding], faults: [Finding]) {
