@@ -121,16 +121,112 @@ pub spec fn Job.top_after(self, move: Move, count: Int, cell: Cell, top_before: 
   if count == 0 { top_before } else { @top_after(move, count - 1, cell, top_before) }
 }
 
+// The cell's height when the approach that has one of a move's strokes in it began.
+pub spec fn Job.bite_top(self, move: Move, at: Int, cell: Cell) -> Int {
+  require 0 <= at < move.strokes.size and @setup.grid.has(cell)
+
+  if carries_into(move.strokes[at], move.is_rapid, @setup.grid.center(cell.0, cell.1)) {
+    @top_after(move, at, cell, @top(cell))
+  } else {
+    @height_after(move, at, cell)
+  }
+}
+
 // One of a move's strokes takes wood off a cell, and this is all that it has lost in that approach.
 pub spec fn Job.bites(self, move: Move, at: Int, bite: Shaving) -> Bool {
-  if not (0 <= at < move.strokes.size and bite.is_on(@setup.grid)) { return false }
-  cell = bite.cell()
-  height = @height_after(move, at, cell)
-  carries_on =
-    carries_into(move.strokes[at], move.is_rapid, @setup.grid.center(bite.column, bite.row))
-  bite.before == (if carries_on { @top_after(move, at, cell, @top(cell)) } else { height })
-    and bite.after == @height_after(move, at + 1, cell)
-    and bite.after < height
+  0 <= at < move.strokes.size
+    and bite.is_on(@setup.grid)
+    and bite.before == @bite_top(move, at, bite.cell())
+    and bite.after == @height_after(move, at + 1, bite.cell())
+    and bite.after < @height_after(move, at, bite.cell())
+}
+
+// A pass is over for this spot once the stroke ends: it's a fast move, a plunge or a lift, it's a
+// flat cutter's, or it has gone by the spot.
+pub spec fn ends_pass(stroke: Stroke, is_rapid: Bool, spot: Spot) -> Bool {
+  is_upright = stroke.from.x == stroke.to.x and stroke.from.y == stroke.to.y
+  stroke.shape == :flat
+    or ((is_rapid or is_upright) and stroke.from != stroke.to)
+    or ahead(stroke, stroke.to, spot) < 0
+}
+
+// A bite has all that its own stroke takes, and no wood that an earlier pass or tool took.
+pub proof fn bite_spares_earlier_wood(
+  job: Job,
+  last: Int,
+  at: Int,
+  cell: Cell,
+  earlier: Int,
+  count: Int,
+) {
+  require 0 <= earlier <= last < job.moves.size and job.setup.grid.has(cell)
+  require 0 <= at < job.moves[last].strokes.size and 0 <= count <= job.moves[earlier].strokes.size
+  require earlier < last or count <= at
+
+  spec top = job.before(last).bite_top(job.moves[last], at, cell)
+  spec move = job.moves[earlier]
+  claim top >= job.before(last).height_after(job.moves[last], at, cell)
+  claim if (count == 0 and move.is_after_change)
+      or (count > 0
+        and ends_pass(
+          move.strokes[count - 1],
+          move.is_rapid,
+          job.setup.grid.center(cell.0, cell.1),
+        )) {
+    top <= job.before(earlier).height_after(move, count, cell)
+  }
+
+  top_sinks(job.before(last), cell, if earlier < last { earlier + 1 } else { last })
+  top_sinks_in_move(
+    job.before(last),
+    job.moves[last],
+    cell,
+    if earlier < last { 0 } else { count },
+    at,
+  )
+  top_sinks_in_move(job.before(last), job.moves[last], cell, 0, 0)
+  if earlier < last {
+    top_sinks(job.before(earlier), cell, 0)
+    top_sinks_in_move(job.before(earlier), move, cell, count, move.strokes.size)
+    prove job.before(last).before(earlier + 1) == job.before(earlier + 1)
+    prove job.before(earlier + 1).before(earlier) == job.before(earlier)
+  }
+}
+
+// The move is one feed of a ball or a V. Seen from above, it goes this many steps of (x, y).
+pub spec fn feeds_along(move: Move, x: Int, y: Int, steps: Int) -> Bool {
+  move.strokes is [stroke]
+    and stroke.shape != :flat
+    and not move.is_rapid
+    and steps > 0
+    and stroke.to.x - stroke.from.x == steps * x
+    and stroke.to.y - stroke.from.y == steps * y
+}
+
+// Splitting a straight cut doesn't start a new bite on any cell that's still ahead of the cutter.
+// That cell was ahead of the first line too, so this holds however many lines there are.
+pub proof fn straight_cut_is_one_bite(
+  job: Job,
+  first: Move,
+  second: Move,
+  cell: Cell,
+  x: Int,
+  y: Int,
+  steps: Int,
+  more_steps: Int,
+) {
+  require feeds_along(first, x, y, steps) and feeds_along(second, x, y, more_steps)
+  require first.strokes[0].to == second.strokes[0].from and not second.is_after_change
+  require job.setup.grid.has(cell)
+
+  spec spot = job.setup.grid.center(cell.0, cell.1)
+  claim if ahead(second.strokes[0], second.strokes[0].from, spot) > 0 {
+    job.then(first).bite_top(second, 0, cell) == job.bite_top(first, 0, cell)
+      and ahead(first.strokes[0], first.strokes[0].from, spot) > 0
+  }
+
+  prove job.then(first).before(job.moves.size) == job
+  stays_ahead(first.strokes[0], second.strokes[0], spot, x, y, steps, more_steps)
 }
 
 pub spec fn Job.takes_too_deep(self, move: Move, at: Int, bite: Shaving) -> Bool {

@@ -1,4 +1,5 @@
-// Why no wood grows back over a whole job, and why a board starts as one held piece.
+// Why no wood grows back over a whole job, why a bite's top only sinks, and why a board starts as
+// one held piece.
 part of rules
 
 proof fn height_up_to(job: Job, cell: Int, line: Int) {
@@ -14,6 +15,58 @@ proof fn carving_keeps_order(low: Int, high: Int, strokes: [Stroke], grid: Grid,
   claim if low <= high {
     carved(low, strokes, grid, cell) <= carved(high, strokes, grid, cell)
   }
+}
+
+proof fn top_sinks(job: Job, cell: Cell, earlier: Int) {
+  require 0 <= earlier <= job.moves.size
+  claim job.height(cell.1 * job.setup.grid.columns + cell.0)
+    <= job.top(cell)
+    <= job.before(earlier).top(cell)
+  decreases job.moves.size
+
+  prove job.before(job.moves.size) == job
+
+  if job.moves.last() is some(last) {
+    before = job.before(job.moves.size - 1)
+    top_sinks(before, cell, min(earlier, before.moves.size))
+    top_sinks_in_move(before, last, cell, 0, last.strokes.size)
+    prove if earlier < job.moves.size { before.before(earlier) == job.before(earlier) }
+  }
+}
+
+proof fn top_sinks_in_move(job: Job, move: Move, cell: Cell, earlier: Int, count: Int) {
+  require 0 <= earlier <= count <= move.strokes.size
+  require job.height(cell.1 * job.setup.grid.columns + cell.0) <= job.top(cell)
+  claim job.height_after(move, count, cell)
+    <= job.top_after(move, count, cell, job.top(cell))
+    <= job.top_after(move, earlier, cell, job.top(cell))
+  decreases count
+
+  if count > 0 {
+    top_sinks_in_move(job, move, cell, min(earlier, count - 1), count - 1)
+  }
+}
+
+proof fn stays_ahead(
+  first: Stroke,
+  second: Stroke,
+  spot: Spot,
+  x: Int,
+  y: Int,
+  steps: Int,
+  more_steps: Int,
+) {
+  require first.to == second.from and steps > 0 and more_steps > 0
+  require first.to.x - first.from.x == steps * x and first.to.y - first.from.y == steps * y
+  require second.to.x - second.from.x == more_steps * x
+    and second.to.y - second.from.y == more_steps * y
+  claim if ahead(second, second.from, spot) > 0 {
+    ahead(first, first.from, spot) >= ahead(first, first.to, spot) > 0
+  }
+
+  along = (spot.x - first.to.x) * x + (spot.y - first.to.y) * y
+  prove ahead(second, second.from, spot) == more_steps * along
+  prove ahead(first, first.to, spot) == steps * along
 }
 
 proof fn uncut_board_is_held(job: Job, cell: Int) {
