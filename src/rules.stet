@@ -186,7 +186,6 @@ pub proof fn bite_spares_earlier_wood(
   )
   top_sinks_in_move(job.before(last), job.moves[last], cell, 0, 0)
   if earlier < last {
-    top_sinks(job.before(earlier), cell, 0)
     top_sinks_in_move(job.before(earlier), move, cell, count, move.strokes.size)
     prove job.before(last).before(earlier + 1) == job.before(earlier + 1)
     prove job.before(earlier + 1).before(earlier) == job.before(earlier)

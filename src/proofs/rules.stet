@@ -24,13 +24,10 @@ proof fn top_sinks(job: Job, cell: Cell, earlier: Int) {
     <= job.before(earlier).top(cell)
   decreases job.moves.size
 
-  prove job.before(job.moves.size) == job
-
   if job.moves.last() is some(last) {
     before = job.before(job.moves.size - 1)
     top_sinks(before, cell, min(earlier, before.moves.size))
     top_sinks_in_move(before, last, cell, 0, last.strokes.size)
-    prove if earlier < job.moves.size { before.before(earlier) == job.before(earlier) }
   }
 }
 
