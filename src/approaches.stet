@@ -49,6 +49,7 @@ pub spec fn Approaches.follows(self, job: Job, move: Move, count: Int) -> Bool {
   }
 }
 
+// These are the ones from before that carry on into the stroke.
 pub spec fn Approaches.has_entered(
   self,
   before: Approaches,
@@ -68,6 +69,7 @@ pub spec fn Approaches.has_entered(
   }
 }
 
+// These are the ones from before, and those that the shavings began, that carry past the stroke.
 pub spec fn Approaches.has_left(
   self,
   before: Approaches,

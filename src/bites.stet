@@ -8,7 +8,7 @@
 import ./approaches { Approaches }
 import ./board { Height, Shaving }
 import ./gcode { Move }
-import ./grid { Cell, Grid }
+import ./grid { Grid }
 import ./path { Point, Stroke }
 import ./rules { Job }
 import ./shapes
@@ -100,6 +100,7 @@ pub fn Bites.judge(
   found
 }
 
+// This wood was waiting at the rim, or is a bite that one of these shavings leaves too deep.
 spec fn Bites.is_deep(self, wood: Shaving, shavings: [Shaving], tool: Tool) -> Bool {
   @at_rim.has(wood)
     or (wood.before - wood.after > tool.max_bite + slack

@@ -141,6 +141,10 @@ pub spec fn Job.bites(self, move: Move, at: Int, bite: Shaving) -> Bool {
     and bite.after < @height_after(move, at, bite.cell())
 }
 
+pub spec fn Job.takes_too_deep(self, move: Move, at: Int, bite: Shaving) -> Bool {
+  @bites(move, at, bite) and bite.before - bite.after > move.tool.max_bite + 5
+}
+
 // A pass is over for this spot once the stroke ends: it's a fast move, a plunge or a lift, it's a
 // flat cutter's, or it has gone by the spot.
 pub spec fn ends_pass(stroke: Stroke, is_rapid: Bool, spot: Spot) -> Bool {
@@ -150,7 +154,8 @@ pub spec fn ends_pass(stroke: Stroke, is_rapid: Bool, spot: Spot) -> Bool {
     or ahead(stroke, stroke.to, spot) < 0
 }
 
-// A bite has all that its own stroke takes, and no wood that an earlier pass or tool took.
+// A bite has all that its own stroke takes, and no wood that an earlier pass or tool took. The bite
+// is stroke `at` of move `last`, and the pass ended after `count` strokes of move `earlier`.
 pub proof fn bite_spares_earlier_wood(
   job: Job,
   last: Int,
@@ -226,10 +231,6 @@ pub proof fn straight_cut_is_one_bite(
 
   prove job.then(first).before(job.moves.size) == job
   stays_ahead(first.strokes[0], second.strokes[0], spot, x, y, steps, more_steps)
-}
-
-pub spec fn Job.takes_too_deep(self, move: Move, at: Int, bite: Shaving) -> Bool {
-  @bites(move, at, bite) and bite.before - bite.after > move.tool.max_bite + 5
 }
 
 // The stroke of a cutter that's a sliver narrower on each side.
