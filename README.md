@@ -49,7 +49,7 @@ the wood that the others left.
     $ tmp/dryrun examples/sign.nc --board 200x120x12 --clamp -10,40,25x20x15 \
         --tool 1,flat,6 --tool 2,v60,0.5,0.125in
     line 15, tool 2: excessive bite at X96.644 Y76.712 Z-3.329: up to 3.888 mm deep, and the limit is 3.175 mm
-    line 16, tool 2: excessive bite at X101.087 Y72.174 Z-3.783: up to 3.638 mm deep, and the limit is 3.175 mm
+    line 16, tool 2: excessive bite at X100 Y70 Z-4: up to 3.638 mm deep, and the limit is 3.175 mm
     line 30, tool 1: note at X30 Y26 Z-12.2: the last cut frees the wood from X33 Y23 to X167 Y97
     2 problems in 26 moves.
 
@@ -97,7 +97,8 @@ allowances apply to the whole bite.
   of a millimeter can zigzag just by being rounded.
 - A V's point seldom goes right over a cell's center, so its bite can read too shallow, by as much as
   its side rises in about a cell. A tip that's through the board takes every cell whose center is less
-  than a cell's width away, so that bite can read too deep by the same amount.
+  than a cell's width away, so that bite can read too deep by the same amount. So leave a ball's or a V's
+  last pass through the board a little under the limit.
 - There's no collet or dust shoe. For clamps, and for whether a move works in the board, every shape is
   a cylinder of its full width, down to its tip. Fast moves are taken to be straight.
 - It doesn't know the tools' lengths or where they're changed. Z0 is taken to be right for each.
@@ -105,7 +106,7 @@ allowances apply to the whole bite.
 - Any wood at all holds a piece, however thin. Its strength isn't judged.
 
 A full 2440 x 1220 mm sheet with 72 parts takes about 3 seconds and 600 MB. A million-line relief
-takes about 5 seconds with a 6 mm ball, and 13 with a 12 mm one.
+takes about 7 seconds with a 6 mm ball, and 17 with a 12 mm one.
 
 ## What's proved, and what's tested
 The proofs start from the lengths and the moves that were read, and end at the findings and the exit
@@ -131,11 +132,16 @@ an arc, and a *lift* is a stroke that goes straight up. These hold for every job
   board than allowed. Lifts are left out of both, and the cutter starts clear of everything. A new tool
   starts clear of the clamps and the uncut board.
 - **Bites and fast travel.** A line is found to take too much exactly when one of its strokes does,
-  judged by the heights just before that stroke, and its depth is the worst of those. A cut that's too
-  deep is let off exactly when it's a sliver: while it's too deep, the cutter gets no more than
-  0.025 mm into that wood, or less for a cutter under 0.5 mm. If it only gets further on a later
-  stroke, the bite is that stroke's, unless the tool has changed. Measuring a sliver off a sloping
-  wall is only tested.
+  and its depth is the worst of those. A ball's or a V's feed is judged by each cell's height when its
+  approach began, and any other stroke by the heights just before it. A cut that's too deep is let off
+  exactly when it's a sliver: while it's too deep, the cutter gets no more than 0.025 mm into that
+  wood, or less for a cutter under 0.5 mm. If it only gets further on a later stroke, the bite is that
+  stroke's, unless the tool has changed, or the wood is under a sloping side and its approach has ended.
+  Measuring a sliver off a sloping wall is only tested.
+- **Approaches.** A bite has all that its own stroke takes. It has none of the wood that was gone by the
+  last tool change, fast move, plunge or lift, or when the cutter last went by that cell. Splitting a
+  ball's or a V's straight cut into lines doesn't start a new bite on any cell that's still ahead, if
+  the lines are exactly in line. That a level cut's deepest bite then comes out the same is only tested.
 - **Loose wood.** Every clamp and hold holds the cells whose centers it covers, and the whole board
   starts out joined to one of those. A line that leaves wood newly cut off from them all gets a
   finding. It gets a piece, and not just specks, whenever some of that is two cells by two, or is
