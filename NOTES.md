@@ -1,12 +1,10 @@
 # Notes
 
 ## Open questions about the spec
-1. Should a sliver that a ball's or a V's *straight side* took be forgotten when its approach ends? That
-   side takes a cell's whole depth at once, as a flat cutter does, so tiny moves with a lift between them
-   could then creep through any depth. For now it keeps waiting, as a flat cutter's does. So a later pass
-   that gets more than a sliver into that wall is reported, with the depth of the earlier approach's bite.
-   Nothing is added to that depth, but it's the one case where rule 13 only holds of the bite, and not of
-   the line that's named.
+1. With `--brief`, are strikes on different clamps, or different loose pieces, "of the same kind"? A run
+   has its first problem's wording, so it would name only the first clamp or piece. Rules 3 and 8 outrank
+   that. So for now each clamp has runs of its own, and a piece that's over 25 mm long always has its own
+   line. Smaller pieces are gathered.
 
 ## Rules that must always hold
 1. Wood never grows back: no cell's height ever rises.
@@ -25,6 +23,8 @@
 11. A program is never called safe if the checker can't tell which tool is cutting.
 12. A straight, level cut with a ball or a V has the same deepest bite, however it's split into lines.
 13. A bite never counts wood that an earlier pass or tool took.
+14. `--brief` never changes the exit code, or the count in the last line.
+15. A run never shows a smaller depth than any of its problems.
 
 ## Other rules
 - Lengths are rounded to 0.001 mm. Only touching a clamp, or the wood, isn't a collision.
@@ -49,6 +49,10 @@
 - A sliver off a sloping wall is measured sideways. Wood that a point passes right over is never one.
   It doesn't count against a later approach, and a sliver that one tool took doesn't count against the
   next.
+- A sliver that a ball's or a V's *straight side* took keeps waiting across approaches, as a flat cutter's
+  does. The owner has settled this. So a later pass that gets more than a sliver into that wall is
+  reported, with the depth of the earlier approach's bite. Nothing is added to that depth, but it's the
+  one case where rule 13 only holds of the bite, and not of the line that's named.
 - A tip at or below the board's underside cuts through every cell whose center is less than one cell's
   width from it, seen from above. That wood counts as a bite.
 - The bed goes by the tip. For clamps, and for whether a move works in the board, every shape is a
@@ -59,6 +63,10 @@
 - A faulty move still takes its wood, and a loose piece stays where it is. Cutting a loose piece in
   two isn't reported again.
 - A line gets one report for each kind of fault, each clamp and each piece. A lift gets none.
+- In a run that begins in inches, a depth from a line in millimeters is rounded up to the next 0.0001 in,
+  to keep rule 15.
+- A run goes on when its tool is changed and changed back within the 10 lines. A run whose problems are
+  all on one line begins like any other, as in `lines 4 to 4:`.
 - Clamps are numbered from 1, in the order given. One that's beside the board holds nothing, so add a
   `--hold` for the edge that it grips. A clamp's height may be 0 or less, as for a sunk screw.
 - Any wood holds a piece, even a skin of 0.001 mm.
