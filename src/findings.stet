@@ -23,6 +23,13 @@ pub fn in_move(move: Move, tip: Point, kind: Kind) -> Finding {
 // The others are only notes.
 pub fn Finding.is_problem(self) -> Bool { @kind is not :loose_at_end(_) | :loose_speck }
 
+pub fn Finding.depth(self) -> Int? {
+  match @kind {
+    :into_bed(depth) | :fast_travel(depth) | :excessive_bite(depth) => depth
+    :clamp_strike(_) | :loose_too_early(_, _) | :loose_at_end(_) | :loose_speck => none
+  }
+}
+
 pub spec fn Finding.is_loose_wood(self) -> Bool {
   @kind is :loose_too_early(_, _) | :loose_at_end(_) | :loose_speck
 }

@@ -236,7 +236,7 @@ fn gather(
   if has_square or (bounds is some(area) and is_long(area)) { bounds } else { none }
 }
 
-fn is_long(area: Area) -> Bool {
+pub fn is_long(area: Area) -> Bool {
   max(area.right - area.left, area.back - area.front) > max_speck_length
 }
 
