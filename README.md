@@ -33,6 +33,7 @@ X and Y are measured from the board's front left corner. Give at least one clamp
 | `--z-zero top\|bed` | Where the program's Z0 is | top |
 | `--start X,Y,Z` | Where the cutter starts, in the program's coordinates | Over X0 Y0, above the clamps |
 | `--cell SIZE` | The size of the grid's cells, at most half the narrowest cutter | 0.25, or an eighth of the narrowest cutter if that's under 2 mm |
+| `--brief` | Gathers a problem's repeats into one line, as below. It takes no value | |
 
 It follows straight moves (G0, G1), arcs and helixes by center or by radius (G2, G3, G17 to G19,
 G90.1, G91.1), both units (G20, G21), absolute and relative positions (G90, G91) and going home
@@ -67,6 +68,23 @@ line. The new tip stands where the old one stood. A program is refused for:
   under G43. If it wasn't, a height under any G43 is refused from then on.
 
 Any work in the board after a change is too late for a piece that's already loose.
+
+## A brief report
+One mistake can be a problem on thousands of lines. `--brief` gathers the repeats:
+
+    $ tmp/dryrun examples/sign.nc --board 200x120x12 --clamp -10,40,25x20x15 \
+        --tool 1,flat,6 --tool 2,v60,0.5,0.125in --brief
+    lines 15 to 16, tool 2: excessive bite at X96.644 Y76.712 Z-3.329: up to 3.888 mm deep, and the limit is 3.175 mm (2 times)
+    line 30, tool 1: note at X30 Y26 Z-12.2: the last cut frees the wood from X33 Y23 to X167 Y97
+    2 problems in 26 moves.
+
+- Problems of the same kind, made with the same tool, form a *run* for as long as each is at most 10
+  lines after the one before. Blank lines and comments count. Other reports in between don't end a run.
+- A run is printed once, in its first problem's place, and with that one's wording and position. Its
+  depth is the greatest in the run, in the units of its first line.
+- Each clamp has runs of its own, and a piece that's over 25 mm long always has its own line. A run of
+  smaller pieces only says where the first one is.
+- A run of one is printed as usual, and so are notes. The last line and the exit code don't change.
 
 ## Bites
 A flat cutter's bite is the wood that one straight move, or one chord of an arc, takes off one cell. A

@@ -30,6 +30,17 @@ pub fn Finding.depth(self) -> Int? {
   }
 }
 
+pub fn Finding.with_depth(self, depth: Int) -> Finding {
+  kind: Kind = match @kind {
+    :into_bed(_) => :into_bed(depth)
+    :fast_travel(_) => :fast_travel(depth)
+    :excessive_bite(_) => :excessive_bite(depth)
+    :clamp_strike(_) | :loose_too_early(_, _) | :loose_at_end(_) | :loose_speck => @kind
+  }
+
+  Finding { ..self, kind }
+}
+
 pub spec fn Finding.is_loose_wood(self) -> Bool {
   @kind is :loose_too_early(_, _) | :loose_at_end(_) | :loose_speck
 }

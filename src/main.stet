@@ -61,7 +61,7 @@ spec fn has_only_notes(report: Report) -> Bool {
 
 fn main() -> u8 {
   claim before check(_, job) { last setup.from_options returned given and given == job }
-  claim before Report.write(written, _, _) { last check returned report and written == report }
+  claim before Report.write(written, _, _, _) { last check returned report and written == report }
 
   // There's no verdict, apart from --help's 0, unless the job was checked and its report written.
   claim if result <= 1 and cli.read<Options> never failed {
@@ -83,7 +83,7 @@ fn main() -> u8 {
     }
   }
 
-  io.with_stdout(add => outcome.write(job, add)) catch e {
+  io.with_stdout(add => outcome.write(job, options.brief, add)) catch e {
     return stop(3, "the report is incomplete: {e}")
   }
 

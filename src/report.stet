@@ -2,6 +2,7 @@
 import ./findings { Finding }
 import ./path { Area }
 import ./rules { Job }
+import ./runs { Run }
 import ./setup { Setup }
 
 // `job` is what the findings are proved to be true of.
@@ -9,21 +10,24 @@ pub data Report { findings: List<Finding>, moves: Int, job: ProofOnly<Job> }
 
 pub fn Report.problem_count(self) -> Int { @findings.count(finding => finding.is_problem()) }
 
-pub fn Report.write<E>(self, setup: Setup, add: fn([u8]) fails E) {
-  // Each finding gets a line, apart from specks.
-  claim if succeeds {
+pub fn Report.write<E>(self, setup: Setup, is_brief: Bool, add: fn([u8]) fails E) {
+  // In the full report, each finding gets a line, apart from specks.
+  claim if succeeds and not is_brief {
     every finding in @findings {
-      finding.kind == :loose_speck
-        or any write_line(written, _, _, _) returned _ { written == finding }
+      finding.kind == :loose_speck or any write_line(written, run, _, _, _) returned _ {
+        written == finding and run.count == 1
+      }
     }
   }
 
   // A job can shed hundreds of specks, so they share one note.
   specks = @findings.count(finding => finding.kind == :loose_speck)
   var has_noted_specks = false
-  for finding in @findings {
+  shown = if is_brief { runs.gather(@findings) } else { runs.one_each(@findings) }
+  for run in shown {
+    finding = @findings[run.first]
     if finding.kind == :loose_speck and replace(edit has_noted_specks, true) { continue }
-    write_line(finding, setup, specks, add)
+    write_line(finding, run, setup, specks, add)
   }
 
   count = @problem_count()
@@ -31,9 +35,16 @@ pub fn Report.write<E>(self, setup: Setup, add: fn([u8]) fails E) {
   add("{problems} in {@moves.with_noun("move", "moves")}.\n")
 }
 
-fn write_line<E>(finding: Finding, setup: Setup, specks: Int, add: fn([u8]) fails E) {
-  tool = if finding.tool.number is some(number) { ", tool {number}" } else { "" }
-  add("line {finding.line}{tool}: {describe(finding, setup, specks)}\n")
+fn write_line<E>(first: Finding, run: Run, setup: Setup, specks: Int, add: fn([u8]) fails E) {
+  tool = if first.tool.number is some(number) { ", tool {number}" } else { "" }
+  if run.count == 1 {
+    add("line {first.line}{tool}: {describe(first, setup, specks)}\n")
+    return
+  }
+
+  deepest = if run.depth is some(depth) { first.with_depth(depth) } else { first }
+  times = "({run.count.with_commas()} times)"
+  add("lines {first.line} to {run.last_line}{tool}: {describe(deepest, setup, specks)} {times}\n")
 }
 
 fn describe(finding: Finding, setup: Setup, specks: Int) -> Text {

@@ -40,6 +40,11 @@ fn Run.add(edit self, finding: Finding) {
   if finding.depth() is some(depth) { @depth = max(depth, @depth else depth) }
 }
 
+// A run for each finding, as the full report has.
+pub fn one_each(found: [Finding]) -> List<Run> {
+  List.filled_by(found.size, at => Run(at, found[at]))
+}
+
 // The findings are in order of their lines, and the runs come in order of their first findings.
 pub fn gather(found: [Finding]) -> List<Run> {
   var runs = List<Run>(), latest = Map<Topic, Size>()

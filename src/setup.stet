@@ -23,6 +23,7 @@ pub data Options {
   z_zero: ZZero = :top,  // whether Z0 is the board's top or the bed
   start: Text?,  // where the cutter starts, in the program's coordinates (default: high over X0 Y0)
   cell: Text?,  // the grid's cell size (default: 0.25, or an eighth of a finer cutter)
+  brief: Bool = false,  // gather a problem's repeats into one line
 }
 
 pub type ZZero = top | bed
@@ -39,7 +40,8 @@ pub Options is cli.Cli {
   origin as "--origin X,Y",
   z_zero as "--z-zero",
   start as "--start X,Y,Z",
-  cell as "--cell SIZE"
+  cell as "--cell SIZE",
+  brief as "--brief"
 }
 
 pub data Setup {
