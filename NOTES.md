@@ -64,7 +64,7 @@
   two isn't reported again.
 - A line gets one report for each kind of fault, each clamp and each piece. A lift gets none.
 - In a run that begins in inches, a depth from a line in millimeters is rounded up to the next 0.0001 in,
-  to keep rule 15.
+  to keep rule 15. A depth from a line in inches is rounded to the nearest, as in the full report.
 - A run goes on when its tool is changed and changed back within the 10 lines. A run whose problems are
   all on one line begins like any other, as in `lines 4 to 4:`.
 - Clamps are numbered from 1, in the order given. One that's beside the board holds nothing, so add a

@@ -81,7 +81,8 @@ One mistake can be a problem on thousands of lines. `--brief` gathers the repeat
 - Problems of the same kind, made with the same tool, form a *run* for as long as each is at most 10
   lines after the one before. Blank lines and comments count. Other reports in between don't end a run.
 - A run is printed once, in its first problem's place, and with that one's wording and position. Its
-  depth is the greatest in the run, in the units of its first line.
+  depth is the greatest in the run, in the units of its first line. One that's changed from millimeters
+  to inches is rounded up.
 - Each clamp has runs of its own, and a piece that's over 25 mm long always has its own line. A run of
   smaller pieces only says where the first one is.
 - A run of one is printed as usual, and so are notes. The last line and the exit code don't change.

@@ -1029,6 +1029,20 @@ test "a run's depth is in the units of its first line" with scenarios {
   )
 }
 
+test "a depth that's changed to inches is rounded up, and one that was in inches isn't"
+    with scenarios {
+  // Each second plunge is 3 mm deep, which is 0.11811 in.
+  (plunge, depth) = each(("G21 Z-3", "0.1182"), ("Z-0.11811", "0.1181"))
+  expect_report(
+    "G20 G0 X2 Y2\nZ-0.1\nZ1\nX4\n{plunge}\n",
+    [
+      "lines 2 to 5: fast travel through wood at X2 Y2 Z0: up to {depth} in deep (2 times)",
+      "2 problems in 5 moves.",
+    ],
+    "{large_shop} --brief",
+  )
+}
+
 test "strikes on one clamp are gathered, and don't hide another clamp" with scenarios {
   program = "G0 X40 Y50\nZ5\nX10\nY45\nX40\nZ30\n"
   first = "lines 3 to 5: clamp strike at X17.999 Y50 Z5: the cutter hits clamp 1 (3 times)"

@@ -2,6 +2,7 @@
 import ./findings { Finding }
 import ./pieces
 import ./tools { ToolNumber }
+import ./units { Unit }
 
 // Findings that share one line of the report. `first` is the position of the first among all the
 // findings, and `depth` is the greatest that they give.
@@ -34,10 +35,15 @@ fn Run.new(at: Size, finding: Finding) -> Run {
   Run { first: at, last_line: finding.line, count: 1, depth: finding.depth() }
 }
 
-fn Run.add(edit self, finding: Finding) {
+// `unit` is that of the run's first line.
+fn Run.add(edit self, finding: Finding, unit: Unit) {
   @last_line = finding.line
   @count += 1
-  if finding.depth() is some(depth) { @depth = max(depth, @depth else depth) }
+  given = finding.depth() else return
+
+  // To the nearest, 3 mm would be written as 0.1181 in, which is less.
+  depth = if finding.unit == unit { given } else { unit.round_up(given) }
+  @depth = max(depth, @depth else depth)
 }
 
 // A run for each finding, as the full report has.
@@ -51,7 +57,7 @@ pub fn gather(found: [Finding]) -> List<Run> {
   for at, finding in found {
     if topic_of(finding) is some(topic) {
       if latest.get(topic) is some(open) and finding.line - runs[open].last_line <= max_gap {
-        runs[open].add(finding)
+        runs[open].add(finding, found[runs[open].first].unit)
         continue
       }
 
