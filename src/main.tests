@@ -1111,3 +1111,63 @@ test "--brief takes no value, and a refused job is still refused" with scenarios
       == refused("line 1: G41 isn't supported")
   })
 }
+
+// Microns along the board, or up from its top.
+type Along = Int where -5000 <= it <= 45_000
+type Rise = Int where -8000 <= it <= 3000
+type Blanks = Int where 0 <= it <= 11
+data Drawn { x: Along, y: Along, z: Rise, is_rapid: Bool, is_in_inches: Bool, blanks: Blanks }
+type Drawing = List<Drawn> where 1 <= it.size <= 12
+
+fn Drawn.gcode(self) -> Text {
+  scale = if @is_in_inches { 25_400.0 } else { 1000.0 }
+  [x, y, z] = [@x, @y, @z].map(it => (F64(it) / scale).to_fixed(5)) else panic("three axes")
+  "\n".repeat(@blanks) + "G{21 - Int(@is_in_inches)} G{Int(not @is_rapid)} X{x} Y{y} Z{z}\n"
+}
+
+// A line of a report, as it's read back. `depth` is in hundredths of a micron, or 0 if it has none.
+data Printed { first: Int, last: Int, kind: Text, depth: Int, is_in_inches: Bool, count: Int }
+
+fn printed_in(report: Str) -> List<Printed> {
+  report.lines().filter_map(line => {
+    (head, some(rest)) = line.cut_text(": ") else return none
+    numbers = head.words().filter_map(word => word.to_int())
+    details = rest.cut_text(": ").1 else panic("every finding has details")
+    words = details.trim_prefix("up to ").words().list()
+    is_in_inches = words[1] == "in"
+    depth = (words[0].to_float() else 0.0) * if is_in_inches { 2_540_000.0 } else { 100_000.0 }
+    times = details.cut('(').1 else "1 times)"
+    Printed {
+      first: numbers[0],
+      last: numbers[numbers.size - 1],
+      kind: rest.cut_text(" at ").0,
+      depth: depth.round().to_int() else panic("a finite depth"),
+      is_in_inches,
+      count: times.trim_suffix(" times)").to_int() else panic("a count"),
+    }
+  })
+}
+
+test "a brief report has the full one's verdict, and hides no problem or depth" (drawing: Drawing)
+    with scenarios {
+  program = drawing.map(it => it.gcode()).join("")
+  options = "--board 40x40x6 --cutter 6 --max-bite 2 --cell 1 --clamp -5,15,10x10x2"
+  with_tool(() => {
+    full = run_command(options, input: program)
+    brief = run_command("{options} --brief", input: program)
+    expect full.exit_code <= 1 and brief.exit_code == full.exit_code
+    expect brief.stdout.lines().last() == full.stdout.lines().last()
+
+    (problems, runs) = (printed_in(full.stdout), printed_in(brief.stdout))
+    expect runs.sum(run => run.count) == problems.size
+    for run in runs.filter(run => run.depth > 0) {
+      members = problems.filter(it => it.kind == run.kind and run.first <= it.first <= run.last)
+      expect members.size == run.count
+      for problem in members {
+        // Millimeters give the exact depth, which a line in inches rounds by up to 0.00005 in.
+        rounding = if problem.is_in_inches and not run.is_in_inches { 127 } else { 0 }
+        expect run.depth >= problem.depth - rounding
+      }
+    }
+  })
+}
