@@ -145,6 +145,7 @@ pub fn DryRun.finish(take self) -> Report {
   proved require @is_faithful()
   claim result.job == old @job and result.moves == result.job.moves.size
   claim result.job.has_findings(result.findings)
+  claim findings.are_in_order(result.findings)
 
   loose = @history.loose_pieces()
   proof history_is_the_jobs(@history, @job)

@@ -49,3 +49,9 @@ pub spec fn Finding.is_loose_wood(self) -> Bool {
 pub spec fn Finding.bounds(self) -> Area? {
   if @kind is :loose_too_early(bounds, _) | :loose_at_end(bounds) { bounds } else { none }
 }
+
+pub spec fn are_in_order(found: [Finding]) -> Bool {
+  every later in 0..found.size {
+    every earlier in 0..later { found[earlier].line <= found[later].line }
+  }
+}

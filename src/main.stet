@@ -7,6 +7,7 @@ import cli
 import io
 import system
 import ./dry_run { DryRun }
+import ./findings
 import ./report { Report }
 import ./gcode
 import ./setup { Options, Setup }
@@ -20,6 +21,7 @@ fn check(take input: io.Reader, setup: Setup) -> Report {
     result.job.setup == setup
       and result.job.moves.size > 0
       and result.job.has_findings(result.findings)
+      and findings.are_in_order(result.findings)
   }
 
   // No line was refused, and no failure left input unread.

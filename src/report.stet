@@ -11,6 +11,8 @@ pub data Report { findings: List<Finding>, moves: Int, job: ProofOnly<Job> }
 pub fn Report.problem_count(self) -> Int { @findings.count(finding => finding.is_problem()) }
 
 pub fn Report.write<E>(self, setup: Setup, is_brief: Bool, add: fn([u8]) fails E) {
+  proved require findings.are_in_order(@findings)
+
   // In the full report, each finding gets a line, apart from specks.
   claim if succeeds and not is_brief {
     every finding in @findings {
@@ -20,19 +22,47 @@ pub fn Report.write<E>(self, setup: Setup, is_brief: Bool, add: fn([u8]) fails E
     }
   }
 
+  // In a brief one, it may be covered by a run that's as deep.
+  claim if succeeds and is_brief {
+    every finding in @findings {
+      finding.kind == :loose_speck or any write_line(first, run, _, _, _) returned _ {
+        (first == finding or run.covers(first, finding)) and run.is_as_deep_as(finding)
+      }
+    }
+  }
+
+  claim before write_line(first, run, _, _, _) {
+    every finding in @findings {
+      if is_brief and run.covers(first, finding) { run.is_as_deep_as(finding) }
+    }
+  }
+
+  // Either way, the last line counts every problem.
+  claim if succeeds { write_total(@problem_count(), @moves, _) returned _ }
+
   // A job can shed hundreds of specks, so they share one note.
   specks = @findings.count(finding => finding.kind == :loose_speck)
   var has_noted_specks = false
   shown = if is_brief { runs.gather(@findings) } else { runs.one_each(@findings) }
-  for run in shown {
+  for at, run in shown {
+    invariant every done in shown[..at] {
+      @findings[done.first].kind == :loose_speck
+        or any write_line(first, written, _, _, _) returned _ {
+          first == @findings[done.first] and written == done
+        }
+    }
+
     finding = @findings[run.first]
     if finding.kind == :loose_speck and replace(edit has_noted_specks, true) { continue }
     write_line(finding, run, setup, specks, add)
   }
 
-  count = @problem_count()
+  write_total(@problem_count(), @moves, add)
+}
+
+fn write_total<E>(count: Int, moves: Int, add: fn([u8]) fails E) {
   problems = if count == 0 { "No problems" } else { count.with_noun("problem", "problems") }
-  add("{problems} in {@moves.with_noun("move", "moves")}.\n")
+  add("{problems} in {moves.with_noun("move", "moves")}.\n")
 }
 
 fn write_line<E>(first: Finding, run: Run, setup: Setup, specks: Int, add: fn([u8]) fails E) {
