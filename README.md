@@ -125,7 +125,8 @@ allowances apply to the whole bite.
 - Any wood at all holds a piece, however thin. Its strength isn't judged.
 
 A full 2440 x 1220 mm sheet with 72 parts takes about 3 seconds and 600 MB. A million-line relief
-takes about 7 seconds with a 6 mm ball, and 17 with a 12 mm one.
+takes about 7 seconds with a 6 mm ball, and 17 with a 12 mm one. With a million problems, `--brief`
+saves about a quarter of a second if they form one run, and takes about the same time if none repeats.
 
 ## What's proved, and what's tested
 The proofs start from the lengths and the moves that were read, and end at the findings and the exit
@@ -176,8 +177,14 @@ an arc, and a *lift* is a stroke that goes straight up. These hold for every job
   work to go on, such as cutting on for more than two widths, are always caught, and that later lines
   may run on for two widths.
 - **The verdict.** Apart from `--help`, it only exits with 0 or 1 if no line was refused and the report
-  was written without a failure. Then it's 0 exactly when every finding is a note. Every finding but a
-  speck is passed on to be written, and the wording is only tested.
+  was written without a failure. Then it's 0 exactly when every finding is a note, with `--brief` or
+  without. In the full report, every finding but a speck is passed on to be written. In both, so is the
+  count of all the problems, for the last line. The wording is only tested.
+- **A brief report.** Every finding but a speck begins a run that's passed on to be written, or is within
+  the lines of such a run of its own kind and tool. No note, long piece or clamp is left to a run that
+  names another. The runs' counts add up to the number of findings, and no run's depth is less than that
+  of a problem of its kind and tool on its lines. Where each run ends, its own count, their order, that
+  its depth is no greater than it should be, and writing that depth in the right units are only tested.
 
 `stet prove` lists no assumptions, but the claims only cover runs that end without a panic. Indexes,
 sums and ranges that aren't proved are checked at run time, and one that fails exits with 101.
@@ -187,10 +194,11 @@ The rest is only tested:
   are refused. Every letter, and every G and M code under 200, is tried.
 - Turning arcs into chords. They're compared with the true curve in every plane, unit and spelling,
   and those whose ends nearly meet have to be followed all the way around, or refused.
-- Each finding's position, unit and tool, their order, and that none is given twice.
+- Each finding's position, unit and tool, their order within a line, and that none is given twice.
 
 A slow model, in src/model.tests, works out every finding of generated jobs that have level cuts,
 plunges, ramps, arcs, helixes and clamps, and they have to match exactly. It works on one small board,
 with one cutter or with changes among a flat one, a ball and two Vs. It takes an arc's chords from the
 checker once they're seen to follow the curve. That board is too small for a long strip, so strips have
-a generated test of their own.
+a generated test of their own. Runs have their own slow model, in src/runs.tests, and the brief reports
+of generated jobs are read back and compared with the full ones.
