@@ -130,61 +130,65 @@ saves about a quarter of a second if they form one run, and takes about the same
 
 ## What's proved, and what's tested
 The proofs start from the lengths and the moves that were read, and end at the findings and the exit
-code. src/rules.stet has the rules that they're about. A *stroke* is a straight move, or one chord of
-an arc, and a *lift* is a stroke that goes straight up. These hold for every job:
-- **No move is skipped.** Every line is read, even after M2 or M30. One whose words name a position,
-  an arc or home either becomes a move or is refused. Sorting a line into those words is only tested,
-  and so is that a move after the end is always refused.
+code. src/rules.stet has the rules that they're about. A *finding* is a problem or a note. A *stroke* is a
+straight move, or one chord of an arc, and a *lift* is a stroke that goes straight up.
+
+The rules on wood share two gaps. They only speak of the wood at each cell's center. And they take two
+heights as given, which are only tested: how low a ball or a V cuts a cell, and how low a flat cutter
+does on a ramp, where it's only proved to be between the ramp's ends.
+
+These hold for every job:
+- **No move is skipped.** Every line is read, even after M2 or M30. One that names a position, an arc or
+  home either becomes a move or is refused. Recognizing those words is only tested, and so is refusing a
+  move after the end.
 - **The tool.** With `--tool`, only T chooses a tool, and only a listed one. Only M6 loads one, and it
-  loads the chosen one. Each move has the loaded tool's shape and width, and is judged by its bite
-  limit. No feed move is followed while another tool is chosen. The rules on length offsets are only
-  tested, and so is that a change is passed on to the next move.
-- **The wood.** Every move that's read is carved once, in order, on the one board that all tools share.
-  A stroke never raises a cell, never cuts below its lowest tip, and leaves alone each cell whose center
-  is never under the cutter. A flat cutter cuts every other cell down to the tip. On a slope, the tip's
-  height over a cell is only proved to lie between the stroke's ends, and its exact value is tested.
-  The heights that a ball or a V leaves are only tested, and the claims below take them as given.
-- **Through cuts.** Where a tip that's at or below the board's underside passes between the centers of
-  two neighboring cells, one of them is cut through, however fine the point. For a flat cutter on a
-  ramp that starts or ends above the underside, that's only tested.
-- **Clamps and the bed.** A line is found to strike a clamp exactly when the cutter overlaps it at one
-  of the micron steps of its strokes. It's found to cut the bed exactly when it goes further below the
-  board than allowed. Lifts are left out of both, and the cutter starts clear of everything. A new tool
+  loads the chosen one. No feed move is followed while another tool is chosen. Each move has the loaded
+  tool's shape, width and bite limit. The rules on length offsets are only tested. So is that the rules
+  below are told of each tool change.
+- **The wood.** Every move is carved once, in order, on the one board that all tools share. A stroke
+  never raises a cell, never cuts below its lowest tip, and leaves alone the cells that it doesn't pass
+  over. A flat cutter cuts every cell that it does pass over down to its tip.
+- **Through cuts.** If a tip that's at or below the board's underside passes between two neighboring
+  cells' centers, one of them is cut through, however fine the point. For a flat cutter on a ramp that
+  starts or ends above the underside, that's only tested.
+- **Clamps and the bed.** A clamp strike is found exactly when the cutter overlaps a clamp, looking at
+  every 0.001 mm step of the move. A cut into the bed is found exactly when the tip goes further below
+  the board than allowed. A lift counts as neither. The cutter starts clear of everything, and a new tool
   starts clear of the clamps and the uncut board.
-- **Bites and fast travel.** A line is found to take too much exactly when one of its strokes does,
-  and its depth is the worst of those. A ball's or a V's feed is judged by each cell's height when its
-  approach began, and any other stroke by the heights just before it. A cut that's too deep is let off
-  exactly when it's a sliver: while it's too deep, the cutter gets no more than 0.025 mm into that
-  wood, or less for a cutter under 0.5 mm. If it only gets further on a later stroke, the bite is that
-  stroke's, unless the tool has changed, or the wood is under a sloping side and its approach has ended.
-  Measuring a sliver off a sloping wall is only tested.
-- **Approaches.** A bite has all that its own stroke takes. It has none of the wood that was gone by the
-  last tool change, fast move, plunge or lift, or when the cutter last went by that cell. Splitting a
-  ball's or a V's straight cut into lines doesn't start a new bite on any cell that's still ahead, if
-  the lines are exactly in line. That a level cut's deepest bite then comes out the same is only tested.
-- **Loose wood.** Every clamp and hold holds the cells whose centers it covers, and the whole board
-  starts out joined to one of those. A line that leaves wood newly cut off from them all gets a
-  finding. It gets a piece, and not just specks, whenever some of that is two cells by two, or is
-  joined side by side and over 25 mm long on the grid, along X or Y. It only gets a piece if it frees
-  such a square, or cells that span over 25 mm, within the piece's bounds. How that wood is split into
+- **Bites and fast travel.** Fast travel is found exactly when a fast move takes any wood. An excessive
+  bite is found exactly when a feed's bite, as under "Bites", is over the limit by more than 0.005 mm and
+  isn't a sliver. A line's depth is the worst of its strokes'.
+- **Slivers.** A bite that's too deep is a sliver if the cutter gets no more than 0.025 mm into that wood
+  while it's too deep, or less for a cutter under 0.5 mm. If a later feed gets further in, that line is
+  reported, with the earlier bite's depth. But the sliver is forgotten once the cutter has moved off it or
+  been changed, and one under a sloping side is forgotten when its approach ends. Measuring a sliver off a
+  sloping wall is only tested.
+- **Approaches.** A bite has all the wood that its own stroke takes. Apart from a sliver that's reported
+  late, it has none that was gone by the last tool change, fast move, plunge or lift, or when the cutter
+  last went by that cell. Splitting a ball's or a V's straight cut into lines that are exactly in line
+  doesn't start a new bite on a cell that's still ahead. That a level cut's deepest bite then comes out
+  the same is only tested.
+- **Loose wood.** Every clamp and hold holds the cells that it covers, and the whole board starts out
+  held. A line that cuts wood off from them all gets a finding. That's a piece, and not just specks, if
+  any of the wood is two cells by two, or is joined over more than 25 mm along X or Y. A piece is only
+  found where the line frees such a square, or cells that span over 25 mm. How the wood is split into
   pieces, their exact bounds and the count of specks are only tested.
-- **Too early.** A piece is only called too early if a later line works in the board, or if the cutter
-  goes into more than a sliver of wood over two widths further along its path than the finding's
-  position. Those are widths of the tool that made that line. That the piece comes loose just at that
-  position is only tested. A piece is always called too early if a later line takes the cutter above
-  the board and another brings it back in, or if any line works in the board after a later tool change.
-  Its finding names the last line that works in the board. It's only tested that the other ways for
-  work to go on, such as cutting on for more than two widths, are always caught, and that later lines
-  may run on for two widths.
+- **Too early.** A piece is always called too early if a later line takes the cutter above the board and
+  another brings it back in, or if there's work in the board after a later tool change. Catching other
+  work, such as cutting on for more than two widths, is only tested. The finding names the last line that
+  works in the board.
+- **Not too early.** A piece is only called too early if a later line works in the board, or if the cutter
+  takes more than a sliver over two of its widths past the finding's position. That the piece comes loose
+  just there is only tested, and so is letting later lines run on for two widths.
 - **The verdict.** Apart from `--help`, it only exits with 0 or 1 if no line was refused and the report
-  was written without a failure. Then it's 0 exactly when every finding is a note, with `--brief` or
-  without. In the full report, every finding but a speck is passed on to be written. In both, so is the
-  count of all the problems, for the last line. The wording is only tested.
-- **A brief report.** Every finding but a speck begins a run that's passed on to be written, or is within
-  the lines of such a run of its own kind and tool. No note, long piece or clamp is left to a run that
-  names another. The runs' counts add up to the number of findings, and no run's depth is less than that
-  of a problem of its kind and tool on its lines. Where each run ends, its own count, their order, that
-  its depth is no greater than it should be, and writing that depth in the right units are only tested.
+  was written without a failure. Then it's 0 exactly when every finding is a note. In the full report,
+  every finding but a speck gets a line. `--brief` changes neither the exit code nor the last line's
+  count. That the count is the right one is only tested.
+- **A brief report.** Every finding but a speck either begins a run, or is within the lines of a run of
+  its own kind and tool. No note, long piece or clamp is hidden in a run that names another. The runs'
+  counts add up to the number of findings. The depth that's worked out for a run is never less than that
+  of a problem of its kind and tool on its lines. That it's no greater is only tested, and so are where
+  each run ends, its own count, and the runs' order.
 
 `stet prove` lists no assumptions, but the claims only cover runs that end without a panic. Indexes,
 sums and ranges that aren't proved are checked at run time, and one that fails exits with 101.
@@ -195,6 +199,8 @@ The rest is only tested:
 - Turning arcs into chords. They're compared with the true curve in every plane, unit and spelling,
   and those whose ends nearly meet have to be followed all the way around, or refused.
 - Each finding's position, unit and tool, their order within a line, and that none is given twice.
+- The text of each line of a report, with its numbers and units. The proofs stop at what it's given to
+  print.
 
 A slow model, in src/model.tests, works out every finding of generated jobs that have level cuts,
 plunges, ramps, arcs, helixes and clamps, and they have to match exactly. It works on one small board,
