@@ -66,3 +66,70 @@ False or puzzling alarms:
 With `--brief`, the question in NOTES.md on different clamps and long pieces is still open. Also, a run in
 millimeters can read about 0.001 mm under a line that the full report rounds to inches: 3.002 mm against
 0.1182 in. The run's figure is the exact one.
+
+## 2027-01-09, second review, at 97e8294
+Two bugs, and the first calls an unsafe job safe. No panic. The code hasn't changed since the review above,
+so its slow case is still open. A slash separates lines.
+
+What I tried on the built tool, where that review didn't look:
+- 1,901 thicknesses in inches, each cut to exactly its own depth, and exact touches of clamps and the bed.
+- 4,000 random jobs with three tools. Each was also mirrored, turned X for Y, and moved to another origin with
+  `--z-zero bed`, half of those under G91. The findings agreed, but two jobs had a report on a lift.
+- 9,500 findings' positions, by stopping the move just before or just after them. None was wrong.
+- A program cut short at every byte, given twice, split across slow writes, in UTF-16 or with a byte order
+  mark, and with G-code in its comments. Repeated options, and closed input and output.
+- Eight large jobs, such as a pegboard, a looping slot, 100,000 scattered dots, and a million-line relief
+  with 200 screws or through the board. Four at a time, they took 9 to 39 s each.
+
+### Bug 1: a cut exactly through a 3/16 in board doesn't go through, so a loose piece is called safe
+This cuts out a disc, and then drills elsewhere.
+
+    printf 'G20 G0 X2 Y2\nG1 Z-0.1875\nG2 I0.5\nG0 Z1\nX6\nG1 Z-0.05\n' |
+      tmp/main --board 8x5x0.1875in --hold 0,0,10x10 --cutter 0.25in
+
+- **Right:** exit 1, with `line 3: piece cut loose ... while work goes on until line 6`. The depth and the
+  thickness are the same number in the same unit, so the tip is at the underside, and no wood holds the disc
+  (SPEC.md, and rules 5 and 10 in NOTES.md). That's the answer with 0.125 or 0.25 in both places, and for the
+  same cut on this board with `--z-zero bed`.
+- **Seen:** `No problems in 6 moves.`, and exit 0.
+
+It happens at every odd sixteenth from 1/16 to 15/16 in, and at 178 of the 190 thicknesses from 0.05 to 1 in
+whose four decimals end in 25 or 75, such as 0.4725. It happens with a V too, and with 4.7625 in millimeters.
+This isn't item 2 above, where the program really does stop short of the underside.
+
+### Bug 2, minor: a lift is reported as an excessive bite
+    printf 'G0 X50.49 Y50.5\nG1 Z-3\nZ-6\nZ-9\nX50.51\nG0 X50.55\nG1 Z5\n' |
+      tmp/main --board 200x120x12 --hold 0,0,10x10 --cutter 6 --max-bite 3 --cell 1
+
+- **Right:** no report on line 7, which goes straight up and takes no wood. NOTES.md says "A lift gets none",
+  and README.md only blames a later feed that "gets further in". With `G0 Z5` as line 7, the job passes.
+- **Seen:** `line 7: excessive bite at X50.55 Y50.5 Z-9: up to 9 mm deep, and the limit is 3 mm`, and exit 1.
+
+It happens at the default cell too, but it's rare: each case had a tiny fast move in the wood just before it.
+
+### For the owner to decide
+The documents allow these, but each could hurt a member. The options are
+`--board 200x120x12 --clamp -10,40,25x20x15 --cutter 6`, apart from those given.
+
+Called safe, with exit 0:
+
+11. **A second `--cutter` silently replaces the first.** With `--cutter 12 --cutter 3`, `G0 X20 Y50/G1 Z-2`
+    passes, though the 12 mm cutter hits the clamp. A member may well list two cutters that way, since
+    `--tool` and `--clamp` can be repeated. A second `--board` is taken too.
+12. **A program that's all relative is checked from high above the clamps.** `G91 G0 X50 Y10/G1 Z-20/X50`
+    passes with no note. From `--start 0,0,0`, where a member has just set zero, it goes 8 mm into the bed.
+13. **A file that's cut short gets no warning.** The first 14 lines of examples/sign.nc pass, with the
+    options in README.md, though they end with the V in the wood and no M30. So do they after an opening `%`
+    that's never closed. The whole file has two problems.
+14. **A fast move between T and M6 is only checked with the old tool.** With `--tool 1,flat,3 --tool 2,flat,25`,
+    `G0 X20 Y50/T2/G0 Z5/Z30` passes. A machine that changes on T alone drives tool 2 into the clamp.
+
+False alarms:
+
+15. **A job's only outline can be "too early" for how it's written.**
+    `G0 X130 Y60/G1 Z0/G2 I-30 Z-3.1/I-30 Z-6.2/I-30 Z-9.3/I-30 Z-12.4/I-30` spirals a disc out, and passes.
+    With its last lap as `X121.213 Y81.213 I-30/X130 Y60 I-21.213 J-21.213`, the same path is a problem. So is
+    a triangle that starts at its sharp corner, `G0 X30 Y60/G1 Z-12/X150 Y80/Y40/X30 Y60` with
+    `--max-bite 12`, though it passes from X150 Y80.
+16. **Only touching a clamp can be a strike, in inches.** With `--board 8x5x0.5in --clamp 2,1.5,1x1x0.5in
+    --cutter 0.125in`, `G20 G0 X1.9375 Y2/G1 Z-0.1` is a strike. On the clamp's other side, at X3.0625, it isn't.
