@@ -444,6 +444,21 @@ test "a tab, a thin skin, tape or a clamp keeps a piece" with scenarios {
   expect_report(outline + pocket, ["No problems in 10 moves."], "{bold} --clamp 50,20,5x5x0")
 }
 
+test "a cut exactly through a 3/16 in board frees a strip, and a shallower one doesn't"
+    with scenarios {
+  options = "--board 8x5x0.1875in --hold 0,4,1x1in --cutter 0.25in --max-overcut 0"
+  program = "G20 G0 X-0.5 Y1\nG1 Z-0.1875\nX8.5\nG0 Z1\nX4 Y3\nG1 Z-0.05\nG0 Z1\n"
+  expect_report(
+    program,
+    [
+      "line 3: piece cut loose at X7.8803 Y1 Z-0.1875: the wood from X0 Y0 to X8.002 Y0.876 is free while work goes on until line 6",
+      "1 problem in 7 moves.",
+    ],
+    options,
+  )
+  expect_report(program.replace("0.1875", "0.1874"), ["No problems in 7 moves."], options)
+}
+
 test "a tab that's narrower than the cutter is cut away from its two sides" with scenarios {
   with_tool(() => {
     program = outline.replace("X80\n", "X55\nZ-8\nX58\nZ-10\nX80\n") + pocket
