@@ -25,9 +25,12 @@
 13. A bite never counts wood that an earlier pass or tool took.
 14. `--brief` never changes the exit code, or the count in the last line.
 15. A run never shows a smaller depth than any of its problems.
+16. A cut that's exactly as deep as the board is thick goes through it, whatever the thickness.
 
 ## Other rules
 - Lengths are rounded to 0.001 mm. Only touching a clamp, or the wood, isn't a collision.
+- A tip that's within 0.0005 mm of the board's true underside is exactly on it, and not below it, however
+  the thickness and `--start` were rounded. One that stops 0.001 mm or more short leaves a skin.
 - Along an arc the cutter counts as 0.002 mm wider on each side, to make up for the chords. A ball is
   then a larger ball, and a V keeps its angle.
 - An arc's ends may miss its circle by 0.05 mm. One that ends exactly where it starts is a full circle.

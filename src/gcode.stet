@@ -3,13 +3,16 @@ import ./arcs { Arc, Flat }
 import ./commands { Command, LengthOffset, Motion, Plane }
 import ./path { Block, Coordinate, Point, Stroke }
 import ./tools { Tool }
-import ./units { Unit }
+import ./units { Remainder, Unit }
 import ./words { Unreadable }
 
 // How the router is set up for the job.
 pub data Machine {
   origin: Point,  // The program's X0 Y0 Z0
   start: Point,
+  // A program's heights add up in nanometers, so these keep what was rounded off the options.
+  start_remainder: Remainder = 0,  // Of the start's height
+  underside: Remainder = 0,        // Where a cut that's exactly as deep as the board is thick ends
   home_z: Coordinate,
   tools: List<Tool>,    // The first is loaded at the start.
   solids: List<Block>,  // The clamps and the uncut board
@@ -61,7 +64,9 @@ pub type Reader {
 pub fn Reader.new(machine: Machine) -> Reader {
   claim result.machine == machine and result.loaded == machine.tools[0] and result.chosen is none
 
-  Reader { machine, position: position_of(machine.start), loaded: machine.tools[0] }
+  var position = position_of(machine.start)
+  position[2] += machine.start_remainder
+  Reader { machine, position, loaded: machine.tools[0] }
 }
 
 // The line names a position, an arc or home.
@@ -90,7 +95,7 @@ pub spec fn Reader.obeys_tool_words(self, before: Reader, command: Command) -> B
 pub spec fn Reader.has_room_for(self, tool: Tool) -> Bool {
   Coordinate.of((@position[0] + 500).floor_div(1000)) is some(x)
     and Coordinate.of((@position[1] + 500).floor_div(1000)) is some(y)
-    and Coordinate.of((@position[2] + 500).floor_div(1000)) is some(z)
+    and Coordinate.of(@machine.height_of(@position[2])) is some(z)
     and every solid in @machine.solids { not path.overlaps(Point { x, y, z }, tool.radius, solid) }
 }
 
@@ -192,7 +197,9 @@ fn Reader.arc_stops(self, command: Command, is_clockwise: Bool) -> List<Position
     stop[@plane.u] = whole(corner.u)
     stop[@plane.v] = whole(corner.v)
     stop[@plane.climb] += whole(F64(target[@plane.climb] - @position[@plane.climb]) * share)
-    _ = point_of(stop)  // Refuse a vast circle here, before listing millions of its chords.
+
+    // Refuse a vast circle here, before listing millions of its chords.
+    _ = @machine.point_of(stop)
     stops.push(stop)
   })
 
@@ -249,7 +256,7 @@ fn Reader.follow_tools(edit self, command: Command, is_feed: Bool) {
 
 // The new tip stands where the old one stood. It has to be clear, as the first is at the start.
 fn Reader.change_to(edit self, tool: Tool) {
-  if not path.stands_clear(point_of(@position), tool.radius, @machine.solids) {
+  if not path.stands_clear(@machine.point_of(@position), tool.radius, @machine.solids) {
     fail Unreadable { reason: "the new tool would overlap a clamp or the uncut board" }
   }
 
@@ -338,8 +345,8 @@ fn Reader.travel(edit self, stops: [Position], is_rapid: Bool, margin: Int = 0) 
   var strokes = List<Stroke>()
   for stop in stops {
     strokes.push(Stroke {
-      from: point_of(@position),
-      to: point_of(stop),
+      from: @machine.point_of(@position),
+      to: @machine.point_of(stop),
       radius,
       shape: @loaded.shape,
     })
@@ -355,11 +362,27 @@ fn Reader.travel(edit self, stops: [Position], is_rapid: Bool, margin: Int = 0) 
 
 fn position_of(point: Point) -> Position { [point.x * 1000, point.y * 1000, point.z * 1000] }
 
-fn point_of(position: Position) -> Point {
-  Point { x: microns(position[0]), y: microns(position[1]), z: microns(position[2]) }
+fn Machine.point_of(self, position: Position) -> Point {
+  Point {
+    x: coordinate(microns(position[0])),
+    y: coordinate(microns(position[1])),
+    z: coordinate(@height_of(position[2])),
+  }
 }
 
-fn microns(nanometers: Int) -> Coordinate {
-  Coordinate.of((nanometers + 500).floor_div(1000))
+// A tip's height above the bed, in microns. Near the board's underside it's measured from there, so
+// that a thickness and a depth that are the same can't be rounded apart.
+fn Machine.height_of(self, nanometers: Int) -> Int {
+  claim if nanometers == @underside { result == 0 }
+  claim if nanometers < @underside { result <= 0 }
+  claim if nanometers >= @underside + 1000 { result > 0 }
+
+  if microns(nanometers - @underside) == 0 { 0 } else { microns(nanometers) }
+}
+
+fn microns(nanometers: Int) -> Int { (nanometers + 500).floor_div(1000) }
+
+fn coordinate(length: Int) -> Coordinate {
+  Coordinate.of(length)
     else fail Unreadable { reason: "the move goes more than 100 m from the board" }
 }

@@ -4,7 +4,7 @@ import ./gcode { Machine }
 import ./grid { Grid, max_cells }
 import ./path { Angle, Area, Block, Point, Shape }
 import ./tools { Tool, ToolNumber }
-import ./units { Unit }
+import ./units { Remainder, Unit }
 
 // Carves a router's G-code through an imaginary board, and reports what would go wrong. Lengths are
 // in millimeters, or in inches if the value ends with "in". X and Y are measured from the board's
@@ -88,7 +88,8 @@ pub fn from_options(options: Options) -> Setup {
     every tool in result.machine.tools { result.grid.cell_size <= tool.radius }
   }
 
-  size = lengths("--board", "LxWxT", options.board)
+  sides = exact_lengths("--board", "LxWxT", options.board)
+  size = sides.map(side => side.microns)
   if size.any(side => side <= 0) {
     fail Invalid { reason: "--board's sides must be more than 0" }
   }
@@ -110,10 +111,11 @@ pub fn from_options(options: Options) -> Setup {
     fail Invalid { reason: "nothing holds the board: give a --clamp or a --hold that's over it" }
   }
 
+  tools = cutters.map(cutter => cutter.tool())
   Setup {
     board,
     grid,
-    machine: machine_of(options, board, clamps, cutters.map(cutter => cutter.tool())),
+    machine: machine_of(options, board, sides[2].remainder, clamps, tools),
     clamps,
     held_areas,
     max_overcut: length("--max-overcut", options.max_overcut),
@@ -222,7 +224,13 @@ pub spec fn is_clear(machine: Machine, board: Block, clamps: [Block]) -> Bool {
   }
 }
 
-fn machine_of(options: Options, board: Block, clamps: [Block], tools: List<Tool>) -> Machine {
+fn machine_of(
+  options: Options,
+  board: Block,
+  thickness_remainder: Remainder,
+  clamps: [Block],
+  tools: List<Tool>,
+) -> Machine {
   claim if succeeds { is_clear(result, board, clamps) and result.tools == tools }
 
   corner = lengths("--origin", "X,Y", options.origin)
@@ -235,10 +243,16 @@ fn machine_of(options: Options, board: Block, clamps: [Block], tools: List<Tool>
   var home_z = board.top + home_clearance
   for clamp in clamps { home_z = max(home_z, clamp.top + home_clearance) }
 
-  var start = Point { ..origin, z: home_z }
+  var start = Point { ..origin, z: home_z }, start_remainder: Remainder = 0
   if options.start is some(text) {
-    given = lengths("--start", "X,Y,Z", text)
-    start = Point { x: origin.x + given[0], y: origin.y + given[1], z: origin.z + given[2] }
+    given = exact_lengths("--start", "X,Y,Z", text)
+    start = Point {
+      x: origin.x + given[0].microns,
+      y: origin.y + given[1].microns,
+      z: origin.z + given[2].microns,
+    }
+
+    start_remainder = given[2].remainder
   }
 
   solids = clamps + [board]
@@ -246,7 +260,8 @@ fn machine_of(options: Options, board: Block, clamps: [Block], tools: List<Tool>
     fail Invalid { reason: "--start puts the cutter inside the board, the bed or a clamp" }
   }
 
-  Machine { origin, start, home_z, tools, solids }
+  underside = if options.z_zero == :top { -thickness_remainder } else { 0 }
+  Machine { origin, start, start_remainder, underside, home_z, tools, solids }
 }
 
 fn area_of(option: Str, numbers: [Int]) -> Area {
@@ -266,8 +281,14 @@ fn length(option: Str, text: Str) -> Int {
 
 const separators = ascii_set(",x")
 
-// Reads a value such as "10,20,30x40in", whose commas and x's have to match those in `shape`.
 fn lengths(option: Str, shape: Str, text: Str) -> List<Int> {
+  exact_lengths(option, shape, text).map(it => it.microns)
+}
+
+data ExactLength { microns: Int, remainder: Remainder }
+
+// Reads a value such as "10,20,30x40in", whose commas and x's have to match those in `shape`.
+fn exact_lengths(option: Str, shape: Str, text: Str) -> List<ExactLength> {
   misfit = Invalid { reason: "{option} takes {shape}, not \"{text}\"" }
   if text.bytes.filter(byte => separators.has(byte))
       != shape.bytes.filter(byte => separators.has(byte)) {
@@ -277,7 +298,11 @@ fn lengths(option: Str, shape: Str, text: Str) -> List<Int> {
   unit = Unit.all.first_where(unit => text.ends_with(unit.symbol)) else Unit.millimeter
   text.trim_suffix(unit.symbol).split_in(separators).map(part => {
     number = part.to_float() else fail misfit
-    (number * F64(unit.microns)).round().to_int(-max_given, max_given)
+    exact = number * F64(unit.microns)
+    microns = exact.round().to_int(-max_given, max_given)
       else fail Invalid { reason: "{option} has a length of more than 20 m" }
+    remainder = ((exact - F64(microns)) * 1000.0).round().to_int(-500, 500)
+      else panic("rounding moves a length by at most half a micron")
+    ExactLength { microns, remainder }
   })
 }

@@ -5,6 +5,9 @@ pub table Unit | microns: Int | symbol: Str | places: Int {
   inch         | 25_400       | "in"        | 4
 }
 
+// The nanometers that a length has over its nearest whole micron.
+pub type Remainder = Int where -500 <= it <= 500
+
 // The number alone, as in "2.5".
 pub fn Unit.number(self, microns: Int) -> Text {
   text = (F64(microns) / F64(@microns)).to_fixed(@places).trim_end_chars("0").trim_suffix(".")
