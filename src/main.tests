@@ -738,6 +738,38 @@ test "after a change, a height needs the new tool's own length offset" with scen
   )
 }
 
+// The same clamp, on a thinner board.
+const guess_shop = "--board 200x120x12 --clamp -10,40,25x20x15"
+
+const from_a_guess =
+  "the move goes down from a height that's only a guess: give a height under G90 first"
+
+test "a relative plunge is refused while the tip's height is only a guess" with scenarios {
+  expect_refusal(
+    "G91 G0 X50 Y10\nG1 Z-20\nX50\n",
+    "line 2: {from_a_guess}, or give --start",
+    "{guess_shop} --cutter 6",
+  )
+  expect_refusal(
+    "G91 G1 Z-2\nX50\nG28 Z0\nG1 Z-12\n",
+    "line 4: {from_a_guess}",
+    "{guess_shop} --cutter 6 --start 0,0,0",
+  )
+  expect_refusal(
+    "T1 M6\nG0 G43 H1 Z30\nG0 X50 Y50\nG1 Z-1\nG0 Z30\nT2 M6\nG91 G1 Z-32\n",
+    "line 7: {from_a_guess}",
+    "{guess_shop} --tool 1,flat,6 --tool 2,flat,6",
+  )
+}
+
+test "a relative plunge is followed once a height has been named" with scenarios {
+  expect_report(
+    "G91 G28 Z0\nG0 X50 Y10 Z5\nG90 Z5\nG91 G1 Z-7\nX20\nG0 Z30\nG28 Z0\n",
+    ["No problems in 7 moves."],
+    "{guess_shop} --cutter 6",
+  )
+}
+
 test "a V's bite goes by its point, and its clamp strike by its full width" with scenarios {
   expect_report(
     "G0 X50.125 Y50.125\nG1 Z-5\nG0 Z30\nT2\nM6 G0 X80.125\nG1 Z-3\nG0 Z14\nX20\nZ30\n",
