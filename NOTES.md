@@ -5,6 +5,9 @@
    has its first problem's wording, so it would name only the first clamp or piece. Rules 3 and 8 outrank
    that. So for now each clamp has runs of its own, and a piece that's over 25 mm long always has its own
    line. Smaller pieces are gathered.
+2. Should `G91 G28 Z-20` be followed while the tip's height is only a guess? G28 is meant to be followed
+   then, but this one first goes down by a relative move, and rule 17 forbids calling that safe. So for now
+   it's refused. Any other G28 is followed, including `G91 G28 Z0` and `G90 G28 Z5`.
 
 ## Rules that must always hold
 1. Wood never grows back: no cell's height ever rises.
@@ -26,6 +29,7 @@
 14. `--brief` never changes the exit code, or the count in the last line.
 15. A run never shows a smaller depth than any of its problems.
 16. A cut that's exactly as deep as the board is thick goes through it, whatever the thickness.
+17. A program that goes down by a relative move from a guessed height is never called safe.
 
 ## Other rules
 - Lengths are rounded to 0.001 mm. Only touching a clamp, or the wood, isn't a collision.
@@ -87,6 +91,9 @@
   given in the units of its line, from the program's zero.
 - Unless `--start` says otherwise, the cutter starts over X0 Y0, 10 mm above the board and the tallest
   clamp.
+- From a guessed height, a straight move or a chord that drops by even 0.000001 mm goes down. So does an arc
+  that rises and then falls. An arc's K doesn't name the tip's height, even after G90.1. With `--cutter`,
+  M6 never changes to another tool, so it leaves a known height known.
 - G28's home is over the start, at least 10 mm above the board and the tallest clamp.
 - With `--cutter`, a program may name one tool. After its first feed move, M6 may only load that tool
   again.

@@ -43,6 +43,16 @@ line. A sender may run past M2 or M30, so the lines after those are read too, an
 refused. So is a short arc by center whose ends are under 0.001 mm apart, which a machine may cut as a
 full circle.
 
+**A program can't go down from a height that's only a guess.** The tip's height is a guess:
+- at the start, unless `--start` is given;
+- after a G28 that sends Z home;
+- after a change to another tool.
+
+It stays one until a line other than G28 names a Z under G90. Until then, a move that goes down anywhere
+along its length is refused, fast or not. That includes an upright arc, and `G91 G28 Z-5`. Level moves,
+rises, any other G28 and the line that names the height are followed from the guess. So give a program
+that's all G91 a `--start`, and name a height under G90 after each G28 or change.
+
 ## Jobs with several tools
 This sign is pocketed with a flat cutter, lettered with a V bit, and then cut out. Each tool works on
 the wood that the others left.

@@ -10,6 +10,7 @@ import ./words { Unreadable }
 pub data Machine {
   origin: Point,  // The program's X0 Y0 Z0
   start: Point,
+  is_start_given: Bool,            // Otherwise its height is only a guess.
   // A program's heights add up in nanometers, so these keep what was rounded off the options.
   start_remainder: Remainder = 0,  // Of the start's height
   underside: Remainder = 0,        // Where a cut that's exactly as deep as the board is thick ends
@@ -34,6 +35,10 @@ pub data Move {
 // Positions are kept in nanometers, so that rounding doesn't build up over relative moves.
 type Position = [Int; 3]
 
+// Whether the tip is really at the height that the reader has for it. Only the machine knows how
+// high its home is, and how long a new tool is.
+type TipHeight = known | guessed_at_start | guessed_later
+
 // Along an arc the cutter is taken to be this many microns wider on each side. That makes up for
 // the chords and their rounding, so that it passes over all that the true curve does.
 const arc_margin = 2
@@ -41,6 +46,7 @@ const arc_margin = 2
 pub type Reader {
   pub readonly machine: Machine,
   position: Position,
+  tip_height: TipHeight,
   pub readonly loaded: Tool,
   pub readonly chosen: Tool? = none,  // The numbered tool that the last T named
   pub readonly line: Size = 0,
@@ -63,10 +69,12 @@ pub type Reader {
 
 pub fn Reader.new(machine: Machine) -> Reader {
   claim result.machine == machine and result.loaded == machine.tools[0] and result.chosen is none
+  claim result.knows_height() == machine.is_start_given
 
   var position = position_of(machine.start)
   position[2] += machine.start_remainder
-  Reader { machine, position, loaded: machine.tools[0] }
+  tip_height: TipHeight = if machine.is_start_given { :known } else { :guessed_at_start }
+  Reader { machine, position, tip_height, loaded: machine.tools[0] }
 }
 
 // The line names a position, an arc or home.
@@ -97,6 +105,20 @@ pub spec fn Reader.has_room_for(self, tool: Tool) -> Bool {
     and Coordinate.of((@position[1] + 500).floor_div(1000)) is some(y)
     and Coordinate.of(@machine.height_of(@position[2])) is some(z)
     and every solid in @machine.solids { not path.overlaps(Point { x, y, z }, tool.radius, solid) }
+}
+
+pub spec fn Reader.knows_height(self) -> Bool { @tip_height == :known }
+
+// The line that it has just read names a height under G90, or else the tip's height was known
+// before that line, and the tool is the same.
+pub spec fn Reader.has_true_height(self, before: Reader, command: Command) -> Bool {
+  (command.axes[2] is not none and not @is_relative)
+    or (before.knows_height() and @loaded == before.loaded)
+}
+
+pub spec fn sends_z_home(command: Command) -> Bool {
+  command.goes_home
+    and (command.axes[2] is not none or (command.axes[0] is none and command.axes[1] is none))
 }
 
 // Each stroke has the tool's shape and its width, or an arc's 0.002 mm more on each side.
@@ -136,6 +158,18 @@ pub fn Reader.read(edit self, line: [u8]) -> Move? {
       and (move.is_rapid or (@chosen else @loaded) == @loaded or not @machine.has_numbered_tools())
   }
 
+  // No part of a move goes down from a height that's only a guess.
+  claim if succeeds and result is some(move) {
+    @has_true_height(old self, commands.parse(line))
+      or every stroke in move.strokes { stroke.to.z >= stroke.from.z }
+  }
+
+  claim if succeeds {
+    @knows_height()
+      == (@has_true_height(old self, commands.parse(line))
+        and not sends_z_home(commands.parse(line)))
+  }
+
   @line += 1
   command = commands.parse(line)
   @motion = command.motion else @motion
@@ -158,6 +192,7 @@ pub fn Reader.read(edit self, line: [u8]) -> Move? {
   @keep_z_zero(command, is_feed)
   if has_arc_words and not is_arc { fail Unreadable { reason: "I, J, K and R need G2 or G3" } }
   if not is_move { return none }
+  if command.axes[2] is not none and not @is_relative { @tip_height = :known }
   if command.goes_home { return @go_home(command) }
 
   motion = @motion else fail Unreadable { reason: "a move needs G0, G1, G2 or G3 before it" }
@@ -261,6 +296,7 @@ fn Reader.change_to(edit self, tool: Tool) {
   }
 
   @loaded = tool
+  @tip_height = :guessed_later
   @is_after_change = true
   @has_own_offset = false
 }
@@ -318,7 +354,9 @@ fn Reader.go_home(edit self, command: Command) -> Move {
     if command.has_axes() and command.axes[axis] is none { home[axis] = via[axis] }
   }
 
-  @travel([via, home], is_rapid: true)
+  move = @travel([via, home], is_rapid: true)
+  if command.axes[2] is not none or not command.has_axes() { @tip_height = :guessed_later }
+  move
 }
 
 fn Reader.target(self, command: Command) -> Position { @locate(command.axes, @is_relative) }
@@ -351,6 +389,7 @@ fn Reader.travel(edit self, stops: [Position], is_rapid: Bool, margin: Int = 0) 
       shape: @loaded.shape,
     })
 
+    if stop[2] < @position[2] and @tip_height != :known { fail @guessed_descent() }
     @position = stop
   }
 
@@ -358,6 +397,13 @@ fn Reader.travel(edit self, stops: [Position], is_rapid: Bool, margin: Int = 0) 
   move = Move { line: @line, unit: @unit, tool: @loaded, is_after_change, is_rapid, strokes }
   @moves = proof_only(@moves + [move])
   move
+}
+
+fn Reader.guessed_descent(self) -> Unreadable {
+  reason = "the move goes down from a height that's only a guess: give a height under G90 first"
+  Unreadable {
+    reason: if @tip_height == :guessed_at_start { "{reason}, or give --start" } else { reason },
+  }
 }
 
 fn position_of(point: Point) -> Position { [point.x * 1000, point.y * 1000, point.z * 1000] }

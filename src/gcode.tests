@@ -4,6 +4,7 @@ import ./sweep { Spot }
 const machine = Machine {
   origin: Point { x: 0, y: 0, z: 0 },
   start: Point { x: 0, y: 0, z: 5000 },
+  is_start_given: true,
   home_z: 30_000,
   tools: [Tool { number: none, radius: 3000, max_bite: 6000 }],
   solids: [],
@@ -158,11 +159,20 @@ table OffsetLine | code: Str             | names_height: Bool {
   home           | "G91 G28 Z0"          | false
 }
 
+// Whether the tip's height is a guess after this line. The circle names its center's, but not the
+// tip's.
+fn OffsetLine.leaves_guess(self, was_guess: Bool) -> Bool {
+  self is :home | :home_by_zero or (was_guess and self is not :cut | :rise)
+}
+
 test "a program is followed exactly when each height is from the Z0 of its first cut" (
   lines: List<OffsetLine>,
 ) {
   var offset = OffsetLine.no_offset, first: OffsetLine? = none, has_one_zero = true
+  var is_guess = false, dips_from_guess = false
   for line in lines {
+    is_guess = line.leaves_guess(is_guess)
+    if is_guess and line is :upright_circle { dips_from_guess = true }
     if line is :first_offset | :second_offset | :no_offset { offset = line }
     if line is :cut | :upright_circle { first = first else offset }
     if line.names_height and (first else offset) != offset { has_one_zero = false }
@@ -175,7 +185,7 @@ test "a program is followed exactly when each height is from the Z0 of its first
     false
   }
 
-  expect is_followed == has_one_zero
+  expect is_followed == (has_one_zero and not dips_from_guess)
 }
 
 // The line at which a program for two tools is refused.
@@ -206,12 +216,14 @@ test "with two tools, each height is from the Z0 that the first cut set up" (
   steps: List<ToolStep>,
 ) {
   // The machine adds the length of the tool that G43 names, or of the one that's loaded just then.
-  var reader = Reader(changer), loaded = 1, loaded_at = -1
+  var reader = Reader(changer), loaded = 1, loaded_at = -1, is_guess = false
   var added: (Int, Int)? = none, uses_lengths: Bool? = none
   for at, step in steps {
     if step is :load(is_second) and loaded != 1 + Int(is_second) {
-      (loaded, loaded_at) = (1 + Int(is_second), at)
+      (loaded, loaded_at, is_guess) = (1 + Int(is_second), at, true)
     }
+
+    if step is :offset(line) { is_guess = line.leaves_guess(is_guess) }
 
     match step {
       :offset(:first_offset) => added = (1, at)
@@ -228,18 +240,24 @@ test "with two tools, each height is from the Z0 that the first cut set up" (
       some(true) => added is some((tool, given_at)) and tool == loaded and given_at > loaded_at
     }
 
-    is_refused = step is :offset(line) and line.names_height and not is_right
+    refusal: Str? = if step is :offset(line) and line.names_height and not is_right {
+      if uses_lengths == true { "own G43" } else { "offset" }
+    } else if is_guess and step is :offset(:upright_circle) {
+      "only a guess"
+    } else {
+      none
+    }
+
     _ = reader.read(match step {
       :offset(line) => line.code
       :any_offset => "G43"
       :load(is_second) => if is_second { "T2 M6" } else { "T1 M6" }
     }) catch e {
-      expect is_refused
-        and e.reason.contains(if uses_lengths == true { "own G43" } else { "offset" })
+      expect refusal is some(words) and e.reason.contains(words)
       return
     }
 
-    expect not is_refused
+    expect refusal is none
   }
 }
 

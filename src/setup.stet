@@ -83,6 +83,8 @@ pub fn from_options(options: Options) -> Setup {
   // The cutter starts clear of everything, which is why its first move may be let off as a lift.
   claim if succeeds { is_clear(result.machine, result.board, result.clamps) }
 
+  claim if succeeds { result.machine.is_start_given == (options.start is not none) }
+
   // No tool's groove can pass between the cells' centers.
   claim if succeeds {
     every tool in result.machine.tools { result.grid.cell_size <= tool.radius }
@@ -232,6 +234,7 @@ fn machine_of(
   tools: List<Tool>,
 ) -> Machine {
   claim if succeeds { is_clear(result, board, clamps) and result.tools == tools }
+  claim if succeeds { result.is_start_given == (options.start is not none) }
 
   corner = lengths("--origin", "X,Y", options.origin)
   origin = Point {
@@ -261,7 +264,8 @@ fn machine_of(
   }
 
   underside = if options.z_zero == :top { -thickness_remainder } else { 0 }
-  Machine { origin, start, start_remainder, underside, home_z, tools, solids }
+  is_start_given = options.start is not none
+  Machine { origin, start, is_start_given, start_remainder, underside, home_z, tools, solids }
 }
 
 fn area_of(option: Str, numbers: [Int]) -> Area {

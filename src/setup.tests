@@ -20,6 +20,7 @@ test "the usual setup, with its defaults" {
     machine: Machine {
       origin: Point { x: 0, y: 0, z: 18_000 },
       start: Point { x: 0, y: 0, z: 40_000 },
+      is_start_given: false,
       home_z: 40_000,
       tools: [Tool { number: none, radius: 3000, max_bite: 6000 }],
       solids: [Block { area: clamp, top: 30_000 }, board],
