@@ -738,6 +738,16 @@ test "after a change, a height needs the new tool's own length offset" with scen
   )
 }
 
+test "a first feed under another tool's length offset is refused, even if it names no height"
+    with scenarios {
+  options = "--board 200x120x12 --hold 0,0,10x10 --tool 1,flat,6 --tool 2,flat,6"
+  program = "T1 M6\nG43 H2\nG0 X-10 Y50\nZ-3\nG1 X210\nG91 G28 Z0\n"
+  own_offset = "needs the loaded tool's own G43, given since it was loaded"
+  expect_refusal(program, "line 5: the first feed move {own_offset}", options)
+  expect_refusal(program.replace("Z-3", "G1 Z-3"), "line 4: a height {own_offset}", options)
+  expect_report(program.replace("H2", "H1"), ["No problems in 4 moves."], options)
+}
+
 // The same clamp, on a thinner board.
 const guess_shop = "--board 200x120x12 --clamp -10,40,25x20x15"
 
