@@ -154,9 +154,16 @@ table OffsetLine | code: Str             | names_height: Bool {
   rise           | "G90 G0 Z5"           | true
   home_by_zero   | "G90 G28 Z0"          | true
   upright_circle | "G18 G90.1 G2 I-9 K0" | true
+  level_cut      | "G90 G1 Y1"           | false
+  level_circle   | "G17 G91.1 G2 I1"     | false
+  rising_cut     | "G91 G1 Z1"           | false
   slide          | "G90 G0 X9"           | false
   step_up        | "G91 G0 Z1"           | false
   home           | "G91 G28 Z0"          | false
+}
+
+fn OffsetLine.is_feed(self) -> Bool {
+  self is :cut | :upright_circle | :level_cut | :level_circle | :rising_cut
 }
 
 // Whether the tip's height is a guess after this line. The circle names its center's, but not the
@@ -174,7 +181,7 @@ test "a program is followed exactly when each height is from the Z0 of its first
     is_guess = line.leaves_guess(is_guess)
     if is_guess and line is :upright_circle { dips_from_guess = true }
     if line is :first_offset | :second_offset | :no_offset { offset = line }
-    if line is :cut | :upright_circle { first = first else offset }
+    if line.is_feed() { first = first else offset }
     if line.names_height and (first else offset) != offset { has_one_zero = false }
   }
 
@@ -230,9 +237,11 @@ test "with two tools, each height is from the Z0 that the first cut set up" (
       :offset(:second_offset) => added = (2, at)
       :any_offset => added = (loaded, at)
       :offset(:no_offset) => added = none
-      :offset(:cut | :upright_circle) => uses_lengths = uses_lengths else (added is not none)
       else => {}
     }
+
+    is_first_feed = uses_lengths is none and step is :offset(line) and line.is_feed()
+    if is_first_feed { uses_lengths = added is not none }
 
     is_right = match uses_lengths {
       none => true
@@ -240,7 +249,9 @@ test "with two tools, each height is from the Z0 that the first cut set up" (
       some(true) => added is some((tool, given_at)) and tool == loaded and given_at > loaded_at
     }
 
-    refusal: Str? = if step is :offset(line) and line.names_height and not is_right {
+    refusal: Str? = if step is :offset(line)
+        and (line.names_height or is_first_feed)
+        and not is_right {
       if uses_lengths == true { "own G43" } else { "offset" }
     } else if is_guess and step is :offset(:upright_circle) {
       "only a guess"
