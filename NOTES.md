@@ -8,6 +8,9 @@
 2. Should `G91 G28 Z-20` be followed while the tip's height is only a guess? G28 is meant to be followed
    then, but this one first goes down by a relative move, and rule 17 forbids calling that safe. So for now
    it's refused. Any other G28 is followed, including `G91 G28 Z0` and `G90 G28 Z5`.
+3. Should a depth be refused if it's set under one length offset, and the first feed move is under another?
+   `G43 H2`, `G0 Z-3`, `G43 H1`, `G1 X210` is followed with tool 1 as if it were 3 mm deep, since a change
+   of offset isn't one of the things that make the tip's height a guess.
 
 ## Rules that must always hold
 1. Wood never grows back: no cell's height ever rises.
@@ -101,10 +104,11 @@
   isn't a move: the new tip stands where the old one stood. Loading the loaded tool changes nothing. A
   fast move between T and M6 is checked with the tool that's still loaded.
 - Z0 is taken to be right with the tool length offset (G43, G49) of the first feed move. Under any other
-  offset, a later line that names a height is refused. Relative moves, as in `G91 G28 Z0`, are followed.
-- With `--tool`, Z0 is taken to be right for every tool. If the first feed move is under G43, then from
-  that line on, a height needs the loaded tool's own offset instead: a G43 that's still in force, given
-  since that tool was loaded, with its number as H or with no H.
+  offset, a later line that names a height is refused. A relative move, as in `G91 G28 Z0`, isn't
+  refused for its offset.
+- With `--tool`, Z0 is taken to be right for every tool. If the program's first feed move is under G43,
+  then that move and every later height need the loaded tool's own offset instead: a G43 that's still in
+  force, given since that tool was loaded, with its number as H or with no H.
 - A move on the same line as the first M2 or M30 is followed. A later move, G28 included, is refused
   for coming after the end. Any other later line is accepted or refused as it would be before the end.
 - A program with no moves is refused. So is a refused line's whole program: no findings are printed.

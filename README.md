@@ -74,8 +74,9 @@ line. The new tip stands where the old one stood. A program is refused for:
 - a T that isn't listed, or an M6 with no T on or before its line;
 - a feed move while T has chosen another tool than the loaded one, since some machines change on T alone;
 - a change where the new tool, at its full width, would overlap a clamp or the uncut board;
-- a height without the loaded tool's own G43, given since it was loaded, if the first feed move was
-  under G43. If it wasn't, a height under any G43 is refused from then on.
+- a first feed move under any G43 but the loaded tool's own, given since it was loaded;
+- a later height without the loaded tool's own G43, if the program's first feed move was under G43. If it
+  wasn't, a height under any G43 is refused from then on.
 
 Any work in the board after a change is too late for a piece that's already loose.
 

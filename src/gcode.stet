@@ -332,12 +332,14 @@ fn Reader.keep_z_zero(edit self, command: Command, is_feed: Bool) {
   if not @has_fed { @first_cut_offset = @length_offset }
   names_height = (command.axes[2] is not none and not @is_relative)
     or (command.center[2] is not none and not @is_center_relative)
-  if not names_height { return }
+  is_first_feed = is_feed and not @has_fed
+  if not (names_height or is_first_feed) { return }
 
   if @machine.has_numbered_tools() and (@has_fed or is_feed) and @first_cut_offset != :off {
     if not @has_own_offset {
+      what = if names_height { "a height" } else { "the first feed move" }
       fail Unreadable {
-        reason: "a height needs the loaded tool's own G43, given since it was loaded",
+        reason: "{what} needs the loaded tool's own G43, given since it was loaded",
       }
     }
   } else if @length_offset != @first_cut_offset {

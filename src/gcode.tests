@@ -207,7 +207,7 @@ fn refused_line(program: Str) -> Int? {
 
 test refused_line {
   "G43 H2\nG0 Z5\nG1 Z-1"                     => 3
-  "G43 H2\nG1 X1\nG43 H1\nZ-1"                => none
+  "G43 H2\nG1 X1\nG43 H1\nZ-1"                => 2
   "G43 H1 G1 Z-1\nT1 M6 Z-2"                  => none
   "G43 H1 G1 Z-1\nG43 H2 Z5 T2 M6"            => none
   "G43 H1 G1 Z-1\nT2 G43\nG0 Z5\nM6\nZ4"      => 5
