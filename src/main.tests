@@ -80,6 +80,15 @@ test "a job that can't be checked gets no verdict" with scenarios {
 // A clamp covers this board's left edge, from Y40 to Y60, as far as X15.
 const large_shop = "--board 200x120x18 --cutter 6 --clamp -10,40,25x20x15"
 
+test "a second --cutter is refused, and doesn't replace the first" with scenarios {
+  // Only the wider one hits the clamp.
+  expect_refusal(
+    "G0 X20 Y50\nG1 Z-2\n",
+    "--cutter was given twice: list several cutters with --tool",
+    "--board 200x120x12 --clamp -10,40,25x20x15 --cutter 12 --cutter 3",
+  )
+}
+
 test "a move after the program's end is refused" with scenarios {
   with_tool(() => {
     expect run_command(large_shop, input: "G0 X50 Y50\nG1 Z-3\nX80\nG0 Z30\nM30\nG0 X10 Y50 Z-5\n")
