@@ -89,6 +89,40 @@ test "a second --cutter is refused, and doesn't replace the first" with scenario
   )
 }
 
+test "every option that takes one value is refused by name if it's given twice" with scenarios {
+  with_tool(() => {
+    // These come from the help, so an option that's added later is tried too.
+    names = run_command("--help").stdout
+      .lines()
+      .filter_map(line => line.words().first())
+      .filter(
+        name => name.starts_with("--") and name is not "--tool" | "--clamp" | "--hold" | "--brief"
+      )
+
+    expect names.size >= 8
+    for name in names {
+      // Only --z-zero looks at its value before the whole command line has been read.
+      for again in ["{name} top", "{name} bed", "{name}=top"] {
+        run = run_command("{name} top job.nc {again}")
+        expect run.exit_code == 2 and run.stdout == ""
+        expect run.stderr.starts_with("dryrun: {name} was given twice")
+        expect run.stderr.contains("--tool") == (name == "--cutter")
+      }
+    }
+  })
+}
+
+test "--clamp, --hold and --brief may be repeated" with scenarios {
+  expect_report(
+    "G0 X50 Y50\nG1 Z-7\nX60",
+    [
+      "lines 2 to 3: excessive bite at X50 Y50 Z-6: up to 7 mm deep, and the limit is 6 mm (2 times)",
+      "2 problems in 3 moves.",
+    ],
+    shop + " --clamp 0,0,5x5x5 --hold 0,0,9x9 --brief".repeat(2),
+  )
+}
+
 test "a move after the program's end is refused" with scenarios {
   with_tool(() => {
     expect run_command(large_shop, input: "G0 X50 Y50\nG1 Z-3\nX80\nG0 Z30\nM30\nG0 X10 Y50 Z-5\n")
