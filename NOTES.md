@@ -33,6 +33,7 @@
 15. A run never shows a smaller depth than any of its problems.
 16. A cut that's exactly as deep as the board is thick goes through it, whatever the thickness.
 17. A program that goes down by a relative move from a guessed height is never called safe.
+18. No value that I give in an option is silently replaced by another.
 
 ## Other rules
 - Lengths are rounded to 0.001 mm. Only touching a clamp, or the wood, isn't a collision.

@@ -18,7 +18,8 @@ reads standard input.
 ## Describing the job
 Lengths are in millimeters, or in inches if the value ends with `in`, as in `--board 24x12x0.75in`.
 X and Y are measured from the board's front left corner. Give at least one clamp or hold, and either
-`--cutter` or `--tool`, but not both.
+`--cutter` or `--tool`, but not both. Apart from `--tool`, `--clamp` and `--hold`, an option with a value is
+refused if it's given twice, even with the same value.
 
 | Option | Meaning | Default |
 |-|-|-|

@@ -76,7 +76,14 @@ fn main() -> u8 {
 
   claim if result == 3 and cli.read<Options> never failed { io.with_stdout failed _ }
 
-  options = cli.read<Options>("dryrun") catch e { return cli.report(e) }
+  options = cli.read<Options>("dryrun", reject_repeats: true) catch e {
+    if e.reason == :repeated and "{e.name}" == "--cutter" {
+      return stop(2, "--cutter was given twice: list several cutters with --tool")
+    }
+
+    return cli.report(e)
+  }
+
   job = setup.from_options(options) catch e { return stop(2, e.reason) }
   outcome = check(io.reader_or_stdin(options.program?.path()), job) catch e {
     return match e {
