@@ -1,14 +1,10 @@
 # Notes
 
 ## Open questions about the spec
-1. With `--brief`, are strikes on different clamps, or different loose pieces, "of the same kind"? A run
-   has its first problem's wording, so it would name only the first clamp or piece. Rules 3 and 8 outrank
-   that. So for now each clamp has runs of its own, and a piece that's over 25 mm long always has its own
-   line. Smaller pieces are gathered.
-2. Should `G91 G28 Z-20` be followed while the tip's height is only a guess? G28 is meant to be followed
+1. Should `G91 G28 Z-20` be followed while the tip's height is only a guess? G28 is meant to be followed
    then, but this one first goes down by a relative move, and rule 17 forbids calling that safe. So for now
    it's refused. Any other G28 is followed, including `G91 G28 Z0` and `G90 G28 Z5`.
-3. Should a depth be refused if it's set under one length offset, and the first feed move is under another?
+2. Should a depth be refused if it's set under one length offset, and the first feed move is under another?
    `G43 H2`, `G0 Z-3`, `G43 H1`, `G1 X210` is followed with tool 1 as if it were 3 mm deep, since a change
    of offset isn't one of the things that make the tip's height a guess.
 
@@ -76,6 +72,8 @@
 - A line gets one report for each kind of fault, each clamp and each piece. A lift gets none.
 - In a run that begins in inches, a depth from a line in millimeters is rounded up to the next 0.0001 in,
   to keep rule 15. A depth from a line in inches is rounded to the nearest, as in the full report.
+- With `--brief`, each clamp has runs of its own, a piece that's over 25 mm long always has its own line,
+  and smaller pieces are gathered. The owner has settled this.
 - A run goes on when its tool is changed and changed back within the 10 lines. A run whose problems are
   all on one line begins like any other, as in `lines 4 to 4:`.
 - Clamps are numbered from 1, in the order given. One that's beside the board holds nothing, so add a
