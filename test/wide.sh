@@ -1,17 +1,47 @@
 #!/bin/sh
-# Carves a sign through the built program with a wide V, and with a narrow one that takes the same
-# wood. A fine second tool makes the cells small. The wide V mustn't take much longer.
+# Runs jobs through the built program with a wide tool, and with a narrow one that cuts as wide a
+# groove. The wide one mustn't take much longer. A fine second tool makes the cells small.
 set -eu
 
-# Checks job.nc with the V in $1, and prints the processor's time in hundredths of a second. Unlike
+# Checks job.nc with the tool in $1, and prints the processor's time in hundredths of a second. Unlike
 # the clock's, that hardly depends on what else the machine is doing.
 cost() (
-  "$PROGRAM" job.nc --board 600x400x18 --hold 0,0,600x400 --tool "1,$1" --tool 2,flat,0.03125in > out
+  "$PROGRAM" job.nc --board "$board" --hold 0,0,600x400 --tool "1,$1" --tool 2,flat,0.03125in > out
   times > spent
   awk -F '[ms ]+' 'NR == 2 { printf "%d\n", 100 * (60 * $1 + $2) }' spent
 )
 
-# These 448 small circles are at most 3 mm deep.
+# Expects the report in $3 from both the wide tool in $1 and the narrow one in $2.
+compare() {
+  wide=$(cost "$1")
+  echo "$3" | diff - out
+  narrow=$(cost "$2")
+  echo "$3" | diff - out
+  echo "$1 took $wide, and $2 took $narrow"
+  [ "$wide" -le $((2 * narrow + 50)) ]
+}
+
+# Goes down to the depth in $1, and then makes the relative moves in $3 as many times as $2 says.
+repeat() {
+  awk -v depth="$1" -v count="$2" -v moves="$3" 'BEGIN {
+    print "G0 X50 Y50\nG1 Z-" depth "\nG91"
+    while (count--) print moves
+  }' > job.nc
+}
+
+# Arcs, long slanting lines, a shallow ball, and a point that's right through the board.
+board=200x200x2
+repeat 1.5 60 'G2 I10\nG1 X1'
+compare v60,80 v60,2 'No problems in 122 moves.'
+repeat 1.5 1000 'X60 Y60\nX-59.95 Y-60'
+compare v90,80 v90,3 'No problems in 2,002 moves.'
+repeat 0.05 60 'G2 I10\nG1 X1'
+compare ball,80 v170,4 'No problems in 122 moves.'
+repeat 2 5000 'X0.01 Y0.02'
+compare v90,80 v90,4 'No problems in 5,002 moves.'
+
+# This sign's 448 small circles are at most 3 mm deep.
+board=600x400x18
 awk 'BEGIN {
   for (circle = 0; circle < 448; circle++) {
     x = 40 + circle % 28 * 19
@@ -26,9 +56,4 @@ awk 'BEGIN {
   print "G0 Z5\nT2 M6\nX20 Y10\nG1 Z-0.5\nX580"
 }' > job.nc
 
-narrow=$(cost v90,7)
-echo 'No problems in 198,468 moves.' | diff - out
-wide=$(cost v90,1.25in)
-echo 'No problems in 198,468 moves.' | diff - out
-echo "the narrow V took $narrow, and the wide one $wide"
-[ "$wide" -le $((2 * narrow)) ]
+compare v90,1.25in v90,7 'No problems in 198,468 moves.'
