@@ -136,6 +136,11 @@ allowances apply to the whole bite.
 - It doesn't know where the machine's home is. G28 is taken to go back over the start.
 - Any wood at all holds a piece, however thin. Its strength isn't judged.
 
+**Listing a fine tool makes the whole job slower,** even if it's never loaded, since the default cell goes
+by the narrowest tool, and half the size means four times the cells. A larger `--cell` trades detail for
+time. A 199,000-line V-carved sign takes about 12 seconds with a 1/32 in cutter listed, and 2 with
+`--cell 0.25`. A ball or a V only costs time for the part of its width that's below the board's top.
+
 A full 2440 x 1220 mm sheet with 72 parts takes about 3 seconds and 600 MB. A million-line relief
 takes about 7 seconds with a 6 mm ball, and 17 with a 12 mm one. With a million problems, `--brief`
 saves about a quarter of a second if they form one run, and takes about the same time if none repeats.

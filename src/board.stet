@@ -1,14 +1,21 @@
 // The wood that's left, as a height above the bed for each cell.
 import ./grid { Cell, Grid }
-import ./path { Stroke }
+import ./path { Radius, Stroke }
 import ./shapes
 import ./sweep { Spot }
 
 pub type Height = i32 where it >= 0
 
-pub type Board { pub readonly grid: Grid, pub readonly heights: List<List<Height>> }
+pub type Board {
+  pub readonly grid: Grid,
+  thickness: Height,
+  pub readonly heights: List<List<Height>>,
+}
   claim @heights.size == @grid.rows
   claim every row in @heights { row.size == @grid.columns }
+  claim every row in @heights {
+    every height in row { height <= @thickness }
+  }
 
 // The wood that a stroke took off one cell.
 pub data Shaving { column: u32, row: u32, before: Height, after: Height }
@@ -23,7 +30,11 @@ pub fn Board.new(grid: Grid, thickness: Height) -> Board {
     every height in row { height == thickness }
   }
 
-  Board { grid, heights: List.filled_by(grid.rows, _ => List.filled(grid.columns, thickness)) }
+  Board {
+    grid,
+    thickness,
+    heights: List.filled_by(grid.rows, _ => List.filled(grid.columns, thickness)),
+  }
 }
 
 pub spec fn Board.height(self, cell: Int) -> Int {
@@ -115,20 +126,14 @@ pub fn Board.carve(edit self, stroke: Stroke) -> List<Shaving> {
   }
 
   var shavings = List<Shaving>()
+  reach = shapes.reach_below(stroke, @thickness, @grid.cell_size)
   (first, end) = @grid.rows_between(
-    min(stroke.from.y, stroke.to.y) - stroke.radius,
-    max(stroke.from.y, stroke.to.y) + stroke.radius,
+    min(stroke.from.y, stroke.to.y) - reach,
+    max(stroke.from.y, stroke.to.y) + reach,
   )
-  prove every row in 0..@grid.rows {
-    every column in 0..@grid.columns {
-      first <= row < end or not sweep.is_ever_under(stroke, @grid.center(column, row))
-    }
-  } by {
-    sweep.stays_near(stroke, @grid.center(column, row))
-  }
 
   for row in first..end {
-    carve_row(edit @heights[row], @grid, row, stroke, edit shavings)
+    carve_row(edit @heights[row], @grid, row, stroke, reach, edit shavings)
   }
 
   shavings
@@ -151,9 +156,15 @@ fn carve_row(
   grid: Grid,
   row: Size,
   stroke: Stroke,
+  reach: Radius,
   edit shavings: List<Shaving>,
 ) {
   require row < grid.rows and heights.size == grid.columns
+  proved require every column in 0..grid.columns {
+    sweep.is_in_reach(stroke, grid.center(column, row), reach)
+      or height_after(heights[column], stroke, grid.center(column, row), grid) == heights[column]
+  }
+
   claim every column in 0..grid.columns {
     heights[column] == height_after((old heights)[column], stroke, grid.center(column, row), grid)
   }
@@ -168,7 +179,7 @@ fn carve_row(
   }
 
   lowest = max(min(stroke.from.z, stroke.to.z), 0)
-  (left, right) = sweep.span(stroke, grid.center(0, row).y)
+  (left, right) = sweep.span(stroke, reach, grid.center(0, row).y)
   (first, end) = grid.columns_between(left, right)
   for column in first..end {
     before = heights[column]

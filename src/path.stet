@@ -178,7 +178,7 @@ fn is_clear_between(a: Point, b: Point, radius: Radius, block: Block) -> Bool {
 }
 
 // How far the range from `a` to `b` is from the one from `low` to `high`.
-pub fn gap(a: Int, b: Int, low: Int, high: Int) -> Int {
+pub inline fn gap(a: Int, b: Int, low: Int, high: Int) -> Int {
   max(0, max(low - max(a, b), min(a, b) - high))
 }
 

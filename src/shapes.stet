@@ -1,7 +1,7 @@
 // How low a cutter's surface gets over one spot on the board, and when. sweep.stet says whether the
 // cutter passes over the spot at all, and has the whole answer for a flat end.
 import ./grid { CellSize }
-import ./path { Radius, Stroke, max_length }
+import ./path { Angle, Radius, Stroke, max_length }
 import ./sweep { Spot }
 
 // How far a V's side rises for each step outward, by the angle of its point.
@@ -25,8 +25,12 @@ pub inline fn cuts_to(stroke: Stroke, center: Spot, cell_size: CellSize) -> Int?
 
   if stroke.shape == :flat { return sweep.lowest_over(stroke, center) }
 
-  // The floor never wins. It's here so that skipping by it is proved, with no reasoning on floats.
-  z = max(try lowest_over(stroke, center), floor_under(stroke, center))
+  // The floors never win. They're here so that skipping by them is proved, with no reasoning on
+  // floats.
+  z = max(
+    try lowest_over(stroke, center),
+    max(floor_under(stroke, center), rough_floor(stroke, center)),
+  )
   if z > 0 and point_through(stroke, center, cell_size) is not none { 0 } else { z }
 }
 
@@ -42,6 +46,65 @@ pub inline fn floor_under(stroke: Stroke, center: Spot) -> Int {
   x = path.gap(stroke.from.x, stroke.to.x, center.x, center.x)
   y = path.gap(stroke.from.y, stroke.to.y, center.y, center.y)
   lowest + above_tip(stroke, F64(x * x + y * y)).to_int_clamped(0, max_height)
+}
+
+// Another floor, in whole numbers, so that it can be solved for the distance.
+inline fn rough_floor(stroke: Stroke, center: Spot) -> Int {
+  claim never panics
+
+  distance = min(sweep.clearance(stroke, center), stroke.radius)
+  min(stroke.from.z, stroke.to.z) + rough_rise(stroke, distance)
+}
+
+type Distance = Int where 0 <= it <= max_length
+
+// The surface is at least this far above the tip, this far from the axis. A ball is taken to be a
+// parabola, and a V to be a little blunter than it is.
+inline fn rough_rise(stroke: Stroke, distance: Distance) -> Int {
+  match stroke.shape {
+    :flat => 0
+    :ball => distance * distance / (2 * (stroke.radius + stroke.sliver))
+    :v(degrees) => distance * rough_slope(degrees) / slope_scale
+  }
+}
+
+// The surface only rises by less than `depth` nearer to the axis than this.
+fn rough_reach(stroke: Stroke, depth: Size) -> Int {
+  claim every distance: Distance {
+    if stroke.shape != :flat and rough_rise(stroke, distance) < depth { distance < result }
+  }
+
+  claim if stroke.shape == :flat { result == stroke.radius }
+
+  match stroke.shape {
+    :flat => stroke.radius
+    :ball => (2 * (stroke.radius + stroke.sliver) * depth).isqrt() + 1
+    :v(degrees) => (depth * slope_scale).ceil_div(rough_slope(degrees))
+  }
+}
+
+const slope_scale = 1024
+
+inline fn rough_slope(degrees: Angle) -> Int {
+  (v_slopes[degrees] * F64(slope_scale)).to_int_clamped(1, 12 * slope_scale)
+}
+
+// How far from its path the stroke can cut wood that's no higher than `top`. That's much less than
+// the radius if only the end of a wide ball or V is that low.
+pub fn reach_below(stroke: Stroke, top: i32, cell_size: CellSize) -> Radius {
+  claim every center: Spot {
+    if cuts_to(stroke, center, cell_size) is some(z) and z < top {
+      sweep.is_in_reach(stroke, center, result)
+    }
+  } by {
+    sweep.stays_near(stroke, center)
+    sweep.reach_grows(stroke, center, cell_size - stroke.sliver, result)
+    if point_through(stroke, center, cell_size) is some(point) { sweep.stays_near(point, center) }
+  }
+
+  // A point that's through the board takes the cells beside it.
+  depth = max(top - min(stroke.from.z, stroke.to.z), 0)
+  min(max(rough_reach(stroke, depth), cell_size), stroke.radius)
 }
 
 // How far along the stroke, from 0 to 1, a cell is first cut down to `z`. This is for a height that

@@ -114,3 +114,26 @@ test "the quick floor is never above the surface" (
   z = lowest_over(stroke, spot) else return
   expect floor_under(stroke, spot) <= z
 }
+
+type Scale = Int where 1 <= it <= 6000
+type Sliver = u8 where it <= 25
+
+test "nor is the rough one, for a cutter of any size, or its core" (
+  from: [Nearby; 3],
+  to: [Nearby; 3],
+  shape: Shape,
+  place: (Nearby, Nearby),
+  scale: Scale,
+  sliver: Sliver,
+) {
+  [start, end] = [from, to].map(it => Point {
+    x: it[0] * scale,
+    y: it[1] * scale,
+    z: it[2] * scale,
+  }) else panic("a stroke has two ends")
+
+  stroke = Stroke { from: start, to: end, radius: 1500 * scale, shape, sliver }
+  spot = Spot { x: place.0 * scale, y: place.1 * scale }
+  z = lowest_over(stroke, spot) else return
+  expect rough_floor(stroke, spot) <= z
+}

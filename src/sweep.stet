@@ -131,31 +131,74 @@ pub fn clamp_share(share: F64) -> F64 {
   share.max_ignoring_nan(0.0).min_ignoring_nan(1.0)
 }
 
-// The least and the greatest x at which the stroke might cover a spot with this y. It saves a long
-// diagonal stroke from visiting the whole board.
-pub fn span(stroke: Stroke, y: Coordinate) -> (Int, Int) {
-  claim every x: Coordinate {
-    if is_ever_under(stroke, Spot { x, y }) { result.0 <= x <= result.1 }
-  } by {
-    stays_near(stroke, Spot { x, y })
+// Seen from above, the spot is within `reach` of the box around the tip's path, and in a band along
+// that path. So is every spot that the tip gets that near to.
+pub spec fn is_in_reach(stroke: Stroke, spot: Spot, reach: Int) -> Bool {
+  is_in_band(
+    spot.x - stroke.from.x,
+    spot.y - stroke.from.y,
+    stroke.to.x - stroke.from.x,
+    stroke.to.y - stroke.from.y,
+    reach,
+  )
+}
+
+// Seen from above, the tip stays at least this far from the spot.
+pub inline fn clearance(stroke: Stroke, spot: Spot) -> Int {
+  claim never panics
+  claim result >= 0
+  claim every reach: Int {
+    if reach > result { is_in_reach(stroke, spot, reach) }
   }
 
-  left = min(stroke.from.x, stroke.to.x) - stroke.radius
-  right = max(stroke.from.x, stroke.to.x) + stroke.radius
+  x = path.gap(stroke.from.x, stroke.to.x, spot.x, spot.x)
+  y = path.gap(stroke.from.y, stroke.to.y, spot.y, spot.y)
+  length = (stroke.to.x - stroke.from.x).abs() + (stroke.to.y - stroke.from.y).abs()
+  max(max(x, y), offset_of(stroke, spot).across.abs() / max(length, 1))
+}
+
+// The least and the greatest x at which the stroke might cover a spot that's in reach and has this
+// y. It saves a long diagonal stroke from visiting the whole board, and a short one from its
+// corners.
+pub fn span(stroke: Stroke, reach: Radius, y: Coordinate) -> (Int, Int) {
+  claim every x: Coordinate {
+    if is_ever_under(stroke, Spot { x, y }) and is_in_reach(stroke, Spot { x, y }, reach) {
+      result.0 <= x <= result.1
+    }
+  }
+
+  side = min(reach, overhang(stroke, y))
+  (left, right) = (min(stroke.from.x, stroke.to.x) - side, max(stroke.from.x, stroke.to.x) + side)
   (dx, dy) = (stroke.to.x - stroke.from.x, stroke.to.y - stroke.from.y)
   if dy == 0 { return (left, right) }
 
   middle = (y - stroke.from.y) * dx * dy.sign()
-  reach = stroke.radius * (dx.abs() + dy.abs())
-  (low, high) = ((middle - reach).floor_div(dy.abs()), (middle + reach).floor_div(dy.abs()))
+  half = reach * (dx.abs() + dy.abs())
+  (low, high) = ((middle - half).floor_div(dy.abs()), (middle + half).floor_div(dy.abs()))
   prove every x: Coordinate {
-    if is_ever_under(stroke, Spot { x, y }) { low <= x - stroke.from.x <= high }
+    if is_in_reach(stroke, Spot { x, y }, reach) { low <= x - stroke.from.x <= high }
   } by {
-    stays_near(stroke, Spot { x, y })
-    band_bounds_x(x - stroke.from.x, y - stroke.from.y, dx, dy, reach)
+    band_bounds_x(x - stroke.from.x, y - stroke.from.y, dx, dy, half)
   }
 
   (max(left, stroke.from.x + low), min(right, stroke.from.x + high))
+}
+
+// How far to either side of its path's box the stroke might cover a spot with this y.
+fn overhang(stroke: Stroke, y: Coordinate) -> Int {
+  claim 0 <= result <= stroke.radius
+  claim every x: Coordinate {
+    if is_ever_under(stroke, Spot { x, y }) { path.gap(stroke.from.x, stroke.to.x, x, x) <= result }
+  } by {
+    ends_are_round(stroke, Spot { x, y })
+  }
+
+  beyond = min(path.gap(stroke.from.y, stroke.to.y, y, y), stroke.radius)
+  if beyond == 0 {
+    stroke.radius
+  } else {
+    (stroke.radius * stroke.radius - beyond * beyond).isqrt()
+  }
 }
 
 // Where a spot lies from the start of a stroke, seen from above. To stay whole, `along` and

@@ -35,8 +35,8 @@ repeat 1.5 60 'G2 I10\nG1 X1'
 compare v60,80 v60,2 'No problems in 122 moves.'
 repeat 1.5 1000 'X60 Y60\nX-59.95 Y-60'
 compare v90,80 v90,3 'No problems in 2,002 moves.'
-repeat 0.05 60 'G2 I10\nG1 X1'
-compare ball,80 v170,4 'No problems in 122 moves.'
+repeat 0.2 60 'G2 I10\nG1 X1'
+compare ball,26 v170,5 'No problems in 122 moves.'
 repeat 2 5000 'X0.01 Y0.02'
 compare v90,80 v90,4 'No problems in 5,002 moves.'
 

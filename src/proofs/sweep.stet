@@ -126,15 +126,7 @@ proof fn line_is_nearest(x: Int, y: Int, dx: Int, dy: Int, radius: Int, part: In
 
 // A covered spot is inside the stroke's bounding box, and inside a band around its line.
 pub proof fn stays_near(stroke: Stroke, spot: Spot) {
-  claim if is_ever_under(stroke, spot) {
-    is_in_band(
-      spot.x - stroke.from.x,
-      spot.y - stroke.from.y,
-      stroke.to.x - stroke.from.x,
-      stroke.to.y - stroke.from.y,
-      stroke.radius,
-    )
-  }
+  claim if is_ever_under(stroke, spot) { is_in_reach(stroke, spot, stroke.radius) }
 
   (dx, dy) = (stroke.to.x - stroke.from.x, stroke.to.y - stroke.from.y)
   (x, y) = (spot.x - stroke.from.x, spot.y - stroke.from.y)
@@ -145,6 +137,10 @@ pub proof fn stays_near(stroke: Stroke, spot: Spot) {
   } by {
     near_is_in_band(x, y, dx, dy, stroke.radius, part, whole)
   }
+}
+
+pub proof fn reach_grows(stroke: Stroke, spot: Spot, short: Int, long: Int) {
+  claim if short <= long and is_in_reach(stroke, spot, short) { is_in_reach(stroke, spot, long) }
 }
 
 pub spec fn is_in_band(x: Int, y: Int, dx: Int, dy: Int, radius: Int) -> Bool {
@@ -166,6 +162,41 @@ proof fn near_is_in_band(x: Int, y: Int, dx: Int, dy: Int, radius: Int, part: In
   product_is_bounded(v, radius * whole, dx)
   scales(radius * (dx.abs() + dy.abs()), x * dy - y * dx, whole)
   scales(radius * (dx.abs() + dy.abs()), y * dx - x * dy, whole)
+}
+
+// A covered spot is less than a radius from the box around the tip's path.
+proof fn ends_are_round(stroke: Stroke, spot: Spot) {
+  spec gap_x = path.gap(stroke.from.x, stroke.to.x, spot.x, spot.x)
+  spec gap_y = path.gap(stroke.from.y, stroke.to.y, spot.y, spot.y)
+  claim if is_ever_under(stroke, spot) { squared(gap_x, gap_y) < stroke.radius * stroke.radius }
+
+  (dx, dy) = (stroke.to.x - stroke.from.x, stroke.to.y - stroke.from.y)
+  (x, y) = (spot.x - stroke.from.x, spot.y - stroke.from.y)
+  prove every part: Int {
+    every whole: Int {
+      if is_under(stroke, spot, part, whole) {
+        squared(gap_x, gap_y) < stroke.radius * stroke.radius
+      }
+    }
+  } by {
+    gap_is_shortest(x, dx, gap_x, part, whole)
+    gap_is_shortest(y, dy, gap_y, part, whole)
+    scales(stroke.radius * stroke.radius, squared(gap_x, gap_y), whole * whole)
+  }
+}
+
+proof fn gap_is_shortest(x: Int, dx: Int, gap: Int, part: Int, whole: Int) {
+  require 0 <= part <= whole and gap == max(0, max(x - max(0, dx), min(0, dx) - x))
+  claim gap * gap * (whole * whole) <= (x * whole - dx * part) * (x * whole - dx * part)
+
+  prove gap * whole <= (x * whole - dx * part).abs()
+
+  squares_keep_order(gap * whole, x * whole - dx * part)
+}
+
+proof fn squares_keep_order(a: Int, b: Int) {
+  require 0 <= a <= b.abs()
+  claim a * a <= b * b
 }
 
 proof fn band_bounds_x(x: Int, y: Int, dx: Int, dy: Int, reach: Int) {
