@@ -69,7 +69,7 @@ pub type Reader {
 
 pub fn Reader.new(machine: Machine) -> Reader {
   claim result.machine == machine and result.loaded == machine.tools[0] and result.chosen is none
-  claim result.knows_height() == machine.is_start_given
+  claim result.line == 0 and result.moves == [] and result.knows_height() == machine.is_start_given
 
   var position = position_of(machine.start)
   position[2] += machine.start_remainder
@@ -421,14 +421,18 @@ fn Machine.point_of(self, position: Position) -> Point {
 // A tip's height above the bed, in microns. Near the board's underside it's measured from there, so
 // that a thickness and a depth that are the same can't be rounded apart.
 fn Machine.height_of(self, nanometers: Int) -> Int {
+  claim never panics
+  claim result == 0 or result == (nanometers + 500).floor_div(1000)
   claim if nanometers == @underside { result == 0 }
   claim if nanometers < @underside { result <= 0 }
   claim if nanometers >= @underside + 1000 { result > 0 }
 
-  if microns(nanometers - @underside) == 0 { 0 } else { microns(nanometers) }
+  if @underside - 500 <= nanometers < @underside + 500 { 0 } else { microns(nanometers) }
 }
 
-fn microns(nanometers: Int) -> Int { (nanometers + 500).floor_div(1000) }
+fn microns(nanometers: Int) -> Int {
+  nanometers.floor_div(1000) + Int(nanometers.floor_mod(1000) >= 500)
+}
 
 fn coordinate(length: Int) -> Coordinate {
   Coordinate.of(length)
