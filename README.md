@@ -162,12 +162,17 @@ These hold for every job:
   loads the chosen one. No feed move is followed while another tool is chosen. Each move has the loaded
   tool's shape, width and bite limit. The rules on length offsets are only tested. So is that the rules
   below are told of each tool change.
+- **Guessed heights.** The tip's height counts as a guess exactly when "Describing the job" says so. No
+  stroke goes down from one, unless its line names a Z under G90. That the other moves are still followed
+  is only tested, and so are the refusal's wording and keeping track of G90 and G91.
 - **The wood.** Every move is carved once, in order, on the one board that all tools share. A stroke
   never raises a cell, never cuts below its lowest tip, and leaves alone the cells that it doesn't pass
   over. A flat cutter cuts every cell that it does pass over down to its tip.
 - **Through cuts.** If a tip that's at or below the board's underside passes between two neighboring
   cells' centers, one of them is cut through, however fine the point. For a flat cutter on a ramp that
-  starts or ends above the underside, that's only tested.
+  starts or ends above the underside, that's only tested. A tip that's at the board's true underside is
+  rounded to exactly that, and one that's 0.001 mm or more higher stays above it. Working out the true
+  underside from the options, and the tip's height from the program, is only tested.
 - **Clamps and the bed.** A clamp strike is found exactly when the cutter overlaps a clamp, looking at
   every 0.001 mm step of the move. A cut into the bed is found exactly when the tip goes further below
   the board than allowed. A lift counts as neither. The cutter starts clear of everything, and a new tool
@@ -212,7 +217,7 @@ sums and ranges that aren't proved are checked at run time, and one that fails e
 
 The rest is only tested:
 - Reading G-code and options: that good ones are accepted and mean what they say, and that the others
-  are refused. Every letter, and every G and M code under 200, is tried.
+  are refused, including an option that's given twice. Every letter, and every G and M code under 200, is tried.
 - Turning arcs into chords. They're compared with the true curve in every plane, unit and spelling,
   and those whose ends nearly meet have to be followed all the way around, or refused.
 - Each finding's position, unit and tool, their order within a line, and that none is given twice.
