@@ -189,8 +189,6 @@ proof fn gap_is_shortest(x: Int, dx: Int, gap: Int, part: Int, whole: Int) {
   require 0 <= part <= whole and gap == max(0, max(x - max(0, dx), min(0, dx) - x))
   claim gap * gap * (whole * whole) <= (x * whole - dx * part) * (x * whole - dx * part)
 
-  prove gap * whole <= (x * whole - dx * part).abs()
-
   squares_keep_order(gap * whole, x * whole - dx * part)
 }
 
