@@ -46,6 +46,10 @@ test route {
   "T1 M6\nG1 X1\nT1 M6"           => "1,0,5"
 }
 
+test "loading a job's only cutter leaves a known height known" {
+  expect route("G28\nG0 Z9\nT1 M6\nG91 G1 Z-1").ends_with("; fast 0,0,9; 0,0,8")
+}
+
 test "what can't be followed is refused" {
   expect route("X1") == "a move needs G0, G1, G2 or G3 before it"
   expect route("G0 G1 X1") == "G1 conflicts with an earlier code on its line"

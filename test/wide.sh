@@ -3,22 +3,23 @@
 # groove. The wide one mustn't take much longer. A fine second tool makes the cells small.
 set -eu
 
-# Checks job.nc with the tool in $1, and prints the processor's time in hundredths of a second. Unlike
-# the clock's, that hardly depends on what else the machine is doing.
+# Checks job.nc with the tool in $1, expects the report in $2, and prints the processor's time in
+# hundredths of a second.
 cost() (
-  "$PROGRAM" job.nc --board "$board" --hold 0,0,600x400 --tool "1,$1" --tool 2,flat,0.03125in > out
-  times > spent
-  awk -F '[ms ]+' 'NR == 2 { printf "%d\n", 100 * (60 * $1 + $2) }' spent
+  "$PROGRAM" job.nc --board "$board" --hold 0,0,600x400 --tool "1,$1" --tool 2,flat,0.03125in > "$1.out"
+  times > "$1.times"
+  echo "$2" | diff - "$1.out" >&2
+  awk -F '[ms ]+' 'NR == 2 { printf "%d\n", 100 * (60 * $1 + $2) }' "$1.times"
 )
 
-# Expects the report in $3 from both the wide tool in $1 and the narrow one in $2.
+# Expects the report in $3 from both the wide tool in $1 and the narrow one in $2. They run side by
+# side, but a busy machine can still slow one of them to half speed.
 compare() {
-  wide=$(cost "$1")
-  echo "$3" | diff - out
-  narrow=$(cost "$2")
-  echo "$3" | diff - out
-  echo "$1 took $wide, and $2 took $narrow"
-  [ "$wide" -le $((2 * narrow + 50)) ]
+  cost "$1" "$3" > wide &
+  cost "$2" "$3" > narrow
+  wait $!
+  echo "$1 took $(cat wide), and $2 took $(cat narrow)"
+  [ "$(cat wide)" -le $((3 * $(cat narrow) + 50)) ]
 }
 
 # Goes down to the depth in $1, and then makes the relative moves in $3 as many times as $2 says.
