@@ -67,7 +67,7 @@ pub fn parse(line: [u8]) -> Command {
   }
 
   // On an arc, P can ask for extra full turns, even if the line has a G4 or a G64 to use it too.
-  if letters.has('P') and (command.has_center() or command.arc_radius is not none) {
+  if letters.has('P') and command.has_arc_words() {
     fail Unreadable { reason: "an arc can't share a line with P" }
   }
 
@@ -77,6 +77,8 @@ pub fn parse(line: [u8]) -> Command {
 pub fn Command.has_axes(self) -> Bool { @axes.any(axis => axis is not none) }
 
 pub fn Command.has_center(self) -> Bool { @center.any(axis => axis is not none) }
+
+pub fn Command.has_arc_words(self) -> Bool { @has_center() or @arc_radius is not none }
 
 fn Command.add_g_code(edit self, word: Word) {
   match "{word}" {

@@ -1,26 +1,12 @@
 // Follows a G-code program a line at a time, and turns it into strokes of the cutter.
 import ./arcs { Arc, Flat }
-import ./commands { Command, LengthOffset, Motion, Plane }
-import ./path { Block, Coordinate, Point, Stroke }
+import ./commands { Command, LengthOffset }
+import ./modes { Modes }
+import ./path { Coordinate, Point, Stroke }
+import ./router { Machine, Position }
 import ./tools { Tool }
-import ./units { Remainder, Unit }
+import ./units { Unit }
 import ./words { Unreadable }
-
-// How the router is set up for the job.
-pub data Machine {
-  origin: Point,  // The program's X0 Y0 Z0
-  start: Point,
-  is_start_given: Bool,            // Otherwise its height is only a guess.
-  // A program's heights add up in nanometers, so these keep what was rounded off the options.
-  start_remainder: Remainder = 0,  // Of the start's height
-  underside: Remainder = 0,        // Where a cut that's exactly as deep as the board is thick ends
-  home_z: Coordinate,
-  tools: List<Tool>,    // The first is loaded at the start.
-  solids: List<Block>,  // The clamps and the uncut board
-} where tools.size > 0
-
-// Only --tool says which tool has which number.
-pub fn Machine.has_numbered_tools(self) -> Bool { @tools[0].number is not none }
 
 // What one line does. Its strokes join end to end.
 pub data Move {
@@ -31,9 +17,6 @@ pub data Move {
   is_rapid: Bool,
   strokes: List<Stroke>,
 }
-
-// Positions are kept in nanometers, so that rounding doesn't build up over relative moves.
-type Position = [Int; 3]
 
 // Whether the tip is really at the height that the reader has for it. Only the machine knows how
 // high its home is, and how long a new tool is.
@@ -50,11 +33,7 @@ pub type Reader {
   pub readonly loaded: Tool,
   pub readonly chosen: Tool? = none,  // The numbered tool that the last T named
   pub readonly line: Size = 0,
-  motion: Motion? = none,
-  unit: Unit = :millimeter,
-  is_relative: Bool = false,
-  plane: Plane = :xy,
-  is_center_relative: Bool = true,
+  modes: Modes = Modes {},
   is_after_change: Bool = false,
   only_tool: F64? = none,  // What the program calls a tool that has no number
   is_tool_loaded: Bool = false,
@@ -71,7 +50,7 @@ pub fn Reader.new(machine: Machine) -> Reader {
   claim result.machine == machine and result.loaded == machine.tools[0] and result.chosen is none
   claim result.line == 0 and result.moves == [] and result.knows_height() == machine.is_start_given
 
-  var position = position_of(machine.start)
+  var position = router.position_of(machine.start)
   position[2] += machine.start_remainder
   tip_height: TipHeight = if machine.is_start_given { :known } else { :guessed_at_start }
   Reader { machine, position, tip_height, loaded: machine.tools[0] }
@@ -112,7 +91,7 @@ pub spec fn Reader.knows_height(self) -> Bool { @tip_height == :known }
 // The line that it has just read names a height under G90, or else the tip's height was known
 // before that line, and the tool is the same.
 pub spec fn Reader.has_true_height(self, before: Reader, command: Command) -> Bool {
-  (command.axes[2] is not none and not @is_relative)
+  (command.axes[2] is not none and not @modes.is_relative)
     or (before.knows_height() and @loaded == before.loaded)
 }
 
@@ -172,16 +151,8 @@ pub fn Reader.read(edit self, line: [u8]) -> Move? {
 
   @line += 1
   command = commands.parse(line)
-  @motion = command.motion else @motion
-  @unit = command.unit else @unit
-  @is_relative = command.is_relative else @is_relative
-  @plane = command.plane else @plane
-  @is_center_relative = command.is_center_relative else @is_center_relative
-
-  is_arc = @motion is some(:clockwise | :counterclockwise) and not command.goes_home
-  has_arc_words = command.has_center() or command.arc_radius is not none
-  is_move = command.goes_home or command.has_axes() or (is_arc and has_arc_words)
-  is_feed = is_move and not command.goes_home and @motion is some(mode) and mode != :rapid
+  @modes.follow(command)
+  (is_move, is_feed) = (@modes.is_move(command), @modes.is_feed(command))
   @keep_one_program(command, is_move)
   if @machine.has_numbered_tools() {
     @follow_tools(command, is_feed)
@@ -190,14 +161,17 @@ pub fn Reader.read(edit self, line: [u8]) -> Move? {
   }
 
   @keep_z_zero(command, is_feed)
-  if has_arc_words and not is_arc { fail Unreadable { reason: "I, J, K and R need G2 or G3" } }
+  if command.has_arc_words() and not @modes.is_arc(command) {
+    fail Unreadable { reason: "I, J, K and R need G2 or G3" }
+  }
+
   if not is_move { return none }
-  if command.axes[2] is not none and not @is_relative { @tip_height = :known }
+  if @modes.names_tip_height(command) { @tip_height = :known }
   if command.goes_home { return @go_home(command) }
 
-  motion = @motion else fail Unreadable { reason: "a move needs G0, G1, G2 or G3 before it" }
+  motion = @modes.motion else fail Unreadable { reason: "a move needs G0, G1, G2 or G3 before it" }
   if is_feed { @has_fed = true }
-  if is_arc {
+  if @modes.is_arc(command) {
     stops = @arc_stops(command, is_clockwise: motion == :clockwise)
     return @travel(stops, is_rapid: false, margin: arc_margin)
   }
@@ -226,12 +200,13 @@ fn Reader.arc_stops(self, command: Command, is_clockwise: Bool) -> List<Position
     fail Unreadable { reason: "the arc's ends are so close that it may be cut as a full circle" }
   }
 
+  plane = @modes.plane
   var stops = List<Position>()
   arc.each_corner((corner, share) => {
     var stop = @position
-    stop[@plane.u] = whole(corner.u)
-    stop[@plane.v] = whole(corner.v)
-    stop[@plane.climb] += whole(F64(target[@plane.climb] - @position[@plane.climb]) * share)
+    stop[plane.u] = whole(corner.u)
+    stop[plane.v] = whole(corner.v)
+    stop[plane.climb] += whole(F64(target[plane.climb] - @position[plane.climb]) * share)
 
     // Refuse a vast circle here, before listing millions of its chords.
     _ = @machine.point_of(stop)
@@ -242,24 +217,24 @@ fn Reader.arc_stops(self, command: Command, is_clockwise: Bool) -> List<Position
 }
 
 fn Reader.given_center(self, command: Command) -> Flat {
-  given = [@plane.u, @plane.v].count(axis => command.center[axis] is not none)
+  given = [@modes.plane.u, @modes.plane.v].count(axis => command.center[axis] is not none)
   if given == 0 {
     fail Unreadable { reason: "an arc needs R, or a center in its plane" }
   }
 
-  if given == 1 and not @is_center_relative {
+  if given == 1 and not @modes.is_center_relative {
     fail Unreadable { reason: "after G90.1, an arc needs both coordinates of its center" }
   }
 
-  if command.center[@plane.climb] is some(offset) and offset != 0.0 {
+  if command.center[@modes.plane.climb] is some(offset) and offset != 0.0 {
     fail Unreadable { reason: "the arc's center is outside its plane" }
   }
 
-  @flatten(@locate(command.center, @is_center_relative))
+  @flatten(@locate(command.center, @modes.is_center_relative))
 }
 
 fn Reader.flatten(self, position: Position) -> Flat {
-  Flat { u: F64(position[@plane.u]), v: F64(position[@plane.v]) }
+  Flat { u: F64(position[@modes.plane.u]), v: F64(position[@modes.plane.v]) }
 }
 
 // Some senders stop at M2 or M30 and others run past it, so a later move may or may not be made.
@@ -330,8 +305,7 @@ fn Reader.keep_z_zero(edit self, command: Command, is_feed: Bool) {
   }
 
   if not @has_fed { @first_cut_offset = @length_offset }
-  names_height = (command.axes[2] is not none and not @is_relative)
-    or (command.center[2] is not none and not @is_center_relative)
+  names_height = @modes.measures_from_z_zero(command)
   is_first_feed = is_feed and not @has_fed
   if not (names_height or is_first_feed) { return }
 
@@ -350,7 +324,7 @@ fn Reader.keep_z_zero(edit self, command: Command, is_feed: Bool) {
 // G28 goes to the point on its line. Then the axes that it names go home, or all if it names none.
 fn Reader.go_home(edit self, command: Command) -> Move {
   via = @target(command)
-  var home = position_of(Point { ..@machine.start, z: @machine.home_z })
+  var home = router.position_of(Point { ..@machine.start, z: @machine.home_z })
   home[2] = max(home[2], via[2])
   for axis in 0..3 {
     if command.has_axes() and command.axes[axis] is none { home[axis] = via[axis] }
@@ -361,11 +335,11 @@ fn Reader.go_home(edit self, command: Command) -> Move {
   move
 }
 
-fn Reader.target(self, command: Command) -> Position { @locate(command.axes, @is_relative) }
+fn Reader.target(self, command: Command) -> Position { @locate(command.axes, @modes.is_relative) }
 
 // An axis that has no word stays where it is.
 fn Reader.locate(self, axes: [F64?; 3], is_relative: Bool) -> Position {
-  base = if is_relative { @position } else { position_of(@machine.origin) }
+  base = if is_relative { @position } else { router.position_of(@machine.origin) }
   var position = @position
   for axis, value in axes {
     if value is some(length) { position[axis] = base[axis] + @nanometers(length) }
@@ -374,7 +348,7 @@ fn Reader.locate(self, axes: [F64?; 3], is_relative: Bool) -> Position {
   position
 }
 
-fn Reader.nanometers(self, length: F64) -> Int { whole(length * F64(@unit.microns * 1000)) }
+fn Reader.nanometers(self, length: F64) -> Int { whole(length * F64(@modes.unit.microns * 1000)) }
 
 fn whole(nanometers: F64) -> Int {
   nanometers.round().to_int() else panic("a word's value is limited")
@@ -396,7 +370,7 @@ fn Reader.travel(edit self, stops: [Position], is_rapid: Bool, margin: Int = 0) 
   }
 
   is_after_change = replace(edit @is_after_change, false)
-  move = Move { line: @line, unit: @unit, tool: @loaded, is_after_change, is_rapid, strokes }
+  move = Move { line: @line, unit: @modes.unit, tool: @loaded, is_after_change, is_rapid, strokes }
   @moves = proof_only(@moves + [move])
   move
 }
@@ -406,35 +380,4 @@ fn Reader.guessed_descent(self) -> Unreadable {
   Unreadable {
     reason: if @tip_height == :guessed_at_start { "{reason}, or give --start" } else { reason },
   }
-}
-
-fn position_of(point: Point) -> Position { [point.x * 1000, point.y * 1000, point.z * 1000] }
-
-fn Machine.point_of(self, position: Position) -> Point {
-  Point {
-    x: coordinate(microns(position[0])),
-    y: coordinate(microns(position[1])),
-    z: coordinate(@height_of(position[2])),
-  }
-}
-
-// A tip's height above the bed, in microns. Near the board's underside it's measured from there, so
-// that a thickness and a depth that are the same can't be rounded apart.
-fn Machine.height_of(self, nanometers: Int) -> Int {
-  claim never panics
-  claim result == 0 or result == (nanometers + 500).floor_div(1000)
-  claim if nanometers == @underside { result == 0 }
-  claim if nanometers < @underside { result <= 0 }
-  claim if nanometers >= @underside + 1000 { result > 0 }
-
-  if @underside - 500 <= nanometers < @underside + 500 { 0 } else { microns(nanometers) }
-}
-
-fn microns(nanometers: Int) -> Int {
-  nanometers.floor_div(1000) + Int(nanometers.floor_mod(1000) >= 500)
-}
-
-fn coordinate(length: Int) -> Coordinate {
-  Coordinate.of(length)
-    else fail Unreadable { reason: "the move goes more than 100 m from the board" }
 }

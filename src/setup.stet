@@ -1,8 +1,8 @@
 // The board, the cutters and the clamps, read from the command line and checked.
 import cli
-import ./gcode { Machine }
 import ./grid { Grid, max_cells }
 import ./path { Angle, Area, Block, Point, Shape }
+import ./router { Machine }
 import ./tools { Tool, ToolNumber }
 import ./units { Remainder, Unit }
 
