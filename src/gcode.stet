@@ -1,9 +1,11 @@
 // Follows a G-code program a line at a time, and turns it into strokes of the cutter.
 import ./arcs { Arc, Flat }
-import ./commands { Command, LengthOffset }
+import ./commands { Command }
 import ./modes { Modes }
+import ./only_cutter { OnlyCutter }
 import ./path { Coordinate, Point, Stroke }
 import ./router { Machine, Position }
+import ./tool_changer { ToolChanger }
 import ./tools { Tool }
 import ./units { Unit }
 import ./words { Unreadable }
@@ -26,34 +28,50 @@ type TipHeight = known | guessed_at_start | guessed_later
 // the chords and their rounding, so that it passes over all that the true curve does.
 const arc_margin = 2
 
+// The rules on tools and their length offsets, which differ between --cutter and --tool.
+type Tooling = only_cutter(OnlyCutter) | changer(ToolChanger)
+
 pub type Reader {
   pub readonly machine: Machine,
-  position: Position,
-  tip_height: TipHeight,
-  pub readonly loaded: Tool,
-  pub readonly chosen: Tool? = none,  // The numbered tool that the last T named
   pub readonly line: Size = 0,
   modes: Modes = Modes {},
-  is_after_change: Bool = false,
-  only_tool: F64? = none,  // What the program calls a tool that has no number
-  is_tool_loaded: Bool = false,
-  length_offset: LengthOffset = :off,
-  first_cut_offset: LengthOffset = :off,
-  // The offset is the loaded tool's, and was given since it was loaded.
-  has_own_offset: Bool = false,
-  has_fed: Bool = false,
+  position: Position,
+  tip_height: TipHeight,
+  tooling: Tooling,
+  is_after_change: Bool = false,  // The tool has changed since the last move.
   has_ended: Bool = false,
   pub readonly moves: ProofOnly<List<Move>> = proof_only([]),  // Those that it has returned
 }
+  claim (@tooling is :changer(_)) == @machine.has_numbered_tools()
 
 pub fn Reader.new(machine: Machine) -> Reader {
-  claim result.machine == machine and result.loaded == machine.tools[0] and result.chosen is none
+  claim result.machine == machine
+    and result.loaded() == machine.tools[0]
+    and result.chosen() is none
   claim result.line == 0 and result.moves == [] and result.knows_height() == machine.is_start_given
 
   var position = router.position_of(machine.start)
   position[2] += machine.start_remainder
   tip_height: TipHeight = if machine.is_start_given { :known } else { :guessed_at_start }
-  Reader { machine, position, tip_height, loaded: machine.tools[0] }
+  tooling: Tooling = if machine.has_numbered_tools() {
+    :changer(ToolChanger(machine.tools[0]))
+  } else {
+    :only_cutter(OnlyCutter())
+  }
+
+  Reader { machine, position, tip_height, tooling }
+}
+
+pub fn Reader.loaded(self) -> Tool {
+  match @tooling {
+    :only_cutter(_) => @machine.tools[0]
+    :changer(changer) => changer.loaded
+  }
+}
+
+// The listed tool that the last T named.
+pub spec fn Reader.chosen(self) -> Tool? {
+  if @tooling is :changer(changer) { changer.chosen } else { none }
 }
 
 // The line names a position, an arc or home.
@@ -67,15 +85,15 @@ pub spec fn asks_to_move(command: Command) -> Bool {
 // one.
 pub spec fn Reader.obeys_tool_words(self, before: Reader, command: Command) -> Bool {
   is_chosen_right = match command.tool {
-    some(number) => @chosen is some(tool)
+    some(number) => @chosen() is some(tool)
       and @machine.tools.has(tool)
       and tool.number is some(own)
       and F64(own) == number
-    none => @chosen == before.chosen
+    none => @chosen() == before.chosen()
   }
 
   is_chosen_right
-    and if command.changes_tool { @chosen == @loaded } else { @loaded == before.loaded }
+    and if command.changes_tool { @chosen() == @loaded() } else { @loaded() == before.loaded() }
 }
 
 // This tool would overlap no clamp, and not the uncut board, if it stood where the tip does.
@@ -92,7 +110,7 @@ pub spec fn Reader.knows_height(self) -> Bool { @tip_height == :known }
 // before that line, and the tool is the same.
 pub spec fn Reader.has_true_height(self, before: Reader, command: Command) -> Bool {
   (command.axes[2] is not none and not @modes.is_relative)
-    or (before.knows_height() and @loaded == before.loaded)
+    or (before.knows_height() and @loaded() == before.loaded())
 }
 
 pub spec fn sends_z_home(command: Command) -> Bool {
@@ -127,14 +145,16 @@ pub fn Reader.read(edit self, line: [u8]) -> Move? {
     @obeys_tool_words(old self, commands.parse(line))
   }
 
-  claim if succeeds and @loaded != old @loaded {
-    @machine.has_numbered_tools() and (old self).has_room_for(@loaded)
+  claim if succeeds and @loaded() != (old self).loaded() {
+    @machine.has_numbered_tools() and (old self).has_room_for(@loaded())
   }
 
   // A machine that changes on T alone would make each cut with the same tool as one that waits.
   claim if succeeds and result is some(move) {
-    move.is_made_by(@loaded)
-      and (move.is_rapid or (@chosen else @loaded) == @loaded or not @machine.has_numbered_tools())
+    move.is_made_by(@loaded())
+      and (move.is_rapid
+        or (@chosen() else @loaded()) == @loaded()
+        or not @machine.has_numbered_tools())
   }
 
   // No part of a move goes down from a height that's only a guess.
@@ -152,25 +172,17 @@ pub fn Reader.read(edit self, line: [u8]) -> Move? {
   @line += 1
   command = commands.parse(line)
   @modes.follow(command)
-  (is_move, is_feed) = (@modes.is_move(command), @modes.is_feed(command))
-  @keep_one_program(command, is_move)
-  if @machine.has_numbered_tools() {
-    @follow_tools(command, is_feed)
-  } else {
-    @keep_one_tool(command)
-  }
-
-  @keep_z_zero(command, is_feed)
+  @keep_one_program(command)
+  @follow_tools(command)
   if command.has_arc_words() and not @modes.is_arc(command) {
     fail Unreadable { reason: "I, J, K and R need G2 or G3" }
   }
 
-  if not is_move { return none }
+  if not @modes.is_move(command) { return none }
   if @modes.names_tip_height(command) { @tip_height = :known }
   if command.goes_home { return @go_home(command) }
 
   motion = @modes.motion else fail Unreadable { reason: "a move needs G0, G1, G2 or G3 before it" }
-  if is_feed { @has_fed = true }
   if @modes.is_arc(command) {
     stops = @arc_stops(command, is_clockwise: motion == :clockwise)
     return @travel(stops, is_rapid: false, margin: arc_margin)
@@ -238,86 +250,24 @@ fn Reader.flatten(self, position: Position) -> Flat {
 }
 
 // Some senders stop at M2 or M30 and others run past it, so a later move may or may not be made.
-fn Reader.keep_one_program(edit self, command: Command, is_move: Bool) {
-  if @has_ended and is_move {
+fn Reader.keep_one_program(edit self, command: Command) {
+  if @has_ended and @modes.is_move(command) {
     fail Unreadable { reason: "the move comes after the program's end (M2 or M30)" }
   }
 
   if command.ends_program { @has_ended = true }
 }
 
-// T chooses a tool, and M6 loads it. But some machines change on T alone, so in between there's no
-// telling which would cut.
-fn Reader.follow_tools(edit self, command: Command, is_feed: Bool) {
-  if command.tool is some(number) {
-    @chosen = @machine.tools.first_where(tool => tool.has_number(number))
-      else fail Unreadable { reason: "T{number} isn't listed with --tool" }
+fn Reader.follow_tools(edit self, command: Command) {
+  before = @loaded()
+  match edit @tooling {
+    :only_cutter(cutter) => cutter.follow(command, @modes)
+    :changer(changer) => changer.follow(command, @modes, @machine, @position)
   }
 
-  if command.changes_tool {
-    tool = @chosen else fail Unreadable { reason: "M6 needs a T on or before its line" }
-    if tool != @loaded { @change_to(tool) }
-  }
-
-  if is_feed and @chosen is some(tool) and tool != @loaded {
-    fail Unreadable { reason: "T has chosen another tool, so a feed move needs M6 first" }
-  }
-}
-
-// The new tip stands where the old one stood. It has to be clear, as the first is at the start.
-fn Reader.change_to(edit self, tool: Tool) {
-  if not path.stands_clear(@machine.point_of(@position), tool.radius, @machine.solids) {
-    fail Unreadable { reason: "the new tool would overlap a clamp or the uncut board" }
-  }
-
-  @loaded = tool
-  @tip_height = :guessed_later
-  @is_after_change = true
-  @has_own_offset = false
-}
-
-// With --cutter, the checker knows one cutter's size, so it can't follow a change to another.
-fn Reader.keep_one_tool(edit self, command: Command) {
-  is_another = match @only_tool {
-    some(tool) => command.tool is some(named) and named != tool
-    none => @has_fed and command.tool is not none
-  }
-
-  if is_another or (command.changes_tool and @has_fed and not @is_tool_loaded) {
-    fail Unreadable { reason: "a second tool isn't supported: check each tool's program by itself" }
-  }
-
-  @only_tool = command.tool else @only_tool
-  if command.changes_tool and @only_tool is not none { @is_tool_loaded = true }
-}
-
-// Z0 is taken to be right for the first cut. Another offset moves it by an amount that isn't known,
-// but a program may still cancel its offset and go home. With numbered tools, a program that first
-// cuts under G43 relies on each tool's own offset to put Z0 right.
-fn Reader.keep_z_zero(edit self, command: Command, is_feed: Bool) {
-  if command.length_offset is some(offset) {
-    @length_offset = offset
-    @has_own_offset = match offset {
-      :off => false
-      :of_tool => true
-      :numbered(number) => @loaded.has_number(number)
-    }
-  }
-
-  if not @has_fed { @first_cut_offset = @length_offset }
-  names_height = @modes.measures_from_z_zero(command)
-  is_first_feed = is_feed and not @has_fed
-  if not (names_height or is_first_feed) { return }
-
-  if @machine.has_numbered_tools() and (@has_fed or is_feed) and @first_cut_offset != :off {
-    if not @has_own_offset {
-      what = if names_height { "a height" } else { "the first feed move" }
-      fail Unreadable {
-        reason: "{what} needs the loaded tool's own G43, given since it was loaded",
-      }
-    }
-  } else if @length_offset != @first_cut_offset {
-    fail Unreadable { reason: "the tool's length offset has changed since it began to cut" }
+  if @loaded() != before {
+    @is_after_change = true
+    @tip_height = :guessed_later
   }
 }
 
@@ -355,14 +305,15 @@ fn whole(nanometers: F64) -> Int {
 }
 
 fn Reader.travel(edit self, stops: [Position], is_rapid: Bool, margin: Int = 0) -> Move {
-  radius = @loaded.radius + margin
+  tool = @loaded()
+  radius = tool.radius + margin
   var strokes = List<Stroke>()
   for stop in stops {
     strokes.push(Stroke {
       from: @machine.point_of(@position),
       to: @machine.point_of(stop),
       radius,
-      shape: @loaded.shape,
+      shape: tool.shape,
     })
 
     if stop[2] < @position[2] and @tip_height != :known { fail @guessed_descent() }
@@ -370,7 +321,7 @@ fn Reader.travel(edit self, stops: [Position], is_rapid: Bool, margin: Int = 0) 
   }
 
   is_after_change = replace(edit @is_after_change, false)
-  move = Move { line: @line, unit: @modes.unit, tool: @loaded, is_after_change, is_rapid, strokes }
+  move = Move { line: @line, unit: @modes.unit, tool, is_after_change, is_rapid, strokes }
   @moves = proof_only(@moves + [move])
   move
 }
