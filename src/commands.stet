@@ -80,6 +80,11 @@ pub fn Command.has_center(self) -> Bool { @center.any(axis => axis is not none) 
 
 pub fn Command.has_arc_words(self) -> Bool { @has_center() or @arc_radius is not none }
 
+// G28 sends the axes that it names home, or all of them if it names none.
+pub fn Command.homes_axis(self, axis: Size) -> Bool {
+  @goes_home and (@axes[axis] is not none or not @has_axes())
+}
+
 fn Command.add_g_code(edit self, word: Word) {
   match "{word}" {
     "G0" => choose(edit @motion, :rapid, word)

@@ -1,6 +1,7 @@
 // Follows a G-code program a line at a time, and turns it into strokes of the cutter.
 import ./arcs { Arc, Flat }
 import ./commands { Command }
+import ./guesses { TipHeight }
 import ./modes { Modes }
 import ./only_cutter { OnlyCutter }
 import ./path { Coordinate, Point, Stroke }
@@ -19,10 +20,6 @@ pub data Move {
   is_rapid: Bool,
   strokes: List<Stroke>,
 }
-
-// Whether the tip is really at the height that the reader has for it. Only the machine knows how
-// high its home is, and how long a new tool is.
-type TipHeight = known | guessed_at_start | guessed_later
 
 // Along an arc the cutter is taken to be this many microns wider on each side. That makes up for
 // the chords and their rounding, so that it passes over all that the true curve does.
@@ -52,14 +49,13 @@ pub fn Reader.new(machine: Machine) -> Reader {
 
   var position = router.position_of(machine.start)
   position[2] += machine.start_remainder
-  tip_height: TipHeight = if machine.is_start_given { :known } else { :guessed_at_start }
   tooling: Tooling = if machine.has_numbered_tools() {
     :changer(ToolChanger(machine.tools[0]))
   } else {
     :only_cutter(OnlyCutter())
   }
 
-  Reader { machine, position, tip_height, tooling }
+  Reader { machine, position, tip_height: guesses.at_start(machine.is_start_given), tooling }
 }
 
 pub fn Reader.loaded(self) -> Tool {
@@ -179,8 +175,37 @@ pub fn Reader.read(edit self, line: [u8]) -> Move? {
   }
 
   if not @modes.is_move(command) { return none }
-  if @modes.names_tip_height(command) { @tip_height = :known }
-  if command.goes_home { return @go_home(command) }
+
+  @tip_height.begin_move(command, @modes)
+  move = @make_move(command)
+  @tip_height.end_move(command)
+  move
+}
+
+// Some senders stop at M2 or M30 and others run past it, so a later move may or may not be made.
+fn Reader.keep_one_program(edit self, command: Command) {
+  if @has_ended and @modes.is_move(command) {
+    fail Unreadable { reason: "the move comes after the program's end (M2 or M30)" }
+  }
+
+  if command.ends_program { @has_ended = true }
+}
+
+fn Reader.follow_tools(edit self, command: Command) {
+  before = @loaded()
+  match edit @tooling {
+    :only_cutter(cutter) => cutter.follow(command, @modes)
+    :changer(changer) => changer.follow(command, @modes, @machine, @position)
+  }
+
+  if @loaded() != before {
+    @is_after_change = true
+    @tip_height.change_tool()
+  }
+}
+
+fn Reader.make_move(edit self, command: Command) -> Move {
+  if command.goes_home { return @travel(@home_stops(command), is_rapid: true) }
 
   motion = @modes.motion else fail Unreadable { reason: "a move needs G0, G1, G2 or G3 before it" }
   if @modes.is_arc(command) {
@@ -190,6 +215,18 @@ pub fn Reader.read(edit self, line: [u8]) -> Move? {
 
   target = @target(command)
   @travel([target], is_rapid: motion == :rapid)
+}
+
+// G28 goes to the point on its line, and then home.
+fn Reader.home_stops(self, command: Command) -> [Position; 2] {
+  via = @target(command)
+  var home = router.position_of(Point { ..@machine.start, z: @machine.home_z })
+  home[2] = max(home[2], via[2])
+  for axis in 0..3 {
+    if not command.homes_axis(axis) { home[axis] = via[axis] }
+  }
+
+  [via, home]
 }
 
 // The ends of an arc's chords.
@@ -249,42 +286,6 @@ fn Reader.flatten(self, position: Position) -> Flat {
   Flat { u: F64(position[@modes.plane.u]), v: F64(position[@modes.plane.v]) }
 }
 
-// Some senders stop at M2 or M30 and others run past it, so a later move may or may not be made.
-fn Reader.keep_one_program(edit self, command: Command) {
-  if @has_ended and @modes.is_move(command) {
-    fail Unreadable { reason: "the move comes after the program's end (M2 or M30)" }
-  }
-
-  if command.ends_program { @has_ended = true }
-}
-
-fn Reader.follow_tools(edit self, command: Command) {
-  before = @loaded()
-  match edit @tooling {
-    :only_cutter(cutter) => cutter.follow(command, @modes)
-    :changer(changer) => changer.follow(command, @modes, @machine, @position)
-  }
-
-  if @loaded() != before {
-    @is_after_change = true
-    @tip_height = :guessed_later
-  }
-}
-
-// G28 goes to the point on its line. Then the axes that it names go home, or all if it names none.
-fn Reader.go_home(edit self, command: Command) -> Move {
-  via = @target(command)
-  var home = router.position_of(Point { ..@machine.start, z: @machine.home_z })
-  home[2] = max(home[2], via[2])
-  for axis in 0..3 {
-    if command.has_axes() and command.axes[axis] is none { home[axis] = via[axis] }
-  }
-
-  move = @travel([via, home], is_rapid: true)
-  if command.axes[2] is not none or not command.has_axes() { @tip_height = :guessed_later }
-  move
-}
-
 fn Reader.target(self, command: Command) -> Position { @locate(command.axes, @modes.is_relative) }
 
 // An axis that has no word stays where it is.
@@ -316,7 +317,7 @@ fn Reader.travel(edit self, stops: [Position], is_rapid: Bool, margin: Int = 0) 
       shape: tool.shape,
     })
 
-    if stop[2] < @position[2] and @tip_height != :known { fail @guessed_descent() }
+    if stop[2] < @position[2] { @tip_height.check_descent() }
     @position = stop
   }
 
@@ -324,11 +325,4 @@ fn Reader.travel(edit self, stops: [Position], is_rapid: Bool, margin: Int = 0) 
   move = Move { line: @line, unit: @modes.unit, tool, is_after_change, is_rapid, strokes }
   @moves = proof_only(@moves + [move])
   move
-}
-
-fn Reader.guessed_descent(self) -> Unreadable {
-  reason = "the move goes down from a height that's only a guess: give a height under G90 first"
-  Unreadable {
-    reason: if @tip_height == :guessed_at_start { "{reason}, or give --start" } else { reason },
-  }
 }
