@@ -1,7 +1,8 @@
 // What a sliver may and may not hide, tried on whole jobs that are drawn to the micron.
 import ./dry_run { DryRun }
 import ./gcode
-import ./setup { Options }
+import ./options { Options }
+import ./setup
 import ./units { Unit }
 
 // The board is 6 mm thick, and a bite may be 3 mm deep.

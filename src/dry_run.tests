@@ -1,8 +1,8 @@
 // Compares whole dry runs, from their options and G-code on, with the slow model in model.tests.
 import math { tau }
 import ./model
+import ./options { Options }
 import ./path { Area, Block, Point, Stroke }
-import ./setup { Options }
 import ./tools { Tool }
 
 // Jobs are drawn in whole millimeters, with Z0 at the board's top.

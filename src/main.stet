@@ -8,9 +8,10 @@ import io
 import system
 import ./dry_run { DryRun }
 import ./findings
-import ./report { Report }
 import ./gcode
-import ./setup { Options, Setup }
+import ./options { Options }
+import ./report { Report }
+import ./setup { Setup }
 import ./words { Unreadable }
 
 type NotChecked { reason: Text }

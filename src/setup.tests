@@ -1,4 +1,6 @@
 import ./gcode { Reader }
+import ./options { ZZero }
+import ./units { Unit }
 
 const usual = Options {
   program: none,
@@ -92,6 +94,11 @@ test "a setup that makes no sense is refused" {
 
   expect refusal(Options { ..usual, clamps: usual.clamps + ["50,0,5x5x9"], start: "57,0,5" })
     .starts_with("--start puts")
+}
+
+test "an option that takes one length takes no list" {
+  list = each("6,3", "6x3", "0x6", "1e9,6")
+  expect refusal(Options { ..usual, cutter: list }) == "--cutter takes a length, not \"{list}\""
 }
 
 fn with_tools(tools: List<Text>) -> Options { Options { ..usual, cutter: none, tools } }
