@@ -47,15 +47,14 @@ pub fn Reader.new(machine: Machine) -> Reader {
     and result.chosen() is none
   claim result.line == 0 and result.moves == [] and result.knows_height() == machine.is_start_given
 
-  var position = router.position_of(machine.start)
-  position[2] += machine.start_remainder
   tooling: Tooling = if machine.has_numbered_tools() {
     :changer(ToolChanger(machine.tools[0]))
   } else {
     :only_cutter(OnlyCutter())
   }
 
-  Reader { machine, position, tip_height: guesses.at_start(machine.is_start_given), tooling }
+  tip_height = guesses.at_start(machine.is_start_given)
+  Reader { machine, position: machine.start_position(), tip_height, tooling }
 }
 
 pub fn Reader.loaded(self) -> Tool {
@@ -96,7 +95,7 @@ pub spec fn Reader.obeys_tool_words(self, before: Reader, command: Command) -> B
 pub spec fn Reader.has_room_for(self, tool: Tool) -> Bool {
   Coordinate.of((@position[0] + 500).floor_div(1000)) is some(x)
     and Coordinate.of((@position[1] + 500).floor_div(1000)) is some(y)
-    and Coordinate.of(@machine.height_of(@position[2])) is some(z)
+    and Coordinate.of(@machine.exact.round(@position[2])) is some(z)
     and every solid in @machine.solids { not path.overlaps(Point { x, y, z }, tool.radius, solid) }
 }
 

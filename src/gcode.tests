@@ -1,10 +1,12 @@
 import math { tau }
+import ./heights { ExactHeights }
 import ./sweep { Spot }
 
 const machine = Machine {
   origin: Point { x: 0, y: 0, z: 0 },
   start: Point { x: 0, y: 0, z: 5000 },
   is_start_given: true,
+  exact: ExactHeights { start: 5_000_000, underside: 0 },
   home_z: 30_000,
   tools: [Tool { number: none, radius: 3000, max_bite: 6000 }],
   solids: [],

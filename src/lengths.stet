@@ -1,5 +1,5 @@
 // Reads the lengths in an option's value, in millimeters or with a unit at the end.
-import ./units { Remainder, Unit }
+import ./units { Unit }
 
 // Why a job's options are refused.
 pub data Invalid { reason: Text }
@@ -9,7 +9,8 @@ const max_given = 20_000_000
 
 const separators = ascii_set(",x")
 
-pub data Length { microns: Int, remainder: Remainder }
+// One length, rounded to each of these.
+pub data Length { microns: Int, nanometers: Int }
 
 // Reads a value that's a single size or depth, such as "0.25in", as microns.
 pub fn read_size(option: Str, text: Str) -> Int {
@@ -47,5 +48,5 @@ fn read_number(option: Str, text: Str, unit: Unit) -> Length? {
     else fail Invalid { reason: "{option} has a length of more than 20 m" }
   remainder = ((exact - F64(microns)) * 1000.0).round().to_int(-500, 500)
     else panic("rounding moves a length by at most half a micron")
-  Length { microns, remainder }
+  Length { microns, nanometers: microns * 1000 + remainder }
 }

@@ -26,6 +26,11 @@ pub data Options {
 
 pub type ZZero = top | bed
 
+// How high Z0 is, in the same unit as the board's thickness.
+pub fn ZZero.above_underside(self, thickness: Int) -> Int {
+  if self == :top { thickness } else { 0 }
+}
+
 pub Options is cli.Cli {
   program as "PROGRAM",
   board as "--board LxWxT",
@@ -84,9 +89,12 @@ pub fn Options.read_origin(self) -> (Int, Int) {
   (corner[0].microns, corner[1].microns)
 }
 
-// X, Y and Z, from the program's zero.
-pub fn Options.read_start(self) -> List<Length>? {
-  lengths.read_list("--start", "X,Y,Z", try @start)
+// It's measured from the program's zero.
+pub data Start { x: Int, y: Int, z: Length }
+
+pub fn Options.read_start(self) -> Start? {
+  given = lengths.read_list("--start", "X,Y,Z", try @start)
+  Start { x: given[0].microns, y: given[1].microns, z: given[2] }
 }
 
 pub fn Options.read_cell_size(self) -> Int? { lengths.read_size("--cell", try @cell) }

@@ -1,11 +1,11 @@
 // Builds the job from its options: the board and its grid, the clamps, and the machine.
 import ./grid { Grid, max_cells }
-import ./lengths { Invalid }
+import ./heights { ExactHeights }
+import ./lengths { Invalid, Length }
 import ./options { Cutter, Options }
 import ./path { Area, Block, Point }
 import ./router { Machine }
 import ./tools { Tool }
-import ./units { Remainder }
 
 pub data Setup {
   board: Block,
@@ -65,7 +65,7 @@ pub fn from_options(options: Options) -> Setup {
   Setup {
     board,
     grid,
-    machine: machine_of(options, board, size.thickness.remainder, clamps, tools),
+    machine: machine_of(options, board, size.thickness, clamps, tools),
     clamps,
     held_areas,
     max_overcut: options.read_max_overcut(),
@@ -116,7 +116,7 @@ pub spec fn is_clear(machine: Machine, board: Block, clamps: [Block]) -> Bool {
 fn machine_of(
   options: Options,
   board: Block,
-  thickness_remainder: Remainder,
+  thickness: Length,
   clamps: [Block],
   tools: List<Tool>,
 ) -> Machine {
@@ -124,20 +124,15 @@ fn machine_of(
   claim if succeeds { result.is_start_given == (options.start is not none) }
 
   (x, y) = options.read_origin()
-  origin = Point { x, y, z: if options.z_zero == :top { board.top } else { 0 } }
+  origin = Point { x, y, z: options.z_zero.above_underside(board.top) }
 
   var home_z = board.top + home_clearance
   for clamp in clamps { home_z = max(home_z, clamp.top + home_clearance) }
 
-  var start = Point { ..origin, z: home_z }, start_remainder: Remainder = 0
-  if options.read_start() is some(given) {
-    start = Point {
-      x: origin.x + given[0].microns,
-      y: origin.y + given[1].microns,
-      z: origin.z + given[2].microns,
-    }
-
-    start_remainder = given[2].remainder
+  given_start = options.read_start()
+  start = match given_start {
+    some(given) => Point { x: x + given.x, y: y + given.y, z: origin.z + given.z.microns }
+    none => Point { x, y, z: home_z }
   }
 
   solids = clamps + [board]
@@ -145,7 +140,6 @@ fn machine_of(
     fail Invalid { reason: "--start puts the cutter inside the board, the bed or a clamp" }
   }
 
-  underside = if options.z_zero == :top { -thickness_remainder } else { 0 }
-  is_start_given = options.start is not none
-  Machine { origin, start, is_start_given, start_remainder, underside, home_z, tools, solids }
+  exact = ExactHeights(options.z_zero, thickness, given_start?.z, home_z)
+  Machine { origin, start, is_start_given: given_start is not none, exact, home_z, tools, solids }
 }

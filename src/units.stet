@@ -5,8 +5,9 @@ pub table Unit | microns: Int | symbol: Str | places: Int {
   inch         | 25_400       | "in"        | 4
 }
 
-// The nanometers that a length has over its nearest whole micron.
-pub type Remainder = Int where -500 <= it <= 500
+pub fn nearest_micron(nanometers: Int) -> Int {
+  nanometers.floor_div(1000) + Int(nanometers.floor_mod(1000) >= 500)
+}
 
 // The number alone, as in "2.5".
 pub fn Unit.number(self, microns: Int) -> Text {
