@@ -40,7 +40,8 @@ test "carving agrees with asking about every cell" (points: List<(Nearby, Nearby
     cut = stroke([from.0, from.1, from.2], [to.0, to.1, to.2])
     var expected = List<(Int, Int, Int)>()
     for cell in 0..40 {
-      z = sweep.lowest_over(cut, Spot { x: cell % 8 * 10 + 5, y: cell / 8 * 10 + 5 }) else continue
+      z = sweep.lowest_tip_over(cut, Spot { x: cell % 8 * 10 + 5, y: cell / 8 * 10 + 5 })
+        else continue
       if max(z, 0) >= model[cell] { continue }
       expected.push((cell, model[cell], max(z, 0)))
       model[cell] = max(z, 0)

@@ -21,14 +21,14 @@ pub inline fn cuts_to(stroke: Stroke, center: Spot, cell_size: CellSize) -> Int?
   claim never panics
   claim (result is not none) == sweep.is_ever_under(stroke, center)
   claim if result is some(z) { z >= floor_under(stroke, center) }
-  claim if stroke.shape == :flat { result == sweep.lowest_over(stroke, center) }
+  claim if stroke.shape == :flat { result == sweep.lowest_tip_over(stroke, center) }
 
-  if stroke.shape == :flat { return sweep.lowest_over(stroke, center) }
+  if stroke.shape == :flat { return sweep.lowest_tip_over(stroke, center) }
 
   // The floors never win. They're here so that skipping by them is proved, with no reasoning on
   // floats.
   z = max(
-    try lowest_over(stroke, center),
+    try lowest_surface_over(stroke, center),
     max(floor_under(stroke, center), rough_floor(stroke, center)),
   )
   if z > 0 and point_through(stroke, center, cell_size) is not none { 0 } else { z }
@@ -112,10 +112,11 @@ pub fn reach_below(stroke: Stroke, top: i32, cell_size: CellSize) -> Radius {
 pub fn first_cuts_to(stroke: Stroke, center: Spot, cell_size: CellSize, z: Int) -> F64 {
   claim result >= 0.0
 
-  point = point_through(stroke, center, cell_size) else return first_reaches(stroke, center, z)
-  share = sweep.first_reaches(point, center, 0)
-  is_reached = lowest_over(stroke, center) is some(lowest) and lowest <= z
-  if is_reached { min(share, first_reaches(stroke, center, z)) } else { share }
+  point =
+    point_through(stroke, center, cell_size) else return surface_first_reaches(stroke, center, z)
+  share = sweep.tip_first_reaches(point, center, 0)
+  is_reached = lowest_surface_over(stroke, center) is some(lowest) and lowest <= z
+  if is_reached { min(share, surface_first_reaches(stroke, center, z)) } else { share }
 }
 
 // A fine point could slip between centers. So while it's through the board, it cuts like a flat end
@@ -132,12 +133,12 @@ fn point_through(stroke: Stroke, center: Spot, cell_size: CellSize) -> Stroke? {
 }
 
 // The lowest that the cutter's surface gets over the spot, or none if it's never over it.
-fn lowest_over(stroke: Stroke, spot: Spot) -> Int? {
+fn lowest_surface_over(stroke: Stroke, spot: Spot) -> Int? {
   claim never panics
   claim (result is not none) == sweep.is_ever_under(stroke, spot)
   claim if result is some(z) { z >= min(stroke.from.z, stroke.to.z) }
 
-  if stroke.shape == :flat { return sweep.lowest_over(stroke, spot) }
+  if stroke.shape == :flat { return sweep.lowest_tip_over(stroke, spot) }
   if not sweep.covers(stroke, spot) { return none }
   height = height_at(stroke, spot, lowest_share(stroke, spot))
   min(stroke.from.z, stroke.to.z) + (height + 0.5 + tie).to_int_clamped(0, max_height)
@@ -145,10 +146,10 @@ fn lowest_over(stroke: Stroke, spot: Spot) -> Int? {
 
 // How far along the stroke, from 0 to 1, the surface is first over the spot and at or below `z`.
 // This is for a spot that the stroke covers, and a height that it gets down to there.
-fn first_reaches(stroke: Stroke, spot: Spot, z: Int) -> F64 {
+fn surface_first_reaches(stroke: Stroke, spot: Spot, z: Int) -> F64 {
   claim result >= 0.0
 
-  if stroke.shape == :flat { return sweep.first_reaches(stroke, spot, z) }
+  if stroke.shape == :flat { return sweep.tip_first_reaches(stroke, spot, z) }
   height = F64(z) - F64(min(stroke.from.z, stroke.to.z)) + tie
   var early = sweep.passage(stroke, spot).0, late = lowest_share(stroke, spot)
   if height_at(stroke, spot, early) <= height { return early }

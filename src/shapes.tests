@@ -11,7 +11,7 @@ fn run_to(z: Int, shape: Shape) -> Stroke {
 }
 
 fn lowest(shape: Shape, z: Int, x: Int, y: Int) -> Int? {
-  lowest_over(run_to(z, shape), Spot { x, y })
+  lowest_surface_over(run_to(z, shape), Spot { x, y })
 }
 
 test lowest {
@@ -64,13 +64,13 @@ test "the lowest point, and when a height is reached, agree with a walk along th
   // The walk can step over the lowest point, so the answer is held between those of two widths.
   narrow = List.filled_by(8001, step => surface(stroke, spot, F64(step) / 8000.0, -0.001))
   wide = List.filled_by(8001, step => surface(stroke, spot, F64(step) / 8000.0, 0.5))
-  found = lowest_over(stroke, spot)
+  found = lowest_surface_over(stroke, spot)
   height = found.map(z => F64(z)) else F64.infinity()
   expect wide.any(z => z - 1.0 <= height) and narrow.all(z => height <= z + 0.501)
-  expect lowest_over(stroke.reversed(), spot) == found or shape == :flat
+  expect lowest_surface_over(stroke.reversed(), spot) == found or shape == :flat
 
   z = (found else return) + 1 + 8 * Int(above)
-  share = first_reaches(stroke, spot, z)
+  share = surface_first_reaches(stroke, spot, z)
   expect 0.0 <= share <= 1.0 and surface(stroke, spot, share, 0.001) <= F64(z) + 0.001
   expect narrow.find_where(it => it <= F64(z)).map(step => share <= F64(step) / 8000.0 + 1e-9)
     != false
@@ -93,8 +93,8 @@ test "going back over any part of a stroke gets no lower" (
   whole = stroke_of([0, 0, 0], times(stride, 5), shape)
   again = stroke_of(times(stride, ends.0), times(stride, ends.1), shape)
   spot = Spot { x: place.0, y: place.1 }
-  if lowest_over(again, spot) is some(z) {
-    expect lowest_over(whole, spot) is some(first) and first <= z
+  if lowest_surface_over(again, spot) is some(z) {
+    expect lowest_surface_over(whole, spot) is some(first) and first <= z
   }
 }
 
@@ -111,7 +111,7 @@ test "the quick floor is never above the surface" (
   to = [0, 1, 2].map(at => (from[at] + stride[at] / 10.pow(shortened)).clamp(-2000, 2000))
   stroke = stroke_of(from, [to[0], to[1], to[2]], shape)
   spot = Spot { x: from[0] + 4 * place.0, y: from[1] + 4 * place.1 }
-  z = lowest_over(stroke, spot) else return
+  z = lowest_surface_over(stroke, spot) else return
   expect floor_under(stroke, spot) <= z
 }
 
@@ -134,6 +134,6 @@ test "nor is the rough one, for a cutter of any size, or its core" (
 
   stroke = Stroke { from: start, to: end, radius: 1500 * scale, shape, sliver }
   spot = Spot { x: place.0 * scale, y: place.1 * scale }
-  z = lowest_over(stroke, spot) else return
+  z = lowest_surface_over(stroke, spot) else return
   expect rough_floor(stroke, spot) <= z
 }

@@ -67,7 +67,7 @@ pub fn covers_at_bed(stroke: Stroke, spot: Spot) -> Bool {
 }
 
 // The lowest that the cutter's tip gets while it's over the spot, or none if it never is.
-pub inline fn lowest_over(stroke: Stroke, spot: Spot) -> Int? {
+pub inline fn lowest_tip_over(stroke: Stroke, spot: Spot) -> Int? {
   claim never panics
   claim (result is not none) == is_ever_under(stroke, spot)
   claim if result is some(z) {
@@ -97,7 +97,7 @@ fn share_of(length: Int, share: F64) -> Int {
 
 // How far along the stroke, from 0 to 1, the tip is first over the spot and at or below `z`. This
 // is for a spot that the stroke covers, and a height that it gets down to there.
-pub fn first_reaches(stroke: Stroke, spot: Spot, z: Int) -> F64 {
+pub fn tip_first_reaches(stroke: Stroke, spot: Spot, z: Int) -> F64 {
   claim result >= 0.0
 
   (arrives, _) = passage(stroke, spot)

@@ -5,7 +5,7 @@ const ramp = Stroke {
   radius: 3000,
 }
 
-test lowest_over {
+test lowest_tip_over {
   ramp, Spot { x: 50_000, y: 0 }            => 4700
   ramp, Spot { x: 50_000, y: 1800 }         => 4760
   ramp.reversed(), Spot { x: 50_000, y: 0 } => 4700
@@ -16,9 +16,9 @@ test lowest_over {
 
 test "a spot is reached once the cutter is both over it and low enough" {
   spot = Spot { x: 50_000, y: 0 }
-  expect first_reaches(ramp, spot, 9000).is_near(0.47, 1e-9)
-  expect first_reaches(ramp, spot, 5000).is_near(0.5, 1e-9)
-  expect first_reaches(ramp.reversed(), spot, 5000).is_near(0.47, 1e-9)
+  expect tip_first_reaches(ramp, spot, 9000).is_near(0.47, 1e-9)
+  expect tip_first_reaches(ramp, spot, 5000).is_near(0.5, 1e-9)
+  expect tip_first_reaches(ramp.reversed(), spot, 5000).is_near(0.47, 1e-9)
 }
 
 type Nearby = Int where -2000 <= it <= 2000
@@ -44,7 +44,7 @@ test "the lowest point agrees with a walk along the stroke" (
     if distance < 1001.0 { wide = min(wide, tip[2]) }
   }
 
-  lowest = lowest_over(stroke, Spot { x, y }).map(z => F64(z)) else F64.infinity()
+  lowest = lowest_tip_over(stroke, Spot { x, y }).map(z => F64(z)) else F64.infinity()
   expect wide - 1.0 <= lowest <= narrow + 1.0
 }
 
