@@ -185,7 +185,7 @@ fn carve_row(
     before = heights[column]
     if before <= lowest { continue }
     center = grid.center(column, row)
-    if stroke.shape != :flat and before <= shapes.floor_under(stroke, center) { continue }
+    if stroke.shape != :flat and before <= shapes.floor_for_skipping(stroke, center) { continue }
     z = shapes.cuts_to(stroke, center, grid.cell_size) else continue
     if z >= before { continue }
     after = Height(max(z, 0))

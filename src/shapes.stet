@@ -1,8 +1,11 @@
 // How low a cutter's surface gets over one spot on the board, and when. sweep.stet says whether the
-// cutter passes over the spot at all, and has the whole answer for a flat end.
+// cutter passes over the spot at all, and has the whole answer for a flat end, whose surface
+// is level with its tip.
 import ./grid { CellSize }
 import ./path { Angle, Radius, Stroke, max_length }
 import ./sweep { Spot }
+
+part shortcuts
 
 // How far a V's side rises for each step outward, by the angle of its point.
 const v_slopes: List<F64> =
@@ -20,103 +23,25 @@ const max_height = 20 * max_length
 pub inline fn cuts_to(stroke: Stroke, center: Spot, cell_size: CellSize) -> Int? {
   claim never panics
   claim (result is not none) == sweep.is_ever_under(stroke, center)
-  claim if result is some(z) { z >= floor_under(stroke, center) }
+  claim if result is some(z) { z >= floor_for_skipping(stroke, center) }
   claim if stroke.shape == :flat { result == sweep.lowest_tip_over(stroke, center) }
 
   if stroke.shape == :flat { return sweep.lowest_tip_over(stroke, center) }
 
-  // The floors never win. They're here so that skipping by them is proved, with no reasoning on
-  // floats.
-  z = max(
-    try lowest_surface_over(stroke, center),
-    max(floor_under(stroke, center), rough_floor(stroke, center)),
-  )
+  z = keep_above_floors(try lowest_surface_over(stroke, center), stroke, center)
   if z > 0 and point_through(stroke, center, cell_size) is not none { 0 } else { z }
 }
 
-// A quick answer that `cuts_to` is never below: the cutter's surface at the stroke's low end, and
-// at the nearest place in the box around its path. Most of the wood under a ball in a relief is
-// lower.
-pub inline fn floor_under(stroke: Stroke, center: Spot) -> Int {
+// The lowest that the cutter's surface gets over the spot, or none if it's never over it.
+fn lowest_surface_over(stroke: Stroke, spot: Spot) -> Int? {
   claim never panics
-  claim result >= min(stroke.from.z, stroke.to.z)
+  claim (result is not none) == sweep.is_ever_under(stroke, spot)
+  claim if result is some(z) { z >= min(stroke.from.z, stroke.to.z) }
 
-  lowest = min(stroke.from.z, stroke.to.z)
-  if stroke.shape == :flat or lowest <= 0 { return lowest }
-  x = path.gap(stroke.from.x, stroke.to.x, center.x, center.x)
-  y = path.gap(stroke.from.y, stroke.to.y, center.y, center.y)
-  lowest + above_tip(stroke, F64(x * x + y * y)).to_int_clamped(0, max_height)
-}
-
-// Another floor, in whole numbers, so that it can be solved for the distance.
-inline fn rough_floor(stroke: Stroke, center: Spot) -> Int {
-  claim never panics
-
-  distance = min(sweep.clearance(stroke, center), stroke.radius)
-  min(stroke.from.z, stroke.to.z) + rough_rise(stroke, distance)
-}
-
-type Distance = Int where 0 <= it <= max_length
-
-// The surface is at least this far above the tip, this far from the axis. A ball is taken to be a
-// parabola, and a V to be a little blunter than it is.
-inline fn rough_rise(stroke: Stroke, distance: Distance) -> Int {
-  match stroke.shape {
-    :flat => 0
-    :ball => distance * distance / (2 * (stroke.radius + stroke.sliver))
-    :v(degrees) => distance * rough_slope(degrees) / slope_scale
-  }
-}
-
-// The surface only rises by less than `depth` nearer to the axis than this.
-fn rough_reach(stroke: Stroke, depth: Size) -> Int {
-  claim every distance: Distance {
-    if stroke.shape != :flat and rough_rise(stroke, distance) < depth { distance < result }
-  }
-
-  claim if stroke.shape == :flat { result == stroke.radius }
-
-  match stroke.shape {
-    :flat => stroke.radius
-    :ball => (2 * (stroke.radius + stroke.sliver) * depth).isqrt() + 1
-    :v(degrees) => (depth * slope_scale).ceil_div(rough_slope(degrees))
-  }
-}
-
-const slope_scale = 1024
-
-inline fn rough_slope(degrees: Angle) -> Int {
-  (v_slopes[degrees] * F64(slope_scale)).to_int_clamped(1, 12 * slope_scale)
-}
-
-// How far from its path the stroke can cut wood that's no higher than `top`. That's much less than
-// the radius if only the end of a wide ball or V is that low.
-pub fn reach_below(stroke: Stroke, top: i32, cell_size: CellSize) -> Radius {
-  claim every center: Spot {
-    if cuts_to(stroke, center, cell_size) is some(z) and z < top {
-      sweep.is_in_reach(stroke, center, result)
-    }
-  } by {
-    sweep.stays_near(stroke, center)
-    sweep.reach_grows(stroke, center, cell_size - stroke.sliver, result)
-    if point_through(stroke, center, cell_size) is some(point) { sweep.stays_near(point, center) }
-  }
-
-  // A point that's through the board takes the cells beside it.
-  depth = max(top - min(stroke.from.z, stroke.to.z), 0)
-  min(max(rough_reach(stroke, depth), cell_size), stroke.radius)
-}
-
-// How far along the stroke, from 0 to 1, a cell is first cut down to `z`. This is for a height that
-// it does get down to, and that isn't in the bed.
-pub fn first_cuts_to(stroke: Stroke, center: Spot, cell_size: CellSize, z: Int) -> F64 {
-  claim result >= 0.0
-
-  point =
-    point_through(stroke, center, cell_size) else return surface_first_reaches(stroke, center, z)
-  share = sweep.tip_first_reaches(point, center, 0)
-  is_reached = lowest_surface_over(stroke, center) is some(lowest) and lowest <= z
-  if is_reached { min(share, surface_first_reaches(stroke, center, z)) } else { share }
+  if stroke.shape == :flat { return sweep.lowest_tip_over(stroke, spot) }
+  if not sweep.covers(stroke, spot) { return none }
+  height = height_at(stroke, spot, lowest_share(stroke, spot))
+  min(stroke.from.z, stroke.to.z) + (height + 0.5 + tie).to_int_clamped(0, max_height)
 }
 
 // A fine point could slip between centers. So while it's through the board, it cuts like a flat end
@@ -132,16 +57,16 @@ fn point_through(stroke: Stroke, center: Spot, cell_size: CellSize) -> Stroke? {
   if sweep.covers_at_bed(point, center) { point } else { none }
 }
 
-// The lowest that the cutter's surface gets over the spot, or none if it's never over it.
-fn lowest_surface_over(stroke: Stroke, spot: Spot) -> Int? {
-  claim never panics
-  claim (result is not none) == sweep.is_ever_under(stroke, spot)
-  claim if result is some(z) { z >= min(stroke.from.z, stroke.to.z) }
+// How far along the stroke, from 0 to 1, a cell is first cut down to `z`. This is for a height that
+// it does get down to, and that isn't in the bed.
+pub fn first_cuts_to(stroke: Stroke, center: Spot, cell_size: CellSize, z: Int) -> F64 {
+  claim result >= 0.0
 
-  if stroke.shape == :flat { return sweep.lowest_tip_over(stroke, spot) }
-  if not sweep.covers(stroke, spot) { return none }
-  height = height_at(stroke, spot, lowest_share(stroke, spot))
-  min(stroke.from.z, stroke.to.z) + (height + 0.5 + tie).to_int_clamped(0, max_height)
+  point =
+    point_through(stroke, center, cell_size) else return surface_first_reaches(stroke, center, z)
+  share = sweep.tip_first_reaches(point, center, 0)
+  is_reached = lowest_surface_over(stroke, center) is some(lowest) and lowest <= z
+  if is_reached { min(share, surface_first_reaches(stroke, center, z)) } else { share }
 }
 
 // How far along the stroke, from 0 to 1, the surface is first over the spot and at or below `z`.

@@ -100,7 +100,7 @@ test "going back over any part of a stroke gets no lower" (
 
 type Digits = Int where 0 <= it <= 3
 
-test "the quick floor is never above the surface" (
+test "the floor for skipping a cell is never above the surface" (
   from: [Nearby; 3],
   stride: [Stride; 3],
   shortened: Digits,
@@ -112,13 +112,13 @@ test "the quick floor is never above the surface" (
   stroke = stroke_of(from, [to[0], to[1], to[2]], shape)
   spot = Spot { x: from[0] + 4 * place.0, y: from[1] + 4 * place.1 }
   z = lowest_surface_over(stroke, spot) else return
-  expect floor_under(stroke, spot) <= z
+  expect floor_for_skipping(stroke, spot) <= z
 }
 
 type Scale = Int where 1 <= it <= 6000
 type Sliver = u8 where it <= 25
 
-test "nor is the rough one, for a cutter of any size, or its core" (
+test "nor is the one for a stroke's reach, for a cutter of any size, or its core" (
   from: [Nearby; 3],
   to: [Nearby; 3],
   shape: Shape,
@@ -135,5 +135,9 @@ test "nor is the rough one, for a cutter of any size, or its core" (
   stroke = Stroke { from: start, to: end, radius: 1500 * scale, shape, sliver }
   spot = Spot { x: place.0 * scale, y: place.1 * scale }
   z = lowest_surface_over(stroke, spot) else return
-  expect rough_floor(stroke, spot) <= z
+  expect floor_for_reach(stroke, spot) <= z
+}
+
+test "no V's slope is clamped" {
+  expect 1 < least_slope(each(10..171)) < max_slope * slope_scale
 }
