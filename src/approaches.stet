@@ -4,7 +4,7 @@
 // take it all at once. So its bite is all that the cell loses in one approach.
 import ./board { Height, Shaving }
 import ./gcode { Move }
-import ./grid { Cell, Grid }
+import ./grid { Address, Grid }
 import ./path { Stroke }
 import ./rules { Job }
 import ./sweep { Spot }
@@ -30,21 +30,21 @@ fn carries(stroke: Stroke, is_rapid: Bool, is_nearing: Bool) -> Bool {
 
 // The height that each cell had when its approach began. It only has cells that have lost wood and
 // are still being approached, so they're all under the cutter.
-pub type Approaches { pub readonly tops: Map<Cell, Height> = Map() }
+pub type Approaches { pub readonly tops: Map<Address, Height> = Map() }
 
 pub fn Approaches.new() -> Approaches { Approaches {} }
 
 // Where the bite of a cell that has this height is measured from.
-pub spec fn Approaches.top(self, cell: Cell, height: Int) -> Int {
-  if @tops.get(cell) is some(top) { top } else { height }
+pub spec fn Approaches.top(self, address: Address, height: Int) -> Int {
+  if @tops.get(address) is some(top) { top } else { height }
 }
 
 // These are the job's approaches, after the first `count` strokes of its next move.
 pub spec fn Approaches.follows(self, job: Job, move: Move, count: Int) -> Bool {
-  0 <= count <= move.strokes.size and every cell: Cell {
-    if job.setup.grid.has(cell) {
-      @top(cell, job.height_after(move, count, cell))
-        == job.top_after(move, count, cell, job.top(cell))
+  0 <= count <= move.strokes.size and every address: Address {
+    if job.setup.grid.has_address(address) {
+      @top(address, job.height_after(move, count, address))
+        == job.top_after(move, count, address, job.top(address))
     }
   }
 }
@@ -57,11 +57,11 @@ pub spec fn Approaches.has_entered(
   is_rapid: Bool,
   grid: Grid,
 ) -> Bool {
-  every cell: Cell {
-    if grid.has(cell) {
-      @tops.get(cell)
-        == if rules.carries_into(stroke, is_rapid, grid.center(cell.0, cell.1)) {
-          before.tops.get(cell)
+  every address: Address {
+    if grid.has_address(address) {
+      @tops.get(address)
+        == if rules.carries_into(stroke, is_rapid, grid.center(address.0, address.1)) {
+          before.tops.get(address)
         } else {
           none
         }
@@ -78,16 +78,16 @@ pub spec fn Approaches.has_left(
   shavings: [Shaving],
   grid: Grid,
 ) -> Bool {
-  every cell: Cell {
-    if grid.has(cell) {
-      if not rules.carries_past(stroke, is_rapid, grid.center(cell.0, cell.1)) {
-        not @tops.has(cell)
-      } else if before.tops.has(cell) {
-        @tops.get(cell) == before.tops.get(cell)
-      } else if @tops.get(cell) is some(top) {
-        any shaving in shavings { shaving.cell() == cell and shaving.before == top }
+  every address: Address {
+    if grid.has_address(address) {
+      if not rules.carries_past(stroke, is_rapid, grid.center(address.0, address.1)) {
+        not @tops.has(address)
+      } else if before.tops.has(address) {
+        @tops.get(address) == before.tops.get(address)
+      } else if @tops.get(address) is some(top) {
+        any shaving in shavings { shaving.address() == address and shaving.before == top }
       } else {
-        every shaving in shavings { shaving.cell() != cell }
+        every shaving in shavings { shaving.address() != address }
       }
     }
   }
@@ -97,13 +97,13 @@ pub spec fn Approaches.has_left(
 pub fn Approaches.enter(edit self, stroke: Stroke, is_rapid: Bool, grid: Grid) {
   claim @has_entered(old self, stroke, is_rapid, grid)
 
-  @tops.retain((cell, _) => carries_into(stroke, is_rapid, grid.center(cell.0, cell.1)))
+  @tops.retain((address, _) => carries_into(stroke, is_rapid, grid.center(address.0, address.1)))
 }
 
 // All that the shaving's cell has lost in its approach, with the shaving itself.
 pub fn Approaches.whole(self, shaving: Shaving) -> Shaving {
   if @tops.is_empty() { return shaving }  // This spares a flat cutter the lookup.
-  Shaving { ..shaving, before: @tops.get(shaving.cell()) else shaving.before }
+  Shaving { ..shaving, before: @tops.get(shaving.address()) else shaving.before }
 }
 
 // Keeps the approaches that may carry on past this stroke, which took these shavings.
@@ -116,11 +116,11 @@ pub fn Approaches.leave(
 ) {
   claim @has_left(old self, stroke, is_rapid, shavings, grid)
 
-  @tops.retain((cell, _) => carries_past(stroke, is_rapid, grid.center(cell.0, cell.1)))
+  @tops.retain((address, _) => carries_past(stroke, is_rapid, grid.center(address.0, address.1)))
   if stroke.shape == :flat { return }
   for shaving in shavings {
     if carries_past(stroke, is_rapid, grid.center(shaving.column, shaving.row)) {
-      _ = @tops.get_or_insert(shaving.cell(), shaving.before)
+      _ = @tops.get_or_insert(shaving.address(), shaving.before)
     }
   }
 }

@@ -1,5 +1,5 @@
 // The wood that's left, as a height above the bed for each cell.
-import ./grid { Cell, Grid }
+import ./grid { Address, Grid }
 import ./path { Radius, Stroke }
 import ./shapes
 import ./sweep { Spot }
@@ -20,7 +20,7 @@ pub type Board {
 // The wood that a stroke took off one cell.
 pub data Shaving { column: u32, row: u32, before: Height, after: Height }
 
-pub fn Shaving.cell(self) -> Cell { (@column, @row) }
+pub fn Shaving.address(self) -> Address { (@column, @row) }
 
 pub spec fn Shaving.is_on(self, grid: Grid) -> Bool { @column < grid.columns and @row < grid.rows }
 
@@ -121,7 +121,7 @@ pub fn Board.carve(edit self, stroke: Stroke) -> List<Shaving> {
 
   claim every row in 0..@grid.rows {
     every column in 0..@grid.columns {
-      @heights[row][column] == (old @heights)[row][column] or has_cell(result, column, row)
+      @heights[row][column] == (old @heights)[row][column] or has_shaving_at(result, column, row)
     }
   }
 
@@ -147,7 +147,7 @@ spec fn is_taken_from(shaving: Shaving, before: [Height], after: [Height]) -> Bo
     and shaving.after < shaving.before
 }
 
-spec fn has_cell(shavings: [Shaving], column: Int, row: Int) -> Bool {
+spec fn has_shaving_at(shavings: [Shaving], column: Int, row: Int) -> Bool {
   any shaving in shavings { shaving.column == column and shaving.row == row }
 }
 
@@ -175,7 +175,7 @@ fn carve_row(
   }
 
   claim every column in 0..grid.columns {
-    heights[column] == (old heights)[column] or has_cell(shavings, column, row)
+    heights[column] == (old heights)[column] or has_shaving_at(shavings, column, row)
   }
 
   lowest = max(min(stroke.from.z, stroke.to.z), 0)

@@ -4,7 +4,7 @@ import ./board { Board, Height, Shaving }
 import ./collisions
 import ./findings { Finding, Kind }
 import ./gcode { Move }
-import ./grid { Cell }
+import ./grid { Address }
 import ./history { History, cuts_through }
 import ./holding
 import ./path { Stroke }
@@ -33,10 +33,10 @@ pub spec fn DryRun.is_faithful(self) -> Bool {
     and (every cell in 0..@setup.grid.cell_count() { @board.height(cell) == @job.height(cell) })
     and @bites.grid == @setup.grid
     and (every shaving: Shaving { @bites.at_rim.has(shaving) == @job.is_at_rim(shaving) })
-    and (every cell: Cell {
-      if @setup.grid.has(cell) {
-        @bites.approaches.top(cell, @job.height(cell.1 * @setup.grid.columns + cell.0))
-          == @job.top(cell)
+    and (every address: Address {
+      if @setup.grid.has_address(address) {
+        @bites.approaches.top(address, @job.height(address.1 * @setup.grid.columns + address.0))
+          == @job.top(address)
       }
     })
     and is_recorded(@history, @job)

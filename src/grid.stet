@@ -8,8 +8,9 @@ pub const max_cells = 250_000_000
 pub type CellSize = Int where 1 <= it <= max_length
 pub type CellCount = Int where 1 <= it <= max_cells
 
-// A column and a row.
-pub type Cell = (u32, u32)
+// In the code, a `cell` is always a cell's number, from `number_of`. Its column and row are its
+// address.
+pub type Address = (u32, u32)
 
 pub data Grid { columns: CellCount, rows: CellCount, cell_size: CellSize }
   where columns * rows <= max_cells
@@ -45,7 +46,10 @@ pub fn Grid.number_of(self, column: Int, row: Int) -> Int {
   row * @columns + column
 }
 
-pub spec fn Grid.has(self, cell: Cell) -> Bool { cell.0 < @columns and cell.1 < @rows }
+pub spec fn Grid.has_address(self, address: Address) -> Bool {
+  address.0 < @columns and address.1 < @rows
+}
+
 pub spec fn Grid.cell_count(self) -> Int { @columns * @rows }
 pub spec fn Grid.column_of(self, cell: Int) -> Int { cell % @columns }
 pub spec fn Grid.row_of(self, cell: Int) -> Int { cell / @columns }

@@ -598,8 +598,9 @@ test "a thin strip is a piece exactly when it's over 25 mm long, whatever the ce
 ) with scenarios {
   // The board is five cells wide. A cutter that's two wide leaves one loose, and two that are held.
   count = max(250 / tenths + extra, 1)
-  cell = F64(tenths) / 10.0
-  (cutter, held, width, length) = (2.0 * cell, 3.0 * cell, 5.0 * cell, F64(count) * cell)
+  cell_size = F64(tenths) / 10.0
+  (cutter, held, width, length) =
+    (2.0 * cell_size, 3.0 * cell_size, 5.0 * cell_size, F64(count) * cell_size)
   (along, across, size, hold) = if is_along_x {
     ("X", "Y", "{length}x{width}", "0,{held}")
   } else {
@@ -609,7 +610,7 @@ test "a thin strip is a piece exactly when it's over 25 mm long, whatever the ce
   rip = "G0 {along}-99 {across}{cutter}\nG1 Z-1\n{along}{length}\nG0 Z5\n"
   with_tool(() => {
     run = run_command(
-      "--board {size}x1 --cutter {cutter} --cell {cell} --hold {hold},999x999 --max-bite 1",
+      "--board {size}x1 --cutter {cutter} --cell {cell_size} --hold {hold},999x999 --max-bite 1",
       input: if goes_on { rip + "G1 Z-1" } else { rip },
     )
 
@@ -895,10 +896,10 @@ test "a cut right across the board parts it, however fine the point" (
   [start, end] = ends.map(((y, below)) => "Y{F64(y) / 1000.0} Z-{F64(3000 + below) / 1000.0}")
     else panic("a cut has two ends")
   shape = if angle is some(degrees) { "v{degrees}" } else { "ball" }
-  cell = F64(tenths) / 10.0
+  cell_size = F64(tenths) / 10.0
   with_tool(() => {
     run = run_command(
-      "--board 27x12x3 --hold 0,11,27x1 --cell {cell} --tool 1,{shape},2,3",
+      "--board 27x12x3 --hold 0,11,27x1 --cell {cell_size} --tool 1,{shape},2,3",
       input: "G0 X-1\n{start}\n{if is_curved { "G2 R90" } else { "G1" }} X28 {end}\nG0 Z5\nG1 Y11 Z-1 X9",
     )
 

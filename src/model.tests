@@ -13,13 +13,13 @@ const cell_size = 500
 const columns = 26
 const rows = 24
 
-// A column and a row.
-type Cell = (Int, Int)
+// A cell's column and row.
+type Address = (Int, Int)
 
-const cells: List<Cell> = List.filled_by(columns * rows, n => (n % columns, n / columns))
+const addresses: List<Address> = List.filled_by(columns * rows, n => (n % columns, n / columns))
 
-fn center(cell: Cell) -> (Int, Int) {
-  (cell.0 * cell_size + cell_size / 2, cell.1 * cell_size + cell_size / 2)
+fn center(address: Address) -> (Int, Int) {
+  (address.0 * cell_size + cell_size / 2, address.1 * cell_size + cell_size / 2)
 }
 
 type Heights = [[Int; rows]; columns]
@@ -42,7 +42,7 @@ data Piece {
   line: Int,
   tool: Tool,
   tip: Point,
-  cells: List<Cell>,
+  addresses: List<Address>,
   bounds: Area? = none,
   run_on: F64,
   has_cutter_left: Bool = false,
@@ -94,7 +94,7 @@ fn Model.follow(edit self, move: Move) {
   }
 
   for edit piece in @pieces {
-    if piece.line == move.line { piece.bounds = bounds_of(piece.cells, @heights) }
+    if piece.line == move.line { piece.bounds = bounds_of(piece.addresses, @heights) }
   }
 
   if bites.first() is some(first) {
@@ -137,14 +137,14 @@ fn Model.begin_approaches(edit self, stroke: Stroke, is_rapid: Bool) {
   if stroke.shape != :flat and stroke.from == stroke.to { return }
   earlier = @last_feed
   @last_feed = if is_rapid or stroke.shape == :flat { none } else { stroke }
-  for cell in cells {
+  for address in addresses {
     carries_on = earlier is some(last)
       and @last_feed is some(next)
-      and squared_distance(last, moments, cell) < squared_distance(last, moments - 1, cell)
-      and squared_distance(next, 1, cell) < squared_distance(next, 0, cell)
+      and squared_distance(last, moments, address) < squared_distance(last, moments - 1, address)
+      and squared_distance(next, 1, address) < squared_distance(next, 0, address)
     if carries_on { continue }
-    @tops[cell.0][cell.1] = @heights[cell.0][cell.1]
-    @at_rim.retain(cut => cut.cell != cell or not cut.is_on_slope)
+    @tops[address.0][address.1] = @heights[address.0][address.1]
+    @at_rim.retain(cut => cut.address != address or not cut.is_on_slope)
   }
 }
 
@@ -154,15 +154,15 @@ const moments = 10_000_000_000
 
 // How far the cutter is from the cell at one of those, seen from above, in a unit that keeps it
 // exact.
-fn squared_distance(stroke: Stroke, moment: Int, cell: Cell) -> i128 {
-  x = i128((center(cell).0 - stroke.from.x) * moments - (stroke.to.x - stroke.from.x) * moment)
-  y = i128((center(cell).1 - stroke.from.y) * moments - (stroke.to.y - stroke.from.y) * moment)
+fn squared_distance(stroke: Stroke, moment: Int, address: Address) -> i128 {
+  x = i128((center(address).0 - stroke.from.x) * moments - (stroke.to.x - stroke.from.x) * moment)
+  y = i128((center(address).1 - stroke.from.y) * moments - (stroke.to.y - stroke.from.y) * moment)
   x * x + y * y
 }
 
 // A cell's height before and after a bite, and its height when this stroke came to take more of it.
 data Cut {
-  cell: Cell,
+  address: Address,
   before: Int,
   after: Int,
   found_at: Int,
@@ -172,13 +172,13 @@ data Cut {
 // Cuts the wood, and returns the stroke's bites with the earliest first.
 fn Model.carve(edit self, stroke: Stroke, is_rapid: Bool, max_bite: Int) -> List<Bite> {
   var cuts = List<Cut>()
-  for cell in cells {
-    before = @heights[cell.0][cell.1]
-    after = max(lowest_over(stroke, cell) else before, 0)
+  for address in addresses {
+    before = @heights[address.0][address.1]
+    after = max(lowest_over(stroke, address) else before, 0)
     if after >= before { continue }
-    @heights[cell.0][cell.1] = after
-    top = if is_rapid { before } else { @tops[cell.0][cell.1] }
-    cuts.push(Cut { cell, before: top, after, found_at: before })
+    @heights[address.0][address.1] = after
+    top = if is_rapid { before } else { @tops[address.0][address.1] }
+    cuts.push(Cut { address, before: top, after, found_at: before })
   }
 
   if not is_rapid {
@@ -189,9 +189,9 @@ fn Model.carve(edit self, stroke: Stroke, is_rapid: Bool, max_bite: Int) -> List
       .map(cut => Cut { ..cut, found_at: cut.before })
   }
 
-  @at_rim.retain(cut => distance_at(stroke, 1.0, cut.cell) < F64(stroke.radius))
+  @at_rim.retain(cut => distance_at(stroke, 1.0, cut.address) < F64(stroke.radius))
   for edit cut in @at_rim {
-    if stroke.shape != :flat and passage(core_of(stroke), cut.cell) is not none {
+    if stroke.shape != :flat and passage(core_of(stroke), cut.address) is not none {
       cut.is_on_slope = true
     }
   }
@@ -205,18 +205,18 @@ fn Model.carve(edit self, stroke: Stroke, is_rapid: Bool, max_bite: Int) -> List
 fn core_of(stroke: Stroke) -> Stroke { Stroke { ..stroke, radius: stroke.radius - 25, sliver: 25 } }
 
 fn is_past_rim(stroke: Stroke, cut: Cut, max_bite: Int) -> Bool {
-  lowest_over(core_of(stroke), cut.cell) is some(z) and cut.before - z > max_bite + 5
+  lowest_over(core_of(stroke), cut.address) is some(z) and cut.before - z > max_bite + 5
 }
 
 // When the stroke first takes wood from the cell and leaves its bite over the limit.
 fn share_too_deep(stroke: Stroke, cut: Cut, limit: Int) -> F64? {
   if cut.before - cut.found_at <= limit {
-    return share_cut_to(stroke, cut.cell, cut.before - limit)
+    return share_cut_to(stroke, cut.address, cut.before - limit)
   }
 
   is_touching =
-    lowest_over(Stroke { ..stroke, to: stroke.from }, cut.cell) is some(z) and z <= cut.found_at
-  if is_touching { 0.0 } else { share_cut_to(stroke, cut.cell, cut.found_at) }
+    lowest_over(Stroke { ..stroke, to: stroke.from }, cut.address) is some(z) and z <= cut.found_at
+  if is_touching { 0.0 } else { share_cut_to(stroke, cut.address, cut.found_at) }
 }
 
 fn bite_of(stroke: Stroke, cut: Cut, limit: Int) -> Bite {
@@ -232,48 +232,49 @@ fn bite_of(stroke: Stroke, cut: Cut, limit: Int) -> Bite {
 // Takes the cells that the stroke has just cut through away again, a cell's length of the stroke at
 // a time, and looks for loose wood after each.
 fn Model.free_pieces(edit self, before: Heights, stroke: Stroke, move: Move) {
-  var wood = before, through = cells.filter(((x, y)) => before[x][y] > 0 and @heights[x][y] == 0)
+  var wood = before
+  var through = addresses.filter(((x, y)) => before[x][y] > 0 and @heights[x][y] == 0)
   steps = steps_of(stroke)
   looks = steps.ceil_div(cell_size)
   for look in 0..=looks {
     share = F64(look) / F64(looks)
-    gone = through.filter(cell => has_cut_through(stroke, cell, share))
+    gone = through.filter(address => has_cut_through(stroke, address, share))
     if gone.is_empty() { continue }
-    through.retain(cell => not gone.has(cell))
+    through.retain(address => not gone.has(address))
     for (x, y) in gone { wood[x][y] = 0 }
 
     // What's left unmarked is neither held nor part of an earlier piece.
     var marks: Marks = [[false; rows]; columns]
-    _ = flood(wood, @held_cells() + @pieces.flat_map(piece => piece.cells), edit marks)
-    for (x, y) in cells {
+    _ = flood(wood, @held_addresses() + @pieces.flat_map(piece => piece.addresses), edit marks)
+    for (x, y) in addresses {
       if wood[x][y] == 0 or marks[x][y] { continue }
       @pieces.push(Piece {
         line: move.line,
         tool: move.tool,
         tip: tip_at(stroke, whole(share * F64(steps)), steps),
-        cells: flood(wood, [(x, y)], edit marks),
+        addresses: flood(wood, [(x, y)], edit marks),
         run_on: -share * length_of(stroke),
       })
     }
   }
 }
 
-fn has_cut_through(stroke: Stroke, cell: Cell, share: F64) -> Bool {
-  share_cut_to(stroke, cell, 0) is some(through) and through <= share
+fn has_cut_through(stroke: Stroke, address: Address, share: F64) -> Bool {
+  share_cut_to(stroke, address, 0) is some(through) and through <= share
 }
 
 // The cells that are on the tape or under a clamp.
-fn Model.held_cells(self) -> List<Cell> {
+fn Model.held_addresses(self) -> List<Address> {
   areas = @clamps.map(clamp => clamp.area) + [tape]
-  cells.filter(cell => {
-    (x, y) = center(cell)
+  addresses.filter(address => {
+    (x, y) = center(address)
     areas.any(area => area.left <= x <= area.right and area.front <= y <= area.back)
   })
 }
 
 // Marks and returns the wood that's joined to these cells.
-fn flood(wood: Heights, take waiting: List<Cell>, edit marks: Marks) -> List<Cell> {
-  var reached = List<Cell>()
+fn flood(wood: Heights, take waiting: List<Address>, edit marks: Marks) -> List<Address> {
+  var reached = List<Address>()
   while waiting.pop() is some((x, y)) {
     if not (0 <= x < columns and 0 <= y < rows) or wood[x][y] == 0 or marks[x][y] { continue }
     marks[x][y] = true
@@ -285,9 +286,9 @@ fn flood(wood: Heights, take waiting: List<Cell>, edit marks: Marks) -> List<Cel
 }
 
 // The box around what's left of a piece, or none if it's a speck.
-fn bounds_of(piece: [Cell], heights: Heights) -> Area? {
+fn bounds_of(piece: [Address], heights: Heights) -> Area? {
   left = piece.filter(((x, y)) => heights[x][y] > 0)
-  (xs, ys) = (left.map(cell => cell.0), left.map(cell => cell.1))
+  (xs, ys) = (left.map(address => address.0), left.map(address => address.1))
   box = Area {
     left: (try xs.min()) * cell_size,
     right: ((try xs.max()) + 1) * cell_size,
@@ -304,7 +305,7 @@ fn bounds_of(piece: [Cell], heights: Heights) -> Area? {
 // No piece may be loose while the cutter goes on into more than a sliver of wood, more than two
 // widths further on. It makes no difference which line that's on.
 fn Model.cut_on(edit self, before: Heights, stroke: Stroke) {
-  for (x, y) in cells {
+  for (x, y) in addresses {
     if before[x][y] == @heights[x][y] { continue }
     z = lowest_over(core_of(stroke), (x, y)) else continue
     if stroke.shape != :flat and z >= before[x][y] { continue }
@@ -382,39 +383,39 @@ fn share_down_to(stroke: Stroke, z: Int) -> F64 {
   F64(stroke.from.z - z) / F64(stroke.from.z - stroke.to.z)
 }
 
-fn distance_at(stroke: Stroke, share: F64, cell: Cell) -> F64 {
-  (x, y) = center(cell)
+fn distance_at(stroke: Stroke, share: F64, address: Address) -> F64 {
+  (x, y) = center(address)
   (F64(x - stroke.from.x) - share * F64(stroke.to.x - stroke.from.x)).hypot(
     F64(y - stroke.from.y) - share * F64(stroke.to.y - stroke.from.y)
   )
 }
 
 // The share at which the cutter would be nearest to the cell, if it carried on past the end.
-fn nearest_share(stroke: Stroke, cell: Cell) -> F64 {
-  (x, y) = center(cell)
+fn nearest_share(stroke: Stroke, address: Address) -> F64 {
+  (x, y) = center(address)
   (dx, dy) = (stroke.to.x - stroke.from.x, stroke.to.y - stroke.from.y)
   ahead = (x - stroke.from.x) * dx + (y - stroke.from.y) * dy
   if ahead <= 0 { 0.0 } else { F64(ahead) / F64(dx * dx + dy * dy) }
 }
 
-fn lowest_over(stroke: Stroke, cell: Cell) -> Int? {
-  (arrives, leaves) = try passage(stroke, cell)
+fn lowest_over(stroke: Stroke, address: Address) -> Int? {
+  (arrives, leaves) = try passage(stroke, address)
   if stroke.shape == :flat {
     return whole(min(z_at(stroke, arrives), z_at(stroke, leaves)))
   }
 
-  z = whole(surface_at(stroke, lowest_share(stroke, cell, arrives, leaves), cell) + tie)
-  if share_through(stroke, cell) is none { z } else { min(z, 0) }
+  z = whole(surface_at(stroke, lowest_share(stroke, address, arrives, leaves), address) + tie)
+  if share_through(stroke, address) is none { z } else { min(z, 0) }
 }
 
 // When the cell is first cut down to this height.
-fn share_cut_to(stroke: Stroke, cell: Cell, z: Int) -> F64? {
-  (arrives, leaves) = try passage(stroke, cell)
+fn share_cut_to(stroke: Stroke, address: Address, z: Int) -> F64? {
+  (arrives, leaves) = try passage(stroke, address)
   if stroke.shape == :flat { return max(arrives, share_down_to(stroke, z)) }
-  lowest = lowest_share(stroke, cell, arrives, leaves)
-  through = share_through(stroke, cell)
-  if whole(surface_at(stroke, lowest, cell) + tie) > z { return through }
-  share = boundary(arrives, lowest, it => surface_at(stroke, it, cell) <= F64(z) + tie)
+  lowest = lowest_share(stroke, address, arrives, leaves)
+  through = share_through(stroke, address)
+  if whole(surface_at(stroke, lowest, address) + tie) > z { return through }
+  share = boundary(arrives, lowest, it => surface_at(stroke, it, address) <= F64(z) + tie)
   min(share, through else share)
 }
 
@@ -422,9 +423,9 @@ fn share_cut_to(stroke: Stroke, cell: Cell, z: Int) -> F64? {
 const tie = 1e-6
 
 // The height of a ball's or a V's surface over the cell. A core keeps its tip.
-fn surface_at(stroke: Stroke, share: F64, cell: Cell) -> F64 {
+fn surface_at(stroke: Stroke, share: F64, address: Address) -> F64 {
   radius = F64(stroke.radius + stroke.sliver)
-  from_axis = distance_at(stroke, share, cell)
+  from_axis = distance_at(stroke, share, address)
   distance = if from_axis < tie { from_axis } else { min(from_axis + F64(stroke.sliver), radius) }
   z_at(stroke, share) + match stroke.shape {
     :v(degrees) => distance / (F64(degrees) / 2.0).to_radians().tan()
@@ -434,12 +435,12 @@ fn surface_at(stroke: Stroke, share: F64, cell: Cell) -> F64 {
 
 // When the surface stops falling. The notes don't say when a core is judged, so as in the checker,
 // that's when a whole cutter of its width would be lowest.
-fn lowest_share(stroke: Stroke, cell: Cell, arrives: F64, leaves: F64) -> F64 {
+fn lowest_share(stroke: Stroke, address: Address, arrives: F64, leaves: F64) -> F64 {
   whole_cutter = Stroke { ..stroke, sliver: 0 }
   var (low, high) = (arrives, leaves)
   for _ in 0..60 {
     (early, late) = (low + 0.4 * (high - low), low + 0.6 * (high - low))
-    if surface_at(whole_cutter, early, cell) <= surface_at(whole_cutter, late, cell) {
+    if surface_at(whole_cutter, early, address) <= surface_at(whole_cutter, late, address) {
       high = late
     } else {
       low = early
@@ -450,24 +451,24 @@ fn lowest_share(stroke: Stroke, cell: Cell, arrives: F64, leaves: F64) -> F64 {
 }
 
 // When the tip is first at or below the board's underside, and less than a cell's width away.
-fn share_through(stroke: Stroke, cell: Cell) -> F64? {
+fn share_through(stroke: Stroke, address: Address) -> F64? {
   reach = cell_size - Int(stroke.sliver)
-  (arrives, _) = try passage(Stroke { ..stroke, radius: reach }, cell)
+  (arrives, _) = try passage(Stroke { ..stroke, radius: reach }, address)
 
   // A rising tip that only gets that near as it leaves the underside is too late.
   if stroke.to.z > stroke.from.z and arrives > 0.0 and z_at(stroke, arrives) > -tie { return none }
   share = max(arrives, share_down_to(stroke, 0))
-  is_near = share == arrives or distance_at(stroke, share, cell) < F64(reach) - tie
+  is_near = share == arrives or distance_at(stroke, share, address) < F64(reach) - tie
   if share <= 1.0 and z_at(stroke, share) <= tie and is_near { share } else { none }
 }
 
 // The shares at which the cutter arrives over the cell and leaves it.
-fn passage(stroke: Stroke, cell: Cell) -> (F64, F64)? {
-  nearest = min(nearest_share(stroke, cell), 1.0)
-  if distance_at(stroke, nearest, cell) >= F64(stroke.radius) { return none }
+fn passage(stroke: Stroke, address: Address) -> (F64, F64)? {
+  nearest = min(nearest_share(stroke, address), 1.0)
+  if distance_at(stroke, nearest, address) >= F64(stroke.radius) { return none }
   (
-    boundary(0.0, nearest, share => distance_at(stroke, share, cell) < F64(stroke.radius)),
-    boundary(1.0, nearest, share => distance_at(stroke, share, cell) < F64(stroke.radius)),
+    boundary(0.0, nearest, share => distance_at(stroke, share, address) < F64(stroke.radius)),
+    boundary(1.0, nearest, share => distance_at(stroke, share, address) < F64(stroke.radius)),
   )
 }
 

@@ -4,7 +4,7 @@ import ./board { Shaving }
 import ./collisions
 import ./findings { Finding, Kind }
 import ./gcode { Move }
-import ./grid { Cell, Grid }
+import ./grid { Address, Grid }
 import ./holding { Route }
 import ./path { Area, Point, Stroke }
 import ./pieces
@@ -61,21 +61,21 @@ pub spec fn Job.takes(self, move: Move, at: Int, shaving: Shaving) -> Bool {
 }
 
 // The wood that's left on a cell after the first `count` strokes of the job's next move.
-pub spec fn Job.height_after(self, move: Move, count: Int, cell: Cell) -> Int {
+pub spec fn Job.height_after(self, move: Move, count: Int, address: Address) -> Int {
   require 0 <= count <= move.strokes.size
 
-  number = cell.1 * @setup.grid.columns + cell.0
-  carved(@height(number), move.strokes[..count], @setup.grid, number)
+  cell = address.1 * @setup.grid.columns + address.0
+  carved(@height(cell), move.strokes[..count], @setup.grid, cell)
 }
 
 // These shavings are all that the stroke takes.
 pub spec fn Job.takes_just(self, move: Move, at: Int, shavings: [Shaving]) -> Bool {
   0 <= at < move.strokes.size
     and (every shaving: Shaving { shavings.has(shaving) == @takes(move, at, shaving) })
-    and every cell: Cell {
-      if @setup.grid.has(cell)
-          and @height_after(move, at + 1, cell) != @height_after(move, at, cell) {
-        any shaving in shavings { shaving.cell() == cell }
+    and every address: Address {
+      if @setup.grid.has_address(address)
+          and @height_after(move, at + 1, address) != @height_after(move, at, address) {
+        any shaving in shavings { shaving.address() == address }
       }
     }
 }
@@ -98,37 +98,37 @@ pub spec fn carries_past(stroke: Stroke, is_rapid: Bool, spot: Spot) -> Bool {
 }
 
 // The height that the cell's next bite is measured from, if its approach carries on.
-pub spec fn Job.top(self, cell: Cell) -> Int {
+pub spec fn Job.top(self, address: Address) -> Int {
   decreases @moves.size
 
   last = @moves.last() else return @setup.board.top
   earlier = @before(@moves.size - 1)
-  earlier.top_after(last, last.strokes.size, cell, top_before: earlier.top(cell))
+  earlier.top_after(last, last.strokes.size, address, top_before: earlier.top(address))
 }
 
 // The same, after the first `count` strokes of the job's next move.
-pub spec fn Job.top_after(self, move: Move, count: Int, cell: Cell, top_before: Int) -> Int {
+pub spec fn Job.top_after(self, move: Move, count: Int, address: Address, top_before: Int) -> Int {
   require 0 <= count <= move.strokes.size
   decreases count
 
   is_open = match move.strokes.get(count - 1) {
-    some(stroke) => @setup.grid.has(cell)
-      and carries_past(stroke, move.is_rapid, @setup.grid.center(cell.0, cell.1))
+    some(stroke) => @setup.grid.has_address(address)
+      and carries_past(stroke, move.is_rapid, @setup.grid.center(address.0, address.1))
     none => not move.is_after_change
   }
 
-  if not is_open { return @height_after(move, count, cell) }
-  if count == 0 { top_before } else { @top_after(move, count - 1, cell, top_before) }
+  if not is_open { return @height_after(move, count, address) }
+  if count == 0 { top_before } else { @top_after(move, count - 1, address, top_before) }
 }
 
 // The cell's height when the approach that has one of a move's strokes in it began.
-pub spec fn Job.bite_top(self, move: Move, at: Int, cell: Cell) -> Int {
-  require 0 <= at < move.strokes.size and @setup.grid.has(cell)
+pub spec fn Job.bite_top(self, move: Move, at: Int, address: Address) -> Int {
+  require 0 <= at < move.strokes.size and @setup.grid.has_address(address)
 
-  if carries_into(move.strokes[at], move.is_rapid, @setup.grid.center(cell.0, cell.1)) {
-    @top_after(move, at, cell, @top(cell))
+  if carries_into(move.strokes[at], move.is_rapid, @setup.grid.center(address.0, address.1)) {
+    @top_after(move, at, address, @top(address))
   } else {
-    @height_after(move, at, cell)
+    @height_after(move, at, address)
   }
 }
 
@@ -136,9 +136,9 @@ pub spec fn Job.bite_top(self, move: Move, at: Int, cell: Cell) -> Int {
 pub spec fn Job.bites(self, move: Move, at: Int, bite: Shaving) -> Bool {
   0 <= at < move.strokes.size
     and bite.is_on(@setup.grid)
-    and bite.before == @bite_top(move, at, bite.cell())
-    and bite.after == @height_after(move, at + 1, bite.cell())
-    and bite.after < @height_after(move, at, bite.cell())
+    and bite.before == @bite_top(move, at, bite.address())
+    and bite.after == @height_after(move, at + 1, bite.address())
+    and bite.after < @height_after(move, at, bite.address())
 }
 
 pub spec fn Job.takes_too_deep(self, move: Move, at: Int, bite: Shaving) -> Bool {
@@ -160,38 +160,38 @@ pub proof fn bite_spares_earlier_wood(
   job: Job,
   last: Int,
   at: Int,
-  cell: Cell,
+  address: Address,
   earlier: Int,
   count: Int,
 ) {
-  require 0 <= earlier <= last < job.moves.size and job.setup.grid.has(cell)
+  require 0 <= earlier <= last < job.moves.size and job.setup.grid.has_address(address)
   require 0 <= at < job.moves[last].strokes.size and 0 <= count <= job.moves[earlier].strokes.size
   require earlier < last or count <= at
 
-  spec top = job.before(last).bite_top(job.moves[last], at, cell)
+  spec top = job.before(last).bite_top(job.moves[last], at, address)
   spec move = job.moves[earlier]
-  claim top >= job.before(last).height_after(job.moves[last], at, cell)
+  claim top >= job.before(last).height_after(job.moves[last], at, address)
   claim if (count == 0 and move.is_after_change)
       or (count > 0
         and ends_pass(
           move.strokes[count - 1],
           move.is_rapid,
-          job.setup.grid.center(cell.0, cell.1),
+          job.setup.grid.center(address.0, address.1),
         )) {
-    top <= job.before(earlier).height_after(move, count, cell)
+    top <= job.before(earlier).height_after(move, count, address)
   }
 
-  top_sinks(job.before(last), cell, if earlier < last { earlier + 1 } else { last })
+  top_sinks(job.before(last), address, if earlier < last { earlier + 1 } else { last })
   top_sinks_in_move(
     job.before(last),
     job.moves[last],
-    cell,
+    address,
     if earlier < last { 0 } else { count },
     at,
   )
-  top_sinks_in_move(job.before(last), job.moves[last], cell, 0, 0)
+  top_sinks_in_move(job.before(last), job.moves[last], address, 0, 0)
   if earlier < last {
-    top_sinks_in_move(job.before(earlier), move, cell, count, move.strokes.size)
+    top_sinks_in_move(job.before(earlier), move, address, count, move.strokes.size)
     prove job.before(last).before(earlier + 1) == job.before(earlier + 1)
     prove job.before(earlier + 1).before(earlier) == job.before(earlier)
   }
@@ -213,7 +213,7 @@ pub proof fn straight_cut_is_one_bite(
   job: Job,
   first: Move,
   second: Move,
-  cell: Cell,
+  address: Address,
   x: Int,
   y: Int,
   steps: Int,
@@ -221,11 +221,11 @@ pub proof fn straight_cut_is_one_bite(
 ) {
   require feeds_along(first, x, y, steps) and feeds_along(second, x, y, more_steps)
   require first.strokes[0].to == second.strokes[0].from and not second.is_after_change
-  require job.setup.grid.has(cell)
+  require job.setup.grid.has_address(address)
 
-  spec spot = job.setup.grid.center(cell.0, cell.1)
+  spec spot = job.setup.grid.center(address.0, address.1)
   claim if ahead(second.strokes[0], second.strokes[0].from, spot) > 0 {
-    job.then(first).bite_top(second, 0, cell) == job.bite_top(first, 0, cell)
+    job.then(first).bite_top(second, 0, address) == job.bite_top(first, 0, address)
       and ahead(first.strokes[0], first.strokes[0].from, spot) > 0
   }
 

@@ -17,30 +17,30 @@ proof fn carving_keeps_order(low: Int, high: Int, strokes: [Stroke], grid: Grid,
   }
 }
 
-proof fn top_sinks(job: Job, cell: Cell, earlier: Int) {
+proof fn top_sinks(job: Job, address: Address, earlier: Int) {
   require 0 <= earlier <= job.moves.size
-  claim job.height(cell.1 * job.setup.grid.columns + cell.0)
-    <= job.top(cell)
-    <= job.before(earlier).top(cell)
+  claim job.height(address.1 * job.setup.grid.columns + address.0)
+    <= job.top(address)
+    <= job.before(earlier).top(address)
   decreases job.moves.size
 
   if job.moves.last() is some(last) {
     before = job.before(job.moves.size - 1)
-    top_sinks(before, cell, min(earlier, before.moves.size))
-    top_sinks_in_move(before, last, cell, 0, last.strokes.size)
+    top_sinks(before, address, min(earlier, before.moves.size))
+    top_sinks_in_move(before, last, address, 0, last.strokes.size)
   }
 }
 
-proof fn top_sinks_in_move(job: Job, move: Move, cell: Cell, earlier: Int, count: Int) {
+proof fn top_sinks_in_move(job: Job, move: Move, address: Address, earlier: Int, count: Int) {
   require 0 <= earlier <= count <= move.strokes.size
-  require job.height(cell.1 * job.setup.grid.columns + cell.0) <= job.top(cell)
-  claim job.height_after(move, count, cell)
-    <= job.top_after(move, count, cell, job.top(cell))
-    <= job.top_after(move, earlier, cell, job.top(cell))
+  require job.height(address.1 * job.setup.grid.columns + address.0) <= job.top(address)
+  claim job.height_after(move, count, address)
+    <= job.top_after(move, count, address, job.top(address))
+    <= job.top_after(move, earlier, address, job.top(address))
   decreases count
 
   if count > 0 {
-    top_sinks_in_move(job, move, cell, min(earlier, count - 1), count - 1)
+    top_sinks_in_move(job, move, address, min(earlier, count - 1), count - 1)
   }
 }
 
