@@ -9,6 +9,16 @@ import ./path { Stroke }
 import ./rules { Job }
 import ./sweep { Spot }
 
+// All the wood that one cell has lost in an approach, which may be the shavings of many strokes. A
+// flat cutter's bite, or a fast move's, is a single shaving.
+pub data Bite { column: u32, row: u32, before: Height, after: Height }
+
+pub fn lone_bite(shaving: Shaving) -> Bite {
+  Bite { column: shaving.column, row: shaving.row, before: shaving.before, after: shaving.after }
+}
+
+pub spec fn Bite.address(self) -> Address { (@column, @row) }
+
 // The cutter is getting nearer to the spot as the stroke starts, or else it stays where it is.
 pub fn carries_into(stroke: Stroke, is_rapid: Bool, spot: Spot) -> Bool {
   claim result == rules.carries_into(stroke, is_rapid, spot)
@@ -100,10 +110,10 @@ pub fn Approaches.enter(edit self, stroke: Stroke, is_rapid: Bool, grid: Grid) {
   @tops.retain((address, _) => carries_into(stroke, is_rapid, grid.center(address.0, address.1)))
 }
 
-// All that the shaving's cell has lost in its approach, with the shaving itself.
-pub fn Approaches.whole(self, shaving: Shaving) -> Shaving {
-  if @tops.is_empty() { return shaving }  // This spares a flat cutter the lookup.
-  Shaving { ..shaving, before: @tops.get(shaving.address()) else shaving.before }
+// The bite that ends with this shaving.
+pub fn Approaches.bite_of(self, shaving: Shaving) -> Bite {
+  if @tops.is_empty() { return lone_bite(shaving) }  // This spares a flat cutter the lookup.
+  Bite { ..lone_bite(shaving), before: @tops.get(shaving.address()) else shaving.before }
 }
 
 // Keeps the approaches that may carry on past this stroke, which took these shavings.

@@ -5,7 +5,7 @@
 // So wood that the cutter's rim takes only counts once its core gets there too. That may be on a
 // later stroke, or tiny moves could creep through any depth. But a sloping side leaves wood for the
 // next approach to be judged by, so a sliver that it took only waits until its own approach ends.
-import ./approaches { Approaches }
+import ./approaches { Approaches, Bite }
 import ./board { Height, Shaving }
 import ./gcode { Move }
 import ./grid { Grid }
@@ -29,18 +29,18 @@ pub fn core_of(stroke: Stroke) -> Stroke {
 // `depth` is the most that was taken off a cell, and `tip` is where the cutter first took too much.
 pub data Excess { depth: Int, tip: Point }
 
-// Judges a job's strokes in order. `at_rim` is the wood that was cut too deeply, is still under the
-// cutter, and may yet turn out to be a sliver.
+// Judges a job's strokes in order. `at_rim` has the bites that are over the limit, are still under
+// the cutter, and may yet turn out to be slivers.
 pub type Bites {
   pub readonly grid: Grid,
-  pub readonly at_rim: List<Shaving> = [],
+  pub readonly at_rim: List<Bite> = [],
   pub readonly approaches: Approaches = Approaches(),
 }
 
-// Wood that may count against a stroke. Earlier strokes had already taken it down to `found_at`.
-data Bite { wood: Shaving, found_at: Height }
+// A bite that counts against a stroke. Earlier strokes had already taken it down to `found_at`.
+data CountedBite { bite: Bite, found_at: Height }
 
-fn Bite.new(wood: Shaving) -> Bite { Bite { wood, found_at: wood.before } }
+fn counted_from_top(bite: Bite) -> CountedBite { CountedBite { bite, found_at: bite.before } }
 
 pub fn Bites.new(grid: Grid) -> Bites { Bites { grid } }
 
@@ -54,8 +54,8 @@ pub fn Bites.change_tool(edit self) {
 // move.
 pub spec fn Bites.follows(self, job: Job, move: Move, count: Int) -> Bool {
   @grid == job.setup.grid
-    and (every shaving: Shaving {
-      @at_rim.has(shaving) == job.stays_at_rim(move, count, shaving, job.is_at_rim(shaving))
+    and (every bite: Bite {
+      @at_rim.has(bite) == job.stays_at_rim(move, count, bite, job.is_at_rim(bite))
     })
     and @approaches.follows(job, move, count)
 }
@@ -71,27 +71,29 @@ pub fn Bites.judge(
   proved require at < move.strokes.size and @follows(job, move, at)
   proved require job.takes_just(move, at, shavings)
   claim @follows(job, move, at + 1)
-  claim every shaving: Shaving {
-    if job.takes_too_much(move, at, shaving) {
-      result is some(found) and found.depth >= shaving.before - shaving.after
+  claim every bite: Bite {
+    if job.takes_too_much(move, at, bite) {
+      result is some(found) and found.depth >= bite.before - bite.after
     }
   }
 
   claim if result is some(found) {
-    any shaving: Shaving {
-      job.takes_too_much(move, at, shaving) and found.depth == shaving.before - shaving.after
+    any bite: Bite {
+      job.takes_too_much(move, at, bite) and found.depth == bite.before - bite.after
     }
   }
 
   (stroke, grid) = (move.strokes[at], @grid)
   @approaches.enter(stroke, move.is_rapid, grid)
   @at_rim.retain(it => waits_into(stroke, move.is_rapid, grid.center(it.column, it.row)))
-  proof wholes_are_bites((old self).approaches, @approaches, job, move, at, shavings)
+  proof bites_are_the_jobs((old self).approaches, @approaches, job, move, at, shavings)
   spec entered = @approaches
   found = if move.is_rapid {
-    excess(shavings.map(it => Bite(it)), stroke, grid, max_depth: 0)
+    counted = shavings.map(it => counted_from_top(approaches.lone_bite(it)))
+    excess(counted, stroke, grid, max_depth: 0)
   } else {
-    excess(@past_rim(shavings, stroke, move.tool, job), stroke, grid, move.tool.max_bite)
+    counted = @set_slivers_aside(shavings, stroke, move.tool, job)
+    excess(counted, stroke, grid, move.tool.max_bite)
   }
 
   @approaches.leave(stroke, move.is_rapid, shavings, grid)
@@ -100,47 +102,51 @@ pub fn Bites.judge(
   found
 }
 
-// This wood was waiting at the rim, or is a bite that one of these shavings leaves too deep.
-spec fn Bites.is_deep(self, wood: Shaving, shavings: [Shaving], tool: Tool) -> Bool {
-  @at_rim.has(wood)
-    or (wood.before - wood.after > tool.max_bite + slack
-      and any shaving in shavings { @approaches.whole(shaving) == wood })
+// The bite was waiting at the rim, or else one of these shavings leaves it over the limit.
+spec fn Bites.is_up_for_judging(self, bite: Bite, shavings: [Shaving], tool: Tool) -> Bool {
+  @at_rim.has(bite)
+    or (bite.before - bite.after > tool.max_bite + slack
+      and any shaving in shavings { @approaches.bite_of(shaving) == bite })
 }
 
-// Returns the bites that are too deep and more than a sliver, and leaves the slivers at the rim.
-fn Bites.past_rim(
+// Of the bites that are over the limit, leaves the slivers waiting at the rim, and returns the
+// rest.
+fn Bites.set_slivers_aside(
   edit self,
   shavings: [Shaving],
   stroke: Stroke,
   tool: Tool,
   job: ProofOnly<Job>,
-) -> List<Bite> {
+) -> List<CountedBite> {
   proved require @grid == job.setup.grid
   claim @grid == old @grid and identical(@approaches, old @approaches)
-  claim every wood: Shaving {
-    @at_rim.has(wood)
-      == ((old self).is_deep(wood, shavings, tool) and not job.is_past_rim(tool, stroke, wood))
+  claim every bite: Bite {
+    @at_rim.has(bite)
+      == ((old self).is_up_for_judging(bite, shavings, tool)
+        and not job.is_core_over_limit(tool, stroke, bite))
   }
 
-  claim every wood: Shaving {
-    (any bite in result { bite.wood == wood })
-      == ((old self).is_deep(wood, shavings, tool) and job.is_past_rim(tool, stroke, wood))
+  claim every bite: Bite {
+    (any each in result { each.bite == bite })
+      == ((old self).is_up_for_judging(bite, shavings, tool)
+        and job.is_core_over_limit(tool, stroke, bite))
   }
 
   (grid, max_bite) = (@grid, tool.max_bite)
-  var bites = @at_rim.filter(it => is_past_rim(it, stroke, grid, max_bite)).map(it => Bite(it))
-  @at_rim.retain(it => not is_past_rim(it, stroke, grid, max_bite))
+  var counted =
+    @at_rim.filter(it => is_core_over_limit(it, stroke, grid, max_bite)).map(counted_from_top)
+  @at_rim.retain(it => not is_core_over_limit(it, stroke, grid, max_bite))
   for shaving in shavings {
-    wood = @approaches.whole(shaving)
-    if not is_too_deep(wood.before, wood.after, max_bite) { continue }
-    if is_past_rim(wood, stroke, grid, max_bite) {
-      bites.push(Bite { wood, found_at: shaving.before })
+    bite = @approaches.bite_of(shaving)
+    if not is_over_limit(bite.before, bite.after, max_bite) { continue }
+    if is_core_over_limit(bite, stroke, grid, max_bite) {
+      counted.push(CountedBite { bite, found_at: shaving.before })
     } else {
-      @at_rim.push(wood)
+      @at_rim.push(bite)
     }
   }
 
-  bites
+  counted
 }
 
 // Whether a sliver at this spot is still waiting as the stroke starts.
@@ -162,30 +168,32 @@ fn is_under_slope(stroke: Stroke, spot: Spot) -> Bool {
   stroke.shape != :flat and sweep.covers(core_of(stroke), spot)
 }
 
-fn is_too_deep(before: Int, after: Int, max_bite: Int) -> Bool { before - after > max_bite + slack }
+fn is_over_limit(before: Int, after: Int, max_bite: Int) -> Bool {
+  before - after > max_bite + slack
+}
 
-fn is_past_rim(shaving: Shaving, stroke: Stroke, grid: Grid, max_bite: Int) -> Bool {
-  shapes.cuts_to(core_of(stroke), grid.center(shaving.column, shaving.row), grid.cell_size)
-      is some(z)
-    and is_too_deep(shaving.before, z, max_bite)
+// The cutter's core would leave this bite over the limit too, so it's more than a sliver.
+fn is_core_over_limit(bite: Bite, stroke: Stroke, grid: Grid, max_bite: Int) -> Bool {
+  shapes.cuts_to(core_of(stroke), grid.center(bite.column, bite.row), grid.cell_size) is some(z)
+    and is_over_limit(bite.before, z, max_bite)
 }
 
 // Sums up the bites that count against a stroke, if there are any.
-fn excess(bites: [Bite], stroke: Stroke, grid: Grid, max_depth: Int) -> Excess? {
-  claim every bite in bites {
-    result is some(found) and found.depth >= bite.wood.before - bite.wood.after
+fn excess(counted: [CountedBite], stroke: Stroke, grid: Grid, max_depth: Int) -> Excess? {
+  claim every each in counted {
+    result is some(found) and found.depth >= each.bite.before - each.bite.after
   }
 
   claim if result is some(found) {
-    any bite in bites { found.depth == bite.wood.before - bite.wood.after }
+    any each in counted { found.depth == each.bite.before - each.bite.after }
   }
 
   var deepest: Int? = none, earliest = 1.0
-  for bite in bites {
-    depth = Int(bite.wood.before) - bite.wood.after
+  for each in counted {
+    depth = Int(each.bite.before) - each.bite.after
     deepest = max(deepest else depth, depth)
     if earliest > 0.0 {
-      earliest = min(earliest, bite.first_too_deep(stroke, grid, max_depth))
+      earliest = min(earliest, each.first_over_limit(stroke, grid, max_depth))
     }
   }
 
@@ -193,11 +201,11 @@ fn excess(bites: [Bite], stroke: Stroke, grid: Grid, max_depth: Int) -> Excess? 
 }
 
 // How far along the stroke, from 0 to 1, it first takes wood that leaves this bite over the limit.
-fn Bite.first_too_deep(self, stroke: Stroke, grid: Grid, max_depth: Int) -> F64 {
+fn CountedBite.first_over_limit(self, stroke: Stroke, grid: Grid, max_depth: Int) -> F64 {
   claim result >= 0.0
 
-  spot = grid.center(@wood.column, @wood.row)
-  lowest_allowed = @wood.before - max_depth
+  spot = grid.center(@bite.column, @bite.row)
+  lowest_allowed = @bite.before - max_depth
 
   // Heights are rounded, so a cutter that's still on the wood that it left may seem to be above it.
   if @found_at < lowest_allowed

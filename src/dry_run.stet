@@ -1,4 +1,5 @@
 // Runs a program's moves in order, and gathers what goes wrong.
+import ./approaches { Bite }
 import ./bites { Bites, Excess }
 import ./board { Board, Height, Shaving }
 import ./collisions
@@ -32,7 +33,7 @@ pub spec fn DryRun.is_faithful(self) -> Bool {
     and @moves == @job.moves.size
     and (every cell in 0..@setup.grid.cell_count() { @board.height(cell) == @job.height(cell) })
     and @bites.grid == @setup.grid
-    and (every shaving: Shaving { @bites.at_rim.has(shaving) == @job.is_at_rim(shaving) })
+    and (every bite: Bite { @bites.at_rim.has(bite) == @job.is_at_rim(bite) })
     and (every address: Address {
       if @setup.grid.has_address(address) {
         @bites.approaches.top(address, @job.height(address.1 * @setup.grid.columns + address.0))

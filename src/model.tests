@@ -183,9 +183,9 @@ fn Model.carve(edit self, stroke: Stroke, is_rapid: Bool, max_bite: Int) -> List
 
   if not is_rapid {
     deep = @at_rim + cuts.filter(cut => cut.before - cut.after > max_bite + 5)
-    cuts = deep.filter(cut => is_past_rim(stroke, cut, max_bite))
+    cuts = deep.filter(cut => is_core_over_limit(stroke, cut, max_bite))
     @at_rim = deep
-      .filter(cut => not is_past_rim(stroke, cut, max_bite))
+      .filter(cut => not is_core_over_limit(stroke, cut, max_bite))
       .map(cut => Cut { ..cut, found_at: cut.before })
   }
 
@@ -204,7 +204,7 @@ fn Model.carve(edit self, stroke: Stroke, is_rapid: Bool, max_bite: Int) -> List
 // The stroke of a cutter that's a sliver narrower on each side.
 fn core_of(stroke: Stroke) -> Stroke { Stroke { ..stroke, radius: stroke.radius - 25, sliver: 25 } }
 
-fn is_past_rim(stroke: Stroke, cut: Cut, max_bite: Int) -> Bool {
+fn is_core_over_limit(stroke: Stroke, cut: Cut, max_bite: Int) -> Bool {
   lowest_over(core_of(stroke), cut.address) is some(z) and cut.before - z > max_bite + 5
 }
 

@@ -1,5 +1,6 @@
 // What's true of a job, in the words of the spec and the notes. Nothing here runs: it's what a dry
 // run's findings are proved against, so it keeps its own copy of each allowance.
+import ./approaches { Bite }
 import ./board { Shaving }
 import ./collisions
 import ./findings { Finding, Kind }
@@ -133,15 +134,15 @@ pub spec fn Job.bite_top(self, move: Move, at: Int, address: Address) -> Int {
 }
 
 // One of a move's strokes takes wood off a cell, and this is all that it has lost in that approach.
-pub spec fn Job.bites(self, move: Move, at: Int, bite: Shaving) -> Bool {
+pub spec fn Job.bites(self, move: Move, at: Int, bite: Bite) -> Bool {
   0 <= at < move.strokes.size
-    and bite.is_on(@setup.grid)
+    and @setup.grid.has_address(bite.address())
     and bite.before == @bite_top(move, at, bite.address())
     and bite.after == @height_after(move, at + 1, bite.address())
     and bite.after < @height_after(move, at, bite.address())
 }
 
-pub spec fn Job.takes_too_deep(self, move: Move, at: Int, bite: Shaving) -> Bool {
+pub spec fn Job.bites_over_limit(self, move: Move, at: Int, bite: Bite) -> Bool {
   @bites(move, at, bite) and bite.before - bite.after > move.tool.max_bite + 5
 }
 
@@ -239,15 +240,15 @@ pub spec fn core_of(stroke: Stroke) -> Stroke {
   Stroke { ..stroke, radius: stroke.radius - sliver, sliver }
 }
 
-// The narrower cutter would go too deep into this wood too.
-pub spec fn Job.is_past_rim(self, tool: Tool, stroke: Stroke, shaving: Shaving) -> Bool {
-  shaving.is_on(@setup.grid)
+// The narrower cutter would leave this bite over the limit too.
+pub spec fn Job.is_core_over_limit(self, tool: Tool, stroke: Stroke, bite: Bite) -> Bool {
+  @setup.grid.has_address(bite.address())
     and shapes.cuts_to(
       core_of(stroke),
-      @setup.grid.center(shaving.column, shaving.row),
+      @setup.grid.center(bite.column, bite.row),
       @setup.grid.cell_size,
     ) is some(z)
-    and shaving.before - z > tool.max_bite + 5
+    and bite.before - z > tool.max_bite + 5
 }
 
 // The narrower cutter's sloping side passes over the spot.
@@ -268,61 +269,60 @@ pub spec fn waits_past(stroke: Stroke, is_rapid: Bool, spot: Spot) -> Bool {
     and (carries_past(stroke, is_rapid, spot) or not is_under_slope(stroke, spot))
 }
 
-// This wood was cut too deeply, but only by the cutter's rim, which has been over it ever since.
-pub spec fn Job.is_at_rim(self, shaving: Shaving) -> Bool {
+// This bite is over the limit, but was only taken by the cutter's rim, which has been over it ever
+// since.
+pub spec fn Job.is_at_rim(self, bite: Bite) -> Bool {
   decreases @moves.size
 
   last = @moves.last() else return false
   earlier = @before(@moves.size - 1)
-  earlier.stays_at_rim(last, last.strokes.size, shaving, was_at_rim: earlier.is_at_rim(shaving))
+  earlier.stays_at_rim(last, last.strokes.size, bite, was_at_rim: earlier.is_at_rim(bite))
 }
 
 // The same, after the first `count` strokes of the job's next move. A new tool starts with none.
-pub spec fn Job.stays_at_rim(
-  self,
-  move: Move,
-  count: Int,
-  shaving: Shaving,
-  was_at_rim: Bool,
-) -> Bool {
+pub spec fn Job.stays_at_rim(self, move: Move, count: Int, bite: Bite, was_at_rim: Bool) -> Bool {
   decreases max(count, 0)
 
   stroke = move.strokes.get(count - 1) else return was_at_rim and not move.is_after_change
-  if not shaving.is_on(@setup.grid) { return false }
-  spot = @setup.grid.center(shaving.column, shaving.row)
+  if not @setup.grid.has_address(bite.address()) { return false }
+  spot = @setup.grid.center(bite.column, bite.row)
   is_waiting =
-    @stays_at_rim(move, count - 1, shaving, was_at_rim) and waits_into(stroke, move.is_rapid, spot)
+    @stays_at_rim(move, count - 1, bite, was_at_rim) and waits_into(stroke, move.is_rapid, spot)
   waits_past(stroke, move.is_rapid, spot)
     and if move.is_rapid {
       is_waiting
     } else {
-      (is_waiting or @takes_too_deep(move, count - 1, shaving))
-        and not @is_past_rim(move.tool, stroke, shaving)
+      (is_waiting or @bites_over_limit(move, count - 1, bite))
+        and not @is_core_over_limit(move.tool, stroke, bite)
     }
 }
 
-// This wood counts against one of a move's strokes. Any wood at all does at speed. Otherwise it has
+// This bite counts against one of a move's strokes. Any wood at all does at speed. Otherwise it has
 // to be too deep, and it counts when the cutter gets more than a sliver into it.
-pub spec fn Job.takes_too_much(self, move: Move, at: Int, shaving: Shaving) -> Bool {
+pub spec fn Job.takes_too_much(self, move: Move, at: Int, bite: Bite) -> Bool {
   stroke = move.strokes.get(at) else return false
-  if move.is_rapid { return @takes(move, at, shaving) }
-  if not shaving.is_on(@setup.grid) { return false }
-  spot = @setup.grid.center(shaving.column, shaving.row)
-  is_waiting = @stays_at_rim(move, at, shaving, @is_at_rim(shaving))
-    and waits_into(stroke, move.is_rapid, spot)
-  (@takes_too_deep(move, at, shaving) or is_waiting) and @is_past_rim(move.tool, stroke, shaving)
+  if move.is_rapid {
+    Bite { column, row, before, after } = bite
+    return @takes(move, at, Shaving { column, row, before, after })
+  }
+
+  if not @setup.grid.has_address(bite.address()) { return false }
+  spot = @setup.grid.center(bite.column, bite.row)
+  is_waiting =
+    @stays_at_rim(move, at, bite, @is_at_rim(bite)) and waits_into(stroke, move.is_rapid, spot)
+  (@bites_over_limit(move, at, bite) or is_waiting) and @is_core_over_limit(move.tool, stroke, bite)
 }
 
 // The move takes too much somewhere, and `depth` is the worst of it.
 pub spec fn Job.is_worst_bite(self, move: Move, depth: Int) -> Bool {
   (any at in 0..move.strokes.size {
-    any shaving: Shaving {
-      @takes_too_much(move, at, shaving) and shaving.before - shaving.after == depth
+    any bite: Bite {
+      @takes_too_much(move, at, bite) and bite.before - bite.after == depth
     }
   })
     and every at in 0..move.strokes.size {
-      every shaving: Shaving {
-        if @takes_too_much(move, at, shaving) { shaving.before - shaving.after <= depth }
+      every bite: Bite {
+        if @takes_too_much(move, at, bite) { bite.before - bite.after <= depth }
       }
     }
 }

@@ -1,7 +1,7 @@
 // Why the approaches stay those of the job, a stroke at a time.
 part of bites
 
-proof fn wholes_are_bites(
+proof fn bites_are_the_jobs(
   before: Approaches,
   entered: Approaches,
   job: Job,
@@ -11,8 +11,8 @@ proof fn wholes_are_bites(
 ) {
   require job.takes_just(move, at, shavings) and before.follows(job, move, at)
   require entered.has_entered(before, move.strokes[at], move.is_rapid, job.setup.grid)
-  claim every wood: Shaving {
-    job.bites(move, at, wood) == any shaving in shavings { entered.whole(shaving) == wood }
+  claim every bite: Bite {
+    job.bites(move, at, bite) == any shaving in shavings { entered.bite_of(shaving) == bite }
   }
 }
 

@@ -12,15 +12,15 @@ spec fn is_carved(board: Board, job: Job, strokes: [Stroke]) -> Bool {
 spec fn is_worst_of(worst: Excess?, job: Job, move: Move, count: Int) -> Bool {
   (if worst is some(excess) {
     any at in 0..count {
-      any shaving: Shaving {
-        job.takes_too_much(move, at, shaving) and shaving.before - shaving.after == excess.depth
+      any bite: Bite {
+        job.takes_too_much(move, at, bite) and bite.before - bite.after == excess.depth
       }
     }
   })
     and every at in 0..count {
-      every shaving: Shaving {
-        if job.takes_too_much(move, at, shaving) {
-          worst is some(excess) and shaving.before - shaving.after <= excess.depth
+      every bite: Bite {
+        if job.takes_too_much(move, at, bite) {
+          worst is some(excess) and bite.before - bite.after <= excess.depth
         }
       }
     }
