@@ -191,15 +191,12 @@ fn Reader.keep_one_program(edit self, command: Command) {
 }
 
 fn Reader.follow_tools(edit self, command: Command) {
-  before = @loaded()
   match edit @tooling {
     :only_cutter(cutter) => cutter.follow(command, @modes)
-    :changer(changer) => changer.follow(command, @modes, @machine, @position)
-  }
-
-  if @loaded() != before {
-    @is_after_change = true
-    @tip_height.change_tool()
+    :changer(changer) => if changer.follow(command, @modes, @machine, @position) {
+      @is_after_change = true
+      @tip_height.change_tool()
+    }
   }
 }
 

@@ -19,43 +19,47 @@ pub type ToolChanger {
 pub fn ToolChanger.new(first: Tool) -> ToolChanger { ToolChanger { loaded: first } }
 
 // A line's T comes first, then its M6, then its G43 or G49, and then its move. Some machines change
-// on T alone, so between T and M6 there's no telling which tool would cut.
-pub fn ToolChanger.follow(
+// on T alone, so between T and M6 there's no telling which tool would cut. Returns whether the line
+// has loaded another tool. It runs on every line, so it's inline.
+pub inline fn ToolChanger.follow(
   edit self,
   command: Command,
   modes: Modes,
   machine: Machine,
   tip: Position,
-) {
+) -> Bool {
   if command.tool is some(number) {
     @chosen = machine.tools.first_where(tool => tool.has_number(number))
       else fail Unreadable { reason: "T{number} isn't listed with --tool" }
   }
 
-  if command.changes_tool { @load_chosen(machine, tip) }
-  if modes.is_feed(command) and @chosen is some(tool) and tool != @loaded {
+  is_change = command.changes_tool and @load_chosen(machine, tip)
+  if @chosen is some(tool) and tool != @loaded and modes.is_feed(command) {
     fail Unreadable { reason: "T has chosen another tool, so a feed move needs M6 first" }
   }
 
   @keep_z_zero(command, modes)
+  is_change
 }
 
 // The new tip stands where the old one stood. It has to be clear, as the first is at the start.
-fn ToolChanger.load_chosen(edit self, machine: Machine, tip: Position) {
+// Returns false if that tool is already loaded.
+fn ToolChanger.load_chosen(edit self, machine: Machine, tip: Position) -> Bool {
   tool = @chosen else fail Unreadable { reason: "M6 needs a T on or before its line" }
-  if tool == @loaded { return }
+  if tool == @loaded { return false }
   if not path.stands_clear(machine.point_of(tip), tool.radius, machine.solids) {
     fail Unreadable { reason: "the new tool would overlap a clamp or the uncut board" }
   }
 
   @loaded = tool
   @has_own_offset = false
+  true
 }
 
 // A program whose first feed move is under G43 relies on each tool's own offset to put Z0 right.
 // Any other program has the same Z0 for every tool, so it has to stay without an offset.
 fn ToolChanger.keep_z_zero(edit self, command: Command, modes: Modes) {
-  is_first_feed = modes.is_feed(command) and not @offsets.has_fed()
+  had_fed = @offsets.has_fed()
   @offsets.follow(command, modes)
   if command.length_offset is some(offset) { @has_own_offset = is_offset_of(offset, @loaded) }
 
@@ -63,7 +67,7 @@ fn ToolChanger.keep_z_zero(edit self, command: Command, modes: Modes) {
     @offsets.keep_first_z_zero(command, modes)
   } else if modes.measures_from_z_zero(command) {
     @need_own_offset("a height")
-  } else if is_first_feed {
+  } else if not had_fed {
     @need_own_offset("the first feed move")
   }
 }
