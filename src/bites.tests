@@ -2,7 +2,8 @@
 import ./dry_run { DryRun }
 import ./gcode
 import ./options { Options }
-import ./setup
+import ./path { Angle }
+import ./setup { ball_or_v }
 import ./units { Unit }
 
 // The board is 6 mm thick, and a bite may be 3 mm deep.
@@ -54,12 +55,6 @@ test "a pass that stays within a sliver of the one above it is never a bite" (
   expect not has_bite(pass(upper, 3000) + pass(lower, 6000))
 }
 
-type Degrees = Int where 10 <= it <= 170
-
-fn ball_or_v(angle: Degrees?) -> Text {
-  if angle is some(degrees) { "v{degrees}" } else { "ball" }
-}
-
 // Going right over a cell's center is the one way for a point to take too much of a sloping wall.
 fn meets_a_center(a: Corner, b: Corner) -> Bool {
   (x, y) = (a.x + a.drift_x, a.y + a.drift_y)
@@ -71,7 +66,7 @@ fn meets_a_center(a: Corner, b: Corner) -> Bool {
 
 test "nor is it with a ball or a V, unless the point goes right over a cell's center" (
   groove: Groove,
-  angle: Degrees?,
+  angle: Angle?,
 ) {
   upper = groove.map(it => place(it.x, it.y))
   lower = groove.map(it => place(it.x + it.drift_x, it.y + it.drift_y))
@@ -144,7 +139,7 @@ test "a straight, level cut has the same deepest bite, however it's split into l
   strides: Strides,
   depth: Depth,
   max_bite: Limit,
-  angle: Degrees?,
+  angle: Angle?,
 ) {
   // The wood is uneven, and every corner of the split cut is exactly on its line.
   lead_in = pass(earlier.map(it => place(it.x, it.y)), 1000)
@@ -164,7 +159,7 @@ test "a pass that's within the limit of the last is never a bite, whatever that 
   depth: Shallow,
   step: Limit,
   is_reversed: Bool,
-  angle: Degrees?,
+  angle: Angle?,
 ) {
   var places = groove.map(it => place(it.x, it.y))
   upper = pass(places, depth)

@@ -1,5 +1,5 @@
 // In a picture, H is held wood, # is other wood, and a digit is the tick at which a cell is gone.
-fn wood_of(rows: [Str]) -> Wood {
+pub fn wood_of(rows: [Str]) -> Wood {
   cells = rows.join("").into_bytes()
   Wood {
     columns: rows[0].size,

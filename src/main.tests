@@ -1,10 +1,17 @@
 // These tests run the real main on a simulated machine.
 import server/scenarios { CommandResult, run_command, start_command }
+import ./path { Angle }
+import ./setup { ball_or_v }
 
 // A clamp covers the board's left edge, from Y20 to Y40, as far as X10.
 const shop = "--board 100x60x10 --cutter 6 --cell 0.5 --clamp -10,20,20x20x12"
 
-fn with_tool(scene: fn()) {
+// A clamp covers this board's left edge, from Y40 to Y60, as far as X15.
+const large_board = "--board 200x120x18 --clamp -10,40,25x20x15"
+const large_shop = "{large_board} --cutter 6"
+
+// Plays the scene on a computer that has dryrun, and a safe program in job.nc.
+fn with_dryrun(scene: fn()) {
   scenarios.run(
     main,
     autostart: false,
@@ -16,18 +23,21 @@ fn with_tool(scene: fn()) {
 // Expects exactly these lines of report, and the exit code that goes with the last of them.
 fn expect_report(program: Str, lines: [Str], options: Str = shop) {
   exit_code = if lines[lines.size - 1].starts_with("No problems") { 0 } else { 1 }
-  with_tool(() => {
+  with_dryrun(() => {
     expect run_command(options, input: program)
       == CommandResult { exit_code, stdout: lines.join("\n") + "\n" }
   })
 }
 
-fn refused(reason: Str) -> CommandResult {
-  CommandResult { exit_code: 2, stderr: "dryrun: {reason}\n" }
+fn expect_refusal(program: Str, reason: Str, options: Str = shop) {
+  with_dryrun(() => {
+    expect run_command(options, input: program)
+      == CommandResult { exit_code: 2, stderr: "dryrun: {reason}\n" }
+  })
 }
 
 test "a safe job passes" with scenarios {
-  with_tool(() => {
+  with_dryrun(() => {
     expect run_command("job.nc {shop}") == CommandResult { stdout: "No problems in 3 moves.\n" }
     expect run_command("--help").stdout.contains("--clamp X,Y,LxWxH")
     expect run_command("--help").stdout.contains("--brief")
@@ -68,29 +78,27 @@ test "the lines that CAM programs put around each operation are followed" with s
 }
 
 test "a job that can't be checked gets no verdict" with scenarios {
-  with_tool(() => {
-    expect run_command("x.nc {shop}") == refused(`"x.nc": no such file or folder`)
-    expect run_command(shop, input: "G0 X1\nG41 X2\n") == refused("line 2: G41 isn't supported")
-    expect run_command(shop, input: "(nothing)\n") == refused("the program has no moves")
-    expect run_command("job.nc --board 9x9x9 --cutter 6")
-      == refused("nothing holds the board: give a --clamp or a --hold that's over it")
-  })
+  expect_refusal("", `"x.nc": no such file or folder`, "x.nc {shop}")
+  expect_refusal("G0 X1\nG41 X2\n", "line 2: G41 isn't supported")
+  expect_refusal("(nothing)\n", "the program has no moves")
+  expect_refusal(
+    "",
+    "nothing holds the board: give a --clamp or a --hold that's over it",
+    "job.nc --board 9x9x9 --cutter 6",
+  )
 }
-
-// A clamp covers this board's left edge, from Y40 to Y60, as far as X15.
-const large_shop = "--board 200x120x18 --cutter 6 --clamp -10,40,25x20x15"
 
 test "a second --cutter is refused, and doesn't replace the first" with scenarios {
   // Only the wider one hits the clamp.
   expect_refusal(
     "G0 X20 Y50\nG1 Z-2\n",
     "--cutter was given twice: list several cutters with --tool",
-    "--board 200x120x12 --clamp -10,40,25x20x15 --cutter 12 --cutter 3",
+    "{large_board} --cutter 12 --cutter 3",
   )
 }
 
 test "every option that takes one value is refused by name if it's given twice" with scenarios {
-  with_tool(() => {
+  with_dryrun(() => {
     // These come from the help, so an option that's added later is tried too.
     names = run_command("--help").stdout
       .lines()
@@ -124,10 +132,11 @@ test "--clamp, --hold and --brief may be repeated" with scenarios {
 }
 
 test "a move after the program's end is refused" with scenarios {
-  with_tool(() => {
-    expect run_command(large_shop, input: "G0 X50 Y50\nG1 Z-3\nX80\nG0 Z30\nM30\nG0 X10 Y50 Z-5\n")
-      == refused("line 6: the move comes after the program's end (M2 or M30)")
-  })
+  expect_refusal(
+    "G0 X50 Y50\nG1 Z-3\nX80\nG0 Z30\nM30\nG0 X10 Y50 Z-5\n",
+    "line 6: the move comes after the program's end (M2 or M30)",
+    large_shop,
+  )
 }
 
 test "a move beside the end is followed, and lines that move nothing may come after it"
@@ -140,7 +149,7 @@ test "a move beside the end is followed, and lines that move nothing may come af
 }
 
 test "a reader that goes away ends the tool with 141" with scenarios {
-  with_tool(() => {
+  with_dryrun(() => {
     process = start_command("job.nc {shop}")
     process.close_output()
     expect process.wait_for_exit(1m) == 141
@@ -169,10 +178,11 @@ test "an arc that a machine may round into a full circle is refused" with scenar
     ["No problems in 4 moves."],
     options,
   )
-  with_tool(() => {
-    expect run_command(options, input: "G0 X50 Y50\nG1 Z-3\nG3 X50 Y49.9996 I70 J0\nG0 Z30\n")
-      == refused("line 3: the arc's ends are so close that it may be cut as a full circle")
-  })
+  expect_refusal(
+    "G0 X50 Y50\nG1 Z-3\nG3 X50 Y49.9996 I70 J0\nG0 Z30\n",
+    "line 3: the arc's ends are so close that it may be cut as a full circle",
+    options,
+  )
 }
 
 test "each clamp is named, and a lift off one isn't a second strike" with scenarios {
@@ -268,7 +278,7 @@ test "a bite may be 0.005 mm over the limit, and no more" with scenarios {
 test "a sliver of up to 0.025 mm isn't a bite, unless it's taken at speed" with scenarios {
   // The first row of cells has its centers at Y0.25.
   expect_report("G0 X-10 Y-2.725\nZ-9\nG1 X110", ["No problems in 3 moves."])
-  with_tool(() => {
+  with_dryrun(() => {
     expect run_command(shop, input: "G0 X-10 Y-2.724\nZ-9\nG1 X110").stdout
       .starts_with("line 3: excessive bite")
     expect run_command(shop, input: "G0 X-10 Y-2.749\nZ-9\nX110").stdout
@@ -280,7 +290,7 @@ test "a sliver off the end of a groove isn't a bite either" with scenarios {
   // A cell's center is 3.01 mm past the end of the first two passes.
   passes = "G0 X30 Y30.25\nG1 Z-3\nX60.24\nZ-6\nX30\nZ-9\n"
   expect_report(passes + "X60.275", ["No problems in 7 moves."], "{shop} --max-bite 3")
-  with_tool(() => {
+  with_dryrun(() => {
     expect run_command("{shop} --max-bite 3", input: passes + "X60.276").stdout
       .starts_with("line 7: excessive bite")
   })
@@ -306,7 +316,7 @@ test "a helix that's written as straight lines is safe, wherever its corners fal
 test "a fine cutter's sliver is a twentieth of its width" with scenarios {
   // The first row of cells has its centers at Y0.0125, which is rounded down.
   fine = "--board 2x2x10 --cutter 0.2 --hold 0,1,1x1"
-  with_tool(() => {
+  with_dryrun(() => {
     expect run_command(fine, input: "G0 X-1 Y-0.078\nZ-9\nG1 X3").exit_code == 0
     expect run_command(fine, input: "G0 X-1 Y-0.077\nZ-9\nG1 X3").exit_code == 1
   })
@@ -317,7 +327,7 @@ test "the bed isn't wood, so it adds nothing to a bite" with scenarios {
 }
 
 test "tiny moves can't creep through deep wood" with scenarios {
-  with_tool(() => {
+  with_dryrun(() => {
     program = "G0 X104 Y30\nZ-9\nG91 G1\n" + "X-0.01\n".repeat(200)
     expect run_command(shop, input: program).stdout.contains("excessive bite")
   })
@@ -347,7 +357,7 @@ test "passes at the limit around one circle are safe, however each is split up" 
 test "a helix is judged against the floor that its last turn left" with scenarios {
   helix = "G0 X56 Y30 Z0\nG3 I-6 Z-3\nI-6 Z-6\nI-6 Z-9\nI-6"
   expect_report(helix, ["No problems in 5 moves."], "{shop} --max-bite 3")
-  with_tool(() => {
+  with_dryrun(() => {
     expect run_command("{shop} --max-bite 2.9", input: helix).stdout
       .starts_with("line 3: excessive bite")
   })
@@ -384,7 +394,7 @@ test "a piece that's freed by the last cut only gets a note" with scenarios {
 
 test "the last cut may run on for two widths, and no further" with scenarios {
   // The piece is freed at Y16, so it's two widths from there to X46.
-  with_tool(() => {
+  with_dryrun(() => {
     expect run_command(bold, input: outline + "X46").exit_code == 0
     expect run_command(bold, input: outline + "X46.001").exit_code == 1
     expect run_command(bold, input: outline + "X47").exit_code == 1
@@ -423,7 +433,7 @@ test "the freeing line is more work if it cuts on, however shallow it has become
 }
 
 test "a circle that frees a board's corners in turn frees them too early" with scenarios {
-  with_tool(() => {
+  with_dryrun(() => {
     report = run_command(
       "--board 60x60x6 --cutter 6 --hold 25,25,9x9",
       input: "G0 X30 Y-1\nG1 Z-6\nG2 J31",
@@ -437,7 +447,7 @@ test "a circle that frees a board's corners in turn frees them too early" with s
 test "the freeing line may finish along an old groove, if it only takes a sliver" with scenarios {
   // The last side meets the first at Y40. The cells beyond that side's wall are at X43.25.
   three_sides = "G0 X40.24 Y40\nG1 Z-10\nY10\nX80\nY55\n"
-  with_tool(() => {
+  with_dryrun(() => {
     expect run_command(bold, input: three_sides + "X40.275\nY10").exit_code == 0
     expect run_command(bold, input: three_sides + "X40.276\nY10").exit_code == 1
   })
@@ -503,7 +513,7 @@ test "a cut exactly through a 3/16 in board frees a strip, and a shallower one d
 }
 
 test "a tab that's narrower than the cutter is cut away from its two sides" with scenarios {
-  with_tool(() => {
+  with_dryrun(() => {
     program = outline.replace("X80\n", "X55\nZ-8\nX58\nZ-10\nX80\n") + pocket
     expect run_command(bold, input: program).stdout.contains("line 10: piece cut loose")
   })
@@ -608,7 +618,7 @@ test "a thin strip is a piece exactly when it's over 25 mm long, whatever the ce
   }
 
   rip = "G0 {along}-99 {across}{cutter}\nG1 Z-1\n{along}{length}\nG0 Z5\n"
-  with_tool(() => {
+  with_dryrun(() => {
     run = run_command(
       "--board {size}x1 --cutter {cutter} --cell {cell_size} --hold {hold},999x999 --max-bite 1",
       input: if goes_on { rip + "G1 Z-1" } else { rip },
@@ -624,7 +634,7 @@ test "a thin strip is a piece exactly when it's over 25 mm long, whatever the ce
 test "a ramp only cuts through where it reaches the bed" with scenarios {
   ramp = "G0 X50 Y-5\nG1 Z-9\nY65 Z-11\n"
   expect_report(ramp + pocket, ["No problems in 7 moves."], bold)
-  with_tool(() => {
+  with_dryrun(() => {
     report = run_command(bold, input: ramp + "Z-10\nY-5\n" + pocket).stdout
     expect report.starts_with(
       "line 5: piece cut loose at X50 Y3 Z-10: the wood from X53 Y0 to X100 Y60"
@@ -638,16 +648,12 @@ test "a job with more moments than can be counted is refused" with scenarios {
     30,
     row => "Y0.{row.zero_pad(3)}\nX{if row % 2 == 0 { 99000 } else { -99000 }}\n",
   )
-  with_tool(() => {
-    expect run_command(
-      "--board 0.1x0.1x1 --cutter 0.002 --hold 0,0,1x1",
-      input: "G0 X-99000\nG1 Z-1\n" + passes.join(""),
-    ) == refused("line 46: the program is too long for such small cells: give a larger --cell")
-  })
+  expect_refusal(
+    "G0 X-99000\nG1 Z-1\n" + passes.join(""),
+    "line 46: the program is too long for such small cells: give a larger --cell",
+    "--board 0.1x0.1x1 --cutter 0.002 --hold 0,0,1x1",
+  )
 }
-
-// A clamp covers this board's left edge, from Y40 to Y60, as far as X15. It has no cutter yet.
-const sign = "--board 200x120x18 --clamp -10,40,25x20x15"
 
 test "with --tool, a finding names its tool, and a bite gives that tool's limit" with scenarios {
   expect_report(
@@ -656,22 +662,17 @@ test "with --tool, a finding names its tool, and a bite gives that tool's limit"
       "line 2, tool 7: excessive bite at X50 Y50 Z-2: up to 3 mm deep, and the limit is 2 mm",
       "1 problem in 2 moves.",
     ],
-    "{sign} --tool 7,flat,6,2 --tool 1,flat,3",
+    "{large_board} --tool 7,flat,6,2 --tool 1,flat,3",
   )
-  with_tool(() => {
-    expect run_command(each(sign, "{sign} --cutter 6 --tool 1,flat,6"), input: "G0 X1")
-      == refused("give --cutter or --tool, but not both")
-  })
+  expect_refusal(
+    "G0 X1",
+    "give --cutter or --tool, but not both",
+    each(large_board, "{large_shop} --tool 1,flat,6"),
+  )
 }
 
-fn expect_refusal(program: Str, reason: Str, options: Str) {
-  with_tool(() => {
-    expect run_command(options, input: program) == refused(reason)
-  })
-}
-
-const two_flats = "{sign} --tool 1,flat,6 --tool 2,flat,25"
-const flat_and_ball = "{sign} --tool 1,flat,6 --tool 2,ball,3"
+const two_flats = "{large_board} --tool 1,flat,6 --tool 2,flat,25"
+const flat_and_ball = "{large_board} --tool 1,flat,6 --tool 2,ball,3"
 
 test "a later tool is judged against the wood that an earlier one left" with scenarios {
   expect_report(
@@ -681,7 +682,7 @@ test "a later tool is judged against the wood that an earlier one left" with sce
       "line 12, tool 1: fast travel through wood at X85 Y50 Z0: up to 7 mm deep",
       "2 problems in 11 moves.",
     ],
-    "{sign} --tool 1,flat,6 --tool 2,flat,3",
+    "{large_board} --tool 1,flat,6 --tool 2,flat,3",
   )
 }
 
@@ -723,9 +724,9 @@ test "a new tool has to stand clear of the clamps and the uncut board" with scen
 test "a sliver that one tool took doesn't count against the next" with scenarios {
   // The first row of cells has its centers at Y0.125. Tool 1 shaves it, and tool 2 is wider.
   shave = "G0 X50.125 Y-2.87\nG1 Z-9\nG0 Z1\n"
-  options = "{sign} --tool 1,flat,6,3 --tool 2,flat,6.1,3"
+  options = "{large_board} --tool 1,flat,6,3 --tool 2,flat,6.1,3"
   expect_report(shave + "T2 M6 G1 Z-3\nZ-6\nZ-9", ["No problems in 6 moves."], options)
-  with_tool(() => {
+  with_dryrun(() => {
     expect run_command(options, input: shave + "T1 M6 Y-2.82\nG1 Z-3\nZ-6").stdout
       .starts_with("line 6, tool 1: excessive bite")
   })
@@ -736,7 +737,7 @@ const rip_shop = "--board 100x60x6 --hold 0,40,20x20 --cell 1 --tool 1,flat,2,6 
 const ripping = "G0 X-10 Y10.5\nG1 Z-6\nX106\n"
 
 test "the run-on is two widths of the tool that freed the piece" with scenarios {
-  with_tool(() => {
+  with_dryrun(() => {
     // Tool 1 frees the strip at X99, and tool 2 at X94.
     expect run_command(
       rip_shop,
@@ -773,7 +774,7 @@ test "after a change, a height needs the new tool's own length offset" with scen
     "G21 G90\nT1 M6\nG0 X50 Y50\nG43 H1 Z5\nG1 Z-6 F600\nX80\nG0 Z30\n"
       + "T2 M6\nG0 X55 Y50\nG43 H2 Z-5.5\nG1 Z-8\nX75\nG0 Z30\nM30\n",
     ["No problems in 10 moves."],
-    "{sign} --tool 1,flat,6 --tool 2,flat,3",
+    "{large_board} --tool 1,flat,6 --tool 2,flat,3",
   )
   expect_refusal(
     "T1 M6\nG0 X50 Y50\nG43 H1 Z5\nG1 Z-3\nG0 Z30\nT2 M6\nG0 X70\nG43 H1 Z5\nG1 Z-2\nG0 Z30\n",
@@ -792,9 +793,6 @@ test "a first feed under another tool's length offset is refused, even if it nam
   expect_report(program.replace("H2", "H1"), ["No problems in 4 moves."], options)
 }
 
-// The same clamp, on a thinner board.
-const guess_shop = "--board 200x120x12 --clamp -10,40,25x20x15"
-
 const from_a_guess =
   "the move goes down from a height that's only a guess: give a height under G90 first"
 
@@ -802,17 +800,17 @@ test "a relative plunge is refused while the tip's height is only a guess" with 
   expect_refusal(
     "G91 G0 X50 Y10\nG1 Z-20\nX50\n",
     "line 2: {from_a_guess}, or give --start",
-    "{guess_shop} --cutter 6",
+    large_shop,
   )
   expect_refusal(
     "G91 G1 Z-2\nX50\nG28 Z0\nG1 Z-12\n",
     "line 4: {from_a_guess}",
-    "{guess_shop} --cutter 6 --start 0,0,0",
+    "{large_shop} --start 0,0,0",
   )
   expect_refusal(
     "T1 M6\nG0 G43 H1 Z30\nG0 X50 Y50\nG1 Z-1\nG0 Z30\nT2 M6\nG91 G1 Z-32\n",
     "line 7: {from_a_guess}",
-    "{guess_shop} --tool 1,flat,6 --tool 2,flat,6",
+    "{large_board} --tool 1,flat,6 --tool 2,flat,6",
   )
 }
 
@@ -820,7 +818,7 @@ test "a relative plunge is followed once a height has been named" with scenarios
   expect_report(
     "G91 G28 Z0\nG0 X50 Y10 Z5\nG90 Z5\nG91 G1 Z-7\nX20\nG0 Z30\nG28 Z0\n",
     ["No problems in 7 moves."],
-    "{guess_shop} --cutter 6",
+    large_shop,
   )
 }
 
@@ -833,7 +831,7 @@ test "a V's bite goes by its point, and its clamp strike by its full width" with
       "line 8, tool 2: clamp strike at X27.699 Y50.125 Z14: the cutter hits clamp 1",
       "3 problems in 8 moves.",
     ],
-    "{sign} --max-bite 4 --tool 7,flat,6 --tool 2,v90,1,0.1in",
+    "{large_board} --max-bite 4 --tool 7,flat,6 --tool 2,v90,1,0.1in",
   )
 }
 
@@ -846,7 +844,7 @@ test "a flat cutter meets the sloping walls that a ball and a V left" with scena
       "line 15, tool 3: fast travel through wood at X50.5 Y50.5 Z-2: up to 1.5 mm deep",
       "2 problems in 14 moves.",
     ],
-    "{sign} --cell 1 --tool 1,v90,12 --tool 2,ball,10 --tool 3,flat,6.2",
+    "{large_board} --cell 1 --tool 1,v90,12 --tool 2,ball,10 --tool 3,flat,6.2",
   )
 }
 
@@ -858,7 +856,7 @@ test "a ball or a V may go back along its own ramp at speed, and hits the bed wi
       "line 6, tool 1: cut into the bed at X-20 Y0 Z-19.001: 1.5 mm below the board, and the limit is 1 mm",
       "1 problem in 6 moves.",
     ],
-    "{sign} --tool 1,{each("ball", "v30", "v90", "v170")},8",
+    "{large_board} --tool 1,{each("ball", "v30", "v90", "v170")},8",
   )
 }
 
@@ -884,20 +882,19 @@ test "a point that's through the board takes the cells beside its path" with sce
 type Edge = Int where 3000 <= it <= 7000
 type Below = Int where 0 <= it <= 20
 
-type Degrees = Int where 10 <= it <= 170
 type FineTenths = Int where 2 <= it <= 10
 
 test "a cut right across the board parts it, however fine the point" (
   ends: [(Edge, Below); 2],
-  angle: Degrees?,
+  angle: Angle?,
   is_curved: Bool,
   tenths: FineTenths,
 ) with scenarios {
   [start, end] = ends.map(((y, below)) => "Y{F64(y) / 1000.0} Z-{F64(3000 + below) / 1000.0}")
     else panic("a cut has two ends")
-  shape = if angle is some(degrees) { "v{degrees}" } else { "ball" }
+  shape = ball_or_v(angle)
   cell_size = F64(tenths) / 10.0
-  with_tool(() => {
+  with_dryrun(() => {
     run = run_command(
       "--board 27x12x3 --hold 0,11,27x1 --cell {cell_size} --tool 1,{shape},2,3",
       input: "G0 X-1\n{start}\n{if is_curved { "G2 R90" } else { "G1" }} X28 {end}\nG0 Z5\nG1 Y11 Z-1 X9",
@@ -912,7 +909,7 @@ test "a ball or a V may finish its freeing line along an old groove too" with sc
   // The last side meets the first at Y50.
   three_sides = "G0 X40 Y50\nG1 Z-10\nY10\nX80\nY55\n"
   options = "--board 100x60x10 --hold 0,0,9x9 --cell 0.5 --tool 1,{each("ball", "v60")},6,10"
-  with_tool(() => {
+  with_dryrun(() => {
     expect run_command(options, input: three_sides + "X40.025\nY10").exit_code == 0
     expect run_command(options, input: three_sides + "X40.03\nY10").exit_code == 1
   })
@@ -1010,7 +1007,7 @@ test "what ends an approach, and what doesn't" with scenarios {
   // The V's side takes 2 mm off the first cell, and then 2 mm more.
   (first, second) = ("G0 X-15 Y20.5\nZ-12\nG1 X-9.5\n", "\nG1 X-7.5")
   options = "{plaque} --tool 1,v90,25,3"
-  with_tool(() => {
+  with_dryrun(() => {
     for between in ["G1 X-9.5", "G0 X-9.5", "T1 M6", "X-9.4 Z-12.1", "G2 X-9 R1"] {
       expect run_command(options, input: first + between + second).exit_code == 1
     }
@@ -1035,7 +1032,7 @@ test "a cutter that stops abreast of a cell was nearing it, and one that starts 
     with scenarios {
   // The board's only cell is at X0.5 Y0.5.
   options = "--board 1x1x18 --hold 0,0,1x1 --cell 1 --tool 1,v90,20,3"
-  with_tool(() => {
+  with_dryrun(() => {
     expect run_command(options, input: "G0 X-12 Y-1.5\nZ-4\nG1 X0.5\nY0.5").exit_code == 1
     expect run_command(options, input: "G0 X-12 Y-1.5\nZ-4\nG1 X0.501\nY0.5").exit_code == 0
     expect run_command(options, input: "G0 X-12 Y0.5\nZ-3\nG1 X-0.5\nY0.6 Z-5").exit_code == 0
@@ -1173,7 +1170,7 @@ test "a brief report prints notes, and each long piece, as the full one does" wi
 
   // This frees two long strips and a speck, and its last cut frees a third strip.
   program = "G0 X110 Y10\nG1 Z-6\nX-10\nY20\nX110\nX103 Y52.4\nX92.4 Y63\nX110\nY30\nX-10\n"
-  with_tool(() => {
+  with_dryrun(() => {
     full = run_command(thin_shop, input: program)
     expect full.stdout.count("piece cut loose") == 2 and full.stdout.count("note") == 2
     expect run_command("{thin_shop} --brief", input: program) == full
@@ -1205,12 +1202,12 @@ test "a long run's count has commas" with scenarios {
 }
 
 test "--brief takes no value, and a refused job is still refused" with scenarios {
-  with_tool(() => {
+  with_dryrun(() => {
     expect run_command("--brief job.nc {shop}").stdout == "No problems in 3 moves.\n"
     expect run_command("{shop} --brief=yes job.nc").exit_code == 2
-    expect run_command("{shop} --brief", input: "G41 X2\n")
-      == refused("line 1: G41 isn't supported")
   })
+
+  expect_refusal("G41 X2\n", "line 1: G41 isn't supported", "{shop} --brief")
 }
 
 // Microns along the board, or up from its top.
@@ -1253,7 +1250,7 @@ test "a brief report has the full one's verdict, and hides no problem or depth" 
     with scenarios {
   program = drawing.map(it => it.gcode()).join("")
   options = "--board 40x40x6 --cutter 6 --max-bite 2 --cell 1 --clamp -5,15,10x10x2"
-  with_tool(() => {
+  with_dryrun(() => {
     full = run_command(options, input: program)
     brief = run_command("{options} --brief", input: program)
     expect full.exit_code <= 1 and brief.exit_code == full.exit_code

@@ -1,12 +1,6 @@
-// In a picture, H is held wood, # is other wood, and a digit is the tick at which a cell is gone.
+// The rows are a picture, as holding.tests describes.
 fn pieces_in(rows: [Str], run_on: Tick = 0, cell_size: Int = 1) -> List<Text> {
-  cells = rows.join("").into_bytes()
-  wood = Wood {
-    columns: rows[0].size,
-    gone_at: cells.map(cell => cell.to_digit(10).map(digit => Tick(digit)) else holding.forever),
-    is_held: cells.map(cell => cell == 'H'),
-  }
-
+  wood = holding.wood_of(rows)
   grid = Grid { columns: wood.columns, rows: rows.size, cell_size }
   loose_pieces(wood, holding.held_until(wood), grid, tick => tick + run_on).map(piece => {
     Area { left, right, front, back } = piece.bounds else return "speck at {piece.loose_at}"

@@ -1,4 +1,5 @@
 import ./gcode { Reader }
+import ./path { Angle }
 
 pub const usual = Options {
   program: none,
@@ -98,6 +99,11 @@ test "a setup that makes no sense is refused" {
 test "an option that takes one length takes no list" {
   list = each("6,3", "6x3", "0x6", "1e9,6")
   expect refusal(Options { ..usual, cutter: list }) == "--cutter takes a length, not \"{list}\""
+}
+
+// The SHAPE that --tool takes.
+pub fn ball_or_v(angle: Angle?) -> Text {
+  if angle is some(degrees) { "v{degrees}" } else { "ball" }
 }
 
 fn with_tools(tools: List<Text>) -> Options { Options { ..usual, cutter: none, tools } }
