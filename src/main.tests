@@ -1,17 +1,18 @@
-// These tests run the real main on a simulated machine.
+// These tests run the real main on a simulated computer, and try its command line. Those in jobs/
+// use the same helpers, with a file for each subject.
 import server/scenarios { CommandResult, run_command, start_command }
 import ./path { Angle }
 import ./setup { ball_or_v }
 
 // A clamp covers the board's left edge, from Y20 to Y40, as far as X10.
-const shop = "--board 100x60x10 --cutter 6 --cell 0.5 --clamp -10,20,20x20x12"
+pub const shop = "--board 100x60x10 --cutter 6 --cell 0.5 --clamp -10,20,20x20x12"
 
 // A clamp covers this board's left edge, from Y40 to Y60, as far as X15.
-const large_board = "--board 200x120x18 --clamp -10,40,25x20x15"
-const large_shop = "{large_board} --cutter 6"
+pub const large_board = "--board 200x120x18 --clamp -10,40,25x20x15"
+pub const large_shop = "{large_board} --cutter 6"
 
 // Plays the scene on a computer that has dryrun, and a safe program in job.nc.
-fn with_dryrun(scene: fn()) {
+pub fn with_dryrun(scene: fn()) {
   scenarios.run(
     main,
     autostart: false,
@@ -21,7 +22,7 @@ fn with_dryrun(scene: fn()) {
 }
 
 // Expects exactly these lines of report, and the exit code that goes with the last of them.
-fn expect_report(program: Str, lines: [Str], options: Str = shop) {
+pub fn expect_report(program: Str, lines: [Str], options: Str = shop) {
   exit_code = if lines[lines.size - 1].starts_with("No problems") { 0 } else { 1 }
   with_dryrun(() => {
     expect run_command(options, input: program)
@@ -29,7 +30,7 @@ fn expect_report(program: Str, lines: [Str], options: Str = shop) {
   })
 }
 
-fn expect_refusal(program: Str, reason: Str, options: Str = shop) {
+pub fn expect_refusal(program: Str, reason: Str, options: Str = shop) {
   with_dryrun(() => {
     expect run_command(options, input: program)
       == CommandResult { exit_code: 2, stderr: "dryrun: {reason}\n" }
@@ -42,39 +43,6 @@ test "a safe job passes" with scenarios {
     expect run_command("--help").stdout.contains("--clamp X,Y,LxWxH")
     expect run_command("--help").stdout.contains("--brief")
   })
-}
-
-test "the lines that CAM programs put around each operation are followed" with scenarios {
-  program = """
-    %
-    O1001 (SLOT)
-    N10 G90 G94 G17 G49 G40 G80
-    G21
-    G28 G91 Z0.
-    G90
-    T1 M06
-    S12000 M03
-    G54
-    G00 X50. Y30.
-    G43 Z15. H01
-    G01 Z-2. F300.
-    X80.
-    G00 Z15.
-    G28 G91 Z0.
-    G90 G49
-    T1 M06
-    G43 Z15. H01
-    G01 Z-4.
-    X50.
-    G00 Z15.
-    G28 G91 Z0.
-    G90 G49
-    G28 G91 X0. Y0.
-    M30
-    %
-    """
-
-  expect_report(program, ["No problems in 13 moves."])
 }
 
 test "a job that can't be checked gets no verdict" with scenarios {
@@ -131,101 +99,12 @@ test "--clamp, --hold and --brief may be repeated" with scenarios {
   )
 }
 
-test "a move after the program's end is refused" with scenarios {
-  expect_refusal(
-    "G0 X50 Y50\nG1 Z-3\nX80\nG0 Z30\nM30\nG0 X10 Y50 Z-5\n",
-    "line 6: the move comes after the program's end (M2 or M30)",
-    large_shop,
-  )
-}
-
-test "a move beside the end is followed, and lines that move nothing may come after it"
-    with scenarios {
-  expect_report(
-    "G0 X50 Y50\nG1 Z-3\nX80\nG0 Z30 M2\nM5\n(end)\n\nG90 G21\nM30\n%\n",
-    ["No problems in 4 moves."],
-    large_shop,
-  )
-}
-
 test "a reader that goes away ends the tool with 141" with scenarios {
   with_dryrun(() => {
     process = start_command("job.nc {shop}")
     process.close_output()
     expect process.wait_for_exit(1m) == 141
   })
-}
-
-test "the cutter's side hits a clamp in the middle of a move" with scenarios {
-  expect_report("G0 X12 Z5\nY60\nX13\nY0\nZ12\nX0\nY60", [
-    "line 2: clamp strike at X12 Y17.764 Z5: the cutter hits clamp 1",
-    "1 problem in 7 moves.",
-  ])
-}
-
-test "an arc hits a clamp that its ends and its chord both miss" with scenarios {
-  expect_report("G0 X30 Y10 Z5\nG3 Y50 J20\nG0 Y10\nG2 Y50 J20", [
-    "line 4: clamp strike at X12.964 Y19.524 Z5: the cutter hits clamp 1",
-    "1 problem in 4 moves.",
-  ])
-}
-
-test "an arc that a machine may round into a full circle is refused" with scenarios {
-  // The circle would cut through this clamp.
-  options = "--board 200x120x18 --cutter 6 --clamp 185,40,25x20x15"
-  expect_report(
-    "G0 X50 Y50\nG1 Z-3\nG3 X50 Y49.999 I70 J0\nG0 Z30\n",
-    ["No problems in 4 moves."],
-    options,
-  )
-  expect_refusal(
-    "G0 X50 Y50\nG1 Z-3\nG3 X50 Y49.9996 I70 J0\nG0 Z30\n",
-    "line 3: the arc's ends are so close that it may be cut as a full circle",
-    options,
-  )
-}
-
-test "each clamp is named, and a lift off one isn't a second strike" with scenarios {
-  expect_report(
-    "G0 X50 Y30 Z5\nX0\nZ30",
-    [
-      "line 2: clamp strike at X12.999 Y30 Z5: the cutter hits clamp 1",
-      "line 2: clamp strike at X37.999 Y30 Z5: the cutter hits clamp 2",
-      "2 problems in 3 moves.",
-    ],
-    "{shop} --clamp 30,28,5x5x6",
-  )
-}
-
-test "the cutter may only go a little below the board" with scenarios {
-  expect_report("G0 X50 Y30\nG1 Z-6\nZ-11\nZ-12.5\nZ5", [
-    "line 4: cut into the bed at X50 Y30 Z-11.001: 2.5 mm below the board, and the limit is 1 mm",
-    "1 problem in 5 moves.",
-  ])
-}
-
-test "positions are given in the program's own units, from its own zero" with scenarios {
-  expect_report(
-    "G20 G0 Z0.5\nX-2",
-    ["line 2: clamp strike at X-1.4567 Y0 Z0.5: the cutter hits clamp 1", "1 problem in 2 moves."],
-    "{shop} --origin 50,30 --z-zero bed",
-  )
-}
-
-test "fast travel is fine in a groove, and not through wood" with scenarios {
-  expect_report("G0 X30 Y30\nZ0\nG1 Z-4\nX60\nG0 X30\nX80\nZ5", [
-    "line 6: fast travel through wood at X60.023 Y30 Z-4: up to 4 mm deep",
-    "1 problem in 7 moves.",
-  ])
-}
-
-test "fast travel counts the cutter's side, a plunge, and a slanting retreat" with scenarios {
-  expect_report("G0 X-10 Y-2.7\nZ-1\nX110\nZ5\nX50 Y30\nZ-0.001\nG1 Z-3\nG0 X70 Z5", [
-    "line 3: fast travel through wood at X-0.295 Y-2.7 Z-1: up to 1 mm deep",
-    "line 6: fast travel through wood at X50 Y30 Z0: up to 0.001 mm deep",
-    "line 8: fast travel through wood at X50.023 Y30 Z-2.991: up to 2.991 mm deep",
-    "3 problems in 8 moves.",
-  ])
 }
 
 test "a bite is judged against the wood that's left" with scenarios {
@@ -453,21 +332,6 @@ test "the freeing line may finish along an old groove, if it only takes a sliver
   })
 }
 
-test "every kind of finding is given in its own line's units" with scenarios {
-  expect_report(
-    "G20 G0 Z-0.1\nG1 Z-0.5\nZ-0.2\nY-2\nY3\nZ-0.4\nY-2\nG21 G0 Z5\nX-10 Y0\nZ-2",
-    [
-      "line 1: fast travel through wood at X0 Y0 Z0: up to 0.1 in deep",
-      "line 2: excessive bite at X0 Y0 Z-0.35: up to 0.3 in deep, and the limit is 0.25 in",
-      "line 2: cut into the bed at X0 Y0 Z-0.45: 0.1 in below the board, and the limit is 0.05 in",
-      "line 7: piece cut loose at X0 Y-0.878 Z-0.4: the wood from X0.122 Y-1 to X2.9961 Y2.002 is free while work goes on until line 10",
-      "line 10: fast travel through wood at X-10 Y0 Z0: up to 2 mm deep",
-      "5 problems in 10 moves.",
-    ],
-    "--board 4x3x0.4in --cutter 0.25in --hold 0,0,9x9 --origin 1,1in --max-bite 0.25in --max-overcut 0.05in",
-  )
-}
-
 test "a fast move along an old groove is more work" with scenarios {
   expect_report(
     outline + "G0 X80",
@@ -642,85 +506,6 @@ test "a ramp only cuts through where it reaches the bed" with scenarios {
   })
 }
 
-test "a job with more moments than can be counted is refused" with scenarios {
-  // Each pass takes the next row of one-micron cells, on a journey of 198 m.
-  passes = List.filled_by(
-    30,
-    row => "Y0.{row.zero_pad(3)}\nX{if row % 2 == 0 { 99000 } else { -99000 }}\n",
-  )
-  expect_refusal(
-    "G0 X-99000\nG1 Z-1\n" + passes.join(""),
-    "line 46: the program is too long for such small cells: give a larger --cell",
-    "--board 0.1x0.1x1 --cutter 0.002 --hold 0,0,1x1",
-  )
-}
-
-test "with --tool, a finding names its tool, and a bite gives that tool's limit" with scenarios {
-  expect_report(
-    "G0 X50 Y50\nG1 Z-3",
-    [
-      "line 2, tool 7: excessive bite at X50 Y50 Z-2: up to 3 mm deep, and the limit is 2 mm",
-      "1 problem in 2 moves.",
-    ],
-    "{large_board} --tool 7,flat,6,2 --tool 1,flat,3",
-  )
-  expect_refusal(
-    "G0 X1",
-    "give --cutter or --tool, but not both",
-    each(large_board, "{large_shop} --tool 1,flat,6"),
-  )
-}
-
-const two_flats = "{large_board} --tool 1,flat,6 --tool 2,flat,25"
-const flat_and_ball = "{large_board} --tool 1,flat,6 --tool 2,ball,3"
-
-test "a later tool is judged against the wood that an earlier one left" with scenarios {
-  expect_report(
-    "G0 X50 Y50\nG1 Z-6\nX80\nG0 Z30\nT2 M6 X60\nZ-6\nG1 Z-8\nX90\nG0 Z30\nT1 M6\nX85\nZ-7",
-    [
-      "line 8, tool 2: excessive bite at X81.63 Y50 Z-8: up to 8 mm deep, and the limit is 3 mm",
-      "line 12, tool 1: fast travel through wood at X85 Y50 Z0: up to 7 mm deep",
-      "2 problems in 11 moves.",
-    ],
-    "{large_board} --tool 1,flat,6 --tool 2,flat,3",
-  )
-}
-
-test "a program is refused if it's unclear which tool is cutting" with scenarios {
-  cut = "G0 X50 Y50\nG1 Z-3\nG0 Z30\n"
-  expect_refusal(
-    "T1 M6\n{cut}T3 M6\nG1 Z-4\n",
-    "line 5: T3 isn't listed with --tool",
-    flat_and_ball,
-  )
-  expect_refusal("{cut}M6\nT2\n", "line 4: M6 needs a T on or before its line", two_flats)
-  expect_refusal(
-    "T1 M6\n{cut}T2\nG0 X70\nG1 Z-2\nG0 Z30\n",
-    "line 7: T has chosen another tool, so a feed move needs M6 first",
-    flat_and_ball,
-  )
-}
-
-test "a new tool has to stand clear of the clamps and the uncut board" with scenarios {
-  overlap = "line 4: the new tool would overlap a clamp or the uncut board"
-  expect_refusal("G0 X20 Y50\nG1 Z-3\nG0 Z5\nT2 M6\nG0 Z30\n", overlap, two_flats)
-  for place in ["X27.499 Z14.999", "X50 Z-0.001", "X212.499 Z-5"] {
-    expect_refusal("G0 Y50\nG1 {place}\nT2\nM6 G0 Z30", overlap, two_flats)
-  }
-
-  for place in ["X27.5 Z14.999", "X20 Z15", "X50 Z0", "X212.5 Z-5"] {
-    expect_report(
-      "G0 Y50\n{place.replace(" ", "\n")}\nT2 M6",
-      ["No problems in 3 moves."],
-      two_flats,
-    )
-  }
-
-  // Loading the loaded tool changes nothing, and a narrower one is refused even in a wider hole.
-  expect_report("G0 X50 Y50\nG1 Z-3\nT1 M6\nX60", ["No problems in 3 moves."], two_flats)
-  expect_refusal("T2 M6\nG0 X50 Y50\nG1 Z-3\nT1 M6", overlap, two_flats)
-}
-
 test "a sliver that one tool took doesn't count against the next" with scenarios {
   // The first row of cells has its centers at Y0.125. Tool 1 shaves it, and tool 2 is wider.
   shave = "G0 X50.125 Y-2.87\nG1 Z-9\nG0 Z1\n"
@@ -766,59 +551,6 @@ test "any work after a change is more work, even if the cutter never rises" with
       "No problems in 4 moves.",
     ],
     rip_shop,
-  )
-}
-
-test "after a change, a height needs the new tool's own length offset" with scenarios {
-  expect_report(
-    "G21 G90\nT1 M6\nG0 X50 Y50\nG43 H1 Z5\nG1 Z-6 F600\nX80\nG0 Z30\n"
-      + "T2 M6\nG0 X55 Y50\nG43 H2 Z-5.5\nG1 Z-8\nX75\nG0 Z30\nM30\n",
-    ["No problems in 10 moves."],
-    "{large_board} --tool 1,flat,6 --tool 2,flat,3",
-  )
-  expect_refusal(
-    "T1 M6\nG0 X50 Y50\nG43 H1 Z5\nG1 Z-3\nG0 Z30\nT2 M6\nG0 X70\nG43 H1 Z5\nG1 Z-2\nG0 Z30\n",
-    "line 8: a height needs the loaded tool's own G43, given since it was loaded",
-    flat_and_ball,
-  )
-}
-
-test "a first feed under another tool's length offset is refused, even if it names no height"
-    with scenarios {
-  options = "--board 200x120x12 --hold 0,0,10x10 --tool 1,flat,6 --tool 2,flat,6"
-  program = "T1 M6\nG43 H2\nG0 X-10 Y50\nZ-3\nG1 X210\nG91 G28 Z0\n"
-  own_offset = "needs the loaded tool's own G43, given since it was loaded"
-  expect_refusal(program, "line 5: the first feed move {own_offset}", options)
-  expect_refusal(program.replace("Z-3", "G1 Z-3"), "line 4: a height {own_offset}", options)
-  expect_report(program.replace("H2", "H1"), ["No problems in 4 moves."], options)
-}
-
-const from_a_guess =
-  "the move goes down from a height that's only a guess: give a height under G90 first"
-
-test "a relative plunge is refused while the tip's height is only a guess" with scenarios {
-  expect_refusal(
-    "G91 G0 X50 Y10\nG1 Z-20\nX50\n",
-    "line 2: {from_a_guess}, or give --start",
-    large_shop,
-  )
-  expect_refusal(
-    "G91 G1 Z-2\nX50\nG28 Z0\nG1 Z-12\n",
-    "line 4: {from_a_guess}",
-    "{large_shop} --start 0,0,0",
-  )
-  expect_refusal(
-    "T1 M6\nG0 G43 H1 Z30\nG0 X50 Y50\nG1 Z-1\nG0 Z30\nT2 M6\nG91 G1 Z-32\n",
-    "line 7: {from_a_guess}",
-    "{large_board} --tool 1,flat,6 --tool 2,flat,6",
-  )
-}
-
-test "a relative plunge is followed once a height has been named" with scenarios {
-  expect_report(
-    "G91 G28 Z0\nG0 X50 Y10 Z5\nG90 Z5\nG91 G1 Z-7\nX20\nG0 Z30\nG28 Z0\n",
-    ["No problems in 7 moves."],
-    large_shop,
   )
 }
 
