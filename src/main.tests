@@ -1,8 +1,7 @@
 // These tests run the real main on a simulated computer, and try its command line. Those in jobs/
 // use the same helpers, with a file for each subject.
 import server/scenarios { CommandResult, run_command, start_command }
-import ./path { Angle }
-import ./setup { ball_or_v }
+import ./jobs/approaches { v_plaque }
 
 // A clamp covers the board's left edge, from Y20 to Y40, as far as X10.
 pub const shop = "--board 100x60x10 --cutter 6 --cell 0.5 --clamp -10,20,20x20x12"
@@ -104,141 +103,6 @@ test "a reader that goes away ends the tool with 141" with scenarios {
     process = start_command("job.nc {shop}")
     process.close_output()
     expect process.wait_for_exit(1m) == 141
-  })
-}
-
-test "a bite is judged against the wood that's left" with scenarios {
-  expect_report(
-    "G0 X30 Y30\nG1 Z-3\nX60\nZ-6\nX30\nZ-9\nX70",
-    [
-      "line 7: excessive bite at X60.023 Y30 Z-9: up to 9 mm deep, and the limit is 3 mm",
-      "1 problem in 7 moves.",
-    ],
-    "{shop} --max-bite 3",
-  )
-}
-
-test "a ramp is reported where it gets too deep, and so is a plunge" with scenarios {
-  expect_report(
-    "G0 X30 Y30 Z0\nG1 X80 Z-5\nG0 Z5\nY50\nG1 Z-3.01",
-    [
-      "line 2: excessive bite at X60 Y30 Z-3: up to 5 mm deep, and the limit is 3 mm",
-      "line 5: excessive bite at X80 Y50 Z-3: up to 3.01 mm deep, and the limit is 3 mm",
-      "2 problems in 5 moves.",
-    ],
-    "{shop} --max-bite 3",
-  )
-}
-
-test "a plunge is judged a line at a time, even with no lift between them" with scenarios {
-  expect_report("G0 X50 Y30\nG1 Z-3\nZ-6\nZ-9", ["No problems in 4 moves."], "{shop} --max-bite 3")
-}
-
-test "an arc is reported where it first takes too much, with its deepest bite" with scenarios {
-  // Half a turn of a helix sinks from 2 mm to 8 mm, so its later chords are the deeper ones.
-  expect_report(
-    "G0 X30 Y30\nG1 Z-2\nG2 X70 Z-8 I20",
-    [
-      "line 3: excessive bite at X32.682 Y40.003 Z-3.001: up to 8 mm deep, and the limit is 3 mm",
-      "1 problem in 3 moves.",
-    ],
-    "{shop} --max-bite 3",
-  )
-}
-
-test "a bite may be 0.005 mm over the limit, and no more" with scenarios {
-  expect_report("G0 X50 Y30\nG1 Z-6.005", ["No problems in 2 moves."])
-  expect_report("G0 X50 Y30\nG1 Z-6.006", [
-    "line 2: excessive bite at X50 Y30 Z-6: up to 6.006 mm deep, and the limit is 6 mm",
-    "1 problem in 2 moves.",
-  ])
-}
-
-test "a sliver of up to 0.025 mm isn't a bite, unless it's taken at speed" with scenarios {
-  // The first row of cells has its centers at Y0.25.
-  expect_report("G0 X-10 Y-2.725\nZ-9\nG1 X110", ["No problems in 3 moves."])
-  with_dryrun(() => {
-    expect run_command(shop, input: "G0 X-10 Y-2.724\nZ-9\nG1 X110").stdout
-      .starts_with("line 3: excessive bite")
-    expect run_command(shop, input: "G0 X-10 Y-2.749\nZ-9\nX110").stdout
-      .starts_with("line 3: fast travel")
-  })
-}
-
-test "a sliver off the end of a groove isn't a bite either" with scenarios {
-  // A cell's center is 3.01 mm past the end of the first two passes.
-  passes = "G0 X30 Y30.25\nG1 Z-3\nX60.24\nZ-6\nX30\nZ-9\n"
-  expect_report(passes + "X60.275", ["No problems in 7 moves."], "{shop} --max-bite 3")
-  with_dryrun(() => {
-    expect run_command("{shop} --max-bite 3", input: passes + "X60.276").stdout
-      .starts_with("line 7: excessive bite")
-  })
-}
-
-test "a helix that's written as straight lines is safe, wherever its corners fall" with scenarios {
-  // It sinks 2 mm a turn. Each line is within 0.01 mm of the curve, as CAM programs write them.
-  var program = "G0 X52.1 Y30 Z0\nG1\n"
-  for corner in 1..=130 {
-    turns = F64(corner) / 32.7
-    angle = (360.0 * turns).to_radians()
-    (x, y) = (50.1 + 2.0 * angle.cos(), 30.0 + 2.0 * angle.sin())
-    program += "X{x.to_fixed(3)} Y{y.to_fixed(3)} Z-{(2.0 * turns).to_fixed(3)}\n"
-  }
-
-  expect_report(
-    program,
-    ["No problems in 131 moves."],
-    "--board 100x60x10 --cutter 6 --hold 0,0,9x9 --max-bite 3",
-  )
-}
-
-test "a fine cutter's sliver is a twentieth of its width" with scenarios {
-  // The first row of cells has its centers at Y0.0125, which is rounded down.
-  fine = "--board 2x2x10 --cutter 0.2 --hold 0,1,1x1"
-  with_dryrun(() => {
-    expect run_command(fine, input: "G0 X-1 Y-0.078\nZ-9\nG1 X3").exit_code == 0
-    expect run_command(fine, input: "G0 X-1 Y-0.077\nZ-9\nG1 X3").exit_code == 1
-  })
-}
-
-test "the bed isn't wood, so it adds nothing to a bite" with scenarios {
-  expect_report("G0 X50 Y30\nG1 Z-4\nZ-11", ["No problems in 3 moves."])
-}
-
-test "tiny moves can't creep through deep wood" with scenarios {
-  with_dryrun(() => {
-    program = "G0 X104 Y30\nZ-9\nG91 G1\n" + "X-0.01\n".repeat(200)
-    expect run_command(shop, input: program).stdout.contains("excessive bite")
-  })
-}
-
-test "passes at the limit around one circle are safe, however each is split up" with scenarios {
-  var program = "G0 X80 Y30\n"
-  for pass in 1..=3 {
-    program += "G1 Z-{3 * pass}\n"
-    arcs = [1, 7, 11][pass - 1]
-    var (x, y) = (80.0, 30.0)
-    for arc in 1..=arcs {
-      angle = (360.0 * F64(arc) / F64(arcs)).to_radians()
-      (i, j) = (55.0 - x, 30.0 - y)
-      (x, y) = ((55.0 + 25.0 * angle.cos()).round_to(3), (30.0 + 25.0 * angle.sin()).round_to(3))
-      program += "G3 X{x} Y{y} I{i.to_fixed(3)} J{j.to_fixed(3)}\n"
-    }
-  }
-
-  expect_report(
-    program,
-    ["No problems in 23 moves."],
-    "--board 100x60x10 --cutter 6 --hold 0,0,9x9 --max-bite 3",
-  )
-}
-
-test "a helix is judged against the floor that its last turn left" with scenarios {
-  helix = "G0 X56 Y30 Z0\nG3 I-6 Z-3\nI-6 Z-6\nI-6 Z-9\nI-6"
-  expect_report(helix, ["No problems in 5 moves."], "{shop} --max-bite 3")
-  with_dryrun(() => {
-    expect run_command("{shop} --max-bite 2.9", input: helix).stdout
-      .starts_with("line 3: excessive bite")
   })
 }
 
@@ -506,17 +370,6 @@ test "a ramp only cuts through where it reaches the bed" with scenarios {
   })
 }
 
-test "a sliver that one tool took doesn't count against the next" with scenarios {
-  // The first row of cells has its centers at Y0.125. Tool 1 shaves it, and tool 2 is wider.
-  shave = "G0 X50.125 Y-2.87\nG1 Z-9\nG0 Z1\n"
-  options = "{large_board} --tool 1,flat,6,3 --tool 2,flat,6.1,3"
-  expect_report(shave + "T2 M6 G1 Z-3\nZ-6\nZ-9", ["No problems in 6 moves."], options)
-  with_dryrun(() => {
-    expect run_command(options, input: shave + "T1 M6 Y-2.82\nG1 Z-3\nZ-6").stdout
-      .starts_with("line 6, tool 1: excessive bite")
-  })
-}
-
 // Tape holds this board's back. Lines 1 to 3 rip a strip off its front, and end clear of it.
 const rip_shop = "--board 100x60x6 --hold 0,40,20x20 --cell 1 --tool 1,flat,2,6 --tool 2,flat,12"
 const ripping = "G0 X-10 Y10.5\nG1 Z-6\nX106\n"
@@ -554,89 +407,6 @@ test "any work after a change is more work, even if the cutter never rises" with
   )
 }
 
-test "a V's bite goes by its point, and its clamp strike by its full width" with scenarios {
-  expect_report(
-    "G0 X50.125 Y50.125\nG1 Z-5\nG0 Z30\nT2\nM6 G0 X80.125\nG1 Z-3\nG0 Z14\nX20\nZ30\n",
-    [
-      "line 2, tool 7: excessive bite at X50.125 Y50.125 Z-4: up to 5 mm deep, and the limit is 4 mm",
-      "line 6, tool 2: excessive bite at X80.125 Y50.125 Z-2.54: up to 3 mm deep, and the limit is 2.54 mm",
-      "line 8, tool 2: clamp strike at X27.699 Y50.125 Z14: the cutter hits clamp 1",
-      "3 problems in 8 moves.",
-    ],
-    "{large_board} --max-bite 4 --tool 7,flat,6 --tool 2,v90,1,0.1in",
-  )
-}
-
-test "a flat cutter meets the sloping walls that a ball and a V left" with scenarios {
-  expect_report(
-    "G0 X50.5 Y30.5\nG1 Z-5\nY70.5\nG0 Z30\nT2 M6\nG0 X100.5\nG1 Z-4\nY30.5\nG0 Z30\n"
-      + "T3 M6\nG0 Y50.5\nZ-3.5\nZ30\nX50.5\nZ-3.5\nZ30\n",
-    [
-      "line 12, tool 3: fast travel through wood at X100.5 Y50.5 Z-3: up to 0.5 mm deep",
-      "line 15, tool 3: fast travel through wood at X50.5 Y50.5 Z-2: up to 1.5 mm deep",
-      "2 problems in 14 moves.",
-    ],
-    "{large_board} --cell 1 --tool 1,v90,12 --tool 2,ball,10 --tool 3,flat,6.2",
-  )
-}
-
-test "a ball or a V may go back along its own ramp at speed, and hits the bed with its tip"
-    with scenarios {
-  expect_report(
-    "G0 X50 Y50 Z0\nG1 X90 Y70 Z-4\nG0 X60 Y55 Z-1\nZ5\nX-20 Y0\nZ-19.5",
-    [
-      "line 6, tool 1: cut into the bed at X-20 Y0 Z-19.001: 1.5 mm below the board, and the limit is 1 mm",
-      "1 problem in 6 moves.",
-    ],
-    "{large_board} --tool 1,{each("ball", "v30", "v90", "v170")},8",
-  )
-}
-
-test "a point that's through the board takes the cells beside its path" with scenarios {
-  options = "--board 100x60x6 --hold 0,40,20x20 --cell 1 --tool 1,v90,12 --tool 2,flat,6"
-  program = "G0 X-10 Y10\nG1 Z-6\nX110\nG0 Z30\nT2 M6\nG0 X50 Y40\nG1 Z-2\nG0 Z30\n"
-  goes_on = "is free while work goes on until line 7"
-  for (y, back) in [("10", 9), ("10.5", 10), ("10.499", 9)] {
-    expect_report(
-      program.replace("Y10", "Y{y}"),
-      [
-        "line 3, tool 1: piece cut loose at X99 Y{y} Z-6: the wood from X0 Y0 to X100 Y{back} {goes_on}",
-        "1 problem in 7 moves.",
-      ],
-      options,
-    )
-  }
-
-  expect_report(program.replace("Z-6", "Z-5.999"), ["No problems in 7 moves."], options)
-}
-
-// In microns.
-type Edge = Int where 3000 <= it <= 7000
-type Below = Int where 0 <= it <= 20
-
-type FineTenths = Int where 2 <= it <= 10
-
-test "a cut right across the board parts it, however fine the point" (
-  ends: [(Edge, Below); 2],
-  angle: Angle?,
-  is_curved: Bool,
-  tenths: FineTenths,
-) with scenarios {
-  [start, end] = ends.map(((y, below)) => "Y{F64(y) / 1000.0} Z-{F64(3000 + below) / 1000.0}")
-    else panic("a cut has two ends")
-  shape = ball_or_v(angle)
-  cell_size = F64(tenths) / 10.0
-  with_dryrun(() => {
-    run = run_command(
-      "--board 27x12x3 --hold 0,11,27x1 --cell {cell_size} --tool 1,{shape},2,3",
-      input: "G0 X-1\n{start}\n{if is_curved { "G2 R90" } else { "G1" }} X28 {end}\nG0 Z5\nG1 Y11 Z-1 X9",
-    )
-
-    expect run.stdout.starts_with("line 3, tool 1: piece cut loose")
-      and run.stdout.contains("the wood from X0 Y0")
-  })
-}
-
 test "a ball or a V may finish its freeing line along an old groove too" with scenarios {
   // The last side meets the first at Y50.
   three_sides = "G0 X40 Y50\nG1 Z-10\nY10\nX80\nY55\n"
@@ -645,145 +415,6 @@ test "a ball or a V may finish its freeing line along an old groove too" with sc
     expect run_command(options, input: three_sides + "X40.025\nY10").exit_code == 0
     expect run_command(options, input: three_sides + "X40.03\nY10").exit_code == 1
   })
-}
-
-// This board's cells have their centers at X0.5 Y0.5, and then 1 mm apart. It has no cutter yet.
-const plaque = "--board 100x60x18 --hold 0,40,20x20 --cell 1"
-const v_plaque = "{plaque} --tool 1,v90,20,3"
-
-test "a V that's too deep on a curve takes an excessive bite" with scenarios {
-  expect_report(
-    "G0 X-15 Y20.5\nG0 Z-9\nG2 X45.5 Y20.5 R80\nG0 Z30\n",
-    [
-      "line 3, tool 1: excessive bite at X-5.497 Y23.701 Z-9: up to 9 mm deep, and the limit is 3 mm",
-      "1 problem in 4 moves.",
-    ],
-    "{plaque} --tool 1,v90,25,3",
-  )
-}
-
-test "a V's short lines add up, even across a line that goes nowhere" with scenarios {
-  expect_report(
-    "G0 X-12 Y20.5\nZ-5\nG1 X-4.5\nX-2.5\nX-2.5 F500\nX-0.5\nX1.5\nG0 Z30\n",
-    [
-      "line 6, tool 1: excessive bite at X-1.5 Y20.5 Z-5: up to 4 mm deep, and the limit is 3 mm",
-      "line 7, tool 1: excessive bite at X-0.5 Y20.5 Z-5: up to 5 mm deep, and the limit is 3 mm",
-      "2 problems in 8 moves.",
-    ],
-    v_plaque,
-  )
-}
-
-test "a ball's short lines add up" with scenarios {
-  expect_report(
-    "G0 X-12 Y20.5\nZ-4\nG1 X-7.5\nX-5.5\nX-3.5\nG0 Z30\n",
-    [
-      "line 5, tool 1: excessive bite at X-3.859 Y20.5 Z-4: up to 3.165 mm deep, and the limit is 3 mm",
-      "1 problem in 6 moves.",
-    ],
-    "{plaque} --tool 1,ball,20,3",
-  )
-}
-
-test "an approach carries on around a corner" with scenarios {
-  expect_report(
-    "G0 X-12 Y-2.5\nZ-6\nG1 X-1.5\nY0.5\nG0 Z30\n",
-    [
-      "line 4, tool 1: excessive bite at X-1.5 Y-1.736 Z-6: up to 4 mm deep, and the limit is 3 mm",
-      "1 problem in 5 moves.",
-    ],
-    v_plaque,
-  )
-}
-
-test "an approach starts from the wood that an earlier tool left" with scenarios {
-  expect_report(
-    "G0 X-20 Y20.5\nZ-3\nG1 X60\nG0 Z30\nT2 M6\nG0 X-12\nZ-7\nG1 X-3.5\nX-1.5\nX0.5\nG0 Z30\n",
-    [
-      "line 10, tool 2: excessive bite at X-0.5 Y20.5 Z-7: up to 4 mm deep, and the limit is 3 mm",
-      "1 problem in 10 moves.",
-    ],
-    "{plaque} --tool 1,flat,30,5 --tool 2,v90,20,3",
-  )
-}
-
-test "passes at growing depths don't add up, whether level, ramped or in a helix" with scenarios {
-  start = "G0 X30.5 Y20.5\nZ0\n"
-  expect_report(
-    start + "G1 Z-3\nX32.5\nX34.5\nZ-6\nX32.5\nX30.5\nZ-9\nX32.5\nX34.5\nG0 Z30\n",
-    ["No problems in 12 moves."],
-    v_plaque,
-  )
-  expect_report(
-    start + "G1 X34.5 Z-1.4\nX30.5 Z-2.8\nX34.5 Z-4.2\nX30.5 Z-5.6\nG0 Z30\n",
-    ["No problems in 7 moves."],
-    v_plaque,
-  )
-  expect_report(
-    start + "G2 I2 Z-2\nI2 Z-4\nI2 Z-6\nI2 Z-8\nG0 Z30\n",
-    ["No problems in 7 moves."],
-    "{plaque} --tool 1,ball,6,3",
-  )
-}
-
-test "a sliver that one pass took off a V's wall doesn't count against the next" with scenarios {
-  // The second pass is 0.02 mm to one side, so it takes 3.02 mm off that wall.
-  expect_report(
-    "G0 X-12 Y20.5\nZ-3\nG1 X30.5\nG0 Z30\nX-12 Y20.52\nZ-6\nG1 X30.5\nZ-9\nX-12\n",
-    ["No problems in 9 moves."],
-    v_plaque,
-  )
-}
-
-test "what ends an approach, and what doesn't" with scenarios {
-  // The V's side takes 2 mm off the first cell, and then 2 mm more.
-  (first, second) = ("G0 X-15 Y20.5\nZ-12\nG1 X-9.5\n", "\nG1 X-7.5")
-  options = "{plaque} --tool 1,v90,25,3"
-  with_dryrun(() => {
-    for between in ["G1 X-9.5", "G0 X-9.5", "T1 M6", "X-9.4 Z-12.1", "G2 X-9 R1"] {
-      expect run_command(options, input: first + between + second).exit_code == 1
-    }
-
-    for between in ["Z-12.001", "Z-11.999", "X-9.501", "G0 X-9.4 Z-11"] {
-      expect run_command(options, input: first + between + second).stdout
-        == "No problems in 5 moves.\n"
-    }
-  })
-}
-
-test "a new tool doesn't carry on with the old one's approach" with scenarios {
-  // The wide V takes 2 mm off the board's edge, and the narrow one takes 2 mm more.
-  expect_report(
-    "G0 X-15 Y20.5\nZ-4\nG1 X-1.5\nT2 M6 X0.5",
-    ["No problems in 4 moves."],
-    "{v_plaque} --tool 2,v10,2,3",
-  )
-}
-
-test "a cutter that stops abreast of a cell was nearing it, and one that starts there isn't"
-    with scenarios {
-  // The board's only cell is at X0.5 Y0.5.
-  options = "--board 1x1x18 --hold 0,0,1x1 --cell 1 --tool 1,v90,20,3"
-  with_dryrun(() => {
-    expect run_command(options, input: "G0 X-12 Y-1.5\nZ-4\nG1 X0.5\nY0.5").exit_code == 1
-    expect run_command(options, input: "G0 X-12 Y-1.5\nZ-4\nG1 X0.501\nY0.5").exit_code == 0
-    expect run_command(options, input: "G0 X-12 Y0.5\nZ-3\nG1 X-0.5\nY0.6 Z-5").exit_code == 0
-    expect run_command(options, input: "G0 X-12 Y0.5\nZ-3\nG1 X-0.5\nX-0.499 Y0.6 Z-5").exit_code
-      == 1
-  })
-}
-
-test "a bite that's already too deep is reported again where more wood is taken" with scenarios {
-  // The cutter keeps getting nearer to the only cell, but line 4 takes it 1 mm clear of the wood.
-  expect_report(
-    "G0 X-12 Y0.5\nZ-7\nG1 X-2.5\nX-1.5 Z-5\nX0.5",
-    [
-      "line 3, tool 1: excessive bite at X-3.5 Y0.5 Z-7: up to 4 mm deep, and the limit is 3 mm",
-      "line 5, tool 1: excessive bite at X-0.5 Y0.5 Z-5: up to 5 mm deep, and the limit is 3 mm",
-      "2 problems in 5 moves.",
-    ],
-    "--board 1x1x18 --hold 0,0,1x1 --cell 1 --tool 1,v90,20,3",
-  )
 }
 
 test "--brief gathers repeats, and shows the deepest" with scenarios {
