@@ -2,7 +2,7 @@ import math { tau }
 import ./heights { ExactHeights }
 import ./sweep { Spot }
 
-const machine = Machine {
+pub const machine = Machine {
   origin: Point { x: 0, y: 0, z: 0 },
   start: Point { x: 0, y: 0, z: 5000 },
   is_start_given: true,
@@ -12,7 +12,16 @@ const machine = Machine {
   solids: [],
 }
 
-fn moves_of(program: Str) -> List<Move> {
+// Tool 1 is loaded at the start. Tool 2 is wider.
+pub const changer = Machine {
+  ..machine,
+  tools: [
+    Tool { number: 1, radius: 3000, max_bite: 6000 },
+    Tool { number: 2, shape: :ball, radius: 5000, max_bite: 1000 },
+  ],
+}
+
+pub fn moves_of(program: Str) -> List<Move> {
   var reader = Reader(machine), moves = List<Move>()
   for line in program.lines() {
     if reader.read(line) is some(move) { moves.push(move) }
@@ -22,7 +31,7 @@ fn moves_of(program: Str) -> List<Move> {
 }
 
 // Where each stroke ends, in millimeters, or why the program is refused.
-fn route(program: Str) -> Text {
+pub fn route(program: Str) -> Text {
   moves = moves_of(program) catch e { return e.reason }
   moves
     .flat_map(move => move.strokes.map(stroke => {
@@ -48,10 +57,6 @@ test route {
   "T1 M6\nG1 X1\nT1 M6"           => "1,0,5"
 }
 
-test "loading a job's only cutter leaves a known height known" {
-  expect route("G28\nG0 Z9\nT1 M6\nG91 G1 Z-1").ends_with("; fast 0,0,9; 0,0,8")
-}
-
 test "what can't be followed is refused" {
   expect route("X1") == "a move needs G0, G1, G2 or G3 before it"
   expect route("G0 G1 X1") == "G1 conflicts with an earlier code on its line"
@@ -63,219 +68,31 @@ test "what can't be followed is refused" {
   expect route(each("T1\nT2", "G1 X1\nM6", "G1 X1\nT1", "G2 I1\nT1")).starts_with("a second tool")
 }
 
-test "a tool that was chosen before the first cut, and is loaded after it, is a second tool" {
-  expect route(each("T2\nG1 X1\nM6", "M6\nT2\nG1 X1\nM6", "T2\nG1 X1\nT2 M6"))
-    .starts_with("a second tool")
-}
-
-table ToolLine | code: Str {
-  choose_one   | "T1"
-  choose_two   | "T2"
-  load         | "M6"
-  load_one     | "T1 M6"
-  cut          | "G1 X1"
-}
-
-test "a program that's followed makes all its cuts with one tool" (lines: List<ToolLine>) {
-  var reader = Reader(machine), chosen: Text? = none, in_spindle = "the one that was left in"
-  var used = Set<Text>()
-  for at, line in lines {
-    _ = reader.read(line.code) catch _ { return }
-    if line is :choose_one | :load_one { chosen = "T1" }
-    if line is :choose_two { chosen = "T2" }
-    if line is :load | :load_one { in_spindle = chosen else "the one that was fitted at {at}" }
-    if line is :cut { used.add(in_spindle) }
-    expect used.size <= 1
-  }
-}
-
-// Tool 1 is loaded at the start. Tool 2 is wider.
-const changer = Machine {
-  ..machine,
-  tools: [
-    Tool { number: 1, radius: 3000, max_bite: 6000 },
-    Tool { number: 2, shape: :ball, radius: 5000, max_bite: 1000 },
-  ],
-}
-
-// A line's T comes before its M6, and that before its move, in whatever order they're written.
-data ChangeLine { named: Named?, loads: Bool, travel: Travel? }
-
-table Named | code: Str | tool: Size? {
-  one       | "T1"      | 0
-  two       | "T02"     | 1
-  unlisted  | "T3"      | none
-  fraction  | "T1.5"    | none
-}
-
-table Travel | code: Str | is_feed: Bool {
-  fast       | "G0 X1"   | false
-  home       | "G1 G28"  | false
-  cut        | "G1 Y1"   | true
-  circle     | "G2 I1"   | true
-}
-
-test "a move is followed with the loaded tool, unless machines would differ on which one cuts" (
-  lines: List<ChangeLine>,
-) {
-  // One machine changes on M6, and another on T alone. A refused line is left out of the program.
-  var reader = Reader(changer), on_m6 = 0, on_t: Size? = none
-  for line in lines {
-    next_on_t = line.named?.tool else on_t
-    next_on_m6 = if line.loads { next_on_t else on_m6 } else { on_m6 }
-    is_unclear = (line.named is some(named) and named.tool is none)
-      or (line.loads and next_on_t is none)
-      or (line.travel?.is_feed == true and next_on_m6 != (next_on_t else 0))
-
-    before = copy reader
-    code =
-      "{line.travel?.code else ""} {if line.loads { "M6" } else { "" }} {line.named?.code else ""}"
-    read = reader.read(code) catch _ {
-      expect is_unclear
-      reader = before
-      continue
-    }
-
-    expect not is_unclear
-    (on_t, on_m6) = (next_on_t, next_on_m6)
-    move = read else continue
-    expect move.tool == changer.tools[on_m6]
-    margin = if line.travel == :circle { 2 } else { 0 }
-    expect move.strokes.all(stroke => stroke.radius == move.tool.radius + margin)
-    expect move.strokes.all(stroke => stroke.shape == move.tool.shape)
-  }
-}
-
-test "a height isn't followed once the tool's length offset has changed" {
-  program = each("G43 H1\nG1 Z-1\nG43 H2", "G43 H1\nG1 Z-1\nG49", "G1 Z-1\nG43 H1", "G1 Z-1\nG43")
-  expect route("{program}\nG0 Z5") == "the tool's length offset has changed since it began to cut"
-}
-
 // A line that sets the length offset, or one that moves.
-table OffsetLine | code: Str             | names_height: Bool {
-  first_offset   | "G43 H1"              | false
-  second_offset  | "G43 H2"              | false
-  no_offset      | "G49"                 | false
-  cut            | "G90 G1 Z-1"          | true
-  rise           | "G90 G0 Z5"           | true
-  home_by_zero   | "G90 G28 Z0"          | true
-  upright_circle | "G18 G90.1 G2 I-9 K0" | true
-  level_cut      | "G90 G1 Y1"           | false
-  level_circle   | "G17 G91.1 G2 I1"     | false
-  rising_cut     | "G91 G1 Z1"           | false
-  slide          | "G90 G0 X9"           | false
-  step_up        | "G91 G0 Z1"           | false
-  home           | "G91 G28 Z0"          | false
+pub table OffsetLine | code: Str             | names_height: Bool {
+  first_offset       | "G43 H1"              | false
+  second_offset      | "G43 H2"              | false
+  no_offset          | "G49"                 | false
+  cut                | "G90 G1 Z-1"          | true
+  rise               | "G90 G0 Z5"           | true
+  home_by_zero       | "G90 G28 Z0"          | true
+  upright_circle     | "G18 G90.1 G2 I-9 K0" | true
+  level_cut          | "G90 G1 Y1"           | false
+  level_circle       | "G17 G91.1 G2 I1"     | false
+  rising_cut         | "G91 G1 Z1"           | false
+  slide              | "G90 G0 X9"           | false
+  step_up            | "G91 G0 Z1"           | false
+  home               | "G91 G28 Z0"          | false
 }
 
-fn OffsetLine.is_feed(self) -> Bool {
+pub fn OffsetLine.is_feed(self) -> Bool {
   self is :cut | :upright_circle | :level_cut | :level_circle | :rising_cut
 }
 
 // Whether the tip's height is a guess after this line. The circle names its center's, but not the
 // tip's.
-fn OffsetLine.leaves_guess(self, was_guess: Bool) -> Bool {
+pub fn OffsetLine.leaves_guess(self, was_guess: Bool) -> Bool {
   self is :home | :home_by_zero or (was_guess and self is not :cut | :rise)
-}
-
-test "a program is followed exactly when each height is from the Z0 of its first cut" (
-  lines: List<OffsetLine>,
-) {
-  var offset = OffsetLine.no_offset, first: OffsetLine? = none, has_one_zero = true
-  var is_guess = false, dips_from_guess = false
-  for line in lines {
-    is_guess = line.leaves_guess(is_guess)
-    if is_guess and line is :upright_circle { dips_from_guess = true }
-    if line is :first_offset | :second_offset | :no_offset { offset = line }
-    if line.is_feed() { first = first else offset }
-    if line.names_height and (first else offset) != offset { has_one_zero = false }
-  }
-
-  is_followed = {
-    _ = moves_of(lines.map(line => line.code).join("\n"))
-    true
-  } catch _ {
-    false
-  }
-
-  expect is_followed == (has_one_zero and not dips_from_guess)
-}
-
-// The line at which a program for two tools is refused.
-fn refused_line(program: Str) -> Int? {
-  var reader = Reader(changer)
-  for line in program.lines() {
-    _ = reader.read(line) catch _ { return reader.line }
-  }
-
-  none
-}
-
-test refused_line {
-  "G43 H2\nG0 Z5\nG1 Z-1"                     => 3
-  "G43 H2\nG1 X1\nG43 H1\nZ-1"                => 2
-  "G43 H1 G1 Z-1\nT1 M6 Z-2"                  => none
-  "G43 H1 G1 Z-1\nG43 H2 Z5 T2 M6"            => none
-  "G43 H1 G1 Z-1\nT2 G43\nG0 Z5\nM6\nZ4"      => 5
-  "G43 H1 G1 Z-1\nG43 H2\nT2 M6\nZ5"          => 4
-  "G43 H1 G1 Z-1\nT2 M6\nT1 M6\nZ5"           => 4
-  "G43 H1 G0 Z5\nT2 M6\nG1 Z-1"               => 3
-  "G1 Z-1\nT2 M6\nZ5\nG43 H2\nG49 Z4\nG43 Z3" => 6
-}
-
-type ToolStep = offset(OffsetLine) | any_offset | load(is_second: Bool)
-
-test "with two tools, each height is from the Z0 that the first cut set up" (
-  steps: List<ToolStep>,
-) {
-  // The machine adds the length of the tool that G43 names, or of the one that's loaded just then.
-  var reader = Reader(changer), loaded = 1, loaded_at = -1, is_guess = false
-  var added: (Int, Int)? = none, uses_lengths: Bool? = none
-  for at, step in steps {
-    if step is :load(is_second) and loaded != 1 + Int(is_second) {
-      (loaded, loaded_at, is_guess) = (1 + Int(is_second), at, true)
-    }
-
-    if step is :offset(line) { is_guess = line.leaves_guess(is_guess) }
-
-    match step {
-      :offset(:first_offset) => added = (1, at)
-      :offset(:second_offset) => added = (2, at)
-      :any_offset => added = (loaded, at)
-      :offset(:no_offset) => added = none
-      else => {}
-    }
-
-    is_first_feed = uses_lengths is none and step is :offset(line) and line.is_feed()
-    if is_first_feed { uses_lengths = added is not none }
-
-    is_right = match uses_lengths {
-      none => true
-      some(false) => added is none
-      some(true) => added is some((tool, given_at)) and tool == loaded and given_at > loaded_at
-    }
-
-    refusal: Str? = if step is :offset(line)
-        and (line.names_height or is_first_feed)
-        and not is_right {
-      if uses_lengths == true { "own G43" } else { "offset" }
-    } else if is_guess and step is :offset(:upright_circle) {
-      "only a guess"
-    } else {
-      none
-    }
-
-    _ = reader.read(match step {
-      :offset(line) => line.code
-      :any_offset => "G43"
-      :load(is_second) => if is_second { "T2 M6" } else { "T1 M6" }
-    }) catch e {
-      expect refusal is some(words) and e.reason.contains(words)
-      return
-    }
-
-    expect refusal is none
-  }
 }
 
 test "after the end, a move is refused for that, and any other line as it would be before" {
