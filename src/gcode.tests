@@ -41,6 +41,61 @@ pub fn route(program: Str) -> Text {
     .join("; ")
 }
 
+// Reads a line, and expects a refusal that ends with these words, or none. A refused line is left
+// out of the program.
+pub fn expect_read(edit reader: Reader, line: Str, refusal: Str?) {
+  before = copy reader
+  _ = reader.read(line) catch e {
+    expect refusal is some(words) and e.reason.ends_with(words)
+    reader = before
+    return
+  }
+
+  expect refusal is none
+}
+
+// What a line does to the tip's height. One that drops goes down somewhere, and names no height.
+pub type ZMotion = level | rises | drops | named
+
+// The moves that the tests of length offsets and of guessed heights draw from.
+pub table MoveLine | code: Str                   | z: ZMotion | is_feed: Bool | uses_z0: Bool {
+  slide            | "G90 G0 X9"                 | :level     | false         | false
+  level_cut        | "G90 G1 Y1"                 | :level     | true          | false
+  level_circle     | "G17 G91.1 G2 I1"           | :level     | true          | false
+  step_up          | "G91 G0 Z1"                 | :rises     | false         | false
+  rising_cut       | "G91 G1 Z1"                 | :rises     | true          | false
+  rising_arc       | "G91 G18 G91.1 G2 X1 Z1 K1" | :rises     | true          | false
+  plunge           | "G91 G1 Z-1"                | :drops     | true          | false
+  fast_plunge      | "G91 G0 Z-1"                | :drops     | false         | false
+  tiny_ramp        | "G91 G1 X1 Z-0.0001"        | :drops     | true          | false
+  helix            | "G91 G17 G91.1 G3 I1 Z-1"   | :drops     | true          | false
+  dip              | "G91 G19 G91.1 G3 Y2 J1"    | :drops     | true          | false
+  hump             | "G91 G19 G91.1 G2 Y2 J1"    | :drops     | true          | false
+  upright_circle   | "G90 G18 G91.1 G2 I1"       | :drops     | true          | false
+  circle_about_z0  | "G18 G90.1 G2 I-9 K0"       | :drops     | true          | true
+  fast_height      | "G90 G0 Z5"                 | :named     | false         | true
+  cut              | "G90 G1 Z-1"                | :named     | true          | true
+  height           | "G90 G1 Z30"                | :named     | true          | true
+  height_by_helix  | "G90 G17 G91.1 G2 I1 Z20"   | :named     | true          | true
+  level_home       | "G91 G28 X0 Y0"             | :level     | false         | false
+  home             | "G90 G28"                   | :rises     | false         | false
+  z_home           | "G91 G28 Z0"                | :rises     | false         | false
+  home_by_zero     | "G90 G28 Z0"                | :named     | false         | true
+  home_by_height   | "G90 G28 Z15"               | :named     | false         | true
+  home_by_plunge   | "G91 G28 Z-1"               | :drops     | false         | false
+}
+
+pub fn MoveLine.leaves_guess(self, was_guess: Bool) -> Bool {
+  self is :home | :z_home | :home_by_zero | :home_by_height | :home_by_plunge
+    or (was_guess and @z != :named)
+}
+
+// How the refusals of those moves end.
+pub const from_a_guess =
+  "the move goes down from a height that's only a guess: give a height under G90 first"
+
+pub const offset_changed = "the tool's length offset has changed since it began to cut"
+
 test route {
   "G0 X1\nY2\nG1 Z-3 F100\nX4"    => "fast 1,0,5; fast 1,2,5; 1,2,-3; 4,2,-3"
   "G1 X1\nG91 X1 Z-1\nX1\nG90 X1" => "1,0,5; 2,0,4; 3,0,4; 1,0,4"
@@ -66,33 +121,6 @@ test "what can't be followed is refused" {
     == "an arc can't share a line with P"
   expect route("G91 G0 X60000\nX60000") == "the move goes more than 100 m from the board"
   expect route(each("T1\nT2", "G1 X1\nM6", "G1 X1\nT1", "G2 I1\nT1")).starts_with("a second tool")
-}
-
-// A line that sets the length offset, or one that moves.
-pub table OffsetLine | code: Str             | names_height: Bool {
-  first_offset       | "G43 H1"              | false
-  second_offset      | "G43 H2"              | false
-  no_offset          | "G49"                 | false
-  cut                | "G90 G1 Z-1"          | true
-  rise               | "G90 G0 Z5"           | true
-  home_by_zero       | "G90 G28 Z0"          | true
-  upright_circle     | "G18 G90.1 G2 I-9 K0" | true
-  level_cut          | "G90 G1 Y1"           | false
-  level_circle       | "G17 G91.1 G2 I1"     | false
-  rising_cut         | "G91 G1 Z1"           | false
-  slide              | "G90 G0 X9"           | false
-  step_up            | "G91 G0 Z1"           | false
-  home               | "G91 G28 Z0"          | false
-}
-
-pub fn OffsetLine.is_feed(self) -> Bool {
-  self is :cut | :upright_circle | :level_cut | :level_circle | :rising_cut
-}
-
-// Whether the tip's height is a guess after this line. The circle names its center's, but not the
-// tip's.
-pub fn OffsetLine.leaves_guess(self, was_guess: Bool) -> Bool {
-  self is :home | :home_by_zero or (was_guess and self is not :cut | :rise)
 }
 
 test "after the end, a move is refused for that, and any other line as it would be before" {

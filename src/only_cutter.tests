@@ -1,4 +1,4 @@
-import ./gcode { OffsetLine, Reader, machine, moves_of, route }
+import ./gcode { MoveLine, Reader, expect_read, from_a_guess, machine, offset_changed, route }
 
 test "a tool that was chosen before the first cut, and is loaded after it, is a second tool" {
   expect route(each("T2\nG1 X1\nM6", "M6\nT2\nG1 X1\nM6", "T2\nG1 X1\nT2 M6"))
@@ -28,28 +28,30 @@ test "a program that's followed makes all its cuts with one tool" (lines: List<T
 
 test "a height isn't followed once the tool's length offset has changed" {
   program = each("G43 H1\nG1 Z-1\nG43 H2", "G43 H1\nG1 Z-1\nG49", "G1 Z-1\nG43 H1", "G1 Z-1\nG43")
-  expect route("{program}\nG0 Z5") == "the tool's length offset has changed since it began to cut"
+  expect route("{program}\nG0 Z5") == offset_changed
 }
 
+type Step = move(MoveLine) | offset(of_second: Bool) | no_offset
+
 test "a program is followed exactly when each height is from the Z0 of its first cut" (
-  lines: List<OffsetLine>,
+  steps: List<Step>,
 ) {
-  var offset = OffsetLine.no_offset, first: OffsetLine? = none, has_one_zero = true
-  var is_guess = false, dips_from_guess = false
-  for line in lines {
-    is_guess = line.leaves_guess(is_guess)
-    if is_guess and line is :upright_circle { dips_from_guess = true }
-    if line is :first_offset | :second_offset | :no_offset { offset = line }
-    if line.is_feed() { first = first else offset }
-    if line.names_height and (first else offset) != offset { has_one_zero = false }
-  }
+  var reader = Reader(machine), offset: Text = "G49", first: Text? = none, is_guess = false
+  for step in steps {
+    :move(line) = step else {
+      offset = if step is :offset(of_second) { "G43 H{1 + Int(of_second)}" } else { "G49" }
+      expect_read(edit reader, offset, refusal: none)
+      continue
+    }
 
-  is_followed = {
-    _ = moves_of(lines.map(line => line.code).join("\n"))
-    true
-  } catch _ {
-    false
+    if line.uses_z0 and first is some(earlier) and earlier != offset {
+      expect_read(edit reader, line.code, refusal: offset_changed)
+    } else if is_guess and line.z == :drops {
+      expect_read(edit reader, line.code, refusal: from_a_guess)
+    } else {
+      expect_read(edit reader, line.code, refusal: none)
+      is_guess = line.leaves_guess(is_guess)
+      if line.is_feed and first is none { first = offset }
+    }
   }
-
-  expect is_followed == (has_one_zero and not dips_from_guess)
 }

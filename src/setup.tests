@@ -105,7 +105,7 @@ pub fn ball_or_v(angle: Angle?) -> Text {
   if angle is some(degrees) { "v{degrees}" } else { "ball" }
 }
 
-pub fn with_tools(tools: List<Text>) -> Options { Options { ..usual, cutter: none, tools } }
+fn with_tools(tools: List<Text>) -> Options { Options { ..usual, cutter: none, tools } }
 
 test "a tool's bite limit is its own, or else --max-bite, or else its diameter" {
   options = with_tools(["9999,flat,6", "1,v10,0.5,0.125in", "02,ball,3.001,0mm"])

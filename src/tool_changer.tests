@@ -1,4 +1,4 @@
-import ./gcode { OffsetLine, Reader, changer }
+import ./gcode { MoveLine, Reader, changer, expect_read, from_a_guess, offset_changed }
 
 // A line's T comes before its M6, and that before its move, in whatever order they're written.
 data ChangeLine { named: Named?, loads: Bool, travel: Travel? }
@@ -70,57 +70,47 @@ test refused_line {
   "G1 Z-1\nT2 M6\nZ5\nG43 H2\nG49 Z4\nG43 Z3" => 6
 }
 
-type ToolStep = offset(OffsetLine) | any_offset | load(is_second: Bool)
+type Which = Int where 1 <= it <= 2
+type Step = move(MoveLine) | load(Which) | offset(Which?) | no_offset
 
-test "with two tools, each height is from the Z0 that the first cut set up" (
-  steps: List<ToolStep>,
-) {
+test "with two tools, each height is from the Z0 that the first cut set up" (steps: List<Step>) {
   // The machine adds the length of the tool that G43 names, or of the one that's loaded just then.
   var reader = Reader(changer), loaded = 1, loaded_at = -1, is_guess = false
   var added: (Int, Int)? = none, uses_lengths: Bool? = none
   for at, step in steps {
-    if step is :load(is_second) and loaded != 1 + Int(is_second) {
-      (loaded, loaded_at, is_guess) = (1 + Int(is_second), at, true)
-    }
-
-    if step is :offset(line) { is_guess = line.leaves_guess(is_guess) }
-
     match step {
-      :offset(:first_offset) => added = (1, at)
-      :offset(:second_offset) => added = (2, at)
-      :any_offset => added = (loaded, at)
-      :offset(:no_offset) => added = none
-      else => {}
+      :load(tool) => {
+        expect_read(edit reader, "T{tool} M6", refusal: none)
+        if tool != loaded { (loaded, loaded_at, is_guess) = (tool, at, true) }
+      }
+      :offset(tool) => {
+        expect_read(
+          edit reader,
+          if tool is some(number) { "G43 H{number}" } else { "G43" },
+          refusal: none,
+        )
+        added = (tool else loaded, at)
+      }
+      :no_offset => {
+        expect_read(edit reader, "G49", refusal: none)
+        added = none
+      }
+      :move(line) => {
+        is_first_feed = uses_lengths is none and line.is_feed
+        would_use_lengths: Bool? = if is_first_feed { added is not none } else { uses_lengths }
+        has_own = added is some((tool, given_at)) and tool == loaded and given_at > loaded_at
+        refusal: Str? = match would_use_lengths {
+          some(true) if (line.uses_z0 or is_first_feed) and not has_own =>
+            "own G43, given since it was loaded"
+          some(false) if line.uses_z0 and added is not none => offset_changed
+          else => if is_guess and line.z == :drops { from_a_guess } else { none }
+        }
+
+        expect_read(edit reader, line.code, refusal)
+        if refusal is none {
+          (uses_lengths, is_guess) = (would_use_lengths, line.leaves_guess(is_guess))
+        }
+      }
     }
-
-    is_first_feed = uses_lengths is none and step is :offset(line) and line.is_feed()
-    if is_first_feed { uses_lengths = added is not none }
-
-    is_right = match uses_lengths {
-      none => true
-      some(false) => added is none
-      some(true) => added is some((tool, given_at)) and tool == loaded and given_at > loaded_at
-    }
-
-    refusal: Str? = if step is :offset(line)
-        and (line.names_height or is_first_feed)
-        and not is_right {
-      if uses_lengths == true { "own G43" } else { "offset" }
-    } else if is_guess and step is :offset(:upright_circle) {
-      "only a guess"
-    } else {
-      none
-    }
-
-    _ = reader.read(match step {
-      :offset(line) => line.code
-      :any_offset => "G43"
-      :load(is_second) => if is_second { "T2 M6" } else { "T1 M6" }
-    }) catch e {
-      expect refusal is some(words) and e.reason.contains(words)
-      return
-    }
-
-    expect refusal is none
   }
 }

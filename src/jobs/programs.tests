@@ -1,5 +1,6 @@
 // Which programs are followed, and which are refused.
 import server/scenarios
+import ../gcode { from_a_guess }
 import ../main { expect_refusal, expect_report, large_board, large_shop }
 
 test "the lines that CAM programs put around each operation are followed" with scenarios {
@@ -66,9 +67,6 @@ test "an arc that a machine may round into a full circle is refused" with scenar
     options,
   )
 }
-
-const from_a_guess =
-  "the move goes down from a height that's only a guess: give a height under G90 first"
 
 test "a relative plunge is refused while the tip's height is only a guess" with scenarios {
   expect_refusal(
