@@ -3,7 +3,8 @@
 import server/scenarios { CommandResult, run_command, start_command }
 
 // A clamp covers the board's left edge, from Y20 to Y40, as far as X10.
-pub const shop = "--board 100x60x10 --cutter 6 --cell 0.5 --clamp -10,20,20x20x12"
+pub const fine_shop = "--board 100x60x10 --cutter 6 --clamp -10,20,20x20x12"
+pub const shop = "{fine_shop} --cell 0.5"
 
 // A clamp covers this board's left edge, from Y40 to Y60, as far as X15.
 pub const large_board = "--board 200x120x18 --clamp -10,40,25x20x15"

@@ -105,6 +105,18 @@ test "strikes on one clamp are gathered, and don't hide another clamp" with scen
   )
 }
 
+test "a line that carries on one clamp's run can begin another's" with scenarios {
+  expect_report(
+    "G0 X100 Y50\nZ5\nX10\nX190\nZ30\n",
+    [
+      "lines 3 to 4: clamp strike at X17.999 Y50 Z5: the cutter hits clamp 1 (2 times)",
+      "line 4: clamp strike at X182.001 Y50 Z5: the cutter hits clamp 2",
+      "3 problems in 5 moves.",
+    ],
+    "{large_shop} --clamp 185,40,25x20x15 --brief",
+  )
+}
+
 const thin_shop = "--board 100x60x6 --hold 0,40,20x20 --cutter 6"
 
 test "a brief report prints notes, and each long piece, as the full one does" with scenarios {

@@ -1,6 +1,6 @@
 // Clamp strikes, cuts into the bed, and fast travel through wood.
 import server/scenarios
-import ../main { expect_report, shop }
+import ../main { expect_report, fine_shop, shop }
 
 test "the cutter's side hits a clamp in the middle of a move" with scenarios {
   expect_report("G0 X12 Z5\nY60\nX13\nY0\nZ12\nX0\nY60", [
@@ -28,6 +28,14 @@ test "each clamp is named, and a lift off one isn't a second strike" with scenar
   )
 }
 
+test "going home can hit a clamp" with scenarios {
+  expect_report(
+    "G0 X50 Y30\nZ5\nG91 G28 X0\n",
+    ["line 3: clamp strike at X12.999 Y30 Z5: the cutter hits clamp 1", "1 problem in 3 moves."],
+    fine_shop,
+  )
+}
+
 test "the cutter may only go a little below the board" with scenarios {
   expect_report("G0 X50 Y30\nG1 Z-6\nZ-11\nZ-12.5\nZ5", [
     "line 4: cut into the bed at X50 Y30 Z-11.001: 2.5 mm below the board, and the limit is 1 mm",
@@ -49,4 +57,12 @@ test "fast travel counts the cutter's side, a plunge, and a slanting retreat" wi
     "line 8: fast travel through wood at X50.023 Y30 Z-2.991: up to 2.991 mm deep",
     "3 problems in 8 moves.",
   ])
+}
+
+test "fast travel is fine in the dip that an upright arc cut" with scenarios {
+  expect_report(
+    "G0 X30 Y30\nZ0\nG18 G2 X42 I6\nG0 Z5\nX36\nZ-5.9\nZ30\n",
+    ["No problems in 7 moves."],
+    fine_shop,
+  )
 }

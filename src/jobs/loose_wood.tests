@@ -1,6 +1,6 @@
 // What holds wood, and whether loose wood is a piece or a speck.
 import server/scenarios { run_command }
-import ../main { expect_report, shop, with_dryrun }
+import ../main { expect_report, fine_shop, shop, with_dryrun }
 
 // These tests cut right through in one pass.
 pub const bold = "{shop} --max-bite 10"
@@ -25,6 +25,14 @@ test "a tab, a thin skin, tape or a clamp keeps a piece" with scenarios {
   expect_report(outline.replace("Z-10", "Z-9.999") + pocket, ["No problems in 10 moves."], bold)
   expect_report(outline + pocket, ["No problems in 10 moves."], "{bold} --hold 50,20,5x5")
   expect_report(outline + pocket, ["No problems in 10 moves."], "{bold} --clamp 50,20,5x5x0")
+}
+
+test "a tab keeps a piece at the default cell size too" with scenarios {
+  expect_report(
+    "G0 X40 Y10\nG1 Z-10\nX55\nZ-8\nX65\nZ-10\nX80\nY50\nX40\nY10\nG0 Z5\nX90 Y30\nG1 Z-2\nG0 Z30\n",
+    ["No problems in 14 moves."],
+    "{fine_shop} --max-bite 10",
+  )
 }
 
 test "a tab that's narrower than the cutter is cut away from its two sides" with scenarios {

@@ -1,7 +1,7 @@
 // Which programs are followed, and which are refused.
 import server/scenarios
 import ../gcode { from_a_guess }
-import ../main { expect_refusal, expect_report, large_board, large_shop }
+import ../main { expect_refusal, expect_report, fine_shop, large_board, large_shop }
 
 test "the lines that CAM programs put around each operation are followed" with scenarios {
   program = """
@@ -84,6 +84,10 @@ test "a relative plunge is refused while the tip's height is only a guess" with 
     "line 7: {from_a_guess}",
     "{large_board} --tool 1,flat,6 --tool 2,flat,6",
   )
+}
+
+test "so is a G28 that goes down on its way home" with scenarios {
+  expect_refusal("G0 X50 Y30\nG91 G28 Z-20\n", "line 2: {from_a_guess}, or give --start", fine_shop)
 }
 
 test "a relative plunge is followed once a height has been named" with scenarios {

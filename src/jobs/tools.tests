@@ -1,6 +1,7 @@
-// Jobs with several tools: changes and length offsets.
+// Tool changes and length offsets.
 import server/scenarios
-import ../main { expect_refusal, expect_report, large_board, large_shop }
+import ../gcode { offset_changed }
+import ../main { expect_refusal, expect_report, fine_shop, large_board, large_shop }
 
 const two_flats = "{large_board} --tool 1,flat,6 --tool 2,flat,25"
 const flat_and_ball = "{large_board} --tool 1,flat,6 --tool 2,ball,3"
@@ -90,4 +91,23 @@ test "a first feed under another tool's length offset is refused, even if it nam
   expect_refusal(program, "line 5: the first feed move {own_offset}", options)
   expect_refusal(program.replace("Z-3", "G1 Z-3"), "line 4: a height {own_offset}", options)
   expect_report(program.replace("H2", "H1"), ["No problems in 4 moves."], options)
+}
+
+test "a depth that's set under another length offset before the first feed is followed"
+    with scenarios {
+  expect_report(
+    "G0 X-10 Y90\nG43 H2\nG0 Z-3\nG43 H1\nG1 X210\n",
+    ["No problems in 3 moves."],
+    each(large_shop, two_flats),
+  )
+}
+
+test "with --cutter, a second tool is refused, and so is a height under a second offset"
+    with scenarios {
+  expect_refusal(
+    "T1 M6\nG0 X50 Y30\nG1 Z-2\nG0 Z30\nT2 M6\nG1 Z-3\n",
+    "line 5: a second tool isn't supported: check each tool's program by itself",
+    fine_shop,
+  )
+  expect_refusal("G43 H1\nG0 X50 Y30\nG1 Z-2\nG49\nG0 Z30\n", "line 5: {offset_changed}", fine_shop)
 }

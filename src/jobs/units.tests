@@ -1,6 +1,6 @@
 // The units and the zero that a finding is given in.
 import server/scenarios
-import ../main { expect_report, shop }
+import ../main { expect_report, fine_shop, shop }
 
 test "positions are given in the program's own units, from its own zero" with scenarios {
   expect_report(
@@ -22,5 +22,13 @@ test "every kind of finding is given in its own line's units" with scenarios {
       "5 problems in 10 moves.",
     ],
     "--board 4x3x0.4in --cutter 0.25in --hold 0,0,9x9 --origin 1,1in --max-bite 0.25in --max-overcut 0.05in",
+  )
+}
+
+test "a clamp's height is measured from the board's top, wherever Z0 is" with scenarios {
+  expect_report(
+    "G0 Z15\nX-45\nZ30\n",
+    ["line 2: clamp strike at X-37.001 Y0 Z15: the cutter hits clamp 1", "1 problem in 3 moves."],
+    "{fine_shop} --origin 50,30 --z-zero bed",
   )
 }
