@@ -92,7 +92,8 @@
   two isn't reported again.
 
 ### Reports
-- A line gets one report for each kind of fault, each clamp and each piece. Specks are counted in one note.
+- A line gets one report for each kind of fault, each clamp and each piece, with the worst depth along it.
+  Specks are counted in one note.
 - A *lift*, which goes straight up, gets no report, with one exception. If a tiny fast move has carried the
   cutter further into a waiting sliver, a G1 lift can be the first feed to find it there, and is then
   reported for that bite.

@@ -1,8 +1,14 @@
 # dryrun
 
-Carves a CNC router's G-code through an imaginary board before it touches a real one. It reports
-fast travel through wood, excessive bites, clamp strikes, cuts into the bed, and pieces that come
-loose while work goes on. Each comes with its line, and with where the cutter is when it begins.
+dryrun checks a CNC router's program before it touches a real board. It's for the members of a shared
+woodshop, whose programs come from many sources. It carves the G-code through an imaginary board, and
+reports fast travel through wood, excessive bites, clamp strikes, cuts into the bed, and pieces that come
+loose while work goes on.
+
+## Checking a job
+Build the program once, from this folder. Then give it your G-code, and describe the board, the cutter and
+the clamps. This coaster is cut from a 140 x 100 x 12 mm board, with a 6 mm cutter and one clamp on the
+left edge. Its program has three mistakes.
 
     $ stet build -o tmp/dryrun
     $ tmp/dryrun examples/coaster.nc --board 140x100x12 --cutter 6 --clamp -10,40,25x20x15
@@ -11,7 +17,10 @@ loose while work goes on. Each comes with its line, and with where the cutter is
     line 14: clamp strike at X17.999 Y50 Z5: the cutter hits clamp 1
     3 problems in 12 moves.
 
-It exits with 0 if there are no problems, 1 if there are some, 2 if the job couldn't be checked, and
+Each problem comes with its line in the program, and with where the cutter is when it begins. A report may
+also have *notes*, which aren't problems. Before you rely on a clean report, read "Jobs that can pass" below.
+
+dryrun exits with 0 if there are no problems, 1 if there are some, 2 if the job couldn't be checked, and
 3 if the report couldn't be written, or 141 if that's because a pipe was closed. With no file, it
 reads standard input.
 
@@ -32,11 +41,12 @@ refused if it's given twice, even with the same value.
 | `--max-overcut DEPTH` | How far the cutter may go below the board | 1 |
 | `--origin X,Y` | Where the program's X0 Y0 is | 0,0 |
 | `--z-zero top\|bed` | Where the program's Z0 is | top |
-| `--start X,Y,Z` | Where the cutter starts, in the program's coordinates | Over X0 Y0, above the clamps |
+| `--start X,Y,Z` | Where the cutter starts, in the program's coordinates. It has to be clear of the board, the bed and the clamps | Over X0 Y0, above the clamps |
 | `--cell SIZE` | The size of the grid's cells, at most half the narrowest cutter | 0.25, or an eighth of the narrowest cutter if that's under 2 mm |
-| `--brief` | Gathers a problem's repeats into one line, as below. It takes no value | |
+| `--brief` | A flag that gathers a problem's repeats into one line, as below | |
 
-It follows straight moves (G0, G1), arcs and helixes by center or by radius (G2, G3, G17 to G19,
+## Which programs it follows
+dryrun follows straight moves (G0, G1), arcs and helixes by center or by radius (G2, G3, G17 to G19,
 G90.1, G91.1), both units (G20, G21), absolute and relative positions (G90, G91) and going home
 (G28). It accepts the usual words that don't move the cutter. It refuses anything else, such as
 cutter compensation, drilling cycles, other offsets or a second tool with `--cutter`, and names the
@@ -50,7 +60,7 @@ full circle.
 - after a change to another tool.
 
 It stays one until a line other than G28 names a Z under G90. Until then, a move that goes down anywhere
-along its length is refused, fast or not. That includes an upright arc, and `G91 G28 Z-5`. Level moves,
+along its length is refused, fast or not. That includes an upright arc, and `G91 G28 Z-20`. Level moves,
 rises, any other G28 and the line that names the height are followed from the guess. So give a program
 that's all G91 a `--start`, and name a height under G90 after each G28 or change.
 
@@ -117,116 +127,92 @@ allowances apply to the whole bite.
 ## What it can't see
 - Wood is only known at each cell's center, so a graze or a tab that's thinner than a cell can be
   missed. Clamps don't depend on the grid.
-- Loose wood is a *speck*, and only gets a note, if it's nowhere two cells by two and at most 25 mm
-  along both X and Y. The grid can still miss a thin strip, or break a slanting one into specks,
-  however long it is. So keep `--cell` small.
-- A plunge is judged a line at a time. So a deep plunge passes if it's written as several short lines,
-  even with no lift between them.
-- **A cut that's too deep for a ball or a V can still pass if its approaches keep ending** before a cell
-  has lost too much. That happens if short moves take turns with straight rises or plunges, with fast
-  moves, or with steps back or sideways, as in a fine zigzag or in small loops. Lines of a few thousandths
-  of a millimeter can zigzag just by being rounded.
-- A V's point seldom goes right over a cell's center, so its bite can read too shallow, by as much as
-  its side rises in about a cell. A tip that's through the board takes every cell whose center is less
-  than a cell's width away, so that bite can read too deep by the same amount. So leave a ball's or a V's
-  last pass through the board a little under the limit.
+- Any wood at all holds a piece, even a skin of 0.001 mm. Its strength isn't judged.
 - There's no collet or dust shoe. For clamps, and for whether a move works in the board, every shape is
   a cylinder of its full width, down to its tip. Fast moves are taken to be straight.
 - It doesn't know the tools' lengths or where they're changed. Z0 is taken to be right for each.
 - It doesn't know where the machine's home is. G28 is taken to go back over the start.
-- Any wood at all holds a piece, however thin. Its strength isn't judged.
+
+### Jobs that can pass
+These can be called safe though they aren't.
+- An inch program with no G20 is read as millimeters.
+- A job that never touches the board, as with a wrong `--origin`, gets no warning.
+- A file that's cut short is checked as far as it goes, with no warning.
+- A tool that's changed by hand, at M0 or a bare M6, is taken to be the same tool.
+- A fast move between T and M6 is only checked with the old tool.
+- A depth that's set under another length offset before the first feed move is followed as it's written.
+  So `G43 H2`, `G0 Z-3`, `G43 H1`, `G1 X210` is taken to cut 3 mm deep.
+- A plunge is judged a line at a time. So a deep plunge passes if it's written as several short lines,
+  even with no lift between them.
+- A cut that's too deep for a ball or a V passes if its approaches keep ending before a cell has lost too
+  much. That happens if short moves take turns with straight rises or plunges, with fast moves, or with
+  steps back or sideways, as in a fine zigzag or in small loops. Lines of a few thousandths of a millimeter
+  can zigzag just by being rounded.
+- A V's point seldom goes right over a cell's center, so its bite can read too shallow, by as much as its
+  side rises in about a cell. A narrow V's fast travel can slip between the centers altogether.
+- Loose wood is a *speck*, and only gets a note, if it's nowhere two cells by two and at most 25 mm
+  along both X and Y. The grid can miss a thin strip, or break a slanting one into specks, however long
+  it is. So keep `--cell` small.
+
+### False alarms
+These can be reported though they're safe.
+- Passes that are exactly a cutter's width apart can leave a wall of no thickness, which counts as wood.
+- Fast travel is reported even if it's only 0.001 mm deep, as when a height in inches is rounded.
+- A job's only outline can be called too early, if it starts at a sharp corner or its last lap is split
+  into several lines.
+- An exact touch of a clamp, in inches, can be rounded into a strike.
+- A G1 lift can be blamed for a sliver, just after a tiny fast move in the wood.
+- A tip that's through the board takes every cell whose center is less than a cell's width away, so that
+  bite can read too deep, by as much as the cutter's side rises in about a cell. So leave a ball's or a V's
+  last pass through the board a little under the limit.
+
+## How long it takes
+A full 2440 x 1220 mm sheet with 72 parts takes about 2 seconds and 600 MB. A million-line relief takes
+about 7 seconds with a 6 mm ball, and 15 with a 12 mm one. A ball or a V only costs time for the part of
+its width that's below the board's top.
 
 **Listing a fine tool makes the whole job slower,** even if it's never loaded, since the default cell goes
 by the narrowest tool, and half the size means four times the cells. A larger `--cell` trades detail for
-time. A 199,000-line V-carved sign takes about 12 seconds with a 1/32 in cutter listed, and 2 with
-`--cell 0.25`. A ball or a V only costs time for the part of its width that's below the board's top.
+time. A 199,000-line V-carved sign takes about 9 seconds with a 1/32 in cutter listed, and 2 with
+`--cell 0.25`.
 
-A full 2440 x 1220 mm sheet with 72 parts takes about 3 seconds and 600 MB. A million-line relief
-takes about 7 seconds with a 6 mm ball, and 17 with a 12 mm one. With a million problems, `--brief`
-saves about a quarter of a second if they form one run, and takes about the same time if none repeats.
+## What's proved
+`stet prove` shows that these hold for every job. The proofs start from the lengths and moves that were
+read, with arcs as chords, and end before the report is worded. They only speak of the wood at each cell's
+center, they take as given how low a ball, a V or a ramp cuts a cell, and they don't rule out a crash,
+which exits with 101. src/rules.stet has the exact rules for wood and findings.
 
-## What's proved, and what's tested
-The proofs start from the lengths and the moves that were read, and end at the findings and the exit
-code. src/rules.stet has the rules that they're about. A *finding* is a problem or a note. A *stroke* is a
-straight move, or one chord of an arc, and a *lift* is a stroke that goes straight up.
+- A line that asks for a move is either followed or refused. Every move is carved once, in order, with the
+  loaded tool. With `--tool`, only T chooses a tool and only M6 loads it.
+- No move goes down from a guessed height, unless its line names a Z under G90.
+- Wood never grows back, and a move leaves alone the cells that it doesn't pass over. A level cut with a
+  flat cutter takes all the others down to its tip.
+- If a straight move stays at or below the board's underside, and its tip passes between two neighboring
+  cells' centers, then one of them is cut through, however fine the point.
+- A clamp strike is found exactly when the cutter overlaps a clamp, at any 0.001 mm step of a move. A cut
+  into the bed is found exactly when the tip goes lower than allowed. Going straight up counts as neither.
+- Fast travel is found exactly when a fast move takes wood. An excessive bite is found exactly when a bite
+  is over the limit and its allowance, and is more than a sliver.
+- Every line that cuts wood off from all the clamps and holds is found. That wood is called a piece if any
+  of it is two cells by two, or is joined over more than 25 mm along X or Y.
+- A piece is called too early if a later line takes the cutter above the board and another brings it back
+  in, or if there's work in the board after a later tool change. It's only called that if a later line
+  works in the board, or the cutter cuts on for more than two of its widths.
+- A job only gets exit code 0 or 1 if no line was refused and the report was written. Then it's 0 exactly
+  when nothing but notes was found.
+- `--brief` changes neither the exit code nor the last line's count. Every problem is within a run of its
+  kind and tool, and no run's depth is worked out as less than one of its problems'.
 
-The rules on wood share two gaps. They only speak of the wood at each cell's center. And they take two
-heights as given, which are only tested: how low a ball or a V cuts a cell, and how low a flat cutter
-does on a ramp, where it's only proved to be between the ramp's ends.
+## What's only tested
+`stet test --scripts` tries the rest on examples and generated jobs, and compares whole dry runs on a small
+board with a slow model, in src/model.tests.
 
-These hold for every job:
-- **No move is skipped.** Every line is read, even after M2 or M30. One that names a position, an arc or
-  home either becomes a move or is refused. Recognizing those words is only tested, and so is refusing a
-  move after the end.
-- **The tool.** With `--tool`, only T chooses a tool, and only a listed one. Only M6 loads one, and it
-  loads the chosen one. No feed move is followed while another tool is chosen. Each move has the loaded
-  tool's shape, width and bite limit. The rules on length offsets are only tested. So is that the rules
-  below are told of each tool change.
-- **Guessed heights.** The tip's height counts as a guess exactly when "Describing the job" says so. No
-  stroke goes down from one, unless its line names a Z under G90. That the other moves are still followed
-  is only tested, and so are the refusal's wording and keeping track of G90 and G91.
-- **The wood.** Every move is carved once, in order, on the one board that all tools share. A stroke
-  never raises a cell, never cuts below its lowest tip, and leaves alone the cells that it doesn't pass
-  over. A flat cutter cuts every cell that it does pass over down to its tip.
-- **Through cuts.** If a tip that's at or below the board's underside passes between two neighboring
-  cells' centers, one of them is cut through, however fine the point. For a flat cutter on a ramp that
-  starts or ends above the underside, that's only tested. A tip that's at the board's true underside is
-  rounded to exactly that, and one that's 0.001 mm or more higher stays above it. Working out the true
-  underside from the options, and the tip's height from the program, is only tested.
-- **Clamps and the bed.** A clamp strike is found exactly when the cutter overlaps a clamp, looking at
-  every 0.001 mm step of the move. A cut into the bed is found exactly when the tip goes further below
-  the board than allowed. A lift counts as neither. The cutter starts clear of everything, and a new tool
-  starts clear of the clamps and the uncut board.
-- **Bites and fast travel.** Fast travel is found exactly when a fast move takes any wood. An excessive
-  bite is found exactly when a feed's bite, as under "Bites", is over the limit by more than 0.005 mm and
-  isn't a sliver. A line's depth is the worst of its strokes'.
-- **Slivers.** A bite that's too deep is a sliver if the cutter gets no more than 0.025 mm into that wood
-  while it's too deep, or less for a cutter under 0.5 mm. If a later feed gets further in, that line is
-  reported, with the earlier bite's depth. But the sliver is forgotten once the cutter has moved off it or
-  been changed, and one under a sloping side is forgotten when its approach ends. Measuring a sliver off a
-  sloping wall is only tested.
-- **Approaches.** A bite has all the wood that its own stroke takes. Apart from a sliver that's reported
-  late, it has none that was gone by the last tool change, fast move, plunge or lift, or when the cutter
-  last went by that cell. Splitting a ball's or a V's straight cut into lines that are exactly in line
-  doesn't start a new bite on a cell that's still ahead. That a level cut's deepest bite then comes out
-  the same is only tested.
-- **Loose wood.** Every clamp and hold holds the cells that it covers, and the whole board starts out
-  held. A line that cuts wood off from them all gets a finding. That's a piece, and not just specks, if
-  any of the wood is two cells by two, or is joined over more than 25 mm along X or Y. A piece is only
-  found where the line frees such a square, or cells that span over 25 mm. How the wood is split into
-  pieces, their exact bounds and the count of specks are only tested.
-- **Too early.** A piece is always called too early if a later line takes the cutter above the board and
-  another brings it back in, or if there's work in the board after a later tool change. Catching other
-  work, such as cutting on for more than two widths, is only tested. The finding names the last line that
-  works in the board.
-- **Not too early.** A piece is only called too early if a later line works in the board, or if the cutter
-  takes more than a sliver over two of its widths past the finding's position. That the piece comes loose
-  just there is only tested, and so is letting later lines run on for two widths.
-- **The verdict.** Apart from `--help`, it only exits with 0 or 1 if no line was refused and the report
-  was written without a failure. Then it's 0 exactly when every finding is a note. In the full report,
-  every finding but a speck gets a line. `--brief` changes neither the exit code nor the last line's
-  count. That the count is the right one is only tested.
-- **A brief report.** Every finding but a speck either begins a run, or is within the lines of a run of
-  its own kind and tool. No note, long piece or clamp is hidden in a run that names another. The runs'
-  counts add up to the number of findings. The depth that's worked out for a run is never less than that
-  of a problem of its kind and tool on its lines. That it's no greater is only tested, and so are where
-  each run ends, its own count, and the runs' order.
-
-`stet prove` lists no assumptions, but the claims only cover runs that end without a panic. Indexes,
-sums and ranges that aren't proved are checked at run time, and one that fails exits with 101.
-
-The rest is only tested:
-- Reading G-code and options: that good ones are accepted and mean what they say, and that the others
-  are refused, including an option that's given twice. Every letter, and every G and M code under 200, is tried.
-- Turning arcs into chords. They're compared with the true curve in every plane, unit and spelling,
-  and those whose ends nearly meet have to be followed all the way around, or refused.
-- Each finding's position, unit and tool, their order within a line, and that none is given twice.
-- The text of each line of a report, with its numbers and units. The proofs stop at what it's given to
-  print.
-
-A slow model, in src/model.tests, works out every finding of generated jobs that have level cuts,
-plunges, ramps, arcs, helixes and clamps, and they have to match exactly. It works on one small board,
-with one cutter or with changes among a flat one, a ball and two Vs. It takes an arc's chords from the
-checker once they're seen to follow the curve. That board is too small for a long strip, so strips have
-a generated test of their own. Runs have their own slow model, in src/runs.tests, and the brief reports
-of generated jobs are read back and compared with the full ones.
+- The tests check how G-code and options are read, and that good ones are accepted. That includes G90 and
+  G91, length offsets, moves after the program's end, repeated options, and noting each tool change.
+- They compare an arc's chords with the true curve.
+- They check how low a ball, a V or a ramp cuts, and how a sliver off a sloping wall is measured. They check
+  that an exact through cut ends at the underside, and that splitting a level cut keeps its deepest bite.
+- They check how loose wood is split into pieces, the pieces' bounds, the moment that each comes loose, and
+  the other cases of being too early or not.
+- They check each report's position, units, tool, order and wording, and the count of problems. With
+  `--brief`, they check where each run ends, its count, and that its depth is no greater than it should be.
